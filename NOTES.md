@@ -1,0 +1,15 @@
+# Notes
+
+## Open questions
+- **May two filters borrow one array at once?** SPEC.md doesn't say. Writing a copy back would erase the other's work, so an array has any number of readers or one writer. A borrow, or a read or write by the script, that conflicts with them is refused.
+- **May an allocation that fits go ahead of queued ones?** It does, since SPEC.md queues only those that need a collection. So it can use up room that a queued one would have had.
+- **Does a host run several heaps?** We assume that it keeps them apart if so. Handles, scopes, loans and tickets don't record their heap, and another heap may mistake them for its own.
+
+## Rules that must always hold
+1. A handle from a closed scope is always refused, unless it was passed outward.
+2. An array that I've borrowed directly never moves.
+3. Once a collection is waiting, new borrows get copies, and it runs as soon as the last direct borrow ends.
+4. A collection never loses or changes anything that I can still reach.
+5. What a filter writes is never lost, and the result is the same whether or not it got a copy.
+6. Every queued allocation gets its answer, in order, and names exactly the borrowers that held it up.
+7. Opening or closing a scope takes constant time, however many handles there are.
