@@ -1,0 +1,70 @@
+// The block of memory that holds the script's objects, and their layout in it.
+//
+// An object is a header word and then a body, padded to a whole word. The header has the body's
+// size in bytes, shifted left by one, and its low bit is set for a record. An array's body is raw
+// bytes, and a record's is one address for each field.
+
+pub const word = 8
+
+// The offset of an object's body. A header comes first, so no object is at `nil`.
+pub type Address = Size
+
+pub const nil: Address = 0
+
+// What to allocate: an array of so many bytes, or a record of so many fields.
+pub type Shape = array(Size) | record(Size)
+
+fn Shape.body_size(self) -> Int {
+  match self {
+    :array(bytes) => bytes
+    :record(fields) => fields * word
+  }
+}
+
+// How many bytes of the heap an object of this shape takes, with its header and padding.
+pub fn Shape.footprint(self) -> Int { padded_with_header(@body_size()) }
+
+fn padded_with_header(body_size: Int) -> Int { (body_size + 2 * word - 1) & ~(word - 1) }
+
+// Objects lie end to end in the first `used` bytes. The memory is never resized, since that could
+// move a directly borrowed array.
+pub type Space { memory: List<u8>, pub readonly used: Size } where used <= memory.size
+
+pub fn Space.new(capacity: Size) -> Space {
+  Space { memory: List.filled(capacity, u8(0)), used: 0 }
+}
+
+pub fn Space.capacity(self) -> Size { @memory.size }
+
+// Adds an object whose bytes are 0, or whose fields are nil. Returns none if it doesn't fit.
+pub fn Space.allocate(edit self, shape: Shape) -> Address? {
+  start = @used
+  end = start + shape.footprint()
+  if end > @memory.size { return none }
+  @memory.store_le64(start, u64(shape.body_size() * 2 + Int(shape is :record(_))))
+  @memory[start + word..end].fill(0)
+  @used = end
+  start + word
+}
+
+fn Space.header(self, object: Address) -> u64 { @memory.load_le64(object - word) }
+
+pub fn Space.is_record(self, object: Address) -> Bool { (@header(object) & 1) == 1 }
+
+fn Space.body_size(self, object: Address) -> Size { Size(@header(object) >> 1) }
+
+pub fn Space.field_count(self, record: Address) -> Size { @body_size(record) / word }
+
+pub fn Space.shape(self, object: Address) -> Shape {
+  if @is_record(object) { :record(@field_count(object)) } else { :array(@body_size(object)) }
+}
+
+pub fn Space.field(self, record: Address, index: Size) -> Address {
+  Size(@memory.load_le64(record + index * word))
+}
+
+pub fn Space.set_field(edit self, record: Address, index: Size, target: Address) {
+  @memory.store_le64(record + index * word, u64(target))
+}
+
+pub fn Space.bytes(self, array: Address) -> edit [u8] { @memory[array..array + @body_size(array)] }
