@@ -1,10 +1,12 @@
-// The block of memory that holds the script's objects, and their layout in it.
+// The block of memory that holds the script's objects, their layout in it, and its compaction.
 //
 // An object is a header word and then a body, padded to a whole word. The header has the body's
 // size in bytes, shifted left by one, and its low bit is set for a record. An array's body is raw
 // bytes, and a record's is one address for each field.
 
-pub const word = 8
+import ./live_map { LiveMap, Ranks }
+
+const word = 8
 
 // The offset of an object's body. A header comes first, so no object is at `nil`.
 pub type Address = Size
@@ -68,3 +70,67 @@ pub fn Space.set_field(edit self, record: Address, index: Size, target: Address)
 }
 
 pub fn Space.bytes(self, array: Address) -> edit [u8] { @memory[array..array + @body_size(array)] }
+
+// Says where a compaction put each object that survived it.
+pub type Forwarding { ranks: Ranks }
+
+// Nil stays nil, since no word is below it.
+pub fn Forwarding.new_address(self, object: Address) -> Address {
+  @ranks.live_below(object / word) * word
+}
+
+// Slides all that the roots reach to the bottom of the space, in order. A root may be nil. The
+// caller has to update the addresses that it holds.
+//
+// Sliding needs no second space, and a long-lived photo sinks to the bottom and isn't copied again.
+// Garbage is never read.
+pub fn Space.compact(edit self, take roots: List<Address>) -> Forwarding {
+  live = @mark(roots)
+  forwarding = Forwarding { ranks: live.ranks() }
+  var from = 0, used = 0
+  while live.next_run(from) is some((first_word, end_word)) {
+    (start, end) = (first_word * word, end_word * word)
+    @forward_fields(start, end, forwarding)
+    if start != used { @memory.copy_items(start, used, end - start) }
+    used += end - start
+    from = end_word
+  }
+
+  @used = used
+  forwarding
+}
+
+// This keeps its own stack, since a script's list can be longer than recursion could follow.
+fn Space.mark(self, take pending: List<Address>) -> LiveMap {
+  var live = LiveMap(@used / word)
+  while pending.pop() is some(object) {
+    if object == nil { continue }
+    start = object - word
+    if live.has(start / word) { continue }
+    live.mark(start / word, (start + @footprint(object)) / word)
+    if @is_record(object) {
+      for index in 0..@field_count(object) {
+        target = @field(object, index)
+        if target != nil { pending.push(target) }
+      }
+    }
+  }
+
+  live
+}
+
+// Updates the fields of the records that lie between two offsets.
+fn Space.forward_fields(edit self, start: Size, end: Size, forwarding: Forwarding) {
+  var object = start + word
+  while object <= end {
+    if @is_record(object) {
+      for index in 0..@field_count(object) {
+        @set_field(object, index, forwarding.new_address(@field(object, index)))
+      }
+    }
+
+    object += @footprint(object)
+  }
+}
+
+fn Space.footprint(self, object: Address) -> Int { padded_with_header(@body_size(object)) }

@@ -22,3 +22,66 @@ test "the space can be filled to its last byte, and no further" {
   expect space.bytes(empty).is_empty() and space.used == space.capacity()
   expect space.allocate(:array(0)) is none
 }
+
+test "compaction keeps a reachable cycle and drops an unreachable one" {
+  var space = Space(256)
+  garbage = try space.allocate(:record(1))
+  space.set_field(garbage, 0, garbage)
+  pixels = try space.allocate(:array(3))
+  space.bytes(pixels).copy_from([1, 2, 3])
+  photo = try space.allocate(:record(3))
+  space.set_field(photo, 0, pixels)
+  space.set_field(photo, 1, photo)
+
+  moved = space.compact([nil, photo, photo]).new_address(photo)
+  expect moved == photo - 16 and space.used == 48
+  expect space.bytes(space.field(moved, 0)) == [1, 2, 3]
+  expect space.field(moved, 1) == moved and space.field(moved, 2) == nil
+}
+
+test "reused memory is cleared" {
+  var space = Space(24)
+  stale = try space.allocate(:array(16))
+  space.bytes(stale).fill(255)
+  _ = space.compact([])
+  record = try space.allocate(:record(2))
+  expect space.field(record, 0) == nil and space.field(record, 1) == nil
+}
+
+test "an empty array at the very end survives" {
+  var space = Space(512)
+  _ = try space.allocate(:array(496))
+  empty = try space.allocate(:array(0))
+  expect space.compact([empty]).new_address(empty) == 8
+  expect space.shape(8) == :array(0) and space.used == 8
+}
+
+test "exactly the kept arrays survive, with their bytes" (arrays: List<(u8, Bool)>) {
+  var space = Space(arrays.size * 2048), kept = List<(Address, List<u8>)>()
+  for number, (size, is_kept) in arrays {
+    contents = List.filled_by(Int(size) * 7, at => u8.wrap(at + number))
+    array = try space.allocate(:array(contents.size))
+    space.bytes(array).copy_from(contents)
+    if is_kept { kept.push((array, contents)) }
+  }
+
+  forwarding = space.compact(kept.map(((array, _)) => array))
+  expect space.used == kept.sum(((_, contents)) => 8 + contents.size.round_up(8))
+  for (array, contents) in kept {
+    expect space.bytes(forwarding.new_address(array)) == contents
+  }
+}
+
+test "a very long list survives" {
+  var space = Space(200_000 * 24), head = nil
+  for _ in 0..200_000 {
+    _ = try space.allocate(:array(0))
+    link = try space.allocate(:record(1))
+    space.set_field(link, 0, head)
+    head = link
+  }
+
+  head = space.compact([head]).new_address(head)
+  for _ in 0..200_000 { head = space.field(head, 0) }
+  expect head == nil and space.used == 200_000 * 16
+}
