@@ -1,0 +1,95 @@
+// Handles, and the nested scopes that release them together.
+//
+// Both are slots on one stack. Opening a scope pushes a marker, and closing it cuts the stack back
+// to that marker, without visiting the handles above it. Each slot has a stamp that's never used
+// again, so a released handle can't be mistaken for a later one in the same position.
+
+import cost
+import ./space { Address, Forwarding, nil }
+
+pub type Handle { index: Size, stamp: Int }
+pub type Scope { index: Size, stamp: Int }
+
+// A scope's marker has nil as its object.
+type Slot { stamp: Int, object: Address }
+
+pub type Scopes { slots: List<Slot>, next_stamp: Int }
+  claim every slot in @slots { slot.stamp < @next_stamp }
+  claim every i in 0..@slots.size {
+    every j in 0..i { @slots[j].stamp < @slots[i].stamp }
+  }
+  claim every pub method { @revives_nothing_from(old self) }
+
+pub fn Scopes.new() -> Scopes { Scopes { slots: [], next_stamp: 0 } }
+
+pub fn Scopes.open(edit self) -> Scope {
+  claim @is_open(result)
+
+  (index, stamp) = @push(nil)
+  Scope { index, stamp }
+}
+
+// Makes a handle in the innermost scope.
+pub fn Scopes.hold(edit self, object: Address) -> Handle {
+  claim @get(result) == object
+
+  (index, stamp) = @push(object)
+  Handle { index, stamp }
+}
+
+fn Scopes.push(edit self, object: Address) -> (Size, Int) {
+  (index, stamp) = (@slots.size, @next_stamp)
+  @next_stamp += 1
+  @slots.push(Slot { stamp, object })
+  (index, stamp)
+}
+
+// Returns none if the handle's scope has closed.
+pub fn Scopes.get(self, handle: Handle) -> Address? {
+  slot = try @slots.get(handle.index)
+  if slot.stamp == handle.stamp { slot.object } else { none }
+}
+
+pub fn Scopes.is_open(self, scope: Scope) -> Bool {
+  @slots.get(scope.index) is some(slot) and slot.stamp == scope.stamp
+}
+
+// Closes a scope and those inside it. Returns false if it was already closed.
+pub fn Scopes.close(edit self, scope: Scope) -> Bool {
+  claim result == (old self).is_open(scope) and not @is_open(scope)
+  claim if result { @released_exactly(scope, old self) } else { identical(self, old self) }
+  claim cost.steps() <= 1
+  claim never allocates
+
+  if not @is_open(scope) { return false }
+  @slots.truncate(scope.index)
+  true
+}
+
+pub fn Scopes.roots(self) -> List<Address> { @slots.map(slot => slot.object) }
+
+pub fn Scopes.forward(edit self, forwarding: Forwarding) {
+  for edit slot in @slots { slot.object = forwarding.new_address(slot.object) }
+}
+
+// Whether the handle has been given out, and is now refused.
+pub spec fn Scopes.has_released(self, handle: Handle) -> Bool {
+  handle.stamp < @next_stamp and @get(handle) is none
+}
+
+pub spec fn Scopes.revives_nothing_from(self, before: Scopes) -> Bool {
+  every handle: Handle {
+    if before.has_released(handle) { @has_released(handle) }
+  }
+}
+
+pub spec fn Handle.is_newer_than(self, scope: Scope) -> Bool { @stamp >= scope.stamp }
+
+// The handles that were made since the scope opened are released, and the rest are as they were.
+pub spec fn Scopes.released_exactly(self, scope: Scope, before: Scopes) -> Bool {
+  every handle: Handle {
+    if before.get(handle) is some(object) {
+      if handle.is_newer_than(scope) { @has_released(handle) } else { @get(handle) == object }
+    }
+  }
+}
