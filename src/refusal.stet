@@ -1,0 +1,22 @@
+// Why the heap refused a call.
+
+pub type Refusal =
+  | released_handle
+  | closed_scope
+  | not_an_array
+  | not_a_record
+  | out_of_bounds
+  | out_of_memory
+
+pub Refusal is Shown {
+  fn text(self) -> Text {
+    match self {
+      :released_handle => "the handle's scope has closed"
+      :closed_scope => "the scope has already closed"
+      :not_an_array => "the object isn't an array"
+      :not_a_record => "the object isn't a record"
+      :out_of_bounds => "the position is outside the object"
+      :out_of_memory => "the heap has no room for the object, even without its garbage"
+    }
+  }
+}
