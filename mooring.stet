@@ -1,31 +1,68 @@
 // The boundary between host code and a script's moving heap.
 //
 // The host holds objects through handles, which follow them as they move. Handles are grouped in
-// nested scopes, and released together.
+// nested scopes, and released together. It borrows an array either directly, which postpones
+// collection, or as a copy that's written back.
 
 pub module
 
 import cost
+import ./src/loans { Loans }
+import ./src/locks
 import ./src/refusal
 import ./src/scopes { Scopes }
 import ./src/space { Address, Space, nil }
 
+pub type Access = locks.Access
 pub type Handle = scopes.Handle
+pub type Loan = loans.Loan
+pub type Mode = loans.Mode
 pub type Refusal = refusal.Refusal
 pub type Scope = scopes.Scope
 pub type Shape = space.Shape
 
+pub type Collection = ran | waiting
+
 pub unique type ScriptHeap {
   space: Space,
   scopes: Scopes,
+  loans: Loans,
+  pub readonly is_collection_waiting: Bool = false,
   pub readonly collections: Int = 0,  // How many have run.
 }
+  // A collection only ever waits for a direct borrow.
+  claim if @is_collection_waiting { @loans.direct_count > 0 }
+
   // A handle that's been released is refused for good. What `in_scope` does is up to its closure.
-  claim every pub method except [in_scope] { @scopes.revives_nothing_from(old @scopes) }
+  claim every pub method except [in_scope, writable] { @scopes.revives_nothing_from(old @scopes) }
+
+  // Nothing moves during a direct borrow.
+  claim every pub method except [in_scope, writable] {
+    every loan: Loan {
+      if (old @loans).is_direct(loan) and @loans.terms(loan) is not none {
+        @is_unmoved_from(old self)
+      }
+    }
+  }
+
+  // Until a waiting collection has run, it goes on waiting, and gains no borrows to wait for.
+  claim every pub method except [in_scope, writable] {
+    if old @is_collection_waiting and @collections == old @collections {
+      @is_collection_waiting and @loans.direct_count <= old @loans.direct_count
+    }
+  }
+
+spec fn ScriptHeap.is_unmoved_from(self, before: ScriptHeap) -> Bool {
+  @collections == before.collections and every handle: Handle {
+    if before.is_live(handle) and @is_live(handle) {
+      @scopes.get(handle) == before.scopes.get(handle)
+    }
+  }
+}
 
 // Makes a heap of a fixed number of bytes. `Shape.footprint` says how many an object takes.
 pub fn ScriptHeap.new(capacity: Size) -> ScriptHeap {
-  ScriptHeap { space: Space(capacity), scopes: Scopes() }
+  ScriptHeap { space: Space(capacity), scopes: Scopes(), loans: Loans() }
 }
 
 pub fn ScriptHeap.capacity(self) -> Size { @space.capacity() }
@@ -124,7 +161,9 @@ pub fn ScriptHeap.set_field(edit self, record: Handle, index: Int, target: Handl
 pub fn ScriptHeap.read(self, array: Handle) -> [u8] fails Refusal {
   claim if succeeds { @is_live(array) }
 
-  @space.bytes(@array_address(array))
+  object = @array_address(array)
+  if not @loans.allow(object, :read_only) { fail :already_borrowed }
+  @space.bytes(object)
 }
 
 // Overwrites part of an array, for the script.
@@ -132,6 +171,7 @@ pub fn ScriptHeap.write(edit self, array: Handle, at: Int, bytes: [u8]) fails Re
   claim if succeeds { (old self).is_live(array) }
 
   object = @array_address(array)
+  if not @loans.allow(object, :read_write) { fail :already_borrowed }
   edit contents = @space.bytes(object)
   if not 0 <= at <= contents.size - bytes.size { fail :out_of_bounds }
   contents[at..at + bytes.size].copy_from(bytes)
@@ -150,11 +190,74 @@ fn ScriptHeap.record_with_field(self, handle: Handle, index: Int) -> Address fai
   object
 }
 
+// Borrowing
+
+// Lends an array until `end_borrow`. While a collection is waiting, the borrower gets a copy
+// whatever it prefers, and the loan's `mode` says so. `borrower` is its name in reports.
+pub fn ScriptHeap.borrow(
+  edit self,
+  array: Handle,
+  borrower: Str,
+  prefer: Mode,
+  access: Access = :read_write,
+) -> Loan fails Refusal {
+  claim if succeeds { (old self).is_live(array) }
+  claim if succeeds {
+    result.mode == if old @is_collection_waiting { :copied } else { prefer }
+  }
+
+  claim if succeeds { @loans.is_direct(result) == (result.mode == :direct) }
+
+  object = @array_address(array)
+  mode = if @is_collection_waiting { Mode.copied } else { prefer }
+  @loans.begin(object, @space.bytes(object), borrower, mode, access) else fail :already_borrowed
+}
+
+// The borrowed bytes, to read.
+pub fn ScriptHeap.readable(self, loan: Loan) -> [u8] fails Refusal {
+  terms = @loans.terms(loan) else fail :ended_loan
+  if terms.mode == :direct { @space.bytes(terms.array) } else { terms.buffer }
+}
+
+// The borrowed bytes, to change in place, as in `sharpen(edit heap.writable(loan))`.
+pub fn ScriptHeap.writable(self, loan: Loan) -> edit [u8] fails Refusal {
+  if @writable_address(loan) is some(array) { @space.bytes(array) } else { @loans.buffer(loan) }
+}
+
+// Where a writer's bytes are in the space, or none if it has a copy.
+fn ScriptHeap.writable_address(self, loan: Loan) -> Address? fails Refusal {
+  terms = @loans.terms(loan) else fail :ended_loan
+  if terms.access == :read_only { fail :read_only_loan }
+  if terms.mode == :direct { terms.array } else { none }
+}
+
+// Ends a borrow, and writes a writer's copy back to wherever the array is now. If a collection was
+// waiting for just this borrow, it runs before the call returns.
+pub fn ScriptHeap.end_borrow(edit self, loan: Loan) fails Refusal {
+  claim succeeds == ((old @loans).terms(loan) is not none)
+  claim @loans.terms(loan) is none
+
+  terms = @loans.end(loan) else fail :ended_loan
+  if terms.mode == :copied and terms.access == :read_write {
+    @space.bytes(terms.array).copy_from(terms.buffer)
+  }
+
+  if @is_collection_waiting and @loans.direct_count == 0 {
+    @is_collection_waiting = false
+    @compact()
+  }
+}
+
 // Allocation and collection
 
-// Makes an array of zeros or a record of empty fields, collecting first if it doesn't fit.
+// Makes an array of zeros or a record of empty fields, collecting first if it doesn't fit. If a
+// direct borrow prevents that, it fails with `must_wait`, and changes nothing.
 pub fn ScriptHeap.allocate_now(edit self, shape: Shape) -> Handle fails Refusal {
-  if @needs_collection(shape) { @compact() }
+  if @needs_collection(shape) {
+    if @loans.direct_count > 0 { fail :must_wait }
+    @compact()
+  }
+
   @scopes.hold(@space.allocate(shape) else fail :out_of_memory)
 }
 
@@ -163,10 +266,29 @@ fn ScriptHeap.needs_collection(self, shape: Shape) -> Bool {
   @capacity() - @used() < shape.footprint() <= @capacity()
 }
 
-pub fn ScriptHeap.collect(edit self) { @compact() }
+// Collects now, or else as soon as the existing direct borrows have ended.
+pub fn ScriptHeap.collect(edit self) -> ignorable Collection {
+  claim (result == :waiting) == (old @loans.direct_count > 0)
+  claim if result == :waiting {
+    @is_collection_waiting
+  } else {
+    @collections == old @collections + 1
+  }
+
+  if @loans.direct_count > 0 {
+    @is_collection_waiting = true
+    return :waiting
+  }
+
+  @compact()
+  :ran
+}
 
 fn ScriptHeap.compact(edit self) {
-  forwarding = @space.compact(@scopes.roots())
+  proved require @loans.direct_count == 0
+
+  forwarding = @space.compact(@scopes.roots() + @loans.roots())
   @scopes.forward(forwarding)
+  @loans.forward(forwarding)
   @collections += 1
 }

@@ -7,6 +7,10 @@ pub type Refusal =
   | not_a_record
   | out_of_bounds
   | out_of_memory
+  | must_wait
+  | already_borrowed
+  | ended_loan
+  | read_only_loan
 
 pub Refusal is Shown {
   fn text(self) -> Text {
@@ -17,6 +21,10 @@ pub Refusal is Shown {
       :not_a_record => "the object isn't a record"
       :out_of_bounds => "the position is outside the object"
       :out_of_memory => "the heap has no room for the object, even without its garbage"
+      :must_wait => "the object needs a collection, and a direct borrow is in the way"
+      :already_borrowed => "the array is borrowed, and can't be shared with a writer"
+      :ended_loan => "the borrow has already ended"
+      :read_only_loan => "the array was only borrowed for reading"
     }
   }
 }

@@ -1,4 +1,4 @@
-import mooring { Handle, ScriptHeap }
+import mooring { Handle, Loan, ScriptHeap }
 
 pub fn new_array(edit heap: ScriptHeap, contents: [u8]) -> Handle {
   array = heap.allocate_now(:array(contents.size))
@@ -12,3 +12,5 @@ pub fn litter(edit heap: ScriptHeap, footprint: Size) {
   _ = heap.allocate_now(:array(footprint - 8))
   heap.close_scope(scope)
 }
+
+pub fn paint(edit heap: ScriptHeap, loan: Loan, value: u8) { heap.writable(loan).fill(value) }
