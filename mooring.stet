@@ -33,11 +33,14 @@ pub unique type ScriptHeap {
   // A collection only ever waits for a direct borrow.
   claim if @is_collection_waiting { @loans.direct_count > 0 }
 
-  // A handle that's been released is refused for good. What `in_scope` does is up to its closure.
-  claim every pub method except [in_scope, writable] { @scopes.revives_nothing_from(old @scopes) }
+  // A handle that's been released is refused for good. This claim and the next two leave out the
+  // methods that hand the heap to a closure, and `writable`, which only lends bytes.
+  claim every pub method except [in_scope, with_borrow, writable] {
+    @scopes.revives_nothing_from(old @scopes)
+  }
 
   // Nothing moves during a direct borrow.
-  claim every pub method except [in_scope, writable] {
+  claim every pub method except [in_scope, with_borrow, writable] {
     every loan: Loan {
       if (old @loans).is_direct(loan) and @loans.terms(loan) is not none {
         @is_unmoved_from(old self)
@@ -46,7 +49,7 @@ pub unique type ScriptHeap {
   }
 
   // Until a waiting collection has run, it goes on waiting, and gains no borrows to wait for.
-  claim every pub method except [in_scope, writable] {
+  claim every pub method except [in_scope, with_borrow, writable] {
     if old @is_collection_waiting and @collections == old @collections {
       @is_collection_waiting and @loans.direct_count <= old @loans.direct_count
     }
@@ -215,8 +218,7 @@ pub fn ScriptHeap.borrow(
 
 // The borrowed bytes, to read.
 pub fn ScriptHeap.readable(self, loan: Loan) -> [u8] fails Refusal {
-  terms = @loans.terms(loan) else fail :ended_loan
-  if terms.mode == :direct { @space.bytes(terms.array) } else { terms.buffer }
+  if @readable_address(loan) is some(array) { @space.bytes(array) } else { @loans.buffer(loan) }
 }
 
 // The borrowed bytes, to change in place, as in `sharpen(edit heap.writable(loan))`.
@@ -224,11 +226,32 @@ pub fn ScriptHeap.writable(self, loan: Loan) -> edit [u8] fails Refusal {
   if @writable_address(loan) is some(array) { @space.bytes(array) } else { @loans.buffer(loan) }
 }
 
-// Where a writer's bytes are in the space, or none if it has a copy.
-fn ScriptHeap.writable_address(self, loan: Loan) -> Address? fails Refusal {
+// Lets `filter` read one loan's bytes while it edits another's, without copying either.
+pub fn ScriptHeap.transform<E>(
+  edit self,
+  source: Loan,
+  target: Loan,
+  filter: fn([u8], edit [u8]) fails E,
+) fails Refusal | E {
+  (from, to) = (@readable_address(source), @writable_address(target))
+  if source == target { fail :already_borrowed }
+  match (from, to) {
+    (some(input), some(output)) => @space.transform(input, output, filter)
+    (some(input), none) => filter(@space.bytes(input), edit @loans.buffer(target))
+    (none, some(output)) => filter(@loans.buffer(source), edit @space.bytes(output))
+    (none, none) => @loans.transform(source, target, filter)
+  }
+}
+
+// Where a loan's bytes are in the space, or none if it has a copy.
+fn ScriptHeap.readable_address(self, loan: Loan) -> Address? fails Refusal {
   terms = @loans.terms(loan) else fail :ended_loan
-  if terms.access == :read_only { fail :read_only_loan }
   if terms.mode == :direct { terms.array } else { none }
+}
+
+fn ScriptHeap.writable_address(self, loan: Loan) -> Address? fails Refusal {
+  if @loans.terms(loan)?.access == :read_only { fail :read_only_loan }
+  @readable_address(loan)
 }
 
 // Ends a borrow, and writes a writer's copy back to wherever the array is now. If a collection was
@@ -246,6 +269,30 @@ pub fn ScriptHeap.end_borrow(edit self, loan: Loan) fails Refusal {
     @is_collection_waiting = false
     @compact()
   }
+}
+
+// Runs `work` with a loan, which is ended afterward even if it fails. Prefer this to `borrow`
+// where it fits, since a direct borrow that's never ended holds up collection for good.
+pub fn ScriptHeap.with_borrow<R: Owned, E>(
+  edit self,
+  array: Handle,
+  borrower: Str,
+  prefer: Mode,
+  access: Access = :read_write,
+  work: fn(edit ScriptHeap, Loan) -> R fails E,
+) -> R fails Refusal | E {
+  loan = @borrow(array, borrower, prefer, access)
+  outcome = work(edit self, loan) catch failure {
+    @end_borrow_if_open(loan)
+    fail failure
+  }
+
+  @end_borrow_if_open(loan)
+  outcome
+}
+
+fn ScriptHeap.end_borrow_if_open(edit self, loan: Loan) fails Refusal {
+  if @loans.terms(loan) is not none { @end_borrow(loan) }
 }
 
 // Allocation and collection

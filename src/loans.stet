@@ -60,6 +60,16 @@ pub fn Loans.terms(self, loan: Loan) -> read Terms? { @open.get(loan.id) }
 // The loan has to be open.
 pub fn Loans.buffer(self, loan: Loan) -> edit [u8] { @open[loan.id].buffer }
 
+// Lets `filter` read one open loan's copy while it edits another's.
+pub fn Loans.transform<E>(
+  edit self,
+  source: Loan,
+  target: Loan,
+  filter: fn([u8], edit [u8]) fails E,
+) fails E {
+  @open.edit_two(source.id, target.id, (from, to) => filter(from.buffer, edit to.buffer))
+}
+
 pub fn Loans.allow(self, array: Address, access: Access) -> Bool { @locks.allow(array, access) }
 
 // A loan keeps its array alive, even after the scope that it was made in has closed.

@@ -71,6 +71,21 @@ pub fn Space.set_field(edit self, record: Address, index: Size, target: Address)
 
 pub fn Space.bytes(self, array: Address) -> edit [u8] { @memory[array..array + @body_size(array)] }
 
+// Lets `filter` read one array while it edits a different one.
+pub fn Space.transform<E>(
+  edit self,
+  source: Address,
+  target: Address,
+  filter: fn([u8], edit [u8]) fails E,
+) fails E {
+  (source_size, target_size) = (@body_size(source), @body_size(target))
+  if source < target {
+    filter(@memory[..target][source..source + source_size], edit @memory[target..][..target_size])
+  } else {
+    filter(@memory[source..][..source_size], edit @memory[..source][target..target + target_size])
+  }
+}
+
 // Says where a compaction put each object that survived it.
 pub type Forwarding { ranks: Ranks }
 

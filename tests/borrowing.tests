@@ -90,3 +90,42 @@ test "a loan that has ended is refused" {
   expect paint(edit heap, ended, 2) fails :ended_loan
   expect heap.end_borrow(ended) fails :ended_loan
 }
+
+test "a filter reads one array while it writes another, whichever are copies" {
+  var heap = ScriptHeap(64)
+  arrays = [new_array(edit heap, [1, 2]), new_array(edit heap, [3, 4, 5])]
+  from = each(0, 1)
+  source = heap.borrow(arrays[from], "total", each(Mode.all), :read_only)
+  target = heap.borrow(arrays[1 - from], "total", each(Mode.all))
+  expect heap.transform(target, source, fill_with_total) fails :read_only_loan
+  expect heap.transform(target, target, fill_with_total) fails :already_borrowed
+  heap.transform(source, target, fill_with_total)
+  heap.end_borrow(source)
+  expect heap.transform(source, target, fill_with_total) fails :ended_loan
+  heap.end_borrow(target)
+
+  expected: List<List<u8>> = if from == 0 { [[1, 2], [3, 3, 3]] } else { [[12, 12], [3, 4, 5]] }
+  expect heap.read(arrays[0]) == expected[0] and heap.read(arrays[1]) == expected[1]
+}
+
+fn fill_with_total(input: [u8], edit output: [u8]) { output.fill(u8(input.sum())) }
+
+data FilterBroke {}
+
+test "with_borrow ends its loan even if the filter fails" {
+  var heap = ScriptHeap(64)
+  array = new_array(edit heap, [1])
+  mode = each(Mode.all)
+  heap.with_borrow(array, "sound", mode, (edit inside, loan) => paint(edit inside, loan, 2))
+  expect heap.read(array) == [2]
+
+  ends_it_itself = each(false, true)
+  expect heap.with_borrow(array, "faulty", mode, (edit inside, loan) => {
+    paint(edit inside, loan, 3)
+    inside.collect()
+    if ends_it_itself { inside.end_borrow(loan) }
+    fail FilterBroke {}
+  }) fails FilterBroke {}
+
+  expect heap.read(array) == [3] and heap.collections == 1
+}
