@@ -2,7 +2,8 @@
 //
 // The host holds objects through handles, which follow them as they move. Handles are grouped in
 // nested scopes, and released together. It borrows an array either directly, which postpones
-// collection, or as a copy that's written back.
+// collection, or as a copy that's written back. An allocation that needs a postponed collection
+// is queued, and says which borrowers held it up.
 
 pub module
 
@@ -12,25 +13,31 @@ import ./src/locks
 import ./src/refusal
 import ./src/scopes { Scopes }
 import ./src/space { Address, Space, nil }
+import ./src/tickets { Tickets }
 
 pub type Access = locks.Access
 pub type Handle = scopes.Handle
+pub type Holdup = tickets.Holdup
 pub type Loan = loans.Loan
 pub type Mode = loans.Mode
 pub type Refusal = refusal.Refusal
 pub type Scope = scopes.Scope
 pub type Shape = space.Shape
+pub type Ticket = tickets.Ticket
 
+pub type Allocation = ready(Handle) | queued(Ticket)
 pub type Collection = ran | waiting
 
 pub unique type ScriptHeap {
   space: Space,
   scopes: Scopes,
   loans: Loans,
+  tickets: Tickets,
   pub readonly is_collection_waiting: Bool = false,
   pub readonly collections: Int = 0,  // How many have run.
 }
-  // A collection only ever waits for a direct borrow.
+  // An allocation only ever waits for a collection, and a collection for a direct borrow.
+  claim if @tickets.has_waiting() { @is_collection_waiting }
   claim if @is_collection_waiting { @loans.direct_count > 0 }
 
   // A handle that's been released is refused for good. This claim and the next two leave out the
@@ -65,7 +72,7 @@ spec fn ScriptHeap.is_unmoved_from(self, before: ScriptHeap) -> Bool {
 
 // Makes a heap of a fixed number of bytes. `Shape.footprint` says how many an object takes.
 pub fn ScriptHeap.new(capacity: Size) -> ScriptHeap {
-  ScriptHeap { space: Space(capacity), scopes: Scopes(), loans: Loans() }
+  ScriptHeap { space: Space(capacity), scopes: Scopes(), loans: Loans(), tickets: Tickets() }
 }
 
 pub fn ScriptHeap.capacity(self) -> Size { @space.capacity() }
@@ -255,7 +262,7 @@ fn ScriptHeap.writable_address(self, loan: Loan) -> Address? fails Refusal {
 }
 
 // Ends a borrow, and writes a writer's copy back to wherever the array is now. If a collection was
-// waiting for just this borrow, it runs before the call returns.
+// waiting for just this borrow, it runs now, and the queued allocations are answered.
 pub fn ScriptHeap.end_borrow(edit self, loan: Loan) fails Refusal {
   claim succeeds == ((old @loans).terms(loan) is not none)
   claim @loans.terms(loan) is none
@@ -265,9 +272,13 @@ pub fn ScriptHeap.end_borrow(edit self, loan: Loan) fails Refusal {
     @space.bytes(terms.array).copy_from(terms.buffer)
   }
 
-  if @is_collection_waiting and @loans.direct_count == 0 {
-    @is_collection_waiting = false
-    @compact()
+  if @is_collection_waiting and terms.mode == :direct {
+    @tickets.note_finished(terms.borrower)
+    if @loans.direct_count == 0 {
+      compact(edit @space, edit @scopes, edit @loans, edit @tickets)
+      @collections += 1
+      @is_collection_waiting = false
+    }
   }
 }
 
@@ -298,19 +309,58 @@ fn ScriptHeap.end_borrow_if_open(edit self, loan: Loan) fails Refusal {
 // Allocation and collection
 
 // Makes an array of zeros or a record of empty fields, collecting first if it doesn't fit. If a
-// direct borrow prevents that, it fails with `must_wait`, and changes nothing.
+// direct borrow prevents that, the collection waits, and the allocation is queued.
+pub fn ScriptHeap.allocate(edit self, shape: Shape) -> Allocation fails Refusal {
+  claim if succeeds and result is :queued(ticket) { @tickets.is_waiting(ticket) }
+
+  if @needs_collection(shape) and @collect() == :waiting { return :queued(@tickets.queue(shape)) }
+  :ready(@place(shape))
+}
+
+// Like `allocate`, for a caller that can't wait. Where that would queue, this fails with
+// `must_wait`, and doesn't ask for a collection.
 pub fn ScriptHeap.allocate_now(edit self, shape: Shape) -> Handle fails Refusal {
   if @needs_collection(shape) {
     if @loans.direct_count > 0 { fail :must_wait }
-    @compact()
+    @collect()
   }
 
+  @place(shape)
+}
+
+fn ScriptHeap.place(edit self, shape: Shape) -> Handle fails Refusal {
   @scopes.hold(@space.allocate(shape) else fail :out_of_memory)
 }
 
 // No collection could help an object that's larger than the whole heap.
 fn ScriptHeap.needs_collection(self, shape: Shape) -> Bool {
   @capacity() - @used() < shape.footprint() <= @capacity()
+}
+
+// The borrows that held up a queued allocation. Those that have ended come first, in the order that
+// they did, so once it's answered, the last is the one that it waited longest for. Ask before you
+// redeem the ticket.
+pub fn ScriptHeap.holdups(self, ticket: Ticket) -> List<Holdup> fails Refusal {
+  ended = @tickets.ended_holdups(ticket) else fail :spent_ticket
+  if @tickets.progress(ticket) != :waiting { return ended }
+  ended + @loans.direct_borrowers().map(borrower => Holdup { borrower, has_ended: false })
+}
+
+// Returns none while the allocation is still waiting. After that it spends the ticket, and either
+// returns a handle in the innermost scope or fails with `out_of_memory`.
+pub fn ScriptHeap.redeem(edit self, ticket: Ticket) -> Handle? fails Refusal {
+  claim if succeeds and result is none { @loans.direct_count > 0 }
+
+  progress = @tickets.progress(ticket) else fail :spent_ticket
+  if progress == :waiting { return none }
+  _ = @tickets.remove(ticket)
+  :granted(object) = progress else fail :out_of_memory
+  @scopes.hold(object)
+}
+
+// Gives up a ticket, and its object if it has one. A waiting collection will still run.
+pub fn ScriptHeap.cancel(edit self, ticket: Ticket) fails Refusal {
+  if not @tickets.remove(ticket) { fail :spent_ticket }
 }
 
 // Collects now, or else as soon as the existing direct borrows have ended.
@@ -327,15 +377,18 @@ pub fn ScriptHeap.collect(edit self) -> ignorable Collection {
     return :waiting
   }
 
-  @compact()
+  compact(edit @space, edit @scopes, edit @loans, edit @tickets)
+  @collections += 1
   :ran
 }
 
-fn ScriptHeap.compact(edit self) {
-  proved require @loans.direct_count == 0
+// This takes the heap's parts, since `end_borrow` calls it before the heap's claims hold again.
+fn compact(edit objects: Space, edit handles: Scopes, edit borrows: Loans, edit queue: Tickets) {
+  proved require borrows.direct_count == 0
 
-  forwarding = @space.compact(@scopes.roots() + @loans.roots())
-  @scopes.forward(forwarding)
-  @loans.forward(forwarding)
-  @collections += 1
+  forwarding = objects.compact(handles.roots() + borrows.roots() + queue.roots())
+  handles.forward(forwarding)
+  borrows.forward(forwarding)
+  queue.forward(forwarding)
+  queue.answer_all(edit objects)
 }

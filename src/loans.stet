@@ -72,6 +72,12 @@ pub fn Loans.transform<E>(
 
 pub fn Loans.allow(self, array: Address, access: Access) -> Bool { @locks.allow(array, access) }
 
+// Who has each direct borrow, oldest first.
+pub fn Loans.direct_borrowers(self) -> List<Text> {
+  ids = @open.filter_map((id, terms) => if terms.mode == :direct { id } else { none })
+  ids.sorted().map(id => @open[id].borrower)
+}
+
 // A loan keeps its array alive, even after the scope that it was made in has closed.
 pub fn Loans.roots(self) -> List<Address> { @open.map((_, terms) => terms.array) }
 

@@ -11,6 +11,7 @@ pub type Refusal =
   | already_borrowed
   | ended_loan
   | read_only_loan
+  | spent_ticket
 
 pub Refusal is Shown {
   fn text(self) -> Text {
@@ -25,6 +26,7 @@ pub Refusal is Shown {
       :already_borrowed => "the array is borrowed, and can't be shared with a writer"
       :ended_loan => "the borrow has already ended"
       :read_only_loan => "the array was only borrowed for reading"
+      :spent_ticket => "the ticket has already been redeemed or canceled"
     }
   }
 }

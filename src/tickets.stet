@@ -1,0 +1,103 @@
+// The allocations that had to wait for a collection, and who held them up.
+
+import ./space { Address, Forwarding, Shape, Space }
+
+// Stands for one queued allocation. Its id is never used again.
+pub type Ticket { id: Int }
+
+// A direct borrow that was open when an allocation was queued.
+pub data Holdup { borrower: Text, has_ended: Bool }
+
+// No direct borrow begins while a collection waits. So all who wait for it can share one list of
+// the borrowers that have finished, and each only notes how many had finished before it came.
+type Request { finished_before: Size, state: State }
+
+// An answer has no object if there wasn't room.
+type State = waiting(Shape) | answered(Address?, Frozen<List<Text>>)
+
+pub type Progress = waiting | granted(Address) | no_room
+
+pub type Tickets {
+  requests: Map<Int, Request> = Map(),
+  finished: List<Text> = [],  // The direct borrowers that have finished during the current wait.
+  first_waiting_id: Int = 0,
+  next_id: Int = 0,
+}
+  claim @first_waiting_id <= @next_id
+  claim every id, request in @requests {
+    id < @next_id and (request.state is :waiting(_)) == (id >= @first_waiting_id)
+  }
+
+pub fn Tickets.new() -> Tickets { Tickets {} }
+
+pub fn Tickets.queue(edit self, shape: Shape) -> Ticket {
+  claim @is_waiting(result)
+
+  id = @next_id
+  @next_id += 1
+  @requests[id] = Request { finished_before: @finished.size, state: :waiting(shape) }
+  Ticket { id }
+}
+
+// Records the end of a direct borrow that a collection was waiting for.
+pub fn Tickets.note_finished(edit self, take borrower: Text) { @finished.push(borrower) }
+
+// Answers the waiting requests, oldest first. One that doesn't fit doesn't stop those behind it.
+pub fn Tickets.answer_all(edit self, edit space: Space) {
+  claim not @has_waiting()
+
+  finished = Frozen.of(replace(edit @finished, []))
+  for id in @first_waiting_id..@next_id {
+    invariant every other, request in @requests {
+      other < @next_id and (request.state is :waiting(_)) == (other >= id)
+    }
+
+    // A canceled request leaves a gap in the ids.
+    if edit @requests.get(id) is some(request) and request.state is :waiting(shape) {
+      request.state = :answered(space.allocate(shape), finished)
+    }
+  }
+
+  @first_waiting_id = @next_id
+}
+
+// Returns none if the ticket has been removed.
+pub fn Tickets.progress(self, ticket: Ticket) -> Progress? {
+  match (try @requests.get(ticket.id)).state {
+    :waiting(_) => :waiting
+    :answered(some(object), _) => :granted(object)
+    :answered(none, _) => :no_room
+  }
+}
+
+// The borrows that held up a request and have since ended, in the order that they ended.
+pub fn Tickets.ended_holdups(self, ticket: Ticket) -> List<Holdup>? {
+  request = try @requests.get(ticket.id)
+  finished = if request.state is :answered(_, all) { all.value[..] } else { @finished[..] }
+  finished[request.finished_before..].map(borrower => Holdup { borrower, has_ended: true })
+}
+
+// Returns false if it had already been removed.
+pub fn Tickets.remove(edit self, ticket: Ticket) -> Bool {
+  @requests.swap_remove(ticket.id) is not none
+}
+
+// A granted object has no handle until its ticket is redeemed, so the ticket keeps it alive.
+pub fn Tickets.roots(self) -> List<Address> {
+  @requests.filter_map((_, request) => if request.state is :answered(object, _) {
+    object
+  } else {
+    none
+  })
+}
+
+pub fn Tickets.forward(edit self, forwarding: Forwarding) {
+  for _, edit request in @requests {
+    if edit request.state is :answered(some(object), _) { object = forwarding.new_address(object) }
+  }
+}
+
+pub spec fn Tickets.is_waiting(self, ticket: Ticket) -> Bool { @progress(ticket) == :waiting }
+
+// This counts a request that was canceled during the current wait.
+pub spec fn Tickets.has_waiting(self) -> Bool { @first_waiting_id < @next_id }

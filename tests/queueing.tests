@@ -1,0 +1,77 @@
+import mooring { Holdup, ScriptHeap, Shape, Ticket }
+import ./helpers { litter, new_array }
+
+fn queue(edit heap: ScriptHeap, shape: Shape) -> Ticket {
+  :queued(ticket) = heap.allocate(shape) else panic("it should have been queued")
+  ticket
+}
+
+fn ended(borrower: Str) -> Holdup { Holdup { borrower, has_ended: true } }
+fn ongoing(borrower: Str) -> Holdup { Holdup { borrower, has_ended: false } }
+
+test "each allocation names the direct borrowers that it waited for" {
+  var heap = ScriptHeap(128)
+  array = new_array(edit heap, [1])
+  litter(edit heap, 112)
+  slow = heap.borrow(array, "slow", :direct, :read_only)
+  quick = heap.borrow(array, "quick", :direct, :read_only)
+  _ = heap.borrow(array, "has a copy", :copied, :read_only)
+  early = queue(edit heap, :array(8))
+  expect heap.holdups(early) == [ongoing("slow"), ongoing("quick")]
+
+  heap.end_borrow(quick)
+  late = queue(edit heap, :record(2))
+  _ = heap.borrow(array, "came later", :direct, :read_only)
+  expect heap.redeem(early) is none
+  expect heap.holdups(early) == [ended("quick"), ongoing("slow")]
+
+  heap.end_borrow(slow)
+  _ = heap.borrow(array, "came afterward", :direct, :read_only)
+  expect heap.holdups(early) == [ended("quick"), ended("slow")]
+  expect heap.holdups(late) == [ended("slow")]
+  record = try heap.redeem(late)
+  expect heap.shape(record) == :record(2) and heap.collections == 1
+  expect heap.redeem(late) fails :spent_ticket
+}
+
+test "the oldest request gets the room, and one that doesn't fit holds nobody up" {
+  var heap = ScriptHeap(128)
+  array = new_array(edit heap, [1])
+  litter(edit heap, 112)
+  loan = heap.borrow(array, "sharpen", :direct)
+  tickets = [64, 64, 32].map(size => queue(edit heap, :array(size)))
+  heap.end_borrow(loan)
+  expect heap.redeem(tickets[1]) fails :out_of_memory
+  expect heap.redeem(tickets[2]) is not none
+  expect heap.redeem(tickets[0]) is not none
+}
+
+test "only an allocation that a collection could help is queued" {
+  var heap = ScriptHeap(128)
+  array = new_array(edit heap, [1])
+  _ = heap.borrow(array, "sharpen", :direct)
+  expect heap.allocate(:array(121)) fails :out_of_memory
+  expect not heap.is_collection_waiting
+  _ = queue(edit heap, :array(120))
+  expect heap.allocate(:array(8)) is :ready(_)
+}
+
+test "a ticket keeps its object through later collections, unless it's canceled" {
+  var heap = ScriptHeap(128)
+  scope = heap.open_scope()
+  array = heap.allocate_now(:array(120))
+  loan = heap.borrow(array, "sharpen", :direct)
+  heap.close_scope(scope)
+  tickets = [1, 2, 3].map(size => queue(edit heap, :array(size)))
+  heap.cancel(tickets[0])
+  heap.end_borrow(loan)
+  expect heap.used() == 32
+
+  heap.cancel(tickets[1])
+  heap.collect()
+  _ = new_array(edit heap, [9])
+  kept = try heap.redeem(tickets[2])
+  expect heap.read(kept) == [0, 0, 0] and heap.used() == 32
+  expect heap.cancel(tickets[0]) fails :spent_ticket
+  expect heap.holdups(tickets[1]) fails :spent_ticket
+}
