@@ -1,0 +1,188 @@
+// Makes the same random calls on the heap and its model, and compares all that a host can see.
+
+import mooring { Access, Handle, Loan, Mode, Refusal, Scope, ScriptHeap, Shape, Ticket }
+import random { Rng }
+import ./helpers { paint }
+import ./model { Model }
+
+// Handles, scopes, loans and tickets go by their numbers in the model.
+type Step =
+  | open
+  | close(Int, List<Int>)
+  | allocate(Shape)
+  | allocate_now(Shape)
+  | link(Int, Int, Int?)
+  | follow(Int, Int)
+  | write(Int, Int, u8)
+  | borrow(Int, Mode, Access)
+  | paint(Int, u8)
+  | end(Int)
+  | redeem(Int)
+  | cancel(Int)
+  | collect
+
+type Host {
+  heap: ScriptHeap,
+  handles: List<Handle> = [],
+  scopes: List<Scope> = [],
+  loans: List<Loan> = [],
+  tickets: List<Ticket> = [],
+}
+
+test "the heap agrees with its model" (seed: u32, extra_room: u8) {
+  capacity = 200 + 4 * Int(extra_room)
+  var rng = random.new(seed), host = Host { heap: ScriptHeap(capacity) }, plain = Model { capacity }
+  for _ in 0..400 {
+    step = random_step(edit rng, plain) else continue
+    pinned = pinned_addresses(host, plain)
+    refusal = refusal_of(() => host.run(step))
+    expected = refusal_of(() => run_model(edit plain, step))
+    expect refusal == expected
+    expect_same_state(host, plain)
+    for loan, address in pinned_addresses(host, plain) {
+      if pinned.get(loan) is some(before) { expect address == before }
+    }
+  }
+}
+
+// Where each direct loan's array is, if a handle can still tell us.
+fn pinned_addresses(host: Host, plain: Model) -> Map<Int, Int> {
+  var addresses = Map<Int, Int>()
+  for loan in plain.direct_loans() {
+    for number, held in plain.handles {
+      if held.object == plain.loans[loan].object and plain.is_live(number) {
+        addresses[loan] = host.heap.address(host.handles[number])
+      }
+    }
+  }
+
+  addresses
+}
+
+fn expect_same_state(host: Host, plain: Model) {
+  heap = host.heap
+  expect heap.used() == plain.used() and heap.collections == plain.collections
+  expect heap.is_collection_waiting == plain.is_waiting
+  expect host.handles.size == plain.handles.size and host.tickets.size == plain.requests.size
+  for number, handle in host.handles {
+    expect heap.is_live(handle) == plain.is_live(number)
+    if plain.is_live(number) {
+      expect reading(() => copy heap.read(handle)) == reading(() => plain.read(number))
+    }
+  }
+
+  for number in plain.open_loans {
+    expect host.loans[number].mode == plain.loans[number].mode
+    expect heap.readable(host.loans[number]) == plain.objects[plain.loans[number].object].bytes
+  }
+
+  for number, ticket in host.tickets {
+    if plain.requests[number].state != :spent {
+      expect heap.holdups(ticket) == plain.holdups(number)
+    }
+  }
+}
+
+fn refusal_of(attempt: fn() fails Refusal) -> Refusal? {
+  attempt() catch why { return why }
+  none
+}
+
+type Reading = bytes(List<u8>) | refused(Refusal)
+
+fn reading(attempt: fn() -> List<u8> fails Refusal) -> Reading {
+  Reading.bytes(attempt()) catch why { Reading.refused(why) }
+}
+
+fn Host.run(edit self, step: Step) fails Refusal {
+  match step {
+    :open => @scopes.push(@heap.open_scope())
+    :close(scope, passing) => match passing.map(handle => @handles[handle]) {
+      [] => @heap.close_scope(@scopes[scope])
+      [handle] => @handles.push(@heap.close_scope_passing(@scopes[scope], handle))
+      several => @handles.append(@heap.close_scope_passing_all(@scopes[scope], several))
+    }
+    :allocate(shape) => match @heap.allocate(shape) {
+      :ready(handle) => @handles.push(handle)
+      :queued(ticket) => @tickets.push(ticket)
+    }
+    :allocate_now(shape) => @handles.push(@heap.allocate_now(shape))
+    :link(record, index, target) =>
+      @heap.set_field(@handles[record], index, target.map(handle => @handles[handle]))
+    :follow(record, index) => if @heap.field(@handles[record], index) is some(handle) {
+      @handles.push(handle)
+    }
+    :write(array, at, value) => @heap.write(@handles[array], at, [value])
+    :borrow(array, mode, access) =>
+      @loans.push(@heap.borrow(@handles[array], "filter {@loans.size}", mode, access))
+    :paint(loan, value) => paint(edit @heap, @loans[loan], value)
+    :end(loan) => @heap.end_borrow(@loans[loan])
+    :redeem(ticket) => if @heap.redeem(@tickets[ticket]) is some(handle) { @handles.push(handle) }
+    :cancel(ticket) => @heap.cancel(@tickets[ticket])
+    :collect => @heap.collect()
+  }
+}
+
+fn run_model(edit plain: Model, step: Step) fails Refusal {
+  match step {
+    :open => plain.open()
+    :close(scope, passing) => plain.close(scope, passing)
+    :allocate(shape) => plain.allocate(shape, can_wait: true)
+    :allocate_now(shape) => plain.allocate(shape, can_wait: false)
+    :link(record, index, target) => plain.link(record, index, target)
+    :follow(record, index) => plain.follow(record, index)
+    :write(array, at, value) => plain.write(array, at, value)
+    :borrow(array, mode, access) => plain.borrow(array, mode, access)
+    :paint(loan, value) => plain.paint(loan, value)
+    :end(loan) => plain.end(loan)
+    :redeem(ticket) => plain.redeem(ticket)
+    :cancel(ticket) => plain.cancel(ticket)
+    :collect => plain.collect()
+  }
+}
+
+// Returns none if the step that it chose has nothing to work on yet.
+fn random_step(edit rng: Rng, plain: Model) -> Step? {
+  live =
+    List.filled_by(plain.handles.size, number => number).filter(number => plain.is_live(number))
+  handle = pick(edit rng, live, plain.handles.size)
+  other = pick(edit rng, live, plain.handles.size)
+  scope = pick(edit rng, plain.open_scopes, plain.scope_count)
+  loan = pick(edit rng, plain.open_loans, plain.loans.size)
+  ticket = pick(edit rng, [], plain.requests.size)
+  (index, value) = (rng.below(3), u8(rng.below(256)))
+
+  // A handle outside every scope is never released, and too many would fill the heap for good.
+  if plain.open_scopes.is_empty() and rng.below(8) > 0 { return :open }
+  match rng.below(32) {
+    0..=2 => :open
+    3..=4 => :close(try scope, copy [try handle, try other][..index])
+    5..=10 => :allocate(random_shape(edit rng, plain.capacity))
+    11 => :allocate_now(random_shape(edit rng, plain.capacity))
+    12..=15 => :link(try handle, index, if value < 32 { none } else { other })
+    16..=17 => :follow(try handle, index)
+    18 => :write(try handle, index, value)
+    19..=22 =>
+      :borrow(try handle, if value < 64 { :copied } else { :direct }, try rng.choice(Access.all))
+    23..=24 => :paint(try loan, value)
+    25..=26 => :end(try loan)
+    27..=29 => :redeem(try ticket)
+    30 => :cancel(try ticket)
+    else => :collect
+  }
+}
+
+// Usually picks one of the likely numbers, and sometimes any that's below `count`.
+fn pick(edit rng: Rng, likely: [Int], count: Int) -> Int? {
+  if count == 0 { return none }
+  if likely.is_empty() or rng.below(8) == 0 { rng.below(count) } else { rng.choice(likely) }
+}
+
+fn random_shape(edit rng: Rng, capacity: Int) -> Shape {
+  match rng.below(8) {
+    0..=2 => :record(rng.below(5))
+    3..=5 => :array(rng.below(20))
+    6 => :array(rng.below(capacity / 3))
+    else => :array(rng.below(capacity))
+  }
+}
