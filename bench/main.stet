@@ -1,0 +1,119 @@
+// Times scopes, borrows, the queue and collection, at the sizes that a photo desk would see.
+import mooring { Handle, Mode, ScriptHeap, Ticket }
+
+// 50 megapixels, of four bytes each.
+const photo_size = 200_000_000
+
+fn time<E>(label: Str, count: Int, work: fn() fails E) fails E {
+  start = Clock.monotonic()
+  work()
+  seconds = (Clock.monotonic() - start).float_seconds() / F64(count)
+  shown = if seconds < 1e-4 {
+    "{(seconds * 1e9).to_fixed(1)} ns"
+  } else {
+    "{(seconds * 1e3).to_fixed(1)} ms"
+  }
+
+  Console.print("{shown.pad_start(10)}  {label}")
+}
+
+fn time_scopes() {
+  rounds = 50_000_000
+  var heap = ScriptHeap(64)
+  record = heap.allocate_now(:record(1))
+  heap.set_field(record, 0, record)
+  for handles in [0, 4] {
+    time("open a scope, make {handles} handles and close it", rounds, () => {
+      for _ in 0..rounds {
+        scope = heap.open_scope()
+        for _ in 0..handles { _ = heap.field(record, 0) }
+        heap.close_scope(scope)
+      }
+    })
+  }
+
+  crowded = heap.open_scope()
+  for _ in 0..10_000_000 { _ = heap.field(record, 0) }
+  time(
+    "close a scope of 10 million handles (the clock counts microseconds)",
+    1,
+    () => heap.close_scope(crowded),
+  )
+}
+
+fn time_borrows(size: Size, mode: Mode, rounds: Int) {
+  var heap = ScriptHeap(size + 8)
+  array = heap.allocate_now(:array(size))
+  time("begin and end a {mode.name} borrow of {size.with_commas()} bytes", rounds, () => {
+    for _ in 0..rounds {
+      loan = heap.borrow(array, "sharpen", mode)
+      heap.writable(loan)[0] ^= 1
+      heap.end_borrow(loan)
+    }
+  })
+}
+
+fn discard(edit heap: ScriptHeap, size: Size) {
+  _ = heap.in_scope((edit inside, _) => inside.allocate_now(:array(size)))
+}
+
+fn time_photos() {
+  var heap = ScriptHeap(10 * (photo_size + 8))
+  for _ in 0..5 {
+    discard(edit heap, photo_size)
+    _ = heap.allocate_now(:array(photo_size))
+  }
+
+  time("collect 10 photos, of which 5 survive and move", 1, () => { heap.collect() })
+  time("collect again, when none has to move", 1, () => { heap.collect() })
+}
+
+fn prepend(edit heap: ScriptHeap, list: Handle) {
+  heap.in_scope((edit inside, _) => {
+    link = inside.allocate_now(:record(1))
+    rest = inside.field(list, 0)
+    inside.set_field(link, 0, rest)
+    inside.set_field(list, 0, link)
+  })
+}
+
+fn time_small_objects() {
+  links = 5_000_000
+  var heap = ScriptHeap(16 + 32 * links)
+  list = heap.allocate_now(:record(1))
+  time("allocate a small object, in its own scope", 2 * links, () => {
+    for _ in 0..links {
+      discard(edit heap, 8)
+      prepend(edit heap, list)
+    }
+  })
+
+  time("collect 10 million small objects, of which half survive", 1, () => { heap.collect() })
+}
+
+fn time_queue() {
+  count = 1_000_000
+  var heap = ScriptHeap(16 + 16 * count), tickets = List<Ticket>()
+  array = heap.allocate_now(:array(8))
+  discard(edit heap, 16 * count - 8)
+  time("queue and redeem one of a million allocations, behind as many borrows", count, () => {
+    loans = List.filled_by(count, _ => heap.borrow(array, "preview", :direct, :read_only))
+    for _ in 0..count {
+      :queued(ticket) = heap.allocate(:array(8)) else panic("the heap is full")
+      tickets.push(ticket)
+    }
+
+    for loan in loans { heap.end_borrow(loan) }
+    for ticket in tickets { _ = heap.redeem(ticket) else panic("the collection has run") }
+  })
+}
+
+fn main() {
+  time_scopes()
+  time_borrows(photo_size, :direct, 10_000_000)
+  time_borrows(4096, :copied, 1_000_000)
+  time_borrows(photo_size, :copied, 10)
+  time_photos()
+  time_small_objects()
+  time_queue()
+}
