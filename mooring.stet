@@ -268,11 +268,10 @@ pub fn ScriptHeap.end_borrow(edit self, loan: Loan) fails Refusal {
   claim @loans.terms(loan) is none
 
   terms = @loans.end(loan) else fail :ended_loan
-  if terms.mode == :copied and terms.access == :read_write {
-    @space.bytes(terms.array).copy_from(terms.buffer)
-  }
-
-  if @is_collection_waiting and terms.mode == :direct {
+  if terms.mode == :copied {
+    if terms.access == :read_write { @space.bytes(terms.array).copy_from(terms.buffer) }
+    @loans.recycle(terms)
+  } else if @is_collection_waiting {
     @tickets.note_finished(terms.borrower)
     if @loans.direct_count == 0 {
       compact(edit @space, edit @scopes, edit @loans, edit @tickets)

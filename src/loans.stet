@@ -21,6 +21,7 @@ pub type Terms {
 pub type Loans {
   open: Map<Int, Terms>,
   locks: Locks,
+  spare: List<u8> = [],  // The last copy that was returned. A collection frees it.
   next_id: Int = 0,
   pub readonly direct_count: Size = 0,
 }
@@ -39,13 +40,25 @@ pub fn Loans.begin(
   access: Access,
 ) -> Loan? {
   if not @locks.acquire(array, access) { return none }
-  buffer = if mode == :copied { copy contents } else { List<u8>() }
+  buffer = if mode == :copied { @copy_of(contents) } else { List<u8>() }
   id = @next_id
   @next_id += 1
   @open[id] = Terms { array, borrower, mode, access, buffer }
   if mode == :direct { @direct_count += 1 }
   Loan { id, mode }
 }
+
+// A desk's photos are mostly one size, and faulting in fresh pages costs more than the copy does.
+fn Loans.copy_of(edit self, contents: [u8]) -> List<u8> {
+  claim result == contents
+
+  if @spare.size != contents.size { return copy contents }
+  @spare.copy_from(contents)
+  replace(edit @spare, [])
+}
+
+// Keeps an ended loan's buffer for the next copy.
+pub fn Loans.recycle(edit self, take terms: Terms) { @spare = take terms.buffer }
 
 // Returns none if the loan had already ended.
 pub fn Loans.end(edit self, loan: Loan) -> Terms? {
@@ -86,6 +99,7 @@ pub fn Loans.forward(edit self, forwarding: Forwarding) {
 
   for _, edit terms in @open { terms.array = forwarding.new_address(terms.array) }
   @locks.forward(forwarding)
+  @spare = List<u8>()
 }
 
 pub spec fn Loans.is_direct(self, loan: Loan) -> Bool {
