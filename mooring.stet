@@ -51,6 +51,8 @@ pub unique type ScriptHeap {
     every loan: Loan {
       if (old @loans).is_direct(loan) and @loans.terms(loan) is not none {
         @is_unmoved_from(old self)
+          and @loans.is_direct(loan)
+          and @loans.terms(loan)?.array == (old @loans).terms(loan)?.array
       }
     }
   }
@@ -112,6 +114,10 @@ pub fn ScriptHeap.close_scope_passing_all(
   scope: Scope,
   handles: [Handle],
 ) -> List<Handle> fails Refusal {
+  claim succeeds
+    == ((old @scopes).is_open(scope) and every handle in handles { (old self).is_live(handle) })
+  claim if succeeds { @scopes.released_exactly(scope, old @scopes) }
+
   objects = handles.map(handle => @address(handle))
   @close_scope(scope)
   var passed = List<Handle>()
@@ -147,6 +153,8 @@ pub fn ScriptHeap.address(self, handle: Handle) -> Size fails Refusal {
 }
 
 pub fn ScriptHeap.shape(self, handle: Handle) -> Shape fails Refusal {
+  claim succeeds == @is_live(handle)
+
   @space.shape(@address(handle))
 }
 
@@ -211,7 +219,10 @@ pub fn ScriptHeap.borrow(
   prefer: Mode,
   access: Access = :read_write,
 ) -> Loan fails Refusal {
-  claim if succeeds { (old self).is_live(array) }
+  claim succeeds
+    == ((old @scopes).get(array) is some(at)
+      and not @space.is_record(at)
+      and (old @loans).allow(at, access))
   claim if succeeds {
     result.mode == if old @is_collection_waiting { :copied } else { prefer }
   }
@@ -266,6 +277,7 @@ fn ScriptHeap.writable_address(self, loan: Loan) -> Address? fails Refusal {
 pub fn ScriptHeap.end_borrow(edit self, loan: Loan) fails Refusal {
   claim succeeds == ((old @loans).terms(loan) is not none)
   claim @loans.terms(loan) is none
+  claim if old @is_collection_waiting and @loans.direct_count == 0 { compact called }
 
   terms = @loans.end(loan) else fail :ended_loan
   if terms.mode == :copied {

@@ -24,6 +24,9 @@ pub fn Scopes.new() -> Scopes { Scopes { slots: [], next_stamp: 0 } }
 
 pub fn Scopes.open(edit self) -> Scope {
   claim @is_open(result)
+  claim every handle: Handle {
+    if (old self).get(handle) is not none { not handle.is_newer_than(result) }
+  }
 
   (index, stamp) = @push(nil)
   Scope { index, stamp }
@@ -32,6 +35,9 @@ pub fn Scopes.open(edit self) -> Scope {
 // Makes a handle in the innermost scope.
 pub fn Scopes.hold(edit self, object: Address) -> Handle {
   claim @get(result) == object
+  claim every scope: Scope {
+    if (old self).is_open(scope) { result.is_newer_than(scope) }
+  }
 
   (index, stamp) = @push(object)
   Handle { index, stamp }
