@@ -12,4 +12,15 @@
 4. A collection never loses or changes anything that I can still reach.
 5. What a filter writes is never lost, and the result is the same whether or not it got a copy.
 6. Every queued allocation gets its answer, in order, and names exactly the borrowers that held it up.
-7. Opening or closing a scope takes constant time, however many handles there are.
+7. Opening or closing a scope takes constant time (amortized, for opening), however many handles there are.
+
+## Other rules
+- Passing a handle outward gives a new handle. The old one is refused, like the rest of its scope.
+- A handle that's made while no scope is open lasts as long as the heap.
+- A borrow outlives its handle's scope, and keeps its array alive until it ends.
+- A filter that fails doesn't have its writes undone, whether or not it had a copy.
+- The script can't write to a borrowed array, or read one that's borrowed for writing.
+- An object takes 8 bytes plus its contents, rounded up to 8. A field takes 8. New arrays are zero, and new fields are empty.
+- An object that's larger than the whole heap is refused at once, and starts no collection.
+- A queued allocation that still doesn't fit after the collection fails, and those behind it go ahead.
+- Canceling a ticket doesn't call off the waiting collection.
