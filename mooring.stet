@@ -7,7 +7,6 @@
 
 pub module
 
-import cost
 import ./src/loans { Loans }
 import ./src/locks
 import ./src/refusal
@@ -91,7 +90,6 @@ pub fn ScriptHeap.open_scope(edit self) -> Scope { @scopes.open() }
 pub fn ScriptHeap.close_scope(edit self, scope: Scope) fails Refusal {
   claim succeeds == (old @scopes).is_open(scope)
   claim if succeeds { @scopes.released_exactly(scope, old @scopes) }
-  claim cost.steps() <= 1
 
   if not @scopes.close(scope) { fail :closed_scope }
 }

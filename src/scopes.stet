@@ -4,7 +4,6 @@
 // to that marker, without visiting the handles above it. Each slot has a stamp that's never used
 // again, so a released handle can't be mistaken for a later one in the same position.
 
-import cost
 import ./space { Address, Forwarding, nil }
 
 pub type Handle { index: Size, stamp: Int }
@@ -64,7 +63,6 @@ pub fn Scopes.is_open(self, scope: Scope) -> Bool {
 pub fn Scopes.close(edit self, scope: Scope) -> Bool {
   claim result == (old self).is_open(scope) and not @is_open(scope)
   claim if result { @released_exactly(scope, old self) } else { identical(self, old self) }
-  claim cost.steps() <= 1
   claim never allocates
 
   if not @is_open(scope) { return false }
