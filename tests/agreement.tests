@@ -64,9 +64,12 @@ fn expect_same_state(host: Host, plain: Model) {
   expect heap.used() == plain.used() and heap.collections == plain.collections
   expect heap.is_collection_waiting == plain.is_waiting
   expect host.handles.size == plain.handles.size and host.tickets.size == plain.requests.size
+  addresses = plain.addresses()
   for number, handle in host.handles {
     expect heap.is_live(handle) == plain.is_live(number)
     if plain.is_live(number) {
+      expect heap.address(handle) == addresses[plain.handles[number].object]
+      expect heap.shape(handle) == plain.shape(number)
       expect reading(() => copy heap.read(handle)) == reading(() => plain.read(number))
     }
   }

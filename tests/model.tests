@@ -36,6 +36,21 @@ pub fn Model.used(self) -> Int {
   @objects.sum(object => if object.is_collected { 0 } else { object.size() })
 }
 
+// Objects lie end to end in the order that they were made, and an address is that of the contents.
+pub fn Model.addresses(self) -> List<Int> {
+  var used = 0
+  @objects.map(object => {
+    address = used + 8
+    if not object.is_collected { used += object.size() }
+    address
+  })
+}
+
+pub fn Model.shape(self, handle: Int) -> Shape {
+  object = @objects[@handles[handle].object]
+  if object.is_record { :record(object.fields.size) } else { :array(object.bytes.size) }
+}
+
 pub fn Model.is_live(self, handle: Int) -> Bool {
   @open_scopes.has(@handles[handle].scope else return true)
 }
