@@ -11,8 +11,9 @@ import ./src/loans { Loans }
 import ./src/locks
 import ./src/refusal
 import ./src/scopes { Scopes }
-import ./src/space { Address, Space, nil }
+import ./src/space { Offset, Space, nil }
 import ./src/tickets { Tickets }
+import ./src/tuning { Tuning }
 
 pub type Access = locks.Access
 pub type Handle = scopes.Handle
@@ -72,14 +73,16 @@ spec fn ScriptHeap.is_unmoved_from(self, before: ScriptHeap) -> Bool {
 }
 
 // Makes a heap of a fixed number of bytes. `Shape.footprint` says how many an object takes.
-pub fn ScriptHeap.new(capacity: Size) -> ScriptHeap {
-  ScriptHeap { space: Space(capacity), scopes: Scopes(), loans: Loans(), tickets: Tickets() }
+pub fn ScriptHeap.new(capacity: Size) -> ScriptHeap { ScriptHeap.tuned(capacity, Tuning {}) }
+
+fn ScriptHeap.tuned(capacity: Size, sizes: Tuning) -> ScriptHeap {
+  ScriptHeap { space: Space(capacity, sizes), scopes: Scopes(), loans: Loans(), tickets: Tickets() }
 }
 
 pub fn ScriptHeap.capacity(self) -> Size { @space.capacity() }
 
 // The bytes that objects take, including garbage that hasn't been collected.
-pub fn ScriptHeap.used(self) -> Size { @space.used }
+pub fn ScriptHeap.used(self) -> Size { @space.used() }
 
 // Scopes
 
@@ -101,7 +104,7 @@ pub fn ScriptHeap.close_scope_passing(edit self, scope: Scope, handle: Handle) -
   claim if succeeds { @scopes.get(result) == (old @scopes).get(handle) }
   claim if succeeds { @scopes.released_exactly(scope, old @scopes) }
 
-  object = @address(handle)
+  object = @offset(handle)
   @close_scope(scope)
   @scopes.hold(object)
 }
@@ -116,7 +119,7 @@ pub fn ScriptHeap.close_scope_passing_all(
     == ((old @scopes).is_open(scope) and every handle in handles { (old self).is_live(handle) })
   claim if succeeds { @scopes.released_exactly(scope, old @scopes) }
 
-  objects = handles.map(handle => @address(handle))
+  objects = handles.map(handle => @offset(handle))
   @close_scope(scope)
   var passed = List<Handle>()
   for object in objects { passed.push(@scopes.hold(object)) }
@@ -147,13 +150,19 @@ pub fn ScriptHeap.is_live(self, handle: Handle) -> Bool { @scopes.get(handle) is
 pub fn ScriptHeap.address(self, handle: Handle) -> Size fails Refusal {
   claim succeeds == @is_live(handle)
 
+  @space.address(@offset(handle))
+}
+
+fn ScriptHeap.offset(self, handle: Handle) -> Offset fails Refusal {
+  claim succeeds == @is_live(handle)
+
   @scopes.get(handle) else fail :released_handle
 }
 
 pub fn ScriptHeap.shape(self, handle: Handle) -> Shape fails Refusal {
   claim succeeds == @is_live(handle)
 
-  @space.shape(@address(handle))
+  @space.shape(@offset(handle))
 }
 
 // Returns a new handle to what a field refers to, or none if it's empty.
@@ -169,7 +178,7 @@ pub fn ScriptHeap.set_field(edit self, record: Handle, index: Int, target: Handl
   claim if succeeds and target is some(handle) { (old self).is_live(handle) }
 
   object = @record_with_field(record, index)
-  target_object = if target is some(handle) { @address(handle) } else { nil }
+  target_object = if target is some(handle) { @offset(handle) } else { nil }
   @space.set_field(object, index, target_object)
 }
 
@@ -177,7 +186,7 @@ pub fn ScriptHeap.set_field(edit self, record: Handle, index: Int, target: Handl
 pub fn ScriptHeap.read(self, array: Handle) -> [u8] fails Refusal {
   claim if succeeds { @is_live(array) }
 
-  object = @array_address(array)
+  object = @array_offset(array)
   if not @loans.allow(object, :read_only) { fail :already_borrowed }
   @space.bytes(object)
 }
@@ -186,21 +195,22 @@ pub fn ScriptHeap.read(self, array: Handle) -> [u8] fails Refusal {
 pub fn ScriptHeap.write(edit self, array: Handle, at: Int, bytes: [u8]) fails Refusal {
   claim if succeeds { (old self).is_live(array) }
 
-  object = @array_address(array)
+  object = @array_offset(array)
   if not @loans.allow(object, :read_write) { fail :already_borrowed }
+  @space.expect_writes(object)
   edit contents = @space.bytes(object)
   if not 0 <= at <= contents.size - bytes.size { fail :out_of_bounds }
   contents[at..at + bytes.size].copy_from(bytes)
 }
 
-fn ScriptHeap.array_address(self, handle: Handle) -> Address fails Refusal {
-  object = @address(handle)
+fn ScriptHeap.array_offset(self, handle: Handle) -> Offset fails Refusal {
+  object = @offset(handle)
   if @space.is_record(object) { fail :not_an_array }
   object
 }
 
-fn ScriptHeap.record_with_field(self, handle: Handle, index: Int) -> Address fails Refusal {
-  object = @address(handle)
+fn ScriptHeap.record_with_field(self, handle: Handle, index: Int) -> Offset fails Refusal {
+  object = @offset(handle)
   if not @space.is_record(object) { fail :not_a_record }
   if not 0 <= index < @space.field_count(object) { fail :out_of_bounds }
   object
@@ -227,19 +237,22 @@ pub fn ScriptHeap.borrow(
 
   claim if succeeds { @loans.is_direct(result) == (result.mode == :direct) }
 
-  object = @array_address(array)
+  object = @array_offset(array)
   mode = if @is_collection_waiting { Mode.copied } else { prefer }
-  @loans.begin(object, @space.bytes(object), borrower, mode, access) else fail :already_borrowed
+  if not @loans.allow(object, access) { fail :already_borrowed }
+  if mode == :direct and access == :read_write { @space.expect_writes(object) }
+  buffer = if mode == :copied { @space.copy_of(object) } else { List<u8>() }
+  @loans.begin(object, buffer, borrower, mode, access)
 }
 
 // The borrowed bytes, to read.
 pub fn ScriptHeap.readable(self, loan: Loan) -> [u8] fails Refusal {
-  if @readable_address(loan) is some(array) { @space.bytes(array) } else { @loans.buffer(loan) }
+  if @readable_offset(loan) is some(array) { @space.bytes(array) } else { @loans.buffer(loan) }
 }
 
 // The borrowed bytes, to change in place, as in `sharpen(edit heap.writable(loan))`.
 pub fn ScriptHeap.writable(self, loan: Loan) -> edit [u8] fails Refusal {
-  if @writable_address(loan) is some(array) { @space.bytes(array) } else { @loans.buffer(loan) }
+  if @writable_offset(loan) is some(array) { @space.bytes(array) } else { @loans.buffer(loan) }
 }
 
 // Lets `filter` read one loan's bytes while it edits another's, without copying either.
@@ -249,7 +262,7 @@ pub fn ScriptHeap.transform<E>(
   target: Loan,
   filter: fn([u8], edit [u8]) fails E,
 ) fails Refusal | E {
-  (from, to) = (@readable_address(source), @writable_address(target))
+  (from, to) = (@readable_offset(source), @writable_offset(target))
   if source == target { fail :already_borrowed }
   match (from, to) {
     (some(input), some(output)) => @space.transform(input, output, filter)
@@ -260,14 +273,14 @@ pub fn ScriptHeap.transform<E>(
 }
 
 // Where a loan's bytes are in the space, or none if it has a copy.
-fn ScriptHeap.readable_address(self, loan: Loan) -> Address? fails Refusal {
+fn ScriptHeap.readable_offset(self, loan: Loan) -> Offset? fails Refusal {
   terms = @loans.terms(loan) else fail :ended_loan
   if terms.mode == :direct { terms.array } else { none }
 }
 
-fn ScriptHeap.writable_address(self, loan: Loan) -> Address? fails Refusal {
+fn ScriptHeap.writable_offset(self, loan: Loan) -> Offset? fails Refusal {
   if @loans.terms(loan)?.access == :read_only { fail :read_only_loan }
-  @readable_address(loan)
+  @readable_offset(loan)
 }
 
 // Ends a borrow, and writes a writer's copy back to wherever the array is now. If a collection was
@@ -279,8 +292,10 @@ pub fn ScriptHeap.end_borrow(edit self, loan: Loan) fails Refusal {
 
   terms = @loans.end(loan) else fail :ended_loan
   if terms.mode == :copied {
-    if terms.access == :read_write { @space.bytes(terms.array).copy_from(terms.buffer) }
-    @loans.recycle(terms)
+    match terms.access {
+      :read_write => @space.write_back(terms.array, take terms.buffer)
+      :read_only => @space.discard_copy(terms.array, take terms.buffer)
+    }
   } else if @is_collection_waiting {
     @tickets.note_finished(terms.borrower)
     if @loans.direct_count == 0 {

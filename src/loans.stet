@@ -1,7 +1,7 @@
 // The borrows that haven't ended, and the copies that they were given.
 
 import ./locks { Access, Locks }
-import ./space { Address, Forwarding }
+import ./space { Offset, Forwarding }
 
 // A direct borrow works on the array where it lies, and postpones collection until it ends. A
 // copied one works on a copy, which is written back when it ends.
@@ -11,17 +11,16 @@ pub type Mode = direct | copied
 pub type Loan { id: Int, pub readonly mode: Mode }
 
 pub type Terms {
-  pub readonly array: Address,
+  pub readonly array: Offset,
   pub readonly borrower: Text,
   pub readonly mode: Mode,
   pub readonly access: Access,
-  pub readonly buffer: List<u8>,  // The copy. It's empty for a direct borrow.
+  pub buffer: List<u8>,  // The copy. It's empty for a direct borrow.
 }
 
 pub type Loans {
   open: Map<Int, Terms>,
   locks: Locks,
-  spare: List<u8> = [],  // The last copy that was returned. A collection frees it.
   next_id: Int = 0,
   pub readonly direct_count: Size = 0,
 }
@@ -30,35 +29,22 @@ pub type Loans {
 
 pub fn Loans.new() -> Loans { Loans { open: Map(), locks: Locks() } }
 
-// Returns none if the borrow would conflict with another of the same array.
+// The borrow mustn't conflict with another of the same array.
 pub fn Loans.begin(
   edit self,
-  array: Address,
-  contents: [u8],
+  array: Offset,
+  take buffer: List<u8>,
   borrower: Str,
   mode: Mode,
   access: Access,
-) -> Loan? {
-  if not @locks.acquire(array, access) { return none }
-  buffer = if mode == :copied { @copy_of(contents) } else { List<u8>() }
+) -> Loan {
+  if not @locks.acquire(array, access) { panic("the caller has asked `allow`") }
   id = @next_id
   @next_id += 1
   @open[id] = Terms { array, borrower, mode, access, buffer }
   if mode == :direct { @direct_count += 1 }
   Loan { id, mode }
 }
-
-// A desk's photos are mostly one size, and faulting in fresh pages costs more than the copy does.
-fn Loans.copy_of(edit self, contents: [u8]) -> List<u8> {
-  claim result == contents
-
-  if @spare.size != contents.size { return copy contents }
-  @spare.copy_from(contents)
-  replace(edit @spare, [])
-}
-
-// Keeps an ended loan's buffer for the next copy.
-pub fn Loans.recycle(edit self, take terms: Terms) { @spare = take terms.buffer }
 
 // Returns none if the loan had already ended.
 pub fn Loans.end(edit self, loan: Loan) -> Terms? {
@@ -83,7 +69,7 @@ pub fn Loans.transform<E>(
   @open.edit_two(source.id, target.id, (from, to) => filter(from.buffer, edit to.buffer))
 }
 
-pub fn Loans.allow(self, array: Address, access: Access) -> Bool { @locks.allow(array, access) }
+pub fn Loans.allow(self, array: Offset, access: Access) -> Bool { @locks.allow(array, access) }
 
 // Who has each direct borrow, oldest first.
 pub fn Loans.direct_borrowers(self) -> List<Text> {
@@ -92,14 +78,13 @@ pub fn Loans.direct_borrowers(self) -> List<Text> {
 }
 
 // A loan keeps its array alive, even after the scope that it was made in has closed.
-pub fn Loans.roots(self) -> List<Address> { @open.map((_, terms) => terms.array) }
+pub fn Loans.roots(self) -> List<Offset> { @open.map((_, terms) => terms.array) }
 
 pub fn Loans.forward(edit self, forwarding: Forwarding) {
   claim @direct_count == old @direct_count
 
-  for _, edit terms in @open { terms.array = forwarding.new_address(terms.array) }
+  for _, edit terms in @open { terms.array = forwarding.new_offset(terms.array) }
   @locks.forward(forwarding)
-  @spare = List<u8>()
 }
 
 pub spec fn Loans.is_direct(self, loan: Loan) -> Bool {

@@ -4,13 +4,13 @@
 // to that marker, without visiting the handles above it. Each slot has a stamp that's never used
 // again, so a released handle can't be mistaken for a later one in the same position.
 
-import ./space { Address, Forwarding, nil }
+import ./space { Offset, Forwarding, nil }
 
 pub type Handle { index: Size, stamp: Int }
 pub type Scope { index: Size, stamp: Int }
 
 // A scope's marker has nil as its object.
-type Slot { stamp: Int, object: Address }
+type Slot { stamp: Int, object: Offset }
 
 pub type Scopes { slots: List<Slot>, next_stamp: Int }
   claim every slot in @slots { slot.stamp < @next_stamp }
@@ -32,7 +32,7 @@ pub fn Scopes.open(edit self) -> Scope {
 }
 
 // Makes a handle in the innermost scope.
-pub fn Scopes.hold(edit self, object: Address) -> Handle {
+pub fn Scopes.hold(edit self, object: Offset) -> Handle {
   claim @get(result) == object
   claim every scope: Scope {
     if (old self).is_open(scope) { result.is_newer_than(scope) }
@@ -42,7 +42,7 @@ pub fn Scopes.hold(edit self, object: Address) -> Handle {
   Handle { index, stamp }
 }
 
-fn Scopes.push(edit self, object: Address) -> (Size, Int) {
+fn Scopes.push(edit self, object: Offset) -> (Size, Int) {
   (index, stamp) = (@slots.size, @next_stamp)
   @next_stamp += 1
   @slots.push(Slot { stamp, object })
@@ -50,7 +50,7 @@ fn Scopes.push(edit self, object: Address) -> (Size, Int) {
 }
 
 // Returns none if the handle's scope has closed.
-pub fn Scopes.get(self, handle: Handle) -> Address? {
+pub fn Scopes.get(self, handle: Handle) -> Offset? {
   slot = try @slots.get(handle.index)
   if slot.stamp == handle.stamp { slot.object } else { none }
 }
@@ -70,10 +70,10 @@ pub fn Scopes.close(edit self, scope: Scope) -> Bool {
   true
 }
 
-pub fn Scopes.roots(self) -> List<Address> { @slots.map(slot => slot.object) }
+pub fn Scopes.roots(self) -> List<Offset> { @slots.map(slot => slot.object) }
 
 pub fn Scopes.forward(edit self, forwarding: Forwarding) {
-  for edit slot in @slots { slot.object = forwarding.new_address(slot.object) }
+  for edit slot in @slots { slot.object = forwarding.new_offset(slot.object) }
 }
 
 // Whether the handle has been given out, and is now refused.

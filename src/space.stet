@@ -1,17 +1,29 @@
 // The block of memory that holds the script's objects, their layout in it, and its compaction.
 //
-// An object is a header word and then a body, padded to a whole word. The header has the body's
-// size in bytes, shifted left by one, and its low bit is set for a record. An array's body is raw
-// bytes, and a record's is one address for each field.
+// An object is a header word and then a body, padded to a whole word. A record's body is one offset
+// for each field, and a small array's is its bytes. A large array has only a stub here, whose body
+// is its number in `LargeArrays`.
+//
+// The host isn't shown that. It sees each object at the address that it would have if all of them
+// lay end to end at their full size.
 
+import ./large_arrays { LargeArrays }
 import ./live_map { LiveMap, Ranks }
+import ./tuning { Tuning }
 
 const word = 8
 
-// The offset of an object's body. A header comes first, so no object is at `nil`.
-pub type Address = Size
+// A header has these two flags, and above them the size of the body in bytes.
+const record_flag: u64 = 1
+const large_flag: u64 = 2
+const size_shift = 2
 
-pub const nil: Address = 0
+const stub_size = 2 * word
+
+// Where an object's body is in the space. A header comes first, so no object is at `nil`.
+pub type Offset = Size
+
+pub const nil: Offset = 0
 
 // What to allocate: an array of so many bytes, or a record of so many fields.
 pub type Shape = array(Size) | record(Size)
@@ -28,61 +40,115 @@ pub fn Shape.footprint(self) -> Int { padded_with_header(@body_size()) }
 
 fn padded_with_header(body_size: Int) -> Int { (body_size + 2 * word - 1) & ~(word - 1) }
 
-// Objects lie end to end in the first `used` bytes. The memory is never resized, since that could
-// move a directly borrowed array.
-pub type Space { memory: List<u8>, pub readonly used: Size } where used <= memory.size
+// Objects lie end to end below `top`. The memory is never resized, since that could move a directly
+// borrowed array, and its pages cost nothing until they're touched.
+pub type Space { memory: List<u8>, top: Size, large: LargeArrays, tuning: Tuning }
 
-pub fn Space.new(capacity: Size) -> Space {
-  Space { memory: List.filled(capacity, u8(0)), used: 0 }
+pub fn Space.new(capacity: Size, tuning: Tuning = Tuning {}) -> Space {
+  Space { memory: List.filled(capacity, u8(0)), top: 0, large: LargeArrays(), tuning }
 }
 
 pub fn Space.capacity(self) -> Size { @memory.size }
 
+pub fn Space.used(self) -> Size { @top + @large.extra }
+
+// Where the host sees an object.
+pub fn Space.address(self, object: Offset) -> Size { object + @large.extra_below(object) }
+
 // Adds an object whose bytes are 0, or whose fields are nil. Returns none if it doesn't fit.
-pub fn Space.allocate(edit self, shape: Shape) -> Address? {
-  start = @used
-  end = start + shape.footprint()
-  if end > @memory.size { return none }
-  @memory.store_le64(start, u64(shape.body_size() * 2 + Int(shape is :record(_))))
-  @memory[start + word..end].fill(0)
-  @used = end
+pub fn Space.allocate(edit self, shape: Shape) -> Offset? {
+  if shape.footprint() > @capacity() - @used() { return none }
+  match shape {
+    :record(_) => @add(record_flag, shape.body_size())
+    :array(size) if size < @tuning.large_array => @add(0, size)
+    :array(size) => {
+      stub = @add(large_flag, word)
+      @memory.store_le64(stub, u64(@large.add(stub, size, shape.footprint() - stub_size)))
+      @large.limit_spares(@capacity() - @used())
+      stub
+    }
+  }
+}
+
+fn Space.add(edit self, flags: u64, body_size: Size) -> Offset {
+  start = @top
+  @top += padded_with_header(body_size)
+  @memory.store_le64(start, (u64(body_size) << size_shift) | flags)
+  @memory[start + word..@top].fill(0)
   start + word
 }
 
-fn Space.header(self, object: Address) -> u64 { @memory.load_le64(object - word) }
+fn Space.header(self, object: Offset) -> u64 { @memory.load_le64(object - word) }
 
-pub fn Space.is_record(self, object: Address) -> Bool { (@header(object) & 1) == 1 }
+pub fn Space.is_record(self, object: Offset) -> Bool { (@header(object) & record_flag) != 0 }
 
-fn Space.body_size(self, object: Address) -> Size { Size(@header(object) >> 1) }
+fn Space.is_large(self, array: Offset) -> Bool { (@header(array) & large_flag) != 0 }
 
-pub fn Space.field_count(self, record: Address) -> Size { @body_size(record) / word }
+fn Space.body_size(self, object: Offset) -> Size { Size(@header(object) >> size_shift) }
 
-pub fn Space.shape(self, object: Address) -> Shape {
-  if @is_record(object) { :record(@field_count(object)) } else { :array(@body_size(object)) }
+fn Space.number(self, stub: Offset) -> Size { Size(@memory.load_le64(stub)) }
+
+pub fn Space.field_count(self, record: Offset) -> Size { @body_size(record) / word }
+
+pub fn Space.shape(self, object: Offset) -> Shape {
+  if @is_record(object) { :record(@field_count(object)) } else { :array(@bytes(object).size) }
 }
 
-pub fn Space.field(self, record: Address, index: Size) -> Address {
+pub fn Space.field(self, record: Offset, index: Size) -> Offset {
   Size(@memory.load_le64(record + index * word))
 }
 
-pub fn Space.set_field(edit self, record: Address, index: Size, target: Address) {
+pub fn Space.set_field(edit self, record: Offset, index: Size, target: Offset) {
   @memory.store_le64(record + index * word, u64(target))
 }
 
-pub fn Space.bytes(self, array: Address) -> edit [u8] { @memory[array..array + @body_size(array)] }
+// Call `expect_writes` before you edit them.
+pub fn Space.bytes(self, array: Offset) -> edit [u8] {
+  if @is_large(array) {
+    @large.bytes(@number(array))
+  } else {
+    @memory[array..array + @body_size(array)]
+  }
+}
+
+pub fn Space.expect_writes(edit self, array: Offset) {
+  if @is_large(array) { @large.expect_writes(@number(array)) }
+}
+
+pub fn Space.copy_of(edit self, array: Offset) -> List<u8> {
+  if @is_large(array) { @large.copy_of(@number(array)) } else { copy @bytes(array) }
+}
+
+pub fn Space.write_back(edit self, array: Offset, take changed: List<u8>) {
+  if @is_large(array) {
+    @large.write_back(@number(array), changed)
+  } else {
+    @bytes(array).copy_from(changed)
+  }
+}
+
+pub fn Space.discard_copy(edit self, array: Offset, take unchanged: List<u8>) {
+  if @is_large(array) { @large.discard_copy(@number(array), unchanged) }
+}
 
 // Lets `filter` read one array while it edits a different one.
 pub fn Space.transform<E>(
   edit self,
-  source: Address,
-  target: Address,
+  source: Offset,
+  target: Offset,
   filter: fn([u8], edit [u8]) fails E,
 ) fails E {
-  (source_size, target_size) = (@body_size(source), @body_size(target))
-  if source < target {
-    filter(@memory[..target][source..source + source_size], edit @memory[target..][..target_size])
-  } else {
-    filter(@memory[source..][..source_size], edit @memory[..source][target..target + target_size])
+  (source_end, target_size) = (source + @body_size(source), @body_size(target))
+  match (@is_large(source), @is_large(target)) {
+    (true, true) => @large.transform(@number(source), @number(target), filter)
+    (true, false) => filter(@large.bytes(@number(source)), edit @memory[target..][..target_size])
+    (false, true) => filter(@memory[source..source_end], edit @large.bytes(@number(target)))
+    (false, false) if source < target =>
+      filter(@memory[..target][source..source_end], edit @memory[target..][..target_size])
+    (false, false) => filter(
+      @memory[source..][..source_end - source],
+      edit @memory[..source][target..][..target_size],
+    )
   }
 }
 
@@ -90,34 +156,39 @@ pub fn Space.transform<E>(
 pub type Forwarding { ranks: Ranks }
 
 // Nil stays nil, since no word is below it.
-pub fn Forwarding.new_address(self, object: Address) -> Address {
+pub fn Forwarding.new_offset(self, object: Offset) -> Offset {
   @ranks.live_below(object / word) * word
 }
 
 // Slides all that the roots reach to the bottom of the space, in order. A root may be nil. The
 // caller has to update the addresses that it holds.
 //
-// Sliding needs no second space, and a long-lived photo sinks to the bottom and isn't copied again.
-// Garbage is never read.
-pub fn Space.compact(edit self, take roots: List<Address>) -> Forwarding {
+// Sliding needs no second space, and garbage is never read.
+pub fn Space.compact(edit self, take roots: List<Offset>) -> Forwarding {
   live = @mark(roots)
   forwarding = Forwarding { ranks: live.ranks() }
-  var from = 0, used = 0
+  @large.sweep((stub, number) => {
+    if not live.has(stub / word) { return none }
+    @memory.store_le64(stub, u64(number))
+    forwarding.new_offset(stub)
+  })
+
+  var from = 0, top = 0
   while live.next_run(from) is some((first_word, end_word)) {
     (start, end) = (first_word * word, end_word * word)
     @forward_fields(start, end, forwarding)
-    if start != used { @memory.copy_items(start, used, end - start) }
-    used += end - start
+    if start != top { @memory.copy_items(start, top, end - start) }
+    top += end - start
     from = end_word
   }
 
-  @used = used
+  @top = top
   forwarding
 }
 
 // This keeps its own stack, since a script's list can be longer than recursion could follow.
-fn Space.mark(self, take pending: List<Address>) -> LiveMap {
-  var live = LiveMap(@used / word)
+fn Space.mark(self, take pending: List<Offset>) -> LiveMap {
+  var live = LiveMap(@top / word)
   while pending.pop() is some(object) {
     if object == nil { continue }
     start = object - word
@@ -140,7 +211,7 @@ fn Space.forward_fields(edit self, start: Size, end: Size, forwarding: Forwardin
   while object <= end {
     if @is_record(object) {
       for index in 0..@field_count(object) {
-        @set_field(object, index, forwarding.new_address(@field(object, index)))
+        @set_field(object, index, forwarding.new_offset(@field(object, index)))
       }
     }
 
@@ -148,4 +219,4 @@ fn Space.forward_fields(edit self, start: Size, end: Size, forwarding: Forwardin
   }
 }
 
-fn Space.footprint(self, object: Address) -> Int { padded_with_header(@body_size(object)) }
+fn Space.footprint(self, object: Offset) -> Int { padded_with_header(@body_size(object)) }

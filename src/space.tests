@@ -19,7 +19,7 @@ test "the space can be filled to its last byte, and no further" {
   expect space.allocate(:array(25)) is none and space.allocate(:record(1 << 56)) is none
   expect space.allocate(:array(16)) == 8
   empty = try space.allocate(:array(0))
-  expect space.bytes(empty).is_empty() and space.used == space.capacity()
+  expect space.bytes(empty).is_empty() and space.used() == space.capacity()
   expect space.allocate(:array(0)) is none
 }
 
@@ -33,8 +33,8 @@ test "compaction keeps a reachable cycle and drops an unreachable one" {
   space.set_field(photo, 0, pixels)
   space.set_field(photo, 1, photo)
 
-  moved = space.compact([nil, photo, photo]).new_address(photo)
-  expect moved == photo - 16 and space.used == 48
+  moved = space.compact([nil, photo, photo]).new_offset(photo)
+  expect moved == photo - 16 and space.used() == 48
   expect space.bytes(space.field(moved, 0)) == [1, 2, 3]
   expect space.field(moved, 1) == moved and space.field(moved, 2) == nil
 }
@@ -52,12 +52,12 @@ test "an empty array at the very end survives" {
   var space = Space(512)
   _ = try space.allocate(:array(496))
   empty = try space.allocate(:array(0))
-  expect space.compact([empty]).new_address(empty) == 8
-  expect space.shape(8) == :array(0) and space.used == 8
+  expect space.compact([empty]).new_offset(empty) == 8
+  expect space.shape(8) == :array(0) and space.used() == 8
 }
 
 test "exactly the kept arrays survive, with their bytes" (arrays: List<(u8, Bool)>) {
-  var space = Space(arrays.size * 2048), kept = List<(Address, List<u8>)>()
+  var space = Space(arrays.size * 2048), kept = List<(Offset, List<u8>)>()
   for number, (size, is_kept) in arrays {
     contents = List.filled_by(Int(size) * 7, at => u8.wrap(at + number))
     array = try space.allocate(:array(contents.size))
@@ -66,10 +66,8 @@ test "exactly the kept arrays survive, with their bytes" (arrays: List<(u8, Bool
   }
 
   forwarding = space.compact(kept.map(((array, _)) => array))
-  expect space.used == kept.sum(((_, contents)) => 8 + contents.size.round_up(8))
-  for (array, contents) in kept {
-    expect space.bytes(forwarding.new_address(array)) == contents
-  }
+  expect space.used() == kept.sum(((_, contents)) => 8 + contents.size.round_up(8))
+  for (array, contents) in kept { expect space.bytes(forwarding.new_offset(array)) == contents }
 }
 
 test "a very long list survives" {
@@ -81,7 +79,7 @@ test "a very long list survives" {
     head = link
   }
 
-  head = space.compact([head]).new_address(head)
+  head = space.compact([head]).new_offset(head)
   for _ in 0..200_000 { head = space.field(head, 0) }
-  expect head == nil and space.used == 200_000 * 16
+  expect head == nil and space.used() == 200_000 * 16
 }

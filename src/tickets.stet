@@ -1,6 +1,6 @@
 // The allocations that had to wait for a collection, and who held them up.
 
-import ./space { Address, Forwarding, Shape, Space }
+import ./space { Offset, Forwarding, Shape, Space }
 
 // Stands for one queued allocation. Its id is never used again.
 pub type Ticket { id: Int }
@@ -13,9 +13,9 @@ pub data Holdup { borrower: Text, has_ended: Bool }
 type Request { finished_before: Size, state: State }
 
 // An answer has no object if there wasn't room.
-type State = waiting(Shape) | answered(Address?, Frozen<List<Text>>)
+type State = waiting(Shape) | answered(Offset?, Frozen<List<Text>>)
 
-pub type Progress = waiting | granted(Address) | no_room
+pub type Progress = waiting | granted(Offset) | no_room
 
 pub type Tickets {
   requests: Map<Int, Request> = Map(),
@@ -83,7 +83,7 @@ pub fn Tickets.remove(edit self, ticket: Ticket) -> Bool {
 }
 
 // A granted object has no handle until its ticket is redeemed, so the ticket keeps it alive.
-pub fn Tickets.roots(self) -> List<Address> {
+pub fn Tickets.roots(self) -> List<Offset> {
   @requests.filter_map((_, request) => if request.state is :answered(object, _) {
     object
   } else {
@@ -93,7 +93,7 @@ pub fn Tickets.roots(self) -> List<Address> {
 
 pub fn Tickets.forward(edit self, forwarding: Forwarding) {
   for _, edit request in @requests {
-    if edit request.state is :answered(some(object), _) { object = forwarding.new_address(object) }
+    if edit request.state is :answered(some(object), _) { object = forwarding.new_offset(object) }
   }
 }
 

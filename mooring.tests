@@ -1,9 +1,9 @@
 // Makes the same random calls on the heap and its model, and compares all that a host can see.
+// It's beside mooring.stet so that it can tune the heap.
 
-import mooring { Access, Handle, Loan, Mode, Refusal, Scope, ScriptHeap, Shape, Ticket }
 import random { Rng }
-import ./helpers { paint }
-import ./model { Model }
+import ./tests/helpers { paint }
+import ./tests/model { Model }
 
 // Handles, scopes, loans and tickets go by their numbers in the model.
 type Step =
@@ -31,7 +31,8 @@ type Host {
 
 test "the heap agrees with its model" (seed: u32, extra_room: u8) {
   capacity = 200 + 4 * Int(extra_room)
-  var rng = random.new(seed), host = Host { heap: ScriptHeap(capacity) }, plain = Model { capacity }
+  var rng = random.new(seed), plain = Model { capacity }
+  var host = Host { heap: ScriptHeap.tuned(capacity, random_tuning(edit rng)) }
   for _ in 0..400 {
     step = random_step(edit rng, plain) else continue
     pinned = pinned_addresses(host, plain)
@@ -43,6 +44,10 @@ test "the heap agrees with its model" (seed: u32, extra_room: u8) {
       if pinned.get(loan) is some(before) { expect address == before }
     }
   }
+}
+
+fn random_tuning(edit rng: Rng) -> Tuning {
+  if rng.below(4) == 0 { Tuning {} } else { Tuning { large_array: 1 + rng.below(40) } }
 }
 
 // Where each direct loan's array is, if a handle can still tell us.

@@ -1,0 +1,84 @@
+// The bytes of large arrays, which are kept outside the space so that compaction needn't copy them.
+//
+// Each has a small stub in the space, which is marked and moved like any other object.
+
+import ./buffers { Buffers }
+
+type LargeArray {
+  bytes: List<u8>,
+  is_blank: Bool,  // Nothing has had the chance to write to it.
+  stub: Size,
+  extra: Size,         // What it counts for in the heap, beyond its stub.
+  extra_before: Size,  // The same, for all the arrays before it.
+}
+
+// The arrays are in the order of their stubs, and each stub has its array's number.
+pub type LargeArrays {
+  arrays: List<LargeArray> = [],
+  buffers: Buffers = Buffers(),
+  pub readonly extra: Size = 0,
+}
+
+pub fn LargeArrays.new() -> LargeArrays { LargeArrays {} }
+
+// Adds an array of zeros, and returns its number.
+pub fn LargeArrays.add(edit self, stub: Size, size: Size, extra: Size) -> Size {
+  bytes = @buffers.zeros(size)
+  @arrays.push(LargeArray { bytes, is_blank: true, stub, extra, extra_before: @extra })
+  @extra += extra
+  @arrays.size - 1
+}
+
+// Call `expect_writes` before you edit them.
+pub fn LargeArrays.bytes(self, number: Size) -> edit [u8] { @arrays[number].bytes }
+
+pub fn LargeArrays.expect_writes(edit self, number: Size) { @arrays[number].is_blank = false }
+
+// Lets `filter` read one array while it edits a different one.
+pub fn LargeArrays.transform<E>(
+  edit self,
+  source: Size,
+  target: Size,
+  filter: fn([u8], edit [u8]) fails E,
+) fails E {
+  @arrays.edit_two(source, target, (from, to) => filter(from.bytes, edit to.bytes))
+}
+
+pub fn LargeArrays.copy_of(edit self, number: Size) -> List<u8> {
+  array = @arrays[number]
+  if array.is_blank { @buffers.zeros(array.bytes.size) } else { @buffers.copy_of(array.bytes) }
+}
+
+// The copy's buffer becomes the array's, so its bytes aren't copied a second time.
+pub fn LargeArrays.write_back(edit self, number: Size, take changed: List<u8>) {
+  edit array = @arrays[number]
+  @buffers.give_back(replace(edit array.bytes, changed), array.is_blank)
+  array.is_blank = false
+}
+
+// Takes back a reader's copy.
+pub fn LargeArrays.discard_copy(edit self, number: Size, take unchanged: List<u8>) {
+  @buffers.give_back(unchanged, @arrays[number].is_blank)
+}
+
+// What the arrays whose stubs are below an offset count for, beyond those stubs.
+pub fn LargeArrays.extra_below(self, offset: Size) -> Size {
+  @arrays.get(@arrays.partition_point(array => array.stub < offset))?.extra_before else @extra
+}
+
+// Follows a compaction. `new_stub` is given an array's stub and its next number, and returns where
+// the stub is going, or none if it's garbage.
+pub fn LargeArrays.sweep(edit self, new_stub: fn(Size, Size) -> Size?) {
+  @extra = 0
+  for array in take @arrays.take() {
+    if new_stub(array.stub, @arrays.size) is some(stub) {
+      extra_before = @extra
+      @extra += array.extra
+      @arrays.push(LargeArray { ..array, stub, extra_before })
+    } else {
+      @buffers.give_back(take array.bytes, array.is_blank)
+    }
+  }
+}
+
+pub fn LargeArrays.limit_spares(edit self, bytes: Size) { @buffers.keep_at_most(bytes) }
