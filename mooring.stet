@@ -8,14 +8,13 @@
 pub module
 
 import ./src/loans { Loans }
-import ./src/locks
 import ./src/refusal
 import ./src/scopes { Scopes }
 import ./src/space { Offset, Space, nil }
 import ./src/tickets { Tickets }
 import ./src/tuning { Tuning }
 
-pub type Access = locks.Access
+pub type Access = space.Access
 pub type Handle = scopes.Handle
 pub type Holdup = tickets.Holdup
 pub type Loan = loans.Loan
@@ -187,7 +186,7 @@ pub fn ScriptHeap.read(self, array: Handle) -> [u8] fails Refusal {
   claim if succeeds { @is_live(array) }
 
   object = @array_offset(array)
-  if not @loans.allow(object, :read_only) { fail :already_borrowed }
+  if not @space.allows(object, :read_only) { fail :already_borrowed }
   @space.bytes(object)
 }
 
@@ -196,7 +195,7 @@ pub fn ScriptHeap.write(edit self, array: Handle, at: Int, bytes: [u8]) fails Re
   claim if succeeds { (old self).is_live(array) }
 
   object = @array_offset(array)
-  if not @loans.allow(object, :read_write) { fail :already_borrowed }
+  if not @space.allows(object, :read_write) { fail :already_borrowed }
   @space.expect_writes(object)
   edit contents = @space.bytes(object)
   if not 0 <= at <= contents.size - bytes.size { fail :out_of_bounds }
@@ -229,8 +228,8 @@ pub fn ScriptHeap.borrow(
 ) -> Loan fails Refusal {
   claim succeeds
     == ((old @scopes).get(array) is some(at)
-      and not @space.is_record(at)
-      and (old @loans).allow(at, access))
+      and not (old @space).is_record(at)
+      and (old @space).allows(at, access))
   claim if succeeds {
     result.mode == if old @is_collection_waiting { :copied } else { prefer }
   }
@@ -239,10 +238,16 @@ pub fn ScriptHeap.borrow(
 
   object = @array_offset(array)
   mode = if @is_collection_waiting { Mode.copied } else { prefer }
-  if not @loans.allow(object, access) { fail :already_borrowed }
-  if mode == :direct and access == :read_write { @space.expect_writes(object) }
-  buffer = if mode == :copied { @space.copy_of(object) } else { List<u8>() }
-  @loans.begin(object, buffer, borrower, mode, access)
+  if not @space.allows(object, access) { fail :already_borrowed }
+  @space.lock(object, access)
+  loan = @loans.begin(object, borrower, mode, access)
+  if mode == :copied {
+    @space.copy_out(object, edit @loans.buffer(loan))
+  } else if access == :read_write {
+    @space.expect_writes(object)
+  }
+
+  loan
 }
 
 // The borrowed bytes, to read.
@@ -290,19 +295,17 @@ pub fn ScriptHeap.end_borrow(edit self, loan: Loan) fails Refusal {
   claim @loans.terms(loan) is none
   claim if old @is_collection_waiting and @loans.direct_count == 0 { compact called }
 
-  terms = @loans.end(loan) else fail :ended_loan
-  if terms.mode == :copied {
-    match terms.access {
-      :read_write => @space.write_back(terms.array, take terms.buffer)
-      :read_only => @space.discard_copy(terms.array, take terms.buffer)
-    }
-  } else if @is_collection_waiting {
-    @tickets.note_finished(terms.borrower)
-    if @loans.direct_count == 0 {
-      compact(edit @space, edit @scopes, edit @loans, edit @tickets)
-      @collections += 1
-      @is_collection_waiting = false
-    }
+  terms = @loans.terms(loan) else fail :ended_loan
+  (array, mode, access) = (terms.array, terms.mode, terms.access)
+  is_awaited = @is_collection_waiting and mode == :direct
+  if is_awaited { @tickets.note_finished(terms.borrower) }
+  if mode == :copied { @space.return_copy(array, access, edit @loans.buffer(loan)) }
+  @space.unlock(array, access)
+  @loans.end(loan)
+  if is_awaited and @loans.direct_count == 0 {
+    compact(edit @space, edit @scopes, edit @loans, edit @tickets)
+    @collections += 1
+    @is_collection_waiting = false
   }
 }
 
@@ -413,6 +416,7 @@ fn compact(edit objects: Space, edit handles: Scopes, edit borrows: Loans, edit 
   forwarding = objects.compact(handles.roots() + borrows.roots() + queue.roots())
   handles.forward(forwarding)
   borrows.forward(forwarding)
+  borrows.shrink()
   queue.forward(forwarding)
   queue.answer_all(edit objects)
 }

@@ -1,63 +1,83 @@
 // The borrows that haven't ended, and the copies that they were given.
+//
+// Each has a slot in a table. A vacant slot keeps its name's and its copy's memory for the next
+// loan, so a small borrow doesn't allocate.
 
-import ./locks { Access, Locks }
-import ./space { Offset, Forwarding }
+import ./space { Access, Forwarding, Offset, nil }
 
 // A direct borrow works on the array where it lies, and postpones collection until it ends. A
 // copied one works on a copy, which is written back when it ends.
 pub type Mode = direct | copied
 
 // Stands for one borrow. Its id is never used again.
-pub type Loan { id: Int, pub readonly mode: Mode }
+pub type Loan { slot: Size, id: Int, pub readonly mode: Mode }
 
 pub type Terms {
-  pub readonly array: Offset,
-  pub readonly borrower: Text,
-  pub readonly mode: Mode,
-  pub readonly access: Access,
-  pub buffer: List<u8>,  // The copy. It's empty for a direct borrow.
+  id: Int = 0,
+  is_open: Bool = false,
+  pub readonly array: Offset = nil,
+  pub readonly mode: Mode = :copied,
+  pub readonly access: Access = :read_only,
+  pub readonly borrower: Text = "",  // Only a direct borrow's is kept, since only those are named.
+  buffer: List<u8> = [],             // A copied borrow's copy.
 }
 
 pub type Loans {
-  open: Map<Int, Terms>,
-  locks: Locks,
+  slots: List<Terms> = [],
+  vacant: List<Size> = [],
   next_id: Int = 0,
   pub readonly direct_count: Size = 0,
 }
-  claim every id, _ in @open { id < @next_id }
-  claim @direct_count == @open.values().count(terms => terms.mode == :direct)
+  tested claim every terms in @slots { not terms.is_open or terms.id < @next_id }
+  tested claim @direct_count == @slots.count(terms => terms.is_open and terms.mode == :direct)
 
-pub fn Loans.new() -> Loans { Loans { open: Map(), locks: Locks() } }
+pub fn Loans.new() -> Loans { Loans {} }
 
-// The borrow mustn't conflict with another of the same array.
-pub fn Loans.begin(
+// The caller fills in a copied loan's buffer.
+pub inline fn Loans.begin(
   edit self,
   array: Offset,
-  take buffer: List<u8>,
   borrower: Str,
   mode: Mode,
   access: Access,
 ) -> Loan {
-  if not @locks.acquire(array, access) { panic("the caller has asked `allow`") }
+  slot = @vacant.pop() else @add_slot()
   id = @next_id
   @next_id += 1
-  @open[id] = Terms { array, borrower, mode, access, buffer }
-  if mode == :direct { @direct_count += 1 }
-  Loan { id, mode }
+  edit terms = @slots[slot]
+  if terms.is_open { panic("only an ended loan's slot is vacant") }
+  (terms.id, terms.is_open, terms.array, terms.mode, terms.access) = (id, true, array, mode, access)
+  if mode == :direct {
+    terms.borrower.clear()
+    terms.borrower.add(borrower)
+    @direct_count += 1
+  }
+
+  Loan { slot, id, mode }
 }
 
-// Returns none if the loan had already ended.
-pub fn Loans.end(edit self, loan: Loan) -> Terms? {
-  terms = try @open.swap_remove(loan.id)
+fn Loans.add_slot(edit self) -> Size {
+  @slots.push(Terms {})
+  @slots.size - 1
+}
+
+pub inline fn Loans.end(edit self, loan: Loan) {
+  require @terms(loan) is not none
+
+  edit terms = @slots[loan.slot]
+  terms.is_open = false
   if terms.mode == :direct { @direct_count -= 1 }
-  @locks.release(terms.array)
-  terms
+  @vacant.push(loan.slot)
 }
 
-pub fn Loans.terms(self, loan: Loan) -> read Terms? { @open.get(loan.id) }
+// Returns none if the loan has ended.
+pub fn Loans.terms(self, loan: Loan) -> read Terms? {
+  terms = try @slots.get(loan.slot)
+  if terms.is_open and terms.id == loan.id { terms } else { none }
+}
 
 // The loan has to be open.
-pub fn Loans.buffer(self, loan: Loan) -> edit [u8] { @open[loan.id].buffer }
+pub fn Loans.buffer(self, loan: Loan) -> edit List<u8> { @slots[loan.slot].buffer }
 
 // Lets `filter` read one open loan's copy while it edits another's.
 pub fn Loans.transform<E>(
@@ -66,25 +86,40 @@ pub fn Loans.transform<E>(
   target: Loan,
   filter: fn([u8], edit [u8]) fails E,
 ) fails E {
-  @open.edit_two(source.id, target.id, (from, to) => filter(from.buffer, edit to.buffer))
+  @slots.edit_two(source.slot, target.slot, (from, to) => filter(from.buffer, edit to.buffer))
 }
-
-pub fn Loans.allow(self, array: Offset, access: Access) -> Bool { @locks.allow(array, access) }
 
 // Who has each direct borrow, oldest first.
 pub fn Loans.direct_borrowers(self) -> List<Text> {
-  ids = @open.filter_map((id, terms) => if terms.mode == :direct { id } else { none })
-  ids.sorted().map(id => @open[id].borrower)
+  direct = @slots.filter_map(terms => if terms.is_open and terms.mode == :direct {
+    (terms.id, terms.borrower[..])
+  } else {
+    none
+  })
+
+  direct.sorted().map(((_, borrower)) => copy borrower)
 }
 
 // A loan keeps its array alive, even after the scope that it was made in has closed.
-pub fn Loans.roots(self) -> List<Offset> { @open.map((_, terms) => terms.array) }
+pub fn Loans.roots(self) -> List<Offset> {
+  @slots.filter_map(terms => if terms.is_open { terms.array } else { none })
+}
 
 pub fn Loans.forward(edit self, forwarding: Forwarding) {
   claim @direct_count == old @direct_count
 
-  for _, edit terms in @open { terms.array = forwarding.new_offset(terms.array) }
-  @locks.forward(forwarding)
+  for edit terms in @slots {
+    if terms.is_open { terms.array = forwarding.new_offset(terms.array) }
+  }
+}
+
+// Frees what a burst of borrows has left behind.
+pub fn Loans.shrink(edit self) {
+  if @direct_count == 0 and @slots.all(terms => not terms.is_open) { (@slots, @vacant) = ([], []) }
+
+  for edit terms in @slots {
+    if not terms.is_open { terms = Terms {} }
+  }
 }
 
 pub spec fn Loans.is_direct(self, loan: Loan) -> Bool {

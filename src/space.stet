@@ -9,7 +9,7 @@
 
 import ./large_arrays { LargeArrays }
 import ./live_map { LiveMap, Ranks }
-import ./tuning { Tuning }
+import ./tuning { Tuning, largest_small_array }
 
 const word = 8
 
@@ -17,6 +17,13 @@ const word = 8
 const record_flag: u64 = 1
 const large_flag: u64 = 2
 const size_shift = 2
+
+// An array's size is short, which leaves room in its header for who has borrowed it: a flag for a
+// writer, and above that the number of readers.
+const writer_flag: u64 = (largest_small_array + 1) << size_shift
+const one_reader: u64 = writer_flag << 1
+
+pub type Access = read_only | read_write
 
 const stub_size = 2 * word
 
@@ -84,11 +91,15 @@ pub fn Space.is_record(self, object: Offset) -> Bool { (@header(object) & record
 
 fn Space.is_large(self, array: Offset) -> Bool { (@header(array) & large_flag) != 0 }
 
-fn Space.body_size(self, object: Offset) -> Size { Size(@header(object) >> size_shift) }
+fn Space.array_body_size(self, array: Offset) -> Size {
+  Size((@header(array) >> size_shift) & largest_small_array)
+}
+
+fn Space.record_body_size(self, record: Offset) -> Size { Size(@header(record) >> size_shift) }
 
 fn Space.number(self, stub: Offset) -> Size { Size(@memory.load_le64(stub)) }
 
-pub fn Space.field_count(self, record: Offset) -> Size { @body_size(record) / word }
+pub fn Space.field_count(self, record: Offset) -> Size { @record_body_size(record) / word }
 
 pub fn Space.shape(self, object: Offset) -> Shape {
   if @is_record(object) { :record(@field_count(object)) } else { :array(@bytes(object).size) }
@@ -107,7 +118,7 @@ pub fn Space.bytes(self, array: Offset) -> edit [u8] {
   if @is_large(array) {
     @large.bytes(@number(array))
   } else {
-    @memory[array..array + @body_size(array)]
+    @memory[array..array + @array_body_size(array)]
   }
 }
 
@@ -115,20 +126,44 @@ pub fn Space.expect_writes(edit self, array: Offset) {
   if @is_large(array) { @large.expect_writes(@number(array)) }
 }
 
-pub fn Space.copy_of(edit self, array: Offset) -> List<u8> {
-  if @is_large(array) { @large.copy_of(@number(array)) } else { copy @bytes(array) }
-}
-
-pub fn Space.write_back(edit self, array: Offset, take changed: List<u8>) {
-  if @is_large(array) {
-    @large.write_back(@number(array), changed)
-  } else {
-    @bytes(array).copy_from(changed)
+// An array has any number of readers, or one writer. Otherwise writing a copy back would erase what
+// someone else had written, and what a reader saw would depend on who had a copy.
+pub fn Space.allows(self, array: Offset, access: Access) -> Bool {
+  match access {
+    :read_only => (@header(array) & writer_flag) == 0
+    :read_write => @header(array) < writer_flag
   }
 }
 
-pub fn Space.discard_copy(edit self, array: Offset, take unchanged: List<u8>) {
-  if @is_large(array) { @large.discard_copy(@number(array), unchanged) }
+pub fn Space.lock(edit self, array: Offset, access: Access) {
+  @memory.store_le64(array - word, @header(array) + access.weight())
+}
+
+pub fn Space.unlock(edit self, array: Offset, access: Access) {
+  @memory.store_le64(array - word, @header(array) - access.weight())
+}
+
+fn Access.weight(self) -> u64 {
+  if self == :read_write { writer_flag } else { one_reader }
+}
+
+pub fn Space.copy_out(edit self, array: Offset, edit buffer: List<u8>) {
+  if @is_large(array) {
+    buffer = @large.copy_of(@number(array))
+  } else {
+    buffer.clear()
+    buffer.extend(@bytes(array))
+  }
+}
+
+// Writes back a writer's copy. A small buffer is left with the caller, to be used again.
+pub fn Space.return_copy(edit self, array: Offset, access: Access, edit buffer: List<u8>) {
+  match (@is_large(array), access) {
+    (true, :read_write) => @large.write_back(@number(array), buffer.take())
+    (true, :read_only) => @large.discard_copy(@number(array), buffer.take())
+    (false, :read_write) => @bytes(array).copy_from(buffer)
+    (false, :read_only) => {}
+  }
 }
 
 // Lets `filter` read one array while it edits a different one.
@@ -138,7 +173,7 @@ pub fn Space.transform<E>(
   target: Offset,
   filter: fn([u8], edit [u8]) fails E,
 ) fails E {
-  (source_end, target_size) = (source + @body_size(source), @body_size(target))
+  (source_end, target_size) = (source + @array_body_size(source), @array_body_size(target))
   match (@is_large(source), @is_large(target)) {
     (true, true) => @large.transform(@number(source), @number(target), filter)
     (true, false) => filter(@large.bytes(@number(source)), edit @memory[target..][..target_size])
@@ -219,4 +254,8 @@ fn Space.forward_fields(edit self, start: Size, end: Size, forwarding: Forwardin
   }
 }
 
-fn Space.footprint(self, object: Offset) -> Int { padded_with_header(@body_size(object)) }
+fn Space.footprint(self, object: Offset) -> Int {
+  padded_with_header(
+    if @is_record(object) { @record_body_size(object) } else { @array_body_size(object) }
+  )
+}
