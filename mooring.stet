@@ -7,10 +7,11 @@
 
 pub module
 
+import hint
 import ./src/loans { Loans }
 import ./src/refusal
 import ./src/scopes { Scopes }
-import ./src/space { Offset, Space, nil }
+import ./src/space { Extent, Offset, Space, nil }
 import ./src/tickets { Tickets }
 import ./src/tuning { Tuning }
 
@@ -337,16 +338,22 @@ fn ScriptHeap.end_borrow_if_open(edit self, loan: Loan) fails Refusal {
 
 // Makes an array of zeros or a record of empty fields, collecting first if it doesn't fit. If a
 // direct borrow prevents that, the collection waits, and the allocation is queued.
-pub fn ScriptHeap.allocate(edit self, shape: Shape) -> Allocation fails Refusal {
+pub inline fn ScriptHeap.allocate(edit self, shape: Shape) -> Allocation fails Refusal {
   claim if succeeds and result is :queued(ticket) { @tickets.is_waiting(ticket) }
 
+  if @space.allocate_quickly(shape) is some(object) { return :ready(@scopes.hold(object)) }
   if @needs_collection(shape) and @collect() == :waiting { return :queued(@tickets.queue(shape)) }
-  :ready(@place(shape))
+  :ready(@scopes.hold(@place(shape)))
 }
 
 // Like `allocate`, for a caller that can't wait. Where that would queue, this fails with
 // `must_wait`, and doesn't ask for a collection.
-pub fn ScriptHeap.allocate_now(edit self, shape: Shape) -> Handle fails Refusal {
+pub inline fn ScriptHeap.allocate_now(edit self, shape: Shape) -> Handle fails Refusal {
+  @scopes.hold(@space.allocate_quickly(shape) else @collect_and_place(shape))
+}
+
+fn ScriptHeap.collect_and_place(edit self, shape: Shape) -> Offset fails Refusal {
+  hint.no_inline()
   if @needs_collection(shape) {
     if @loans.direct_count > 0 { fail :must_wait }
     @collect()
@@ -355,8 +362,13 @@ pub fn ScriptHeap.allocate_now(edit self, shape: Shape) -> Handle fails Refusal 
   @place(shape)
 }
 
-fn ScriptHeap.place(edit self, shape: Shape) -> Handle fails Refusal {
-  @scopes.hold(@space.allocate(shape) else fail :out_of_memory)
+// A sweep moves objects too, so a direct borrow puts it off, and the nursery grows meanwhile.
+fn ScriptHeap.place(edit self, shape: Shape) -> Offset fails Refusal {
+  if @loans.direct_count == 0 and @space.is_sweep_due(@loans.slot_count() + @tickets.count()) {
+    move_objects(:nursery, edit @space, edit @scopes, edit @loans, edit @tickets)
+  }
+
+  @space.allocate(shape) else fail :out_of_memory
 }
 
 // No collection could help an object that's larger than the whole heap.
@@ -413,10 +425,27 @@ pub fn ScriptHeap.collect(edit self) -> ignorable Collection {
 fn compact(edit objects: Space, edit handles: Scopes, edit borrows: Loans, edit queue: Tickets) {
   proved require borrows.direct_count == 0
 
-  forwarding = objects.compact(handles.roots() + borrows.roots() + queue.roots())
-  handles.forward(forwarding)
-  borrows.forward(forwarding)
+  move_objects(:everything, edit objects, edit handles, edit borrows, edit queue)
   borrows.shrink()
-  queue.forward(forwarding)
   queue.answer_all(edit objects)
+}
+
+fn move_objects(
+  extent: Extent,
+  edit objects: Space,
+  edit handles: Scopes,
+  edit borrows: Loans,
+  edit queue: Tickets,
+) {
+  proved require borrows.direct_count == 0
+
+  roots = handles.roots(extent) + borrows.roots() + queue.roots()
+  forwarding = match extent {
+    :nursery => objects.sweep_nursery(roots)
+    :everything => objects.compact(roots)
+  }
+
+  handles.forward(extent, forwarding)
+  borrows.forward(forwarding)
+  queue.forward(forwarding)
 }

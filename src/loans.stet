@@ -100,6 +100,8 @@ pub fn Loans.direct_borrowers(self) -> List<Text> {
   direct.sorted().map(((_, borrower)) => copy borrower)
 }
 
+pub fn Loans.slot_count(self) -> Size { @slots.size }
+
 // A loan keeps its array alive, even after the scope that it was made in has closed.
 pub fn Loans.roots(self) -> List<Offset> {
   @slots.filter_map(terms => if terms.is_open { terms.array } else { none })

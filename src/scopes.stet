@@ -4,7 +4,7 @@
 // to that marker, without visiting the handles above it. Each slot has a stamp that's never used
 // again, so a released handle can't be mistaken for a later one in the same position.
 
-import ./space { Offset, Forwarding, nil }
+import ./space { Extent, Offset, Forwarding, nil }
 
 pub type Handle { index: Size, stamp: Int }
 pub type Scope { index: Size, stamp: Int }
@@ -12,14 +12,15 @@ pub type Scope { index: Size, stamp: Int }
 // A scope's marker has nil as its object.
 type Slot { stamp: Int, object: Offset }
 
-pub type Scopes { slots: List<Slot>, next_stamp: Int }
+// The slots whose stamps are below `swept_below` can't refer into the nursery.
+pub type Scopes { slots: List<Slot>, next_stamp: Int, swept_below: Int }
   claim every slot in @slots { slot.stamp < @next_stamp }
   claim every i in 0..@slots.size {
     every j in 0..i { @slots[j].stamp < @slots[i].stamp }
   }
   claim every pub method { @revives_nothing_from(old self) }
 
-pub fn Scopes.new() -> Scopes { Scopes { slots: [], next_stamp: 0 } }
+pub fn Scopes.new() -> Scopes { Scopes { slots: [], next_stamp: 0, swept_below: 0 } }
 
 pub fn Scopes.open(edit self) -> Scope {
   claim @is_open(result)
@@ -70,10 +71,21 @@ pub fn Scopes.close(edit self, scope: Scope) -> Bool {
   true
 }
 
-pub fn Scopes.roots(self) -> List<Offset> { @slots.map(slot => slot.object) }
+pub fn Scopes.roots(self, extent: Extent) -> List<Offset> {
+  @slots[@first_root(extent)..].map(slot => slot.object)
+}
 
-pub fn Scopes.forward(edit self, forwarding: Forwarding) {
-  for edit slot in @slots { slot.object = forwarding.new_offset(slot.object) }
+pub fn Scopes.forward(edit self, extent: Extent, forwarding: Forwarding) {
+  for index in @first_root(extent)..@slots.size {
+    @slots[index].object = forwarding.new_offset(@slots[index].object)
+  }
+
+  @swept_below = @next_stamp
+}
+
+fn Scopes.first_root(self, extent: Extent) -> Size {
+  if extent == :everything { return 0 }
+  (@slots.find_last_where(slot => slot.stamp < @swept_below) else -1) + 1
 }
 
 // Whether the handle has been given out, and is now refused.

@@ -4,9 +4,15 @@
 // for each field, and a small array's is its bytes. A large array has only a stub here, whose body
 // is its number in `LargeArrays`.
 //
-// The host isn't shown that. It sees each object at the address that it would have if all of them
-// lay end to end at their full size.
+// The newest objects are the nursery. It's swept of garbage often, and without looking at the older
+// ones, so that short-lived objects keep reusing memory that's in the cache.
+//
+// The host is shown neither stubs nor sweeps. It sees each object at the address that it would have
+// if all of them lay end to end at their full size, and only collections moved them.
 
+part compaction
+
+import ./gaps { Gaps }
 import ./large_arrays { LargeArrays }
 import ./live_map { LiveMap, Ranks }
 import ./tuning { Tuning, largest_small_array }
@@ -49,40 +55,74 @@ fn padded_with_header(body_size: Int) -> Int { (body_size + 2 * word - 1) & ~(wo
 
 // Objects lie end to end below `top`. The memory is never resized, since that could move a directly
 // borrowed array, and its pages cost nothing until they're touched.
-pub type Space { memory: List<u8>, top: Size, large: LargeArrays, tuning: Tuning }
+pub type Space {
+  memory: List<u8>,
+  top: Size = 0,
+  cleared: Size = 0,            // The bytes from `top` up to here are zero.
+  limit: Size = 0,              // The same, and they also fit in the heap's capacity.
+  nursery: Size = 0,            // Where it starts.
+  remembered: List<Size> = [],  // The fields below the nursery that may refer into it.
+  gaps: Gaps = Gaps(),
+  large: LargeArrays = LargeArrays(),
+  tuning: Tuning,
+}
 
 pub fn Space.new(capacity: Size, tuning: Tuning = Tuning {}) -> Space {
-  Space { memory: List.filled(capacity, u8(0)), top: 0, large: LargeArrays(), tuning }
+  Space { memory: List.filled(capacity, u8(0)), tuning }
 }
 
 pub fn Space.capacity(self) -> Size { @memory.size }
 
-pub fn Space.used(self) -> Size { @top + @large.extra }
+pub fn Space.used(self) -> Size { @top + @gaps.last_shift + @large.extra }
 
 // Where the host sees an object.
-pub fn Space.address(self, object: Offset) -> Size { object + @large.extra_below(object) }
+pub fn Space.address(self, object: Offset) -> Size {
+  object + @gaps.shift_at(object - word) + @large.extra_below(object)
+}
 
 // Adds an object whose bytes are 0, or whose fields are nil. Returns none if it doesn't fit.
 pub fn Space.allocate(edit self, shape: Shape) -> Offset? {
   if shape.footprint() > @capacity() - @used() { return none }
+  if shape is :array(size) and size >= @tuning.large_array {
+    @make_room(stub_size)
+    stub = @add(large_flag, word)
+    @memory.store_le64(stub, u64(@large.add(stub, size, shape.footprint() - stub_size)))
+    @make_room(0)
+    @large.limit_spares(@capacity() - @top - @large.extra)
+    return stub
+  }
+
+  @make_room(shape.footprint())
+  @allocate_quickly(shape)
+}
+
+// The same, for a small object that fits in what's already been cleared. Otherwise returns none.
+pub inline fn Space.allocate_quickly(edit self, shape: Shape) -> Offset? {
+  if shape.footprint() > @limit - @top { return none }
   match shape {
     :record(_) => @add(record_flag, shape.body_size())
-    :array(size) if size < @tuning.large_array => @add(0, size)
-    :array(size) => {
-      stub = @add(large_flag, word)
-      @memory.store_le64(stub, u64(@large.add(stub, size, shape.footprint() - stub_size)))
-      @large.limit_spares(@capacity() - @used())
-      stub
-    }
+    :array(size) => if size < @tuning.large_array { @add(0, size) } else { none }
   }
 }
 
-fn Space.add(edit self, flags: u64, body_size: Size) -> Offset {
+inline fn Space.add(edit self, flags: u64, body_size: Size) -> Offset {
   start = @top
   @top += padded_with_header(body_size)
   @memory.store_le64(start, (u64(body_size) << size_shift) | flags)
-  @memory[start + word..@top].fill(0)
   start + word
+}
+
+// Clears the next bytes, which have to fit, and a few more. This sets `limit`, so it's also needed
+// whenever a large array has taken some of the capacity.
+fn Space.make_room(edit self, bytes: Size) {
+  full = @top + @capacity() - @used()
+  if @cleared < @top + bytes {
+    end = min(@top + bytes + @tuning.clear_ahead, full)
+    @memory[@cleared..end].fill(0)
+    @cleared = end
+  }
+
+  @limit = min(@cleared, full)
 }
 
 fn Space.header(self, object: Offset) -> u64 { @memory.load_le64(object - word) }
@@ -110,7 +150,22 @@ pub fn Space.field(self, record: Offset, index: Size) -> Offset {
 }
 
 pub fn Space.set_field(edit self, record: Offset, index: Size, target: Offset) {
-  @memory.store_le64(record + index * word, u64(target))
+  field = record + index * word
+  if record <= @nursery < target { @remember(field) }
+  @memory.store_le64(field, u64(target))
+}
+
+fn Space.remember(edit self, field: Size) {
+  @remembered.push(field)
+
+  // A host can set fields for ever without allocating, and no sweep would empty the list.
+  if @remembered.size > @tuning.nursery / word { @promote_nursery() }
+}
+
+// Counts all that's in the nursery as old.
+fn Space.promote_nursery(edit self) {
+  @nursery = @top
+  @remembered.clear()
 }
 
 // Call `expect_writes` before you edit them.
@@ -184,73 +239,6 @@ pub fn Space.transform<E>(
       @memory[source..][..source_end - source],
       edit @memory[..source][target..][..target_size],
     )
-  }
-}
-
-// Says where a compaction put each object that survived it.
-pub type Forwarding { ranks: Ranks }
-
-// Nil stays nil, since no word is below it.
-pub fn Forwarding.new_offset(self, object: Offset) -> Offset {
-  @ranks.live_below(object / word) * word
-}
-
-// Slides all that the roots reach to the bottom of the space, in order. A root may be nil. The
-// caller has to update the addresses that it holds.
-//
-// Sliding needs no second space, and garbage is never read.
-pub fn Space.compact(edit self, take roots: List<Offset>) -> Forwarding {
-  live = @mark(roots)
-  forwarding = Forwarding { ranks: live.ranks() }
-  @large.sweep((stub, number) => {
-    if not live.has(stub / word) { return none }
-    @memory.store_le64(stub, u64(number))
-    forwarding.new_offset(stub)
-  })
-
-  var from = 0, top = 0
-  while live.next_run(from) is some((first_word, end_word)) {
-    (start, end) = (first_word * word, end_word * word)
-    @forward_fields(start, end, forwarding)
-    if start != top { @memory.copy_items(start, top, end - start) }
-    top += end - start
-    from = end_word
-  }
-
-  @top = top
-  forwarding
-}
-
-// This keeps its own stack, since a script's list can be longer than recursion could follow.
-fn Space.mark(self, take pending: List<Offset>) -> LiveMap {
-  var live = LiveMap(@top / word)
-  while pending.pop() is some(object) {
-    if object == nil { continue }
-    start = object - word
-    if live.has(start / word) { continue }
-    live.mark(start / word, (start + @footprint(object)) / word)
-    if @is_record(object) {
-      for index in 0..@field_count(object) {
-        target = @field(object, index)
-        if target != nil { pending.push(target) }
-      }
-    }
-  }
-
-  live
-}
-
-// Updates the fields of the records that lie between two offsets.
-fn Space.forward_fields(edit self, start: Size, end: Size, forwarding: Forwarding) {
-  var object = start + word
-  while object <= end {
-    if @is_record(object) {
-      for index in 0..@field_count(object) {
-        @set_field(object, index, forwarding.new_offset(@field(object, index)))
-      }
-    }
-
-    object += @footprint(object)
   }
 }
 

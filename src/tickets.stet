@@ -82,6 +82,8 @@ pub fn Tickets.remove(edit self, ticket: Ticket) -> Bool {
   @requests.swap_remove(ticket.id) is not none
 }
 
+pub fn Tickets.count(self) -> Size { @requests.size }
+
 // A granted object has no handle until its ticket is redeemed, so the ticket keeps it alive.
 pub fn Tickets.roots(self) -> List<Offset> {
   @requests.filter_map((_, request) => if request.state is :answered(object, _) {

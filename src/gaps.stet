@@ -1,0 +1,32 @@
+// Where garbage has been cleared out of the space ahead of a collection.
+//
+// The host sees that garbage in the heap until the next collection, so each object's address is
+// further on than its offset.
+
+// From `start` up to the next entry, addresses are `shift` bytes further on.
+type Stretch { start: Size, shift: Int }
+
+pub type Gaps { stretches: List<Stretch> = [], pub readonly last_shift: Int = 0 }
+
+pub fn Gaps.new() -> Gaps { Gaps {} }
+
+// Sets the shift from an offset on. Offsets have to come in order.
+pub inline fn Gaps.shift_from(edit self, start: Size, shift: Int) {
+  if shift == @last_shift { return }
+  @last_shift = shift
+  if edit @stretches.last() is some(last) and last.start == start {
+    last.shift = shift
+  } else {
+    @stretches.push(Stretch { start, shift })
+  }
+}
+
+pub fn Gaps.shift_at(self, offset: Size) -> Int {
+  if @stretches.last() is some(last) and last.start <= offset { return last.shift }
+  @stretches.get(@stretches.partition_point(stretch => stretch.start <= offset) - 1)?.shift else 0
+}
+
+pub fn Gaps.clear(edit self) {
+  @stretches.clear()
+  @last_shift = 0
+}
