@@ -8,14 +8,15 @@
 pub module
 
 import hint
+import ./src/header
 import ./src/loans { Loans }
 import ./src/refusal
 import ./src/scopes { Scopes }
-import ./src/space { Extent, Offset, Space, nil }
+import ./src/space { Offset, Space, nil }
 import ./src/tickets { Tickets }
 import ./src/tuning { Tuning }
 
-pub type Access = space.Access
+pub type Access = header.Access
 pub type Handle = scopes.Handle
 pub type Holdup = tickets.Holdup
 pub type Loan = loans.Loan
@@ -364,8 +365,8 @@ fn ScriptHeap.collect_and_place(edit self, shape: Shape) -> Offset fails Refusal
 
 // A sweep moves objects too, so a direct borrow puts it off, and the nursery grows meanwhile.
 fn ScriptHeap.place(edit self, shape: Shape) -> Offset fails Refusal {
-  if @loans.direct_count == 0 and @space.is_sweep_due(@loans.slot_count() + @tickets.count()) {
-    move_objects(:nursery, edit @space, edit @scopes, edit @loans, edit @tickets)
+  if @loans.direct_count == 0 and @space.begin_sweep(@loans.slot_count() + @tickets.count()) {
+    sweep(edit @space, edit @scopes, edit @loans, edit @tickets)
   }
 
   @space.allocate(shape) else fail :out_of_memory
@@ -425,27 +426,22 @@ pub fn ScriptHeap.collect(edit self) -> ignorable Collection {
 fn compact(edit objects: Space, edit handles: Scopes, edit borrows: Loans, edit queue: Tickets) {
   proved require borrows.direct_count == 0
 
-  move_objects(:everything, edit objects, edit handles, edit borrows, edit queue)
+  forwarding = objects.compact(handles.roots() + borrows.roots() + queue.roots())
+  handles.forward(0, object => forwarding.new_offset(object))
+  borrows.forward(object => forwarding.new_offset(object))
+  queue.forward(object => forwarding.new_offset(object))
   borrows.shrink()
   queue.answer_all(edit objects)
 }
 
-fn move_objects(
-  extent: Extent,
-  edit objects: Space,
-  edit handles: Scopes,
-  edit borrows: Loans,
-  edit queue: Tickets,
-) {
+fn sweep(edit objects: Space, edit handles: Scopes, edit borrows: Loans, edit queue: Tickets) {
   proved require borrows.direct_count == 0
 
-  roots = handles.roots(extent) + borrows.roots() + queue.roots()
-  forwarding = match extent {
-    :nursery => objects.sweep_nursery(roots)
-    :everything => objects.compact(roots)
-  }
-
-  handles.forward(extent, forwarding)
-  borrows.forward(forwarding)
-  queue.forward(forwarding)
+  recent = handles.first_recent()
+  handles.each_root(recent, root => objects.keep(root))
+  for root in borrows.roots() + queue.roots() { objects.keep(root) }
+  objects.finish_sweep()
+  handles.forward(recent, object => objects.after_sweep(object))
+  borrows.forward(object => objects.after_sweep(object))
+  queue.forward(object => objects.after_sweep(object))
 }

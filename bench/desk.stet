@@ -5,7 +5,8 @@
 //   once       runs the batch once
 //   painted    fills each photo and tile, as real pixels would
 //   linked     links each small call's array to the record that it passes outward, so both survive
-//   scattered  starts each small call at a random place in the catalog
+//   scattered  starts each small call at a random place in the catalog, and not at the next one
+//   nearby     starts them all at one place, so that they never wait for memory
 
 import io
 import mooring { Handle, Mode, ScriptHeap }
@@ -32,6 +33,7 @@ type Desk {
   is_painted: Bool,
   is_linked: Bool,
   is_scattered: Bool,
+  is_nearby: Bool,
   digest: u64 = 0,
   queued: Int = 0,
   times: Map<Text, Duration> = Map(),
@@ -49,6 +51,7 @@ fn Desk.new(words: [Text]) -> Desk {
     is_painted: words.has("painted"),
     is_linked: words.has("linked"),
     is_scattered: words.has("scattered"),
+    is_nearby: words.has("nearby"),
   }
 }
 
@@ -156,7 +159,11 @@ fn Desk.call_filter(edit self, number: Int) -> Handle {
   size = 64 + ((dice >> 16) & 0xffff) % 961
   mode = if ((dice >> 32) & 3) == 0 { Mode.copied } else { Mode.direct }
   name = filter_names[(dice >> 34) & 3]
-  bucket = (if @is_scattered { dice >> 36 } else { number }) % buckets
+  bucket = if @is_nearby {
+    0
+  } else {
+    (if @is_scattered { dice >> 36 } else { number }) % buckets
+  }
 
   var scopes = [@heap.open_scope(); 3]
   for level in 1..depth { scopes[level] = @heap.open_scope() }

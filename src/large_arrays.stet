@@ -63,20 +63,14 @@ pub fn LargeArrays.discard_copy(edit self, number: Size, take unchanged: List<u8
 
 // What the arrays whose stubs are below an offset count for, beyond those stubs.
 pub fn LargeArrays.extra_below(self, offset: Size) -> Size {
-  @arrays.get(@count_below(offset))?.extra_before else @extra
+  @arrays.get(@arrays.partition_point(array => array.stub < offset))?.extra_before else @extra
 }
 
-fn LargeArrays.count_below(self, offset: Size) -> Size {
-  @arrays.partition_point(array => array.stub < offset)
-}
-
-pub fn LargeArrays.stubs_above(self, offset: Size) -> List<Size> {
-  @arrays[@count_below(offset)..].map(array => array.stub)
-}
-
-pub fn LargeArrays.move_stubs_above(edit self, offset: Size, new_stub: fn(Size) -> Size) {
-  first = @count_below(offset)
-  for edit array in @arrays[first..] { array.stub = new_stub(array.stub) }
+pub fn LargeArrays.edit_stubs_above(edit self, offset: Size, visit: fn(edit Size)) {
+  for edit array in reverse @arrays {
+    if array.stub < offset { break }
+    visit(edit array.stub)
+  }
 }
 
 // Follows a compaction. `new_stub` is given an array's stub and its next number, and returns where

@@ -3,7 +3,8 @@
 // Each has a slot in a table. A vacant slot keeps its name's and its copy's memory for the next
 // loan, so a small borrow doesn't allocate.
 
-import ./space { Access, Forwarding, Offset, nil }
+import ./header { Access }
+import ./space { Offset, nil }
 
 // A direct borrow works on the array where it lies, and postpones collection until it ends. A
 // copied one works on a copy, which is written back when it ends.
@@ -107,11 +108,11 @@ pub fn Loans.roots(self) -> List<Offset> {
   @slots.filter_map(terms => if terms.is_open { terms.array } else { none })
 }
 
-pub fn Loans.forward(edit self, forwarding: Forwarding) {
+pub fn Loans.forward(edit self, new_offset: fn(Offset) -> Offset) {
   claim @direct_count == old @direct_count
 
   for edit terms in @slots {
-    if terms.is_open { terms.array = forwarding.new_offset(terms.array) }
+    if terms.is_open { terms.array = new_offset(terms.array) }
   }
 }
 

@@ -4,7 +4,7 @@
 // to that marker, without visiting the handles above it. Each slot has a stamp that's never used
 // again, so a released handle can't be mistaken for a later one in the same position.
 
-import ./space { Extent, Offset, Forwarding, nil }
+import ./space { Offset, nil }
 
 pub type Handle { index: Size, stamp: Int }
 pub type Scope { index: Size, stamp: Int }
@@ -71,21 +71,20 @@ pub fn Scopes.close(edit self, scope: Scope) -> Bool {
   true
 }
 
-pub fn Scopes.roots(self, extent: Extent) -> List<Offset> {
-  @slots[@first_root(extent)..].map(slot => slot.object)
-}
+pub fn Scopes.roots(self) -> List<Offset> { @slots.map(slot => slot.object) }
 
-pub fn Scopes.forward(edit self, extent: Extent, forwarding: Forwarding) {
-  for index in @first_root(extent)..@slots.size {
-    @slots[index].object = forwarding.new_offset(@slots[index].object)
-  }
-
-  @swept_below = @next_stamp
-}
-
-fn Scopes.first_root(self, extent: Extent) -> Size {
-  if extent == :everything { return 0 }
+// The slots from this one on were filled since objects last moved.
+pub fn Scopes.first_recent(self) -> Size {
   (@slots.find_last_where(slot => slot.stamp < @swept_below) else -1) + 1
+}
+
+pub fn Scopes.each_root(self, first: Size, visit: fn(Offset)) {
+  for slot in @slots[first..] { visit(slot.object) }
+}
+
+pub fn Scopes.forward(edit self, first: Size, new_offset: fn(Offset) -> Offset) {
+  for edit slot in @slots[first..] { slot.object = new_offset(slot.object) }
+  @swept_below = @next_stamp
 }
 
 // Whether the handle has been given out, and is now refused.

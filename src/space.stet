@@ -10,26 +10,13 @@
 // The host is shown neither stubs nor sweeps. It sees each object at the address that it would have
 // if all of them lay end to end at their full size, and only collections moved them.
 
-part compaction
+part compaction, nursery
 
 import ./gaps { Gaps }
+import ./header { Access, Header, padded_with_header, word }
 import ./large_arrays { LargeArrays }
 import ./live_map { LiveMap, Ranks }
-import ./tuning { Tuning, largest_small_array }
-
-const word = 8
-
-// A header has these two flags, and above them the size of the body in bytes.
-const record_flag: u64 = 1
-const large_flag: u64 = 2
-const size_shift = 2
-
-// An array's size is short, which leaves room in its header for who has borrowed it: a flag for a
-// writer, and above that the number of readers.
-const writer_flag: u64 = (largest_small_array + 1) << size_shift
-const one_reader: u64 = writer_flag << 1
-
-pub type Access = read_only | read_write
+import ./tuning { Tuning }
 
 const stub_size = 2 * word
 
@@ -51,8 +38,6 @@ fn Shape.body_size(self) -> Int {
 // How many bytes of the heap an object of this shape takes, with its header and padding.
 pub fn Shape.footprint(self) -> Int { padded_with_header(@body_size()) }
 
-fn padded_with_header(body_size: Int) -> Int { (body_size + 2 * word - 1) & ~(word - 1) }
-
 // Objects lie end to end below `top`. The memory is never resized, since that could move a directly
 // borrowed array, and its pages cost nothing until they're touched.
 pub type Space {
@@ -62,6 +47,8 @@ pub type Space {
   limit: Size = 0,              // The same, and they also fit in the heap's capacity.
   nursery: Size = 0,            // Where it starts.
   remembered: List<Size> = [],  // The fields below the nursery that may refer into it.
+  survivors: Survivors = Survivors {},
+  sweeps_to_skip: Size = 0,
   gaps: Gaps = Gaps(),
   large: LargeArrays = LargeArrays(),
   tuning: Tuning,
@@ -85,7 +72,7 @@ pub fn Space.allocate(edit self, shape: Shape) -> Offset? {
   if shape.footprint() > @capacity() - @used() { return none }
   if shape is :array(size) and size >= @tuning.large_array {
     @make_room(stub_size)
-    stub = @add(large_flag, word)
+    stub = @add(Header.stub(), stub_size)
     @memory.store_le64(stub, u64(@large.add(stub, size, shape.footprint() - stub_size)))
     @make_room(0)
     @large.limit_spares(@capacity() - @top - @large.extra)
@@ -98,18 +85,20 @@ pub fn Space.allocate(edit self, shape: Shape) -> Offset? {
 
 // The same, for a small object that fits in what's already been cleared. Otherwise returns none.
 pub inline fn Space.allocate_quickly(edit self, shape: Shape) -> Offset? {
-  if shape.footprint() > @limit - @top { return none }
+  size = shape.footprint()
+  if size > @limit - @top { return none }
   match shape {
-    :record(_) => @add(record_flag, shape.body_size())
-    :array(size) => if size < @tuning.large_array { @add(0, size) } else { none }
+    :record(fields) => @add(Header.record(fields * word), size)
+    :array(bytes) if bytes < @tuning.large_array => @add(Header.small_array(bytes), size)
+    :array(_) => none
   }
 }
 
-inline fn Space.add(edit self, flags: u64, body_size: Size) -> Offset {
-  start = @top
-  @top += padded_with_header(body_size)
-  @memory.store_le64(start, (u64(body_size) << size_shift) | flags)
-  start + word
+inline fn Space.add(edit self, first_word: Header, size: Size) -> Offset {
+  object = @top + word
+  @top += size
+  first_word.store(edit @memory, object)
+  object
 }
 
 // Clears the next bytes, which have to fit, and a few more. This sets `limit`, so it's also needed
@@ -117,7 +106,7 @@ inline fn Space.add(edit self, flags: u64, body_size: Size) -> Offset {
 fn Space.make_room(edit self, bytes: Size) {
   full = @top + @capacity() - @used()
   if @cleared < @top + bytes {
-    end = min(@top + bytes + @tuning.clear_ahead, full)
+    end = min(@top + bytes + @tuning.nursery, full)
     @memory[@cleared..end].fill(0)
     @cleared = end
   }
@@ -125,47 +114,54 @@ fn Space.make_room(edit self, bytes: Size) {
   @limit = min(@cleared, full)
 }
 
-fn Space.header(self, object: Offset) -> u64 { @memory.load_le64(object - word) }
-
-pub fn Space.is_record(self, object: Offset) -> Bool { (@header(object) & record_flag) != 0 }
-
-fn Space.is_large(self, array: Offset) -> Bool { (@header(array) & large_flag) != 0 }
-
-fn Space.array_body_size(self, array: Offset) -> Size {
-  Size((@header(array) >> size_shift) & largest_small_array)
+// Takes back the room above a new top, once the survivors have been moved below it.
+fn Space.lower_top(edit self, top: Size) {
+  (@top, @cleared, @limit) = (top, top, top)
+  @promote_nursery()
 }
 
-fn Space.record_body_size(self, record: Offset) -> Size { Size(@header(record) >> size_shift) }
+inline fn Space.header(self, object: Offset) -> Header { Header.of(@memory, object) }
+
+pub inline fn Space.is_record(self, object: Offset) -> Bool { @header(object).is_record() }
+
+inline fn Space.is_large(self, array: Offset) -> Bool { @header(array).is_stub() }
 
 fn Space.number(self, stub: Offset) -> Size { Size(@memory.load_le64(stub)) }
 
-pub fn Space.field_count(self, record: Offset) -> Size { @record_body_size(record) / word }
+pub inline fn Space.field_count(self, record: Offset) -> Int { @header(record).fields_size() >> 3 }
 
 pub fn Space.shape(self, object: Offset) -> Shape {
   if @is_record(object) { :record(@field_count(object)) } else { :array(@bytes(object).size) }
 }
 
-pub fn Space.field(self, record: Offset, index: Size) -> Offset {
-  Size(@memory.load_le64(record + index * word))
+inline fn load_offset(memory: [u8], field: Int) -> Offset { Size(memory.load_le64(field)) }
+
+pub inline fn Space.field(self, record: Offset, index: Size) -> Offset {
+  load_offset(@memory, record + index * word)
 }
 
-pub fn Space.set_field(edit self, record: Offset, index: Size, target: Offset) {
+pub inline fn Space.set_field(edit self, record: Offset, index: Size, target: Offset) {
   field = record + index * word
-  if record <= @nursery < target { @remember(field) }
   @memory.store_le64(field, u64(target))
+  if record <= @nursery < target { @remember(field) }
 }
 
-fn Space.remember(edit self, field: Size) {
-  @remembered.push(field)
+// Updates the fields of the records that lie between two offsets.
+inline fn forward_fields(
+  edit memory: [u8],
+  start: Size,
+  end: Size,
+  new_offset: fn(Offset) -> Offset,
+) {
+  var object = start + word
+  while object <= end {
+    first_word = Header.of(memory, object)
+    for field in object..object + first_word.fields_size() by word {
+      memory.store_le64(field, u64(new_offset(load_offset(memory, field))))
+    }
 
-  // A host can set fields for ever without allocating, and no sweep would empty the list.
-  if @remembered.size > @tuning.nursery / word { @promote_nursery() }
-}
-
-// Counts all that's in the nursery as old.
-fn Space.promote_nursery(edit self) {
-  @nursery = @top
-  @remembered.clear()
+    object += first_word.footprint()
+  }
 }
 
 // Call `expect_writes` before you edit them.
@@ -173,7 +169,7 @@ pub fn Space.bytes(self, array: Offset) -> edit [u8] {
   if @is_large(array) {
     @large.bytes(@number(array))
   } else {
-    @memory[array..array + @array_body_size(array)]
+    @memory[array..array + @header(array).bytes_size()]
   }
 }
 
@@ -181,25 +177,16 @@ pub fn Space.expect_writes(edit self, array: Offset) {
   if @is_large(array) { @large.expect_writes(@number(array)) }
 }
 
-// An array has any number of readers, or one writer. Otherwise writing a copy back would erase what
-// someone else had written, and what a reader saw would depend on who had a copy.
-pub fn Space.allows(self, array: Offset, access: Access) -> Bool {
-  match access {
-    :read_only => (@header(array) & writer_flag) == 0
-    :read_write => @header(array) < writer_flag
-  }
+pub inline fn Space.allows(self, array: Offset, access: Access) -> Bool {
+  @header(array).allows(access)
 }
 
-pub fn Space.lock(edit self, array: Offset, access: Access) {
-  @memory.store_le64(array - word, @header(array) + access.weight())
+pub inline fn Space.lock(edit self, array: Offset, access: Access) {
+  @header(array).locked(access).store(edit @memory, array)
 }
 
-pub fn Space.unlock(edit self, array: Offset, access: Access) {
-  @memory.store_le64(array - word, @header(array) - access.weight())
-}
-
-fn Access.weight(self) -> u64 {
-  if self == :read_write { writer_flag } else { one_reader }
+pub inline fn Space.unlock(edit self, array: Offset, access: Access) {
+  @header(array).unlocked(access).store(edit @memory, array)
 }
 
 pub fn Space.copy_out(edit self, array: Offset, edit buffer: List<u8>) {
@@ -228,7 +215,7 @@ pub fn Space.transform<E>(
   target: Offset,
   filter: fn([u8], edit [u8]) fails E,
 ) fails E {
-  (source_end, target_size) = (source + @array_body_size(source), @array_body_size(target))
+  (source_end, target_size) = (source + @header(source).bytes_size(), @header(target).bytes_size())
   match (@is_large(source), @is_large(target)) {
     (true, true) => @large.transform(@number(source), @number(target), filter)
     (true, false) => filter(@large.bytes(@number(source)), edit @memory[target..][..target_size])
@@ -240,10 +227,4 @@ pub fn Space.transform<E>(
       edit @memory[..source][target..][..target_size],
     )
   }
-}
-
-fn Space.footprint(self, object: Offset) -> Int {
-  padded_with_header(
-    if @is_record(object) { @record_body_size(object) } else { @array_body_size(object) }
-  )
 }

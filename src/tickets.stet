@@ -1,6 +1,6 @@
 // The allocations that had to wait for a collection, and who held them up.
 
-import ./space { Offset, Forwarding, Shape, Space }
+import ./space { Offset, Shape, Space }
 
 // Stands for one queued allocation. Its id is never used again.
 pub type Ticket { id: Int }
@@ -93,9 +93,9 @@ pub fn Tickets.roots(self) -> List<Offset> {
   })
 }
 
-pub fn Tickets.forward(edit self, forwarding: Forwarding) {
+pub fn Tickets.forward(edit self, new_offset: fn(Offset) -> Offset) {
   for _, edit request in @requests {
-    if edit request.state is :answered(some(object), _) { object = forwarding.new_offset(object) }
+    if edit request.state is :answered(some(object), _) { object = new_offset(object) }
   }
 }
 

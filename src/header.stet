@@ -1,0 +1,74 @@
+// The word before each object's body.
+//
+// From its lowest bit up, it has a flag for a record, a flag for a large array's stub, and the size
+// of the body in bytes. An array's size is short, which leaves room above it for who has borrowed
+// it: a flag for a writer, and then the number of readers.
+
+pub const word = 8
+pub const largest_small_array = 0xffff
+
+const record_flag: u64 = 1
+const stub_flag: u64 = 2
+const size_shift = 2
+const writer_flag: u64 = (largest_small_array + 1) << size_shift
+const one_reader: u64 = writer_flag << 1
+
+pub type Access = read_only | read_write
+
+pub type Header { bits: u64 }
+
+pub fn Header.record(body_size: Size) -> Header {
+  Header { bits: (u64(body_size) << size_shift) | record_flag }
+}
+
+pub fn Header.small_array(size: Size) -> Header {
+  require size <= largest_small_array
+
+  Header { bits: u64(size) << size_shift }
+}
+
+pub fn Header.stub() -> Header { Header { bits: (word << size_shift) | stub_flag } }
+
+pub inline fn Header.of(memory: [u8], object: Size) -> Header {
+  Header { bits: memory.load_le64(object - word) }
+}
+
+pub inline fn Header.store(self, edit memory: [u8], object: Size) {
+  memory.store_le64(object - word, @bits)
+}
+
+pub fn Header.is_record(self) -> Bool { (@bits & record_flag) != 0 }
+
+pub fn Header.is_stub(self) -> Bool { (@bits & stub_flag) != 0 }
+
+// How many bytes of the body are fields.
+pub inline fn Header.fields_size(self) -> Int {
+  if @is_record() { Int(@bits >> size_shift) } else { 0 }
+}
+
+// The size of an array's body.
+pub inline fn Header.bytes_size(self) -> Size { Size((@bits >> size_shift) & largest_small_array) }
+
+// How many bytes of the space the object takes.
+pub inline fn Header.footprint(self) -> Int {
+  if @is_record() { @fields_size() + word } else { padded_with_header(@bytes_size()) }
+}
+
+pub fn padded_with_header(body_size: Int) -> Int { (body_size + 2 * word - 1) & ~(word - 1) }
+
+// An array has any number of readers, or one writer. Otherwise writing a copy back would erase what
+// someone else had written, and what a reader saw would depend on who had a copy.
+pub fn Header.allows(self, access: Access) -> Bool {
+  match access {
+    :read_only => (@bits & writer_flag) == 0
+    :read_write => @bits < writer_flag
+  }
+}
+
+pub fn Header.locked(self, access: Access) -> Header { Header { bits: @bits + access.weight() } }
+
+pub fn Header.unlocked(self, access: Access) -> Header { Header { bits: @bits - access.weight() } }
+
+fn Access.weight(self) -> u64 {
+  if self == :read_write { writer_flag } else { one_reader }
+}
