@@ -48,7 +48,12 @@ test "the heap agrees with its model" (seed: u32, extra_room: u8) {
 
 fn random_tuning(edit rng: Rng) -> Tuning {
   if rng.below(8) == 0 { return Tuning {} }
-  Tuning { large_array: 1 + rng.below(40), nursery: rng.below(100), sweeps_skipped: rng.below(2) }
+  Tuning {
+    large_array: 1 + rng.below(40),
+    nursery: rng.below(100),
+    sweeps_skipped: rng.below(2),
+    crowd: 1 + rng.below(20),
+  }
 }
 
 // Where each direct loan's array is, if a handle can still tell us.

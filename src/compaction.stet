@@ -8,17 +8,15 @@ part of space
 pub type Forwarding { ranks: Ranks }
 
 // Nil stays nil, since no word is below it.
-pub inline fn Forwarding.new_offset(self, object: Offset) -> Offset {
-  @ranks.live_below(object / word) * word
-}
+pub inline fn Forwarding.new_offset(self, object: Offset) -> Offset { @ranks.live_below(object) }
 
 // Keeps all that the roots reach, and frees the rest. A root may be nil. The caller has to update
 // the offsets that it holds.
 pub fn Space.compact(edit self, take roots: List<Offset>) -> Forwarding {
-  live = @mark(roots)
+  live = find_live(@memory[..@top], roots, @tuning.crowd)
   forwarding = Forwarding { ranks: live.ranks() }
   @large.sweep((stub, number) => {
-    if not live.has(stub / word) { return none }
+    if not live.has(stub) { return none }
     @memory.store_le64(stub, u64(number))
     forwarding.new_offset(stub)
   })
@@ -28,32 +26,13 @@ pub fn Space.compact(edit self, take roots: List<Offset>) -> Forwarding {
   forwarding
 }
 
-// This keeps its own stack, since a script's list can be longer than recursion could follow.
-fn Space.mark(self, take pending: List<Offset>) -> LiveMap {
-  var live = LiveMap(@top / word)
-  while pending.pop() is some(object) {
-    if object == nil { continue }
-    start = object - word
-    if live.has(start / word) { continue }
-    first_word = @header(object)
-    live.mark(start / word, (start + first_word.footprint()) / word)
-    for field in object..object + first_word.fields_size() by word {
-      target = load_offset(@memory, field)
-      if target != nil { pending.push(target) }
-    }
-  }
-
-  live
-}
-
 fn Space.slide(edit self, live: LiveMap, forwarding: Forwarding) {
   var from = 0, top = 0
-  while live.next_run(from) is some((first_word, end_word)) {
-    (start, end) = (first_word * word, end_word * word)
+  while live.next_run(from) is some((start, end)) {
     forward_fields(edit @memory, start, end, object => forwarding.new_offset(object))
     if start != top { @memory.copy_items(start, top, end - start) }
     top += end - start
-    from = end_word
+    from = end
   }
 
   @lower_top(top)

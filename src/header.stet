@@ -29,11 +29,11 @@ pub fn Header.small_array(size: Size) -> Header {
 
 pub fn Header.stub() -> Header { Header { bits: (word << size_shift) | stub_flag } }
 
-pub inline fn Header.of(memory: [u8], object: Size) -> Header {
+pub inline fn Header.of(memory: [u8], object: Int) -> Header {
   Header { bits: memory.load_le64(object - word) }
 }
 
-pub inline fn Header.store(self, edit memory: [u8], object: Size) {
+pub inline fn Header.store(self, edit memory: [u8], object: Int) {
   memory.store_le64(object - word, @bits)
 }
 

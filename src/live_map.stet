@@ -1,33 +1,54 @@
-// A bit for each word of the heap that survives a collection.
+// A bit for each word of the space that survives a collection. Positions are in bytes.
 //
-// Compaction keeps words in order, so a word's new position is the number of live words below it.
+// Compaction keeps words in order, so a word's new position is the number of live bytes below it.
 // That takes two reads and a bit count, and objects need no room for a forwarding address.
+
+import ./header { word }
 
 const all_bits: u64 = 0xffff_ffff_ffff_ffff
 
-pub type LiveMap { blocks: List<u64> }
+pub const bytes_per_block = 64 * word
+
+pub type LiveMap { pub blocks: List<u64> }
 
 // There's always at least one spare bit, which is never marked, so every run of live words ends.
-pub fn LiveMap.new(words: Size) -> LiveMap {
-  LiveMap { blocks: List.filled(words / 64 + 1, u64(0)) }
+pub fn LiveMap.new(size: Size) -> LiveMap {
+  LiveMap { blocks: List.filled(size / bytes_per_block + 1, u64(0)) }
 }
 
-// Selects a word's bit in its block, and all the bits above it.
-fn bits_from(position: Size) -> u64 { all_bits <<% (position % 64) }
+inline fn block_of(position: Int) -> Int { position >> 9 }
 
-pub fn LiveMap.has(self, position: Size) -> Bool {
-  ((@blocks[position / 64] >> (position % 64)) & 1) == 1
+inline fn bit_of(position: Int) -> u64 { u64(1) << ((position >> 3) & 63) }
+
+// Selects a word's bit in its block, and all the bits above it.
+inline fn bits_from(position: Int) -> u64 { all_bits <<% ((position >> 3) & 63) }
+
+pub fn LiveMap.has(self, position: Int) -> Bool {
+  (@blocks[block_of(position)] & bit_of(position)) != 0
+}
+
+// Returns false if the word was already marked. This and the next two take blocks, so that cores
+// can each work on a part of one map.
+pub inline fn mark_one(edit blocks: [u64], position: Int) -> Bool {
+  edit block = blocks[block_of(position)]
+  if (block & bit_of(position)) != 0 { return false }
+  block |= bit_of(position)
+  true
+}
+
+pub fn unmark_one(edit blocks: [u64], position: Int) {
+  blocks[block_of(position)] &= ~bit_of(position)
 }
 
 // Marks the words in `start..end`.
-pub fn LiveMap.mark(edit self, start: Size, end: Size) {
-  (first, last) = (start / 64, end / 64)
+pub inline fn mark(edit blocks: [u64], start: Int, end: Int) {
+  (first, last) = (block_of(start), block_of(end))
   if first == last {
-    @blocks[first] |= bits_from(start) & ~bits_from(end)
+    blocks[first] |= bits_from(start) & ~bits_from(end)
   } else {
-    @blocks[first] |= bits_from(start)
-    @blocks[first + 1..last].fill(all_bits)
-    @blocks[last] |= ~bits_from(end)
+    blocks[first] |= bits_from(start)
+    if first + 1 < last { blocks[first + 1..last].fill(all_bits) }
+    blocks[last] |= ~bits_from(end)
   }
 }
 
@@ -41,9 +62,12 @@ pub fn LiveMap.next_run(self, from: Size) -> (Size, Size)? {
 fn LiveMap.find(self, from: Size, is_live: Bool) -> Size? {
   flip: u64 = if is_live { 0 } else { all_bits }
   var wanted = bits_from(from)
-  for index in from / 64..@blocks.size {
+  for index in block_of(from)..@blocks.size {
     found = (@blocks[index] ^ flip) & wanted
-    if found != 0 { return index * 64 + found.trailing_zeros() }
+    if found != 0 {
+      return index * bytes_per_block + found.trailing_zeros() * word
+    }
+
     wanted = all_bits
   }
 
@@ -59,13 +83,13 @@ pub fn LiveMap.ranks(self) -> Ranks {
   blocks.reserve(@blocks.size)
   for bits in @blocks {
     blocks.push(RankedBlock { bits, live_below })
-    live_below += bits.count_ones()
+    live_below += bits.count_ones() * word
   }
 
   Ranks { blocks }
 }
 
-pub fn Ranks.live_below(self, position: Size) -> Size {
-  block = @blocks[position / 64]
-  block.live_below + (block.bits & ~bits_from(position)).count_ones()
+pub inline fn Ranks.live_below(self, position: Int) -> Int {
+  block = @blocks[block_of(position)]
+  block.live_below + (block.bits & ~bits_from(position)).count_ones() * word
 }

@@ -16,12 +16,13 @@ import ./gaps { Gaps }
 import ./header { Access, Header, padded_with_header, word }
 import ./large_arrays { LargeArrays }
 import ./live_map { LiveMap, Ranks }
+import ./marking { find_live }
 import ./tuning { Tuning }
 
 const stub_size = 2 * word
 
 // Where an object's body is in the space. A header comes first, so no object is at `nil`.
-pub type Offset = Size
+pub type Offset = Int
 
 pub const nil: Offset = 0
 
@@ -134,7 +135,7 @@ pub fn Space.shape(self, object: Offset) -> Shape {
   if @is_record(object) { :record(@field_count(object)) } else { :array(@bytes(object).size) }
 }
 
-inline fn load_offset(memory: [u8], field: Int) -> Offset { Size(memory.load_le64(field)) }
+inline fn load_offset(memory: [u8], field: Int) -> Offset { Int(memory.load_le64(field)) }
 
 pub inline fn Space.field(self, record: Offset, index: Size) -> Offset {
   load_offset(@memory, record + index * word)

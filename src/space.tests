@@ -1,3 +1,5 @@
+import random
+
 expect Shape.array(0).footprint() == 8
 expect Shape.array(1).footprint() == 16
 expect Shape.array(8).footprint() == 16
@@ -82,4 +84,34 @@ test "a very long list survives" {
   head = space.compact([head]).new_offset(head)
   for _ in 0..200_000 { head = space.field(head, 0) }
   expect head == nil and space.used() == 200_000 * 16
+}
+
+test "marking by regions finds what a plain search does" (seed: u32) {
+  var rng = random.new(seed), space = Space(100_000), objects = List<Offset>()
+  for _ in 0..1 + rng.below(200) {
+    size = rng.below(if rng.below(30) == 0 { 300 } else { 4 })
+    shape = if rng.below(3) == 0 { Shape.array(size * 7) } else { Shape.record(size) }
+    if space.allocate(shape) is some(object) { objects.push(object) }
+  }
+
+  for object in objects {
+    for index in 0..space.field_count(object) {
+      if rng.below(3) > 0 { space.set_field(object, index, try rng.choice(objects)) }
+    }
+  }
+
+  roots = rng.sample(objects, min(rng.below(6), objects.size)) + [nil]
+  var reached = Set<Offset>(), pending = copy roots
+  while pending.pop() is some(object) {
+    if object != nil and reached.add(object) {
+      for index in 0..space.field_count(object) { pending.push(space.field(object, index)) }
+    }
+  }
+
+  live = find_live(space.memory[..space.top], roots, 1 + rng.below(40))
+  for object in objects {
+    for position in object - word..object - word + space.shape(object).footprint() by word {
+      expect live.has(position) == reached.has(object)
+    }
+  }
 }

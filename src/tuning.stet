@@ -11,4 +11,7 @@ pub data Tuning {
 
   // After a sweep that frees little, this many nurseries are promoted unswept.
   sweeps_skipped: Size = 16,
+
+  // Marking goes to all cores once this many objects are waiting for it.
+  crowd: Size where it > 0 = 4096,
 }
