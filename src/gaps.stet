@@ -1,7 +1,7 @@
-// Where garbage has been cleared out of the space ahead of a collection.
+// How far the addresses that the host sees have drifted from the objects' offsets.
 //
-// The host sees that garbage in the heap until the next collection, so each object's address is
-// further on than its offset.
+// A sweep removes garbage that the host still sees, which leaves addresses further on. A collection
+// may leave holes that the host no longer sees, which does the opposite.
 
 // From `start` up to the next entry, addresses are `shift` bytes further on.
 type Stretch { start: Size, shift: Int }

@@ -73,15 +73,15 @@ pub fn LargeArrays.edit_stubs_above(edit self, offset: Size, visit: fn(edit Size
   }
 }
 
-// Follows a compaction. `new_stub` is given an array's stub and its next number, and returns where
-// the stub is going, or none if it's garbage.
-pub fn LargeArrays.sweep(edit self, new_stub: fn(Size, Size) -> Size?) {
+// Frees the arrays that aren't live. `renumber` is given each one's stub and the number that it
+// would now have, and says whether it's live.
+pub fn LargeArrays.retain(edit self, renumber: fn(Size, Size) -> Bool) {
   @extra = 0
   for array in take @arrays.take() {
-    if new_stub(array.stub, @arrays.size) is some(stub) {
+    if renumber(array.stub, @arrays.size) {
       extra_before = @extra
       @extra += array.extra
-      @arrays.push(LargeArray { ..array, stub, extra_before })
+      @arrays.push(LargeArray { ..array, extra_before })
     } else {
       @buffers.give_back(take array.bytes, array.is_blank)
     }

@@ -27,6 +27,9 @@ pub fn LiveMap.has(self, position: Int) -> Bool {
   (@blocks[block_of(position)] & bit_of(position)) != 0
 }
 
+// How many bytes are live.
+pub fn LiveMap.size(self) -> Size { @blocks.sum(bits => bits.count_ones() * word) }
+
 // Returns false if the word was already marked. This and the next two take blocks, so that cores
 // can each work on a part of one map.
 pub inline fn mark_one(edit blocks: [u64], position: Int) -> Bool {

@@ -76,7 +76,7 @@ pub fn Space.allocate(edit self, shape: Shape) -> Offset? {
     stub = @add(Header.stub(), stub_size)
     @memory.store_le64(stub, u64(@large.add(stub, size, shape.footprint() - stub_size)))
     @make_room(0)
-    @large.limit_spares(@capacity() - @top - @large.extra)
+    @large.limit_spares(max(@capacity() - @top - @large.extra, 0))
     return stub
   }
 

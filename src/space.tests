@@ -115,3 +115,15 @@ test "marking by regions finds what a plain search does" (seed: u32) {
     }
   }
 }
+
+test "holes that a collection leaves take none of the host's room" {
+  var space = Space(200, Tuning { large_array: 32 })
+  photo = try space.allocate(:array(64))
+  _ = try space.allocate(:array(8))
+  record = try space.allocate(:record(3))
+  expect space.compact([photo, record]).new_offset(record) == record
+  expect space.address(record) == 80 and space.used() == 104
+
+  last = try space.allocate(:record(11))
+  expect space.address(last) == 112 and space.used() == 200
+}
