@@ -88,7 +88,7 @@ pub fn ScriptHeap.used(self) -> Size { @space.used() }
 // Scopes
 
 // A new handle belongs to the innermost open scope. If none is open, it lasts as long as the heap.
-pub fn ScriptHeap.open_scope(edit self) -> Scope { @scopes.open() }
+pub inline fn ScriptHeap.open_scope(edit self) -> Scope { @scopes.open() }
 
 // Closes a scope and any that are still open inside it, and releases their handles.
 pub fn ScriptHeap.close_scope(edit self, scope: Scope) fails Refusal {
@@ -167,14 +167,15 @@ pub fn ScriptHeap.shape(self, handle: Handle) -> Shape fails Refusal {
 }
 
 // Returns a new handle to what a field refers to, or none if it's empty.
-pub fn ScriptHeap.field(edit self, record: Handle, index: Int) -> Handle? fails Refusal {
+pub inline fn ScriptHeap.field(edit self, record: Handle, index: Int) -> Handle? fails Refusal {
   claim if succeeds { (old self).is_live(record) }
 
   target = @space.field(@record_with_field(record, index), index)
   if target == nil { none } else { @scopes.hold(target) }
 }
 
-pub fn ScriptHeap.set_field(edit self, record: Handle, index: Int, target: Handle?) fails Refusal {
+pub inline fn ScriptHeap.set_field(edit self, record: Handle, index: Int, target: Handle?)
+    fails Refusal {
   claim if succeeds { (old self).is_live(record) }
   claim if succeeds and target is some(handle) { (old self).is_live(handle) }
 
@@ -221,7 +222,7 @@ fn ScriptHeap.record_with_field(self, handle: Handle, index: Int) -> Offset fail
 
 // Lends an array until `end_borrow`. While a collection is waiting, the borrower gets a copy
 // whatever it prefers, and the loan's `mode` says so. `borrower` is its name in reports.
-pub fn ScriptHeap.borrow(
+pub inline fn ScriptHeap.borrow(
   edit self,
   array: Handle,
   borrower: Str,
@@ -280,19 +281,19 @@ pub fn ScriptHeap.transform<E>(
 }
 
 // Where a loan's bytes are in the space, or none if it has a copy.
-fn ScriptHeap.readable_offset(self, loan: Loan) -> Offset? fails Refusal {
+inline fn ScriptHeap.readable_offset(self, loan: Loan) -> Offset? fails Refusal {
   terms = @loans.terms(loan) else fail :ended_loan
   if terms.mode == :direct { terms.array } else { none }
 }
 
-fn ScriptHeap.writable_offset(self, loan: Loan) -> Offset? fails Refusal {
+inline fn ScriptHeap.writable_offset(self, loan: Loan) -> Offset? fails Refusal {
   if @loans.terms(loan)?.access == :read_only { fail :read_only_loan }
   @readable_offset(loan)
 }
 
 // Ends a borrow, and writes a writer's copy back to wherever the array is now. If a collection was
 // waiting for just this borrow, it runs now, and the queued allocations are answered.
-pub fn ScriptHeap.end_borrow(edit self, loan: Loan) fails Refusal {
+pub inline fn ScriptHeap.end_borrow(edit self, loan: Loan) fails Refusal {
   claim succeeds == ((old @loans).terms(loan) is not none)
   claim @loans.terms(loan) is none
   claim if old @is_collection_waiting and @loans.direct_count == 0 { compact called }

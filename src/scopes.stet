@@ -22,7 +22,7 @@ pub type Scopes { slots: List<Slot>, next_stamp: Int, swept_below: Int }
 
 pub fn Scopes.new() -> Scopes { Scopes { slots: [], next_stamp: 0, swept_below: 0 } }
 
-pub fn Scopes.open(edit self) -> Scope {
+pub inline fn Scopes.open(edit self) -> Scope {
   claim @is_open(result)
   claim every handle: Handle {
     if (old self).get(handle) is not none { not handle.is_newer_than(result) }
@@ -33,7 +33,7 @@ pub fn Scopes.open(edit self) -> Scope {
 }
 
 // Makes a handle in the innermost scope.
-pub fn Scopes.hold(edit self, object: Offset) -> Handle {
+pub inline fn Scopes.hold(edit self, object: Offset) -> Handle {
   claim @get(result) == object
   claim every scope: Scope {
     if (old self).is_open(scope) { result.is_newer_than(scope) }
@@ -43,7 +43,7 @@ pub fn Scopes.hold(edit self, object: Offset) -> Handle {
   Handle { index, stamp }
 }
 
-fn Scopes.push(edit self, object: Offset) -> (Size, Int) {
+inline fn Scopes.push(edit self, object: Offset) -> (Size, Int) {
   (index, stamp) = (@slots.size, @next_stamp)
   @next_stamp += 1
   @slots.push(Slot { stamp, object })

@@ -7,7 +7,7 @@ pub data Tuning {
   large_array: Int where 1 <= it <= largest_small_array + 1 = 32 * 1024,
 
   // How many bytes are cleared at a time for new objects. It should fit in a core's fastest cache.
-  nursery: Size = 32 * 1024,
+  nursery: Size = 24 * 1024,
 
   // After a sweep that frees little, this many nurseries are promoted unswept.
   sweeps_skipped: Size = 16,
