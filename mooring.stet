@@ -364,9 +364,14 @@ fn ScriptHeap.collect_and_place(edit self, shape: Shape) -> Offset fails Refusal
   @place(shape)
 }
 
-// A sweep moves objects too, so a direct borrow puts it off, and the nursery grows meanwhile.
 fn ScriptHeap.place(edit self, shape: Shape) -> Offset fails Refusal {
-  if @loans.direct_count == 0 and @space.begin_sweep(@loans.slot_count() + @tickets.count()) {
+  other_roots = @loans.slot_count() + @tickets.count()
+  if @space.is_release_due(shape, @scopes.slot_count() + other_roots) {
+    @space.release_unheld(all_roots(@scopes, @loans, @tickets))
+  }
+
+  // A sweep moves objects too, so a direct borrow puts it off, and the nursery grows meanwhile.
+  if @loans.direct_count == 0 and @space.begin_sweep(other_roots) {
     sweep(edit @space, edit @scopes, edit @loans, edit @tickets)
   }
 
@@ -427,12 +432,16 @@ pub fn ScriptHeap.collect(edit self) -> ignorable Collection {
 fn compact(edit objects: Space, edit handles: Scopes, edit borrows: Loans, edit queue: Tickets) {
   proved require borrows.direct_count == 0
 
-  forwarding = objects.compact(handles.roots() + borrows.roots() + queue.roots())
+  forwarding = objects.compact(all_roots(handles, borrows, queue))
   handles.forward(0, object => forwarding.new_offset(object))
   borrows.forward(object => forwarding.new_offset(object))
   queue.forward(object => forwarding.new_offset(object))
   borrows.shrink()
   queue.answer_all(edit objects)
+}
+
+fn all_roots(handles: Scopes, borrows: Loans, queue: Tickets) -> List<Offset> {
+  handles.roots() + borrows.roots() + queue.roots()
 }
 
 fn sweep(edit objects: Space, edit handles: Scopes, edit borrows: Loans, edit queue: Tickets) {

@@ -52,6 +52,7 @@ fn random_tuning(edit rng: Rng) -> Tuning {
     large_array: 1 + rng.below(40),
     nursery: rng.below(100),
     sweeps_skipped: rng.below(2),
+    bytes_per_visit: rng.below(4),
     crowd: 1 + rng.below(20),
   }
 }

@@ -19,6 +19,10 @@ pub type Buffers { bins: Map<Size, Bin> = Map(), spare_bytes: Size = 0 }
 
 pub fn Buffers.new() -> Buffers { Buffers {} }
 
+pub fn Buffers.has_spare(self, size: Size) -> Bool {
+  @bins.get(size) is some(bin) and bin.cleared.size + bin.dirty.size > 0
+}
+
 pub fn Buffers.zeros(edit self, size: Size) -> List<u8> {
   if edit @bins.get(size) is some(bin) {
     if bin.cleared.is_empty() { bin.clear_batch(size) }

@@ -6,7 +6,8 @@ import ./buffers { Buffers }
 
 type LargeArray {
   bytes: List<u8>,
-  is_blank: Bool,  // Nothing has had the chance to write to it.
+  is_blank: Bool,           // Nothing has had the chance to write to it.
+  is_linked: Bool = false,  // It has been stored in a field.
   stub: Size,
   extra: Size,         // What it counts for in the heap, beyond its stub.
   extra_before: Size,  // The same, for all the arrays before it.
@@ -17,6 +18,7 @@ pub type LargeArrays {
   arrays: List<LargeArray> = [],
   buffers: Buffers = Buffers(),
   pub readonly extra: Size = 0,
+  added_since_release: Int = 0,  // In bytes.
 }
 
 pub fn LargeArrays.new() -> LargeArrays { LargeArrays {} }
@@ -26,6 +28,7 @@ pub fn LargeArrays.add(edit self, stub: Size, size: Size, extra: Size) -> Size {
   bytes = @buffers.zeros(size)
   @arrays.push(LargeArray { bytes, is_blank: true, stub, extra, extra_before: @extra })
   @extra += extra
+  @added_since_release += size
   @arrays.size - 1
 }
 
@@ -71,6 +74,28 @@ pub fn LargeArrays.edit_stubs_above(edit self, offset: Size, visit: fn(edit Size
     if array.stub < offset { break }
     visit(edit array.stub)
   }
+}
+
+pub fn LargeArrays.note_link(edit self, number: Size) { @arrays[number].is_linked = true }
+
+// A release visits every root and array, so enough has to have been allocated to pay for it.
+pub fn LargeArrays.is_release_due(self, size: Size, roots: Size, bytes_per_visit: Size) -> Bool {
+  not @buffers.has_spare(size)
+    and @added_since_release + size >= (roots + @arrays.size) * bytes_per_visit
+}
+
+// An array that was never in a field is garbage once no root holds it, so its buffer can be reused
+// without waiting for a collection. It counts toward the heap until then, all the same.
+pub fn LargeArrays.release_all_but(edit self, held: [Size]) {
+  var is_held = List.filled(@arrays.size, false)
+  for number in held { is_held[number] = true }
+  for number, edit array in @arrays {
+    if not array.is_linked and not is_held[number] {
+      @buffers.give_back(array.bytes.take(), array.is_blank)
+    }
+  }
+
+  @added_since_release = 0
 }
 
 // Frees the arrays that aren't live. `renumber` is given each one's stub and the number that it

@@ -71,6 +71,8 @@ pub fn Scopes.close(edit self, scope: Scope) -> Bool {
   true
 }
 
+pub fn Scopes.slot_count(self) -> Size { @slots.size }
+
 pub fn Scopes.roots(self) -> List<Offset> { @slots.map(slot => slot.object) }
 
 // The slots from this one on were filled since objects last moved.

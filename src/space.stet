@@ -115,6 +115,19 @@ fn Space.make_room(edit self, bytes: Size) {
   @limit = min(@cleared, full)
 }
 
+// Whether to call `release_unheld` before allocating this shape.
+pub fn Space.is_release_due(self, shape: Shape, root_count: Size) -> Bool {
+  shape is :array(size)
+    and size >= @tuning.large_array
+    and @large.is_release_due(size, root_count, @tuning.bytes_per_visit)
+}
+
+// Frees the bytes of the large arrays that are plainly garbage. Nothing moves.
+pub fn Space.release_unheld(edit self, roots: [Offset]) {
+  held = roots.filter(root => root != nil and @is_large(root)).map(stub => @number(stub))
+  @large.release_all_but(held)
+}
+
 // Takes back the room above a new top, once the survivors have been moved below it.
 fn Space.lower_top(edit self, top: Size) {
   (@top, @cleared, @limit) = (top, top, top)
@@ -145,6 +158,7 @@ pub inline fn Space.set_field(edit self, record: Offset, index: Size, target: Of
   field = record + index * word
   @memory.store_le64(field, u64(target))
   if record <= @nursery < target { @remember(field) }
+  if target != nil and @is_large(target) { @large.note_link(@number(target)) }
 }
 
 // Updates the fields of the records that lie between two offsets.

@@ -12,6 +12,10 @@ pub data Tuning {
   // After a sweep that frees little, this many nurseries are promoted unswept.
   sweeps_skipped: Size = 16,
 
+  // Large arrays are released early once this many bytes of them have been allocated for each root
+  // and array that there is to visit.
+  bytes_per_visit: Size = 1024,
+
   // Marking goes to all cores once this many objects are waiting for it.
   crowd: Size where it > 0 = 4096,
 }

@@ -52,3 +52,20 @@ test "a new array is zero, whoever had its buffer before" {
     expect heap.read(fresh) == List.filled(large, u8(0))
   }
 }
+
+test "an array that only a field or a loan holds keeps its bytes while others come and go" {
+  var heap = ScriptHeap(4 << 20)
+  album = heap.allocate_now(:record(1))
+  scope = heap.open_scope()
+  linked = new_array(edit heap, List.filled(large, u8(1)))
+  heap.set_field(album, 0, linked)
+  lent = new_array(edit heap, List.filled(large, u8(2)))
+  loan = heap.borrow(lent, "export", :direct, :read_only)
+  heap.close_scope(scope)
+
+  for _ in 0..20 { litter(edit heap, large + 8) }
+  found = try heap.field(album, 0)
+  expect heap.read(found) == List.filled(large, u8(1))
+  expect heap.readable(loan) == List.filled(large, u8(2))
+  expect heap.used() == 16 + 22 * (large + 8) and heap.collections == 0
+}
