@@ -44,6 +44,9 @@ fn time_scopes() {
 fn time_borrows(size: Size, mode: Mode, rounds: Int) {
   var heap = ScriptHeap(size + 8)
   array = heap.allocate_now(:array(size))
+
+  // An array of zeros would be quicker to copy than real pixels are.
+  heap.with_borrow(array, "decode", :direct, (edit inside, loan) => inside.writable(loan).fill(128))
   time("begin and end a {mode.name} borrow of {size.with_commas()} bytes", rounds, () => {
     for _ in 0..rounds {
       loan = heap.borrow(array, "sharpen", mode)
@@ -91,6 +94,46 @@ fn time_small_objects() {
   time("collect 10 million small objects, of which half survive", 1, () => { heap.collect() })
 }
 
+fn time_odd_sizes() {
+  count = 20_000
+  var heap = ScriptHeap(1 << 28)
+  time("allocate and fill an array of 1 KB to 1 MB, no two alike", count, () => {
+    for number in 0..count {
+      scope = heap.open_scope()
+      array = heap.allocate_now(:array(1024 + number * 7919 % 1_000_000))
+      heap.with_borrow(array, "fill", :direct, (edit inside, loan) => inside.writable(loan).fill(1))
+      heap.close_scope(scope)
+    }
+  })
+}
+
+fn time_addresses() {
+  count = 1_000_000
+  var heap = ScriptHeap(1 << 28), total = 0
+  kept = List.filled_by(count, _ => {
+    discard(edit heap, 100)
+    heap.allocate_now(:record(1))
+  })
+
+  time("find the address of one of a million scattered objects", count, () => {
+    for number in 0..count { total += heap.address(kept[number * 7919 % count]) }
+  })
+
+  if total == 0 { panic("no object is at 0") }
+}
+
+fn time_tiny_heaps() {
+  count = 1_000_000
+  time("make a heap of 256 bytes, borrow an array in it and collect it", count, () => {
+    for _ in 0..count {
+      var heap = ScriptHeap(256)
+      array = heap.allocate_now(:array(16))
+      heap.end_borrow(heap.borrow(array, "sharpen", :copied))
+      heap.collect()
+    }
+  })
+}
+
 fn time_queue() {
   count = 1_000_000
   var heap = ScriptHeap(16 + 16 * count), tickets = List<Ticket>()
@@ -115,5 +158,8 @@ fn main() {
   time_borrows(photo_size, :copied, 10)
   time_photos()
   time_small_objects()
+  time_odd_sizes()
+  time_addresses()
+  time_tiny_heaps()
   time_queue()
 }

@@ -36,7 +36,7 @@ pub fn Space.compact(edit self, take roots: List<Offset>) -> Forwarding {
 // Sliding rewrites every field, so it's put off until the holes outweigh what's live. The holes
 // mustn't take room that the host has been promised, but large arrays leave their share unused.
 fn Space.can_leave_holes(self, live_size: Size) -> Bool {
-  @top - live_size < min(live_size, @large.extra)
+  @top - live_size <= min(live_size, @large.extra)
 }
 
 // Gives each object the address that sliding would have.
@@ -55,7 +55,7 @@ fn Space.slide(edit self, live: LiveMap, ranks: Ranks) {
   var from = 0, top = 0
   while live.next_run(from) is some((start, end)) {
     forward_fields(edit @memory, start, end, object => ranks.live_below(object))
-    if start != top { @memory.copy_items(start, top, end - start) }
+    move_down(edit @memory, start, top, end - start)
     top += end - start
     from = end
   }

@@ -16,7 +16,7 @@ const queue_size = 32
 // How many of the objects that a region has handed on are remembered, so as not to repeat them.
 const memo_size = 256
 
-const batch_size = 1024
+const batch_size = 128
 
 // An object belongs to the region that has its header.
 type Region { base: Size, size: Size }

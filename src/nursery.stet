@@ -111,12 +111,7 @@ fn slide_survivors(
     (start, size) = (object - word, Header.of(memory, object).footprint())
     survivors.moved_to[(object - base) >> 3] = u16(((top - base) >> 3) + 1)
     gaps.shift_from(top, shift + start - top)
-    if size <= 32 and top + 32 <= start and start + 32 <= old_top {
-      memory.copy32(start, top)  // What it copies past the object's end lands on garbage.
-    } else if start != top {
-      memory.copy_items(start, top, size)
-    }
-
+    move_down(edit memory, start, top, size)
     top += size
   }
 

@@ -161,6 +161,15 @@ pub inline fn Space.set_field(edit self, record: Offset, index: Size, target: Of
   if target != nil and @is_large(target) { @large.note_link(@number(target)) }
 }
 
+// Slides live bytes over the garbage below them.
+inline fn move_down(edit memory: [u8], from: Int, to: Int, size: Int) {
+  if size <= 32 and to + 32 <= from and from + 32 <= memory.size {
+    memory.copy32(from, to)  // What it copies past their end lands on garbage.
+  } else if from != to {
+    memory.copy_items(from, to, size)
+  }
+}
+
 // Updates the fields of the records that lie between two offsets.
 inline fn forward_fields(
   edit memory: [u8],
