@@ -7,7 +7,6 @@
 
 pub module
 
-import hint
 import ./src/header
 import ./src/loans { Loans }
 import ./src/refusal
@@ -355,7 +354,6 @@ pub inline fn ScriptHeap.allocate_now(edit self, shape: Shape) -> Handle fails R
 }
 
 fn ScriptHeap.collect_and_place(edit self, shape: Shape) -> Offset fails Refusal {
-  hint.no_inline()
   if @needs_collection(shape) {
     if @loans.direct_count > 0 { fail :must_wait }
     @collect()

@@ -46,7 +46,7 @@ fn Bin.clear_batch(edit self, size: Size) {
 }
 
 pub fn Buffers.copy_of(edit self, contents: [u8]) -> List<u8> {
-  tested claim result == contents
+  claim if contents.size <= largest_kept { result == contents }
 
   if contents.size > largest_kept { return sparse_copy(contents) }
   if edit @bins.get(contents.size) is some(bin) and bin.pop() is some(spare) {
@@ -64,6 +64,8 @@ fn Bin.pop(edit self) -> List<u8>? { @dirty.pop() else @cleared.pop() }
 
 // Copies on all cores, and doesn't touch the pages that would only be given zeros.
 fn sparse_copy(contents: [u8]) -> List<u8> {
+  tested claim result == contents
+
   var buffer = List.filled(contents.size, u8(0))
   buffer.parallel_chunks(share_size, (start, edit share) => {
     copy_nonzero_pages(contents[start..start + share.size], edit share)

@@ -29,8 +29,8 @@ pub type Loans {
   next_id: Int = 0,
   pub readonly direct_count: Size = 0,
 }
-  tested claim every terms in @slots { not terms.is_open or terms.id < @next_id }
-  tested claim @direct_count == @slots.count(terms => terms.is_open and terms.mode == :direct)
+  claim every terms in @slots { not terms.is_open or terms.id < @next_id }
+  claim @direct_count == @slots.count(terms => terms.is_open and terms.mode == :direct)
 
 pub fn Loans.new() -> Loans { Loans {} }
 

@@ -1,4 +1,4 @@
-// The block of memory that holds the script's objects, their layout in it, and its compaction.
+// The block of memory that holds the script's objects.
 //
 // An object is a header word and then a body, padded to a whole word. A record's body is one offset
 // for each field, and a small array's is its bytes. A large array has only a stub here, whose body
@@ -214,6 +214,8 @@ pub inline fn Space.unlock(edit self, array: Offset, access: Access) {
 }
 
 pub fn Space.copy_out(edit self, array: Offset, edit buffer: List<u8>) {
+  tested claim buffer == @bytes(array)
+
   if @is_large(array) {
     buffer = @large.copy_of(@number(array))
   } else {

@@ -16,3 +16,5 @@ check() {
 }
 
 check "56 collections, 9 queued, digest 04a3864c6a3bcc6f"
+check "56 collections, 9 queued, digest cff6565ac675de6f" painted
+check "59 collections, 9 queued, digest 85c767ba246d8d37" linked
