@@ -20,6 +20,7 @@ import ./marking { find_live }
 import ./tuning { Tuning }
 
 const stub_size = 2 * word
+const fields_ahead = 4
 
 // Where an object's body is in the space. A header comes first, so no object is at `nil`.
 pub type Offset = Int
@@ -151,6 +152,13 @@ pub fn Space.shape(self, object: Offset) -> Shape {
 inline fn load_offset(memory: [u8], field: Int) -> Offset { Int(memory.load_le64(field)) }
 
 pub inline fn Space.field(self, record: Offset, index: Size) -> Offset {
+  // A wide record is a script's list, which is often read in order.
+  if index + fields_ahead < @field_count(record) {
+    ahead = load_offset(@memory, record + (index + fields_ahead) * word)
+    @memory.prefetch(ahead - word)
+    @memory.prefetch(ahead)
+  }
+
   load_offset(@memory, record + index * word)
 }
 
