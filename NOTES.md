@@ -4,6 +4,7 @@
 - **May two filters borrow one array at once?** SPEC.md doesn't say. Writing a copy back would erase the other's work, so an array has any number of readers or one writer. A borrow, or a read or write by the script, that conflicts with them is refused.
 - **May an allocation that fits go ahead of queued ones?** It does, since SPEC.md queues only those that need a collection. So it can use up room that a queued one would have had.
 - **Does a host run several heaps?** We assume that it keeps them apart if so. Handles, scopes, loans and tickets don't record their heap, and another heap may mistake them for its own.
+- **Must a collection move a large array's bytes?** SPEC.md asks for a moving collector, and doesn't say how it stores things. We take it that only the address has to move, so an array of 32 KB or more stays in its own buffer. Direct borrows of it still postpone collection, and copied ones still get real copies.
 
 ## Rules that must always hold
 1. A handle from a closed scope is always refused, unless it was passed outward.
