@@ -2,7 +2,6 @@
 // It's beside mooring.stet so that it can tune the heap.
 
 import random { Rng }
-import ./tests/helpers { paint }
 import ./tests/model { Model }
 
 // Handles, scopes, loans and tickets go by their numbers in the model.
@@ -13,9 +12,10 @@ type Step =
   | allocate_now(Shape)
   | link(Int, Int, Int?)
   | follow(Int, Int)
-  | write(Int, Int, u8)
+  | write(Int, Int, List<u8>)
   | borrow(Int, Mode, Access)
   | paint(Int, u8)
+  | transform(Int, Int, u8)
   | end(Int)
   | redeem(Int)
   | cancel(Int)
@@ -127,10 +127,15 @@ fn Host.run(edit self, step: Step) fails Refusal {
     :follow(record, index) => if @heap.field(@handles[record], index) is some(handle) {
       @handles.push(handle)
     }
-    :write(array, at, value) => @heap.write(@handles[array], at, [value])
+    :write(array, at, bytes) => @heap.write(@handles[array], at, bytes)
     :borrow(array, mode, access) =>
       @loans.push(@heap.borrow(@handles[array], "filter {@loans.size}", mode, access))
-    :paint(loan, value) => paint(edit @heap, @loans[loan], value)
+    :paint(loan, value) => speckle(edit @heap.writable(@loans[loan]), value)
+    :transform(source, target, value) => @heap.transform(
+      @loans[source],
+      @loans[target],
+      (input, edit output) => blend(input, edit output, value),
+    )
     :end(loan) => @heap.end_borrow(@loans[loan])
     :redeem(ticket) => if @heap.redeem(@tickets[ticket]) is some(handle) { @handles.push(handle) }
     :cancel(ticket) => @heap.cancel(@tickets[ticket])
@@ -146,14 +151,29 @@ fn run_model(edit plain: Model, step: Step) fails Refusal {
     :allocate_now(shape) => plain.allocate(shape, can_wait: false)
     :link(record, index, target) => plain.link(record, index, target)
     :follow(record, index) => plain.follow(record, index)
-    :write(array, at, value) => plain.write(array, at, value)
+    :write(array, at, bytes) => plain.write(array, at, bytes)
     :borrow(array, mode, access) => plain.borrow(array, mode, access)
-    :paint(loan, value) => plain.paint(loan, value)
+    :paint(loan, value) => plain.paint(loan, (edit bytes) => speckle(edit bytes, value))
+    :transform(source, target, value) =>
+      plain.transform(source, target, (input, edit output) => blend(input, edit output, value))
     :end(loan) => plain.end(loan)
     :redeem(ticket) => plain.redeem(ticket)
     :cancel(ticket) => plain.cancel(ticket)
     :collect => plain.collect()
   }
+}
+
+// Changes only some bytes, each by a different amount, so that a lost or shifted byte shows.
+fn speckle(edit bytes: [u8], value: u8) {
+  for at in value % 3..bytes.size by 1 + value % 4 { bytes[at] +%= value +% u8.wrap(at) }
+}
+
+// Depends on every byte of the input and on its size. It sometimes fails after it has written.
+fn blend(input: [u8], edit output: [u8], value: u8) fails Refusal {
+  speckle(edit output, value +% u8.wrap(input.size))
+  if output.is_empty() { return }
+  for at, byte in input { output[at % output.size] +%= byte }
+  if value < 32 { fail :out_of_bounds }
 }
 
 // Returns none if the step that it chose has nothing to work on yet.
@@ -164,26 +184,38 @@ fn random_step(edit rng: Rng, plain: Model) -> Step? {
   other = pick(edit rng, live, plain.handles.size)
   scope = pick(edit rng, plain.open_scopes, plain.scope_count)
   loan = pick(edit rng, plain.open_loans, plain.loans.size)
+  other_loan = pick(edit rng, plain.open_loans.filter(open => open != loan), plain.loans.size)
   ticket = pick(edit rng, [], plain.requests.size)
-  (index, value) = (rng.below(3), u8(rng.below(256)))
+  (index, value) = (random_index(edit rng), u8(rng.below(256)))
 
   // A handle outside every scope is never released, and too many would fill the heap for good.
   if plain.open_scopes.is_empty() and rng.below(8) > 0 { return :open }
-  match rng.below(32) {
+  match rng.below(36) {
     0..=2 => :open
-    3..=4 => :close(try scope, copy [try handle, try other][..index])
+    3..=4 => :close(try scope, copy [try handle, try other, try handle][..rng.below(4)])
     5..=10 => :allocate(random_shape(edit rng, plain.capacity))
     11 => :allocate_now(random_shape(edit rng, plain.capacity))
     12..=15 => :link(try handle, index, if value < 32 { none } else { other })
     16..=17 => :follow(try handle, index)
-    18 => :write(try handle, index, value)
+    18 | 31 => :write(try handle, index, List.filled_by(rng.below(10), _ => u8(rng.below(256))))
     19..=22 =>
       :borrow(try handle, if value < 64 { :copied } else { :direct }, try rng.choice(Access.all))
     23..=24 => :paint(try loan, value)
     25..=26 => :end(try loan)
     27..=29 => :redeem(try ticket)
     30 => :cancel(try ticket)
+    32..=34 => :transform(try other_loan, try loan, value)
     else => :collect
+  }
+}
+
+fn random_index(edit rng: Rng) -> Int {
+  match rng.below(32) {
+    0 => Int.min_value()
+    1 => Int.max_value()
+    2..=4 => -1 - rng.below(9)
+    5..=8 => rng.below(24)
+    else => rng.below(3)
   }
 }
 

@@ -76,7 +76,7 @@ pub fn Model.close(edit self, scope: Int, passing: [Int]) fails Refusal {
 fn Model.record(self, handle: Int, index: Int) -> Int fails Refusal {
   object = @object(handle)
   if not @objects[object].is_record { fail :not_a_record }
-  if index >= @objects[object].fields.size { fail :out_of_bounds }
+  if index < 0 or index >= @objects[object].fields.size { fail :out_of_bounds }
   object
 }
 
@@ -104,10 +104,10 @@ fn Model.array(self, handle: Int, access: Access) -> Int fails Refusal {
 
 pub fn Model.read(self, handle: Int) -> List<u8> { @objects[@array(handle, :read_only)].bytes }
 
-pub fn Model.write(edit self, handle: Int, at: Int, value: u8) fails Refusal {
+pub fn Model.write(edit self, handle: Int, at: Int, bytes: [u8]) fails Refusal {
   array = @array(handle, :read_write)
-  if at >= @objects[array].bytes.size { fail :out_of_bounds }
-  @objects[array].bytes[at] = value
+  if at < 0 or i128(at) + bytes.size > @objects[array].bytes.size { fail :out_of_bounds }
+  for i, byte in bytes { @objects[array].bytes[at + i] = byte }
 }
 
 pub fn Model.borrow(edit self, handle: Int, prefer: Mode, access: Access) {
@@ -116,10 +116,27 @@ pub fn Model.borrow(edit self, handle: Int, prefer: Mode, access: Access) {
   @loans.push(Borrow { object, mode: if @is_waiting { :copied } else { prefer }, access })
 }
 
-pub fn Model.paint(edit self, loan: Int, value: u8) fails Refusal {
+fn Model.lent(self, loan: Int, access: Access) -> Int fails Refusal {
   if not @open_loans.has(loan) { fail :ended_loan }
-  if @loans[loan].access == :read_only { fail :read_only_loan }
-  @objects[@loans[loan].object].bytes.fill(value)
+  if access == :read_write and @loans[loan].access == :read_only { fail :read_only_loan }
+  @loans[loan].object
+}
+
+pub fn Model.paint(edit self, loan: Int, filter: fn(edit [u8])) fails Refusal {
+  array = @lent(loan, :read_write)
+  filter(edit @objects[array].bytes)
+}
+
+pub fn Model.transform(
+  edit self,
+  source: Int,
+  target: Int,
+  filter: fn([u8], edit [u8]) fails Refusal,
+) fails Refusal {
+  input = copy @objects[@lent(source, :read_only)].bytes
+  array = @lent(target, :read_write)
+  if source == target { fail :already_borrowed }
+  filter(input, edit @objects[array].bytes)
 }
 
 pub fn Model.end(edit self, loan: Int) fails Refusal {
