@@ -40,6 +40,7 @@ test "the heap agrees with its model" (seed: u32, extra_room: u8) {
     expected = refusal_of(() => run_model(edit plain, step))
     expect refusal == expected
     expect_same_state(host, plain)
+    expect_same_objects(host, plain)
     for loan, address in pinned_addresses(host, plain) {
       if pinned.get(loan) is some(before) { expect address == before }
     }
@@ -94,8 +95,69 @@ fn expect_same_state(host: Host, plain: Model) {
   for number, ticket in host.tickets {
     if plain.requests[number].state != :spent {
       expect heap.holdups(ticket) == plain.holdups(number)
+    } else {
+      expect heap.holdups(ticket) fails :spent_ticket
     }
   }
+}
+
+// Looks inside the heap at all that's reachable, since random calls seldom follow a long path.
+fn expect_same_objects(host: Host, plain: Model) {
+  space = host.heap.space
+  addresses = plain.addresses()
+  var offsets = Map<Int, Offset>(), pending = roots(host, plain)
+  while pending.pop() is some((number, offset)) {
+    if offsets.put(number, offset) is some(earlier) {
+      expect offset == earlier
+      continue
+    }
+
+    object = plain.objects[number]
+    expect space.address(offset) == addresses[number]
+    if object.is_record {
+      expect space.shape(offset) == :record(object.fields.size)
+      for index, field in object.fields {
+        expect (space.field(offset, index) == nil) == (field is none)
+        if field is some(target) { pending.push((target, space.field(offset, index))) }
+      }
+    } else {
+      expect space.shape(offset) == :array(object.bytes.size)
+      for access in Access.all {
+        expect space.allows(offset, access) == plain.allows(number, access)
+      }
+
+      if not plain.loans_of(number)
+          .any(loan => loan.mode == :copied and loan.access == :read_write) {
+        expect space.bytes(offset) == object.bytes
+      }
+    }
+  }
+}
+
+// Each object that a handle, a loan or a ticket holds: its number in the model, and its offset.
+fn roots(host: Host, plain: Model) -> List<(Int, Offset)> {
+  var found = List<(Int, Offset)>()
+  for number, handle in host.handles {
+    if host.heap.scopes.get(handle) is some(offset) {
+      found.push((plain.handles[number].object, offset))
+    }
+  }
+
+  for number, loan in host.loans {
+    terms = host.heap.loans.terms(loan)
+    expect (terms is not none) == plain.open_loans.has(number)
+    if terms is some(open) { found.push((plain.loans[number].object, open.array)) }
+  }
+
+  for number, request in plain.requests {
+    match (host.heap.tickets.progress(host.tickets[number]), request.state) {
+      (some(:granted(offset)), :granted(object)) => found.push((object, offset))
+      (some(:waiting), :waiting) | (some(:no_room), :no_room) | (none, :spent) => {}
+      else => panic("ticket {number} isn't at the same stage as the model's")
+    }
+  }
+
+  found
 }
 
 fn refusal_of(attempt: fn() fails Refusal) -> Refusal? {

@@ -92,14 +92,16 @@ pub fn Model.link(edit self, handle: Int, index: Int, target: Int?) {
 fn Model.array(self, handle: Int, access: Access) -> Int fails Refusal {
   object = @object(handle)
   if @objects[object].is_record { fail :not_an_array }
-  for loan in @open_loans {
-    if @loans[loan].object == object
-        and (access == :read_write or @loans[loan].access == :read_write) {
-      fail :already_borrowed
-    }
-  }
-
+  if not @allows(object, access) { fail :already_borrowed }
   object
+}
+
+pub fn Model.loans_of(self, object: Int) -> List<Borrow> {
+  @open_loans.map(loan => @loans[loan]).filter(loan => loan.object == object)
+}
+
+pub fn Model.allows(self, object: Int, access: Access) -> Bool {
+  @loans_of(object).all(loan => access == :read_only and loan.access == :read_only)
 }
 
 pub fn Model.read(self, handle: Int) -> List<u8> { @objects[@array(handle, :read_only)].bytes }
