@@ -93,6 +93,8 @@ pub inline fn ScriptHeap.open_scope(edit self) -> Scope { @scopes.open() }
 pub fn ScriptHeap.close_scope(edit self, scope: Scope) fails Refusal {
   claim succeeds == (old @scopes).is_open(scope)
   claim if succeeds { @scopes.released_exactly(scope, old @scopes) }
+  claim never allocates
+  claim never frees
 
   if not @scopes.close(scope) { fail :closed_scope }
 }
