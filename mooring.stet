@@ -82,7 +82,11 @@ fn ScriptHeap.tuned(capacity: Size, sizes: Tuning) -> ScriptHeap {
 pub fn ScriptHeap.capacity(self) -> Size { @space.capacity() }
 
 // The bytes that objects take, including garbage that hasn't been collected.
-pub fn ScriptHeap.used(self) -> Size { @space.used() }
+pub fn ScriptHeap.used(self) -> Size {
+  claim result <= @capacity()
+
+  @space.used()
+}
 
 // Scopes
 

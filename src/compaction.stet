@@ -15,6 +15,9 @@ pub inline fn Forwarding.new_offset(self, object: Offset) -> Offset {
 // Keeps all that the roots reach, and frees the rest. A root may be nil. The caller has to update
 // the offsets that it holds.
 pub fn Space.compact(edit self, take roots: List<Offset>) -> Forwarding {
+  claim @used() <= (old self).used()
+
+  used_before = @used()
   live = find_live(@memory[..@top], roots, @tuning.crowd)
   @large.retain((stub, number) => {
     if live.has(stub) { @memory.store_le64(stub, u64(number)) }
@@ -22,43 +25,53 @@ pub fn Space.compact(edit self, take roots: List<Offset>) -> Forwarding {
   })
 
   @gaps.clear()
-  if @can_leave_holes(live.size()) {
-    @leave_holes(live)
-    return Forwarding { ranks: none }
+  ranks = if can_leave_holes(@top, live.size(), @large.extra) { none } else { some(live.ranks()) }
+  top = if ranks is some(moves) {
+    @large.edit_stubs_above(0, (edit stub) => { stub = moves.live_below(stub) })
+    slide(edit @memory, live, moves)
+  } else {
+    leave_holes(edit @gaps, live)
   }
 
-  ranks = live.ranks()
-  @large.edit_stubs_above(0, (edit stub) => { stub = ranks.live_below(stub) })
-  @slide(live, ranks)
+  // Marking isn't proved, so the space's claim on its capacity rests on this test.
+  if top + @gaps.last_shift + @large.extra > used_before { panic("only what's in use can survive") }
+  (@top, @cleared, @limit) = (top, top, top)
+  @promote_nursery()
   Forwarding { ranks }
 }
 
 // Sliding rewrites every field, so it's put off until the holes outweigh what's live. The holes
 // mustn't take room that the host has been promised, but large arrays leave their share unused.
-fn Space.can_leave_holes(self, live_size: Size) -> Bool {
-  @top - live_size <= min(live_size, @large.extra)
+fn can_leave_holes(top: Size, live_size: Size, unused: Size) -> Bool {
+  top - live_size <= min(live_size, unused)
 }
 
-// Gives each object the address that sliding would have.
-fn Space.leave_holes(edit self, live: LiveMap) {
+// Gives each object the address that sliding would have. Returns the new top.
+fn leave_holes(edit gaps: Gaps, live: LiveMap) -> Size {
+  proved require gaps.last_shift == 0
+  claim result + gaps.last_shift >= 0
+
   var from = 0, address = 0
   while live.next_run(from) is some((start, end)) {
-    @gaps.shift_from(start, address - start)
+    invariant address == from + gaps.last_shift and address >= 0
+
+    gaps.shift_from(start, address - start)
     address += end - start
     from = end
   }
 
-  @lower_top(from)
+  from
 }
 
-fn Space.slide(edit self, live: LiveMap, ranks: Ranks) {
+// Returns the new top.
+fn slide(edit memory: [u8], live: LiveMap, ranks: Ranks) -> Size {
   var from = 0, top = 0
   while live.next_run(from) is some((start, end)) {
-    forward_fields(edit @memory, start, end, object => ranks.live_below(object))
-    move_down(edit @memory, start, top, end - start)
+    forward_fields(edit memory, start, end, object => ranks.live_below(object))
+    move_down(edit memory, start, top, end - start)
     top += end - start
     from = end
   }
 
-  @lower_top(top)
+  top
 }

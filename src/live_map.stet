@@ -57,15 +57,21 @@ pub inline fn mark(edit blocks: [u64], start: Int, end: Int) {
 
 // Returns the start and the end of the first run of live words at or after `from`.
 pub fn LiveMap.next_run(self, from: Size) -> (Size, Size)? {
+  claim if result is some((start, end)) { start <= end }
+
   start = try @find(from, is_live: true)
   end = @find(start, is_live: false) else panic("the spare bit is never marked")
   (start, end)
 }
 
 fn LiveMap.find(self, from: Size, is_live: Bool) -> Size? {
+  claim if result is some(found) { found % word == 0 and found >= from - from % word }
+
   flip: u64 = if is_live { 0 } else { all_bits }
   var wanted = bits_from(from)
   for index in block_of(from)..@blocks.size {
+    invariant index > block_of(from) or wanted == bits_from(from)
+
     found = (@blocks[index] ^ flip) & wanted
     if found != 0 {
       return index * bytes_per_block + found.trailing_zeros() * word

@@ -59,6 +59,8 @@ pub inline fn Space.after_sweep(self, object: Offset) -> Offset { @survivors.new
 
 // Large arrays are left for a collection to free.
 pub fn Space.finish_sweep(edit self) {
+  claim @used() == (old self).used()
+
   // A field may be listed twice, so all are read before any is changed.
   fields = @remembered.map(field => (field, load_offset(@memory, field)))
   for (_, target) in fields { @survivors.add(target) }
@@ -76,7 +78,8 @@ pub fn Space.finish_sweep(edit self) {
 
   @large.edit_stubs_above(@nursery, (edit stub) => { stub = @survivors.new_offset(stub) })
   if top - @nursery > (@top - @nursery) / 2 { @sweeps_to_skip = @tuning.sweeps_skipped }
-  @lower_top(top)
+  (@top, @cleared, @limit) = (top, top, top)
+  @promote_nursery()
 }
 
 // Adds all that the survivors reach, and sorts them. Returns true if one refers to another.

@@ -55,6 +55,10 @@ pub type Space {
   large: LargeArrays = LargeArrays(),
   tuning: Tuning,
 }
+  // The bytes in use never exceed the capacity, even once quick allocations have reached `limit`.
+  claim @top <= @limit and @limit + @gaps.last_shift + @large.extra <= @memory.size
+  claim @top + @gaps.last_shift >= 0
+  claim every pub method except [bytes] { @memory.size == old @memory.size }
 
 pub fn Space.new(capacity: Size, tuning: Tuning = Tuning {}) -> Space {
   Space { memory: List.filled(capacity, u8(0)), tuning }
@@ -62,7 +66,11 @@ pub fn Space.new(capacity: Size, tuning: Tuning = Tuning {}) -> Space {
 
 pub fn Space.capacity(self) -> Size { @memory.size }
 
-pub fn Space.used(self) -> Size { @top + @gaps.last_shift + @large.extra }
+pub fn Space.used(self) -> Size {
+  claim result <= @capacity()
+
+  @top + @gaps.last_shift + @large.extra
+}
 
 // Where the host sees an object.
 pub fn Space.address(self, object: Offset) -> Size {
@@ -71,11 +79,15 @@ pub fn Space.address(self, object: Offset) -> Size {
 
 // Adds an object whose bytes are 0, or whose fields are nil. Returns none if it doesn't fit.
 pub fn Space.allocate(edit self, shape: Shape) -> Offset? {
+  claim (result is not none) == (shape.footprint() <= @capacity() - (old self).used())
+  claim @used() == (old self).used() + if result is none { 0 } else { shape.footprint() }
+
   if shape.footprint() > @capacity() - @used() { return none }
   if shape is :array(size) and size >= @tuning.large_array {
     @make_room(stub_size)
     stub = @add(Header.stub(), stub_size)
     @memory.store_le64(stub, u64(@large.add(stub, size, shape.footprint() - stub_size)))
+    @limit = @top
     @make_room(0)
     @large.limit_spares(max(@capacity() - @top - @large.extra, 0))
     return stub
@@ -97,6 +109,8 @@ pub inline fn Space.allocate_quickly(edit self, shape: Shape) -> Offset? {
 }
 
 inline fn Space.add(edit self, first_word: Header, size: Size) -> Offset {
+  proved require size <= @limit - @top
+
   object = @top + word
   @top += size
   first_word.store(edit @memory, object)
@@ -127,12 +141,6 @@ pub fn Space.is_release_due(self, shape: Shape, root_count: Size) -> Bool {
 pub fn Space.release_unheld(edit self, roots: [Offset]) {
   held = roots.filter(root => root != nil and @is_large(root)).map(stub => @number(stub))
   @large.release_all_but(held)
-}
-
-// Takes back the room above a new top, once the survivors have been moved below it.
-fn Space.lower_top(edit self, top: Size) {
-  (@top, @cleared, @limit) = (top, top, top)
-  @promote_nursery()
 }
 
 inline fn Space.header(self, object: Offset) -> Header { Header.of(@memory, object) }
