@@ -46,7 +46,7 @@ fn Bin.clear_batch(edit self, size: Size) {
 }
 
 pub fn Buffers.copy_of(edit self, contents: [u8]) -> List<u8> {
-  claim if contents.size <= largest_kept { result == contents }
+  claim result == contents
 
   if contents.size > largest_kept { return sparse_copy(contents) }
   if edit @bins.get(contents.size) is some(bin) and bin.pop() is some(spare) {
@@ -64,10 +64,14 @@ fn Bin.pop(edit self) -> List<u8>? { @dirty.pop() else @cleared.pop() }
 
 // Copies on all cores, and doesn't touch the pages that would only be given zeros.
 fn sparse_copy(contents: [u8]) -> List<u8> {
-  tested claim result == contents
+  claim result == contents
 
   var buffer = List.filled(contents.size, u8(0))
   buffer.parallel_chunks(share_size, (start, edit share) => {
+    invariant every i in 0..buffer.size {
+      buffer[i] == if i < start { contents[i] } else { 0 }
+    }
+
     copy_nonzero_pages(contents[start..start + share.size], edit share)
   })
 
@@ -76,11 +80,25 @@ fn sparse_copy(contents: [u8]) -> List<u8> {
 
 simd fn copy_nonzero_pages(from: [u8], edit to: [u8]) {
   require from.size == to.size
+  claim if is_zero(old to) { to == from }
 
   for start in 0..from.size by page_size {
+    invariant if is_zero(old to) {
+      every i in 0..to.size {
+        to[i] == if i < start { from[i] } else { 0 }
+      }
+    }
+
     end = min(start + page_size, from.size)
     var bits: u8 = 0
-    for byte in from[start..end] { bits |= byte }
+    for at, byte in from[start..end] {
+      invariant if bits == 0 {
+        every i in start..start + at { from[i] == 0 }
+      }
+
+      bits |= byte
+    }
+
     if bits != 0 { to[start..end].copy_from(from[start..end]) }
   }
 }
@@ -109,4 +127,8 @@ pub fn Buffers.keep_at_most(edit self, bytes: Size) {
 
     if @spare_bytes > bytes { @bins.swap_remove(emptied) }
   }
+}
+
+pub spec fn is_zero(bytes: [u8]) -> Bool {
+  every byte in bytes { byte == 0 }
 }
