@@ -205,7 +205,7 @@ pub fn ScriptHeap.write(edit self, array: Handle, at: Int, bytes: [u8]) fails Re
   object = @array_offset(array)
   if not @space.allows(object, :read_write) { fail :already_borrowed }
   @space.expect_writes(object)
-  edit contents = @space.bytes(object)
+  edit contents = @space.writable(object)
   if not 0 <= at <= contents.size - bytes.size { fail :out_of_bounds }
   contents[at..at + bytes.size].copy_from(bytes)
 }
@@ -244,6 +244,11 @@ pub inline fn ScriptHeap.borrow(
 
   claim if succeeds { @loans.is_direct(result) == (result.mode == :direct) }
 
+  // The borrower sees the array's bytes, whether or not it has a copy.
+  claim if succeeds and (old self).read(array) returns bytes and @readable(result) returns lent {
+    lent == bytes
+  }
+
   object = @array_offset(array)
   mode = if @is_collection_waiting { Mode.copied } else { prefer }
   if not @space.allows(object, access) { fail :already_borrowed }
@@ -251,6 +256,7 @@ pub inline fn ScriptHeap.borrow(
   loan = @loans.begin(object, borrower, mode, access)
   if mode == :copied {
     @space.copy_out(object, edit @loans.buffer(loan))
+    if access == :read_write { @loans.buffer(loan).expect_writes() }
   } else if access == :read_write {
     @space.expect_writes(object)
   }
@@ -260,12 +266,20 @@ pub inline fn ScriptHeap.borrow(
 
 // The borrowed bytes, to read.
 pub fn ScriptHeap.readable(self, loan: Loan) -> [u8] fails Refusal {
-  if @readable_offset(loan) is some(array) { @space.bytes(array) } else { @loans.buffer(loan) }
+  if @readable_offset(loan) is some(array) {
+    @space.bytes(array)
+  } else {
+    @loans.buffer(loan).bytes()
+  }
 }
 
 // The borrowed bytes, to change in place, as in `sharpen(edit heap.writable(loan))`.
 pub fn ScriptHeap.writable(self, loan: Loan) -> edit [u8] fails Refusal {
-  if @writable_offset(loan) is some(array) { @space.bytes(array) } else { @loans.buffer(loan) }
+  if @writable_offset(loan) is some(array) {
+    @space.writable(array)
+  } else {
+    @loans.buffer(loan).writable()
+  }
 }
 
 // Lets `filter` read one loan's bytes while it edits another's, without copying either.
@@ -279,8 +293,8 @@ pub fn ScriptHeap.transform<E>(
   if source == target { fail :already_borrowed }
   match (from, to) {
     (some(input), some(output)) => @space.transform(input, output, filter)
-    (some(input), none) => filter(@space.bytes(input), edit @loans.buffer(target))
-    (none, some(output)) => filter(@loans.buffer(source), edit @space.bytes(output))
+    (some(input), none) => filter(@space.bytes(input), edit @loans.buffer(target).writable())
+    (none, some(output)) => filter(@loans.buffer(source).bytes(), edit @space.writable(output))
     (none, none) => @loans.transform(source, target, filter)
   }
 }

@@ -12,10 +12,38 @@ const share_size = 2 << 20
 
 const page_size = 4096
 
+// Bytes that are known to be zeros until someone is about to write to them.
+pub type Buffer { contents: List<u8> = [], pub readonly is_blank: Bool = false }
+  claim if @is_blank { is_zero(@contents) }
+
+pub fn Buffer.empty() -> Buffer { Buffer {} }
+
+pub fn Buffer.bytes(self) -> [u8] { @contents }
+
+pub fn Buffer.expect_writes(edit self) { @is_blank = false }
+
+pub fn Buffer.writable(self) -> edit [u8] {
+  if @is_blank { panic("`expect_writes` comes before any write") }
+  @contents
+}
+
+// Makes this a copy of a small array, reusing its memory.
+pub inline fn Buffer.refill(edit self, contents: [u8]) {
+  @is_blank = false
+  @contents.clear()
+  @contents.extend(contents)
+}
+
 // The spare buffers of one size.
 type Bin { cleared: List<List<u8>> = [], dirty: List<List<u8>> = [] }
+  claim every spare in @cleared { is_zero(spare) }
+
+spec fn Bin.has_size(self, size: Int) -> Bool {
+  (every spare in @cleared { spare.size == size }) and every spare in @dirty { spare.size == size }
+}
 
 pub type Buffers { bins: Map<Size, Bin> = Map(), spare_bytes: Size = 0 }
+  claim every size, bin in @bins { bin.has_size(size) }
 
 pub fn Buffers.new() -> Buffers { Buffers {} }
 
@@ -23,20 +51,24 @@ pub fn Buffers.has_spare(self, size: Size) -> Bool {
   @bins.get(size) is some(bin) and bin.cleared.size + bin.dirty.size > 0
 }
 
-pub fn Buffers.zeros(edit self, size: Size) -> List<u8> {
+pub fn Buffers.zeros(edit self, size: Size) -> Buffer {
+  claim result.bytes().size == size and is_zero(result.bytes())
+
   if edit @bins.get(size) is some(bin) {
     if bin.cleared.is_empty() { bin.clear_batch(size) }
-    if bin.cleared.pop() is some(buffer) {
+    if bin.cleared.pop() is some(contents) {
       @spare_bytes -= size
-      return buffer
+      return Buffer { contents, is_blank: true }
     }
   }
 
   @make_way_for(size)
-  List.filled(size, u8(0))
+  Buffer { contents: List.filled(size, u8(0)), is_blank: true }
 }
 
 fn Bin.clear_batch(edit self, size: Size) {
+  claim if (old self).has_size(size) { @has_size(size) }
+
   @cleared = @dirty.split_off(max(@dirty.size - batch_size / size, 0))
   if @cleared.size * size < share_size {
     for edit buffer in @cleared { buffer.fill(0) }
@@ -45,7 +77,14 @@ fn Bin.clear_batch(edit self, size: Size) {
   }
 }
 
-pub fn Buffers.copy_of(edit self, contents: [u8]) -> List<u8> {
+pub fn Buffers.copy_of(edit self, original: Buffer) -> Buffer {
+  claim result.bytes() == original.bytes()
+
+  if original.is_blank { return @zeros(original.contents.size) }
+  Buffer { contents: @copy_bytes(original.contents) }
+}
+
+fn Buffers.copy_bytes(edit self, contents: [u8]) -> List<u8> {
   claim result == contents
 
   if contents.size > largest_kept { return sparse_copy(contents) }
@@ -103,12 +142,12 @@ simd fn copy_nonzero_pages(from: [u8], edit to: [u8]) {
   }
 }
 
-// `is_blank` promises that the buffer holds only zeros.
-pub fn Buffers.give_back(edit self, take buffer: List<u8>, is_blank: Bool) {
-  if not 0 < buffer.size <= largest_kept { return }
-  @spare_bytes += buffer.size
-  edit bin = @bins.get_or_insert(buffer.size, Bin {})
-  if is_blank { bin.cleared.push(buffer) } else { bin.dirty.push(buffer) }
+pub fn Buffers.give_back(edit self, take buffer: Buffer) {
+  Buffer { contents, is_blank } = take buffer
+  if not 0 < contents.size <= largest_kept { return }
+  @spare_bytes += contents.size
+  edit bin = @bins.get_or_insert(contents.size, Bin {})
+  if is_blank { bin.cleared.push(contents) } else { bin.dirty.push(contents) }
 }
 
 // Lets the allocator reuse spares of other sizes, so that sizes which never recur don't pile up.

@@ -1,9 +1,12 @@
 test "a reused buffer is cleared, or holds just the new copy" {
   size = each(9, 5000, share_size)
   var buffers = Buffers()
-  for _ in 0..3 { buffers.give_back(List.filled(size, u8(7)), is_blank: false) }
-  expect buffers.zeros(size) == List.filled(size, u8(0))
-  expect buffers.copy_of(List.filled(size, u8(1))) == List.filled(size, u8(1))
+  for _ in 0..3 {
+    buffers.give_back(Buffer { contents: List.filled(size, u8(7)) })
+  }
+
+  expect buffers.zeros(size).bytes() == List.filled(size, u8(0))
+  expect buffers.copy_bytes(List.filled(size, u8(1))) == List.filled(size, u8(1))
   expect buffers.spare_bytes == size
 }
 
@@ -15,8 +18,11 @@ test "a sparse copy has every byte, wherever it is in its page" {
 
 test "spares of other sizes make way for a new one" {
   var buffers = Buffers()
-  for size in [100, 100, 200, 300] { buffers.give_back(List.filled(size, u8(0)), is_blank: true) }
-  expect buffers.zeros(250).size == 250 and buffers.spare_bytes <= 450
+  for size in [100, 100, 200, 300] {
+    buffers.give_back(Buffer { contents: List.filled(size, u8(0)), is_blank: true })
+  }
+
+  expect buffers.zeros(250).bytes().size == 250 and buffers.spare_bytes <= 450
   buffers.keep_at_most(0)
-  expect buffers.spare_bytes == 0 and buffers.zeros(100).size == 100
+  expect buffers.spare_bytes == 0 and buffers.zeros(100).bytes().size == 100
 }

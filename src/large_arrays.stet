@@ -2,11 +2,10 @@
 //
 // Each has a small stub in the space, which is marked and moved like any other object.
 
-import ./buffers { Buffers }
+import ./buffers { Buffer, Buffers }
 
 type LargeArray {
-  bytes: List<u8>,
-  is_blank: Bool,           // Nothing has had the chance to write to it.
+  buffer: Buffer,
   is_linked: Bool = false,  // It has been stored in a field.
   stub: Size,
   extra: Size,         // What it counts for in the heap, beyond its stub.
@@ -25,17 +24,19 @@ pub fn LargeArrays.new() -> LargeArrays { LargeArrays {} }
 
 // Adds an array of zeros, and returns its number.
 pub fn LargeArrays.add(edit self, stub: Size, size: Size, extra: Size) -> Size {
-  bytes = @buffers.zeros(size)
-  @arrays.push(LargeArray { bytes, is_blank: true, stub, extra, extra_before: @extra })
+  buffer = @buffers.zeros(size)
+  @arrays.push(LargeArray { buffer, stub, extra, extra_before: @extra })
   @extra += extra
   @added_since_release += size
   @arrays.size - 1
 }
 
-// Call `expect_writes` before you edit them.
-pub fn LargeArrays.bytes(self, number: Size) -> edit [u8] { @arrays[number].bytes }
+pub fn LargeArrays.bytes(self, number: Size) -> [u8] { @arrays[number].buffer.bytes() }
 
-pub fn LargeArrays.expect_writes(edit self, number: Size) { @arrays[number].is_blank = false }
+// Call `expect_writes` first.
+pub fn LargeArrays.writable(self, number: Size) -> edit [u8] { @arrays[number].buffer.writable() }
+
+pub fn LargeArrays.expect_writes(edit self, number: Size) { @arrays[number].buffer.expect_writes() }
 
 // Lets `filter` read one array while it edits a different one.
 pub fn LargeArrays.transform<E>(
@@ -44,25 +45,24 @@ pub fn LargeArrays.transform<E>(
   target: Size,
   filter: fn([u8], edit [u8]) fails E,
 ) fails E {
-  @arrays.edit_two(source, target, (from, to) => filter(from.bytes, edit to.bytes))
+  @arrays.edit_two(
+    source,
+    target,
+    (from, to) => filter(from.buffer.bytes(), edit to.buffer.writable()),
+  )
 }
 
-pub fn LargeArrays.copy_of(edit self, number: Size) -> List<u8> {
-  array = @arrays[number]
-  if array.is_blank { @buffers.zeros(array.bytes.size) } else { @buffers.copy_of(array.bytes) }
+pub fn LargeArrays.copy_of(edit self, number: Size) -> Buffer {
+  @buffers.copy_of(@arrays[number].buffer)
 }
 
 // The copy's buffer becomes the array's, so its bytes aren't copied a second time.
-pub fn LargeArrays.write_back(edit self, number: Size, take changed: List<u8>) {
-  edit array = @arrays[number]
-  @buffers.give_back(replace(edit array.bytes, changed), array.is_blank)
-  array.is_blank = false
+pub fn LargeArrays.write_back(edit self, number: Size, take changed: Buffer) {
+  @buffers.give_back(replace(edit @arrays[number].buffer, changed))
 }
 
 // Takes back a reader's copy.
-pub fn LargeArrays.discard_copy(edit self, number: Size, take unchanged: List<u8>) {
-  @buffers.give_back(unchanged, @arrays[number].is_blank)
-}
+pub fn LargeArrays.discard_copy(edit self, take unchanged: Buffer) { @buffers.give_back(unchanged) }
 
 // What the arrays whose stubs are below an offset count for, beyond those stubs.
 pub fn LargeArrays.extra_below(self, offset: Size) -> Size {
@@ -91,7 +91,7 @@ pub fn LargeArrays.release_all_but(edit self, held: [Size]) {
   for number in held { is_held[number] = true }
   for number, edit array in @arrays {
     if not array.is_linked and not is_held[number] {
-      @buffers.give_back(array.bytes.take(), array.is_blank)
+      @buffers.give_back(replace(edit array.buffer, Buffer.empty()))
     }
   }
 
@@ -108,7 +108,7 @@ pub fn LargeArrays.retain(edit self, renumber: fn(Size, Size) -> Bool) {
       @extra += array.extra
       @arrays.push(LargeArray { ..array, extra_before })
     } else {
-      @buffers.give_back(take array.bytes, array.is_blank)
+      @buffers.give_back(take array.buffer)
     }
   }
 }

@@ -3,6 +3,7 @@
 // Each has a slot in a table. A vacant slot keeps its name's and its copy's memory for the next
 // loan, so a small borrow doesn't allocate.
 
+import ./buffers { Buffer }
 import ./header { Access }
 import ./space { Offset, nil }
 
@@ -20,7 +21,7 @@ pub type Terms {
   pub readonly mode: Mode = :copied,
   pub readonly access: Access = :read_only,
   pub readonly borrower: Text = "",  // Only a direct borrow's is kept, since only those are named.
-  buffer: List<u8> = [],             // A copied borrow's copy.
+  buffer: Buffer = Buffer.empty(),   // A copied borrow's copy.
 }
 
 pub type Loans {
@@ -78,7 +79,7 @@ pub fn Loans.terms(self, loan: Loan) -> read Terms? {
 }
 
 // The loan has to be open.
-pub fn Loans.buffer(self, loan: Loan) -> edit List<u8> { @slots[loan.slot].buffer }
+pub fn Loans.buffer(self, loan: Loan) -> edit Buffer { @slots[loan.slot].buffer }
 
 // Lets `filter` read one open loan's copy while it edits another's.
 pub fn Loans.transform<E>(
@@ -87,7 +88,11 @@ pub fn Loans.transform<E>(
   target: Loan,
   filter: fn([u8], edit [u8]) fails E,
 ) fails E {
-  @slots.edit_two(source.slot, target.slot, (from, to) => filter(from.buffer, edit to.buffer))
+  @slots.edit_two(
+    source.slot,
+    target.slot,
+    (from, to) => filter(from.buffer.bytes(), edit to.buffer.writable()),
+  )
 }
 
 // Who has each direct borrow, oldest first.

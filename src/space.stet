@@ -12,6 +12,7 @@
 
 part compaction, nursery
 
+import ./buffers { Buffer }
 import ./gaps { Gaps }
 import ./header { Access, Header, padded_with_header, word }
 import ./large_arrays { LargeArrays }
@@ -58,7 +59,7 @@ pub type Space {
   // The bytes in use never exceed the capacity, even once quick allocations have reached `limit`.
   claim @top <= @limit and @limit + @gaps.last_shift + @large.extra <= @memory.size
   claim @top + @gaps.last_shift >= 0
-  claim every pub method except [bytes] { @memory.size == old @memory.size }
+  claim every pub method except [writable] { @memory.size == old @memory.size }
 
 pub fn Space.new(capacity: Size, tuning: Tuning = Tuning {}) -> Space {
   Space { memory: List.filled(capacity, u8(0)), tuning }
@@ -204,10 +205,18 @@ inline fn forward_fields(
   }
 }
 
-// Call `expect_writes` before you edit them.
-pub fn Space.bytes(self, array: Offset) -> edit [u8] {
+pub inline fn Space.bytes(self, array: Offset) -> [u8] {
   if @is_large(array) {
     @large.bytes(@number(array))
+  } else {
+    @memory[array..array + @header(array).bytes_size()]
+  }
+}
+
+// Call `expect_writes` first.
+pub fn Space.writable(self, array: Offset) -> edit [u8] {
+  if @is_large(array) {
+    @large.writable(@number(array))
   } else {
     @memory[array..array + @header(array).bytes_size()]
   }
@@ -229,23 +238,22 @@ pub inline fn Space.unlock(edit self, array: Offset, access: Access) {
   @header(array).unlocked(access).store(edit @memory, array)
 }
 
-pub fn Space.copy_out(edit self, array: Offset, edit buffer: List<u8>) {
-  tested claim buffer == @bytes(array)
+pub fn Space.copy_out(edit self, array: Offset, edit buffer: Buffer) {
+  claim buffer.bytes() == (old self).bytes(array)
 
   if @is_large(array) {
     buffer = @large.copy_of(@number(array))
   } else {
-    buffer.clear()
-    buffer.extend(@bytes(array))
+    buffer.refill(@bytes(array))
   }
 }
 
 // Writes back a writer's copy. A small buffer is left with the caller, to be used again.
-pub fn Space.return_copy(edit self, array: Offset, access: Access, edit buffer: List<u8>) {
+pub fn Space.return_copy(edit self, array: Offset, access: Access, edit buffer: Buffer) {
   match (@is_large(array), access) {
-    (true, :read_write) => @large.write_back(@number(array), buffer.take())
-    (true, :read_only) => @large.discard_copy(@number(array), buffer.take())
-    (false, :read_write) => @bytes(array).copy_from(buffer)
+    (true, :read_write) => @large.write_back(@number(array), replace(edit buffer, Buffer.empty()))
+    (true, :read_only) => @large.discard_copy(replace(edit buffer, Buffer.empty()))
+    (false, :read_write) => @writable(array).copy_from(buffer.bytes())
     (false, :read_only) => {}
   }
 }
@@ -261,7 +269,7 @@ pub fn Space.transform<E>(
   match (@is_large(source), @is_large(target)) {
     (true, true) => @large.transform(@number(source), @number(target), filter)
     (true, false) => filter(@large.bytes(@number(source)), edit @memory[target..][..target_size])
-    (false, true) => filter(@memory[source..source_end], edit @large.bytes(@number(target)))
+    (false, true) => filter(@memory[source..source_end], edit @large.writable(@number(target)))
     (false, false) if source < target =>
       filter(@memory[..target][source..source_end], edit @memory[target..][..target_size])
     (false, false) => filter(

@@ -9,7 +9,7 @@ test "objects keep their shapes and contents apart" {
   var space = Space(64)
   array = try space.allocate(:array(3))
   record = try space.allocate(:record(2))
-  space.bytes(array).fill(255)
+  space.writable(array).fill(255)
   space.set_field(record, 1, array)
   expect space.shape(array) == :array(3) and space.shape(record) == :record(2)
   expect space.bytes(array) == [255, 255, 255]
@@ -30,7 +30,7 @@ test "compaction keeps a reachable cycle and drops an unreachable one" {
   garbage = try space.allocate(:record(1))
   space.set_field(garbage, 0, garbage)
   pixels = try space.allocate(:array(3))
-  space.bytes(pixels).copy_from([1, 2, 3])
+  space.writable(pixels).copy_from([1, 2, 3])
   photo = try space.allocate(:record(3))
   space.set_field(photo, 0, pixels)
   space.set_field(photo, 1, photo)
@@ -44,7 +44,7 @@ test "compaction keeps a reachable cycle and drops an unreachable one" {
 test "reused memory is cleared" {
   var space = Space(24)
   stale = try space.allocate(:array(16))
-  space.bytes(stale).fill(255)
+  space.writable(stale).fill(255)
   _ = space.compact([])
   record = try space.allocate(:record(2))
   expect space.field(record, 0) == nil and space.field(record, 1) == nil
@@ -63,7 +63,7 @@ test "exactly the kept arrays survive, with their bytes" (arrays: List<(u8, Bool
   for number, (size, is_kept) in arrays {
     contents = List.filled_by(Int(size) * 7, at => u8.wrap(at + number))
     array = try space.allocate(:array(contents.size))
-    space.bytes(array).copy_from(contents)
+    space.writable(array).copy_from(contents)
     if is_kept { kept.push((array, contents)) }
   }
 
