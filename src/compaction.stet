@@ -53,7 +53,7 @@ fn leave_holes(edit gaps: Gaps, live: LiveMap) -> Size {
 
   var from = 0, address = 0
   while live.next_run(from) is some((start, end)) {
-    invariant address == from + gaps.last_shift and address >= 0
+    invariant address == from + gaps.last_shift and address >= 0 and from % word == 0
 
     gaps.shift_from(start, address - start)
     address += end - start

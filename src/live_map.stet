@@ -13,6 +13,9 @@ pub type LiveMap { pub blocks: List<u64> }
 
 // There's always at least one spare bit, which is never marked, so every run of live words ends.
 pub fn LiveMap.new(size: Size) -> LiveMap {
+  claim size < result.blocks.size * bytes_per_block
+  claim every at: Int { not is_marked(result.blocks, at) }
+
   LiveMap { blocks: List.filled(size / bytes_per_block + 1, u64(0)) }
 }
 
@@ -24,6 +27,8 @@ inline fn bit_of(position: Int) -> u64 { u64(1) << ((position >> 3) & 63) }
 inline fn bits_from(position: Int) -> u64 { all_bits <<% ((position >> 3) & 63) }
 
 pub fn LiveMap.has(self, position: Int) -> Bool {
+  claim if position % word == 0 { result == is_marked(@blocks, position) }
+
   (@blocks[block_of(position)] & bit_of(position)) != 0
 }
 
@@ -33,6 +38,12 @@ pub fn LiveMap.size(self) -> Size { @blocks.sum(bits => bits.count_ones() * word
 // Returns false if the word was already marked. This and the next two take blocks, so that cores
 // can each work on a part of one map.
 pub inline fn mark_one(edit blocks: [u64], position: Int) -> Bool {
+  proved require position % word == 0
+  claim result == not is_marked(old blocks, position)
+  claim every at: Int {
+    is_marked(blocks, at) == (is_marked(old blocks, at) or at == position)
+  }
+
   edit block = blocks[block_of(position)]
   if (block & bit_of(position)) != 0 { return false }
   block |= bit_of(position)
@@ -40,11 +51,21 @@ pub inline fn mark_one(edit blocks: [u64], position: Int) -> Bool {
 }
 
 pub fn unmark_one(edit blocks: [u64], position: Int) {
+  proved require position % word == 0
+  claim every at: Int {
+    is_marked(blocks, at) == (is_marked(old blocks, at) and at != position)
+  }
+
   blocks[block_of(position)] &= ~bit_of(position)
 }
 
 // Marks the words in `start..end`.
 pub inline fn mark(edit blocks: [u64], start: Int, end: Int) {
+  proved require start % word == 0, end % word == 0, start <= end
+  claim every at: Int {
+    is_marked(blocks, at) == (is_marked(old blocks, at) or (start <= at < end and at % word == 0))
+  }
+
   (first, last) = (block_of(start), block_of(end))
   if first == last {
     blocks[first] |= bits_from(start) & ~bits_from(end)
@@ -57,7 +78,17 @@ pub inline fn mark(edit blocks: [u64], start: Int, end: Int) {
 
 // Returns the start and the end of the first run of live words at or after `from`.
 pub fn LiveMap.next_run(self, from: Size) -> (Size, Size)? {
-  claim if result is some((start, end)) { start <= end }
+  claim if from % word == 0 {
+    match result {
+      some((start, end)) => from <= start < end
+        and start % word == 0
+        and end % word == 0
+        and is_all(@blocks, from, start, false)
+        and is_all(@blocks, start, end, true)
+        and not is_marked(@blocks, end)
+      none => every at: Int { at < from or not is_marked(@blocks, at) }
+    }
+  }
 
   start = try @find(from, is_live: true)
   end = @find(start, is_live: false) else panic("the spare bit is never marked")
@@ -65,12 +96,19 @@ pub fn LiveMap.next_run(self, from: Size) -> (Size, Size)? {
 }
 
 fn LiveMap.find(self, from: Size, is_live: Bool) -> Size? {
-  claim if result is some(found) { found % word == 0 and found >= from - from % word }
+  claim if from % word == 0 {
+    is_all(@blocks, from, result else @blocks.size * bytes_per_block, not is_live)
+  }
+
+  claim if from % word == 0 and result is some(found) {
+    found % word == 0 and from <= found and is_marked(@blocks, found) == is_live
+  }
 
   flip: u64 = if is_live { 0 } else { all_bits }
   var wanted = bits_from(from)
   for index in block_of(from)..@blocks.size {
-    invariant index > block_of(from) or wanted == bits_from(from)
+    invariant wanted == if index == block_of(from) { bits_from(from) } else { all_bits }
+    invariant if from % word == 0 { is_all(@blocks, from, index * bytes_per_block, not is_live) }
 
     found = (@blocks[index] ^ flip) & wanted
     if found != 0 {
@@ -101,4 +139,21 @@ pub fn LiveMap.ranks(self) -> Ranks {
 pub inline fn Ranks.live_below(self, position: Int) -> Int {
   block = @blocks[block_of(position)]
   block.live_below + (block.bits & ~bits_from(position)).count_ones() * word
+}
+
+pub spec fn is_marked(blocks: [u64], position: Int) -> Bool {
+  opaque
+
+  0 <= position < blocks.size * bytes_per_block
+    and position % word == 0
+    and has_bit(blocks[position / bytes_per_block], position / word % 64)
+}
+
+spec fn has_bit(bits: u64, bit: Int) -> Bool { 0 <= bit < 64 and (bits >> bit) & 1 == 1 }
+
+// Whether the words in `start..end` are all live, or all dead.
+pub spec fn is_all(blocks: [u64], start: Int, end: Int, is_live: Bool) -> Bool {
+  every at: Int {
+    if start <= at < end and at % word == 0 { is_marked(blocks, at) == is_live }
+  }
 }
