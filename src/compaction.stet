@@ -18,7 +18,7 @@ pub fn Space.compact(edit self, take roots: List<Offset>) -> Forwarding {
   claim @used() <= (old self).used()
 
   used_before = @used()
-  live = find_live(@memory[..@top], roots, @tuning.crowd)
+  live = find_live(@memory, @top, roots, @tuning.crowd, @objects)
   @large.retain((stub, number) => {
     if live.has(stub) { @memory.store_le64(stub, u64(number)) }
     live.has(stub)

@@ -30,6 +30,8 @@ pub fn Header.small_array(size: Size) -> Header {
 pub fn Header.stub() -> Header { Header { bits: (word << size_shift) | stub_flag } }
 
 pub inline fn Header.of(memory: [u8], object: Int) -> Header {
+  claim result == header_at(memory, object)
+
   Header { bits: memory.load_le64(object - word) }
 }
 
@@ -43,6 +45,8 @@ pub fn Header.is_stub(self) -> Bool { (@bits & stub_flag) != 0 }
 
 // How many bytes of the body are fields.
 pub inline fn Header.fields_size(self) -> Int {
+  claim result == if @holds_fields() { @span() - word } else { 0 }
+
   if @is_record() { Int(@bits >> size_shift) } else { 0 }
 }
 
@@ -51,6 +55,8 @@ pub inline fn Header.bytes_size(self) -> Size { Size((@bits >> size_shift) & lar
 
 // How many bytes of the space the object takes.
 pub inline fn Header.footprint(self) -> Int {
+  claim result == @span()
+
   if @is_record() { @fields_size() + word } else { padded_with_header(@bytes_size()) }
 }
 
@@ -71,4 +77,38 @@ pub fn Header.unlocked(self, access: Access) -> Header { Header { bits: @bits - 
 
 fn Access.weight(self) -> u64 {
   if self == :read_write { writer_flag } else { one_reader }
+}
+
+// The word at a position, or 0 if that's outside the memory.
+pub spec fn word_at(memory: [u8], at: Int) -> u64 {
+  opaque
+
+  if 0 <= at <= memory.size - word { memory.load_le64(at) } else { 0 }
+}
+
+pub spec fn header_at(memory: [u8], object: Int) -> Header {
+  Header { bits: word_at(memory, object - word) }
+}
+
+pub spec fn Header.holds_fields(self) -> Bool {
+  opaque
+
+  @bits % 2 == 1
+}
+
+// A record is a whole number of fields, and a stub is one word.
+pub spec fn Header.is_valid(self) -> Bool {
+  opaque
+
+  if @is_record() { @bits % 32 == 1 } else { not @is_stub() or @bytes_size() == word }
+}
+
+// The same as `footprint`.
+pub spec fn Header.span(self) -> Int {
+  opaque
+
+  claim result >= word
+  claim if @is_valid() { result % word == 0 }
+
+  word + if @holds_fields() { Int(@bits) / 4 } else { (Int(@bits) / 4 % 0x10000 + 7) / 8 * 8 }
 }

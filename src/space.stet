@@ -16,6 +16,7 @@ import ./buffers { Buffer }
 import ./gaps { Gaps }
 import ./header { Access, Header, padded_with_header, word }
 import ./large_arrays { LargeArrays }
+import ./layout { Objects }
 import ./live_map { LiveMap, Ranks }
 import ./marking { find_live }
 import ./tuning { Tuning }
@@ -55,6 +56,7 @@ pub type Space {
   gaps: Gaps = Gaps(),
   large: LargeArrays = LargeArrays(),
   tuning: Tuning,
+  objects: ProofOnly<Objects> = proof_only(SpecSet()),
 }
   // The bytes in use never exceed the capacity, even once quick allocations have reached `limit`.
   claim @top <= @limit and @limit + @gaps.last_shift + @large.extra <= @memory.size

@@ -108,7 +108,7 @@ test "marking by regions finds what a plain search does" (seed: u32) {
     }
   }
 
-  live = find_live(space.memory[..space.top], roots, 1 + rng.below(40))
+  live = find_live(space.memory, space.top, roots, 1 + rng.below(40), space.objects)
   for object in objects {
     for position in object - word..object - word + space.shape(object).footprint() by word {
       expect live.has(position) == reached.has(object)
