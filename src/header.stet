@@ -112,3 +112,36 @@ pub spec fn Header.span(self) -> Int {
 
   word + if @holds_fields() { Int(@bits) / 4 } else { (Int(@bits) / 4 % 0x10000 + 7) / 8 * 8 }
 }
+
+// Two stretches of bytes are the same exactly when their words are.
+pub proof fn same_word(a: [u8], i: Int, b: [u8], j: Int) {
+  require 0 <= i <= a.size - word, 0 <= j <= b.size - word
+  claim (word_at(a, i) == word_at(b, j)) == (a[i..i + word] == b[j..j + word])
+
+  loads_same(a, i, b, j)
+}
+
+pub spec fn same_outside(before: [u8], after: [u8], start: Int, end: Int) -> Bool {
+  after.size == before.size
+    and every i in 0..after.size { start <= i < end or after[i] == before[i] }
+}
+
+pub spec fn same_words_outside(before: [u8], after: [u8], start: Int, end: Int) -> Bool {
+  after.size == before.size and every at: Int {
+    start - word < at < end or word_at(after, at) == word_at(before, at)
+  }
+}
+
+pub proof fn words_stay(before: [u8], after: [u8], start: Int, end: Int) {
+  require same_outside(before, after, start, end)
+  claim same_words_outside(before, after, start, end)
+}
+
+pub inline fn store_word(edit memory: [u8], at: Int, value: u64) {
+  claim word_at(memory, at) == value
+  claim same_outside(old memory, memory, at, at + word)
+    and same_words_outside(old memory, memory, at, at + word)
+
+  memory.store_le64(at, value)
+  proof words_stay(old memory, memory, at, at + word)
+}

@@ -3,7 +3,15 @@
 import ./header { header_at, word, word_at }
 
 // The offsets of all the objects that haven't been freed. The code has no such set.
-pub type Objects = SpecSet<Int>
+pub spec data Objects { offsets: SpecSet<Int> = SpecSet() }
+
+pub spec fn Objects.has(self, object: Int) -> Bool {
+  opaque
+
+  claim if result { 0 < object <= 1 << 56 }
+
+  0 < object <= 1 << 56 and @offsets.has(object)
+}
 
 // The objects lie below `top` without overlapping, and every field is nil or refers to one of them.
 pub spec fn is_laid_out(memory: [u8], top: Int, objects: Objects) -> Bool {

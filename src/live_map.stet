@@ -126,9 +126,19 @@ pub type Ranks { blocks: List<RankedBlock> }
 type RankedBlock { bits: u64, live_below: Size }
 
 pub fn LiveMap.ranks(self) -> Ranks {
+  claim result.count(@blocks)
+
   var blocks = List<RankedBlock>(), live_below = 0
   blocks.reserve(@blocks.size)
-  for bits in @blocks {
+  for done, bits in @blocks {
+    invariant blocks.size == done and Ranks { blocks }.count(@blocks[..done])
+    invariant live_below
+      == if done == 0 {
+        0
+      } else {
+        blocks[done - 1].live_below + @blocks[done - 1].count_ones() * word
+      }
+
     blocks.push(RankedBlock { bits, live_below })
     live_below += bits.count_ones() * word
   }
@@ -137,6 +147,8 @@ pub fn LiveMap.ranks(self) -> Ranks {
 }
 
 pub inline fn Ranks.live_below(self, position: Int) -> Int {
+  claim result == @below(position)
+
   block = @blocks[block_of(position)]
   block.live_below + (block.bits & ~bits_from(position)).count_ones() * word
 }
@@ -155,5 +167,79 @@ spec fn has_bit(bits: u64, bit: Int) -> Bool { 0 <= bit < 64 and (bits >> bit) &
 pub spec fn is_all(blocks: [u64], start: Int, end: Int, is_live: Bool) -> Bool {
   every at: Int {
     if start <= at < end and at % word == 0 { is_marked(blocks, at) == is_live }
+  }
+}
+
+// The same as `live_below`.
+pub spec fn Ranks.below(self, position: Int) -> Int {
+  opaque
+
+  if not 0 <= position < @blocks.size * bytes_per_block { return 0 }
+  block = @blocks[position / bytes_per_block]
+  block.live_below + ones_below(block.bits, position / word % 64) * word
+}
+
+spec fn ones_below(bits: u64, bit: Int) -> Int {
+  require 0 <= bit < 64
+
+  (bits & ~(all_bits <<% bit)).count_ones()
+}
+
+// Each live word adds its size to the positions of those above it.
+pub spec fn Ranks.count(self, blocks: [u64]) -> Bool {
+  opaque
+
+  @blocks.size == blocks.size and every index in 0..blocks.size {
+    @blocks[index].bits == blocks[index]
+      and @blocks[index].live_below
+        == if index == 0 {
+          0
+        } else {
+          @blocks[index - 1].live_below + blocks[index - 1].count_ones() * word
+        }
+  }
+}
+
+proof fn next_bit(bits: u64, bit: Int) {
+  require 0 <= bit < 64
+  claim ones_below(bits, 0) == 0
+  claim ones_below(bits, bit) + Int(has_bit(bits, bit))
+      == if bit == 63 { bits.count_ones() } else { ones_below(bits, bit + 1) } by {
+    cases bit
+  }
+}
+
+proof fn Ranks.step(self, blocks: [u64], at: Int) {
+  require @count(blocks), 0 <= at, at + word < blocks.size * bytes_per_block, at % word == 0
+  claim @below(at + word) == @below(at) + if is_marked(blocks, at) { word } else { 0 }
+
+  unfold @count(blocks)
+  unfold @below(at)
+  unfold @below(at + word)
+  unfold is_marked(blocks, at)
+  next_bit(blocks[at / bytes_per_block], at / word % 64)
+  next_bit(blocks[(at + word) / bytes_per_block], 0)
+  cases at / word % 64 == 63
+}
+
+pub proof fn Ranks.start(self, blocks: [u64]) {
+  require @count(blocks)
+  claim @below(0) == 0
+}
+
+pub proof fn Ranks.between(self, blocks: [u64], start: Int, end: Int) {
+  require @count(blocks),
+    0 <= start <= end < blocks.size * bytes_per_block,
+    start % word == 0,
+    end % word == 0
+  decreases end - start
+  claim 0 <= @below(end) - @below(start) <= end - start
+    and (@below(end) - @below(start)) % word == 0
+  claim if is_all(blocks, start, end, true) { @below(end) - @below(start) == end - start }
+  claim if is_all(blocks, start, end, false) { @below(end) == @below(start) }
+
+  if start < end {
+    @between(blocks, start, end - word)
+    @step(blocks, end - word)
   }
 }

@@ -69,7 +69,15 @@ pub fn Space.finish_sweep(edit self) {
   has_links = find_survivors(@memory, edit @survivors)
   top = slide_survivors(edit @memory, edit @survivors, edit @gaps, @top)
   if has_links {
-    forward_fields(edit @memory, @nursery, top, object => @survivors.new_offset(object))
+    forward_fields(
+      edit @memory,
+      @nursery,
+      top,
+      object => @survivors.new_offset(object),
+      proof_only(
+        Run { memory: @memory, objects: @objects, moves: Moves { offsets: [] }, start: 0, end: 0 }
+      ),
+    )
   }
 
   for (field, target) in fields {

@@ -10,15 +10,22 @@
 // The host is shown neither stubs nor sweeps. It sees each object at the address that it would have
 // if all of them lay end to end at their full size, and only collections moved them.
 
-part compaction, nursery
+part compaction, nursery, proofs/compaction
 
 import ./buffers { Buffer }
 import ./gaps { Gaps }
-import ./header { Access, Header, padded_with_header, word }
+import ./header {
+  Access, Header, header_at, padded_with_header, same_outside, same_word, same_words_outside,
+  store_word, word, word_at, words_stay,
+}
 import ./large_arrays { LargeArrays }
-import ./layout { Objects }
-import ./live_map { LiveMap, Ranks }
-import ./marking { find_live }
+import ./layout {
+  Objects, are_aligned, are_apart, end_of, is_covered, is_field, is_laid_out, is_nil_or_in,
+  is_word_of,
+}
+import ./live_map { LiveMap, Ranks, bytes_per_block, is_all, is_marked }
+import ./marking { find_live, is_closed }
+import ./moves { Moves }
 import ./tuning { Tuning }
 
 const stub_size = 2 * word
@@ -56,7 +63,7 @@ pub type Space {
   gaps: Gaps = Gaps(),
   large: LargeArrays = LargeArrays(),
   tuning: Tuning,
-  objects: ProofOnly<Objects> = proof_only(SpecSet()),
+  objects: ProofOnly<Objects> = proof_only(Objects {}),
 }
   // The bytes in use never exceed the capacity, even once quick allocations have reached `limit`.
   claim @top <= @limit and @limit + @gaps.last_shift + @large.extra <= @memory.size
@@ -160,7 +167,11 @@ pub fn Space.shape(self, object: Offset) -> Shape {
   if @is_record(object) { :record(@field_count(object)) } else { :array(@bytes(object).size) }
 }
 
-inline fn load_offset(memory: [u8], field: Int) -> Offset { Int(memory.load_le64(field)) }
+inline fn load_offset(memory: [u8], field: Int) -> Offset {
+  claim result == word_at(memory, field)
+
+  Int(memory.load_le64(field))
+}
 
 pub inline fn Space.field(self, record: Offset, index: Size) -> Offset {
   // A wide record is a script's list, which is often read in order.
@@ -182,10 +193,27 @@ pub inline fn Space.set_field(edit self, record: Offset, index: Size, target: Of
 
 // Slides live bytes over the garbage below them.
 inline fn move_down(edit memory: [u8], from: Int, to: Int, size: Int) {
+  proved require 0 <= to <= from, size >= 0, from + size <= memory.size
+  claim same_words_outside(old memory, memory, to, from + size)
+  claim every at: Int {
+    if from <= at <= from + size - word {
+      word_at(memory, at - from + to) == word_at(old memory, at)
+    }
+  }
+
   if size <= 32 and to + 32 <= from and from + 32 <= memory.size {
     memory.copy32(from, to)  // What it copies past their end lands on garbage.
   } else if from != to {
     memory.copy_items(from, to, size)
+  }
+
+  proof words_stay(old memory, memory, to, from + size)
+  prove every at: Int {
+    if from <= at <= from + size - word {
+      word_at(memory, at - from + to) == word_at(old memory, at)
+    }
+  } by {
+    if from <= at <= from + size - word { same_word(memory, at - from + to, old memory, at) }
   }
 }
 
@@ -195,12 +223,30 @@ inline fn forward_fields(
   start: Size,
   end: Size,
   new_offset: fn(Offset) -> Offset,
+  run: ProofOnly<Run>,
 ) {
+  proved require run.start == start, run.end == end, run.is_tiled(), run.is_untouched(memory, start)
+  proved require every target: Offset {
+    if run.moves.spares(target) and new_offset(target) returns moved {
+      moved == run.moves.of(target)
+    }
+  }
+
+  claim run.is_forwarded(memory, end) and same_words_outside(old memory, memory, start, end)
+
   var object = start + word
   while object <= end {
+    invariant object == end + word or (start < object <= end and run.objects.has(object))
+    invariant run.is_forwarded(memory, object - word) and run.is_untouched(memory, object - word)
+    invariant same_words_outside(old memory, memory, start, end)
+
     first_word = Header.of(memory, object)
     for field in object..object + first_word.fields_size() by word {
-      memory.store_le64(field, u64(new_offset(load_offset(memory, field))))
+      invariant run.is_forwarded(memory, field) and run.is_untouched(memory, field)
+      invariant same_words_outside(old memory, memory, start, end)
+
+      prove is_field(run.memory, object, field)
+      store_word(edit memory, field, u64(new_offset(load_offset(memory, field))))
     }
 
     object += first_word.footprint()

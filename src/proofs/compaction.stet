@@ -1,0 +1,339 @@
+// What's true partway through sliding.
+
+part of space
+
+// Objects that lie end to end, and whose fields are about to be updated.
+spec data Run { memory: List<u8>, objects: Objects, moves: Moves, start: Int, end: Int }
+
+spec fn Run.has(self, object: Int) -> Bool { @objects.has(object) and @start < object <= @end }
+
+spec fn Run.is_tiled(self) -> Bool {
+  are_aligned(@memory, @objects)
+    and are_apart(@memory, @objects)
+    and 0 <= @start <= @end
+    and (@start == @end or @has(@start + word))
+    and (every object: Int {
+      if @has(object) {
+        end_of(@memory, object) == @end or @has(end_of(@memory, object) + word)
+      }
+    })
+    and every object: Int {
+      every at: Int {
+        if @has(object) and is_field(@memory, object, at) { @moves.spares(word_at(@memory, at)) }
+      }
+    }
+}
+
+spec fn Run.is_untouched(self, memory: [u8], from: Int) -> Bool {
+  every at: Int {
+    if from <= at < @end and at % word == 0 { word_at(memory, at) == word_at(@memory, at) }
+  }
+}
+
+spec fn Run.is_forwarded(self, memory: [u8], below: Int) -> Bool {
+  every object: Int {
+    every at: Int {
+      if @has(object) and is_word_of(@memory, object, at) and at < below {
+        word_at(memory, at)
+          == if is_field(@memory, object, at) {
+            Int(@moves.of(word_at(@memory, at)))
+          } else {
+            Int(word_at(@memory, at))
+          }
+      }
+    }
+  }
+}
+
+// A marked space, and where its survivors will go.
+spec data Slide {
+  memory: List<u8>,
+  top: Int,
+  objects: Objects,
+  blocks: List<u64>,
+  ranks: Ranks,
+  moves: Moves,
+}
+
+spec fn is_live(objects: Objects, blocks: [u64], object: Int) -> Bool {
+  objects.has(object) and is_marked(blocks, object - word)
+}
+
+spec fn Slide.of(memory: [u8], top: Size, objects: Objects, blocks: [u64], ranks: Ranks) -> Slide {
+  offsets = range_list(0, top + 1).map(object => {
+    if is_live(objects, blocks, object) { Size.of(ranks.below(object)) else 0 } else { 0 }
+  })
+
+  Slide { memory, top, objects, blocks, ranks, moves: Moves { offsets } }
+}
+
+spec fn Slide.is_sound(self) -> Bool {
+  opaque
+
+  is_laid_out(@memory, @top, @objects)
+    and is_closed(@memory, @objects, @blocks)
+    and @top < @blocks.size * bytes_per_block
+    and @ranks.count(@blocks)
+    and @ranks.below(0) == 0
+    and (every at: Int {
+      if is_marked(@blocks, at) { 0 <= at < @top }
+    })
+    and every object: Int {
+      @moves.keeps(object) == is_live(@objects, @blocks, object)
+        and if @moves.keeps(object) {
+          @moves.of(object) == @ranks.below(object) == @ranks.below(object - word) + word
+        }
+    }
+}
+
+proof fn slide_is_sound(memory: [u8], top: Size, objects: Objects, blocks: [u64], ranks: Ranks) {
+  require is_laid_out(memory, top, objects), is_closed(memory, objects, blocks)
+  require top < blocks.size * bytes_per_block, ranks.count(blocks)
+  claim Slide.of(memory, top, objects, blocks, ranks).is_sound()
+
+  plan = Slide.of(memory, top, objects, blocks, ranks)
+  ranks.start(blocks)
+  prove every object: Int {
+    if is_live(objects, blocks, object) {
+      word <= ranks.below(object) <= object
+        and ranks.below(object) == ranks.below(object - word) + word
+    }
+  } by {
+    if is_live(objects, blocks, object) {
+      ranks.between(blocks, 0, object - word)
+      ranks.between(blocks, object - word, object)
+    }
+  }
+
+  prove every object: Int {
+    plan.moves.of(object) == if is_live(objects, blocks, object) { ranks.below(object) } else { 0 }
+  }
+
+  prove every at: Int {
+    if is_marked(blocks, at) { 0 <= at < top }
+  }
+
+  unfold plan.is_sound()
+}
+
+spec fn Slide.run(self, start: Int, end: Int) -> Run {
+  Run { memory: @memory, objects: @objects, moves: @moves, start, end }
+}
+
+// The survivors below `from` have arrived, and now end at `top`. What's above is as it was.
+spec fn Slide.has_reached(self, memory: [u8], from: Int, top: Int) -> Bool {
+  opaque
+
+  0 <= top <= from <= @top
+    and from % word == 0
+    and top % word == 0
+    and top == @ranks.below(from)
+    and (from == 0 or not is_marked(@blocks, from))
+    and same_words_outside(@memory, memory, 0, from)
+    and (every object: Int {
+      if @moves.keeps(object) and object <= from {
+        end_of(@memory, object) <= from and @moves.new_end(@memory, object) <= top
+      }
+    })
+    and every object: Int {
+      every at: Int {
+        if @moves.keeps(object) and object <= from and is_word_of(@memory, object, at) {
+          @moves.carry_word(@memory, memory, object, at)
+        }
+      }
+    }
+}
+
+proof fn Slide.begins(self) {
+  require @is_sound()
+  claim @has_reached(@memory, 0, 0)
+
+  unfold @is_sound()
+}
+
+spec fn Slide.is_next_run(self, from: Int, start: Int, end: Int) -> Bool {
+  from <= start < end
+    and start % word == 0
+    and end % word == 0
+    and is_all(@blocks, from, start, false)
+    and is_all(@blocks, start, end, true)
+    and not is_marked(@blocks, end)
+}
+
+// A live word whose neighbor below is dead, or ends another object, is a header.
+proof fn Slide.is_header(self, at: Int) {
+  require @is_sound(), is_marked(@blocks, at)
+  require at == 0
+    or not is_marked(@blocks, at - word)
+    or any object: Int { @objects.has(object) and end_of(@memory, object) == at }
+  claim @moves.keeps(at + word)
+
+  unfold @is_sound()
+  unfold is_covered(@memory, @objects, at)
+  prove every object: Int {
+    if @objects.has(object) and is_word_of(@memory, object, at) { object == at + word }
+  } by {
+    prove if @objects.has(object) and is_word_of(@memory, object, at) and object <= at {
+      is_word_of(@memory, object, at - word)
+    }
+  }
+}
+
+proof fn Slide.has_run(self, memory: [u8], from: Int, top: Int, start: Int, end: Int) {
+  require @is_sound(), @has_reached(memory, from, top), @is_next_run(from, start, end)
+  claim @run(start, end).is_tiled() and @run(start, end).is_untouched(memory, start)
+  claim 0 <= top <= start and end <= @top <= memory.size
+  claim every object: Int {
+    if @moves.spares(object) { @moves.of(object) == @ranks.below(object) }
+  }
+
+  claim every object: Int {
+    if @moves.keeps(object) and from < object <= end {
+      start < object and end_of(@memory, object) <= end
+    }
+  }
+
+  unfold @is_sound()
+  unfold @has_reached(memory, from, top)
+  prove is_marked(@blocks, start) and is_marked(@blocks, end - word)
+  prove start == 0 or not is_marked(@blocks, start - word)
+  @is_header(start)
+  prove every object: Int {
+    if @run(start, end).has(object) { @moves.keeps(object) and end_of(@memory, object) <= end }
+  } by {
+    if @run(start, end).has(object) {
+      prove is_marked(@blocks, object - word) and not is_word_of(@memory, object, end)
+    }
+  }
+
+  prove every object: Int {
+    if @run(start, end).has(object) and end_of(@memory, object) < end {
+      @objects.has(end_of(@memory, object) + word)
+    }
+  } by {
+    if @run(start, end).has(object) and end_of(@memory, object) < end {
+      @is_header(end_of(@memory, object))
+    }
+  }
+}
+
+proof fn Slide.advances(
+  self,
+  was: [u8],
+  forwarded: [u8],
+  memory: [u8],
+  from: Int,
+  top: Int,
+  start: Int,
+  end: Int,
+) {
+  require @is_sound(), @has_reached(was, from, top), @is_next_run(from, start, end)
+  require @run(start, end).is_forwarded(forwarded, end),
+    same_words_outside(was, forwarded, start, end)
+  require same_words_outside(forwarded, memory, top, end)
+  require every at: Int {
+    if start <= at <= end - word { word_at(memory, at - start + top) == word_at(forwarded, at) }
+  }
+
+  claim @has_reached(memory, end, top + end - start)
+
+  @has_run(was, from, top, start, end)
+  unfold @is_sound()
+  unfold @has_reached(was, from, top)
+  unfold @has_reached(memory, end, top + end - start)
+  @ranks.between(@blocks, from, start)
+  @ranks.between(@blocks, start, end)
+  prove every object: Int {
+    if @moves.keeps(object) and from < object <= end { @moves.of(object) == object - start + top }
+  } by {
+    if @moves.keeps(object) and from < object <= end { @ranks.between(@blocks, start, object) }
+  }
+
+  prove every object: Int {
+    every at: Int {
+      if @moves.keeps(object) and object <= from and is_word_of(@memory, object, at) {
+        @moves.carry_word(@memory, memory, object, at)
+      }
+    }
+  }
+
+  prove every object: Int {
+    every at: Int {
+      if @moves.keeps(object) and from < object <= end and is_word_of(@memory, object, at) {
+        @moves.carry_word(@memory, memory, object, at)
+      }
+    }
+  }
+}
+
+proof fn Slide.ends(self, memory: [u8], from: Int, top: Int) {
+  require @is_sound(), @has_reached(memory, from, top)
+  require every at: Int { at < from or not is_marked(@blocks, at) }
+  claim @moves.fit(@memory, @objects, top) and @moves.carry(@memory, memory) and top <= @top
+
+  unfold @is_sound()
+  unfold @has_reached(memory, from, top)
+  prove every object: Int {
+    if @moves.keeps(object) {
+      object <= from and @moves.of(object) % word == 0 and word <= @moves.of(object)
+    }
+  } by {
+    if @moves.keeps(object) { @ranks.between(@blocks, 0, object - word) }
+  }
+
+  prove every first: Int {
+    every second: Int {
+      if @moves.keeps(first) and @moves.keeps(second) and first < second {
+        @moves.new_end(@memory, first) <= @moves.of(second) - word
+      }
+    }
+  } by {
+    if @moves.keeps(first) and @moves.keeps(second) and first < second {
+      @ranks.between(@blocks, first - word, end_of(@memory, first))
+      @ranks.between(@blocks, end_of(@memory, first), second - word)
+    }
+  }
+}
+
+// The moves of a collection that leaves every survivor where it is.
+spec fn staying(top: Size, objects: Objects, blocks: [u64]) -> Moves {
+  opaque
+
+  Moves {
+    offsets: range_list(0, top + 1)
+      .map(object => if is_live(objects, blocks, object) { Size.of(object) else 0 } else { 0 }),
+  }
+}
+
+proof fn staying_is_safe(memory: [u8], top: Size, objects: Objects, blocks: [u64], new_top: Int) {
+  spec moves = staying(top, objects, blocks)
+
+  require is_laid_out(memory, top, objects), is_closed(memory, objects, blocks)
+  require ends_at(blocks, new_top)
+
+  claim every object: Int {
+    moves.of(object) == if is_live(objects, blocks, object) { object } else { 0 }
+  }
+
+  claim moves.fit(memory, objects, new_top) and moves.carry(memory, memory)
+
+  unfold staying(top, objects, blocks)
+  prove every object: Int {
+    moves.of(object) == if is_live(objects, blocks, object) { object } else { 0 }
+  }
+
+  unfold is_covered(memory, objects, new_top - word)
+  prove new_top <= top
+  prove every object: Int {
+    if moves.keeps(object) { end_of(memory, object) <= new_top }
+  } by {
+    prove if moves.keeps(object) { is_word_of(memory, object, end_of(memory, object) - word) }
+  }
+}
+
+// Whether the last live word ends here.
+spec fn ends_at(blocks: [u64], top: Int) -> Bool {
+  top % word == 0
+    and (top == 0 or is_marked(blocks, top - word))
+    and every at: Int { at < top or not is_marked(blocks, at) }
+}
