@@ -204,10 +204,8 @@ pub fn ScriptHeap.write(edit self, array: Handle, at: Int, bytes: [u8]) fails Re
 
   object = @array_offset(array)
   if not @space.allows(object, :read_write) { fail :already_borrowed }
-  @space.expect_writes(object)
-  edit contents = @space.writable(object)
-  if not 0 <= at <= contents.size - bytes.size { fail :out_of_bounds }
-  contents[at..at + bytes.size].copy_from(bytes)
+  if not 0 <= at <= @space.bytes(object).size - bytes.size { fail :out_of_bounds }
+  @space.write(object, at, bytes)
 }
 
 fn ScriptHeap.array_offset(self, handle: Handle) -> Offset fails Refusal {
@@ -389,7 +387,7 @@ fn ScriptHeap.place(edit self, shape: Shape) -> Offset fails Refusal {
   }
 
   // A sweep moves objects too, so a direct borrow puts it off, and the nursery grows meanwhile.
-  if @loans.direct_count == 0 and @space.begin_sweep(other_roots) {
+  if @loans.direct_count == 0 and @space.should_sweep(other_roots) {
     sweep(edit @space, edit @scopes, edit @loans, edit @tickets)
   }
 
@@ -459,16 +457,14 @@ fn compact(edit objects: Space, edit handles: Scopes, edit borrows: Loans, edit 
 }
 
 fn all_roots(handles: Scopes, borrows: Loans, queue: Tickets) -> List<Offset> {
-  handles.roots() + borrows.roots() + queue.roots()
+  handles.roots_from(0) + borrows.roots() + queue.roots()
 }
 
 fn sweep(edit objects: Space, edit handles: Scopes, edit borrows: Loans, edit queue: Tickets) {
   proved require borrows.direct_count == 0
 
   recent = handles.first_recent()
-  handles.each_root(recent, root => objects.keep(root))
-  for root in borrows.roots() + queue.roots() { objects.keep(root) }
-  objects.finish_sweep()
+  _ = objects.sweep(handles.roots_from(recent) + borrows.roots() + queue.roots())
   handles.forward(recent, object => objects.after_sweep(object))
   borrows.forward(object => objects.after_sweep(object))
   queue.forward(object => objects.after_sweep(object))

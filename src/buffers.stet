@@ -13,7 +13,14 @@ const share_size = 2 << 20
 const page_size = 4096
 
 // Bytes that are known to be zeros until someone is about to write to them.
-pub type Buffer { contents: List<u8> = [], pub readonly is_blank: Bool = false }
+//
+// A buffer can't be copied, and is only lent as a slice, which can't be resized. So for as long as
+// it keeps its id, its bytes are in the same place in memory.
+pub unique type Buffer {
+  contents: List<u8> = [],
+  pub readonly is_blank: Bool = false,
+  pub readonly id: Int = 0,  // It's 0 for an empty buffer, or a small array's copy.
+}
   claim if @is_blank { is_zero(@contents) }
 
 pub fn Buffer.empty() -> Buffer { Buffer {} }
@@ -29,7 +36,7 @@ pub fn Buffer.writable(self) -> edit [u8] {
 
 // Makes this a copy of a small array, reusing its memory.
 pub inline fn Buffer.refill(edit self, contents: [u8]) {
-  @is_blank = false
+  (@is_blank, @id) = (false, 0)
   @contents.clear()
   @contents.extend(contents)
 }
@@ -42,7 +49,7 @@ spec fn Bin.has_size(self, size: Int) -> Bool {
   (every spare in @cleared { spare.size == size }) and every spare in @dirty { spare.size == size }
 }
 
-pub type Buffers { bins: Map<Size, Bin> = Map(), spare_bytes: Size = 0 }
+pub type Buffers { bins: Map<Size, Bin> = Map(), spare_bytes: Size = 0, last_id: Int = 0 }
   claim every size, bin in @bins { bin.has_size(size) }
 
 pub fn Buffers.new() -> Buffers { Buffers {} }
@@ -54,16 +61,17 @@ pub fn Buffers.has_spare(self, size: Size) -> Bool {
 pub fn Buffers.zeros(edit self, size: Size) -> Buffer {
   claim result.bytes().size == size and is_zero(result.bytes())
 
+  @last_id += 1
   if edit @bins.get(size) is some(bin) {
     if bin.cleared.is_empty() { bin.clear_batch(size) }
     if bin.cleared.pop() is some(contents) {
       @spare_bytes -= size
-      return Buffer { contents, is_blank: true }
+      return Buffer { contents, is_blank: true, id: @last_id }
     }
   }
 
   @make_way_for(size)
-  Buffer { contents: List.filled(size, u8(0)), is_blank: true }
+  Buffer { contents: List.filled(size, u8(0)), is_blank: true, id: @last_id }
 }
 
 fn Bin.clear_batch(edit self, size: Size) {
@@ -81,7 +89,9 @@ pub fn Buffers.copy_of(edit self, original: Buffer) -> Buffer {
   claim result.bytes() == original.bytes()
 
   if original.is_blank { return @zeros(original.contents.size) }
-  Buffer { contents: @copy_bytes(original.contents) }
+  contents = @copy_bytes(original.contents)
+  @last_id += 1
+  Buffer { contents, id: @last_id }
 }
 
 fn Buffers.copy_bytes(edit self, contents: [u8]) -> List<u8> {
@@ -143,7 +153,7 @@ simd fn copy_nonzero_pages(from: [u8], edit to: [u8]) {
 }
 
 pub fn Buffers.give_back(edit self, take buffer: Buffer) {
-  Buffer { contents, is_blank } = take buffer
+  Buffer { contents, is_blank, .. } = take buffer
   if not 0 < contents.size <= largest_kept { return }
   @spare_bytes += contents.size
   edit bin = @bins.get_or_insert(contents.size, Bin {})

@@ -5,47 +5,105 @@
 part of space
 
 // Says where a compaction put each object that survived it. It has no ranks if nothing moved.
-pub type Forwarding { ranks: Ranks? }
+pub type Forwarding { ranks: Ranks?, pub readonly moves: ProofOnly<Moves> }
+  claim every object: Int {
+    if @moves.spares(object) {
+      @moves.of(object) == if @ranks is some(ranks) { ranks.below(object) } else { object }
+    }
+  }
 
 // Nil stays nil, since no word is below it.
 pub inline fn Forwarding.new_offset(self, object: Offset) -> Offset {
+  claim if @moves.spares(object) { result == @moves.of(object) }
+
   if @ranks is some(ranks) { ranks.live_below(object) } else { object }
 }
 
 // Keeps all that the roots reach, and frees the rest. A root may be nil. The caller has to update
 // the offsets that it holds.
 pub fn Space.compact(edit self, take roots: List<Offset>) -> Forwarding {
+  proved require every root in roots { root == nil or @has(root) }
+  claim @has_moved(old self, result.moves) and every root in roots { result.moves.spares(root) }
   claim @used() <= (old self).used()
 
   used_before = @used()
+  spec outline = @outline()
+  proof outline.is_laid_out(@memory)
   live = find_live(@memory, @top, roots, @tuning.crowd, @objects)
-  @large.retain((stub, number) => {
-    if live.has(stub) { @memory.store_le64(stub, u64(number)) }
-    live.has(stub)
-  })
+  @large.retain(live)
+  spec kept = @large
+  (top, forwarding) = move_survivors(edit @memory, edit @gaps, live, @top, @large.extra, @objects)
+  spec moved = @memory
+  proof moves_keep_order(old @memory, @objects, top, forwarding.moves)
+  @large.forward(0, stub => forwarding.new_offset(stub), forwarding.moves)
+  renumber(edit @memory, @large)
+  proof stubs_follow(old @large, kept, @large, live.blocks, forwarding.moves)
+  proof numbers_are_harmless(
+    outline,
+    old @memory,
+    old @large,
+    forwarding.moves,
+    top,
+    moved,
+    @memory,
+    @large,
+  )
+  proof all_move(outline, old @memory, old @large, forwarding.moves, top, @memory, @large)
 
-  @gaps.clear()
-  ranks = if can_leave_holes(@top, live.size(), @large.extra) { none } else { some(live.ranks()) }
-  top = if ranks is some(moves) {
-    @large.edit_stubs_above(0, (edit stub) => { stub = moves.live_below(stub) })
-    proof slide_is_sound(@memory, @top, @objects, live.blocks, moves)
-    slide(
-      edit @memory,
-      live,
-      moves,
-      proof_only(Slide.of(@memory, @top, @objects, live.blocks, moves)),
-    )
-  } else {
-    end = leave_holes(edit @gaps, live)
-    proof staying_is_safe(@memory, @top, @objects, live.blocks, end)
-    end
+  // Nothing is proved of the holes, so the space's claim on its capacity rests on this test.
+  if top + @gaps.last_shift + @large.extra > used_before { panic("only what's in use can survive") }
+  (@top, @cleared, @limit, @nursery) = (top, top, top, top)
+  @remembered.clear()
+  @objects = proof_only(forwarding.moves.survivors())
+  forwarding
+}
+
+// Returns the new top, and where the survivors are. `unused` is the large arrays' share of the
+// memory.
+fn move_survivors(
+  edit memory: [u8],
+  edit gaps: Gaps,
+  live: LiveMap,
+  top: Size,
+  unused: Size,
+  objects: ProofOnly<Objects>,
+) -> (Size, Forwarding) {
+  proved require is_laid_out(memory, top, objects),
+    is_closed(memory, objects, live.blocks),
+    top < live.blocks.size * bytes_per_block
+  claim result.1.moves.fit(old memory, objects, result.0)
+    and result.1.moves.carry(old memory, memory)
+  claim every object: Int {
+    result.1.moves.keeps(object) == is_live(objects, live.blocks, object)
   }
 
-  // Marking isn't proved, so the space's claim on its capacity rests on this test.
-  if top + @gaps.last_shift + @large.extra > used_before { panic("only what's in use can survive") }
-  (@top, @cleared, @limit) = (top, top, top)
-  @promote_nursery()
-  Forwarding { ranks }
+  claim result.0 + gaps.last_shift >= 0
+
+  gaps.clear()
+  if can_leave_holes(top, live.size(), unused) {
+    end = leave_holes(edit gaps, live)
+    proof staying_is_safe(memory, top, objects, live.blocks, end)
+    return (end, Forwarding { ranks: none, moves: proof_only(staying(top, objects, live.blocks)) })
+  }
+
+  ranks = live.ranks()
+  spec plan = Slide.of(memory, top, objects, live.blocks, ranks)
+  proof slide_is_sound(memory, top, objects, live.blocks, ranks)
+  proof unfold plan.is_sound()
+  end = slide(edit memory, live, ranks, proof_only(plan))
+  (end, Forwarding { ranks, moves: proof_only(plan.moves) })
+}
+
+fn renumber(edit memory: [u8], large: LargeArrays) {
+  proved require every stub in large.stubs { stub.offset % word == 0 }
+  claim are_numbered(memory, large.stubs) and same_but_stubs(old memory, memory, large.stubs)
+
+  for number in 0..large.count() {
+    invariant are_numbered(memory, large.stubs[..number])
+      and same_but_stubs(old memory, memory, large.stubs)
+
+    store_word(edit memory, large.stub(number), u64(number))
+  }
 }
 
 // Sliding rewrites every field, so it's put off until the holes outweigh what's live. The holes

@@ -18,16 +18,26 @@ pub type Access = read_only | read_write
 pub type Header { bits: u64 }
 
 pub fn Header.record(body_size: Size) -> Header {
+  claim if body_size % word == 0 {
+    result.is_new(word + body_size) and result.holds_fields() and not result.is_a_stub()
+  }
+
   Header { bits: (u64(body_size) << size_shift) | record_flag }
 }
 
 pub fn Header.small_array(size: Size) -> Header {
   require size <= largest_small_array
+  claim result.is_new(padded_with_header(size)) and result.array_size() == size
+  claim not result.holds_fields() and not result.is_a_stub()
 
   Header { bits: u64(size) << size_shift }
 }
 
-pub fn Header.stub() -> Header { Header { bits: (word << size_shift) | stub_flag } }
+pub fn Header.stub() -> Header {
+  claim result.is_new(2 * word) and result.is_a_stub()
+
+  Header { bits: (word << size_shift) | stub_flag }
+}
 
 pub inline fn Header.of(memory: [u8], object: Int) -> Header {
   claim result == header_at(memory, object)
@@ -36,12 +46,24 @@ pub inline fn Header.of(memory: [u8], object: Int) -> Header {
 }
 
 pub inline fn Header.store(self, edit memory: [u8], object: Int) {
-  memory.store_le64(object - word, @bits)
+  claim header_at(memory, object) == self
+  claim same_outside(old memory, memory, object - word, object)
+    and same_words_outside(old memory, memory, object - word, object)
+
+  store_word(edit memory, object - word, @bits)
 }
 
-pub fn Header.is_record(self) -> Bool { (@bits & record_flag) != 0 }
+pub fn Header.is_record(self) -> Bool {
+  claim result == @holds_fields()
 
-pub fn Header.is_stub(self) -> Bool { (@bits & stub_flag) != 0 }
+  (@bits & record_flag) != 0
+}
+
+pub fn Header.is_stub(self) -> Bool {
+  claim result == @is_a_stub()
+
+  (@bits & stub_flag) != 0
+}
 
 // How many bytes of the body are fields.
 pub inline fn Header.fields_size(self) -> Int {
@@ -51,7 +73,11 @@ pub inline fn Header.fields_size(self) -> Int {
 }
 
 // The size of an array's body.
-pub inline fn Header.bytes_size(self) -> Size { Size((@bits >> size_shift) & largest_small_array) }
+pub inline fn Header.bytes_size(self) -> Size {
+  claim result == @array_size()
+
+  Size((@bits >> size_shift) & largest_small_array)
+}
 
 // How many bytes of the space the object takes.
 pub inline fn Header.footprint(self) -> Int {
@@ -65,15 +91,31 @@ pub fn padded_with_header(body_size: Int) -> Int { (body_size + 2 * word - 1) & 
 // An array has any number of readers, or one writer. Otherwise writing a copy back would erase what
 // someone else had written, and what a reader saw would depend on who had a copy.
 pub fn Header.allows(self, access: Access) -> Bool {
+  claim if not @holds_fields() {
+    result == (@locks(:read_write) == 0 and (access == :read_only or @locks(:read_only) == 0))
+  }
+
   match access {
     :read_only => (@bits & writer_flag) == 0
     :read_write => @bits < writer_flag
   }
 }
 
-pub fn Header.locked(self, access: Access) -> Header { Header { bits: @bits + access.weight() } }
+pub fn Header.locked(self, access: Access) -> Header {
+  proved require not @holds_fields(), access == :read_only or @locks(:read_write) == 0
+  claim result.is_like(self)
+  claim every kind: Access { result.locks(kind) == @locks(kind) + Int(kind == access) }
 
-pub fn Header.unlocked(self, access: Access) -> Header { Header { bits: @bits - access.weight() } }
+  Header { bits: @bits + access.weight() }
+}
+
+pub fn Header.unlocked(self, access: Access) -> Header {
+  proved require @locks(access) > 0
+  claim result.is_like(self)
+  claim every kind: Access { result.locks(kind) == @locks(kind) - Int(kind == access) }
+
+  Header { bits: @bits - access.weight() }
+}
 
 fn Access.weight(self) -> u64 {
   if self == :read_write { writer_flag } else { one_reader }
@@ -100,7 +142,52 @@ pub spec fn Header.holds_fields(self) -> Bool {
 pub spec fn Header.is_valid(self) -> Bool {
   opaque
 
-  if @is_record() { @bits % 32 == 1 } else { not @is_stub() or @bytes_size() == word }
+  claim if result { @span() % word == 0 }
+  claim if result and @is_a_stub() { not @holds_fields() and @span() == 2 * word }
+
+  if @holds_fields() { @bits % 32 == 1 } else { not @is_a_stub() or @array_size() == word }
+}
+
+pub spec fn Header.is_a_stub(self) -> Bool {
+  opaque
+
+  @bits / 2 % 2 == 1
+}
+
+pub spec fn Header.array_size(self) -> Int {
+  opaque
+
+  claim 0 <= result <= largest_small_array
+
+  Int(@bits) / 4 % 0x10000
+}
+
+// How many borrowers of one kind the header counts.
+pub spec fn Header.locks(self, access: Access) -> Int {
+  opaque
+
+  claim result >= 0 and (result == 0 or not @holds_fields())
+
+  if @holds_fields() {
+    0
+  } else if access == :read_write {
+    Int(@bits / writer_flag % 2)
+  } else {
+    Int(@bits / one_reader)
+  }
+}
+
+// Whether two headers differ at most in their locks.
+pub spec fn Header.is_like(self, other: Header) -> Bool {
+  @holds_fields() == other.holds_fields()
+    and @is_a_stub() == other.is_a_stub()
+    and @is_valid() == other.is_valid()
+    and @span() == other.span()
+    and @array_size() == other.array_size()
+}
+
+pub spec fn Header.is_new(self, span: Int) -> Bool {
+  @is_valid() and @span() == span and @locks(:read_only) == 0 and @locks(:read_write) == 0
 }
 
 // The same as `footprint`.
@@ -108,7 +195,7 @@ pub spec fn Header.span(self) -> Int {
   opaque
 
   claim result >= word
-  claim if @is_valid() { result % word == 0 }
+  claim @holds_fields() or word + @array_size() <= result
 
   word + if @holds_fields() { Int(@bits) / 4 } else { (Int(@bits) / 4 % 0x10000 + 7) / 8 * 8 }
 }

@@ -13,6 +13,16 @@ pub spec fn Objects.has(self, object: Int) -> Bool {
   0 < object <= 1 << 56 and @offsets.has(object)
 }
 
+pub spec fn Objects.and_also(self, object: Int) -> Objects {
+  opaque
+
+  claim every other: Int {
+    result.has(other) == (@has(other) or (other == object and 0 < object <= 1 << 56))
+  }
+
+  if 0 < object <= 1 << 56 { Objects { offsets: @offsets.with_key(object) } } else { self }
+}
+
 // The objects lie below `top` without overlapping, and every field is nil or refers to one of them.
 pub spec fn is_laid_out(memory: [u8], top: Int, objects: Objects) -> Bool {
   0 <= top <= memory.size

@@ -61,11 +61,14 @@ pub spec fn Moves.new_end(self, before: [u8], object: Int) -> Int {
   end_of(before, object) - object + @of(object)
 }
 
-// Each of the survivors' words has arrived, and each field refers to where its target now is.
+// Each of the survivors' words has arrived, and each field refers to where its target now is. This
+// leaves out a stub's number, which may have to change.
 pub spec fn Moves.carry(self, before: [u8], after: [u8]) -> Bool {
   after.size == before.size and every object: Int {
     every at: Int {
-      if @keeps(object) and is_word_of(before, object, at) {
+      if @keeps(object)
+          and is_word_of(before, object, at)
+          and not (at == object and header_at(before, object).is_a_stub()) {
         @carry_word(before, after, object, at)
       }
     }
@@ -143,6 +146,14 @@ pub proof fn Moves.keep_layout(self, before: [u8], objects: Objects, after: [u8]
     prove if @survivors().has(object) and is_field(after, object, at) {
       is_field(before, @source(object), at - object + @source(object))
         and @carry_word(before, after, @source(object), at - object + @source(object))
+    }
+  }
+}
+
+pub spec fn Moves.keep_order(self) -> Bool {
+  every first: Int {
+    every second: Int {
+      if @keeps(first) and @keeps(second) and first < second { @of(first) < @of(second) }
     }
   }
 }

@@ -73,15 +73,13 @@ pub fn Scopes.close(edit self, scope: Scope) -> Bool {
 
 pub fn Scopes.slot_count(self) -> Size { @slots.size }
 
-pub fn Scopes.roots(self) -> List<Offset> { @slots.map(slot => slot.object) }
+pub fn Scopes.roots_from(self, first: Size) -> List<Offset> {
+  @slots[first..].map(slot => slot.object)
+}
 
 // The slots from this one on were filled since objects last moved.
 pub fn Scopes.first_recent(self) -> Size {
   (@slots.find_last_where(slot => slot.stamp < @swept_below) else -1) + 1
-}
-
-pub fn Scopes.each_root(self, first: Size, visit: fn(Offset)) {
-  for slot in @slots[first..] { visit(slot.object) }
 }
 
 pub fn Scopes.forward(edit self, first: Size, new_offset: fn(Offset) -> Offset) {

@@ -10,22 +10,25 @@
 // The host is shown neither stubs nor sweeps. It sees each object at the address that it would have
 // if all of them lay end to end at their full size, and only collections moved them.
 
-part compaction, nursery, proofs/compaction
+part compaction, nursery, proofs/compaction, proofs/nursery, proofs/space
 
-import ./buffers { Buffer }
+import ./buffers { Buffer, is_zero }
 import ./gaps { Gaps }
 import ./header {
   Access, Header, header_at, padded_with_header, same_outside, same_word, same_words_outside,
   store_word, word, word_at, words_stay,
 }
-import ./large_arrays { LargeArrays }
+import ./large_arrays { LargeArrays, Stub }
 import ./layout {
-  Objects, are_aligned, are_apart, end_of, is_covered, is_field, is_laid_out, is_nil_or_in,
-  is_word_of,
+  Objects, are_aligned, are_apart, are_sound, end_of, is_covered, is_field, is_laid_out,
+  is_nil_or_in, is_word_of,
 }
 import ./live_map { LiveMap, Ranks, bytes_per_block, is_all, is_marked }
 import ./marking { find_live, is_closed }
 import ./moves { Moves }
+import ./outline {
+  Object, Outline, are_numbered, follow_stubs, is_flagged, object_in, outline_after,
+}
 import ./tuning { Tuning }
 
 const stub_size = 2 * word
@@ -68,7 +71,27 @@ pub type Space {
   // The bytes in use never exceed the capacity, even once quick allocations have reached `limit`.
   claim @top <= @limit and @limit + @gaps.last_shift + @large.extra <= @memory.size
   claim @top + @gaps.last_shift >= 0
+  claim @limit <= @cleared <= @memory.size and every at in @top..@cleared { @memory[at] == 0 }
+  claim @outline().describes(@memory)
   claim every pub method except [writable] { @memory.size == old @memory.size }
+
+  // Only a collection or a sweep frees an object or moves it.
+  claim every pub method except [compact, sweep, writable] { @is_unmoved_from(old self) }
+
+  // The methods that are left out of these say what they change.
+  claim every pub method except [compact, sweep, writable, lock, unlock] {
+    @has_same_locks(old self)
+  }
+  claim every pub method except [
+    compact,
+    sweep,
+    writable,
+    release_unheld,
+    set_field,
+    write,
+    return_copy,
+    transform,
+  ] { @has_same_objects(old self) }
 
 pub fn Space.new(capacity: Size, tuning: Tuning = Tuning {}) -> Space {
   Space { memory: List.filled(capacity, u8(0)), tuning }
@@ -91,13 +114,12 @@ pub fn Space.address(self, object: Offset) -> Size {
 pub fn Space.allocate(edit self, shape: Shape) -> Offset? {
   claim (result is not none) == (shape.footprint() <= @capacity() - (old self).used())
   claim @used() == (old self).used() + if result is none { 0 } else { shape.footprint() }
+  claim if result is some(object) { @has_added(object, shape, old self) }
 
   if shape.footprint() > @capacity() - @used() { return none }
   if shape is :array(size) and size >= @tuning.large_array {
     @make_room(stub_size)
-    stub = @add(Header.stub(), stub_size)
-    @memory.store_le64(stub, u64(@large.add(stub, size, shape.footprint() - stub_size)))
-    @limit = @top
+    stub = @add_large(size)
     @make_room(0)
     @large.limit_spares(max(@capacity() - @top - @large.extra, 0))
     return stub
@@ -109,6 +131,9 @@ pub fn Space.allocate(edit self, shape: Shape) -> Offset? {
 
 // The same, for a small object that fits in what's already been cleared. Otherwise returns none.
 pub inline fn Space.allocate_quickly(edit self, shape: Shape) -> Offset? {
+  claim @used() == (old self).used() + if result is none { 0 } else { shape.footprint() }
+  claim if result is some(object) { @has_added(object, shape, old self) }
+
   size = shape.footprint()
   if size > @limit - @top { return none }
   match shape {
@@ -119,21 +144,62 @@ pub inline fn Space.allocate_quickly(edit self, shape: Shape) -> Offset? {
 }
 
 inline fn Space.add(edit self, first_word: Header, size: Size) -> Offset {
-  proved require size <= @limit - @top
+  proved require size <= @limit - @top, first_word.is_new(size), not first_word.is_a_stub()
+  claim @is_unmoved_from(old self) and @has_same_locks(old self) and @has_same_objects(old self)
+  claim @has(result) and not (old self).has(result) and @used() == (old self).used() + size
+  claim is_blank(
+    @object(result),
+    if first_word.holds_fields() {
+      :record(Size(size / word - 1))
+    } else {
+      :array(Size(first_word.array_size()))
+    },
+  )
 
   object = @top + word
   @top += size
   first_word.store(edit @memory, object)
+  @objects = proof_only(@objects.and_also(object))
+  proof adds_small((old self).outline(), old @memory, @memory, @large, @top)
   object
+}
+
+// Adds a large array and its stub. This leaves no room for quick allocations.
+fn Space.add_large(edit self, size: Size) -> Offset {
+  spec footprint = Shape.array(size).footprint()
+
+  proved require size > 0, stub_size <= @limit - @top, footprint <= @capacity() - @used()
+  claim @is_unmoved_from(old self) and @has_same_locks(old self) and @has_same_objects(old self)
+  claim @has_added(result, :array(size), old self) and @used() == (old self).used() + footprint
+
+  stub = @top + word
+  proof { (old self).outline().is_laid_out(@memory) }
+  Header.stub().store(edit @memory, stub)
+  store_word(edit @memory, stub, u64(@large.add(stub, size, padded_with_header(size) - stub_size)))
+  @top += stub_size
+  @limit = @top
+  @objects = proof_only(@objects.and_also(stub))
+  proof adds_large((old self).outline(), old @memory, old @large, @memory, @large)
+  stub
 }
 
 // Clears the next bytes, which have to fit, and a few more. This sets `limit`, so it's also needed
 // whenever a large array has taken some of the capacity.
 fn Space.make_room(edit self, bytes: Size) {
+  proved require bytes <= @capacity() - @used()
+  claim @limit - @top >= bytes and @used() == (old self).used()
+  claim @is_unmoved_from(old self) and @has_same_locks(old self) and @has_same_objects(old self)
+  claim identical(@objects, old @objects)
+
   full = @top + @capacity() - @used()
   if @cleared < @top + bytes {
     end = min(@top + bytes + @tuning.nursery, full)
     @memory[@cleared..end].fill(0)
+    proof words_stay(old @memory, @memory, @cleared, end)
+    proof {
+      (old self).outline().survives_above(old @memory, @memory, @large, @cleared, end)
+    }
+
     @cleared = end
   }
 
@@ -149,8 +215,15 @@ pub fn Space.is_release_due(self, shape: Shape, root_count: Size) -> Bool {
 
 // Frees the bytes of the large arrays that are plainly garbage. Nothing moves.
 pub fn Space.release_unheld(edit self, roots: [Offset]) {
+  claim every object: Int {
+    if (old self).has(object) and (roots.has(object) or (old self).is_linked(object)) {
+      @object(object) == (old self).object(object)
+    }
+  }
+
   held = roots.filter(root => root != nil and @is_large(root)).map(stub => @number(stub))
   @large.release_all_but(held)
+  proof releases((old self).outline(), @memory, old @large, @large, roots)
 }
 
 inline fn Space.header(self, object: Offset) -> Header { Header.of(@memory, object) }
@@ -159,7 +232,9 @@ pub inline fn Space.is_record(self, object: Offset) -> Bool { @header(object).is
 
 inline fn Space.is_large(self, array: Offset) -> Bool { @header(array).is_stub() }
 
-fn Space.number(self, stub: Offset) -> Size { Size(@memory.load_le64(stub)) }
+inline fn number_in(memory: [u8], stub: Offset) -> Size { Size(load_offset(memory, stub)) }
+
+inline fn Space.number(self, stub: Offset) -> Size { number_in(@memory, stub) }
 
 pub inline fn Space.field_count(self, record: Offset) -> Int { @header(record).fields_size() >> 3 }
 
@@ -174,6 +249,11 @@ inline fn load_offset(memory: [u8], field: Int) -> Offset {
 }
 
 pub inline fn Space.field(self, record: Offset, index: Size) -> Offset {
+  proved require @has(record), index < @object(record).fields.size
+  claim result == @object(record).fields[index] and (result == nil or @has(result))
+
+  proof { @outline().has_field(@memory, @large, record, index) }
+
   // A wide record is a script's list, which is often read in order.
   if index + fields_ahead < @field_count(record) {
     ahead = load_offset(@memory, record + (index + fields_ahead) * word)
@@ -185,10 +265,30 @@ pub inline fn Space.field(self, record: Offset, index: Size) -> Offset {
 }
 
 pub inline fn Space.set_field(edit self, record: Offset, index: Size, target: Offset) {
+  proved require @has(record), index < @object(record).fields.size, target == nil or @has(target)
+  claim @object(record).fields == (old self).object(record).fields.with_item_at(index, target)
+  claim @object(record).is_record and @has_same_objects_but(old self, record)
+
   field = record + index * word
-  @memory.store_le64(field, u64(target))
-  if record <= @nursery < target { @remember(field) }
-  if target != nil and @is_large(target) { @large.note_link(@number(target)) }
+  proof { @outline().has_field(@memory, @large, record, index) }
+  if record <= @nursery < target { @remember(field, proof_only(record)) }
+  @note_link(target)
+  spec (outline, was) = (@outline(), @memory)
+  store_word(edit @memory, field, u64(target))
+  proof links(outline, was, @memory, @large, record, index, target)
+}
+
+inline fn Space.note_link(edit self, target: Offset) {
+  proved require target == nil or @has(target)
+  claim is_flagged(@large.stubs, target) and identical(self, Space { ..old self, large: @large })
+  claim @is_unmoved_from(old self) and @has_same_objects(old self)
+
+  proof { (old self).outline().is_laid_out(@memory) }
+  if target != nil and @is_large(target) {
+    proof { @outline().locates(@memory, target) }
+    @large.note_link(@number(target))
+    proof flags((old self).outline(), @memory, old @large, @large)
+  }
 }
 
 // Slides live bytes over the garbage below them.
@@ -254,6 +354,8 @@ inline fn forward_fields(
 }
 
 pub inline fn Space.bytes(self, array: Offset) -> [u8] {
+  claim if @has_array(array) { result == @object(array).bytes }
+
   if @is_large(array) {
     @large.bytes(@number(array))
   } else {
@@ -274,20 +376,49 @@ pub fn Space.expect_writes(edit self, array: Offset) {
   if @is_large(array) { @large.expect_writes(@number(array)) }
 }
 
+// Overwrites part of an array. The bytes have to fit.
+pub inline fn Space.write(edit self, array: Offset, at: Size, bytes: [u8]) {
+  spec was = (old self).object(array)
+
+  proved require @has_array(array), at + bytes.size <= was.bytes.size
+  claim @object(array)
+    == Object { ..was, bytes: was.bytes[..at] + bytes + was.bytes[at + bytes.size..] }
+  claim @has_same_objects_but(old self, array)
+
+  @expect_writes(array)
+  spec before = self
+  @writable(array)[at..at + bytes.size].copy_from(bytes)
+  proof paints(before.outline(), before.memory, before.large, @memory, @large, array)
+}
+
 pub inline fn Space.allows(self, array: Offset, access: Access) -> Bool {
+  claim if @has_array(array) {
+    result
+      == (@locks(array, :read_write) == 0
+        and (access == :read_only or @locks(array, :read_only) == 0))
+  }
+
   @header(array).allows(access)
 }
 
 pub inline fn Space.lock(edit self, array: Offset, access: Access) {
+  proved require @has_array(array), @locks(array, :read_write) == 0
+  claim @has_more_locks(old self, array, access, 1)
+
   @header(array).locked(access).store(edit @memory, array)
+  proof relocks((old self).outline(), old @memory, @memory, @large, array)
 }
 
 pub inline fn Space.unlock(edit self, array: Offset, access: Access) {
+  proved require @locks(array, access) > 0
+  claim @has_more_locks(old self, array, access, -1)
+
   @header(array).unlocked(access).store(edit @memory, array)
+  proof relocks((old self).outline(), old @memory, @memory, @large, array)
 }
 
 pub fn Space.copy_out(edit self, array: Offset, edit buffer: Buffer) {
-  claim buffer.bytes() == (old self).bytes(array)
+  claim if (old self).has_array(array) { buffer.bytes() == (old self).object(array).bytes }
 
   if @is_large(array) {
     buffer = @large.copy_of(@number(array))
@@ -298,12 +429,18 @@ pub fn Space.copy_out(edit self, array: Offset, edit buffer: Buffer) {
 
 // Writes back a writer's copy. A small buffer is left with the caller, to be used again.
 pub fn Space.return_copy(edit self, array: Offset, access: Access, edit buffer: Buffer) {
+  proved require @has_array(array)
+  claim @has_same_objects_but(old self, if access == :read_write { array } else { nil })
+  claim @has_array(array) and (access == :read_only or @object(array).bytes == (old buffer).bytes())
+
   match (@is_large(array), access) {
     (true, :read_write) => @large.write_back(@number(array), replace(edit buffer, Buffer.empty()))
     (true, :read_only) => @large.discard_copy(replace(edit buffer, Buffer.empty()))
     (false, :read_write) => @writable(array).copy_from(buffer.bytes())
     (false, :read_only) => {}
   }
+
+  proof paints((old self).outline(), old @memory, old @large, @memory, @large, array)
 }
 
 // Lets `filter` read one array while it edits a different one.
@@ -313,16 +450,155 @@ pub fn Space.transform<E>(
   target: Offset,
   filter: fn([u8], edit [u8]) fails E,
 ) fails E {
-  (source_end, target_size) = (source + @header(source).bytes_size(), @header(target).bytes_size())
-  match (@is_large(source), @is_large(target)) {
-    (true, true) => @large.transform(@number(source), @number(target), filter)
-    (true, false) => filter(@large.bytes(@number(source)), edit @memory[target..][..target_size])
-    (false, true) => filter(@memory[source..source_end], edit @large.writable(@number(target)))
+  proved require @has_array(target)
+  claim @has_same_objects_but(old self, target) and @has_array(target)
+  claim @object(target).buffer == (old self).object(target).buffer
+  claim @object(target).bytes.size == (old self).object(target).bytes.size
+
+  run_filter(edit @memory, edit @large, source, target, filter) catch failure {
+    proof paints((old self).outline(), old @memory, old @large, @memory, @large, target)
+    fail failure
+  }
+
+  proof paints((old self).outline(), old @memory, old @large, @memory, @large, target)
+}
+
+inline fn run_filter<E>(
+  edit memory: [u8],
+  edit large: LargeArrays,
+  source: Offset,
+  target: Offset,
+  filter: fn([u8], edit [u8]) fails E,
+) fails E {
+  claim is_painted(old memory, old large, memory, large, target) and large.count_the_same(old large)
+  claim every number: Int {
+    large.buffer_id(number) == (old large).buffer_id(number)
+      and large.contents(number).size == (old large).contents(number).size
+  }
+
+  (from, to) = (Header.of(memory, source), Header.of(memory, target))
+  (source_end, target_size) = (source + from.bytes_size(), to.bytes_size())
+  match (from.is_stub(), to.is_stub()) {
+    (true, true) => large.transform(number_in(memory, source), number_in(memory, target), filter)
+    (true, false) =>
+      filter(large.bytes(number_in(memory, source)), edit memory[target..][..target_size])
+    (false, true) =>
+      filter(memory[source..source_end], edit large.writable(number_in(memory, target)))
     (false, false) if source < target =>
-      filter(@memory[..target][source..source_end], edit @memory[target..][..target_size])
+      filter(memory[..target][source..source_end], edit memory[target..][..target_size])
     (false, false) => filter(
-      @memory[source..][..source_end - source],
-      edit @memory[..source][target..][..target_size],
+      memory[source..][..source_end - source],
+      edit memory[..source][target..][..target_size],
     )
   }
+}
+
+// What claims say about the space.
+
+spec fn Space.outline(self) -> Outline {
+  Outline {
+    objects: @objects,
+    top: @top,
+    nursery: @nursery,
+    remembered: @remembered,
+    stubs: @large.stubs,
+  }
+}
+
+pub spec fn Space.has(self, object: Int) -> Bool { @objects.has(object) }
+
+pub spec fn Space.has_array(self, object: Int) -> Bool {
+  @has(object) and not header_at(@memory, object).holds_fields()
+}
+
+pub spec fn Space.object(self, object: Int) -> Object { object_in(@memory, @large, object) }
+
+// How many borrowers of one kind an object's header counts.
+pub spec fn Space.locks(self, object: Int, access: Access) -> Int {
+  if @has(object) { header_at(@memory, object).locks(access) } else { 0 }
+}
+
+// Whether an offset is nil or below the nursery, so that a sweep won't change it.
+pub spec fn Space.is_old(self, offset: Int) -> Bool { offset <= @nursery }
+
+// Whether any field refers to an object.
+pub spec fn Space.is_linked(self, target: Int) -> Bool {
+  any record: Int {
+    @has(record) and any field in @object(record).fields { field == target }
+  }
+}
+
+pub spec fn Space.has_added(self, object: Int, shape: Shape, before: Space) -> Bool {
+  @has(object) and not before.has(object) and is_blank(@object(object), shape)
+}
+
+// Whether an object is of this shape, and holds only zeros or nil.
+pub spec fn is_blank(object: Object, shape: Shape) -> Bool {
+  match shape {
+    :array(size) => not object.is_record and object.bytes.size == size and is_zero(object.bytes)
+    :record(size) => object.is_record
+      and object.fields.size == size
+      and every field in object.fields { field == nil }
+  }
+}
+
+// Each object is still there, and all that `address` reads to place it is the same.
+pub spec fn Space.is_unmoved_from(self, before: Space) -> Bool {
+  identical(@gaps, before.gaps) and @nursery >= before.nursery and every object: Int {
+    if before.has(object) {
+      @has(object) and @large.extra_under(object) == before.large.extra_under(object)
+    }
+  }
+}
+
+pub spec fn Space.has_same_objects(self, before: Space) -> Bool {
+  @has_same_objects_but(before, nil)
+}
+
+pub spec fn Space.has_same_objects_but(self, before: Space, changed: Int) -> Bool {
+  every object: Int {
+    if before.has(object) and object != changed { @object(object) == before.object(object) }
+  }
+}
+
+pub spec fn Space.has_same_locks(self, before: Space) -> Bool {
+  every object: Int {
+    every access: Access { @locks(object, access) == before.locks(object, access) }
+  }
+}
+
+pub spec fn Space.has_more_locks(
+  self,
+  before: Space,
+  array: Int,
+  access: Access,
+  added: Int,
+) -> Bool {
+  every object: Int {
+    every kind: Access {
+      @locks(object, kind)
+        == before.locks(object, kind) + if object == array and kind == access { added } else { 0 }
+    }
+  }
+}
+
+// What a collection or a sweep does. Each survivor is the object that it was, with the same locks,
+// and all that it refers to has survived too. No two have merged, and nothing else is left.
+pub spec fn Space.has_moved(self, before: Space, moves: Moves) -> Bool {
+  moves.keep_order()
+    and (every object: Int {
+      if moves.keeps(object) {
+        was = before.object(object)
+        before.has(object)
+          and @has(moves.of(object))
+          and @object(moves.of(object)) == was.after(moves)
+          and (every target in was.fields { moves.spares(target) })
+          and every access: Access {
+            @locks(moves.of(object), access) == before.locks(object, access)
+          }
+      }
+    })
+    and every object: Int {
+      if @has(object) { @is_old(object) and moves.of(moves.source(object)) == object }
+    }
 }

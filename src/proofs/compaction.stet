@@ -337,3 +337,101 @@ spec fn ends_at(blocks: [u64], top: Int) -> Bool {
     and (top == 0 or is_marked(blocks, top - word))
     and every at: Int { at < top or not is_marked(blocks, at) }
 }
+
+proof fn moves_keep_order(memory: [u8], objects: Objects, top: Int, moves: Moves) {
+  require moves.fit(memory, objects, top)
+  claim moves.keep_order()
+}
+
+spec fn same_but_stubs(before: [u8], after: [u8], stubs: [Stub]) -> Bool {
+  after.size == before.size and every at: Int {
+    at % word != 0
+      or word_at(after, at) == word_at(before, at)
+      or any stub in stubs { stub.offset == at }
+  }
+}
+
+proof fn stubs_follow(
+  had: LargeArrays,
+  kept: LargeArrays,
+  large: LargeArrays,
+  blocks: [u64],
+  moves: Moves,
+) {
+  require kept.are_survivors_of(had, blocks), large.stubs.size == kept.stubs.size
+  require every number in 0..large.stubs.size { large.has_moved(number, kept, number, moves) }
+  require every stub in had.stubs {
+    moves.keeps(stub.offset) == is_marked(blocks, stub.offset - word)
+  }
+
+  claim follow_stubs(large, had, moves)
+}
+
+// Renumbering the stubs overwrites no other word of any survivor.
+proof fn numbers_are_harmless(
+  outline: Outline,
+  before: [u8],
+  had: LargeArrays,
+  moves: Moves,
+  top: Int,
+  moved: [u8],
+  after: [u8],
+  large: LargeArrays,
+) {
+  require outline.describes(before), outline.stubs == had.stubs, follow_stubs(large, had, moves)
+  require moves.fit(before, outline.objects, top),
+    moves.carry(before, moved),
+    same_but_stubs(moved, after, large.stubs)
+  claim moves.carry(before, after)
+
+  outline.is_laid_out(before)
+  prove every object: Int {
+    every at: Int {
+      every stub in had.stubs {
+        if moves.keeps(object)
+            and moves.keeps(stub.offset)
+            and is_word_of(before, object, at)
+            and moves.of(stub.offset) == at - object + moves.of(object) {
+          object == stub.offset and at == object
+        }
+      }
+    }
+  } by {
+    cases object < stub.offset, stub.offset < object
+  }
+}
+
+proof fn all_move(
+  outline: Outline,
+  before: [u8],
+  had: LargeArrays,
+  moves: Moves,
+  top: Int,
+  after: [u8],
+  large: LargeArrays,
+) {
+  require outline.is_moved(before, had, moves, top, after, large)
+  claim outline_after(moves, top, large.stubs).describes(after)
+  claim moves.carry_headers(before, after) and moves.keep_order()
+  claim every object: Int {
+    if moves.keeps(object) {
+      was = object_in(before, had, object)
+      outline.objects.has(object)
+        and moves.survivors().has(moves.of(object))
+        and object_in(after, large, moves.of(object)) == was.after(moves)
+        and every target in was.fields { moves.spares(target) }
+    }
+  } by {
+    moves.have_survivors()
+    if moves.keeps(object) {
+      outline.moves_object(before, had, moves, top, after, large, object)
+    }
+  }
+
+  claim every object: Int {
+    if moves.survivors().has(object) { object <= top and moves.of(moves.source(object)) == object }
+  }
+
+  moves.have_survivors()
+  outline.survives_moves(before, had, moves, top, after, large)
+}

@@ -1,0 +1,246 @@
+// Why each of the space's edits keeps its outline, and leaves the other objects alone.
+
+part of space
+
+// Every object but one has the header and the contents that it had.
+spec fn keeps_all_but(
+  outline: Outline,
+  before: [u8],
+  had: LargeArrays,
+  after: [u8],
+  large: LargeArrays,
+  changed: Int,
+) -> Bool {
+  every object: Int {
+    if outline.objects.has(object) and object != changed {
+      header_at(after, object) == header_at(before, object)
+        and object_in(after, large, object) == object_in(before, had, object)
+    }
+  }
+}
+
+proof fn adds_small(outline: Outline, before: [u8], after: [u8], large: LargeArrays, top: Int) {
+  spec object = outline.top + word
+  spec first_word = header_at(after, object)
+
+  require outline.describes(before), outline.top < top <= before.size <= 1 << 56, 0 <= outline.top
+  require first_word.is_new(top - outline.top), not first_word.is_a_stub()
+  require same_outside(before, after, outline.top, object),
+    every at in outline.top..top { before[at] == 0 }
+
+  claim Outline { ..outline, objects: outline.objects.and_also(object), top }.describes(after)
+  claim not outline.objects.has(object) and keeps_all_but(outline, before, large, after, large, nil)
+  claim is_blank(
+    object_in(after, large, object),
+    if first_word.holds_fields() {
+      :record(Size(first_word.span() / word - 1))
+    } else {
+      :array(Size(first_word.array_size()))
+    },
+  )
+
+  words_stay(before, after, outline.top, top)
+  prove every at: Int {
+    if object <= at <= top - word { word_at(after, at) == 0 }
+  }
+
+  outline.is_laid_out(before)
+  outline.survives_addition(before, after, Outline {
+    ..outline,
+    objects: outline.objects.and_also(object),
+    top,
+  })
+
+  outline.keeps_others(before, large, after, large, nil, outline.top, top)
+  unfold object_in(after, large, object)
+}
+
+proof fn adds_large(
+  outline: Outline,
+  before: [u8],
+  had: LargeArrays,
+  after: [u8],
+  large: LargeArrays,
+) {
+  spec stub = outline.top + word
+  spec next = Outline {
+    ..outline,
+    objects: outline.objects.and_also(stub),
+    top: stub + word,
+    stubs: large.stubs,
+  }
+
+  require outline.describes(before),
+    outline.stubs == had.stubs,
+    0 <= outline.top,
+    stub + word <= before.size <= 1 << 56
+  require header_at(after, stub).is_new(stub_size),
+    header_at(after, stub).is_a_stub(),
+    word_at(after, stub) == had.stubs.size
+  require same_words_outside(before, after, outline.top, stub + word)
+  require large.stubs == had.stubs + [Stub { offset: Size(stub), is_linked: false }]
+  require every number in 0..had.stubs.size { large.has_same_buffer(number, had, number) }
+
+  claim next.describes(after)
+    and not outline.objects.has(stub)
+    and keeps_all_but(outline, before, had, after, large, nil)
+  claim not object_in(after, large, stub).is_record
+    and object_in(after, large, stub).bytes == large.contents(had.stubs.size)
+
+  outline.survives_addition(before, after, next)
+  outline.keeps_others(before, had, after, large, nil, outline.top, stub + word)
+  unfold object_in(after, large, stub)
+}
+
+proof fn flags(outline: Outline, memory: [u8], had: LargeArrays, large: LargeArrays) {
+  require outline.describes(memory), large.stubs.size == outline.stubs.size
+  require every number, stub in outline.stubs {
+    large.stubs[number].offset == stub.offset
+      and (large.stubs[number].is_linked or not stub.is_linked)
+      and large.has_same_buffer(number, had, number)
+  }
+
+  claim Outline { ..outline, stubs: large.stubs }.describes(memory)
+    and keeps_all_but(outline, memory, had, memory, large, nil)
+
+  outline.survives_caution(memory, Outline { ..outline, stubs: large.stubs }, nil, 0)
+  outline.keeps_others(memory, had, memory, large, nil, outline.top, outline.top)
+}
+
+proof fn links(
+  outline: Outline,
+  before: [u8],
+  after: [u8],
+  large: LargeArrays,
+  record: Int,
+  index: Int,
+  target: Int,
+) {
+  spec field = record + index * word
+  spec fields = object_in(before, large, record).fields
+
+  require outline.describes(before), outline.objects.has(record), 0 <= index < fields.size
+  require is_nil_or_in(target, outline.objects), is_flagged(outline.stubs, target)
+  require record > outline.nursery
+    or outline.nursery == outline.top
+    or target <= outline.nursery
+    or any at in outline.remembered { at == field }
+  require same_words_outside(before, after, field, field + word), word_at(after, field) == target
+
+  claim outline.describes(after) and keeps_all_but(outline, before, large, after, large, record)
+  claim header_at(after, record) == header_at(before, record)
+    and object_in(after, large, record).is_record
+  claim object_in(after, large, record).fields == fields.with_item_at(index, target)
+
+  outline.has_field(before, large, record, index)
+  outline.is_laid_out(before)
+  outline.survives_link(before, after, record, field, target)
+  outline.keeps_others(before, large, after, large, record, field, field + word)
+  unfold object_in(before, large, record)
+  unfold object_in(after, large, record)
+}
+
+// Nothing has changed but one array's bytes.
+spec fn is_painted(
+  before: [u8],
+  had: LargeArrays,
+  after: [u8],
+  large: LargeArrays,
+  array: Int,
+) -> Bool {
+  first_word = header_at(before, array)
+  large.stubs == had.stubs
+    and same_outside(
+      before,
+      after,
+      array,
+      array + if first_word.is_a_stub() { 0 } else { first_word.array_size() },
+    )
+    and every number in 0..had.stubs.size {
+      (first_word.is_a_stub() and number == word_at(before, array))
+        or large.has_same_buffer(number, had, number)
+    }
+}
+
+proof fn paints(
+  outline: Outline,
+  before: [u8],
+  had: LargeArrays,
+  after: [u8],
+  large: LargeArrays,
+  array: Int,
+) {
+  spec first_word = header_at(before, array)
+
+  require outline.describes(before),
+    outline.stubs == had.stubs,
+    outline.objects.has(array),
+    not first_word.holds_fields()
+  require is_painted(before, had, after, large, array)
+
+  claim outline.describes(after) and keeps_all_but(outline, before, had, after, large, array)
+  claim header_at(after, array) == first_word and array + first_word.array_size() <= outline.top
+  claim if first_word.is_a_stub() { after == before }
+
+  outline.locates(before, array)
+  end = array + if first_word.is_a_stub() { 0 } else { first_word.array_size() }
+  words_stay(before, after, array, end)
+  if first_word.is_a_stub() {
+    prove after == before
+  } else {
+    outline.survives_pixels(before, after, array)
+  }
+
+  outline.keeps_others(before, had, after, large, array, array, end)
+}
+
+proof fn relocks(outline: Outline, before: [u8], after: [u8], large: LargeArrays, array: Int) {
+  require outline.describes(before), outline.objects.has(array)
+  require same_words_outside(before, after, array - word, array),
+    header_at(after, array).is_like(header_at(before, array))
+  claim outline.describes(after)
+    and keeps_all_but(outline, before, large, after, large, array)
+    and array <= outline.top
+  claim object_in(after, large, array) == object_in(before, large, array)
+
+  outline.is_laid_out(before)
+  outline.keeps_others(before, large, after, large, array, array - word, array)
+  outline.keeps(before, large, after, large, array)
+  outline.survives(before, after)
+}
+
+proof fn releases(
+  outline: Outline,
+  memory: [u8],
+  had: LargeArrays,
+  large: LargeArrays,
+  roots: [Offset],
+) {
+  require outline.describes(memory)
+  require every number, stub in outline.stubs {
+    if stub.is_linked or any root in roots {
+      root != nil and header_at(memory, root).is_a_stub() and word_at(memory, root) == number
+    } {
+      large.has_same_buffer(number, had, number)
+    }
+  }
+
+  claim every object: Int {
+    if outline.objects.has(object) and (roots.has(object) or is_flagged(outline.stubs, object)) {
+      object_in(memory, large, object) == object_in(memory, had, object)
+    }
+  } by {
+    if outline.objects.has(object) and (roots.has(object) or is_flagged(outline.stubs, object)) {
+      outline.locates(memory, object)
+      outline.keeps(memory, had, memory, large, object)
+    }
+  }
+
+  claim every record: Int {
+    every index, target in object_in(memory, had, record).fields {
+      if outline.objects.has(record) { is_flagged(outline.stubs, target) }
+    }
+  } by {
+    if outline.objects.has(record) { outline.has_field(memory, had, record, index) }
+  }
+}
