@@ -9,6 +9,7 @@ pub module
 
 import ./src/header
 import ./src/loans { Loans }
+import ./src/moves { Moves }
 import ./src/refusal
 import ./src/scopes { Scopes }
 import ./src/space { Offset, Space, nil }
@@ -39,6 +40,8 @@ pub unique type ScriptHeap {
   // An allocation only ever waits for a collection, and a collection for a direct borrow.
   claim if @tickets.has_waiting() { @is_collection_waiting }
   claim if @is_collection_waiting { @loans.direct_count > 0 }
+
+  claim are_tied(@space, @scopes, @loans, @tickets)
 
   // A handle that's been released is refused for good. This claim and the next two leave out the
   // methods that hand the heap to a closure, and `writable`, which only lends bytes.
@@ -304,6 +307,8 @@ inline fn ScriptHeap.readable_offset(self, loan: Loan) -> Offset? fails Refusal 
 }
 
 inline fn ScriptHeap.writable_offset(self, loan: Loan) -> Offset? fails Refusal {
+  claim if succeeds and result is some(array) { @space.has_array(array) }
+
   if @loans.terms(loan)?.access == :read_only { fail :read_only_loan }
   @readable_offset(loan)
 }
@@ -383,7 +388,7 @@ fn ScriptHeap.collect_and_place(edit self, shape: Shape) -> Offset fails Refusal
 fn ScriptHeap.place(edit self, shape: Shape) -> Offset fails Refusal {
   other_roots = @loans.slot_count() + @tickets.count()
   if @space.is_release_due(shape, @scopes.slot_count() + other_roots) {
-    @space.release_unheld(all_roots(@scopes, @loans, @tickets))
+    release_unheld(edit @space, @scopes, @loans, @tickets)
   }
 
   // A sweep moves objects too, so a direct borrow puts it off, and the nursery grows meanwhile.
@@ -444,28 +449,151 @@ pub fn ScriptHeap.collect(edit self) -> ignorable Collection {
   :ran
 }
 
-// This takes the heap's parts, since `end_borrow` calls it before the heap's claims hold again.
+// This and the next two take the heap's parts, since `end_borrow` collects before the heap's claims
+// hold again.
 fn compact(edit objects: Space, edit handles: Scopes, edit borrows: Loans, edit queue: Tickets) {
-  proved require borrows.direct_count == 0
+  proved require borrows.direct_count == 0, are_tied(objects, handles, borrows, queue)
+  claim are_tied(objects, handles, borrows, queue)
+    and borrows.direct_count == 0
+    and not queue.has_waiting()
+  claim keeps_handles(old objects, old handles, objects, handles)
+    and keeps_loans(old objects, old borrows, objects, borrows)
 
   forwarding = objects.compact(all_roots(handles, borrows, queue))
-  handles.forward(0, object => forwarding.new_offset(object))
-  borrows.forward(object => forwarding.new_offset(object))
-  queue.forward(object => forwarding.new_offset(object))
+  handles.forward(0, object => forwarding.new_offset(object), forwarding.moves)
+  borrows.forward(object => forwarding.new_offset(object), forwarding.moves)
+  queue.forward(object => forwarding.new_offset(object), forwarding.moves)
+  proof all_follow(
+    old objects,
+    old handles,
+    old borrows,
+    old queue,
+    forwarding.moves,
+    objects,
+    handles,
+    borrows,
+    queue,
+  )
+  spec moved = objects
   borrows.shrink()
   queue.answer_all(edit objects)
+  proof keeps_all_held(moved, objects, handles)
+}
+
+fn sweep(edit objects: Space, edit handles: Scopes, edit borrows: Loans, edit queue: Tickets) {
+  proved require borrows.direct_count == 0, are_tied(objects, handles, borrows, queue)
+  claim are_tied(objects, handles, borrows, queue)
+    and borrows.direct_count == 0
+    and queue.has_waiting() == (old queue).has_waiting()
+  claim keeps_handles(old objects, old handles, objects, handles)
+    and keeps_loans(old objects, old borrows, objects, borrows)
+  claim objects.used() == (old objects).used()
+
+  recent = handles.first_recent()
+  moves = objects.sweep(handles.roots_from(recent) + borrows.roots() + queue.roots())
+  handles.forward(recent, object => objects.after_sweep(object), moves)
+  borrows.forward(object => objects.after_sweep(object), moves)
+  queue.forward(object => objects.after_sweep(object), moves)
+  proof all_follow(
+    old objects,
+    old handles,
+    old borrows,
+    old queue,
+    moves,
+    objects,
+    handles,
+    borrows,
+    queue,
+  )
+}
+
+fn release_unheld(edit objects: Space, handles: Scopes, borrows: Loans, queue: Tickets) {
+  proved require are_tied(objects, handles, borrows, queue)
+  claim are_tied(objects, handles, borrows, queue) and objects.is_unmoved_from(old objects)
+  claim keeps_handles(old objects, handles, objects, handles)
+  claim every loan: Loan {
+    if borrows.terms(loan) is some(terms) {
+      objects.object(terms.array) == (old objects).object(terms.array)
+    }
+  }
+
+  objects.release_unheld(all_roots(handles, borrows, queue))
+  prove every handle: Handle {
+    every path: List<Size> {
+      if handles.get(handle) is some(object) {
+        objects.sight(object, path) == (old objects).sight(object, path)
+      }
+    }
+  } by {
+    if handles.get(handle) is some(object) { space.looks_alike(old objects, objects, object, path) }
+  }
 }
 
 fn all_roots(handles: Scopes, borrows: Loans, queue: Tickets) -> List<Offset> {
   handles.roots_from(0) + borrows.roots() + queue.roots()
 }
 
-fn sweep(edit objects: Space, edit handles: Scopes, edit borrows: Loans, edit queue: Tickets) {
-  proved require borrows.direct_count == 0
+// What claims say about the heap.
 
-  recent = handles.first_recent()
-  _ = objects.sweep(handles.roots_from(recent) + borrows.roots() + queue.roots())
-  handles.forward(recent, object => objects.after_sweep(object))
-  borrows.forward(object => objects.after_sweep(object))
-  queue.forward(object => objects.after_sweep(object))
+// Every handle, loan and ticket refers to a real object, and the locks in each array's header count
+// exactly its open loans.
+spec fn are_tied(objects: Space, handles: Scopes, borrows: Loans, queue: Tickets) -> Bool {
+  handles.are_in(objects)
+    and borrows.are_in(objects)
+    and queue.are_in(objects)
+    and borrows.match_locks(objects)
+}
+
+// The same handles are live, and each leads to what it did, along every path of fields.
+spec fn keeps_handles(was: Space, had: Scopes, objects: Space, handles: Scopes) -> Bool {
+  handles.revives_nothing_from(had) and every handle: Handle {
+    if had.get(handle) is some(before) {
+      handles.get(handle) is some(object)
+        and every path: List<Size> { objects.sight(object, path) == was.sight(before, path) }
+    }
+  }
+}
+
+// The same loans are open, and each shows the bytes that it did.
+spec fn keeps_loans(was: Space, had: Loans, objects: Space, borrows: Loans) -> Bool {
+  every loan: Loan { lent(objects, borrows, loan) == lent(was, had, loan) }
+}
+
+// The bytes that a borrower sees, or none if the loan has ended.
+spec fn lent(objects: Space, borrows: Loans, loan: Loan) -> [u8]? {
+  terms = try borrows.terms(loan)
+  if terms.mode == :direct { objects.object(terms.array).bytes } else { borrows.copied_bytes(loan) }
+}
+
+proof fn all_follow(
+  was: Space,
+  had: Scopes,
+  owed: Loans,
+  queued: Tickets,
+  moves: Moves,
+  objects: Space,
+  handles: Scopes,
+  borrows: Loans,
+  queue: Tickets,
+) {
+  require are_tied(was, had, owed, queued), objects.has_moved(was, moves)
+  require handles.follow(had, moves), borrows.follow(owed, moves), queue.follow(queued, moves)
+  claim are_tied(objects, handles, borrows, queue)
+  claim keeps_handles(was, had, objects, handles) and keeps_loans(was, owed, objects, borrows)
+
+  borrows.keep_locks(owed, moves, objects, was)
+  prove every handle: Handle {
+    every path: List<Size> {
+      if had.get(handle) is some(object) {
+        objects.sight(moves.of(object), path) == was.sight(object, path)
+      }
+    }
+  } by {
+    if had.get(handle) is some(object) { space.looks_unmoved(was, objects, moves, object, path) }
+  }
+}
+
+proof fn keeps_all_held(was: Space, objects: Space, handles: Scopes) {
+  require handles.are_in(was), objects.is_unmoved_from(was), objects.has_same_objects(was)
+  claim keeps_handles(was, handles, objects, handles)
 }

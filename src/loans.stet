@@ -5,7 +5,8 @@
 
 import ./buffers { Buffer }
 import ./header { Access }
-import ./space { Offset, nil }
+import ./moves { Moves }
+import ./space { Offset, Space, nil }
 
 // A direct borrow works on the array where it lies, and postpones collection until it ends. A
 // copied one works on a copy, which is written back when it ends.
@@ -21,17 +22,27 @@ pub type Terms {
   pub readonly mode: Mode = :copied,
   pub readonly access: Access = :read_only,
   pub readonly borrower: Text = "",  // Only a direct borrow's is kept, since only those are named.
-  buffer: Buffer = Buffer.empty(),   // A copied borrow's copy.
 }
 
 pub type Loans {
   slots: List<Terms> = [],
+  // One for each slot, kept apart so that a write can't disturb the claims.
+  copies: List<Buffer> = [],
   vacant: List<Size> = [],
   next_id: Int = 0,
   pub readonly direct_count: Size = 0,
 }
+  claim @copies.size == @slots.size
   claim every terms in @slots { not terms.is_open or terms.id < @next_id }
   claim @direct_count == @slots.count(terms => terms.is_open and terms.mode == :direct)
+
+  // An array has any number of readers, or one writer.
+  claim every second in 0..@slots.size {
+    every first in 0..second {
+      not (@slots[second].is_open
+        and @slots[first].conflicts(@slots[second].array, @slots[second].access))
+    }
+  }
 
 pub fn Loans.new() -> Loans { Loans {} }
 
@@ -43,6 +54,8 @@ pub inline fn Loans.begin(
   mode: Mode,
   access: Access,
 ) -> Loan {
+  proved require not @conflict(array, access)
+
   slot = @vacant.pop() else @add_slot()
   id = @next_id
   @next_id += 1
@@ -60,6 +73,7 @@ pub inline fn Loans.begin(
 
 fn Loans.add_slot(edit self) -> Size {
   @slots.push(Terms {})
+  @copies.push(Buffer.empty())
   @slots.size - 1
 }
 
@@ -79,7 +93,7 @@ pub fn Loans.terms(self, loan: Loan) -> read Terms? {
 }
 
 // The loan has to be open.
-pub fn Loans.buffer(self, loan: Loan) -> edit Buffer { @slots[loan.slot].buffer }
+pub fn Loans.buffer(self, loan: Loan) -> edit Buffer { @copies[loan.slot] }
 
 // Lets `filter` read one open loan's copy while it edits another's.
 pub fn Loans.transform<E>(
@@ -88,11 +102,7 @@ pub fn Loans.transform<E>(
   target: Loan,
   filter: fn([u8], edit [u8]) fails E,
 ) fails E {
-  @slots.edit_two(
-    source.slot,
-    target.slot,
-    (from, to) => filter(from.buffer.bytes(), edit to.buffer.writable()),
-  )
+  @copies.edit_two(source.slot, target.slot, (from, to) => filter(from.bytes(), edit to.writable()))
 }
 
 // Who has each direct borrow, oldest first.
@@ -113,23 +123,108 @@ pub fn Loans.roots(self) -> List<Offset> {
   @slots.filter_map(terms => if terms.is_open { terms.array } else { none })
 }
 
-pub fn Loans.forward(edit self, new_offset: fn(Offset) -> Offset) {
-  claim @direct_count == old @direct_count
+pub fn Loans.forward(edit self, new_offset: fn(Offset) -> Offset, moves: ProofOnly<Moves>) {
+  proved require moves.keep_order(),
+    every terms in @slots { not terms.is_open or moves.keeps(terms.array) }
+  proved require every object: Int {
+    if moves.spares(object) and new_offset(object) returns moved { moved == moves.of(object) }
+  }
 
-  for edit terms in @slots {
+  claim @direct_count == old @direct_count and @follow(old self, moves)
+
+  for done, edit terms in @slots {
+    invariant every i in 0..done { @slots[i].follows((old @slots)[i], moves) }
+
     if terms.is_open { terms.array = new_offset(terms.array) }
   }
 }
 
 // Frees what a burst of borrows has left behind.
 pub fn Loans.shrink(edit self) {
-  if @direct_count == 0 and @slots.all(terms => not terms.is_open) { (@slots, @vacant) = ([], []) }
-
-  for edit terms in @slots {
-    if not terms.is_open { terms = Terms {} }
+  claim @direct_count == old @direct_count and @next_id == old @next_id
+  claim every loan: Loan { identical(@terms(loan), (old self).terms(loan)) }
+  claim every loan: Loan {
+    @terms(loan) is none or @copied_bytes(loan) == (old self).copied_bytes(loan)
   }
+
+  claim every array: Int {
+    every access: Access { @count(array, access) == (old self).count(array, access) }
+  }
+
+  if @direct_count == 0 and @slots.all(terms => not terms.is_open) {
+    (@slots, @copies, @vacant) = ([], [], [])
+  }
+
+  for slot, edit terms in @slots {
+    if not terms.is_open { (terms, @copies[slot]) = (Terms {}, Buffer.empty()) }
+  }
+}
+
+pub spec fn Loans.copied_bytes(self, loan: Loan) -> [u8] {
+  if loan.slot < @copies.size { @copies[loan.slot].bytes() } else { [] }
 }
 
 pub spec fn Loans.is_direct(self, loan: Loan) -> Bool {
   @terms(loan) is some(terms) and terms.mode == :direct
+}
+
+spec fn Terms.conflicts(self, array: Int, access: Access) -> Bool {
+  @is_open and @array == array and (@access == :read_write or access == :read_write)
+}
+
+// Whether a new borrower would share an array with a writer, or would write under a reader.
+pub spec fn Loans.conflict(self, array: Int, access: Access) -> Bool {
+  any terms in @slots { terms.conflicts(array, access) }
+}
+
+// How many open loans of one kind an array has.
+pub spec fn Loans.count(self, array: Int, access: Access) -> Int {
+  @slots.count(terms => terms.is_open and terms.array == array and terms.access == access)
+}
+
+pub spec fn Loans.are_in(self, space: Space) -> Bool {
+  every terms in @slots { not terms.is_open or space.has_array(terms.array) }
+}
+
+// Each header's locks count exactly the open loans of its array.
+pub spec fn Loans.match_locks(self, space: Space) -> Bool {
+  every array: Int {
+    every access: Access { space.locks(array, access) == @count(array, access) }
+  }
+}
+
+// Every loan's array has survived, and the loan has followed it.
+pub spec fn Loans.follow(self, before: Loans, moves: Moves) -> Bool {
+  @next_id == before.next_id
+    and identical(@copies, before.copies)
+    and @slots.size == before.slots.size
+    and every i, was in before.slots { @slots[i].follows(was, moves) }
+}
+
+spec fn Terms.follows(self, was: Terms, moves: Moves) -> Bool {
+  @id == was.id
+    and @is_open == was.is_open
+    and @mode == was.mode
+    and @access == was.access
+    and (not was.is_open or (moves.keeps(was.array) and @array == moves.of(was.array)))
+}
+
+pub proof fn Loans.keep_locks(self, before: Loans, moves: Moves, space: Space, was: Space) {
+  require @follow(before, moves), space.has_moved(was, moves), before.match_locks(was)
+  claim @match_locks(space)
+
+  prove every array: Int {
+    every access: Access { space.locks(array, access) == @count(array, access) }
+  } by {
+    if space.has(array) {
+      source = moves.source(array)
+      prove every i in 0..@slots.size {
+        not @slots[i].is_open or (@slots[i].array == array) == (before.slots[i].array == source)
+      }
+
+      prove @count(array, access) == before.count(source, access)
+    } else {
+      prove every terms in @slots { not terms.is_open or terms.array != array }
+    }
+  }
 }

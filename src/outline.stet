@@ -187,28 +187,57 @@ pub proof fn Outline.locates(self, memory: [u8], object: Int) {
   unfold @describes(memory)
 }
 
+// Whether a range is a small array's bytes.
+pub spec fn Outline.has_pixels(self, memory: [u8], start: Int, end: Int) -> Bool {
+  opaque
+
+  first_word = header_at(memory, start)
+  @describes(memory)
+    and @objects.has(start)
+    and not first_word.holds_fields()
+    and not first_word.is_a_stub()
+    and end == start + first_word.array_size()
+}
+
 // Whatever is written to a small array's bytes, no header changes and the outline still holds.
-pub proof fn Outline.survives_pixels(self, before: [u8], after: [u8], array: Int) {
-  spec first_word = header_at(before, array)
+pub proof fn Outline.survives_pixels(self, before: [u8], after: [u8], start: Int, end: Int) {
+  about @has_pixels(before, start, end), @describes(after)
 
-  about @describes(before), @describes(after), @objects.has(array)
+  require @has_pixels(before, start, end), same_outside(before, after, start, end)
 
-  require @describes(before), @objects.has(array)
-  require not first_word.holds_fields(), not first_word.is_a_stub()
-  require same_outside(before, after, array, array + first_word.array_size())
-
-  claim @describes(after) and array + first_word.array_size() <= @top
+  claim @describes(after)
   claim every object: Int {
     if @objects.has(object) { header_at(after, object) == header_at(before, object) }
   }
 
-  words_stay(before, after, array, array + first_word.array_size())
+  unfold @has_pixels(before, start, end)
+  words_stay(before, after, start, end)
   unfold @describes(before)
   prove every object: Int {
     if @objects.has(object) { header_at(after, object) == header_at(before, object) }
   }
 
   @survives(before, after)
+}
+
+// The same, for a proof that only asks about a header.
+pub proof fn Outline.keeps_header(
+  self,
+  before: [u8],
+  after: [u8],
+  start: Int,
+  end: Int,
+  object: Int,
+) {
+  about @has_pixels(before, start, end), @objects.has(object), header_at(after, object)
+
+  require @has_pixels(before, start, end),
+    @objects.has(object),
+    same_outside(before, after, start, end)
+
+  claim header_at(after, object) == header_at(before, object)
+
+  @survives_pixels(before, after, start, end)
 }
 
 pub proof fn same_bytes(before: [u8], from: Int, after: [u8], to: Int, size: Int, span: Int) {

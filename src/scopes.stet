@@ -4,7 +4,8 @@
 // to that marker, without visiting the handles above it. Each slot has a stamp that's never used
 // again, so a released handle can't be mistaken for a later one in the same position.
 
-import ./space { Offset, nil }
+import ./moves { Moves }
+import ./space { Offset, Space, nil }
 
 pub type Handle { index: Size, stamp: Int }
 pub type Scope { index: Size, stamp: Int }
@@ -18,6 +19,7 @@ pub type Scopes { slots: List<Slot>, next_stamp: Int, swept_below: Int }
   claim every i in 0..@slots.size {
     every j in 0..i { @slots[j].stamp < @slots[i].stamp }
   }
+  claim @swept_below <= @next_stamp
   claim every pub method { @revives_nothing_from(old self) }
 
 pub fn Scopes.new() -> Scopes { Scopes { slots: [], next_stamp: 0, swept_below: 0 } }
@@ -79,10 +81,27 @@ pub fn Scopes.roots_from(self, first: Size) -> List<Offset> {
 
 // The slots from this one on were filled since objects last moved.
 pub fn Scopes.first_recent(self) -> Size {
+  claim result <= @slots.size and every i in 0..result { @slots[i].stamp < @swept_below }
+
   (@slots.find_last_where(slot => slot.stamp < @swept_below) else -1) + 1
 }
 
-pub fn Scopes.forward(edit self, first: Size, new_offset: fn(Offset) -> Offset) {
+pub fn Scopes.forward(
+  edit self,
+  first: Size,
+  new_offset: fn(Offset) -> Offset,
+  moves: ProofOnly<Moves>,
+) {
+  proved require every i, slot in @slots {
+    moves.spares(slot.object) and (i >= first or moves.of(slot.object) == slot.object)
+  }
+
+  proved require every object: Int {
+    if moves.spares(object) and new_offset(object) returns moved { moved == moves.of(object) }
+  }
+
+  claim @follow(old self, moves)
+
   for edit slot in @slots[first..] { slot.object = new_offset(slot.object) }
   @swept_below = @next_stamp
 }
@@ -107,4 +126,23 @@ pub spec fn Scopes.released_exactly(self, scope: Scope, before: Scopes) -> Bool 
       if handle.is_newer_than(scope) { @has_released(handle) } else { @get(handle) == object }
     }
   }
+}
+
+// Every handle refers to an object, and a sweep can skip those that aren't recent.
+pub spec fn Scopes.are_in(self, space: Space) -> Bool {
+  every slot in @slots {
+    (slot.object == nil or space.has(slot.object))
+      and (slot.stamp >= @swept_below or space.is_old(slot.object))
+  }
+}
+
+// Every handle's object has survived, and the handle has followed it.
+pub spec fn Scopes.follow(self, before: Scopes, moves: Moves) -> Bool {
+  @next_stamp == before.next_stamp
+    and @slots.size == before.slots.size
+    and every i, slot in before.slots {
+      moves.spares(slot.object)
+        and @slots[i].stamp == slot.stamp
+        and @slots[i].object == moves.of(slot.object)
+    }
 }

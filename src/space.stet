@@ -368,8 +368,21 @@ pub fn Space.writable(self, array: Offset) -> edit [u8] {
   if @is_large(array) {
     @large.writable(@number(array))
   } else {
-    @memory[array..array + @header(array).bytes_size()]
+    @memory[array..@end_of_small(array)]
   }
+}
+
+// Whoever writes through `writable` has to show that the space's claims still hold, even in a
+// host's code. This claim gives that proof all that it needs.
+inline fn Space.end_of_small(self, array: Offset) -> Int {
+  claim if @has_array(array) and not header_at(@memory, array).is_a_stub() {
+    result == array + header_at(@memory, array).array_size()
+      and result <= @top
+      and @outline().has_pixels(@memory, array, result)
+  }
+
+  proof if @has(array) { @outline().locates(@memory, array) }
+  array + @header(array).bytes_size()
 }
 
 pub fn Space.expect_writes(edit self, array: Offset) {
@@ -546,7 +559,9 @@ pub spec fn is_blank(object: Object, shape: Shape) -> Bool {
 pub spec fn Space.is_unmoved_from(self, before: Space) -> Bool {
   identical(@gaps, before.gaps) and @nursery >= before.nursery and every object: Int {
     if before.has(object) {
-      @has(object) and @large.extra_under(object) == before.large.extra_under(object)
+      @has(object)
+        and @has_array(object) == before.has_array(object)
+        and @large.extra_under(object) == before.large.extra_under(object)
     }
   }
 }
@@ -582,23 +597,41 @@ pub spec fn Space.has_more_locks(
   }
 }
 
-// What a collection or a sweep does. Each survivor is the object that it was, with the same locks,
-// and all that it refers to has survived too. No two have merged, and nothing else is left.
-pub spec fn Space.has_moved(self, before: Space, moves: Moves) -> Bool {
-  moves.keep_order()
-    and (every object: Int {
-      if moves.keeps(object) {
-        was = before.object(object)
-        before.has(object)
-          and @has(moves.of(object))
-          and @object(moves.of(object)) == was.after(moves)
-          and (every target in was.fields { moves.spares(target) })
-          and every access: Access {
-            @locks(moves.of(object), access) == before.locks(object, access)
-          }
-      }
-    })
-    and every object: Int {
-      if @has(object) { @is_old(object) and moves.of(moves.source(object)) == object }
+// Each survivor is the object that it was, with the same locks, and all that it refers to has
+// survived too. No two have merged.
+pub spec fn Space.keeps_survivors(self, before: Space, moves: Moves) -> Bool {
+  moves.keep_order() and moves.of(nil) == nil and every object: Int {
+    if moves.keeps(object) {
+      (was, now) = (before.object(object), moves.of(object))
+      before.has(object)
+        and @has(now)
+        and @object(now) == was.after(moves)
+        and @has_array(now) == before.has_array(object)
+        and (every target in was.fields { moves.spares(target) })
+        and every access: Access { @locks(now, access) == before.locks(object, access) }
     }
+  }
+}
+
+// What a collection or a sweep does: it keeps the survivors, and nothing else is left.
+pub spec fn Space.has_moved(self, before: Space, moves: Moves) -> Bool {
+  @keeps_survivors(before, moves) and every object: Int {
+    if @has(object) { @is_old(object) and moves.of(moves.source(object)) == object }
+  }
+}
+
+// What a script can see of an object, without following its fields.
+pub spec data Sight { is_record: Bool, field_count: Int, bytes: List<u8> }
+
+// What a script finds by starting at an object, and following the fields with these indexes.
+pub spec fn Space.sight(self, object: Int, path: [Size]) -> Sight? {
+  opaque
+
+  if not @has(object) { return none }
+  found = @object(object)
+  if path.size == 0 {
+    return Sight { is_record: found.is_record, field_count: found.fields.size, bytes: found.bytes }
+  }
+
+  if path[0] < found.fields.size { @sight(found.fields[path[0]], path[1..]) } else { none }
 }

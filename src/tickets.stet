@@ -1,5 +1,6 @@
 // The allocations that had to wait for a collection, and who held them up.
 
+import ./moves { Moves }
 import ./space { Offset, Shape, Space }
 
 // Stands for one queued allocation. Its id is never used again.
@@ -44,13 +45,22 @@ pub fn Tickets.note_finished(edit self, take borrower: Text) { @finished.push(bo
 
 // Answers the waiting requests, oldest first. One that doesn't fit doesn't stop those behind it.
 pub fn Tickets.answer_all(edit self, edit space: Space) {
-  claim not @has_waiting()
+  proved require @are_in(space)
+  claim not @has_waiting() and @are_in(space)
+  claim space.is_unmoved_from(old space)
+    and space.has_same_objects(old space)
+    and space.has_same_locks(old space)
 
   finished = Frozen.of(replace(edit @finished, []))
   for id in @first_waiting_id..@next_id {
     invariant every other, request in @requests {
       other < @next_id and (request.state is :waiting(_)) == (other >= id)
     }
+
+    invariant every _, request in @requests { request.is_in(space) }
+    invariant space.is_unmoved_from(old space)
+      and space.has_same_objects(old space)
+      and space.has_same_locks(old space)
 
     // A canceled request leaves a gap in the ids.
     if edit @requests.get(id) is some(request) and request.state is :waiting(shape) {
@@ -93,7 +103,17 @@ pub fn Tickets.roots(self) -> List<Offset> {
   })
 }
 
-pub fn Tickets.forward(edit self, new_offset: fn(Offset) -> Offset) {
+pub fn Tickets.forward(edit self, new_offset: fn(Offset) -> Offset, moves: ProofOnly<Moves>) {
+  proved require every _, request in @requests {
+    if request.state is :answered(some(object), _) { moves.keeps(object) }
+  }
+
+  proved require every object: Int {
+    if moves.spares(object) and new_offset(object) returns moved { moved == moves.of(object) }
+  }
+
+  claim @follow(old self, moves)
+
   for _, edit request in @requests {
     if edit request.state is :answered(some(object), _) { object = new_offset(object) }
   }
@@ -103,3 +123,26 @@ pub spec fn Tickets.is_waiting(self, ticket: Ticket) -> Bool { @progress(ticket)
 
 // This counts a request that was canceled during the current wait.
 pub spec fn Tickets.has_waiting(self) -> Bool { @first_waiting_id < @next_id }
+
+spec fn Request.is_in(self, space: Space) -> Bool {
+  if @state is :answered(some(object), _) { space.has(object) } else { true }
+}
+
+pub spec fn Tickets.are_in(self, space: Space) -> Bool {
+  every _, request in @requests { request.is_in(space) }
+}
+
+// Every granted object has survived, and its ticket has followed it.
+pub spec fn Tickets.follow(self, before: Tickets, moves: Moves) -> Bool {
+  identical(self, Tickets { ..before, requests: @requests })
+    and (every id, _ in @requests { before.requests.has(id) })
+    and every id, was in before.requests {
+      @requests.get(id) is some(now)
+        and now.finished_before == was.finished_before
+        and match was.state {
+          :answered(some(object), names) =>
+            moves.keeps(object) and now.state == :answered(moves.of(object), names)
+          else => now.state == was.state
+        }
+    }
+}
