@@ -7,12 +7,15 @@
 
 pub module
 
+part proofs/heap, proofs/terms
+
 import ./src/header
 import ./src/loans { Loans }
 import ./src/moves { Moves }
+import ./src/outline { Object }
 import ./src/refusal
 import ./src/scopes { Scopes }
-import ./src/space { Offset, Space, nil }
+import ./src/space { Offset, Space, is_blank, nil }
 import ./src/tickets { Tickets }
 import ./src/tuning { Tuning }
 
@@ -41,39 +44,40 @@ pub unique type ScriptHeap {
   claim if @tickets.has_waiting() { @is_collection_waiting }
   claim if @is_collection_waiting { @loans.direct_count > 0 }
 
+  // Every handle, loan and ticket refers to a real object, and the locks in each array's header
+  // count exactly its open loans.
   claim are_tied(@space, @scopes, @loans, @tickets)
 
-  // A handle that's been released is refused for good. This claim and the next two leave out the
-  // methods that hand the heap to a closure, and `writable`, which only lends bytes.
+  // A claim on every method has to leave out `writable`, and those that hand the heap to a closure.
+
+  // A handle that's been released is refused for good, and so is a loan that has ended.
   claim every pub method except [in_scope, with_borrow, writable] {
-    @scopes.revives_nothing_from(old @scopes)
+    @revives_nothing_from(old self)
   }
 
   // Nothing moves during a direct borrow.
   claim every pub method except [in_scope, with_borrow, writable] {
-    every loan: Loan {
-      if (old @loans).is_direct(loan) and @loans.terms(loan) is not none {
-        @is_unmoved_from(old self)
-          and @loans.is_direct(loan)
-          and @loans.terms(loan)?.array == (old @loans).terms(loan)?.array
-      }
-    }
+    @keeps_direct_borrows(old self)
   }
 
   // Until a waiting collection has run, it goes on waiting, and gains no borrows to wait for.
-  claim every pub method except [in_scope, with_borrow, writable] {
-    if old @is_collection_waiting and @collections == old @collections {
-      @is_collection_waiting and @loans.direct_count <= old @loans.direct_count
-    }
-  }
+  claim every pub method except [in_scope, with_borrow, writable] { @goes_on_waiting(old self) }
 
-spec fn ScriptHeap.is_unmoved_from(self, before: ScriptHeap) -> Bool {
-  @collections == before.collections and every handle: Handle {
-    if before.is_live(handle) and @is_live(handle) {
-      @scopes.get(handle) == before.scopes.get(handle)
-    }
+  // Nothing that a handle leads to is lost or changed, except by a call that writes to it.
+  claim every pub method except [
+    in_scope,
+    with_borrow,
+    writable,
+    transform,
+    end_borrow,
+    write,
+    set_field,
+  ] { @looks_like(old self) }
+
+  // The bytes that a borrower sees only change when that borrower writes to them.
+  claim every pub method except [in_scope, with_borrow, writable, transform] {
+    every loan: Loan { @keeps_bytes(old self, loan) }
   }
-}
 
 // Makes a heap of a fixed number of bytes. `Shape.footprint` says how many an object takes.
 pub fn ScriptHeap.new(capacity: Size) -> ScriptHeap { ScriptHeap.tuned(capacity, Tuning {}) }
@@ -127,11 +131,21 @@ pub fn ScriptHeap.close_scope_passing_all(
   claim succeeds
     == ((old @scopes).is_open(scope) and every handle in handles { (old self).is_live(handle) })
   claim if succeeds { @scopes.released_exactly(scope, old @scopes) }
+  claim if succeeds {
+    result.size == handles.size
+      and every i, handle in handles { @scopes.get(result[i]) == (old @scopes).get(handle) }
+  }
 
   objects = handles.map(handle => @offset(handle))
   @close_scope(scope)
   var passed = List<Handle>()
-  for object in objects { passed.push(@scopes.hold(object)) }
+  for done, object in objects {
+    invariant passed.size == done
+      and every i, handle in passed { @scopes.get(handle) == objects[i] }
+
+    passed.push(@scopes.hold(object))
+  }
+
   passed
 }
 
@@ -177,6 +191,10 @@ pub fn ScriptHeap.shape(self, handle: Handle) -> Shape fails Refusal {
 // Returns a new handle to what a field refers to, or none if it's empty.
 pub inline fn ScriptHeap.field(edit self, record: Handle, index: Int) -> Handle? fails Refusal {
   claim if succeeds { (old self).is_live(record) }
+  claim if succeeds {
+    (old self).object(record).fields.get(index)
+      == if result is some(handle) { @offset_of(handle) } else { nil }
+  }
 
   target = @space.field(@record_with_field(record, index), index)
   if target == nil { none } else { @scopes.hold(target) }
@@ -186,6 +204,14 @@ pub inline fn ScriptHeap.set_field(edit self, record: Handle, index: Int, target
     fails Refusal {
   claim if succeeds { (old self).is_live(record) }
   claim if succeeds and target is some(handle) { (old self).is_live(handle) }
+  claim if succeeds {
+    was = (old self).object(record).fields
+    0 <= index < was.size
+      and @object(record).fields
+        == was.with_item_at(index, if target is some(handle) { @offset_of(handle) } else { nil })
+  }
+
+  claim @space.has_same_objects_but(old @space, if succeeds { @offset_of(record) } else { nil })
 
   object = @record_with_field(record, index)
   target_object = if target is some(handle) { @offset(handle) } else { nil }
@@ -194,7 +220,8 @@ pub inline fn ScriptHeap.set_field(edit self, record: Handle, index: Int, target
 
 // An array's bytes, for the script to read. They have to be copied to be kept across a change.
 pub fn ScriptHeap.read(self, array: Handle) -> [u8] fails Refusal {
-  claim if succeeds { @is_live(array) }
+  claim succeeds == @is_available(array, :read_only)
+  claim if succeeds { result == @object(array).bytes }
 
   object = @array_offset(array)
   if not @space.allows(object, :read_only) { fail :already_borrowed }
@@ -203,7 +230,15 @@ pub fn ScriptHeap.read(self, array: Handle) -> [u8] fails Refusal {
 
 // Overwrites part of an array, for the script.
 pub fn ScriptHeap.write(edit self, array: Handle, at: Int, bytes: [u8]) fails Refusal {
-  claim if succeeds { (old self).is_live(array) }
+  spec was = (old self).object(array).bytes
+
+  claim succeeds
+    == ((old self).is_available(array, :read_write) and 0 <= at <= was.size - bytes.size)
+  claim if succeeds {
+    @object(array).bytes == was[..at] + bytes + was[at + bytes.size..]
+  }
+
+  claim @space.has_same_objects_but(old @space, if succeeds { @offset_of(array) } else { nil })
 
   object = @array_offset(array)
   if not @space.allows(object, :read_write) { fail :already_borrowed }
@@ -212,12 +247,22 @@ pub fn ScriptHeap.write(edit self, array: Handle, at: Int, bytes: [u8]) fails Re
 }
 
 fn ScriptHeap.array_offset(self, handle: Handle) -> Offset fails Refusal {
+  claim succeeds == (@scopes.get(handle) is some(object) and @space.has_array(object))
+  claim if succeeds { @scopes.get(handle) == result }
+
   object = @offset(handle)
   if @space.is_record(object) { fail :not_an_array }
   object
 }
 
 fn ScriptHeap.record_with_field(self, handle: Handle, index: Int) -> Offset fails Refusal {
+  claim if succeeds {
+    @scopes.get(handle) == result
+      and @space.has(result)
+      and not @space.has_array(result)
+      and 0 <= index < @space.object(result).fields.size
+  }
+
   object = @offset(handle)
   if not @space.is_record(object) { fail :not_a_record }
   if not 0 <= index < @space.field_count(object) { fail :out_of_bounds }
@@ -235,10 +280,7 @@ pub inline fn ScriptHeap.borrow(
   prefer: Mode,
   access: Access = :read_write,
 ) -> Loan fails Refusal {
-  claim succeeds
-    == ((old @scopes).get(array) is some(at)
-      and not (old @space).is_record(at)
-      and (old @space).allows(at, access))
+  claim succeeds == (old self).is_available(array, access)
   claim if succeeds {
     result.mode == if old @is_collection_waiting { :copied } else { prefer }
   }
@@ -246,8 +288,11 @@ pub inline fn ScriptHeap.borrow(
   claim if succeeds { @loans.is_direct(result) == (result.mode == :direct) }
 
   // The borrower sees the array's bytes, whether or not it has a copy.
-  claim if succeeds and (old self).read(array) returns bytes and @readable(result) returns lent {
-    lent == bytes
+  claim if succeeds { @lent(result) == (old self).object(array).bytes }
+  claim if succeeds {
+    @loans.terms(result) is some(terms)
+      and terms.array == @offset_of(array)
+      and terms.access == access
   }
 
   object = @array_offset(array)
@@ -267,6 +312,8 @@ pub inline fn ScriptHeap.borrow(
 
 // The borrowed bytes, to read.
 pub fn ScriptHeap.readable(self, loan: Loan) -> [u8] fails Refusal {
+  claim if succeeds { result == @lent(loan) } else { @lent(loan) is none }
+
   if @readable_offset(loan) is some(array) {
     @space.bytes(array)
   } else {
@@ -290,12 +337,15 @@ pub fn ScriptHeap.transform<E>(
   target: Loan,
   filter: fn([u8], edit [u8]) fails E,
 ) fails Refusal | E {
+  claim every loan: Loan { loan.is_same_as(target) or @keeps_bytes(old self, loan) }
+
   (from, to) = (@readable_offset(source), @writable_offset(target))
   if source == target { fail :already_borrowed }
   match (from, to) {
     (some(input), some(output)) => @space.transform(input, output, filter)
     (some(input), none) => filter(@space.bytes(input), edit @loans.buffer(target).writable())
-    (none, some(output)) => filter(@loans.buffer(source).bytes(), edit @space.writable(output))
+    (none, some(output)) =>
+      @space.paint(output, (edit bytes) => filter(@loans.buffer(source).bytes(), edit bytes))
     (none, none) => @loans.transform(source, target, filter)
   }
 }
@@ -319,6 +369,17 @@ pub inline fn ScriptHeap.end_borrow(edit self, loan: Loan) fails Refusal {
   claim succeeds == ((old @loans).terms(loan) is not none)
   claim @loans.terms(loan) is none
   claim if old @is_collection_waiting and @loans.direct_count == 0 { compact called }
+
+  // What a writer leaves in its copy is what the array then holds. No other byte changes.
+  claim if (old @loans).terms(loan) is some(terms)
+      and terms.mode == :copied
+      and terms.access == :read_write {
+    @space.object(terms.array).bytes == (old self).lent(loan)
+      and @is_unmoved_from(old self)
+      and @space.has_same_objects_but(old @space, terms.array)
+  } else {
+    @looks_like(old self)
+  }
 
   terms = @loans.terms(loan) else fail :ended_loan
   (array, mode, access) = (terms.array, terms.mode, terms.access)
@@ -364,6 +425,9 @@ fn ScriptHeap.end_borrow_if_open(edit self, loan: Loan) fails Refusal {
 // direct borrow prevents that, the collection waits, and the allocation is queued.
 pub inline fn ScriptHeap.allocate(edit self, shape: Shape) -> Allocation fails Refusal {
   claim if succeeds and result is :queued(ticket) { @tickets.is_waiting(ticket) }
+  claim if succeeds and result is :ready(handle) {
+    @is_live(handle) and is_blank(@object(handle), shape)
+  }
 
   if @space.allocate_quickly(shape) is some(object) { return :ready(@scopes.hold(object)) }
   if @needs_collection(shape) and @collect() == :waiting { return :queued(@tickets.queue(shape)) }
@@ -373,6 +437,8 @@ pub inline fn ScriptHeap.allocate(edit self, shape: Shape) -> Allocation fails R
 // Like `allocate`, for a caller that can't wait. Where that would queue, this fails with
 // `must_wait`, and doesn't ask for a collection.
 pub inline fn ScriptHeap.allocate_now(edit self, shape: Shape) -> Handle fails Refusal {
+  claim if succeeds { @is_live(result) and is_blank(@object(result), shape) }
+
   @scopes.hold(@space.allocate_quickly(shape) else @collect_and_place(shape))
 }
 
@@ -386,6 +452,16 @@ fn ScriptHeap.collect_and_place(edit self, shape: Shape) -> Offset fails Refusal
 }
 
 fn ScriptHeap.place(edit self, shape: Shape) -> Offset fails Refusal {
+  claim if succeeds {
+    @space.has(result) and is_blank(@space.object(result), shape)
+  }
+
+  claim succeeds == (shape.footprint() <= @capacity() - (old self).used())
+  claim keeps_handles(old @space, old @scopes, @space, @scopes)
+    and keeps_loans(old @space, old @loans, @space, @loans)
+  claim @keeps_direct_borrows(old self) and @loans.direct_count == old @loans.direct_count
+  claim @collections == old @collections and @is_collection_waiting == old @is_collection_waiting
+
   other_roots = @loans.slot_count() + @tickets.count()
   if @space.is_release_due(shape, @scopes.slot_count() + other_roots) {
     release_unheld(edit @space, @scopes, @loans, @tickets)
@@ -531,69 +607,4 @@ fn release_unheld(edit objects: Space, handles: Scopes, borrows: Loans, queue: T
 
 fn all_roots(handles: Scopes, borrows: Loans, queue: Tickets) -> List<Offset> {
   handles.roots_from(0) + borrows.roots() + queue.roots()
-}
-
-// What claims say about the heap.
-
-// Every handle, loan and ticket refers to a real object, and the locks in each array's header count
-// exactly its open loans.
-spec fn are_tied(objects: Space, handles: Scopes, borrows: Loans, queue: Tickets) -> Bool {
-  handles.are_in(objects)
-    and borrows.are_in(objects)
-    and queue.are_in(objects)
-    and borrows.match_locks(objects)
-}
-
-// The same handles are live, and each leads to what it did, along every path of fields.
-spec fn keeps_handles(was: Space, had: Scopes, objects: Space, handles: Scopes) -> Bool {
-  handles.revives_nothing_from(had) and every handle: Handle {
-    if had.get(handle) is some(before) {
-      handles.get(handle) is some(object)
-        and every path: List<Size> { objects.sight(object, path) == was.sight(before, path) }
-    }
-  }
-}
-
-// The same loans are open, and each shows the bytes that it did.
-spec fn keeps_loans(was: Space, had: Loans, objects: Space, borrows: Loans) -> Bool {
-  every loan: Loan { lent(objects, borrows, loan) == lent(was, had, loan) }
-}
-
-// The bytes that a borrower sees, or none if the loan has ended.
-spec fn lent(objects: Space, borrows: Loans, loan: Loan) -> [u8]? {
-  terms = try borrows.terms(loan)
-  if terms.mode == :direct { objects.object(terms.array).bytes } else { borrows.copied_bytes(loan) }
-}
-
-proof fn all_follow(
-  was: Space,
-  had: Scopes,
-  owed: Loans,
-  queued: Tickets,
-  moves: Moves,
-  objects: Space,
-  handles: Scopes,
-  borrows: Loans,
-  queue: Tickets,
-) {
-  require are_tied(was, had, owed, queued), objects.has_moved(was, moves)
-  require handles.follow(had, moves), borrows.follow(owed, moves), queue.follow(queued, moves)
-  claim are_tied(objects, handles, borrows, queue)
-  claim keeps_handles(was, had, objects, handles) and keeps_loans(was, owed, objects, borrows)
-
-  borrows.keep_locks(owed, moves, objects, was)
-  prove every handle: Handle {
-    every path: List<Size> {
-      if had.get(handle) is some(object) {
-        objects.sight(moves.of(object), path) == was.sight(object, path)
-      }
-    }
-  } by {
-    if had.get(handle) is some(object) { space.looks_unmoved(was, objects, moves, object, path) }
-  }
-}
-
-proof fn keeps_all_held(was: Space, objects: Space, handles: Scopes) {
-  require handles.are_in(was), objects.is_unmoved_from(was), objects.has_same_objects(was)
-  claim keeps_handles(was, handles, objects, handles)
 }

@@ -228,3 +228,16 @@ pub proof fn Loans.keep_locks(self, before: Loans, moves: Moves, space: Space, w
     }
   }
 }
+
+pub spec fn Loan.is_same_as(self, other: Loan) -> Bool { @slot == other.slot and @id == other.id }
+
+// Whether the loan has been given out, and is now refused.
+pub spec fn Loans.has_ended(self, loan: Loan) -> Bool {
+  loan.id < @next_id and @terms(loan) is none
+}
+
+pub spec fn Loans.revives_nothing_from(self, before: Loans) -> Bool {
+  @next_id >= before.next_id and every loan: Loan {
+    if before.has_ended(loan) { @has_ended(loan) }
+  }
+}

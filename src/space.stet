@@ -90,6 +90,7 @@ pub type Space {
     set_field,
     write,
     return_copy,
+    paint,
     transform,
   ] { @has_same_objects(old self) }
 
@@ -228,7 +229,11 @@ pub fn Space.release_unheld(edit self, roots: [Offset]) {
 
 inline fn Space.header(self, object: Offset) -> Header { Header.of(@memory, object) }
 
-pub inline fn Space.is_record(self, object: Offset) -> Bool { @header(object).is_record() }
+pub inline fn Space.is_record(self, object: Offset) -> Bool {
+  claim object != nil and (not @has(object) or result == not @has_array(object))
+
+  @header(object).is_record()
+}
 
 inline fn Space.is_large(self, array: Offset) -> Bool { @header(array).is_stub() }
 
@@ -236,7 +241,11 @@ inline fn number_in(memory: [u8], stub: Offset) -> Size { Size(load_offset(memor
 
 inline fn Space.number(self, stub: Offset) -> Size { number_in(@memory, stub) }
 
-pub inline fn Space.field_count(self, record: Offset) -> Int { @header(record).fields_size() >> 3 }
+pub inline fn Space.field_count(self, record: Offset) -> Int {
+  claim result == @object(record).fields.size
+
+  @header(record).fields_size() >> 3
+}
 
 pub fn Space.shape(self, object: Offset) -> Shape {
   if @is_record(object) { :record(@field_count(object)) } else { :array(@bytes(object).size) }
@@ -456,6 +465,19 @@ pub fn Space.return_copy(edit self, array: Offset, access: Access, edit buffer: 
   proof paints((old self).outline(), old @memory, old @large, @memory, @large, array)
 }
 
+// Lets `filter` edit an array.
+pub fn Space.paint<E>(edit self, array: Offset, filter: fn(edit [u8]) fails E) fails E {
+  proved require @has_array(array)
+  claim @has_painted(old self, array)
+
+  filter(edit @writable(array)) catch failure {
+    proof paints((old self).outline(), old @memory, old @large, @memory, @large, array)
+    fail failure
+  }
+
+  proof paints((old self).outline(), old @memory, old @large, @memory, @large, array)
+}
+
 // Lets `filter` read one array while it edits a different one.
 pub fn Space.transform<E>(
   edit self,
@@ -464,9 +486,7 @@ pub fn Space.transform<E>(
   filter: fn([u8], edit [u8]) fails E,
 ) fails E {
   proved require @has_array(target)
-  claim @has_same_objects_but(old self, target) and @has_array(target)
-  claim @object(target).buffer == (old self).object(target).buffer
-  claim @object(target).bytes.size == (old self).object(target).bytes.size
+  claim @has_painted(old self, target)
 
   run_filter(edit @memory, edit @large, source, target, filter) catch failure {
     proof paints((old self).outline(), old @memory, old @large, @memory, @large, target)
@@ -574,6 +594,14 @@ pub spec fn Space.has_same_objects_but(self, before: Space, changed: Int) -> Boo
   every object: Int {
     if before.has(object) and object != changed { @object(object) == before.object(object) }
   }
+}
+
+// Only one array's bytes have changed, and they're in the same buffer.
+pub spec fn Space.has_painted(self, before: Space, array: Int) -> Bool {
+  (was, now) = (before.object(array), @object(array))
+  @has_same_objects_but(before, array)
+    and now.buffer == was.buffer
+    and now.bytes.size == was.bytes.size
 }
 
 pub spec fn Space.has_same_locks(self, before: Space) -> Bool {

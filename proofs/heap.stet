@@ -1,0 +1,36 @@
+// Why the heap's parts stay tied together.
+
+part of mooring
+
+proof fn all_follow(
+  was: Space,
+  had: Scopes,
+  owed: Loans,
+  queued: Tickets,
+  moves: Moves,
+  objects: Space,
+  handles: Scopes,
+  borrows: Loans,
+  queue: Tickets,
+) {
+  require are_tied(was, had, owed, queued), objects.has_moved(was, moves)
+  require handles.follow(had, moves), borrows.follow(owed, moves), queue.follow(queued, moves)
+  claim are_tied(objects, handles, borrows, queue)
+  claim keeps_handles(was, had, objects, handles) and keeps_loans(was, owed, objects, borrows)
+
+  borrows.keep_locks(owed, moves, objects, was)
+  prove every handle: Handle {
+    every path: List<Size> {
+      if had.get(handle) is some(object) {
+        objects.sight(moves.of(object), path) == was.sight(object, path)
+      }
+    }
+  } by {
+    if had.get(handle) is some(object) { space.looks_unmoved(was, objects, moves, object, path) }
+  }
+}
+
+proof fn keeps_all_held(was: Space, objects: Space, handles: Scopes) {
+  require handles.are_in(was), objects.is_unmoved_from(was), objects.has_same_objects(was)
+  claim keeps_handles(was, handles, objects, handles)
+}

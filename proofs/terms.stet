@@ -1,0 +1,94 @@
+// The terms that the heap's claims use.
+
+part of mooring
+
+spec fn ScriptHeap.revives_nothing_from(self, before: ScriptHeap) -> Bool {
+  @scopes.revives_nothing_from(before.scopes) and @loans.revives_nothing_from(before.loans)
+}
+
+// Each direct borrow that's still open has the same array, in the same place and the same buffer.
+spec fn ScriptHeap.keeps_direct_borrows(self, before: ScriptHeap) -> Bool {
+  every loan: Loan {
+    if before.loans.is_direct(loan)
+        and before.loans.terms(loan) is some(was)
+        and @loans.terms(loan) is some(now) {
+      @is_unmoved_from(before)
+        and now.mode == :direct
+        and now.array == was.array
+        and @space.object(now.array).buffer == before.space.object(was.array).buffer
+    }
+  }
+}
+
+// No collection or sweep has run, and every object is where it was.
+spec fn ScriptHeap.is_unmoved_from(self, before: ScriptHeap) -> Bool {
+  @collections == before.collections
+    and @space.is_unmoved_from(before.space)
+    and every handle: Handle {
+      if before.is_live(handle) and @is_live(handle) {
+        @scopes.get(handle) == before.scopes.get(handle)
+      }
+    }
+}
+
+spec fn ScriptHeap.goes_on_waiting(self, before: ScriptHeap) -> Bool {
+  @collections >= before.collections
+    and if before.is_collection_waiting and @collections == before.collections {
+      @is_collection_waiting and @loans.direct_count <= before.loans.direct_count
+    }
+}
+
+// Each handle that's still live leads to what it did, along every path of fields.
+spec fn ScriptHeap.looks_like(self, before: ScriptHeap) -> Bool {
+  every handle: Handle {
+    if before.scopes.get(handle) is some(was) and @scopes.get(handle) is some(now) {
+      every path: List<Size> { @space.sight(now, path) == before.space.sight(was, path) }
+    }
+  }
+}
+
+spec fn ScriptHeap.lent(self, loan: Loan) -> [u8]? { lent(@space, @loans, loan) }
+
+spec fn ScriptHeap.keeps_bytes(self, before: ScriptHeap, loan: Loan) -> Bool {
+  before.lent(loan) is none or @lent(loan) is none or @lent(loan) == before.lent(loan)
+}
+
+// Whether a handle is to an array that no open loan stops anyone from reading, or from writing.
+spec fn ScriptHeap.is_available(self, array: Handle, access: Access) -> Bool {
+  @scopes.get(array) is some(object)
+    and @space.has_array(object)
+    and not @loans.conflict(object, access)
+}
+
+spec fn ScriptHeap.offset_of(self, handle: Handle) -> Offset { @scopes.get(handle) else nil }
+
+spec fn ScriptHeap.object(self, handle: Handle) -> Object { @space.object(@offset_of(handle)) }
+
+spec fn are_tied(objects: Space, handles: Scopes, borrows: Loans, queue: Tickets) -> Bool {
+  handles.are_in(objects)
+    and borrows.are_in(objects)
+    and queue.are_in(objects)
+    and borrows.match_locks(objects)
+}
+
+// The same handles are live, and each leads to what it did, along every path of fields.
+spec fn keeps_handles(was: Space, had: Scopes, objects: Space, handles: Scopes) -> Bool {
+  handles.revives_nothing_from(had) and every handle: Handle {
+    if had.get(handle) is some(before) {
+      handles.get(handle) is some(object)
+        and every path: List<Size> { objects.sight(object, path) == was.sight(before, path) }
+    }
+  }
+}
+
+// The same loans are open, and each shows the bytes that it did.
+spec fn keeps_loans(was: Space, had: Loans, objects: Space, borrows: Loans) -> Bool {
+  borrows.revives_nothing_from(had)
+    and every loan: Loan { lent(objects, borrows, loan) == lent(was, had, loan) }
+}
+
+// The bytes that a borrower sees, or none if the loan has ended.
+spec fn lent(objects: Space, borrows: Loans, loan: Loan) -> [u8]? {
+  terms = try borrows.terms(loan)
+  if terms.mode == :direct { objects.object(terms.array).bytes } else { borrows.copied_bytes(loan) }
+}
