@@ -79,6 +79,11 @@ pub unique type ScriptHeap {
     every loan: Loan { @keeps_bytes(old self, loan) }
   }
 
+  // A queued allocation is never forgotten, and goes on naming the borrowers that held it up.
+  claim every pub method except [in_scope, with_borrow, writable, redeem, cancel] {
+    @keeps_tickets(old self)
+  }
+
 // Makes a heap of a fixed number of bytes. `Shape.footprint` says how many an object takes.
 pub fn ScriptHeap.new(capacity: Size) -> ScriptHeap { ScriptHeap.tuned(capacity, Tuning {}) }
 
@@ -293,6 +298,7 @@ pub inline fn ScriptHeap.borrow(
     @loans.terms(result) is some(terms)
       and terms.array == @offset_of(array)
       and terms.access == access
+      and (terms.mode == :copied or terms.borrower == borrower)
   }
 
   object = @array_offset(array)
@@ -369,6 +375,11 @@ pub inline fn ScriptHeap.end_borrow(edit self, loan: Loan) fails Refusal {
   claim succeeds == ((old @loans).terms(loan) is not none)
   claim @loans.terms(loan) is none
   claim if old @is_collection_waiting and @loans.direct_count == 0 { compact called }
+  claim if @collections > old @collections {
+    any survived: Size {
+      @tickets.answer((old @tickets).line(), (old @tickets).first_id(), survived, @space)
+    }
+  }
 
   // What a writer leaves in its copy is what the array then holds. No other byte changes.
   claim if (old @loans).terms(loan) is some(terms)
@@ -388,6 +399,14 @@ pub inline fn ScriptHeap.end_borrow(edit self, loan: Loan) fails Refusal {
   if mode == :copied { @space.return_copy(array, access, edit @loans.buffer(loan)) }
   @space.unlock(array, access)
   @loans.end(loan)
+  prove every ticket: Ticket {
+    every name: Text {
+      @tickets.ended_names(ticket).count(borrower => borrower == name)
+          + (if @tickets.is_waiting(ticket) { @loans.direct_borrows_by(name) } else { 0 })
+        == (old self).holdups_by(ticket, name)
+    }
+  }
+
   if is_awaited and @loans.direct_count == 0 {
     compact(edit @space, edit @scopes, edit @loans, edit @tickets)
     @collections += 1
@@ -424,7 +443,15 @@ fn ScriptHeap.end_borrow_if_open(edit self, loan: Loan) fails Refusal {
 // Makes an array of zeros or a record of empty fields, collecting first if it doesn't fit. If a
 // direct borrow prevents that, the collection waits, and the allocation is queued.
 pub inline fn ScriptHeap.allocate(edit self, shape: Shape) -> Allocation fails Refusal {
-  claim if succeeds and result is :queued(ticket) { @tickets.is_waiting(ticket) }
+  claim if succeeds and result is :queued(ticket) {
+    @tickets.is_waiting(ticket)
+      and @tickets.line() == (old @tickets).line() + [some(shape)]
+      and @tickets.place_in_line(ticket) == (old @tickets).line().size
+      and every name: Text {
+        @holdups_by(ticket, name) == (old @loans).direct_borrows_by(name)
+      }
+  }
+
   claim if succeeds and result is :ready(handle) {
     @is_live(handle) and is_blank(@object(handle), shape)
   }
@@ -459,6 +486,7 @@ fn ScriptHeap.place(edit self, shape: Shape) -> Offset fails Refusal {
   claim succeeds == (shape.footprint() <= @capacity() - (old self).used())
   claim keeps_handles(old @space, old @scopes, @space, @scopes)
     and keeps_loans(old @space, old @loans, @space, @loans)
+  claim keeps_answers(old @space, old @tickets, @space, @tickets) and @keeps_tickets(old self)
   claim @keeps_direct_borrows(old self) and @loans.direct_count == old @loans.direct_count
   claim @collections == old @collections and @is_collection_waiting == old @is_collection_waiting
 
@@ -484,6 +512,15 @@ fn ScriptHeap.needs_collection(self, shape: Shape) -> Bool {
 // they did, so once it's answered, the last is the one that it waited longest for. Ask before you
 // redeem the ticket.
 pub fn ScriptHeap.holdups(self, ticket: Ticket) -> List<Holdup> fails Refusal {
+  claim succeeds == (@tickets.progress(ticket) is not none)
+  claim if succeeds {
+    every name: Text {
+      result.count(holdup => holdup.borrower == name) == @holdups_by(ticket, name)
+        and result.count(holdup => holdup.borrower == name and not holdup.has_ended)
+          == @open_holdups_by(ticket, name)
+    }
+  }
+
   ended = @tickets.ended_holdups(ticket) else fail :spent_ticket
   if @tickets.progress(ticket) != :waiting { return ended }
   ended + @loans.direct_borrowers().map(borrower => Holdup { borrower, has_ended: false })
@@ -493,6 +530,13 @@ pub fn ScriptHeap.holdups(self, ticket: Ticket) -> List<Holdup> fails Refusal {
 // returns a handle in the innermost scope or fails with `out_of_memory`.
 pub fn ScriptHeap.redeem(edit self, ticket: Ticket) -> Handle? fails Refusal {
   claim if succeeds and result is none { @loans.direct_count > 0 }
+  claim @keeps_tickets_but(old self, ticket)
+  claim match (old @tickets).progress(ticket) {
+    some(:waiting) => succeeds and result is none and @keeps_ticket(old self, ticket)
+    some(:granted(object)) => succeeds and result is some(handle) and @scopes.get(handle) == object
+    some(:no_room) => fails :out_of_memory
+    none => fails :spent_ticket
+  }
 
   progress = @tickets.progress(ticket) else fail :spent_ticket
   if progress == :waiting { return none }
@@ -503,6 +547,8 @@ pub fn ScriptHeap.redeem(edit self, ticket: Ticket) -> Handle? fails Refusal {
 
 // Gives up a ticket, and its object if it has one. A waiting collection will still run.
 pub fn ScriptHeap.cancel(edit self, ticket: Ticket) fails Refusal {
+  claim @tickets.progress(ticket) is none and @keeps_tickets_but(old self, ticket)
+
   if not @tickets.remove(ticket) { fail :spent_ticket }
 }
 
@@ -529,6 +575,11 @@ pub fn ScriptHeap.collect(edit self) -> ignorable Collection {
 // hold again.
 fn compact(edit objects: Space, edit handles: Scopes, edit borrows: Loans, edit queue: Tickets) {
   proved require borrows.direct_count == 0, are_tied(objects, handles, borrows, queue)
+  claim keeps_answers(old objects, old queue, objects, queue)
+  claim any survived: Size {
+    queue.answer((old queue).line(), (old queue).first_id(), survived, objects)
+  }
+
   claim are_tied(objects, handles, borrows, queue)
     and borrows.direct_count == 0
     and not queue.has_waiting()
@@ -552,6 +603,7 @@ fn compact(edit objects: Space, edit handles: Scopes, edit borrows: Loans, edit 
   )
   spec moved = objects
   borrows.shrink()
+  prove are_tied(objects, handles, borrows, queue)
   queue.answer_all(edit objects)
   proof keeps_all_held(moved, objects, handles)
 }
@@ -564,6 +616,12 @@ fn sweep(edit objects: Space, edit handles: Scopes, edit borrows: Loans, edit qu
   claim keeps_handles(old objects, old handles, objects, handles)
     and keeps_loans(old objects, old borrows, objects, borrows)
   claim objects.used() == (old objects).used()
+  claim keeps_answers(old objects, old queue, objects, queue)
+    and queue.line() == (old queue).line()
+    and queue.first_id() == (old queue).first_id()
+  claim every ticket: Ticket {
+    queue.shape_awaited(ticket) == (old queue).shape_awaited(ticket)
+  }
 
   recent = handles.first_recent()
   moves = objects.sweep(handles.roots_from(recent) + borrows.roots() + queue.roots())
@@ -587,6 +645,7 @@ fn release_unheld(edit objects: Space, handles: Scopes, borrows: Loans, queue: T
   proved require are_tied(objects, handles, borrows, queue)
   claim are_tied(objects, handles, borrows, queue) and objects.is_unmoved_from(old objects)
   claim keeps_handles(old objects, handles, objects, handles)
+    and keeps_answers(old objects, queue, objects, queue)
   claim every loan: Loan {
     if borrows.terms(loan) is some(terms) {
       objects.object(terms.array) == (old objects).object(terms.array)
@@ -602,6 +661,18 @@ fn release_unheld(edit objects: Space, handles: Scopes, borrows: Loans, queue: T
     }
   } by {
     if handles.get(handle) is some(object) { space.looks_alike(old objects, objects, object, path) }
+  }
+
+  prove every ticket: Ticket {
+    every path: List<Size> {
+      if queue.progress(ticket) is some(:granted(object)) {
+        objects.sight(object, path) == (old objects).sight(object, path)
+      }
+    }
+  } by {
+    if queue.progress(ticket) is some(:granted(object)) {
+      space.looks_alike(old objects, objects, object, path)
+    }
   }
 }
 

@@ -15,8 +15,20 @@ proof fn all_follow(
 ) {
   require are_tied(was, had, owed, queued), objects.has_moved(was, moves)
   require handles.follow(had, moves), borrows.follow(owed, moves), queue.follow(queued, moves)
-  claim are_tied(objects, handles, borrows, queue)
+  claim are_tied(objects, handles, borrows, queue) and keeps_answers(was, queued, objects, queue)
   claim keeps_handles(was, had, objects, handles) and keeps_loans(was, owed, objects, borrows)
+
+  prove every ticket: Ticket {
+    every path: List<Size> {
+      if queued.progress(ticket) is some(:granted(object)) {
+        objects.sight(moves.of(object), path) == was.sight(object, path)
+      }
+    }
+  } by {
+    if queued.progress(ticket) is some(:granted(object)) {
+      space.looks_unmoved(was, objects, moves, object, path)
+    }
+  }
 
   borrows.keep_locks(owed, moves, objects, was)
   prove every handle: Handle {

@@ -47,6 +47,41 @@ spec fn ScriptHeap.looks_like(self, before: ScriptHeap) -> Bool {
   }
 }
 
+// How many of the borrows that held up a queued allocation had this name.
+spec fn ScriptHeap.holdups_by(self, ticket: Ticket, name: Text) -> Int {
+  @tickets.ended_names(ticket).count(borrower => borrower == name) + @open_holdups_by(ticket, name)
+}
+
+spec fn ScriptHeap.open_holdups_by(self, ticket: Ticket, name: Text) -> Int {
+  if @tickets.is_waiting(ticket) { @loans.direct_borrows_by(name) } else { 0 }
+}
+
+// A ticket that isn't spent names the borrowers that it did. It keeps its answer if it has one, and
+// otherwise its place in line, until a collection has run.
+spec fn ScriptHeap.keeps_ticket(self, before: ScriptHeap, ticket: Ticket) -> Bool {
+  (every name: Text { @holdups_by(ticket, name) == before.holdups_by(ticket, name) })
+    and match (before.tickets.progress(ticket), @tickets.progress(ticket)) {
+      (some(:waiting), some(:waiting)) => @collections == before.collections
+        and @tickets.shape_awaited(ticket) == before.tickets.shape_awaited(ticket)
+        and @tickets.place_in_line(ticket) == before.tickets.place_in_line(ticket)
+      (some(:waiting), some(_)) => @collections > before.collections
+      (some(:granted(_)), some(:granted(_))) | (some(:no_room), some(:no_room)) => true
+      else => false
+    }
+}
+
+spec fn ScriptHeap.keeps_tickets(self, before: ScriptHeap) -> Bool {
+  every ticket: Ticket {
+    before.tickets.progress(ticket) is none or @keeps_ticket(before, ticket)
+  }
+}
+
+spec fn ScriptHeap.keeps_tickets_but(self, before: ScriptHeap, spent: Ticket) -> Bool {
+  every ticket: Ticket {
+    ticket == spent or before.tickets.progress(ticket) is none or @keeps_ticket(before, ticket)
+  }
+}
+
 spec fn ScriptHeap.lent(self, loan: Loan) -> [u8]? { lent(@space, @loans, loan) }
 
 spec fn ScriptHeap.keeps_bytes(self, before: ScriptHeap, loan: Loan) -> Bool {
@@ -77,6 +112,18 @@ spec fn keeps_handles(was: Space, had: Scopes, objects: Space, handles: Scopes) 
     if had.get(handle) is some(before) {
       handles.get(handle) is some(object)
         and every path: List<Size> { objects.sight(object, path) == was.sight(before, path) }
+    }
+  }
+}
+
+// Each granted ticket's object leads to what it did, and each refusal stands.
+spec fn keeps_answers(was: Space, had: Tickets, objects: Space, queue: Tickets) -> Bool {
+  every ticket: Ticket {
+    queue.ended_names(ticket) == had.ended_names(ticket) and match had.progress(ticket) {
+      some(:granted(before)) => queue.progress(ticket) is some(:granted(object))
+        and every path: List<Size> { objects.sight(object, path) == was.sight(before, path) }
+      some(:waiting) => queue.progress(ticket) is not none
+      other => queue.progress(ticket) == other
     }
   }
 }

@@ -79,6 +79,11 @@ fn Loans.add_slot(edit self) -> Size {
 
 pub inline fn Loans.end(edit self, loan: Loan) {
   require @terms(loan) is not none
+  claim every name: Text {
+    @direct_borrows_by(name) + Int(
+      (old self).is_direct(loan) and (old self).terms(loan) is some(was) and was.borrower == name
+    ) == (old self).direct_borrows_by(name) and @direct_borrows_by(name) <= @direct_count
+  }
 
   edit terms = @slots[loan.slot]
   terms.is_open = false
@@ -107,6 +112,10 @@ pub fn Loans.transform<E>(
 
 // Who has each direct borrow, oldest first.
 pub fn Loans.direct_borrowers(self) -> List<Text> {
+  claim every name: Text {
+    result.count(borrower => borrower == name) == @direct_borrows_by(name)
+  }
+
   direct = @slots.filter_map(terms => if terms.is_open and terms.mode == :direct {
     (terms.id, terms.borrower[..])
   } else {
@@ -141,6 +150,10 @@ pub fn Loans.forward(edit self, new_offset: fn(Offset) -> Offset, moves: ProofOn
 
 // Frees what a burst of borrows has left behind.
 pub fn Loans.shrink(edit self) {
+  claim every slot, terms in @slots {
+    not terms.is_open or identical((old @slots).get(slot), terms)
+  }
+
   claim @direct_count == old @direct_count and @next_id == old @next_id
   claim every loan: Loan { identical(@terms(loan), (old self).terms(loan)) }
   claim every loan: Loan {
@@ -175,6 +188,10 @@ spec fn Terms.conflicts(self, array: Int, access: Access) -> Bool {
 // Whether a new borrower would share an array with a writer, or would write under a reader.
 pub spec fn Loans.conflict(self, array: Int, access: Access) -> Bool {
   any terms in @slots { terms.conflicts(array, access) }
+}
+
+pub spec fn Loans.direct_borrows_by(self, name: Text) -> Int {
+  @slots.count(terms => terms.is_open and terms.mode == :direct and terms.borrower == name)
 }
 
 // How many open loans of one kind an array has.
