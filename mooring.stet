@@ -49,6 +49,7 @@ pub unique type ScriptHeap {
   claim are_tied(@space, @scopes, @loans, @tickets)
 
   // A claim on every method has to leave out `writable`, and those that hand the heap to a closure.
+  // proved.stet covers them.
 
   // A handle that's been released is refused for good, and so is a loan that has ended.
   claim every pub method except [in_scope, with_borrow, writable] {
@@ -76,7 +77,7 @@ pub unique type ScriptHeap {
 
   // The bytes that a borrower sees only change when that borrower writes to them.
   claim every pub method except [in_scope, with_borrow, writable, transform] {
-    every loan: Loan { @keeps_bytes(old self, loan) }
+    @keeps_all_bytes(old self)
   }
 
   // A queued allocation is never forgotten, and goes on naming the borrowers that held it up.
@@ -343,7 +344,7 @@ pub fn ScriptHeap.transform<E>(
   target: Loan,
   filter: fn([u8], edit [u8]) fails E,
 ) fails Refusal | E {
-  claim every loan: Loan { loan.is_same_as(target) or @keeps_bytes(old self, loan) }
+  claim @has_only_painted(old self, target)
 
   (from, to) = (@readable_offset(source), @writable_offset(target))
   if source == target { fail :already_borrowed }
@@ -381,15 +382,17 @@ pub inline fn ScriptHeap.end_borrow(edit self, loan: Loan) fails Refusal {
     }
   }
 
-  // What a writer leaves in its copy is what the array then holds. No other byte changes.
+  claim @collections
+    == old @collections + Int(old @is_collection_waiting and @loans.direct_count == 0)
+  claim @has_returned(old self, loan)
+
+  // Once a writer has finished, anyone may use its array.
   claim if (old @loans).terms(loan) is some(terms)
-      and terms.mode == :copied
-      and terms.access == :read_write {
-    @space.object(terms.array).bytes == (old self).lent(loan)
-      and @is_unmoved_from(old self)
-      and @space.has_same_objects_but(old @space, terms.array)
-  } else {
-    @looks_like(old self)
+      and terms.access == :read_write
+      and @collections == old @collections {
+    @is_unmoved_from(old self)
+      and not @loans.conflict(terms.array, :read_write)
+      and @space.object(terms.array).bytes == (old self).lent(loan)
   }
 
   terms = @loans.terms(loan) else fail :ended_loan

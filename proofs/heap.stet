@@ -46,3 +46,34 @@ proof fn keeps_all_held(was: Space, objects: Space, handles: Scopes) {
   require handles.are_in(was), objects.is_unmoved_from(was), objects.has_same_objects(was)
   claim keeps_handles(was, handles, objects, handles)
 }
+
+internal proof fn ScriptHeap.keeps_own_rules(self) { claim @keeps_rules(self) }
+
+internal proof fn ScriptHeap.keeps_rules_across(self, middle: ScriptHeap, first: ScriptHeap) {
+  require @keeps_rules(middle), middle.keeps_rules(first)
+  claim @keeps_rules(first)
+
+  prove every handle: Handle {
+    if first.is_live(handle) and @is_live(handle) {
+      not middle.scopes.has_released(handle) and middle.is_live(handle)
+    }
+  }
+
+  prove every loan: Loan {
+    if first.is_direct(loan) and @loans.terms(loan) is not none {
+      not middle.loans.has_ended(loan) and middle.loans.terms(loan) is not none
+    }
+  }
+}
+
+internal proof fn ScriptHeap.paints(self, before: ScriptHeap, loan: Loan) {
+  claim if before.loans.terms(loan) is some(terms)
+      and @space.differs_in(before.space, terms.array) {
+    @space.has_same_objects_but(before.space, terms.array)
+      and @space.object(terms.array).buffer == before.space.object(terms.array).buffer
+  }
+
+  if before.loans.terms(loan) is some(terms) and @space.differs_in(before.space, terms.array) {
+    space.keeps_unpainted(before.space, @space, terms.array)
+  }
+}

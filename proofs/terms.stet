@@ -2,6 +2,19 @@
 
 part of mooring
 
+// SPEC.md's three rules.
+internal spec fn ScriptHeap.keeps_rules(self, before: ScriptHeap) -> Bool {
+  @revives_nothing_from(before) and @keeps_direct_borrows(before) and @goes_on_waiting(before)
+}
+
+// All that's claimed of every method.
+internal spec fn ScriptHeap.keeps_everything(self, before: ScriptHeap) -> Bool {
+  @keeps_rules(before)
+    and @looks_like(before)
+    and @keeps_all_bytes(before)
+    and @keeps_tickets(before)
+}
+
 spec fn ScriptHeap.revives_nothing_from(self, before: ScriptHeap) -> Bool {
   @scopes.revives_nothing_from(before.scopes) and @loans.revives_nothing_from(before.loans)
 }
@@ -70,7 +83,7 @@ spec fn ScriptHeap.keeps_ticket(self, before: ScriptHeap, ticket: Ticket) -> Boo
     }
 }
 
-spec fn ScriptHeap.keeps_tickets(self, before: ScriptHeap) -> Bool {
+internal spec fn ScriptHeap.keeps_tickets(self, before: ScriptHeap) -> Bool {
   every ticket: Ticket {
     before.tickets.progress(ticket) is none or @keeps_ticket(before, ticket)
   }
@@ -82,14 +95,55 @@ spec fn ScriptHeap.keeps_tickets_but(self, before: ScriptHeap, spent: Ticket) ->
   }
 }
 
-spec fn ScriptHeap.lent(self, loan: Loan) -> [u8]? { lent(@space, @loans, loan) }
+internal spec fn ScriptHeap.lent(self, loan: Loan) -> [u8]? { lent(@space, @loans, loan) }
 
 spec fn ScriptHeap.keeps_bytes(self, before: ScriptHeap, loan: Loan) -> Bool {
   before.lent(loan) is none or @lent(loan) is none or @lent(loan) == before.lent(loan)
 }
 
+internal spec fn ScriptHeap.keeps_all_bytes(self, before: ScriptHeap) -> Bool {
+  every loan: Loan { @keeps_bytes(before, loan) }
+}
+
+// No other borrower's bytes have changed, and no object has but a direct borrower's array.
+internal spec fn ScriptHeap.has_only_painted(self, before: ScriptHeap, loan: Loan) -> Bool {
+  array = if before.is_direct(loan) and before.loans.terms(loan) is some(terms) {
+    terms.array
+  } else {
+    nil
+  }
+
+  @is_unmoved_from(before)
+    and @space.has_same_objects_but(before.space, array)
+    and identical(@scopes, before.scopes)
+    and @is_collection_waiting == before.is_collection_waiting
+    and @loans.have_same_terms(before.loans)
+    and every other: Loan { other.is_same_as(loan) or @keeps_bytes(before, other) }
+}
+
+// What a writer left in its copy is what its array now holds. Nothing else has changed.
+internal spec fn ScriptHeap.has_returned(self, before: ScriptHeap, loan: Loan) -> Bool {
+  if before.loans.terms(loan) is some(terms)
+      and terms.mode == :copied
+      and terms.access == :read_write {
+    @space.object(terms.array).bytes == before.lent(loan)
+      and @is_unmoved_from(before)
+      and @space.has_same_objects_but(before.space, terms.array)
+  } else {
+    @looks_like(before)
+  }
+}
+
+internal spec fn ScriptHeap.is_open(self, scope: Scope) -> Bool { @scopes.is_open(scope) }
+
+internal spec fn ScriptHeap.is_direct(self, loan: Loan) -> Bool { @loans.is_direct(loan) }
+
+internal spec fn ScriptHeap.is_writer(self, loan: Loan) -> Bool {
+  @loans.terms(loan)?.access == :read_write
+}
+
 // Whether a handle is to an array that no open loan stops anyone from reading, or from writing.
-spec fn ScriptHeap.is_available(self, array: Handle, access: Access) -> Bool {
+internal spec fn ScriptHeap.is_available(self, array: Handle, access: Access) -> Bool {
   @scopes.get(array) is some(object)
     and @space.has_array(object)
     and not @loans.conflict(object, access)

@@ -258,3 +258,5 @@ pub spec fn Loans.revives_nothing_from(self, before: Loans) -> Bool {
     if before.has_ended(loan) { @has_ended(loan) }
   }
 }
+
+pub spec fn Loans.have_same_terms(self, before: Loans) -> Bool { identical(@slots, before.slots) }

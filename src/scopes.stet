@@ -112,7 +112,7 @@ pub spec fn Scopes.has_released(self, handle: Handle) -> Bool {
 }
 
 pub spec fn Scopes.revives_nothing_from(self, before: Scopes) -> Bool {
-  every handle: Handle {
+  @next_stamp >= before.next_stamp and every handle: Handle {
     if before.has_released(handle) { @has_released(handle) }
   }
 }

@@ -290,3 +290,16 @@ pub proof fn looks_unmoved(before: Space, after: Space, moves: Moves, object: In
     looks_unmoved(before, after, moves, before.object(object).fields[path[0]], path[1..])
   }
 }
+
+pub spec fn Space.differs_in(self, before: Space, array: Int) -> Bool {
+  is_painted(before.memory, before.large, @memory, @large, array)
+    and every number: Int { @large.buffer_id(number) == before.large.buffer_id(number) }
+}
+
+pub proof fn keeps_unpainted(before: Space, after: Space, array: Int) {
+  require before.has_array(array), after.differs_in(before, array)
+  claim after.has_same_objects_but(before, array)
+    and after.object(array).buffer == before.object(array).buffer
+
+  paints(before.outline(), before.memory, before.large, after.memory, after.large, array)
+}
