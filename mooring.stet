@@ -44,12 +44,12 @@ pub unique type ScriptHeap {
   claim if @tickets.has_waiting() { @is_collection_waiting }
   claim if @is_collection_waiting { @loans.direct_count > 0 }
 
-  // Every handle, loan and ticket refers to a real object, and the locks in each array's header
-  // count exactly its open loans.
+  // The space is laid out as objects, and every handle, loan and ticket refers to one. The locks in
+  // each array's header count exactly its open loans.
   claim are_tied(@space, @scopes, @loans, @tickets)
 
   // A claim on every method has to leave out `writable`, and those that hand the heap to a closure.
-  // proved.stet covers them.
+  // laws.stet covers them.
 
   // A handle that's been released is refused for good, and so is a loan that has ended.
   claim every pub method except [in_scope, with_borrow, writable] {

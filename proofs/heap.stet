@@ -13,7 +13,7 @@ proof fn all_follow(
   borrows: Loans,
   queue: Tickets,
 ) {
-  require are_tied(was, had, owed, queued), objects.has_moved(was, moves)
+  require are_tied(was, had, owed, queued), objects.is_sound(), objects.has_moved(was, moves)
   require handles.follow(had, moves), borrows.follow(owed, moves), queue.follow(queued, moves)
   claim are_tied(objects, handles, borrows, queue) and keeps_answers(was, queued, objects, queue)
   claim keeps_handles(was, had, objects, handles) and keeps_loans(was, owed, objects, borrows)
@@ -43,7 +43,10 @@ proof fn all_follow(
 }
 
 proof fn keeps_all_held(was: Space, objects: Space, handles: Scopes) {
-  require handles.are_in(was), objects.is_unmoved_from(was), objects.has_same_objects(was)
+  require was.is_sound(),
+    handles.are_in(was),
+    objects.is_unmoved_from(was),
+    objects.has_same_objects(was)
   claim keeps_handles(was, handles, objects, handles)
 }
 

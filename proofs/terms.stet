@@ -154,7 +154,8 @@ spec fn ScriptHeap.offset_of(self, handle: Handle) -> Offset { @scopes.get(handl
 spec fn ScriptHeap.object(self, handle: Handle) -> Object { @space.object(@offset_of(handle)) }
 
 spec fn are_tied(objects: Space, handles: Scopes, borrows: Loans, queue: Tickets) -> Bool {
-  handles.are_in(objects)
+  objects.is_sound()
+    and handles.are_in(objects)
     and borrows.are_in(objects)
     and queue.are_in(objects)
     and borrows.match_locks(objects)

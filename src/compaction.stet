@@ -22,7 +22,7 @@ pub inline fn Forwarding.new_offset(self, object: Offset) -> Offset {
 // Keeps all that the roots reach, and frees the rest. A root may be nil. The caller has to update
 // the offsets that it holds.
 pub fn Space.compact(edit self, take roots: List<Offset>) -> Forwarding {
-  proved require every root in roots { root == nil or @has(root) }
+  proved require @is_sound(), every root in roots { root == nil or @has(root) }
   claim @has_moved(old self, result.moves) and every root in roots { result.moves.spares(root) }
   claim @used() <= (old self).used()
 

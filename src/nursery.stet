@@ -57,6 +57,7 @@ inline fn Survivors.new_offset(self, object: Offset) -> Offset {
 // Returns true if a sweep is due and worth its cost, which includes a visit to `other_roots`. If
 // one is due and isn't worth it, the nursery is promoted unswept.
 pub fn Space.should_sweep(edit self, other_roots: Size) -> Bool {
+  proved require @is_sound()
   claim @used() == (old self).used()
 
   size = @top - @nursery
@@ -82,7 +83,7 @@ pub spec fn Space.swept_to(self, object: Int) -> Int { @survivors.destination(ob
 // Keeps the older objects, and all that they or the roots reach. Large arrays are left for a
 // collection to free. The caller has to update its offsets by `after_sweep`.
 pub fn Space.sweep(edit self, take roots: List<Offset>) -> ProofOnly<Moves> {
-  proved require every root in roots { root == nil or @has(root) }
+  proved require @is_sound(), every root in roots { root == nil or @has(root) }
   claim @has_moved(old self, result) and every root in roots { result.spares(root) }
   claim every object: Int {
     if (old self).has(object) and (old self).is_old(object) { result.of(object) == object }
@@ -274,7 +275,7 @@ fn forward_remembered(
 
 // Records a field of an old object that now refers into the nursery.
 fn Space.remember(edit self, field: Size, record: ProofOnly<Offset>) {
-  proved require @outline().is_old(record), is_field(@memory, record, field)
+  proved require @is_sound(), @outline().is_old(record), is_field(@memory, record, field)
   claim @remembered.has(field) or @nursery == @top
   claim identical(self, Space { ..old self, nursery: @nursery, remembered: @remembered })
     and @nursery >= old @nursery
@@ -295,6 +296,7 @@ fn Space.remember(edit self, field: Size, record: ProofOnly<Offset>) {
 
 // Counts all that's in the nursery as old.
 fn Space.promote_nursery(edit self) {
+  proved require @is_sound()
   claim identical(self, Space { ..old self, nursery: @top, remembered: [] })
     and @nursery >= old @nursery
 

@@ -71,8 +71,10 @@ pub type Space {
   // The bytes in use never exceed the capacity, even once quick allocations have reached `limit`.
   claim @top <= @limit and @limit + @gaps.last_shift + @large.extra <= @memory.size
   claim @top + @gaps.last_shift >= 0
-  claim @limit <= @cleared <= @memory.size and every at in @top..@cleared { @memory[at] == 0 }
-  claim @outline().describes(@memory)
+  claim @limit <= @cleared <= @memory.size
+
+  // This can't be claimed of every space, since `writable` can't prove that it was given an array.
+  claim every method except [writable] { @is_sound() }
   claim every pub method except [writable] { @memory.size == old @memory.size }
 
   // Only a collection or a sweep frees an object or moves it.
@@ -95,6 +97,9 @@ pub type Space {
   ] { @has_same_objects(old self) }
 
 pub fn Space.new(capacity: Size, tuning: Tuning = Tuning {}) -> Space {
+  claim result.is_sound() and result.capacity() == capacity and result.used() == 0
+  claim every object: Int { not result.has(object) }
+
   Space { memory: List.filled(capacity, u8(0)), tuning }
 }
 
@@ -113,6 +118,7 @@ pub fn Space.address(self, object: Offset) -> Size {
 
 // Adds an object whose bytes are 0, or whose fields are nil. Returns none if it doesn't fit.
 pub fn Space.allocate(edit self, shape: Shape) -> Offset? {
+  proved require @is_sound()
   claim (result is not none) == (shape.footprint() <= @capacity() - (old self).used())
   claim @used() == (old self).used() + if result is none { 0 } else { shape.footprint() }
   claim if result is some(object) { @has_added(object, shape, old self) }
@@ -132,6 +138,7 @@ pub fn Space.allocate(edit self, shape: Shape) -> Offset? {
 
 // The same, for a small object that fits in what's already been cleared. Otherwise returns none.
 pub inline fn Space.allocate_quickly(edit self, shape: Shape) -> Offset? {
+  proved require @is_sound()
   claim @used() == (old self).used() + if result is none { 0 } else { shape.footprint() }
   claim if result is some(object) { @has_added(object, shape, old self) }
 
@@ -145,7 +152,10 @@ pub inline fn Space.allocate_quickly(edit self, shape: Shape) -> Offset? {
 }
 
 inline fn Space.add(edit self, first_word: Header, size: Size) -> Offset {
-  proved require size <= @limit - @top, first_word.is_new(size), not first_word.is_a_stub()
+  proved require @is_sound(),
+    size <= @limit - @top,
+    first_word.is_new(size),
+    not first_word.is_a_stub()
   claim @is_unmoved_from(old self) and @has_same_locks(old self) and @has_same_objects(old self)
   claim @has(result) and not (old self).has(result) and @used() == (old self).used() + size
   claim is_blank(
@@ -169,7 +179,10 @@ inline fn Space.add(edit self, first_word: Header, size: Size) -> Offset {
 fn Space.add_large(edit self, size: Size) -> Offset {
   spec footprint = Shape.array(size).footprint()
 
-  proved require size > 0, stub_size <= @limit - @top, footprint <= @capacity() - @used()
+  proved require @is_sound(),
+    size > 0,
+    stub_size <= @limit - @top,
+    footprint <= @capacity() - @used()
   claim @is_unmoved_from(old self) and @has_same_locks(old self) and @has_same_objects(old self)
   claim @has_added(result, :array(size), old self) and @used() == (old self).used() + footprint
 
@@ -187,7 +200,7 @@ fn Space.add_large(edit self, size: Size) -> Offset {
 // Clears the next bytes, which have to fit, and a few more. This sets `limit`, so it's also needed
 // whenever a large array has taken some of the capacity.
 fn Space.make_room(edit self, bytes: Size) {
-  proved require bytes <= @capacity() - @used()
+  proved require @is_sound(), bytes <= @capacity() - @used()
   claim @limit - @top >= bytes and @used() == (old self).used()
   claim @is_unmoved_from(old self) and @has_same_locks(old self) and @has_same_objects(old self)
   claim identical(@objects, old @objects)
@@ -216,6 +229,7 @@ pub fn Space.is_release_due(self, shape: Shape, root_count: Size) -> Bool {
 
 // Frees the bytes of the large arrays that are plainly garbage. Nothing moves.
 pub fn Space.release_unheld(edit self, roots: [Offset]) {
+  proved require @is_sound()
   claim every object: Int {
     if (old self).has(object) and (roots.has(object) or (old self).is_linked(object)) {
       @object(object) == (old self).object(object)
@@ -258,7 +272,7 @@ inline fn load_offset(memory: [u8], field: Int) -> Offset {
 }
 
 pub inline fn Space.field(self, record: Offset, index: Size) -> Offset {
-  proved require @has(record), index < @object(record).fields.size
+  proved require @is_sound(), @has(record), index < @object(record).fields.size
   claim result == @object(record).fields[index] and (result == nil or @has(result))
 
   proof { @outline().has_field(@memory, @large, record, index) }
@@ -274,7 +288,10 @@ pub inline fn Space.field(self, record: Offset, index: Size) -> Offset {
 }
 
 pub inline fn Space.set_field(edit self, record: Offset, index: Size, target: Offset) {
-  proved require @has(record), index < @object(record).fields.size, target == nil or @has(target)
+  proved require @is_sound(),
+    @has(record),
+    index < @object(record).fields.size,
+    target == nil or @has(target)
   claim @object(record).fields == (old self).object(record).fields.with_item_at(index, target)
   claim @object(record).is_record and @has_same_objects_but(old self, record)
 
@@ -288,7 +305,7 @@ pub inline fn Space.set_field(edit self, record: Offset, index: Size, target: Of
 }
 
 inline fn Space.note_link(edit self, target: Offset) {
-  proved require target == nil or @has(target)
+  proved require @is_sound(), target == nil or @has(target)
   claim is_flagged(@large.stubs, target) and identical(self, Space { ..old self, large: @large })
   claim @is_unmoved_from(old self) and @has_same_objects(old self)
 
@@ -384,17 +401,19 @@ pub fn Space.writable(self, array: Offset) -> edit [u8] {
 // Whoever writes through `writable` has to show that the space's claims still hold, even in a
 // host's code. This claim gives that proof all that it needs.
 inline fn Space.end_of_small(self, array: Offset) -> Int {
-  claim if @has_array(array) and not header_at(@memory, array).is_a_stub() {
+  claim if @is_sound() and @has_array(array) and not header_at(@memory, array).is_a_stub() {
     result == array + header_at(@memory, array).array_size()
       and result <= @top
       and @outline().has_pixels(@memory, array, result)
   }
 
-  proof if @has(array) { @outline().locates(@memory, array) }
+  proof if @is_sound() and @has(array) { @outline().locates(@memory, array) }
   array + @header(array).bytes_size()
 }
 
 pub fn Space.expect_writes(edit self, array: Offset) {
+  proved require @is_sound()
+
   if @is_large(array) { @large.expect_writes(@number(array)) }
 }
 
@@ -402,7 +421,7 @@ pub fn Space.expect_writes(edit self, array: Offset) {
 pub inline fn Space.write(edit self, array: Offset, at: Size, bytes: [u8]) {
   spec was = (old self).object(array)
 
-  proved require @has_array(array), at + bytes.size <= was.bytes.size
+  proved require @is_sound(), @has_array(array), at + bytes.size <= was.bytes.size
   claim @object(array)
     == Object { ..was, bytes: was.bytes[..at] + bytes + was.bytes[at + bytes.size..] }
   claim @has_same_objects_but(old self, array)
@@ -424,7 +443,7 @@ pub inline fn Space.allows(self, array: Offset, access: Access) -> Bool {
 }
 
 pub inline fn Space.lock(edit self, array: Offset, access: Access) {
-  proved require @has_array(array), @locks(array, :read_write) == 0
+  proved require @is_sound(), @has_array(array), @locks(array, :read_write) == 0
   claim @has_more_locks(old self, array, access, 1)
 
   @header(array).locked(access).store(edit @memory, array)
@@ -432,7 +451,7 @@ pub inline fn Space.lock(edit self, array: Offset, access: Access) {
 }
 
 pub inline fn Space.unlock(edit self, array: Offset, access: Access) {
-  proved require @locks(array, access) > 0
+  proved require @is_sound(), @locks(array, access) > 0
   claim @has_more_locks(old self, array, access, -1)
 
   @header(array).unlocked(access).store(edit @memory, array)
@@ -440,6 +459,7 @@ pub inline fn Space.unlock(edit self, array: Offset, access: Access) {
 }
 
 pub fn Space.copy_out(edit self, array: Offset, edit buffer: Buffer) {
+  proved require @is_sound()
   claim if (old self).has_array(array) { buffer.bytes() == (old self).object(array).bytes }
 
   if @is_large(array) {
@@ -451,7 +471,7 @@ pub fn Space.copy_out(edit self, array: Offset, edit buffer: Buffer) {
 
 // Writes back a writer's copy. A small buffer is left with the caller, to be used again.
 pub fn Space.return_copy(edit self, array: Offset, access: Access, edit buffer: Buffer) {
-  proved require @has_array(array)
+  proved require @is_sound(), @has_array(array)
   claim @has_same_objects_but(old self, if access == :read_write { array } else { nil })
   claim @has_array(array) and (access == :read_only or @object(array).bytes == (old buffer).bytes())
 
@@ -467,7 +487,7 @@ pub fn Space.return_copy(edit self, array: Offset, access: Access, edit buffer: 
 
 // Lets `filter` edit an array.
 pub fn Space.paint<E>(edit self, array: Offset, filter: fn(edit [u8]) fails E) fails E {
-  proved require @has_array(array)
+  proved require @is_sound(), @has_array(array)
   claim @has_painted(old self, array)
 
   filter(edit @writable(array)) catch failure {
@@ -485,7 +505,7 @@ pub fn Space.transform<E>(
   target: Offset,
   filter: fn([u8], edit [u8]) fails E,
 ) fails E {
-  proved require @has_array(target)
+  proved require @is_sound(), @has_array(target)
   claim @has_painted(old self, target)
 
   run_filter(edit @memory, edit @large, source, target, filter) catch failure {
@@ -527,6 +547,13 @@ inline fn run_filter<E>(
 }
 
 // What claims say about the space.
+
+// The memory holds the objects that it should, and what's been cleared above them is zero.
+pub spec fn Space.is_sound(self) -> Bool {
+  @outline().describes(@memory)
+    and @cleared <= @memory.size
+    and every at in @top..@cleared { @memory[at] == 0 }
+}
 
 spec fn Space.outline(self) -> Outline {
   Outline {

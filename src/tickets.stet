@@ -57,8 +57,8 @@ pub fn Tickets.note_finished(edit self, take borrower: Text) {
 
 // Answers the waiting requests, oldest first. One that doesn't fit doesn't stop those behind it.
 pub fn Tickets.answer_all(edit self, edit space: Space) {
-  proved require @are_in(space)
-  claim not @has_waiting() and @are_in(space)
+  proved require space.is_sound(), @are_in(space)
+  claim space.is_sound() and not @has_waiting() and @are_in(space)
   claim @answer((old self).line(), old @first_waiting_id, (old space).used(), space)
   claim every ticket: Ticket { @ended_names(ticket) == (old self).ended_names(ticket) }
   claim every ticket: Ticket {
@@ -72,7 +72,7 @@ pub fn Tickets.answer_all(edit self, edit space: Space) {
   finished = Frozen.of(replace(edit @finished, []))
   spec line = (old self).line()
   for id in @first_waiting_id..@next_id {
-    invariant space.capacity() == (old space).capacity()
+    invariant space.is_sound() and space.capacity() == (old space).capacity()
     invariant space.used()
       == used_after(line, id - @first_waiting_id, (old space).used(), space.capacity())
     invariant every other: Int {
