@@ -97,6 +97,7 @@ pub fn overwrite(edit heap: ScriptHeap, loan: Loan, bytes: [u8]) fails Refusal {
 
   heap.writable(loan).copy_from(bytes)
   proof heap.paints(old heap, loan)
+  prove heap.has_only_painted(old heap, loan)
 }
 
 // What a filter writes is what the script then reads, whether or not the filter had a copy.

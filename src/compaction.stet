@@ -26,7 +26,6 @@ pub fn Space.compact(edit self, take roots: List<Offset>) -> Forwarding {
   claim @has_moved(old self, result.moves) and every root in roots { result.moves.spares(root) }
   claim @used() <= (old self).used()
 
-  used_before = @used()
   spec outline = @outline()
   proof outline.is_laid_out(@memory)
   live = find_live(@memory, @top, roots, @tuning.crowd, @objects)
@@ -50,11 +49,20 @@ pub fn Space.compact(edit self, take roots: List<Offset>) -> Forwarding {
   )
   proof all_move(outline, old @memory, old @large, forwarding.moves, top, @memory, @large)
 
-  // Nothing is proved of the holes, so the space's claim on its capacity rests on this test.
-  if top + @gaps.last_shift + @large.extra > used_before { panic("only what's in use can survive") }
+  spec holes = if forwarding.ranks is none {
+    Holes { end: top, live: live.blocks }
+  } else {
+    Holes {}
+  }
+
+  spec next = outline_after(forwarding.moves, top, @large.stubs)
+  proof moves_avoid(old @memory, @memory, forwarding.moves, next, holes)
+  proof next.survives_holes(@memory, holes)
+  proof survivors_were_in_use(outline, old @memory, live.blocks)
   (@top, @cleared, @limit, @nursery) = (top, top, top, top)
   @remembered.clear()
   @objects = proof_only(forwarding.moves.survivors())
+  @holes = proof_only(holes)
   forwarding
 }
 
@@ -77,12 +85,18 @@ fn move_survivors(
     result.1.moves.keeps(object) == is_live(objects, live.blocks, object)
   }
 
-  claim result.0 + gaps.last_shift >= 0
+  claim result.0 + gaps.last_shift == live_bytes(live.blocks, top)
+  claim if result.1.ranks is none {
+    live_bytes(live.blocks, result.0) == live_bytes(live.blocks, top)
+  } else {
+    gaps.last_shift == 0
+  }
 
   gaps.clear()
   if can_leave_holes(top, live.size(), unused) {
     end = leave_holes(edit gaps, live)
     proof staying_is_safe(memory, top, objects, live.blocks, end)
+    proof live_bytes_between(live.blocks, end, top)
     return (end, Forwarding { ranks: none, moves: proof_only(staying(top, objects, live.blocks)) })
   }
 
@@ -115,12 +129,17 @@ fn can_leave_holes(top: Size, live_size: Size, unused: Size) -> Bool {
 // Gives each object the address that sliding would have. Returns the new top.
 fn leave_holes(edit gaps: Gaps, live: LiveMap) -> Size {
   proved require gaps.last_shift == 0
-  claim result + gaps.last_shift >= 0 and ends_at(live.blocks, result)
+  claim result + gaps.last_shift == live_bytes(live.blocks, result) and ends_at(live.blocks, result)
 
   var from = 0, address = 0
   while live.next_run(from) is some((start, end)) {
-    invariant address == from + gaps.last_shift and address >= 0
+    invariant address == from + gaps.last_shift and address == live_bytes(live.blocks, from)
     invariant from % word == 0 and (from == 0 or is_marked(live.blocks, from - word))
+
+    proof {
+      live_bytes_between(live.blocks, from, start)
+      live_bytes_between(live.blocks, start, end)
+    }
 
     gaps.shift_from(start, address - start)
     address += end - start
@@ -138,7 +157,7 @@ fn slide(edit memory: [u8], live: LiveMap, ranks: Ranks, plan: ProofOnly<Slide>)
     identical(plan.ranks, ranks)
   claim plan.moves.fit(old memory, plan.objects, result)
     and plan.moves.carry(old memory, memory)
-    and result <= plan.top
+    and result == live_bytes(plan.blocks, plan.top)
 
   var from = 0, top = 0
   proof plan.begins()

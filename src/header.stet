@@ -27,7 +27,7 @@ pub fn Header.record(body_size: Size) -> Header {
 
 pub fn Header.small_array(size: Size) -> Header {
   require size <= largest_small_array
-  claim result.is_new(padded_with_header(size)) and result.array_size() == size
+  claim result.is_new(word + (size + word - 1) / word * word) and result.array_size() == size
   claim not result.holds_fields() and not result.is_a_stub()
 
   Header { bits: u64(size) << size_shift }

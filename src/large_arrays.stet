@@ -26,6 +26,7 @@ pub type LargeArrays {
   claim @stubs.size == @arrays.size
     and every number, array in @arrays { @stubs[number] == array.as_stub() }
   claim are_in_order(@stubs)
+  claim @extra == @arrays.sum(array => array.extra)
   claim every pub method except [add, forward, retain, writable] { @count_the_same(old self) }
 
 // What the space's own claims say about a large array, which leaves out its bytes.
@@ -176,12 +177,14 @@ pub fn LargeArrays.release_all_but(edit self, held: [Size]) {
 // Frees the arrays whose stubs aren't live. The caller has to renumber the rest.
 pub fn LargeArrays.retain(edit self, live: LiveMap) {
   proved require every stub in @stubs { stub.offset % word == 0 }
-  claim @are_survivors_of(old self, live.blocks)
+  claim @are_survivors_of(old self, live.blocks) and @extra <= old @extra
 
   @extra = 0
   var kept = List<LargeArray>()
   spec arrays = @arrays
   for done, array in take @arrays.take() {
+    invariant @extra == kept.sum(each => each.extra)
+      and @extra <= arrays[..done].sum(each => each.extra)
     invariant kept.map(each => each.summary()) == arrays[..done]
       .map(each => each.summary())
       .filter(each => is_marked(live.blocks, each.0.offset - word))

@@ -243,3 +243,54 @@ pub proof fn Ranks.between(self, blocks: [u64], start: Int, end: Int) {
     @step(blocks, end - word)
   }
 }
+
+// How many bytes are live below a position.
+pub spec fn live_bytes(blocks: [u64], end: Int) -> Int {
+  claim 0 <= result and (end < 0 or result <= end)
+
+  if end < word {
+    0
+  } else {
+    live_bytes(blocks, end - word) + if is_marked(blocks, end - word) { word } else { 0 }
+  }
+}
+
+pub proof fn live_bytes_between(blocks: [u64], start: Int, end: Int) {
+  require 0 <= start <= end, start % word == 0, end % word == 0
+  decreases end - start
+  claim 0 <= live_bytes(blocks, end) - live_bytes(blocks, start) <= end - start
+  claim if is_all(blocks, start, end, true) {
+    live_bytes(blocks, end) - live_bytes(blocks, start) == end - start
+  }
+
+  claim if is_all(blocks, start, end, false) {
+    live_bytes(blocks, end) == live_bytes(blocks, start)
+  }
+
+  if start < end { live_bytes_between(blocks, start, end - word) }
+}
+
+pub proof fn fewer_live_bytes(blocks: [u64], more: [u64], end: Int) {
+  require every at: Int {
+    if at < end and is_marked(blocks, at) { is_marked(more, at) }
+  }
+
+  require end <= 1 << 56
+  decreases max(end, 0)
+  claim live_bytes(blocks, end) <= live_bytes(more, end)
+
+  if end >= word { fewer_live_bytes(blocks, more, end - word) }
+}
+
+pub proof fn Ranks.are_live_bytes(self, blocks: [u64], end: Int) {
+  require @count(blocks), 0 <= end < blocks.size * bytes_per_block, end % word == 0
+  decreases end
+  claim @below(end) == live_bytes(blocks, end)
+
+  if end == 0 {
+    @start(blocks)
+  } else {
+    @are_live_bytes(blocks, end - word)
+    @step(blocks, end - word)
+  }
+}

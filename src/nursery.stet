@@ -126,6 +126,7 @@ pub fn Space.sweep(edit self, take roots: List<Offset>) -> ProofOnly<Moves> {
   proof plan.carries(copied, forwarded, @memory, has_links, old @large, @large)
   proof all_move(outline, old @memory, old @large, plan.moves(), top, @memory, @large)
   proof plan.slides_down(plan.found.size)
+  proof plan.avoids_holes(@memory, @large.stubs)
 
   if top - @nursery > (@top - @nursery) / 2 { @sweeps_to_skip = @tuning.sweeps_skipped }
   (@top, @cleared, @limit, @nursery) = (top, top, top, top)

@@ -14,7 +14,11 @@ pub spec data Outline {
   nursery: Int,
   remembered: List<Size>,
   stubs: List<Stub>,
+  holes: Holes,
 }
+
+// The holes that the last collection left: the words below `end` that it didn't mark.
+pub spec data Holes { end: Size = 0, live: List<u64> = [] }
 
 pub spec fn Outline.describes(self, memory: [u8]) -> Bool {
   opaque
@@ -23,6 +27,18 @@ pub spec fn Outline.describes(self, memory: [u8]) -> Bool {
     and @has_stubs(memory)
     and @knows_links(memory)
     and @knows_nursery(memory)
+    and @avoids(memory, @holes)
+}
+
+// No object lies in a hole.
+pub spec fn Outline.avoids(self, memory: [u8], holes: Holes) -> Bool {
+  holes.end <= @nursery and holes.end % word == 0 and every object: Int {
+    every at: Int {
+      if @objects.has(object) and is_word_of(memory, object, at) and at < holes.end {
+        is_marked(holes.live, at)
+      }
+    }
+  }
 }
 
 // Each large array has a stub that holds its number, and there are no other stubs.
@@ -370,7 +386,11 @@ pub proof fn Outline.survives_promotion(self, memory: [u8]) {
 
 // Remembering another old field, or flagging another array, does no harm.
 pub proof fn Outline.survives_caution(self, memory: [u8], next: Outline, record: Int, field: Size) {
-  require @describes(memory), next.objects == @objects, next.top == @top, next.nursery == @nursery
+  require @describes(memory),
+    next.objects == @objects,
+    next.top == @top,
+    identical(next.holes, @holes),
+    next.nursery == @nursery
   require next.remembered == @remembered
     or (next.remembered == @remembered + [field]
       and @is_old(record)
@@ -455,7 +475,8 @@ pub proof fn Outline.survives_addition(self, before: [u8], after: [u8], next: Ou
     next.top <= after.size <= 1 << 56
   require next.objects == @objects.and_also(object),
     next.nursery == @nursery,
-    next.remembered == @remembered
+    next.remembered == @remembered,
+    identical(next.holes, @holes)
   require every at: Int {
     if is_field(after, object, at) { word_at(after, at) == 0 }
   }
@@ -509,7 +530,7 @@ pub proof fn Outline.survives_addition(self, before: [u8], after: [u8], next: Ou
 
 // The outline after a collection or a sweep.
 pub spec fn outline_after(moves: Moves, top: Int, stubs: [Stub]) -> Outline {
-  Outline { objects: moves.survivors(), top, nursery: top, remembered: [], stubs }
+  Outline { objects: moves.survivors(), top, nursery: top, remembered: [], stubs, holes: Holes {} }
 }
 
 // The large arrays that are left are just those whose stubs survived, with the buffers they had.
@@ -639,5 +660,41 @@ pub proof fn Outline.moves_object(
       first_word.array_size(),
       first_word.span() - word,
     )
+  }
+}
+
+pub proof fn Outline.survives_holes(self, memory: [u8], holes: Holes) {
+  require @describes(memory), @remembered == [], @avoids(memory, holes)
+  claim Outline { ..self, holes }.describes(memory)
+
+  unfold @describes(memory)
+  unfold Outline { ..self, holes }.describes(memory)
+}
+
+// Survivors stay out of holes if none of them moves into the stretch that has the holes.
+pub proof fn moves_avoid(before: [u8], after: [u8], moves: Moves, next: Outline, holes: Holes) {
+  require identical(next.objects, moves.survivors()),
+    moves.carry_headers(before, after),
+    holes.end <= next.nursery,
+    holes.end % word == 0
+  require every object: Int {
+    if moves.keeps(object) and moves.of(object) - word < holes.end { moves.of(object) == object }
+  }
+
+  require every object: Int {
+    every at: Int {
+      if moves.keeps(object) and is_word_of(before, object, at) and at < holes.end {
+        is_marked(holes.live, at)
+      }
+    }
+  }
+
+  claim next.avoids(after, holes)
+
+  moves.have_survivors()
+  prove every object: Int {
+    if next.objects.has(object) and object - word < holes.end {
+      moves.source(object) == object and end_of(after, object) == end_of(before, object)
+    }
   }
 }

@@ -23,11 +23,15 @@ import ./layout {
   Objects, are_aligned, are_apart, are_sound, end_of, is_covered, is_field, is_laid_out,
   is_nil_or_in, is_word_of,
 }
-import ./live_map { LiveMap, Ranks, bytes_per_block, is_all, is_marked }
+import ./live_map {
+  LiveMap, Ranks, bytes_per_block, fewer_live_bytes, is_all, is_marked, live_bytes,
+  live_bytes_between,
+}
 import ./marking { find_live, is_closed }
 import ./moves { Moves }
 import ./outline {
-  Object, Outline, are_numbered, follow_stubs, is_flagged, object_in, outline_after,
+  Holes, Object, Outline, are_numbered, moves_avoid, follow_stubs, is_flagged, object_in,
+  outline_after,
 }
 import ./tuning { Tuning }
 
@@ -67,10 +71,14 @@ pub type Space {
   large: LargeArrays = LargeArrays(),
   tuning: Tuning,
   objects: ProofOnly<Objects> = proof_only(Objects {}),
+  holes: ProofOnly<Holes> = proof_only(Holes {}),
 }
   // The bytes in use never exceed the capacity, even once quick allocations have reached `limit`.
   claim @top <= @limit and @limit + @gaps.last_shift + @large.extra <= @memory.size
   claim @top + @gaps.last_shift >= 0
+
+  // Only the holes that a collection left are taken off the bytes in use.
+  claim @holes.end + @gaps.last_shift >= live_bytes(@holes.live, @holes.end)
   claim @limit <= @cleared <= @memory.size
 
   // This can't be claimed of every space, since `writable` can't prove that it was given an array.
@@ -562,6 +570,7 @@ spec fn Space.outline(self) -> Outline {
     nursery: @nursery,
     remembered: @remembered,
     stubs: @large.stubs,
+    holes: @holes,
   }
 }
 

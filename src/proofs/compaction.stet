@@ -269,10 +269,14 @@ proof fn Slide.advances(
 proof fn Slide.ends(self, memory: [u8], from: Int, top: Int) {
   require @is_sound(), @has_reached(memory, from, top)
   require every at: Int { at < from or not is_marked(@blocks, at) }
-  claim @moves.fit(@memory, @objects, top) and @moves.carry(@memory, memory) and top <= @top
+  claim @moves.fit(@memory, @objects, top)
+    and @moves.carry(@memory, memory)
+    and top == live_bytes(@blocks, @top)
 
   unfold @is_sound()
   unfold @has_reached(memory, from, top)
+  @ranks.are_live_bytes(@blocks, from)
+  live_bytes_between(@blocks, from, @top)
   prove every object: Int {
     if @moves.keeps(object) {
       object <= from and @moves.of(object) % word == 0 and word <= @moves.of(object)
@@ -434,4 +438,24 @@ proof fn all_move(
 
   moves.have_survivors()
   outline.survives_moves(before, had, moves, top, after, large)
+}
+
+// No hole is ever marked, so what survives is no more than what was in use.
+proof fn survivors_were_in_use(outline: Outline, memory: [u8], blocks: [u64]) {
+  spec holes = outline.holes
+
+  require outline.describes(memory), is_closed(memory, outline.objects, blocks)
+
+  claim live_bytes(blocks, outline.top)
+    <= live_bytes(holes.live, holes.end) + outline.top - holes.end
+
+  unfold outline.describes(memory)
+  prove every at: Int {
+    if at < holes.end and is_marked(blocks, at) { is_marked(holes.live, at) }
+  } by {
+    unfold is_covered(memory, outline.objects, at)
+  }
+
+  fewer_live_bytes(blocks, holes.live, holes.end)
+  live_bytes_between(blocks, holes.end, outline.top)
 }

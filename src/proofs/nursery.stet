@@ -485,3 +485,27 @@ proof fn seeds_are_objects(outline: Outline, memory: [u8]) {
 
   unfold outline.describes(memory)
 }
+
+// The holes are all below the nursery, where nothing has moved.
+proof fn Sweep.avoids_holes(self, after: [u8], stubs: [Stub]) {
+  spec (moves, holes) = (@moves(), @outline.holes)
+  spec next = outline_after(moves, @top(), stubs)
+
+  require @is_sound(), next.describes(after), moves.carry_headers(@memory, after)
+
+  claim Outline { ..next, holes }.describes(after)
+
+  unfold @outline.describes(@memory)
+  @slides_down(@found.size)
+  prove every object: Int {
+    if moves.keeps(object) {
+      @outline.objects.has(object)
+        and (moves.of(object) == object or moves.of(object) - word >= holes.end)
+    }
+  } by {
+    @places(object)
+  }
+
+  moves_avoid(@memory, after, moves, next, holes)
+  next.survives_holes(after, holes)
+}
