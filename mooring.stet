@@ -45,8 +45,13 @@ pub unique type ScriptHeap {
   claim if @is_collection_waiting { @loans.direct_count > 0 }
 
   // The space is laid out as objects, and every handle, loan and ticket refers to one. The locks in
-  // each array's header count exactly its open loans.
-  claim are_tied(@space, @scopes, @loans, @tickets)
+  // each array's header count exactly its open loans. Together these are `are_tied`. They're kept
+  // apart because a host that writes through `writable` proves them again, and that's quicker so.
+  claim @space.is_sound()
+  claim @scopes.are_in(@space)
+    and @loans.are_in(@space)
+    and @tickets.are_in(@space)
+    and @loans.match_locks(@space)
 
   // A claim on every method has to leave out `writable`, and those that hand the heap to a closure.
   // laws.stet covers them.
@@ -54,6 +59,23 @@ pub unique type ScriptHeap {
   // A handle that's been released is refused for good, and so is a loan that has ended.
   claim every pub method except [in_scope, with_borrow, writable] {
     @revives_nothing_from(old self)
+  }
+
+  // Only closing a scope releases a handle, and only `end_borrow` ends a loan.
+  claim every pub method except [
+    in_scope,
+    with_borrow,
+    writable,
+    close_scope,
+    close_scope_passing,
+    close_scope_passing_all,
+  ] {
+    every handle: Handle {
+      if (old self).is_live(handle) { @is_live(handle) }
+    }
+  }
+  claim every pub method except [in_scope, with_borrow, writable, end_borrow] {
+    every loan: Loan { (old self).lent(loan) is none or @lent(loan) is not none }
   }
 
   // Nothing moves during a direct borrow.
@@ -190,6 +212,13 @@ fn ScriptHeap.offset(self, handle: Handle) -> Offset fails Refusal {
 
 pub fn ScriptHeap.shape(self, handle: Handle) -> Shape fails Refusal {
   claim succeeds == @is_live(handle)
+  claim if succeeds {
+    object = @object(handle)
+    match result {
+      :array(size) => not object.is_record and size == object.bytes.size
+      :record(size) => object.is_record and size == object.fields.size
+    }
+  }
 
   @space.shape(@offset(handle))
 }
@@ -374,6 +403,10 @@ inline fn ScriptHeap.writable_offset(self, loan: Loan) -> Offset? fails Refusal 
 // waiting for just this borrow, it runs now, and the queued allocations are answered.
 pub inline fn ScriptHeap.end_borrow(edit self, loan: Loan) fails Refusal {
   claim succeeds == ((old @loans).terms(loan) is not none)
+  claim every other: Loan {
+    (@lent(other) is none) == (other.is_same_as(loan) or (old self).lent(other) is none)
+  }
+
   claim @loans.terms(loan) is none
   claim if old @is_collection_waiting and @loans.direct_count == 0 { compact called }
   claim if @collections > old @collections {

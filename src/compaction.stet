@@ -62,6 +62,7 @@ pub fn Space.compact(edit self, take roots: List<Offset>) -> Forwarding {
   (@top, @cleared, @limit, @nursery) = (top, top, top, top)
   @remembered.clear()
   @objects = proof_only(forwarding.moves.survivors())
+  @headers = proof_only(@memory)
   @holes = proof_only(holes)
   forwarding
 }

@@ -275,6 +275,7 @@ fn scan(
 
     proof round.reorders(blocks, leftovers, waited, stack + queued)
     if first == end { return stack }
+    prove first & (queue_size - 1) == first % queue_size
     object = queue[first & (queue_size - 1)]
     first += 1
     prove object == queued[0] and (stack + queued).has(object)

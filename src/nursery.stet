@@ -132,6 +132,7 @@ pub fn Space.sweep(edit self, take roots: List<Offset>) -> ProofOnly<Moves> {
   (@top, @cleared, @limit, @nursery) = (top, top, top, top)
   @remembered.clear()
   @objects = proof_only(plan.moves().survivors())
+  @headers = proof_only(@memory)
   proof_only(plan.moves())
 }
 

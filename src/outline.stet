@@ -236,22 +236,34 @@ pub proof fn Outline.survives_pixels(self, before: [u8], after: [u8], start: Int
   @survives(before, after)
 }
 
-// The same, for a proof that only asks about a header.
-pub proof fn Outline.keeps_header(
+// Whether each object has the header in `memory` that it has in `headers`.
+pub spec fn Outline.has_headers(self, memory: [u8], headers: [u8]) -> Bool {
+  opaque
+
+  claim result == every object: Int {
+    if @objects.has(object) { header_at(memory, object) == header_at(headers, object) }
+  }
+
+  every object: Int {
+    if @objects.has(object) { header_at(memory, object) == header_at(headers, object) }
+  }
+}
+
+pub proof fn Outline.keeps_headers(
   self,
   before: [u8],
   after: [u8],
   start: Int,
   end: Int,
-  object: Int,
+  headers: [u8],
 ) {
-  about @has_pixels(before, start, end), @objects.has(object), header_at(after, object)
+  about @has_pixels(before, start, end), @has_headers(after, headers)
 
   require @has_pixels(before, start, end),
-    @objects.has(object),
+    @has_headers(before, headers),
     same_outside(before, after, start, end)
 
-  claim header_at(after, object) == header_at(before, object)
+  claim @has_headers(after, headers)
 
   @survives_pixels(before, after, start, end)
 }
