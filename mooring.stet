@@ -7,7 +7,7 @@
 
 pub module
 
-part proofs/heap, proofs/terms
+part terms, proofs/heap
 
 import ./src/header
 import ./src/loans { Loans }
@@ -689,27 +689,7 @@ fn release_unheld(edit objects: Space, handles: Scopes, borrows: Loans, queue: T
   }
 
   objects.release_unheld(all_roots(handles, borrows, queue))
-  prove every handle: Handle {
-    every path: List<Size> {
-      if handles.get(handle) is some(object) {
-        objects.sight(object, path) == (old objects).sight(object, path)
-      }
-    }
-  } by {
-    if handles.get(handle) is some(object) { space.looks_alike(old objects, objects, object, path) }
-  }
-
-  prove every ticket: Ticket {
-    every path: List<Size> {
-      if queue.progress(ticket) is some(:granted(object)) {
-        objects.sight(object, path) == (old objects).sight(object, path)
-      }
-    }
-  } by {
-    if queue.progress(ticket) is some(:granted(object)) {
-      space.looks_alike(old objects, objects, object, path)
-    }
-  }
+  proof keeps_all_reached(old objects, objects, handles, queue)
 }
 
 fn all_roots(handles: Scopes, borrows: Loans, queue: Tickets) -> List<Offset> {

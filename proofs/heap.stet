@@ -80,3 +80,47 @@ internal proof fn ScriptHeap.paints(self, before: ScriptHeap, loan: Loan) {
     space.keeps_unpainted(before.space, @space, terms.array)
   }
 }
+
+// A script can't tell that an array was released, if no root or field refers to it.
+proof fn keeps_all_reached(was: Space, objects: Space, handles: Scopes, queue: Tickets) {
+  require was.is_sound(), handles.are_in(was), queue.are_in(was), objects.is_unmoved_from(was)
+  require every object: Int {
+    if was.has(object) and was.is_linked(object) { objects.object(object) == was.object(object) }
+  }
+
+  require every handle: Handle {
+    if handles.get(handle) is some(object) and object != nil {
+      objects.object(object) == was.object(object)
+    }
+  }
+
+  require every ticket: Ticket {
+    if queue.progress(ticket) is some(:granted(object)) {
+      objects.object(object) == was.object(object)
+    }
+  }
+
+  claim keeps_handles(was, handles, objects, handles) and keeps_answers(was, queue, objects, queue)
+
+  prove every handle: Handle {
+    every path: List<Size> {
+      if handles.get(handle) is some(object) {
+        objects.sight(object, path) == was.sight(object, path)
+      }
+    }
+  } by {
+    if handles.get(handle) is some(object) { space.looks_alike(was, objects, object, path) }
+  }
+
+  prove every ticket: Ticket {
+    every path: List<Size> {
+      if queue.progress(ticket) is some(:granted(object)) {
+        objects.sight(object, path) == was.sight(object, path)
+      }
+    }
+  } by {
+    if queue.progress(ticket) is some(:granted(object)) {
+      space.looks_alike(was, objects, object, path)
+    }
+  }
+}
