@@ -501,6 +501,9 @@ pub inline fn ScriptHeap.allocate(edit self, shape: Shape) -> Allocation fails R
 // `must_wait`, and doesn't ask for a collection.
 pub inline fn ScriptHeap.allocate_now(edit self, shape: Shape) -> Handle fails Refusal {
   claim if succeeds { @is_live(result) and is_blank(@object(result), shape) }
+  claim if succeeds and @collections == old @collections {
+    @used() == (old self).used() + shape.footprint()
+  }
 
   @scopes.hold(@space.allocate_quickly(shape) else @collect_and_place(shape))
 }
@@ -520,6 +523,7 @@ fn ScriptHeap.place(edit self, shape: Shape) -> Offset fails Refusal {
   }
 
   claim succeeds == (shape.footprint() <= @capacity() - (old self).used())
+  claim @used() == (old self).used() + if succeeds { shape.footprint() } else { 0 }
   claim keeps_handles(old @space, old @scopes, @space, @scopes)
     and keeps_loans(old @space, old @loans, @space, @loans)
   claim keeps_answers(old @space, old @tickets, @space, @tickets) and @keeps_tickets(old self)
@@ -680,6 +684,7 @@ fn sweep(edit objects: Space, edit handles: Scopes, edit borrows: Loans, edit qu
 fn release_unheld(edit objects: Space, handles: Scopes, borrows: Loans, queue: Tickets) {
   proved require are_tied(objects, handles, borrows, queue)
   claim are_tied(objects, handles, borrows, queue) and objects.is_unmoved_from(old objects)
+  claim objects.used() == (old objects).used()
   claim keeps_handles(old objects, handles, objects, handles)
     and keeps_answers(old objects, queue, objects, queue)
   claim every loan: Loan {
