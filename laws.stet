@@ -45,8 +45,8 @@ pub fn address_after(
 pub fn make_calls(edit heap: ScriptHeap, calls: [Call]) fails Refusal {
   claim heap.keeps_rules(old heap)
 
-  proof heap.keeps_own_rules()
   for call in calls {
+    // Each call keeps the rules, and so do two stretches of calls in a row.
     invariant heap.keeps_rules(old heap)
 
     spec before = heap

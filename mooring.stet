@@ -641,11 +641,8 @@ fn compact(edit objects: Space, edit handles: Scopes, edit borrows: Loans, edit 
     borrows,
     queue,
   )
-  spec moved = objects
   borrows.shrink()
-  prove are_tied(objects, handles, borrows, queue)
   queue.answer_all(edit objects)
-  proof keeps_all_held(moved, objects, handles)
 }
 
 fn sweep(edit objects: Space, edit handles: Scopes, edit borrows: Loans, edit queue: Tickets) {

@@ -42,31 +42,9 @@ proof fn all_follow(
   }
 }
 
-proof fn keeps_all_held(was: Space, objects: Space, handles: Scopes) {
-  require was.is_sound(),
-    handles.are_in(was),
-    objects.is_unmoved_from(was),
-    objects.has_same_objects(was)
-  claim keeps_handles(was, handles, objects, handles)
-}
-
-internal proof fn ScriptHeap.keeps_own_rules(self) { claim @keeps_rules(self) }
-
 internal proof fn ScriptHeap.keeps_rules_across(self, middle: ScriptHeap, first: ScriptHeap) {
   require @keeps_rules(middle), middle.keeps_rules(first)
   claim @keeps_rules(first)
-
-  prove every handle: Handle {
-    if first.is_live(handle) and @is_live(handle) {
-      not middle.scopes.has_released(handle) and middle.is_live(handle)
-    }
-  }
-
-  prove every loan: Loan {
-    if first.is_direct(loan) and @loans.terms(loan) is not none {
-      not middle.loans.has_ended(loan) and middle.loans.terms(loan) is not none
-    }
-  }
 }
 
 internal proof fn ScriptHeap.paints(self, before: ScriptHeap, loan: Loan) {
@@ -110,17 +88,5 @@ proof fn keeps_all_reached(was: Space, objects: Space, handles: Scopes, queue: T
     }
   } by {
     if handles.get(handle) is some(object) { space.looks_alike(was, objects, object, path) }
-  }
-
-  prove every ticket: Ticket {
-    every path: List<Size> {
-      if queue.progress(ticket) is some(:granted(object)) {
-        objects.sight(object, path) == was.sight(object, path)
-      }
-    }
-  } by {
-    if queue.progress(ticket) is some(:granted(object)) {
-      space.looks_alike(was, objects, object, path)
-    }
   }
 }

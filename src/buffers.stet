@@ -117,10 +117,6 @@ fn sparse_copy(contents: [u8]) -> List<u8> {
 
   var buffer = List.filled(contents.size, u8(0))
   buffer.parallel_chunks(share_size, (start, edit share) => {
-    invariant every i in 0..buffer.size {
-      buffer[i] == if i < start { contents[i] } else { 0 }
-    }
-
     copy_nonzero_pages(contents[start..start + share.size], edit share)
   })
 
@@ -132,12 +128,6 @@ simd fn copy_nonzero_pages(from: [u8], edit to: [u8]) {
   claim if is_zero(old to) { to == from }
 
   for start in 0..from.size by page_size {
-    invariant if is_zero(old to) {
-      every i in 0..to.size {
-        to[i] == if i < start { from[i] } else { 0 }
-      }
-    }
-
     end = min(start + page_size, from.size)
     var bits: u8 = 0
     for at, byte in from[start..end] {

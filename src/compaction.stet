@@ -27,13 +27,11 @@ pub fn Space.compact(edit self, take roots: List<Offset>) -> Forwarding {
   claim @used() <= (old self).used()
 
   spec outline = @outline()
-  proof outline.is_laid_out(@memory)
   live = find_live(@memory, @top, roots, @tuning.crowd, @objects)
   @large.retain(live)
   spec kept = @large
   (top, forwarding) = move_survivors(edit @memory, edit @gaps, live, @top, @large.extra, @objects)
   spec moved = @memory
-  proof moves_keep_order(old @memory, @objects, top, forwarding.moves)
   @large.forward(0, stub => forwarding.new_offset(stub), forwarding.moves)
   renumber(edit @memory, @large)
   proof stubs_follow(old @large, kept, @large, live.blocks, forwarding.moves)
@@ -104,7 +102,6 @@ fn move_survivors(
   ranks = live.ranks()
   spec plan = Slide.of(memory, top, objects, live.blocks, ranks)
   proof slide_is_sound(memory, top, objects, live.blocks, ranks)
-  proof unfold plan.is_sound()
   end = slide(edit memory, live, ranks, proof_only(plan))
   (end, Forwarding { ranks, moves: proof_only(plan.moves) })
 }
@@ -113,12 +110,7 @@ fn renumber(edit memory: [u8], large: LargeArrays) {
   proved require every stub in large.stubs { stub.offset % word == 0 }
   claim are_numbered(memory, large.stubs) and same_but_stubs(old memory, memory, large.stubs)
 
-  for number in 0..large.count() {
-    invariant are_numbered(memory, large.stubs[..number])
-      and same_but_stubs(old memory, memory, large.stubs)
-
-    store_word(edit memory, large.stub(number), u64(number))
-  }
+  for number in 0..large.count() { store_word(edit memory, large.stub(number), u64(number)) }
 }
 
 // Sliding rewrites every field, so it's put off until the holes outweigh what's live. The holes
@@ -135,7 +127,6 @@ fn leave_holes(edit gaps: Gaps, live: LiveMap) -> Size {
   var from = 0, address = 0
   while live.next_run(from) is some((start, end)) {
     invariant address == from + gaps.last_shift and address == live_bytes(live.blocks, from)
-    invariant from % word == 0 and (from == 0 or is_marked(live.blocks, from - word))
 
     proof {
       live_bytes_between(live.blocks, from, start)
@@ -161,10 +152,9 @@ fn slide(edit memory: [u8], live: LiveMap, ranks: Ranks, plan: ProofOnly<Slide>)
     and result == live_bytes(plan.blocks, plan.top)
 
   var from = 0, top = 0
-  proof plan.begins()
   while live.next_run(from) is some((start, end)) {
+    // The survivors below `from` have arrived, and nothing above it has been overwritten.
     invariant plan.has_reached(memory, from, top)
-    invariant from % word == 0
 
     spec was = memory
     proof plan.has_run(memory, from, top, start, end)

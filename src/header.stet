@@ -204,8 +204,6 @@ pub spec fn Header.span(self) -> Int {
 pub proof fn same_word(a: [u8], i: Int, b: [u8], j: Int) {
   require 0 <= i <= a.size - word, 0 <= j <= b.size - word
   claim (word_at(a, i) == word_at(b, j)) == (a[i..i + word] == b[j..j + word])
-
-  loads_same(a, i, b, j)
 }
 
 pub spec fn same_outside(before: [u8], after: [u8], start: Int, end: Int) -> Bool {
@@ -230,5 +228,4 @@ pub inline fn store_word(edit memory: [u8], at: Int, value: u64) {
     and same_words_outside(old memory, memory, at, at + word)
 
   memory.store_le64(at, value)
-  proof words_stay(old memory, memory, at, at + word)
 }

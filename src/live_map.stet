@@ -133,7 +133,6 @@ pub fn LiveMap.ranks(self) -> Ranks {
   var blocks = List<RankedBlock>(), live_below = 0
   blocks.reserve(@blocks.size)
   for done, bits in @blocks {
-    invariant blocks.size == done and Ranks { blocks }.count(@blocks[..done])
     invariant live_below
       == if done == 0 {
         0

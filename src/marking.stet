@@ -55,7 +55,7 @@ pub fn find_live(
 
   var live = LiveMap(top), pending = roots
   while not pending.is_empty() {
-    invariant top < live.blocks.size * bytes_per_block
+    // Once nothing is pending, this says that all that's reachable is marked.
     invariant is_between_rounds(memory, objects, live.blocks, pending)
     invariant every root in old roots { is_found(live.blocks, pending, root) }
 
@@ -154,18 +154,11 @@ fn mark_region(
 
   region = Region { base, size: blocks.size * bytes_per_block }
   var leftovers = Leftovers {}, stack = List<Int>()
-  proof round.begins(leftovers)
   for from in 0..roots.size by batch_size {
-    invariant round.is_under_way(blocks, leftovers, stack)
-    invariant every i in 0..from {
-      if region.has(roots[i]) { round.marks(blocks, roots[i] - word) }
-    }
-
     // Which region a root is in is hard to predict, so this has no branch.
     var inside = [0; batch_size], count = 0
     batch = roots[from..min(from + batch_size, roots.size)]
     for done, root in batch {
-      invariant 0 <= count <= done
       invariant inside[..count] == batch[..done].filter(each => region.has(each))
 
       inside[count] = root
@@ -173,7 +166,6 @@ fn mark_region(
     }
 
     for done, root in inside[..count] {
-      invariant round.is_under_way(blocks, leftovers, stack)
       invariant every i in 0..from {
         if region.has(roots[i]) { round.marks(blocks, roots[i] - word) }
       }
@@ -195,14 +187,7 @@ fn mark_region(
   }
 
   spec (was, had, waiting) = (blocks, leftovers, stack)
-  proof round.has_waiting(blocks, leftovers, stack)
-  for done, object in stack {
-    invariant every at: Int {
-      is_marked(blocks, at) == (is_marked(was, at) and not stack[..done].has(at + base + word))
-    }
-
-    unmark_one(edit blocks, region.position(object))
-  }
+  for object in stack { unmark_one(edit blocks, region.position(object)) }
 
   leftovers.objects.append(stack)
   proof round.ends(was, blocks, had, leftovers, waiting, roots)
@@ -253,18 +238,13 @@ fn scan(
   var queue = [0; queue_size], first = 0, end = 0, handed_on = [0; memo_size]
   spec var queued: List<Int> = []
   loop {
+    // Each newly marked object has been visited, or is on the stack or in the queue.
     invariant round.is_under_way(blocks, leftovers, stack + queued)
     invariant is_queue(queue, first, end, queued)
-    invariant every at: Int {
-      if is_marked(old blocks, at) { is_marked(blocks, at) }
-    }
-
-    invariant every memo in handed_on { memo == 0 or leftovers.objects.has(memo) }
 
     spec waited = stack + queued
     while end - first < queue_size and stack.size < stop_at and stack.pop() is some(object) {
       invariant is_permutation(waited, stack + queued)
-      invariant is_queue(queue, first, end, queued)
 
       memory.prefetch(object - word)
       memory.prefetch(object + word)

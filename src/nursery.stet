@@ -152,10 +152,8 @@ fn find_survivors(
     and every object in survivors.objects { objects.has(object) }
   claim survivors.have_scanned(memory, survivors.objects.size, result)
 
-  for done, root in roots {
+  for root in roots {
     invariant survivors.base == old survivors.base
-    invariant (every i in 0..done { survivors.spares(roots[i]) })
-      and every each in survivors.objects { objects.has(each) }
 
     survivors.add(root)
   }
@@ -170,11 +168,8 @@ fn find_survivors(
 
     object = copy found
     for field in object..object + Header.of(memory, object).fields_size() by word {
-      invariant survivors.base == old survivors.base
-        and survivors.have_scanned(memory, scanned, has_links)
       invariant (every root in roots { survivors.spares(root) })
         and every each in survivors.objects { objects.has(each) }
-      invariant survivors.objects.get(scanned) == object
       invariant every at: Int {
         if is_field(memory, object, at) and at < field {
           word_at(memory, at) <= survivors.base
@@ -218,10 +213,6 @@ fn slide_survivors(
   var top = base
   for done, object in survivors.objects {
     invariant top == plan.top_after(done) and plan.has_copied(memory, done)
-    invariant survivors.moved_to.size == old survivors.moved_to.size
-    invariant every position, to in survivors.moved_to {
-      (to == 0) == ((old survivors.moved_to)[position] == 0)
-    }
 
     invariant every i in 0..done {
       base + Int(survivors.moved_to[(plan.found[i] - base) / word]) * word
@@ -231,7 +222,6 @@ fn slide_survivors(
     proof {
       plan.slides_down(done)
       plan.slides_down(done + 1)
-      plan.finds_header(memory, done)
     }
 
     spec was = memory
@@ -239,10 +229,7 @@ fn slide_survivors(
     survivors.moved_to[(object - base) >> 3] = u16(((top - base) >> 3) + 1)
     gaps.shift_from(top, shift + start - top)
     move_down(edit memory, start, top, size)
-    proof {
-      plan.outline.locates(plan.memory, object)
-      plan.copies(was, memory, done, object)
-    }
+    proof { plan.copies(was, memory, done, object) }
 
     top += size
   }
@@ -269,8 +256,6 @@ fn forward_remembered(
   claim plan.has_updated(old memory, memory, fields.size)
 
   for done, field in fields {
-    invariant plan.has_updated(old memory, memory, done)
-
     store_word(edit memory, field, u64(survivors.new_offset(targets[done])))
   }
 }
@@ -283,14 +268,6 @@ fn Space.remember(edit self, field: Size, record: ProofOnly<Offset>) {
     and @nursery >= old @nursery
 
   @remembered.push(field)
-  proof {
-    (old self).outline().survives_caution(
-      @memory,
-      Outline { ..(old self).outline(), remembered: @remembered },
-      record,
-      field,
-    )
-  }
 
   // A host can set fields for ever without allocating, and no sweep would empty the list.
   if @remembered.size > @tuning.nursery / word { @promote_nursery() }
@@ -302,7 +279,6 @@ fn Space.promote_nursery(edit self) {
   claim identical(self, Space { ..old self, nursery: @top, remembered: [] })
     and @nursery >= old @nursery
 
-  proof { @outline().survives_promotion(@memory) }
   @nursery = @top
   @remembered.clear()
 }

@@ -163,8 +163,6 @@ pub spec fn Outline.has_headers(self, memory: [u8], headers: [u8]) -> Bool {
   }
 }
 
-pub spec fn Outline.promoted(self) -> Outline { Outline { ..self, nursery: @top, remembered: [] } }
-
 // The outline after a collection or a sweep.
 pub spec fn outline_after(moves: Moves, top: Int, stubs: [Stub]) -> Outline {
   Outline { objects: moves.survivors(), top, nursery: top, remembered: [], stubs, holes: Holes {} }

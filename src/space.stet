@@ -223,7 +223,6 @@ fn Space.make_room(edit self, bytes: Size) {
   if @cleared < @top + bytes {
     end = min(@top + bytes + @tuning.nursery, full)
     @memory[@cleared..end].fill(0)
-    proof words_stay(old @memory, @memory, @cleared, end)
     proof {
       (old self).outline().survives_above(old @memory, @memory, @large, @cleared, end)
     }
@@ -323,9 +322,7 @@ inline fn Space.note_link(edit self, target: Offset) {
   claim is_flagged(@large.stubs, target) and identical(self, Space { ..old self, large: @large })
   claim @is_unmoved_from(old self) and @has_same_objects(old self)
 
-  proof { (old self).outline().is_laid_out(@memory) }
   if target != nil and @is_large(target) {
-    proof { @outline().locates(@memory, target) }
     @large.note_link(@number(target))
     proof flags((old self).outline(), @memory, old @large, @large)
   }
@@ -345,15 +342,6 @@ inline fn move_down(edit memory: [u8], from: Int, to: Int, size: Int) {
     memory.copy32(from, to)  // What it copies past their end lands on garbage.
   } else if from != to {
     memory.copy_items(from, to, size)
-  }
-
-  proof words_stay(old memory, memory, to, from + size)
-  prove every at: Int {
-    if from <= at <= from + size - word {
-      word_at(memory, at - from + to) == word_at(old memory, at)
-    }
-  } by {
-    if from <= at <= from + size - word { same_word(memory, at - from + to, old memory, at) }
   }
 }
 
@@ -378,12 +366,10 @@ inline fn forward_fields(
   while object <= end {
     invariant object == end + word or (start < object <= end and run.objects.has(object))
     invariant run.is_forwarded(memory, object - word) and run.is_untouched(memory, object - word)
-    invariant same_words_outside(old memory, memory, start, end)
 
     first_word = Header.of(memory, object)
     for field in object..object + first_word.fields_size() by word {
       invariant run.is_forwarded(memory, field) and run.is_untouched(memory, field)
-      invariant same_words_outside(old memory, memory, start, end)
 
       prove is_field(run.memory, object, field)
       store_word(edit memory, field, u64(new_offset(load_offset(memory, field))))
@@ -421,7 +407,6 @@ inline fn Space.end_of_small(self, array: Offset) -> Int {
       and @outline().has_pixels(@memory, array, result)
   }
 
-  proof if @is_sound() and @has(array) { @outline().locates(@memory, array) }
   array + @header(array).bytes_size()
 }
 

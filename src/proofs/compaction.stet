@@ -99,21 +99,12 @@ proof fn slide_is_sound(memory: [u8], top: Size, objects: Objects, blocks: [u64]
         and ranks.below(object) == ranks.below(object - word) + word
     }
   } by {
-    if is_live(objects, blocks, object) {
-      ranks.between(blocks, 0, object - word)
-      ranks.between(blocks, object - word, object)
-    }
+    if is_live(objects, blocks, object) { ranks.between(blocks, 0, object - word) }
   }
 
   prove every object: Int {
     plan.moves.of(object) == if is_live(objects, blocks, object) { ranks.below(object) } else { 0 }
   }
-
-  prove every at: Int {
-    if is_marked(blocks, at) { 0 <= at < top }
-  }
-
-  unfold plan.is_sound()
 }
 
 spec fn Slide.run(self, start: Int, end: Int) -> Run {
@@ -144,13 +135,6 @@ spec fn Slide.has_reached(self, memory: [u8], from: Int, top: Int) -> Bool {
     }
 }
 
-proof fn Slide.begins(self) {
-  require @is_sound()
-  claim @has_reached(@memory, 0, 0)
-
-  unfold @is_sound()
-}
-
 spec fn Slide.is_next_run(self, from: Int, start: Int, end: Int) -> Bool {
   from <= start < end
     and start % word == 0
@@ -167,16 +151,6 @@ proof fn Slide.is_header(self, at: Int) {
     or not is_marked(@blocks, at - word)
     or any object: Int { @objects.has(object) and end_of(@memory, object) == at }
   claim @moves.keeps(at + word)
-
-  unfold @is_sound()
-  unfold is_covered(@memory, @objects, at)
-  prove every object: Int {
-    if @objects.has(object) and is_word_of(@memory, object, at) { object == at + word }
-  } by {
-    prove if @objects.has(object) and is_word_of(@memory, object, at) and object <= at {
-      is_word_of(@memory, object, at - word)
-    }
-  }
 }
 
 proof fn Slide.has_run(self, memory: [u8], from: Int, top: Int, start: Int, end: Int) {
@@ -193,10 +167,8 @@ proof fn Slide.has_run(self, memory: [u8], from: Int, top: Int, start: Int, end:
     }
   }
 
-  unfold @is_sound()
-  unfold @has_reached(memory, from, top)
   prove is_marked(@blocks, start) and is_marked(@blocks, end - word)
-  prove start == 0 or not is_marked(@blocks, start - word)
+
   @is_header(start)
   prove every object: Int {
     if @run(start, end).has(object) { @moves.keeps(object) and end_of(@memory, object) <= end }
@@ -238,9 +210,6 @@ proof fn Slide.advances(
   claim @has_reached(memory, end, top + end - start)
 
   @has_run(was, from, top, start, end)
-  unfold @is_sound()
-  unfold @has_reached(was, from, top)
-  unfold @has_reached(memory, end, top + end - start)
   @ranks.between(@blocks, from, start)
   @ranks.between(@blocks, start, end)
   prove every object: Int {
@@ -256,14 +225,6 @@ proof fn Slide.advances(
       }
     }
   }
-
-  prove every object: Int {
-    every at: Int {
-      if @moves.keeps(object) and from < object <= end and is_word_of(@memory, object, at) {
-        @moves.carry_word(@memory, memory, object, at)
-      }
-    }
-  }
 }
 
 proof fn Slide.ends(self, memory: [u8], from: Int, top: Int) {
@@ -274,7 +235,6 @@ proof fn Slide.ends(self, memory: [u8], from: Int, top: Int) {
     and top == live_bytes(@blocks, @top)
 
   unfold @is_sound()
-  unfold @has_reached(memory, from, top)
   @ranks.are_live_bytes(@blocks, from)
   live_bytes_between(@blocks, from, @top)
   prove every object: Int {
@@ -321,11 +281,6 @@ proof fn staying_is_safe(memory: [u8], top: Size, objects: Objects, blocks: [u64
 
   claim moves.fit(memory, objects, new_top) and moves.carry(memory, memory)
 
-  unfold staying(top, objects, blocks)
-  prove every object: Int {
-    moves.of(object) == if is_live(objects, blocks, object) { object } else { 0 }
-  }
-
   unfold is_covered(memory, objects, new_top - word)
   prove new_top <= top
   prove every object: Int {
@@ -340,11 +295,6 @@ spec fn ends_at(blocks: [u64], top: Int) -> Bool {
   top % word == 0
     and (top == 0 or is_marked(blocks, top - word))
     and every at: Int { at < top or not is_marked(blocks, at) }
-}
-
-proof fn moves_keep_order(memory: [u8], objects: Objects, top: Int, moves: Moves) {
-  require moves.fit(memory, objects, top)
-  claim moves.keep_order()
 }
 
 spec fn same_but_stubs(before: [u8], after: [u8], stubs: [Stub]) -> Bool {
@@ -400,8 +350,6 @@ proof fn numbers_are_harmless(
         }
       }
     }
-  } by {
-    cases object < stub.offset, stub.offset < object
   }
 }
 
@@ -426,7 +374,6 @@ proof fn all_move(
         and every target in was.fields { moves.spares(target) }
     }
   } by {
-    moves.have_survivors()
     if moves.keeps(object) {
       outline.moves_object(before, had, moves, top, after, large, object)
     }
@@ -436,7 +383,6 @@ proof fn all_move(
     if moves.survivors().has(object) { object <= top and moves.of(moves.source(object)) == object }
   }
 
-  moves.have_survivors()
   outline.survives_moves(before, had, moves, top, after, large)
 }
 
@@ -448,13 +394,6 @@ proof fn survivors_were_in_use(outline: Outline, memory: [u8], blocks: [u64]) {
 
   claim live_bytes(blocks, outline.top)
     <= live_bytes(holes.live, holes.end) + outline.top - holes.end
-
-  unfold outline.describes(memory)
-  prove every at: Int {
-    if at < holes.end and is_marked(blocks, at) { is_marked(holes.live, at) }
-  } by {
-    unfold is_covered(memory, outline.objects, at)
-  }
 
   fewer_live_bytes(blocks, holes.live, holes.end)
   live_bytes_between(blocks, holes.end, outline.top)

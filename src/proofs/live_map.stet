@@ -15,13 +15,8 @@ proof fn Ranks.step(self, blocks: [u64], at: Int) {
   require @count(blocks), 0 <= at, at + word < blocks.size * bytes_per_block, at % word == 0
   claim @below(at + word) == @below(at) + if is_marked(blocks, at) { word } else { 0 }
 
-  unfold @count(blocks)
-  unfold @below(at)
-  unfold @below(at + word)
-  unfold is_marked(blocks, at)
   next_bit(blocks[at / bytes_per_block], at / word % 64)
   next_bit(blocks[(at + word) / bytes_per_block], 0)
-  cases at / word % 64 == 63
 }
 
 pub proof fn Ranks.start(self, blocks: [u64]) {
@@ -78,9 +73,7 @@ pub proof fn Ranks.are_live_bytes(self, blocks: [u64], end: Int) {
   decreases end
   claim @below(end) == live_bytes(blocks, end)
 
-  if end == 0 {
-    @start(blocks)
-  } else {
+  if end == 0 {} else {
     @are_live_bytes(blocks, end - word)
     @step(blocks, end - word)
   }

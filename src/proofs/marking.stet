@@ -170,11 +170,7 @@ proof fn Round.finds(
 
   claim @is_under_way(blocks, leftovers, waiting)
 
-  unfold @is_under_way(was, leftovers, waited)
-  unfold @is_under_way(blocks, leftovers, waiting)
   prove is_word_of(@memory, object, object - word)
-  prove every other in waited { @adds(blocks, other - word) }
-  prove is_covered(@memory, @objects, object - word)
   prove @marks_only_found(blocks, leftovers.objects)
   prove @has_visited(blocks, leftovers, waiting)
 }
@@ -194,9 +190,6 @@ proof fn Round.fills(
 
   unfold @is_under_way(was, leftovers, waiting)
   unfold @is_under_way(blocks, leftovers, waiting)
-  prove every at: Int {
-    if is_word_of(@memory, object, at) { is_covered(@memory, @objects, at) }
-  }
 
   prove @marks_only_found(blocks, leftovers.objects)
   prove @has_visited(blocks, leftovers, waiting)
@@ -219,9 +212,6 @@ proof fn Round.overhangs(
   claim @is_under_way(blocks, leftovers, waiting)
 
   unfold @is_under_way(blocks, was, waiting)
-  unfold @is_under_way(blocks, leftovers, waiting)
-  unfold is_marked(blocks, object - word - @base)
-  prove was.overhang == (0, 0) or was.overhang == leftovers.overhang
 }
 
 proof fn Round.hands_on(
@@ -235,9 +225,6 @@ proof fn Round.hands_on(
   require @is_under_way(blocks, was, waiting), @objects.has(object)
   require leftovers.objects == was.objects + [object], leftovers.overhang == was.overhang
   claim @is_under_way(blocks, leftovers, waiting)
-
-  unfold @is_under_way(blocks, was, waiting)
-  unfold @is_under_way(blocks, leftovers, waiting)
 }
 
 // An object can stop waiting once it has been visited.
@@ -260,25 +247,12 @@ proof fn Round.finishes(
   require every other in waiting { waited.has(other) }
   require every other in waited { other == object or waiting.has(other) }
   claim @is_under_way(blocks, leftovers, waiting)
-
-  unfold @is_under_way(blocks, leftovers, waited)
-  unfold @is_under_way(blocks, leftovers, waiting)
 }
 
 proof fn Round.reorders(self, blocks: [u64], leftovers: Leftovers, waited: [Int], waiting: [Int]) {
   require @is_under_way(blocks, leftovers, waited)
   require is_permutation(waited, waiting)
   claim @is_under_way(blocks, leftovers, waiting)
-
-  unfold @is_under_way(blocks, leftovers, waited)
-  unfold @is_under_way(blocks, leftovers, waiting)
-}
-
-proof fn Round.begins(self, leftovers: Leftovers) {
-  require leftovers.objects == [], leftovers.overhang == (0, 0)
-  claim @is_under_way(@before, leftovers, [])
-
-  unfold @is_under_way(@before, leftovers, [])
 }
 
 proof fn Round.ends(
@@ -304,7 +278,6 @@ proof fn Round.ends(
   claim @is_finished(blocks, leftovers, roots)
 
   unfold @is_under_way(was, had, waiting)
-  unfold @is_finished(blocks, leftovers, roots)
   prove every object: Int {
     if @has_found(was, had.objects, object) { @has_found(blocks, leftovers.objects, object) }
   }
@@ -315,8 +288,6 @@ proof fn Round.ends(
 proof fn Round.has_waiting(self, blocks: [u64], leftovers: Leftovers, waiting: [Int]) {
   require @is_under_way(blocks, leftovers, waiting)
   claim every object in waiting { @objects.has(object) }
-
-  unfold @is_under_way(blocks, leftovers, waiting)
 }
 
 spec fn is_queue(queue: [Int], first: Int, end: Int, queued: [Int]) -> Bool {
@@ -535,8 +506,6 @@ proof fn Rounds.word_advances(self, blocks: [u64], pending: [Int], at: Int) {
 
   region = region_of(@bounds, at, regions - 1)
   @region_advances(@bounds[region], @bounds[region + 1], @leftovers[region], blocks, pending, at)
-  unfold is_marked(@before, at)
-  unfold is_marked(@marked, at)
   prove every i in 0..regions {
     if overhangs(@leftovers[i], at) { @explain(blocks, pending, at) }
   } by {
@@ -548,12 +517,6 @@ proof fn Rounds.advance(self, blocks: [u64], pending: [Int]) {
   require @have_finished(), @have_merged(regions, blocks, pending)
   claim has_advanced(@memory, @objects, @before, @roots, blocks, pending)
 
-  prove every i in 0..regions {
-    every object in @leftovers[i].objects { @objects.has(object) }
-  } by {
-    @region_advances(@bounds[i], @bounds[i + 1], @leftovers[i], blocks, pending, 0)
-  }
-
   prove every object in pending { @objects.has(object) } by { prove pending.has(object) }
   prove every at: Int {
     if is_marked(blocks, at) { is_marked(@before, at) or @explain(blocks, pending, at) }
@@ -563,8 +526,6 @@ proof fn Rounds.advance(self, blocks: [u64], pending: [Int]) {
 
   prove every at: Int {
     if is_marked(@before, at) { is_marked(blocks, at) }
-  } by {
-    @word_advances(blocks, pending, at)
   }
 
   prove every object: Int {

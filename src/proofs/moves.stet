@@ -19,38 +19,12 @@ pub proof fn Moves.keep_apart(self, before: [u8], objects: Objects, after: [u8],
   claim are_aligned(after, @survivors())
     and are_apart(after, @survivors())
     and are_below(after, top, @survivors())
-
-  @have_survivors()
-  prove every object: Int {
-    if @survivors().has(object) {
-      header_at(after, object) == header_at(before, @source(object))
-        and end_of(after, object) == @new_end(before, @source(object))
-    }
-  }
-
-  prove are_aligned(after, @survivors())
-  prove every first: Int {
-    every second: Int {
-      if @survivors().has(first) and @survivors().has(second) and first < second {
-        end_of(after, first) <= second - word
-      }
-    }
-  } by {
-    cases @source(first) < @source(second), @source(second) < @source(first)
-  }
 }
 
 pub proof fn Moves.keep_layout(self, before: [u8], objects: Objects, after: [u8], top: Int) {
   require are_aligned(before, objects), @fit(before, objects, top), @carry(before, after)
   claim @carry_headers(before, after) and is_laid_out(after, top, @survivors())
 
-  prove every object: Int {
-    if @keeps(object) { header_at(after, @of(object)) == header_at(before, object) }
-  } by {
-    prove if @keeps(object) { @carry_word(before, after, object, object - word) }
-  }
-
-  @keep_apart(before, objects, after, top)
   @have_survivors()
   prove every object: Int {
     every at: Int {

@@ -62,7 +62,6 @@ proof fn Sweep.slides_down(self, count: Int) {
 
   claim every earlier in 0..=count { @top_after(earlier) <= @top_after(count) }
 
-  unfold @outline.describes(@memory)
   if count > 0 { @slides_down(count - 1) }
 }
 
@@ -81,15 +80,6 @@ spec fn Sweep.has_copied(self, memory: [u8], count: Int) -> Bool {
     }
 }
 
-proof fn Sweep.finds_header(self, memory: [u8], count: Int) {
-  require @is_sound(), 0 <= count < @found.size, @has_copied(memory, count)
-  claim header_at(memory, @found[count]) == header_at(@memory, @found[count])
-    and memory.size == @memory.size
-
-  @slides_down(count)
-  unfold @has_copied(memory, count)
-}
-
 proof fn Sweep.copies(self, was: [u8], memory: [u8], count: Int, object: Int) {
   require @is_sound(), 0 <= count < @found.size, object == @found[count], @has_copied(was, count)
   require same_words_outside(was, memory, @top_after(count), end_of(@memory, object))
@@ -102,8 +92,6 @@ proof fn Sweep.copies(self, was: [u8], memory: [u8], count: Int, object: Int) {
   claim @has_copied(memory, count + 1)
 
   @slides_down(count)
-  unfold @has_copied(was, count)
-  unfold @has_copied(memory, count + 1)
   prove every i in 0..count {
     @top_after(i) + header_at(@memory, @found[i]).span() <= @top_after(count)
       and @top_after(i) % word == 0
@@ -179,11 +167,7 @@ proof fn Sweep.places(self, object: Int) {
   }
 
   unfold @outline.describes(@memory)
-  prove if @outline.objects.has(object) { 0 <= object <= @outline.top }
   prove 0 <= @destination(object) <= @outline.top
-  unfold @moves()
-  unfold moves.of(object)
-  prove moves.of(object) == @destination(object)
 }
 
 proof fn Sweep.keeps_order(self, first: Int, second: Int) {
@@ -193,14 +177,7 @@ proof fn Sweep.keeps_order(self, first: Int, second: Int) {
   }
 
   @places(first)
-  @places(second)
   @outline.is_laid_out(@memory)
-  if @index(second) >= 0 {
-    @slides_down(@index(second))
-    prove if @index(first) >= 0 and first < second {
-      @top_after(@index(first) + 1) <= @top_after(@index(second))
-    }
-  }
 }
 
 proof fn Sweep.fits(self) {
@@ -211,8 +188,6 @@ proof fn Sweep.fits(self) {
   claim moves.fit(@memory, @outline.objects, @top()) and moves.keep_order() and moves.of(nil) == nil
   claim every object: Int {
     if @outline.is_old(object) { moves.of(object) == object }
-  } by {
-    @places(object)
   }
 
   claim every i, object in @found {
@@ -223,8 +198,6 @@ proof fn Sweep.fits(self) {
 
   claim every object: Int {
     if moves.keeps(object) { @outline.is_old(object) or @found.has(object) }
-  } by {
-    @places(object)
   }
 
   @slides_down(@found.size)
@@ -258,9 +231,6 @@ proof fn Sweep.copies_word(self, memory: [u8], object: Int, at: Int) {
   }
 
   @places(object)
-  @slides_down(0)
-  unfold @has_copied(memory, @found.size)
-  if @outline.is_old(object) { @outline.locates(@memory, object) }
 }
 
 // The nursery's survivors refer only to what survives, and without `has_links`, only to old
@@ -306,15 +276,12 @@ proof fn Sweep.has_run(self, copied: [u8], has_links: Bool) {
   claim run.is_tiled() and moves.carry_headers(@memory, copied)
 
   @fits()
-  @slides_down(@found.size)
   @outline.is_laid_out(@memory)
   moves.have_survivors()
   prove every object: Int {
     if moves.keeps(object) {
       header_at(copied, moves.of(object)) == header_at(@memory, object)
     }
-  } by {
-    @copies_word(copied, object, object - word)
   }
 
   moves.keep_apart(@memory, @outline.objects, copied, @top())
@@ -328,8 +295,6 @@ proof fn Sweep.has_run(self, copied: [u8], has_links: Bool) {
     }
   } by {
     @places(moves.source(object))
-    next = @index(moves.source(object)) + 1
-    if next < @found.size { @places(@found[next]) }
   }
 
   prove every object: Int {
@@ -370,10 +335,6 @@ proof fn Sweep.has_remembered(self, at: Int, object: Int) {
   claim if @outline.objects.has(object) and is_word_of(@memory, object, at) {
     is_field(@memory, object, at)
   }
-
-  unfold @outline.describes(@memory)
-  prove @outline.is_old_field(@memory, at)
-  unfold @outline.is_old_field(@memory, at)
 }
 
 spec fn Sweep.is_done(self, copied: [u8], forwarded: [u8], after: [u8], has_links: Bool) -> Bool {
@@ -411,21 +372,12 @@ proof fn Sweep.carries_word(
 
   to = at - object + moves.of(object)
   @places(object)
-  @slides_down(0)
   @outline.locates(@memory, object)
-  @copies_word(copied, object, at)
   if is_field(@memory, object, at) { @spares_target(object, at) }
   if any field in @outline.remembered { field == to } { @has_remembered(to, object) }
-  if @outline.is_old(object) {
-    prove word_at(forwarded, at) == word_at(@memory, at)
-    unfold @outline.describes(@memory)
-    prove moves.carry_word(@memory, after, object, at)
-  } else {
-    moves.have_survivors()
+  if @outline.is_old(object) {} else {
     @copies_word(copied, object, object - word)
     prove @run(copied).has(moves.of(object)) and is_word_of(copied, moves.of(object), to)
-    prove word_at(after, to) == word_at(forwarded, to)
-    prove moves.carry_word(@memory, after, object, at)
   }
 }
 
@@ -478,12 +430,7 @@ proof fn seeds_are_objects(outline: Outline, memory: [u8]) {
   claim every stub in outline.stubs { outline.objects.has(stub.offset) }
   claim every at in outline.remembered {
     at % word == 0 and is_nil_or_in(word_at(memory, at), outline.objects)
-  } by {
-    unfold outline.describes(memory)
-    unfold outline.is_old_field(memory, at)
   }
-
-  unfold outline.describes(memory)
 }
 
 // The holes are all below the nursery, where nothing has moved.
@@ -496,7 +443,6 @@ proof fn Sweep.avoids_holes(self, after: [u8], stubs: [Stub]) {
   claim Outline { ..next, holes }.describes(after)
 
   unfold @outline.describes(@memory)
-  @slides_down(@found.size)
   prove every object: Int {
     if moves.keeps(object) {
       @outline.objects.has(object)
@@ -507,5 +453,4 @@ proof fn Sweep.avoids_holes(self, after: [u8], stubs: [Stub]) {
   }
 
   moves_avoid(@memory, after, moves, next, holes)
-  next.survives_holes(after, holes)
 }

@@ -20,26 +20,8 @@ pub proof fn Outline.survives(self, before: [u8], after: [u8]) {
   claim @describes(after)
 
   unfold @describes(before)
-  unfold @describes(after)
-  prove every object: Int {
-    every at: Int {
-      if @objects.has(object) { is_field(after, object, at) == is_field(before, object, at) }
-    }
-  }
 
   prove is_laid_out(after, @top, @objects)
-  prove every object: Int {
-    if @objects.has(object) and header_at(before, object).is_a_stub() {
-      word_at(after, object) == word_at(before, object)
-    }
-  }
-
-  prove @has_stubs(after)
-  prove @knows_links(after)
-  prove every at in @remembered { @is_old_field(after, at) } by {
-    unfold @is_old_field(before, at)
-    unfold @is_old_field(after, at)
-  }
 }
 
 pub proof fn Outline.is_laid_out(self, memory: [u8]) {
@@ -51,8 +33,6 @@ pub proof fn Outline.is_laid_out(self, memory: [u8]) {
       and stub.offset % word == 0
       and stub.offset < @top
   }
-
-  unfold @describes(memory)
 }
 
 // Where an object is, and for a stub, which array it stands for.
@@ -65,8 +45,6 @@ pub proof fn Outline.locates(self, memory: [u8], object: Int) {
   claim if header_at(memory, object).is_a_stub() {
     word_at(memory, object) < @stubs.size and @stubs[Int(word_at(memory, object))].offset == object
   }
-
-  unfold @describes(memory)
 }
 
 // Whatever is written to a small array's bytes, no header changes and the outline still holds.
@@ -80,12 +58,7 @@ pub proof fn Outline.survives_pixels(self, before: [u8], after: [u8], start: Int
     if @objects.has(object) { header_at(after, object) == header_at(before, object) }
   }
 
-  unfold @has_pixels(before, start, end)
   words_stay(before, after, start, end)
-  unfold @describes(before)
-  prove every object: Int {
-    if @objects.has(object) { header_at(after, object) == header_at(before, object) }
-  }
 
   @survives(before, after)
 }
@@ -105,8 +78,6 @@ pub proof fn Outline.keeps_headers(
     same_outside(before, after, start, end)
 
   claim @has_headers(after, headers)
-
-  @survives_pixels(before, after, start, end)
 }
 
 pub proof fn same_bytes(before: [u8], from: Int, after: [u8], to: Int, size: Int, span: Int) {
@@ -122,8 +93,6 @@ pub proof fn same_bytes(before: [u8], from: Int, after: [u8], to: Int, size: Int
 
   prove every i in 0..size { after[to + i] == before[from + i] } by {
     same_word(after, to + i / word * word, before, from + i / word * word)
-    prove after[to + i / word * word..to + i / word * word + word][i % word]
-      == before[from + i / word * word..from + i / word * word + word][i % word]
   }
 }
 
@@ -151,8 +120,6 @@ pub proof fn Outline.keeps(
   claim object_in(after, large, object) == object_in(before, had, object)
 
   @locates(before, object)
-  unfold object_in(after, large, object)
-  unfold object_in(before, had, object)
   if not first_word.holds_fields() {
     same_bytes(before, object, after, object, first_word.array_size(), first_word.span() - word)
   }
@@ -182,12 +149,7 @@ pub proof fn Outline.keeps_others(
         and object_in(after, large, object) == object_in(before, had, object)
     }
   } by {
-    if @objects.has(object) and object != changed {
-      unfold @describes(before)
-      prove end_of(before, object) <= start or end <= object - word
-      prove header_at(after, object) == header_at(before, object)
-      @keeps(before, had, after, large, object)
-    }
+    if @objects.has(object) and object != changed { @keeps(before, had, after, large, object) }
   }
 }
 
@@ -209,7 +171,6 @@ pub proof fn Outline.survives_above(
   }
 
   @keeps_others(before, large, after, large, 0, start, end)
-  @is_laid_out(before)
   @survives(before, after)
 }
 
@@ -223,16 +184,6 @@ pub proof fn Outline.has_field(self, memory: [u8], large: LargeArrays, record: I
   claim is_flagged(@stubs, word_at(memory, record + index * word))
 
   unfold object_in(memory, large, record)
-  unfold @describes(memory)
-  prove is_field(memory, record, record + index * word)
-}
-
-pub proof fn Outline.survives_promotion(self, memory: [u8]) {
-  require @describes(memory)
-  claim @promoted().describes(memory) and @nursery <= @top
-
-  unfold @describes(memory)
-  unfold @promoted().describes(memory)
 }
 
 // Remembering another old field, or flagging another array, does no harm.
@@ -255,13 +206,9 @@ pub proof fn Outline.survives_caution(self, memory: [u8], next: Outline, record:
   claim next.describes(memory)
 
   unfold @describes(memory)
-  unfold next.describes(memory)
   prove next.has_stubs(memory)
   prove next.knows_links(memory)
-  prove every at in next.remembered { next.is_old_field(memory, at) } by {
-    unfold @is_old_field(memory, at)
-    unfold next.is_old_field(memory, at)
-  }
+  prove every at in next.remembered { next.is_old_field(memory, at) }
 }
 
 pub proof fn Outline.survives_link(
@@ -285,7 +232,6 @@ pub proof fn Outline.survives_link(
   }
 
   unfold @describes(before)
-  unfold @describes(after)
   prove every object: Int {
     if @objects.has(object) { header_at(after, object) == header_at(before, object) }
   }
@@ -301,18 +247,8 @@ pub proof fn Outline.survives_link(
   }
 
   prove is_laid_out(after, @top, @objects)
-  prove every object: Int {
-    if @objects.has(object) and header_at(before, object).is_a_stub() {
-      word_at(after, object) == word_at(before, object)
-    }
-  }
 
-  prove @has_stubs(after)
   prove @knows_links(after)
-  prove every at in @remembered { @is_old_field(after, at) } by {
-    unfold @is_old_field(before, at)
-    unfold @is_old_field(after, at)
-  }
 }
 
 // A new object at the top, whose fields are nil.
@@ -346,8 +282,6 @@ pub proof fn Outline.survives_addition(self, before: [u8], after: [u8], next: Ou
     next.objects.has(other) == (other == object or @objects.has(other))
   }
 
-  unfold @describes(before)
-  unfold next.describes(after)
   prove every other: Int {
     next.objects.has(other) == (other == object or @objects.has(other))
   }
@@ -373,10 +307,7 @@ pub proof fn Outline.survives_addition(self, before: [u8], after: [u8], next: Ou
 
   prove next.has_stubs(after)
   prove next.knows_links(after)
-  prove every at in @remembered { next.is_old_field(after, at) } by {
-    unfold @is_old_field(before, at)
-    unfold next.is_old_field(after, at)
-  }
+  prove every at in @remembered { next.is_old_field(after, at) }
 }
 
 pub proof fn Outline.survives_moves(
@@ -394,13 +325,8 @@ pub proof fn Outline.survives_moves(
 
   claim next.describes(after) and moves.carry_headers(before, after)
 
-  unfold @describes(before)
-  unfold next.describes(after)
   moves.keep_layout(before, @objects, after, top)
   moves.have_survivors()
-  prove every stub in large.stubs {
-    next.objects.has(stub.offset) and header_at(after, stub.offset).is_a_stub()
-  }
 
   prove every object: Int {
     if next.objects.has(object) and header_at(after, object).is_a_stub() {
@@ -477,9 +403,6 @@ pub proof fn Outline.moves_object(
 pub proof fn Outline.survives_holes(self, memory: [u8], holes: Holes) {
   require @describes(memory), @remembered == [], @avoids(memory, holes)
   claim Outline { ..self, holes }.describes(memory)
-
-  unfold @describes(memory)
-  unfold Outline { ..self, holes }.describes(memory)
 }
 
 // Survivors stay out of holes if none of them moves into the stretch that has the holes.
@@ -501,11 +424,4 @@ pub proof fn moves_avoid(before: [u8], after: [u8], moves: Moves, next: Outline,
   }
 
   claim next.avoids(after, holes)
-
-  moves.have_survivors()
-  prove every object: Int {
-    if next.objects.has(object) and object - word < holes.end {
-      moves.source(object) == object and end_of(after, object) == end_of(before, object)
-    }
-  }
 }

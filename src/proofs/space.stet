@@ -39,12 +39,10 @@ proof fn adds_small(outline: Outline, before: [u8], after: [u8], large: LargeArr
     },
   )
 
-  words_stay(before, after, outline.top, top)
   prove every at: Int {
     if object <= at <= top - word { word_at(after, at) == 0 }
   }
 
-  outline.is_laid_out(before)
   outline.survives_addition(before, after, Outline {
     ..outline,
     objects: outline.objects.and_also(object),
@@ -52,7 +50,6 @@ proof fn adds_small(outline: Outline, before: [u8], after: [u8], large: LargeArr
   })
 
   outline.keeps_others(before, large, after, large, nil, outline.top, top)
-  unfold object_in(after, large, object)
 }
 
 proof fn adds_large(
@@ -89,7 +86,6 @@ proof fn adds_large(
 
   outline.survives_addition(before, after, next)
   outline.keeps_others(before, had, after, large, nil, outline.top, stub + word)
-  unfold object_in(after, large, stub)
 }
 
 proof fn flags(outline: Outline, memory: [u8], had: LargeArrays, large: LargeArrays) {
@@ -104,7 +100,6 @@ proof fn flags(outline: Outline, memory: [u8], had: LargeArrays, large: LargeArr
     and keeps_all_but(outline, memory, had, memory, large, nil)
 
   outline.survives_caution(memory, Outline { ..outline, stubs: large.stubs }, nil, 0)
-  outline.keeps_others(memory, had, memory, large, nil, outline.top, outline.top)
 }
 
 proof fn links(
@@ -132,12 +127,8 @@ proof fn links(
     and object_in(after, large, record).is_record
   claim object_in(after, large, record).fields == fields.with_item_at(index, target)
 
-  outline.has_field(before, large, record, index)
-  outline.is_laid_out(before)
   outline.survives_link(before, after, record, field, target)
   outline.keeps_others(before, large, after, large, record, field, field + word)
-  unfold object_in(before, large, record)
-  unfold object_in(after, large, record)
 }
 
 // Nothing has changed but one array's bytes.
@@ -182,14 +173,8 @@ proof fn paints(
   claim header_at(after, array) == first_word and array + first_word.array_size() <= outline.top
   claim if first_word.is_a_stub() { after == before }
 
-  outline.locates(before, array)
   end = array + if first_word.is_a_stub() { 0 } else { first_word.array_size() }
-  words_stay(before, after, array, end)
-  if first_word.is_a_stub() {
-    prove after == before
-  } else {
-    outline.survives_pixels(before, after, array, end)
-  }
+  if first_word.is_a_stub() {} else { outline.survives_pixels(before, after, array, end) }
 
   outline.keeps_others(before, had, after, large, array, array, end)
 }
@@ -203,7 +188,6 @@ proof fn relocks(outline: Outline, before: [u8], after: [u8], large: LargeArrays
     and array <= outline.top
   claim object_in(after, large, array) == object_in(before, large, array)
 
-  outline.is_laid_out(before)
   outline.keeps_others(before, large, after, large, array, array - word, array)
   outline.keeps(before, large, after, large, array)
   outline.survives(before, after)
@@ -228,11 +212,6 @@ proof fn releases(
   claim every object: Int {
     if outline.objects.has(object) and (roots.has(object) or is_flagged(outline.stubs, object)) {
       object_in(memory, large, object) == object_in(memory, had, object)
-    }
-  } by {
-    if outline.objects.has(object) and (roots.has(object) or is_flagged(outline.stubs, object)) {
-      outline.locates(memory, object)
-      outline.keeps(memory, had, memory, large, object)
     }
   }
 
@@ -273,8 +252,6 @@ pub proof fn looks_alike(before: Space, after: Space, object: Int, path: [Size])
   decreases path.size
   claim after.sight(object, path) == before.sight(object, path)
 
-  unfold after.sight(object, path)
-  unfold before.sight(object, path)
   if object != nil and path.size > 0 and path[0] < before.object(object).fields.size {
     before.outline().has_field(before.memory, before.large, object, path[0])
     looks_alike(before, after, before.object(object).fields[path[0]], path[1..])
@@ -286,8 +263,6 @@ pub proof fn looks_unmoved(before: Space, after: Space, moves: Moves, object: In
   decreases path.size
   claim after.sight(moves.of(object), path) == before.sight(object, path)
 
-  unfold after.sight(moves.of(object), path)
-  unfold before.sight(object, path)
   if object != nil and path.size > 0 and path[0] < before.object(object).fields.size {
     looks_unmoved(before, after, moves, before.object(object).fields[path[0]], path[1..])
   }
