@@ -14,6 +14,7 @@
 5. What a filter writes is never lost, and the result is the same whether or not it got a copy.
 6. Every queued allocation gets its answer, in order, and names exactly the borrowers that held it up.
 7. Opening or closing a scope takes constant time (amortized, for opening), however many handles there are.
+8. The bytes in use never exceed the heap's capacity.
 
 ## Other rules
 - Passing a handle outward gives a new handle. The old one is refused, like the rest of its scope.
