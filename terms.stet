@@ -7,7 +7,7 @@ internal spec fn ScriptHeap.keeps_rules(self, before: ScriptHeap) -> Bool {
   @revives_nothing_from(before) and @keeps_direct_borrows(before) and @goes_on_waiting(before)
 }
 
-// All that's claimed of every method.
+// Those, and that nothing reachable, lent or queued is lost or changed.
 internal spec fn ScriptHeap.keeps_everything(self, before: ScriptHeap) -> Bool {
   @keeps_rules(before)
     and @looks_like(before)
