@@ -48,7 +48,7 @@ spec fn Run.is_forwarded(self, memory: [u8], below: Int) -> Bool {
 // A marked space, and where its survivors will go.
 spec data Slide {
   memory: List<u8>,
-  top: Int,
+  top: Size,
   objects: Objects,
   blocks: List<u64>,
   ranks: Ranks,
@@ -136,7 +136,7 @@ spec fn Slide.has_reached(self, memory: [u8], from: Int, top: Int) -> Bool {
 }
 
 spec fn Slide.is_next_run(self, from: Int, start: Int, end: Int) -> Bool {
-  from <= start < end
+  0 <= from <= start < end <= 1 << 56
     and start % word == 0
     and end % word == 0
     and is_all(@blocks, from, start, false)
@@ -269,7 +269,7 @@ spec fn staying(top: Size, objects: Objects, blocks: [u64]) -> Moves {
   }
 }
 
-proof fn staying_is_safe(memory: [u8], top: Size, objects: Objects, blocks: [u64], new_top: Int) {
+proof fn staying_is_safe(memory: [u8], top: Size, objects: Objects, blocks: [u64], new_top: Size) {
   spec moves = staying(top, objects, blocks)
 
   require is_laid_out(memory, top, objects), is_closed(memory, objects, blocks)
@@ -390,7 +390,9 @@ proof fn all_move(
 proof fn survivors_were_in_use(outline: Outline, memory: [u8], blocks: [u64]) {
   spec holes = outline.holes
 
-  require outline.describes(memory), is_closed(memory, outline.objects, blocks)
+  require outline.top <= 1 << 56,
+    outline.describes(memory),
+    is_closed(memory, outline.objects, blocks)
 
   claim live_bytes(blocks, outline.top)
     <= live_bytes(holes.live, holes.end) + outline.top - holes.end

@@ -42,7 +42,7 @@ pub proof fn Ranks.between(self, blocks: [u64], start: Int, end: Int) {
 }
 
 pub proof fn live_bytes_between(blocks: [u64], start: Int, end: Int) {
-  require 0 <= start <= end, start % word == 0, end % word == 0
+  require 0 <= start <= end <= 1 << 56, start % word == 0, end % word == 0
   decreases end - start
   claim 0 <= live_bytes(blocks, end) - live_bytes(blocks, start) <= end - start
   claim if is_all(blocks, start, end, true) {

@@ -387,8 +387,11 @@ spec fn Rounds.have_merged(self, count: Int, blocks: [u64], pending: [Int]) -> B
   require 0 <= count <= @leftovers.size
 
   blocks.size == @marked.size
-    and (every object: Int {
-      pending.has(object) == any i in 0..count { @leftovers[i].objects.has(object) }
+    and (every object in pending {
+      any i in 0..count { @leftovers[i].objects.has(object) }
+    })
+    and (every i in 0..count {
+      every object in @leftovers[i].objects { pending.has(object) }
     })
     and every at: Int {
       is_marked(blocks, at)
@@ -443,7 +446,7 @@ proof fn Rounds.region_advances(
 ) {
   require are_sound(@memory, @objects), 0 <= start <= end <= @before.size == @marked.size
   require @round(start, end).is_finished(@marked[start..end], leftovers, @roots)
-  require every object in leftovers.objects { pending.has(object) }
+  require at <= Int.max_value(), every object in leftovers.objects { pending.has(object) }
   require every other: Int {
     if is_marked(@marked, other) or overhangs(leftovers, other) { is_marked(blocks, other) }
   }
@@ -495,7 +498,7 @@ spec fn region_of(bounds: [Int], at: Int, last: Int) -> Int {
 }
 
 proof fn Rounds.word_advances(self, blocks: [u64], pending: [Int], at: Int) {
-  require @have_finished(), @have_merged(regions, blocks, pending)
+  require @have_finished(), @have_merged(regions, blocks, pending), at <= Int.max_value()
   claim if is_marked(@before, at) {
     is_marked(blocks, at)
   } else if is_marked(blocks, at) {

@@ -81,6 +81,7 @@ pub proof fn Outline.keeps_headers(
 }
 
 pub proof fn same_bytes(before: [u8], from: Int, after: [u8], to: Int, size: Int, span: Int) {
+  require from <= 1 << 56, size <= 1 << 56
   require 0 <= size <= span, span % word == 0, from % word == 0
   require 0 <= from <= before.size - span, 0 <= to <= after.size - span
   require every at: Int {
