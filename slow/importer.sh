@@ -1,6 +1,6 @@
 #!/bin/sh
-# Proves the demo and the desk as projects of their own that add this package. An importer proves
-# its lemmas for numbers of any size, so one can pass here and still fail there. It takes minutes.
+# Proves three programs as projects of their own that add this package. An importer proves its
+# lemmas for numbers of any size, so one can pass here and still fail there. It takes minutes.
 set -eu
 
 package=$(cd "$(dirname "$0")/.." && pwd)
@@ -11,7 +11,7 @@ cd "$work"
 stet new host tool empty
 cd host
 stet add "$package" desk/mooring
-for program in demo/main.stet bench/desk.stet; do
+for program in demo/main.stet bench/desk.stet test/filters.stet; do
   sed 's|^import mooring|import desk/mooring|' "$package/$program" > src/main.stet
   stet prove --thorough
 done
