@@ -1,7 +1,7 @@
 // A host's filters, written in the usual ways. A host has to prove the heap's claims again after it
 // writes through `writable`, and can't see enough of the heap to help. So `stet prove` has to pass
 // on this file with no steps or invariants. slow/importer.sh also tries it in a project of its own.
-import mooring { Loan, Mode, ScriptHeap }
+import mooring { Handle, Loan, Mode, ScriptHeap }
 
 const width = 16
 
@@ -12,13 +12,119 @@ fn shade_by_position(edit heap: ScriptHeap, loan: Loan) {
   }
 }
 
-fn filtered(size: Size, mode: Mode) -> List<u8> {
-  var heap = ScriptHeap(1 << 20)
-  photo = heap.allocate_now(:array(size))
-  loan = heap.borrow(photo, "filters", mode)
+fn invert(edit heap: ScriptHeap, loan: Loan) {
+  for edit pixel in heap.writable(loan) { pixel = 255 - pixel }
+}
+
+fn swap_red_and_blue(edit heap: ScriptHeap, loan: Loan) {
+  edit pixels = heap.writable(loan)
+  for at in 0..pixels.size by 4 { pixels.swap(at, at + 2) }
+}
+
+fn mirror(edit heap: ScriptHeap, loan: Loan) {
+  edit pixels = heap.writable(loan)
+  for start in 0..pixels.size by width { pixels[start..][..width].reverse() }
+}
+
+fn smear(edit row: [u8]) {
+  for x in 1..row.size { row[x] +%= row[x - 1] }
+}
+
+fn smear_rows(edit heap: ScriptHeap, loan: Loan) {
+  edit pixels = heap.writable(loan)
+  for y in 0..pixels.size / width { smear(edit pixels[y * width..(y + 1) * width]) }
+}
+
+fn flip_channels(edit heap: ScriptHeap, loan: Loan) {
+  edit pixels = heap.writable(loan)
+  for y in 0..pixels.size / width {
+    edit row = pixels[y * width..][..width]
+    for x in 0..width by 4 {
+      for channel in 0..3 { row[x + channel] ^= 128 }
+    }
+  }
+}
+
+fn flood(edit heap: ScriptHeap, loan: Loan) {
+  edit pixels = heap.writable(loan)
+  var pending: List<Int> = [0]
+  while pending.pop() is some(at) {
+    if at >= pixels.size or pixels[at] == 7 { continue }
+    if pixels[at] == 8 { return }
+    pixels[at] = 7
+    pending.extend([at + 1, at + width])
+  }
+}
+
+data Clipped { at: Int }
+
+fn brighten(edit heap: ScriptHeap, loan: Loan) {
+  edit pixels = heap.writable(loan)
+  for _ in 0..3 {
+    for at in 0..pixels.size {
+      if pixels[at] == 255 { fail Clipped { at } }
+      pixels[at] += 1
+    }
+  }
+}
+
+fn blur_rows(edit heap: ScriptHeap, loan: Loan) {
+  for y in 1..heap.readable(loan).size / width {
+    for x in 0..width {
+      above = heap.readable(loan)[(y - 1) * width + x]
+      heap.writable(loan)[y * width + x] +%= above
+    }
+  }
+}
+
+fn smear_on_all_cores(edit heap: ScriptHeap, loan: Loan) {
+  heap.writable(loan).parallel_chunks(width, (_, edit row) => smear(edit row))
+}
+
+fn shuffle_both(edit heap: ScriptHeap, loan: Loan, other: Loan) {
+  for y in 0..4 {
+    edit pixels = heap.writable(loan)
+    for x in 0..width { pixels.swap(x, y * width + x) }
+    edit others = heap.writable(other)
+    for x in 0..width by 2 { others.swap(x, x + 1) }
+  }
+}
+
+type Desk { heap: ScriptHeap, photos: List<Handle> }
+
+fn Desk.shade_all(edit self, mode: Mode) {
+  for photo in copy @photos {
+    @heap.with_borrow(photo, "shade", mode, (edit heap, loan) => {
+      edit pixels = heap.writable(loan)
+      for y in 0..pixels.size / width {
+        for x in 0..width { pixels[y * width + x] +%= u8.wrap(x * y) }
+      }
+    })
+  }
+}
+
+fn run_filters(edit heap: ScriptHeap, loan: Loan, other: Loan) {
   shade_by_position(edit heap, loan)
-  heap.end_borrow(loan)
-  heap.read(photo)
+  invert(edit heap, loan)
+  swap_red_and_blue(edit heap, loan)
+  mirror(edit heap, loan)
+  smear_rows(edit heap, loan)
+  flip_channels(edit heap, loan)
+  flood(edit heap, other)
+  brighten(edit heap, loan) catch Clipped { .. } {}
+  blur_rows(edit heap, loan)
+  smear_on_all_cores(edit heap, loan)
+  shuffle_both(edit heap, loan, other)
+}
+
+fn filtered(size: Size, mode: Mode) -> List<List<u8>> {
+  var desk = Desk { heap: ScriptHeap(1 << 20), photos: [] }
+  for _ in 0..2 { desk.photos.push(desk.heap.allocate_now(:array(size))) }
+  desk.shade_all(mode)
+  loans = desk.photos.map(photo => desk.heap.borrow(photo, "filters", mode))
+  run_filters(edit desk.heap, loans[0], loans[1])
+  for loan in loans { desk.heap.end_borrow(loan) }
+  desk.photos.map(photo => copy desk.heap.read(photo))
 }
 
 data CopyDiffers { size: Size }
