@@ -139,12 +139,11 @@ spec fn is_structure(memory: [u8], object: Int, at: Int) -> Bool {
 }
 
 // Whether a range is a small array's bytes.
-pub spec fn Outline.has_pixels(self, memory: [u8], start: Int, end: Int) -> Bool {
+pub spec fn Outline.has_pixels(self, headers: [u8], start: Int, end: Int) -> Bool {
   opaque
 
-  first_word = header_at(memory, start)
-  @describes(memory)
-    and @objects.has(start)
+  first_word = header_at(headers, start)
+  @objects.has(start)
     and not first_word.holds_fields()
     and not first_word.is_a_stub()
     and end == start + first_word.array_size()

@@ -399,12 +399,13 @@ pub fn Space.writable(self, array: Offset) -> edit [u8] {
 }
 
 // Whoever writes through `writable` has to show that the space's claims still hold, even in a
-// host's code. This claim gives that proof all that it needs.
+// host's code. This claim gives that proof all that it needs. It reads `headers`, which no such
+// write changes, so that it's still known after any number of passes through a loop.
 inline fn Space.end_of_small(self, array: Offset) -> Int {
   claim if @is_sound() and @has_array(array) and not header_at(@memory, array).is_a_stub() {
     result == array + header_at(@memory, array).array_size()
       and result <= @top
-      and @outline().has_pixels(@memory, array, result)
+      and @outline().has_pixels(@headers, array, result)
   }
 
   array + @header(array).bytes_size()

@@ -49,9 +49,9 @@ pub proof fn Outline.locates(self, memory: [u8], object: Int) {
 
 // Whatever is written to a small array's bytes, no header changes and the outline still holds.
 pub proof fn Outline.survives_pixels(self, before: [u8], after: [u8], start: Int, end: Int) {
-  about @has_pixels(before, start, end), @describes(after)
-
-  require @has_pixels(before, start, end), same_outside(before, after, start, end)
+  require @describes(before),
+    @has_pixels(before, start, end),
+    same_outside(before, after, start, end)
 
   claim @describes(after)
   claim every object: Int {
@@ -63,7 +63,8 @@ pub proof fn Outline.survives_pixels(self, before: [u8], after: [u8], start: Int
   @survives(before, after)
 }
 
-pub proof fn Outline.keeps_headers(
+// The same, in the form that a host's proof needs. The prover finds this one without being told.
+pub proof fn Outline.survives_host_write(
   self,
   before: [u8],
   after: [u8],
@@ -71,13 +72,16 @@ pub proof fn Outline.keeps_headers(
   end: Int,
   headers: [u8],
 ) {
-  about @has_pixels(before, start, end), @has_headers(after, headers)
+  about @has_pixels(headers, start, end), @describes(before), @describes(after)
 
-  require @has_pixels(before, start, end),
+  require @has_pixels(headers, start, end),
+    @describes(before),
     @has_headers(before, headers),
     same_outside(before, after, start, end)
 
-  claim @has_headers(after, headers)
+  claim @describes(after) and @has_headers(after, headers)
+
+  @survives_pixels(before, after, start, end)
 }
 
 pub proof fn same_bytes(before: [u8], from: Int, after: [u8], to: Int, size: Int, span: Int) {
