@@ -1,35 +1,113 @@
-// Fails if a call stays slow after a burst of borrows is over.
+// Fails if a call stays slow after a burst of work is over, or if `holdups` pays for borrows that
+// it doesn't name.
 //
 // Each time is the best of several, so that a busy machine doesn't matter. Work in proportion to
 // the burst would go over each limit many times.
-import mooring { ScriptHeap }
+import mooring { Handle, Mode, ScriptHeap, Ticket }
 
 const burst_size = 200_000
+const capacity = 1 << 20
 const tries = 20
 
-type TooSlow { job: Text, took: Duration, limit: Duration }
+type Burst = direct_borrows | copied_borrows | handles | tickets
+type Job = collecting | allocating_tiles | asking_for_holdups
 
-TooSlow is Shown {
-  fn text(self) -> Text { "{@job} took {@took}, and the limit is {@limit}" }
+type Desk { heap: ScriptHeap, photo: Handle }
+
+fn Desk.new() -> Desk {
+  var heap = ScriptHeap(capacity)
+  photo = heap.allocate_now(:array(8))
+  Desk { heap, photo }
 }
 
-fn time_collections(borrows: Size) -> Duration {
-  var heap = ScriptHeap(1024)
-  photo = heap.allocate_now(:array(8))
-  _ = heap.borrow(photo, "preview", :copied, :read_only)
-  loans = List.filled_by(borrows, _ => heap.borrow(photo, "tile", :direct, :read_only))
-  for loan in loans { heap.end_borrow(loan) }
+// Starts a copied borrow that's never ended.
+fn Desk.preview(edit self) { _ = @heap.borrow(@photo, "preview", :copied, :read_only) }
+
+// There has to be a direct borrow.
+fn Desk.queue(edit self) -> Ticket {
+  :queued(ticket) = @heap.allocate(:array(capacity - 8)) else panic("the photo is in its way")
+  ticket
+}
+
+fn Desk.borrow_many(edit self, mode: Mode) {
+  loans = List.filled_by(burst_size, _ => @heap.borrow(@photo, "tile", mode, :read_only))
+  @preview()
+  for loan in loans { @heap.end_borrow(loan) }
+}
+
+// Nothing is left of a burst but a borrow from before it, and perhaps one from its height.
+fn Desk.go_through(edit self, burst: Burst) {
+  @preview()
+  match burst {
+    :direct_borrows => @borrow_many(:direct)
+    :copied_borrows => @borrow_many(:copied)
+    :handles => @heap.in_scope((edit heap, _) => {
+      record = heap.allocate_now(:record(1))
+      heap.set_field(record, 0, record)
+      for _ in 0..burst_size { _ = heap.field(record, 0) }
+    })
+    :tickets => {
+      loan = @heap.borrow(@photo, "export", :direct, :read_only)
+      tickets = List.filled_by(burst_size, _ => @queue())
+      @heap.end_borrow(loan)
+      for ticket in tickets { @heap.cancel(ticket) }
+    }
+  }
+}
+
+fn best_time<E>(work: fn() fails E) -> Duration fails E {
   var best = 1h
   for _ in 0..tries {
     start = Clock.monotonic()
-    heap.collect()
+    work()
     best = min(best, Clock.monotonic() - start)
   }
 
   best
 }
 
-fn main() {
-  (took, limit) = (time_collections(burst_size), time_collections(0) * 10 + 20us)
-  if took > limit { fail TooSlow { job: "collecting", took, limit } }
+fn Desk.time(edit self, job: Job) -> Duration {
+  match job {
+    :collecting => best_time(() => { @heap.collect() })
+    :allocating_tiles => best_time(() => {
+      for _ in 0..20 {
+        _ = @heap.in_scope((edit heap, _) => heap.allocate_now(:array(100_000)))
+      }
+    })
+    :asking_for_holdups => {
+      _ = @heap.borrow(@photo, "export", :direct, :read_only)
+      ticket = @queue()
+      best_time(() => {
+        for _ in 0..10 {
+          if @heap.holdups(ticket).size != 1 { panic("only the export is direct") }
+        }
+      })
+    }
+  }
+}
+
+fn check(label: Str, edit desk: Desk, job: Job) -> Bool {
+  var quiet = Desk()
+  (took, limit) = (desk.time(job), quiet.time(job) * 10 + 20us)
+  if took > limit {
+    Log.line("{job.name} {label} took {took}, and the limit is {limit}")
+  }
+
+  took <= limit
+}
+
+fn main() -> u8 {
+  var results = List<Bool>()
+  for burst in Burst.all {
+    for job in Job.all {
+      var desk = Desk()
+      desk.go_through(burst)
+      results.push(check("after a burst of {burst.name}", edit desk, job))
+    }
+  }
+
+  var busy = Desk()
+  for _ in 0..burst_size { busy.preview() }
+  results.push(check("among many open copies", edit busy, :asking_for_holdups))
+  if results.has(false) { 1 } else { 0 }
 }
