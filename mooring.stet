@@ -42,7 +42,7 @@ pub unique type ScriptHeap {
 }
   // An allocation only ever waits for a collection, and a collection for a direct borrow.
   claim if @tickets.has_waiting() { @is_collection_waiting }
-  claim if @is_collection_waiting { @loans.direct_count > 0 }
+  claim if @is_collection_waiting { @loans.direct_count() > 0 }
 
   // The space is laid out as objects, and every handle, loan and ticket refers to one. The locks in
   // each array's header count exactly its open loans. Together these are `are_tied`. They're kept
@@ -408,7 +408,7 @@ pub inline fn ScriptHeap.end_borrow(edit self, loan: Loan) fails Refusal {
   }
 
   claim @loans.terms(loan) is none
-  claim if old @is_collection_waiting and @loans.direct_count == 0 { compact called }
+  claim if old @is_collection_waiting and @loans.direct_count() == 0 { compact called }
   claim if @collections > old @collections {
     any survived: Size {
       @tickets.answer((old @tickets).line(), (old @tickets).first_id(), survived, @space)
@@ -416,7 +416,7 @@ pub inline fn ScriptHeap.end_borrow(edit self, loan: Loan) fails Refusal {
   }
 
   claim @collections
-    == old @collections + Int(old @is_collection_waiting and @loans.direct_count == 0)
+    == old @collections + Int(old @is_collection_waiting and @loans.direct_count() == 0)
   claim @has_returned(old self, loan)
 
   // Once a writer has finished, anyone may use its array.
@@ -443,7 +443,7 @@ pub inline fn ScriptHeap.end_borrow(edit self, loan: Loan) fails Refusal {
     }
   }
 
-  if is_awaited and @loans.direct_count == 0 {
+  if is_awaited and @loans.direct_count() == 0 {
     compact(edit @space, edit @scopes, edit @loans, edit @tickets)
     @collections += 1
     @is_collection_waiting = false
@@ -510,7 +510,7 @@ pub inline fn ScriptHeap.allocate_now(edit self, shape: Shape) -> Handle fails R
 
 fn ScriptHeap.collect_and_place(edit self, shape: Shape) -> Offset fails Refusal {
   if @needs_collection(shape) {
-    if @loans.direct_count > 0 { fail :must_wait }
+    if @loans.direct_count() > 0 { fail :must_wait }
     @collect()
   }
 
@@ -527,16 +527,16 @@ fn ScriptHeap.place(edit self, shape: Shape) -> Offset fails Refusal {
   claim keeps_handles(old @space, old @scopes, @space, @scopes)
     and keeps_loans(old @space, old @loans, @space, @loans)
   claim keeps_answers(old @space, old @tickets, @space, @tickets) and @keeps_tickets(old self)
-  claim @keeps_direct_borrows(old self) and @loans.direct_count == old @loans.direct_count
+  claim @keeps_direct_borrows(old self) and @loans.direct_count() == (old @loans).direct_count()
   claim @collections == old @collections and @is_collection_waiting == old @is_collection_waiting
 
-  other_roots = @loans.slot_count() + @tickets.count()
+  other_roots = @loans.open_count() + @tickets.count()
   if @space.is_release_due(shape, @scopes.slot_count() + other_roots) {
     release_unheld(edit @space, @scopes, @loans, @tickets)
   }
 
   // A sweep moves objects too, so a direct borrow puts it off, and the nursery grows meanwhile.
-  if @loans.direct_count == 0 and @space.should_sweep(other_roots) {
+  if @loans.direct_count() == 0 and @space.should_sweep(other_roots) {
     sweep(edit @space, edit @scopes, edit @loans, edit @tickets)
   }
 
@@ -569,7 +569,7 @@ pub fn ScriptHeap.holdups(self, ticket: Ticket) -> List<Holdup> fails Refusal {
 // Returns none while the allocation is still waiting. After that it spends the ticket, and either
 // returns a handle in the innermost scope or fails with `out_of_memory`.
 pub fn ScriptHeap.redeem(edit self, ticket: Ticket) -> Handle? fails Refusal {
-  claim if succeeds and result is none { @loans.direct_count > 0 }
+  claim if succeeds and result is none { @loans.direct_count() > 0 }
   claim @keeps_tickets_but(old self, ticket)
   claim match (old @tickets).progress(ticket) {
     some(:waiting) => succeeds and result is none and @keeps_ticket(old self, ticket)
@@ -594,14 +594,14 @@ pub fn ScriptHeap.cancel(edit self, ticket: Ticket) fails Refusal {
 
 // Collects now, or else as soon as the existing direct borrows have ended.
 pub fn ScriptHeap.collect(edit self) -> ignorable Collection {
-  claim (result == :waiting) == (old @loans.direct_count > 0)
+  claim (result == :waiting) == ((old @loans).direct_count() > 0)
   claim if result == :waiting {
     @is_collection_waiting
   } else {
     @collections == old @collections + 1
   }
 
-  if @loans.direct_count > 0 {
+  if @loans.direct_count() > 0 {
     @is_collection_waiting = true
     return :waiting
   }
@@ -614,14 +614,14 @@ pub fn ScriptHeap.collect(edit self) -> ignorable Collection {
 // This and the next two take the heap's parts, since `end_borrow` collects before the heap's claims
 // hold again.
 fn compact(edit objects: Space, edit handles: Scopes, edit borrows: Loans, edit queue: Tickets) {
-  proved require borrows.direct_count == 0, are_tied(objects, handles, borrows, queue)
+  proved require borrows.direct_count() == 0, are_tied(objects, handles, borrows, queue)
   claim keeps_answers(old objects, old queue, objects, queue)
   claim any survived: Size {
     queue.answer((old queue).line(), (old queue).first_id(), survived, objects)
   }
 
   claim are_tied(objects, handles, borrows, queue)
-    and borrows.direct_count == 0
+    and borrows.direct_count() == 0
     and not queue.has_waiting()
   claim keeps_handles(old objects, old handles, objects, handles)
     and keeps_loans(old objects, old borrows, objects, borrows)
@@ -646,9 +646,9 @@ fn compact(edit objects: Space, edit handles: Scopes, edit borrows: Loans, edit 
 }
 
 fn sweep(edit objects: Space, edit handles: Scopes, edit borrows: Loans, edit queue: Tickets) {
-  proved require borrows.direct_count == 0, are_tied(objects, handles, borrows, queue)
+  proved require borrows.direct_count() == 0, are_tied(objects, handles, borrows, queue)
   claim are_tied(objects, handles, borrows, queue)
-    and borrows.direct_count == 0
+    and borrows.direct_count() == 0
     and queue.has_waiting() == (old queue).has_waiting()
   claim keeps_handles(old objects, old handles, objects, handles)
     and keeps_loans(old objects, old borrows, objects, borrows)

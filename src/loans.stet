@@ -1,11 +1,13 @@
 // The borrows that haven't ended, and the copies that they were given.
 //
 // Each has a slot in a table. A vacant slot keeps its name's and its copy's memory for the next
-// loan, so a small borrow doesn't allocate.
+// loan, so a small borrow doesn't allocate. A burst of borrows leaves the table long, so nothing
+// walks all of it.
 
 import ./buffers { Buffer }
 import ./header { Access }
 import ./moves { Moves }
+import ./slot_set { SlotSet }
 import ./space { Offset, Space, nil }
 
 // A direct borrow works on the array where it lies, and postpones collection until it ends. A
@@ -28,13 +30,16 @@ pub type Loans {
   slots: List<Terms> = [],
   // One for each slot, kept apart so that a write can't disturb the claims.
   copies: List<Buffer> = [],
+  direct: SlotSet = SlotSet(),
+  copied: SlotSet = SlotSet(),
   vacant: List<Size> = [],
+  emptied: List<Size> = [],  // The vacant slots whose memory has been freed.
   next_id: Int = 0,
-  pub readonly direct_count: Size = 0,
 }
   claim @copies.size == @slots.size
   claim every terms in @slots { not terms.is_open or terms.id < @next_id }
-  claim @direct_count == @slots.count(terms => terms.is_open and terms.mode == :direct)
+  claim @direct.members.size == @slots.count(terms => terms.is_open and terms.mode == :direct)
+  claim lists_open(@direct, @slots, :direct) and lists_open(@copied, @slots, :copied)
 
   // An array has any number of readers, or one writer.
   claim every second in 0..@slots.size {
@@ -56,7 +61,7 @@ pub inline fn Loans.begin(
 ) -> Loan {
   proved require not @conflict(array, access)
 
-  slot = @vacant.pop() else @add_slot()
+  slot = @vacant.pop() else @emptied.pop() else @add_slot()
   id = @next_id
   @next_id += 1
   edit terms = @slots[slot]
@@ -65,7 +70,9 @@ pub inline fn Loans.begin(
   if mode == :direct {
     terms.borrower.clear()
     terms.borrower.add(borrower)
-    @direct_count += 1
+    @direct.add(slot)
+  } else {
+    @copied.add(slot)
   }
 
   Loan { slot, id, mode }
@@ -82,12 +89,12 @@ pub inline fn Loans.end(edit self, loan: Loan) {
   claim every name: Text {
     @direct_borrows_by(name) + Int(
       (old self).is_direct(loan) and (old self).terms(loan) is some(was) and was.borrower == name
-    ) == (old self).direct_borrows_by(name) and @direct_borrows_by(name) <= @direct_count
+    ) == (old self).direct_borrows_by(name) and @direct_borrows_by(name) <= @direct_count()
   }
 
   edit terms = @slots[loan.slot]
   terms.is_open = false
-  if terms.mode == :direct { @direct_count -= 1 }
+  if terms.mode == :direct { @direct.remove(loan.slot) } else { @copied.remove(loan.slot) }
   @vacant.push(loan.slot)
 }
 
@@ -116,35 +123,45 @@ pub fn Loans.direct_borrowers(self) -> List<Text> {
     result.count(borrower => borrower == name) == @direct_borrows_by(name)
   }
 
-  direct = @slots.filter_map(terms => if terms.is_open and terms.mode == :direct {
-    (terms.id, terms.borrower[..])
-  } else {
-    none
-  })
+  prove every name: Text {
+    @direct.members.count(slot => @is_named(slot, name)) == @direct_borrows_by(name)
+  } by {
+    @counts_direct(name, @slots.size)
+  }
 
-  direct.sorted().map(((_, borrower)) => copy borrower)
+  @direct.members.sorted_by(slot => @slots[slot].id).map(slot => copy @slots[slot].borrower)
 }
 
-pub fn Loans.slot_count(self) -> Size { @slots.size }
+pub fn Loans.direct_count(self) -> Size { @direct.members.size }
+
+pub fn Loans.open_count(self) -> Size { @direct.members.size + @copied.members.size }
 
 // A loan keeps its array alive, even after the scope that it was made in has closed.
 pub fn Loans.roots(self) -> List<Offset> {
-  @slots.filter_map(terms => if terms.is_open { terms.array } else { none })
+  (@direct.members + @copied.members).map(slot => @slots[slot].array)
 }
 
+// Objects only move when every loan is a copied one.
 pub fn Loans.forward(edit self, new_offset: fn(Offset) -> Offset, moves: ProofOnly<Moves>) {
-  proved require moves.keep_order(),
+  proved require @direct_count() == 0,
+    moves.keep_order(),
     every terms in @slots { not terms.is_open or moves.keeps(terms.array) }
   proved require every object: Int {
     if moves.spares(object) and new_offset(object) returns moved { moved == moves.of(object) }
   }
 
-  claim @direct_count == old @direct_count and @follow(old self, moves)
+  claim @direct_count() == (old self).direct_count() and @follow(old self, moves)
 
-  for done, edit terms in @slots {
-    invariant every i in 0..done { @slots[i].follows((old @slots)[i], moves) }
+  for done, slot in @copied.members {
+    invariant @slots.size == old @slots.size and every i, was in old @slots {
+      if @copied.members[..done].has(i) {
+        @slots[i].follows(was, moves)
+      } else {
+        identical(@slots[i], was)
+      }
+    }
 
-    if terms.is_open { terms.array = new_offset(terms.array) }
+    @slots[slot].array = new_offset(@slots[slot].array)
   }
 }
 
@@ -154,7 +171,7 @@ pub fn Loans.shrink(edit self) {
     not terms.is_open or identical((old @slots).get(slot), terms)
   }
 
-  claim @direct_count == old @direct_count and @next_id == old @next_id
+  claim @direct_count() == (old self).direct_count() and @next_id == old @next_id
   claim every loan: Loan { identical(@terms(loan), (old self).terms(loan)) }
   claim every loan: Loan {
     @terms(loan) is none or @copied_bytes(loan) == (old self).copied_bytes(loan)
@@ -164,12 +181,20 @@ pub fn Loans.shrink(edit self) {
     every access: Access { @count(array, access) == (old self).count(array, access) }
   }
 
-  if @direct_count == 0 and @slots.all(terms => not terms.is_open) {
-    (@slots, @copies, @vacant) = ([], [], [])
+  if @open_count() == 0 { self = Loans { next_id: @next_id } }
+  while @vacant.pop() is some(slot) {
+    if @slots[slot].is_open { panic("only an ended loan's slot is vacant") }
+    (@slots[slot], @copies[slot]) = (Terms {}, Buffer.empty())
+    @emptied.push(slot)
   }
+}
 
-  for slot, edit terms in @slots {
-    if not terms.is_open { (terms, @copies[slot]) = (Terms {}, Buffer.empty()) }
+// Whether a set has exactly the slots of the open loans of one mode.
+spec fn lists_open(set: SlotSet, slots: [Terms], mode: Mode) -> Bool {
+  opaque
+
+  every slot: Int {
+    set.has(slot) == (slots.get(slot) is some(terms) and terms.is_open and terms.mode == mode)
   }
 }
 
@@ -192,6 +217,30 @@ pub spec fn Loans.conflict(self, array: Int, access: Access) -> Bool {
 
 pub spec fn Loans.direct_borrows_by(self, name: Text) -> Int {
   @slots.count(terms => terms.is_open and terms.mode == :direct and terms.borrower == name)
+}
+
+spec fn Loans.is_named(self, slot: Int, name: Text) -> Bool {
+  @slots.get(slot) is some(terms) and terms.borrower == name
+}
+
+// Counting through `direct` gives what counting the table does, for the slots below any `end`.
+proof fn Loans.counts_direct(self, name: Text, end: Int) {
+  require 0 <= end <= @slots.size
+  claim @direct.members.count(slot => slot < end and @is_named(slot, name)) == @slots[..end].count(
+    terms => terms.is_open and terms.mode == :direct and terms.borrower == name
+  )
+
+  if end > 0 {
+    @counts_direct(name, end - 1)
+    if @direct.members.find(end - 1) is some(position) {
+      count_differs_at(
+        @direct.members,
+        position,
+        slot => slot < end and @is_named(slot, name),
+        slot => slot < end - 1 and @is_named(slot, name),
+      )
+    }
+  }
 }
 
 // How many open loans of one kind an array has.
