@@ -49,7 +49,11 @@ spec fn Bin.has_size(self, size: Int) -> Bool {
   (every spare in @cleared { spare.size == size }) and every spare in @dirty { spare.size == size }
 }
 
-pub type Buffers { bins: Map<Size, Bin> = Map(), spare_bytes: Size = 0, last_id: Int = 0 }
+pub type Buffers {
+  bins: Map<Size, Bin> = Map(),
+  pub readonly spare_bytes: Size = 0,
+  last_id: Int = 0,
+}
   claim every size, bin in @bins { bin.has_size(size) }
 
 pub fn Buffers.new() -> Buffers { Buffers {} }

@@ -18,7 +18,7 @@ type LargeArray {
 // The arrays are in the order of their stubs, and each stub has its array's number.
 pub type LargeArrays {
   arrays: List<LargeArray> = [],
-  buffers: Buffers = Buffers(),
+  pub readonly buffers: Buffers = Buffers(),
   pub readonly extra: Size = 0,
   added_since_release: Int = 0,  // In bytes.
   pub readonly stubs: ProofOnly<List<Stub>> = proof_only([]),

@@ -127,3 +127,15 @@ test "holes that a collection leaves take none of the host's room" {
   last = try space.allocate(:record(11))
   expect space.address(last) == 112 and space.used() == 200
 }
+
+test "a collection frees the copies that a burst of readers gave back" {
+  var space = Space(100_000)
+  photo = try space.allocate(:array(40_000))
+  var copies = List.filled_by(50, _ => Buffer.empty())
+  for edit buffer in copies { space.copy_out(photo, edit buffer) }
+  for edit buffer in copies { space.return_copy(photo, :read_only, edit buffer) }
+  _ = space.compact([photo])
+
+  // One still fits in the heap's free room, and is kept for the next copy.
+  expect space.large.buffers.spare_bytes == 40_000
+}
