@@ -26,3 +26,24 @@ test "spares of other sizes make way for a new one" {
   buffers.keep_at_most(0)
   expect buffers.spare_bytes == 0 and buffers.zeros(100).bytes().size == 100
 }
+
+type Use = take_zeros(u8) | take_copy(u8) | give_back(Bool) | keep_at_most(u8)
+
+test "`spare_bytes` counts all that's kept" (steps: List<Use>) {
+  var buffers = Buffers(), lent = List<Buffer>()
+  for step in steps {
+    match step {
+      :take_zeros(size) => lent.push(buffers.zeros(1 + size % 4))
+      :take_copy(size) =>
+        lent.push(buffers.copy_of(Buffer { contents: List.filled(1 + size % 4, size) }))
+      :give_back(is_all) => while lent.pop() is some(buffer) {
+        buffers.give_back(buffer)
+        if not is_all { break }
+      }
+      :keep_at_most(bytes) => buffers.keep_at_most(bytes % 16)
+    }
+
+    kept = buffers.bins.map((_, bin) => (bin.cleared + bin.dirty).sum(spare => spare.size))
+    expect buffers.spare_bytes == kept.sum()
+  }
+}

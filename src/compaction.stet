@@ -26,6 +26,9 @@ pub fn Space.compact(edit self, take roots: List<Offset>) -> Forwarding {
   claim @has_moved(old self, result.moves) and every root in roots { result.moves.spares(root) }
   claim @used() <= (old self).used()
 
+  // Whatever came before, the large arrays and the spare buffers together fit in the capacity.
+  claim @large.extra + @large.buffers.spare_bytes <= @capacity()
+
   spec outline = @outline()
   live = find_live(@memory, @top, roots, @tuning.crowd, @objects)
   @large.retain(live)
