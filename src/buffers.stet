@@ -160,6 +160,8 @@ fn Buffers.make_way_for(edit self, size: Size) {
 }
 
 pub fn Buffers.keep_at_most(edit self, bytes: Size) {
+  claim @spare_bytes <= bytes
+
   while @spare_bytes > bytes {
     var emptied = 0
     for size, edit bin in @bins {

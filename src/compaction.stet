@@ -32,8 +32,9 @@ pub fn Space.compact(edit self, take roots: List<Offset>) -> Forwarding {
   spec outline = @outline()
   live = find_live(@memory, @top, roots, @tuning.crowd, @objects)
   @large.retain(live)
-  spec kept = @large
   (top, forwarding) = move_survivors(edit @memory, edit @gaps, live, @top, @large.extra, @objects)
+  @large.limit_spares(@memory.size - top)
+  spec kept = @large
   spec moved = @memory
   @large.forward(0, stub => forwarding.new_offset(stub), forwarding.moves)
   renumber(edit @memory, @large)

@@ -209,7 +209,10 @@ pub fn LargeArrays.retain(edit self, live: LiveMap) {
   @stubs = proof_only(@arrays.map(array => array.as_stub()))
 }
 
-pub fn LargeArrays.limit_spares(edit self, bytes: Size) { @buffers.keep_at_most(bytes) }
+// Frees the spare buffers that don't fit in `room` beside the arrays.
+pub fn LargeArrays.limit_spares(edit self, room: Size) {
+  @buffers.keep_at_most(max(room - @extra, 0))
+}
 
 pub spec fn LargeArrays.contents(self, number: Int) -> [u8] {
   if 0 <= number < @arrays.size { @arrays[number].buffer.bytes() } else { [] }

@@ -140,7 +140,7 @@ pub fn Space.allocate(edit self, shape: Shape) -> Offset? {
     @make_room(stub_size)
     stub = @add_large(size)
     @make_room(0)
-    @large.limit_spares(max(@capacity() - @top - @large.extra, 0))
+    @large.limit_spares(@capacity() - @top)
     return stub
   }
 
