@@ -479,6 +479,8 @@ fn ScriptHeap.end_borrow_if_open(edit self, loan: Loan) fails Refusal {
 // Makes an array of zeros or a record of empty fields, collecting first if it doesn't fit. If a
 // direct borrow prevents that, the collection waits, and the allocation is queued.
 pub inline fn ScriptHeap.allocate(edit self, shape: Shape) -> Allocation fails Refusal {
+  claim (succeeds and result is :queued(_)) == (old self).has_to_wait(shape)
+  claim if fails { @has_no_room_for(shape, old self) }
   claim if succeeds and result is :queued(ticket) {
     @tickets.is_waiting(ticket)
       and @tickets.line() == (old @tickets).line() + [some(shape)]
@@ -500,6 +502,11 @@ pub inline fn ScriptHeap.allocate(edit self, shape: Shape) -> Allocation fails R
 // Like `allocate`, for a caller that can't wait. Where that would queue, this fails with
 // `must_wait`, and doesn't ask for a collection.
 pub inline fn ScriptHeap.allocate_now(edit self, shape: Shape) -> Handle fails Refusal {
+  claim (fails :must_wait) == (old self).has_to_wait(shape)
+  claim if fails {
+    (old self).has_to_wait(shape) or @has_no_room_for(shape, old self)
+  }
+
   claim if succeeds { @is_live(result) and is_blank(@object(result), shape) }
   claim if succeeds and @collections == old @collections {
     @used() == (old self).used() + shape.footprint()
@@ -587,6 +594,7 @@ pub fn ScriptHeap.redeem(edit self, ticket: Ticket) -> Handle? fails Refusal {
 
 // Gives up a ticket, and its object if it has one. A waiting collection will still run.
 pub fn ScriptHeap.cancel(edit self, ticket: Ticket) fails Refusal {
+  claim succeeds == ((old @tickets).progress(ticket) is not none)
   claim @tickets.progress(ticket) is none and @keeps_tickets_but(old self, ticket)
 
   if not @tickets.remove(ticket) { fail :spent_ticket }

@@ -60,6 +60,19 @@ spec fn ScriptHeap.looks_like(self, before: ScriptHeap) -> Bool {
   }
 }
 
+// Whether an object needs a collection, and a direct borrow is in the way.
+spec fn ScriptHeap.has_to_wait(self, shape: Shape) -> Bool {
+  @loans.direct_count() > 0
+    and @used() + shape.footprint() > @capacity()
+    and shape.footprint() <= @capacity()
+}
+
+// An object is larger than the whole heap, or doesn't fit even though a collection has just run.
+spec fn ScriptHeap.has_no_room_for(self, shape: Shape, before: ScriptHeap) -> Bool {
+  shape.footprint() > @capacity()
+    or (@collections > before.collections and @used() + shape.footprint() > @capacity())
+}
+
 // How many of the borrows that held up a queued allocation had this name.
 spec fn ScriptHeap.holdups_by(self, ticket: Ticket, name: Text) -> Int {
   @tickets.ended_names(ticket).count(borrower => borrower == name) + @open_holdups_by(ticket, name)
