@@ -230,17 +230,7 @@ proof fn Loans.counts_direct(self, name: Text, end: Int) {
     terms => terms.is_open and terms.mode == :direct and terms.borrower == name
   )
 
-  if end > 0 {
-    @counts_direct(name, end - 1)
-    if @direct.members.find(end - 1) is some(position) {
-      count_differs_at(
-        @direct.members,
-        position,
-        slot => slot < end and @is_named(slot, name),
-        slot => slot < end - 1 and @is_named(slot, name),
-      )
-    }
-  }
+  if end > 0 { @counts_direct(name, end - 1) }
 }
 
 // How many open loans of one kind an array has.
