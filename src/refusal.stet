@@ -12,6 +12,7 @@ pub type Refusal =
   | ended_loan
   | read_only_loan
   | spent_ticket
+  | wrong_heap
 
 pub Refusal is Shown {
   fn text(self) -> Text {
@@ -27,6 +28,7 @@ pub Refusal is Shown {
       :ended_loan => "the borrow has already ended"
       :read_only_loan => "the array was only borrowed for reading"
       :spent_ticket => "the ticket has already been redeemed or canceled"
+      :wrong_heap => "the handle, scope, loan or ticket was made by another heap"
     }
   }
 }
