@@ -1,10 +1,12 @@
 // Makes the same random calls on the heap and its model, and compares all that a host can see.
-// It's beside mooring.stet so that it can tune the heap.
+// A twin heap gets the same calls, and each is now and then given something that the other made.
+// This is beside mooring.stet so that it can tune the heap.
 
 import random { Rng }
 import ./tests/model { Model }
 
-// Handles, scopes, loans and tickets go by their numbers in the model.
+// Handles, scopes, loans and tickets go by their numbers in the model. The twin's 0 is -1, its 1 is
+// -2, and so on.
 type Step =
   | open
   | close(Int, List<Int>)
@@ -33,18 +35,27 @@ test "the heap agrees with its model" (seed: u32, extra_room: u8) {
   capacity = 200 + 4 * Int(extra_room)
   var rng = random.new(seed), plain = Model { capacity }
   var host = Host { heap: ScriptHeap.tuned(capacity, random_tuning(edit rng)) }
-  for _ in 0..400 {
+  var twin = Host { heap: ScriptHeap.tuned(capacity, Tuning {}) }
+
+  // With a head start, the twin's handles look like the host's scopes, or like its later handles.
+  for _ in 0..rng.below(2) { _ = twin.heap.open_scope() }
+  for _ in 0..440 {
     step = random_step(edit rng, plain) else continue
     pinned = pinned_addresses(host, plain)
-    refusal = refusal_of(() => host.run(step))
+    refusal = refusal_of(() => host.run(step, twin))
     expected = refusal_of(() => run_model(edit plain, step))
     expect refusal == expected
+    expect refusal_of(() => twin.run(step, host)) == expected
     expect_same_state(host, plain)
     expect_same_objects(host, plain)
     for loan, address in pinned_addresses(host, plain) {
       if pinned.get(loan) is some(before) { expect address == before }
     }
   }
+
+  expect_same_state(twin, plain)
+  expect_nothing_shown(host.heap, twin)
+  expect_nothing_shown(twin.heap, host)
 }
 
 fn random_tuning(edit rng: Rng) -> Tuning {
@@ -99,6 +110,19 @@ fn expect_same_state(host: Host, plain: Model) {
       expect heap.holdups(ticket) fails :spent_ticket
     }
   }
+}
+
+// The calls that only read, on all that another heap has made, live or not.
+fn expect_nothing_shown(heap: ScriptHeap, other: Host) {
+  for handle in other.handles {
+    expect not heap.is_live(handle)
+    expect heap.address(handle) fails :wrong_heap
+    expect heap.shape(handle) fails :wrong_heap
+    expect heap.read(handle) fails :wrong_heap
+  }
+
+  for loan in other.loans { expect heap.readable(loan) fails :wrong_heap }
+  for ticket in other.tickets { expect heap.holdups(ticket) fails :wrong_heap }
 }
 
 // Looks inside the heap at all that's reachable, since random calls seldom follow a long path.
@@ -171,13 +195,22 @@ fn reading(attempt: fn() -> List<u8> fails Refusal) -> Reading {
   Reading.bytes(attempt()) catch why { Reading.refused(why) }
 }
 
-fn Host.run(edit self, step: Step) fails Refusal {
+fn numbered<T: Copy>(number: Int, own: [T], twins: [T]) -> T {
+  if number >= 0 { own[number] } else { twins[-1 - number] }
+}
+
+fn Host.handle(self, number: Int, twin: Host) -> Handle { numbered(number, @handles, twin.handles) }
+fn Host.scope(self, number: Int, twin: Host) -> Scope { numbered(number, @scopes, twin.scopes) }
+fn Host.loan(self, number: Int, twin: Host) -> Loan { numbered(number, @loans, twin.loans) }
+fn Host.ticket(self, number: Int, twin: Host) -> Ticket { numbered(number, @tickets, twin.tickets) }
+
+fn Host.run(edit self, step: Step, twin: Host) fails Refusal {
   match step {
     :open => @scopes.push(@heap.open_scope())
-    :close(scope, passing) => match passing.map(handle => @handles[handle]) {
-      [] => @heap.close_scope(@scopes[scope])
-      [handle] => @handles.push(@heap.close_scope_passing(@scopes[scope], handle))
-      several => @handles.append(@heap.close_scope_passing_all(@scopes[scope], several))
+    :close(scope, passing) => match passing.map(handle => @handle(handle, twin)) {
+      [] => @heap.close_scope(@scope(scope, twin))
+      [handle] => @handles.push(@heap.close_scope_passing(@scope(scope, twin), handle))
+      several => @handles.append(@heap.close_scope_passing_all(@scope(scope, twin), several))
     }
     :allocate(shape) => match @heap.allocate(shape) {
       :ready(handle) => @handles.push(handle)
@@ -185,22 +218,24 @@ fn Host.run(edit self, step: Step) fails Refusal {
     }
     :allocate_now(shape) => @handles.push(@heap.allocate_now(shape))
     :link(record, index, target) =>
-      @heap.set_field(@handles[record], index, target.map(handle => @handles[handle]))
-    :follow(record, index) => if @heap.field(@handles[record], index) is some(handle) {
+      @heap.set_field(@handle(record, twin), index, target.map(handle => @handle(handle, twin)))
+    :follow(record, index) => if @heap.field(@handle(record, twin), index) is some(handle) {
       @handles.push(handle)
     }
-    :write(array, at, bytes) => @heap.write(@handles[array], at, bytes)
+    :write(array, at, bytes) => @heap.write(@handle(array, twin), at, bytes)
     :borrow(array, mode, access) =>
-      @loans.push(@heap.borrow(@handles[array], "filter {@loans.size}", mode, access))
-    :paint(loan, value) => speckle(edit @heap.writable(@loans[loan]), value)
+      @loans.push(@heap.borrow(@handle(array, twin), "filter {@loans.size}", mode, access))
+    :paint(loan, value) => speckle(edit @heap.writable(@loan(loan, twin)), value)
     :transform(source, target, value) => @heap.transform(
-      @loans[source],
-      @loans[target],
+      @loan(source, twin),
+      @loan(target, twin),
       (input, edit output) => blend(input, edit output, value),
     )
-    :end(loan) => @heap.end_borrow(@loans[loan])
-    :redeem(ticket) => if @heap.redeem(@tickets[ticket]) is some(handle) { @handles.push(handle) }
-    :cancel(ticket) => @heap.cancel(@tickets[ticket])
+    :end(loan) => @heap.end_borrow(@loan(loan, twin))
+    :redeem(ticket) => if @heap.redeem(@ticket(ticket, twin)) is some(handle) {
+      @handles.push(handle)
+    }
+    :cancel(ticket) => @heap.cancel(@ticket(ticket, twin))
     :collect => @heap.collect()
   }
 }
@@ -281,10 +316,13 @@ fn random_index(edit rng: Rng) -> Int {
   }
 }
 
-// Usually picks one of the likely numbers, and sometimes any that's below `count`.
+// Usually picks one of the likely numbers, and sometimes any that's below `count`. Now and then
+// it takes the twin's thing of that number.
 fn pick(edit rng: Rng, likely: [Int], count: Int) -> Int? {
   if count == 0 { return none }
-  if likely.is_empty() or rng.below(8) == 0 { rng.below(count) } else { rng.choice(likely) }
+  is_any = likely.is_empty() or rng.below(8) == 0
+  number = if is_any { rng.below(count) } else { try rng.choice(likely) }
+  if rng.below(16) == 0 { -1 - number } else { number }
 }
 
 fn random_shape(edit rng: Rng, capacity: Int) -> Shape {

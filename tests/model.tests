@@ -1,5 +1,6 @@
 // A plain version of the heap, which calls none of its code. Nothing moves, nothing is reused, and
 // a borrower always writes in place. Each thing is known by its number, in order of creation.
+// A negative number is something that another heap made.
 
 import mooring { Access, Holdup, Mode, Refusal, Shape }
 
@@ -30,6 +31,10 @@ fn blank(shape: Shape) -> Object {
   }
 }
 
+fn refuse_foreign(number: Int) fails Refusal {
+  if number < 0 { fail :wrong_heap }
+}
+
 fn Object.size(self) -> Int { 8 + @bytes.size.round_up(8) + 8 * @fields.size }
 
 pub fn Model.used(self) -> Int {
@@ -56,6 +61,7 @@ pub fn Model.is_live(self, handle: Int) -> Bool {
 }
 
 fn Model.object(self, handle: Int) -> Int fails Refusal {
+  refuse_foreign(handle)
   if not @is_live(handle) { fail :released_handle }
   @handles[handle].object
 }
@@ -69,6 +75,7 @@ pub fn Model.open(edit self) {
 
 pub fn Model.close(edit self, scope: Int, passing: [Int]) fails Refusal {
   objects = passing.map(handle => @object(handle))
+  refuse_foreign(scope)
   @open_scopes.truncate(@open_scopes.find(scope) else fail :closed_scope)
   for object in objects { @hold(object) }
 }
@@ -119,6 +126,7 @@ pub fn Model.borrow(edit self, handle: Int, prefer: Mode, access: Access) {
 }
 
 fn Model.lent(self, loan: Int, access: Access) -> Int fails Refusal {
+  refuse_foreign(loan)
   if not @open_loans.has(loan) { fail :ended_loan }
   if access == :read_write and @loans[loan].access == :read_only { fail :read_only_loan }
   @loans[loan].object
@@ -142,6 +150,7 @@ pub fn Model.transform(
 }
 
 pub fn Model.end(edit self, loan: Int) fails Refusal {
+  refuse_foreign(loan)
   @open_loans.remove(@open_loans.find(loan) else fail :ended_loan)
   @ended_loans.push(loan)
   if @is_waiting { @collect() }
@@ -204,6 +213,7 @@ pub fn Model.allocate(edit self, shape: Shape, can_wait: Bool) fails Refusal {
 }
 
 pub fn Model.redeem(edit self, ticket: Int) fails Refusal {
+  refuse_foreign(ticket)
   state = @requests[ticket].state
   if state == :waiting { return }
   @cancel(ticket)
@@ -212,6 +222,7 @@ pub fn Model.redeem(edit self, ticket: Int) fails Refusal {
 }
 
 pub fn Model.cancel(edit self, ticket: Int) fails Refusal {
+  refuse_foreign(ticket)
   if @requests[ticket].state == :spent { fail :spent_ticket }
   @requests[ticket].state = :spent
 }
