@@ -3,12 +3,11 @@
 ## Open questions
 - **May two filters borrow one array at once?** SPEC.md doesn't say. Writing a copy back would erase the other's work, so an array has any number of readers or one writer. A borrow, or a read or write by the script, that conflicts with them is refused.
 - **May an allocation that fits go ahead of queued ones?** It does, since SPEC.md queues only those that need a collection. So it can use up room that a queued one would have had, which then fails with `out_of_memory`. The alternative is to queue everything during a wait.
-- **Does a host run several heaps?** We assume that it keeps them apart if so. Handles, scopes, loans and tickets don't record their heap, and another heap may mistake them for its own. It then accepts even a released handle, and writes to one of its own arrays. To refuse them, each heap would need an id, either from its host or from the Random port, which every importer would have to grant.
 - **Should `allocate_now` ask for a collection when it can't wait for one?** It doesn't, so that a refused call changes nothing. A host that only retries it is refused for as long as direct borrows overlap. If it did ask, new borrows would get copies until the collection had run.
 - **Must a collection move a large array's bytes?** SPEC.md asks for a moving collector, and doesn't say how it stores things. We take it that only the address has to move, so an array of 32 KB or more stays in its own buffer. Direct borrows of it still postpone collection, and copied ones still get real copies.
 
 ## Rules that must always hold
-1. A handle from a closed scope is always refused by its heap, unless it was passed outward.
+1. A handle from a closed scope is always refused, unless it was passed outward.
 2. An array that I've borrowed directly never moves.
 3. Once a collection is waiting, new borrows get copies, and it runs as soon as the last direct borrow ends.
 4. A collection never loses or changes anything that I can still reach.
@@ -17,9 +16,12 @@
 7. Opening or closing a scope takes constant time (amortized, for opening), however many handles there are.
 8. The bytes in use never exceed the heap's capacity.
 9. Borrows that have ended don't slow later calls down, once a collection has run.
+10. Nothing that one heap made can read or change another heap, or make it panic.
 
 ## Other rules
 - Passing a handle outward gives a new handle. The old one is refused, like the rest of its scope.
+- `wrong_heap` comes at the point where a released handle, a closed scope, an ended loan or a spent ticket would be refused, so an earlier fault in the same call is reported first.
+- If the work given to `in_scope` or `with_borrow` swaps the heap out and keeps it, the scope or loan stays open there.
 - A handle that's made while no scope is open lasts as long as the heap.
 - A borrow outlives its handle's scope, and keeps its array alive until it ends.
 - A filter that fails doesn't have its writes undone, whether or not it had a copy.

@@ -10,6 +10,7 @@ pub module
 part terms, proofs/heap
 
 import ./src/header
+import ./src/heap_id
 import ./src/loans { Loans }
 import ./src/moves { Moves }
 import ./src/outline { Object }
@@ -40,6 +41,8 @@ pub unique type ScriptHeap {
   pub readonly is_collection_waiting: Bool = false,
   pub readonly collections: Int = 0,  // How many have run.
 }
+  claim @loans.heap == @scopes.heap and @tickets.heap == @scopes.heap
+
   // An allocation only ever waits for a collection, and a collection for a direct borrow.
   claim if @tickets.has_waiting() { @is_collection_waiting }
   claim if @is_collection_waiting { @loans.direct_count() > 0 }
@@ -107,11 +110,20 @@ pub unique type ScriptHeap {
     @keeps_tickets(old self)
   }
 
-// Makes a heap of a fixed number of bytes. `Shape.footprint` says how many an object takes.
-pub fn ScriptHeap.new(capacity: Size) -> ScriptHeap { ScriptHeap.tuned(capacity, Tuning {}) }
+// Makes a heap of a fixed number of bytes. `Shape.footprint` says how many an object takes. It
+// draws a random id, by which the heap knows its own handles, scopes, loans and tickets.
+pub fn ScriptHeap.new(capacity: Size) -> ScriptHeap uses Random.bytes {
+  ScriptHeap.tuned(capacity, Tuning {})
+}
 
 fn ScriptHeap.tuned(capacity: Size, sizes: Tuning) -> ScriptHeap {
-  ScriptHeap { space: Space(capacity, sizes), scopes: Scopes(), loans: Loans(), tickets: Tickets() }
+  id = heap_id.draw()
+  ScriptHeap {
+    space: Space(capacity, sizes),
+    scopes: Scopes(id),
+    loans: Loans(id),
+    tickets: Tickets(id),
+  }
 }
 
 pub fn ScriptHeap.capacity(self) -> Size { @space.capacity() }
@@ -135,7 +147,7 @@ pub fn ScriptHeap.close_scope(edit self, scope: Scope) fails Refusal {
   claim never allocates
   claim never frees
 
-  if not @scopes.close(scope) { fail :closed_scope }
+  if not @scopes.close(scope) { fail @scopes.why_not_open(scope) }
 }
 
 // Closes a scope, and passes one handle outward. Use the result in place of the old handle.
@@ -207,7 +219,7 @@ pub fn ScriptHeap.address(self, handle: Handle) -> Size fails Refusal {
 fn ScriptHeap.offset(self, handle: Handle) -> Offset fails Refusal {
   claim succeeds == @is_live(handle)
 
-  @scopes.get(handle) else fail :released_handle
+  @scopes.get(handle) else fail @scopes.why_not_live(handle)
 }
 
 pub fn ScriptHeap.shape(self, handle: Handle) -> Shape fails Refusal {
@@ -388,7 +400,7 @@ pub fn ScriptHeap.transform<E>(
 
 // Where a loan's bytes are in the space, or none if it has a copy.
 inline fn ScriptHeap.readable_offset(self, loan: Loan) -> Offset? fails Refusal {
-  terms = @loans.terms(loan) else fail :ended_loan
+  terms = @loans.terms(loan) else fail @loans.why_not_open(loan)
   if terms.mode == :direct { terms.array } else { none }
 }
 
@@ -428,7 +440,7 @@ pub inline fn ScriptHeap.end_borrow(edit self, loan: Loan) fails Refusal {
       and @space.object(terms.array).bytes == (old self).lent(loan)
   }
 
-  terms = @loans.terms(loan) else fail :ended_loan
+  terms = @loans.terms(loan) else fail @loans.why_not_open(loan)
   (array, mode, access) = (terms.array, terms.mode, terms.access)
   is_awaited = @is_collection_waiting and mode == :direct
   if is_awaited { @tickets.note_finished(terms.borrower) }
@@ -568,7 +580,7 @@ pub fn ScriptHeap.holdups(self, ticket: Ticket) -> List<Holdup> fails Refusal {
     }
   }
 
-  ended = @tickets.ended_holdups(ticket) else fail :spent_ticket
+  ended = @tickets.ended_holdups(ticket) else fail @tickets.why_not_found(ticket)
   if @tickets.progress(ticket) != :waiting { return ended }
   ended + @loans.direct_borrowers().map(borrower => Holdup { borrower, has_ended: false })
 }
@@ -582,10 +594,10 @@ pub fn ScriptHeap.redeem(edit self, ticket: Ticket) -> Handle? fails Refusal {
     some(:waiting) => succeeds and result is none and @keeps_ticket(old self, ticket)
     some(:granted(object)) => succeeds and result is some(handle) and @scopes.get(handle) == object
     some(:no_room) => fails :out_of_memory
-    none => fails :spent_ticket
+    none => if @tickets.made(ticket) { fails :spent_ticket } else { fails :wrong_heap }
   }
 
-  progress = @tickets.progress(ticket) else fail :spent_ticket
+  progress = @tickets.progress(ticket) else fail @tickets.why_not_found(ticket)
   if progress == :waiting { return none }
   _ = @tickets.remove(ticket)
   :granted(object) = progress else fail :out_of_memory
@@ -597,7 +609,7 @@ pub fn ScriptHeap.cancel(edit self, ticket: Ticket) fails Refusal {
   claim succeeds == ((old @tickets).progress(ticket) is not none)
   claim @tickets.progress(ticket) is none and @keeps_tickets_but(old self, ticket)
 
-  if not @tickets.remove(ticket) { fail :spent_ticket }
+  if not @tickets.remove(ticket) { fail @tickets.why_not_found(ticket) }
 }
 
 // Collects now, or else as soon as the existing direct borrows have ended.

@@ -11,6 +11,7 @@ cd "$work"
 stet new host tool empty
 cd host
 stet add "$package" desk/mooring
+echo '  may use Random.bytes' >> package.stet
 for program in demo/main.stet bench/desk.stet test/filters.stet; do
   sed 's|^import mooring|import desk/mooring|' "$package/$program" > src/main.stet
   stet prove --thorough

@@ -6,7 +6,9 @@
 
 import ./buffers { Buffer }
 import ./header { Access }
+import ./heap_id { HeapId }
 import ./moves { Moves }
+import ./refusal { Refusal }
 import ./slot_set { SlotSet }
 import ./space { Offset, Space, nil }
 
@@ -15,7 +17,7 @@ import ./space { Offset, Space, nil }
 pub type Mode = direct | copied
 
 // Stands for one borrow. Its id is never used again.
-pub type Loan { slot: Size, id: Int, pub readonly mode: Mode }
+pub type Loan { heap: HeapId, slot: Size, id: Int, pub readonly mode: Mode }
 
 pub type Terms {
   id: Int = 0,
@@ -27,6 +29,7 @@ pub type Terms {
 }
 
 pub type Loans {
+  pub readonly heap: HeapId,
   slots: List<Terms> = [],
   // One for each slot, kept apart so that a write can't disturb the claims.
   copies: List<Buffer> = [],
@@ -49,7 +52,7 @@ pub type Loans {
     }
   }
 
-pub fn Loans.new() -> Loans { Loans {} }
+pub fn Loans.new(heap: HeapId) -> Loans { Loans { heap } }
 
 // The caller fills in a copied loan's buffer.
 pub inline fn Loans.begin(
@@ -75,7 +78,7 @@ pub inline fn Loans.begin(
     @copied.add(slot)
   }
 
-  Loan { slot, id, mode }
+  Loan { heap: @heap, slot, id, mode }
 }
 
 fn Loans.add_slot(edit self) -> Size {
@@ -98,10 +101,14 @@ pub inline fn Loans.end(edit self, loan: Loan) {
   @vacant.push(loan.slot)
 }
 
-// Returns none if the loan has ended.
+// Returns none if the loan has ended, or is another heap's.
 pub fn Loans.terms(self, loan: Loan) -> read Terms? {
   terms = try @slots.get(loan.slot)
-  if terms.is_open and terms.id == loan.id { terms } else { none }
+  if terms.is_open and terms.id == loan.id and loan.heap == @heap { terms } else { none }
+}
+
+pub fn Loans.why_not_open(self, loan: Loan) -> Refusal {
+  if loan.heap == @heap { :ended_loan } else { :wrong_heap }
 }
 
 // The loan has to be open.
@@ -171,7 +178,9 @@ pub fn Loans.shrink(edit self) {
     not terms.is_open or identical((old @slots).get(slot), terms)
   }
 
-  claim @direct_count() == (old self).direct_count() and @next_id == old @next_id
+  claim @direct_count() == (old self).direct_count()
+    and @next_id == old @next_id
+    and @heap == old @heap
   claim every loan: Loan { identical(@terms(loan), (old self).terms(loan)) }
   claim every loan: Loan {
     @terms(loan) is none or @copied_bytes(loan) == (old self).copied_bytes(loan)
@@ -181,7 +190,7 @@ pub fn Loans.shrink(edit self) {
     every access: Access { @count(array, access) == (old self).count(array, access) }
   }
 
-  if @open_count() == 0 { self = Loans { next_id: @next_id } }
+  if @open_count() == 0 { self = Loans { heap: @heap, next_id: @next_id } }
   while @vacant.pop() is some(slot) {
     if @slots[slot].is_open { panic("only an ended loan's slot is vacant") }
     (@slots[slot], @copies[slot]) = (Terms {}, Buffer.empty())
@@ -251,7 +260,8 @@ pub spec fn Loans.match_locks(self, space: Space) -> Bool {
 
 // Every loan's array has survived, and the loan has followed it.
 pub spec fn Loans.follow(self, before: Loans, moves: Moves) -> Bool {
-  @next_id == before.next_id
+  @heap == before.heap
+    and @next_id == before.next_id
     and identical(@copies, before.copies)
     and @slots.size == before.slots.size
     and every i, was in before.slots { @slots[i].follows(was, moves) }
@@ -285,7 +295,9 @@ pub proof fn Loans.keep_locks(self, before: Loans, moves: Moves, space: Space, w
   }
 }
 
-pub spec fn Loan.is_same_as(self, other: Loan) -> Bool { @slot == other.slot and @id == other.id }
+pub spec fn Loan.is_same_as(self, other: Loan) -> Bool {
+  @heap == other.heap and @slot == other.slot and @id == other.id
+}
 
 // Whether the loan has been given out, and is now refused.
 pub spec fn Loans.has_ended(self, loan: Loan) -> Bool {
@@ -293,7 +305,7 @@ pub spec fn Loans.has_ended(self, loan: Loan) -> Bool {
 }
 
 pub spec fn Loans.revives_nothing_from(self, before: Loans) -> Bool {
-  @next_id >= before.next_id and every loan: Loan {
+  @heap == before.heap and @next_id >= before.next_id and every loan: Loan {
     if before.has_ended(loan) { @has_ended(loan) }
   }
 }

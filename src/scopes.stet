@@ -4,17 +4,19 @@
 // to that marker, without visiting the handles above it. Each slot has a stamp that's never used
 // again, so a released handle can't be mistaken for a later one in the same position.
 
+import ./heap_id { HeapId }
 import ./moves { Moves }
+import ./refusal { Refusal }
 import ./space { Offset, Space, nil }
 
-pub type Handle { index: Size, stamp: Int }
-pub type Scope { index: Size, stamp: Int }
+pub type Handle { heap: HeapId, index: Size, stamp: Int }
+pub type Scope { heap: HeapId, index: Size, stamp: Int }
 
 // A scope's marker has nil as its object.
 type Slot { stamp: Int, object: Offset }
 
 // The slots whose stamps are below `swept_below` can't refer into the nursery.
-pub type Scopes { slots: List<Slot>, next_stamp: Int, swept_below: Int }
+pub type Scopes { pub readonly heap: HeapId, slots: List<Slot>, next_stamp: Int, swept_below: Int }
   claim every slot in @slots { slot.stamp < @next_stamp }
   claim every i in 0..@slots.size {
     every j in 0..i { @slots[j].stamp < @slots[i].stamp }
@@ -22,7 +24,9 @@ pub type Scopes { slots: List<Slot>, next_stamp: Int, swept_below: Int }
   claim @swept_below <= @next_stamp
   claim every pub method { @revives_nothing_from(old self) }
 
-pub fn Scopes.new() -> Scopes { Scopes { slots: [], next_stamp: 0, swept_below: 0 } }
+pub fn Scopes.new(heap: HeapId) -> Scopes {
+  Scopes { heap, slots: [], next_stamp: 0, swept_below: 0 }
+}
 
 pub inline fn Scopes.open(edit self) -> Scope {
   claim @is_open(result)
@@ -31,7 +35,7 @@ pub inline fn Scopes.open(edit self) -> Scope {
   }
 
   (index, stamp) = @push(nil)
-  Scope { index, stamp }
+  Scope { heap: @heap, index, stamp }
 }
 
 // Makes a handle in the innermost scope.
@@ -42,7 +46,7 @@ pub inline fn Scopes.hold(edit self, object: Offset) -> Handle {
   }
 
   (index, stamp) = @push(object)
-  Handle { index, stamp }
+  Handle { heap: @heap, index, stamp }
 }
 
 inline fn Scopes.push(edit self, object: Offset) -> (Size, Int) {
@@ -52,17 +56,25 @@ inline fn Scopes.push(edit self, object: Offset) -> (Size, Int) {
   (index, stamp)
 }
 
-// Returns none if the handle's scope has closed.
+// Returns none if the handle's scope has closed, or it's another heap's.
 pub fn Scopes.get(self, handle: Handle) -> Offset? {
   slot = try @slots.get(handle.index)
-  if slot.stamp == handle.stamp { slot.object } else { none }
+  if slot.stamp == handle.stamp and handle.heap == @heap { slot.object } else { none }
 }
 
 pub fn Scopes.is_open(self, scope: Scope) -> Bool {
-  @slots.get(scope.index) is some(slot) and slot.stamp == scope.stamp
+  @slots.get(scope.index) is some(slot) and slot.stamp == scope.stamp and scope.heap == @heap
 }
 
-// Closes a scope and those inside it. Returns false if it was already closed.
+pub fn Scopes.why_not_live(self, handle: Handle) -> Refusal {
+  if handle.heap == @heap { :released_handle } else { :wrong_heap }
+}
+
+pub fn Scopes.why_not_open(self, scope: Scope) -> Refusal {
+  if scope.heap == @heap { :closed_scope } else { :wrong_heap }
+}
+
+// Closes a scope and those inside it. Returns false if it isn't open here.
 pub fn Scopes.close(edit self, scope: Scope) -> Bool {
   claim result == (old self).is_open(scope) and not @is_open(scope)
   claim if result { @released_exactly(scope, old self) } else { identical(self, old self) }
@@ -112,7 +124,7 @@ pub spec fn Scopes.has_released(self, handle: Handle) -> Bool {
 }
 
 pub spec fn Scopes.revives_nothing_from(self, before: Scopes) -> Bool {
-  @next_stamp >= before.next_stamp and every handle: Handle {
+  @heap == before.heap and @next_stamp >= before.next_stamp and every handle: Handle {
     if before.has_released(handle) { @has_released(handle) }
   }
 }
@@ -138,7 +150,8 @@ pub spec fn Scopes.are_in(self, space: Space) -> Bool {
 
 // Every handle's object has survived, and the handle has followed it.
 pub spec fn Scopes.follow(self, before: Scopes, moves: Moves) -> Bool {
-  @next_stamp == before.next_stamp
+  @heap == before.heap
+    and @next_stamp == before.next_stamp
     and @slots.size == before.slots.size
     and every i, slot in before.slots {
       moves.spares(slot.object)

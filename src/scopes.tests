@@ -1,5 +1,7 @@
+import ./heap_id
+
 test "a released handle isn't mistaken for the one that takes its slot" {
-  var scopes = Scopes()
+  var scopes = Scopes(heap_id.draw())
   first = scopes.open()
   stale = scopes.hold(8)
   expect scopes.close(first)
@@ -12,7 +14,7 @@ test "a released handle isn't mistaken for the one that takes its slot" {
 }
 
 test "closing a scope closes those inside it, and no others" {
-  var scopes = Scopes()
+  var scopes = Scopes(heap_id.draw())
   outer = scopes.open()
   kept = scopes.hold(8)
   middle = scopes.open()

@@ -1,10 +1,12 @@
 // The allocations that had to wait for a collection, and who held them up.
 
+import ./heap_id { HeapId }
 import ./moves { Moves }
+import ./refusal { Refusal }
 import ./space { Offset, Shape, Space, is_blank }
 
 // Stands for one queued allocation. Its id is never used again.
-pub type Ticket { id: Int }
+pub type Ticket { heap: HeapId, id: Int }
 
 // A direct borrow that was open when an allocation was queued.
 pub data Holdup { borrower: Text, has_ended: Bool }
@@ -19,6 +21,7 @@ type State = waiting(Shape) | answered(Offset?, Frozen<List<Text>>)
 pub type Progress = waiting | granted(Offset) | no_room
 
 pub type Tickets {
+  pub readonly heap: HeapId,
   requests: Map<Int, Request> = Map(),
   finished: List<Text> = [],  // The direct borrowers that have finished during the current wait.
   first_waiting_id: Int = 0,
@@ -32,7 +35,7 @@ pub type Tickets {
     request.state is not :waiting(_) or request.finished_before <= @finished.size
   }
 
-pub fn Tickets.new() -> Tickets { Tickets {} }
+pub fn Tickets.new(heap: HeapId) -> Tickets { Tickets { heap } }
 
 pub fn Tickets.queue(edit self, shape: Shape) -> Ticket {
   claim @is_waiting(result) and (old self).progress(result) is none and @ended_names(result) == []
@@ -42,7 +45,7 @@ pub fn Tickets.queue(edit self, shape: Shape) -> Ticket {
   id = @next_id
   @next_id += 1
   @requests[id] = Request { finished_before: @finished.size, state: :waiting(shape) }
-  Ticket { id }
+  Ticket { heap: @heap, id }
 }
 
 // Records the end of a direct borrow that a collection was waiting for.
@@ -110,13 +113,21 @@ pub fn Tickets.answer_all(edit self, edit space: Space) {
   @first_waiting_id = @next_id
 }
 
-// Returns none if the ticket has been removed.
+// Returns none if the ticket has been removed, or is another heap's.
+fn Tickets.request(self, ticket: Ticket) -> read Request? {
+  if ticket.heap == @heap { @requests.get(ticket.id) } else { none }
+}
+
 pub fn Tickets.progress(self, ticket: Ticket) -> Progress? {
-  match (try @requests.get(ticket.id)).state {
+  match (try @request(ticket)).state {
     :waiting(_) => :waiting
     :answered(some(object), _) => :granted(object)
     :answered(none, _) => :no_room
   }
+}
+
+pub fn Tickets.why_not_found(self, ticket: Ticket) -> Refusal {
+  if ticket.heap == @heap { :spent_ticket } else { :wrong_heap }
 }
 
 // The borrows that held up a request and have since ended, in the order that they ended.
@@ -126,14 +137,14 @@ pub fn Tickets.ended_holdups(self, ticket: Ticket) -> List<Holdup>? {
     holdups == @ended_names(ticket).map(borrower => Holdup { borrower, has_ended: true })
   }
 
-  request = try @requests.get(ticket.id)
+  request = try @request(ticket)
   finished = if request.state is :answered(_, all) { all.value[..] } else { @finished[..] }
   finished[request.finished_before..].map(borrower => Holdup { borrower, has_ended: true })
 }
 
-// Returns false if it had already been removed.
+// Returns false if it had already been removed, or is another heap's.
 pub fn Tickets.remove(edit self, ticket: Ticket) -> Bool {
-  @requests.swap_remove(ticket.id) is not none
+  ticket.heap == @heap and @requests.swap_remove(ticket.id) is not none
 }
 
 pub fn Tickets.count(self) -> Size { @requests.size }
@@ -162,6 +173,8 @@ pub fn Tickets.forward(edit self, new_offset: fn(Offset) -> Offset, moves: Proof
     if edit request.state is :answered(some(object), _) { object = new_offset(object) }
   }
 }
+
+pub spec fn Tickets.made(self, ticket: Ticket) -> Bool { ticket.heap == @heap }
 
 pub spec fn Tickets.is_waiting(self, ticket: Ticket) -> Bool { @progress(ticket) == :waiting }
 
@@ -242,7 +255,7 @@ pub spec fn Tickets.first_id(self) -> Int { @first_waiting_id }
 
 // The borrowers that held a request up and have since finished, in the order that they did.
 pub spec fn Tickets.ended_names(self, ticket: Ticket) -> [Text] {
-  request = @requests.get(ticket.id) else return []
+  request = @request(ticket) else return []
   finished = if request.state is :answered(_, all) { all.value } else { @finished }
   if request.finished_before <= finished.size { finished[request.finished_before..] } else { [] }
 }
