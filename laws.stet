@@ -24,6 +24,24 @@ pub type Call =
   | cancel(Ticket)
   | collect
 
+// Whether the heap made each handle, scope, loan and ticket that a call is given.
+spec fn Call.belongs_to(self, heap: ScriptHeap) -> Bool {
+  match self {
+    :close_scope(scope) => heap.made_scope(scope)
+    :close_scope_passing(scope, handle) => heap.made_scope(scope) and heap.made_handle(handle)
+    :close_scope_passing_all(scope, handles) => heap.made_scope(scope)
+      and every handle in handles { heap.made_handle(handle) }
+    :field(handle, _) | :set_field(handle, _, none) | :write(handle, _, _) =>
+      heap.made_handle(handle)
+    :set_field(record, _, some(target)) => heap.made_handle(record) and heap.made_handle(target)
+    :borrow(array, _, _, _) | :with_borrow(array, _, _, _, _) => heap.made_handle(array)
+    :writable(loan, _) | :end_borrow(loan) => heap.made_loan(loan)
+    :transform(source, target, _) => heap.made_loan(source) and heap.made_loan(target)
+    :redeem(ticket) | :cancel(ticket) => heap.made_ticket(ticket)
+    :open_scope | :in_scope(_) | :allocate(_) | :allocate_now(_) | :collect => true
+  }
+}
+
 // Whatever calls are made during a direct borrow, the host is shown the same address for its array,
 // and for every other object.
 pub fn address_after(
@@ -58,6 +76,9 @@ pub fn make_calls(edit heap: ScriptHeap, calls: [Call]) fails Refusal {
 fn make_call(edit heap: ScriptHeap, call: Call) fails Refusal {
   claim heap.keeps_rules(old heap)
 
+  // A call is refused if any of its arguments is another heap's, and it changes nothing.
+  claim if not call.belongs_to(old heap) { fails and identical(heap, old heap) }
+
   match call {
     :open_scope => _ = heap.open_scope()
     :close_scope(scope) => heap.close_scope(scope)
@@ -85,6 +106,38 @@ fn make_call(edit heap: ScriptHeap, call: Call) fails Refusal {
     :cancel(ticket) => heap.cancel(ticket)
     :collect => heap.collect()
   }
+}
+
+// The calls that only read show nothing for what another heap made. Returns whether any did.
+pub fn shows_any(heap: ScriptHeap, handle: Handle, loan: Loan, ticket: Ticket) -> Bool {
+  claim if result {
+    heap.made_handle(handle) or heap.made_loan(loan) or heap.made_ticket(ticket)
+  }
+
+  heap.is_live(handle)
+    or is_accepted(() => { _ = heap.address(handle) })
+    or is_accepted(() => { _ = heap.shape(handle) })
+    or is_accepted(() => { _ = heap.read(handle) })
+    or is_accepted(() => { _ = heap.readable(loan) })
+    or is_accepted(() => { _ = heap.holdups(ticket) })
+}
+
+fn is_accepted(call: fn() fails Refusal) -> Bool {
+  call() catch _ { return false }
+  true
+}
+
+// A heap never comes to think that it made what another one has given out, whatever calls it gets.
+pub fn stay_apart(edit heap: ScriptHeap, other: ScriptHeap, calls: [Call]) fails Refusal {
+  claim if (old heap).is_apart_from(other) {
+    heap.is_apart_from(other)
+      and (every handle: Handle { not (other.is_live(handle) and heap.made_handle(handle)) })
+      and (every scope: Scope { not (other.is_open(scope) and heap.made_scope(scope)) })
+      and (every loan: Loan { other.lent(loan) is none or not heap.made_loan(loan) })
+      and (every ticket: Ticket { not (other.is_unspent(ticket) and heap.made_ticket(ticket)) })
+  }
+
+  make_calls(edit heap, calls)
 }
 
 // A write through `writable`, of any bytes, changes that loan's bytes and nothing else.
@@ -130,7 +183,7 @@ fn Watch.run(edit self, edit heap: ScriptHeap, work: fn(edit ScriptHeap) fails R
 }
 
 // Before and after any work, `in_scope` keeps every rule. Its scope ends up closed, even on a
-// failure.
+// failure. If the work replaces the heap, the new one is left as it is.
 pub fn work_in_scope(
   edit heap: ScriptHeap,
   edit watch: Watch,
@@ -138,6 +191,7 @@ pub fn work_in_scope(
 ) -> Scope? {
   claim watch.found.keeps_everything(old heap) and heap.keeps_everything(watch.left)
   claim result is some(scope) and watch.found.is_open(scope) and not heap.is_open(scope)
+  claim if watch.left.is_apart_from(old heap) { identical(watch.left, heap) }
 
   var opened: Scope? = none
   heap.in_scope((edit inside, scope) => {
@@ -168,6 +222,8 @@ pub fn work_with_borrow(
   } else {
     heap.keeps_everything(old heap)
   }
+
+  claim if result is not none and watch.left.is_apart_from(old heap) { identical(watch.left, heap) }
 
   var opened: Loan? = none
   heap.with_borrow(array, "filter", mode, access, (edit inside, loan) => {

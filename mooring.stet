@@ -41,6 +41,7 @@ pub unique type ScriptHeap {
   pub readonly is_collection_waiting: Bool = false,
   pub readonly collections: Int = 0,  // How many have run.
 }
+  // Its parts all have the same id.
   claim @loans.heap == @scopes.heap and @tickets.heap == @scopes.heap
 
   // An allocation only ever waits for a collection, and a collection for a direct borrow.
@@ -138,7 +139,11 @@ pub fn ScriptHeap.used(self) -> Size {
 // Scopes
 
 // A new handle belongs to the innermost open scope. If none is open, it lasts as long as the heap.
-pub inline fn ScriptHeap.open_scope(edit self) -> Scope { @scopes.open() }
+pub inline fn ScriptHeap.open_scope(edit self) -> Scope {
+  claim @is_open(result)
+
+  @scopes.open()
+}
 
 // Closes a scope and any that are still open inside it, and releases their handles.
 pub fn ScriptHeap.close_scope(edit self, scope: Scope) fails Refusal {
@@ -238,6 +243,7 @@ pub fn ScriptHeap.shape(self, handle: Handle) -> Shape fails Refusal {
 // Returns a new handle to what a field refers to, or none if it's empty.
 pub inline fn ScriptHeap.field(edit self, record: Handle, index: Int) -> Handle? fails Refusal {
   claim if succeeds { (old self).is_live(record) }
+  claim if succeeds and result is some(handle) { @is_live(handle) }
   claim if succeeds {
     (old self).object(record).fields.get(index)
       == if result is some(handle) { @offset_of(handle) } else { nil }

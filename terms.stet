@@ -147,6 +147,25 @@ internal spec fn ScriptHeap.has_returned(self, before: ScriptHeap, loan: Loan) -
   }
 }
 
+// Whether two heaps drew different ids, which is as good as certain.
+internal spec fn ScriptHeap.is_apart_from(self, other: ScriptHeap) -> Bool {
+  @scopes.heap != other.scopes.heap
+}
+
+internal spec fn ScriptHeap.made_handle(self, handle: Handle) -> Bool {
+  @scopes.made_handle(handle)
+}
+
+internal spec fn ScriptHeap.made_scope(self, scope: Scope) -> Bool { @scopes.made_scope(scope) }
+
+internal spec fn ScriptHeap.made_loan(self, loan: Loan) -> Bool { @loans.made(loan) }
+
+internal spec fn ScriptHeap.made_ticket(self, ticket: Ticket) -> Bool { @tickets.made(ticket) }
+
+internal spec fn ScriptHeap.is_unspent(self, ticket: Ticket) -> Bool {
+  @tickets.progress(ticket) is not none
+}
+
 internal spec fn ScriptHeap.is_open(self, scope: Scope) -> Bool { @scopes.is_open(scope) }
 
 internal spec fn ScriptHeap.is_direct(self, loan: Loan) -> Bool { @loans.is_direct(loan) }

@@ -299,6 +299,8 @@ pub spec fn Loan.is_same_as(self, other: Loan) -> Bool {
   @heap == other.heap and @slot == other.slot and @id == other.id
 }
 
+pub spec fn Loans.made(self, loan: Loan) -> Bool { loan.heap == @heap }
+
 // Whether the loan has been given out, and is now refused.
 pub spec fn Loans.has_ended(self, loan: Loan) -> Bool {
   loan.id < @next_id and @terms(loan) is none

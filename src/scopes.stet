@@ -118,6 +118,10 @@ pub fn Scopes.forward(
   @swept_below = @next_stamp
 }
 
+pub spec fn Scopes.made_handle(self, handle: Handle) -> Bool { handle.heap == @heap }
+
+pub spec fn Scopes.made_scope(self, scope: Scope) -> Bool { scope.heap == @heap }
+
 // Whether the handle has been given out, and is now refused.
 pub spec fn Scopes.has_released(self, handle: Handle) -> Bool {
   handle.stamp < @next_stamp and @get(handle) is none
