@@ -75,3 +75,31 @@ test "a ticket keeps its object through later collections, unless it's canceled"
   expect heap.cancel(tickets[0]) fails :spent_ticket
   expect heap.holdups(tickets[1]) fails :spent_ticket
 }
+
+test "previews that always overlap don't starve a caller that can't wait" {
+  var heap = ScriptHeap(1024)
+  litter(edit heap, 608)
+  photo = heap.allocate_now(:array(4))
+  expect heap.used() == 624
+  first = heap.borrow(photo, "first", :direct, :read_only)
+  expect heap.allocate_now(:array(600)) fails :must_wait
+  expect heap.is_collection_waiting
+
+  second = heap.borrow(photo, "second", :direct, :read_only)
+  expect second.mode == :copied
+  heap.end_borrow(first)
+  expect heap.collections == 1 and heap.used() == 16
+  expect heap.allocate_now(:array(600)) succeeds
+  expect heap.used() == 624 and heap.readable(second) == [0, 0, 0, 0]
+}
+
+test "allocate_now asks for no collection if the object fits, or never could" {
+  var heap = ScriptHeap(1024)
+  photo = heap.allocate_now(:array(4))
+  _ = heap.borrow(photo, "sharpen", :direct)
+  expect heap.allocate_now(:array(2000)) fails :out_of_memory
+  expect not heap.is_collection_waiting
+  array = heap.allocate_now(:array(100))
+  expect not heap.is_collection_waiting
+  expect heap.borrow(array, "blur", :direct).mode == :direct
+}
