@@ -59,6 +59,23 @@ pub fn address_after(
   (before, heap.address(handle))
 }
 
+// After `must_wait`, a collection has run by the time that the direct borrows which were then open
+// have ended, whatever else is borrowed meanwhile. Returns whether the caller was told to wait.
+pub fn wait_for_room(edit heap: ScriptHeap, shape: Shape, calls: [Call]) -> Bool fails Refusal {
+  claim if succeeds and result {
+    heap.collections > old heap.collections
+      or any loan: Loan { (old heap).is_direct(loan) and heap.is_direct(loan) }
+  }
+
+  _ = heap.allocate_now(shape) catch :must_wait {
+    make_calls(edit heap, calls)
+    proof heap.waits_for_a_loan()
+    return true
+  }
+
+  false
+}
+
 // SPEC.md's three rules hold across any calls, however they're nested, and whichever are refused.
 pub fn make_calls(edit heap: ScriptHeap, calls: [Call]) fails Refusal {
   claim heap.keeps_rules(old heap)

@@ -521,6 +521,7 @@ pub inline fn ScriptHeap.allocate(edit self, shape: Shape) -> Allocation fails R
 // `must_wait`, and doesn't ask for a collection.
 pub inline fn ScriptHeap.allocate_now(edit self, shape: Shape) -> Handle fails Refusal {
   claim (fails :must_wait) == (old self).has_to_wait(shape)
+  claim if fails :must_wait { @is_collection_waiting }
   claim if fails {
     (old self).has_to_wait(shape) or @has_no_room_for(shape, old self)
   }

@@ -47,7 +47,9 @@ spec fn ScriptHeap.is_unmoved_from(self, before: ScriptHeap) -> Bool {
 spec fn ScriptHeap.goes_on_waiting(self, before: ScriptHeap) -> Bool {
   @collections >= before.collections
     and if before.is_collection_waiting and @collections == before.collections {
-      @is_collection_waiting and @loans.direct_count() <= before.loans.direct_count()
+      @is_collection_waiting
+        and @loans.direct_count() <= before.loans.direct_count()
+        and every loan: Loan { not @is_direct(loan) or before.is_direct(loan) }
     }
 }
 

@@ -47,6 +47,14 @@ internal proof fn ScriptHeap.keeps_rules_across(self, middle: ScriptHeap, first:
   claim @keeps_rules(first)
 }
 
+internal proof fn ScriptHeap.waits_for_a_loan(self) {
+  claim if @is_collection_waiting {
+    any loan: Loan { @is_direct(loan) }
+  }
+
+  @loans.has_direct_loan()
+}
+
 internal proof fn ScriptHeap.paints(self, before: ScriptHeap, loan: Loan) {
   claim if before.loans.terms(loan) is some(terms)
       and @space.differs_in(before.space, terms.array) {

@@ -242,6 +242,17 @@ proof fn Loans.counts_direct(self, name: Text, end: Int) {
   if end > 0 { @counts_direct(name, end - 1) }
 }
 
+pub proof fn Loans.has_direct_loan(self) {
+  claim if @direct_count() > 0 {
+    any loan: Loan { @is_direct(loan) }
+  }
+
+  if @direct.members.first() is some(slot) {
+    prove @direct.has(slot)
+    prove @is_direct(Loan { heap: @heap, slot, id: @slots[slot].id, mode: :direct })
+  }
+}
+
 // How many open loans of one kind an array has.
 pub spec fn Loans.count(self, array: Int, access: Access) -> Int {
   @slots.count(terms => terms.is_open and terms.array == array and terms.access == access)

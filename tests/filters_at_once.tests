@@ -4,7 +4,15 @@ import mooring { Handle, Loan, Refusal, ScriptHeap, Ticket }
 import tasks
 import ./helpers { litter, new_array }
 
-shared port Desk = Workbench { begin, brighten, finish, needs_scratch, try_scratch, pixels }
+shared port Desk = Workbench {
+  begin,
+  brighten,
+  finish,
+  needs_scratch,
+  try_scratch,
+  has_scratch_now,
+  pixels,
+}
 
 type Workbench { heap: ScriptHeap, photos: List<Handle> }
 
@@ -38,6 +46,15 @@ fn Workbench.try_scratch(edit self, ticket: Ticket) -> Bool fails Refusal {
   @heap.in_scope((edit heap, _) => heap.redeem(ticket) is not none)
 }
 
+// Allocates garbage, and returns false if that would have to wait.
+fn Workbench.has_scratch_now(edit self) -> Bool fails Refusal {
+  _ = @heap.in_scope((edit heap, _) => heap.allocate_now(:array(64))) catch :must_wait {
+    return false
+  }
+
+  true
+}
+
 fn Workbench.pixels(self) -> List<u8> fails Refusal { @photos.map(photo => @heap.read(photo)[0]) }
 
 // Each borrow begins as the last one ends, so there's never a moment without one.
@@ -60,10 +77,31 @@ fn run_script() {
   }
 }
 
+fn run_script_without_tickets() {
+  for _ in 0..4 {
+    _ = tasks.sleep(3m)
+    if Desk.has_scratch_now() { continue }
+    _ = tasks.sleep(13m)
+    expect Desk.has_scratch_now()
+  }
+}
+
 test "filters that always overlap lose no work, and don't starve the script"
     with Desk = Workbench() {
   simulate(only: [], () => {
     _ = tasks.map_index(4, task => if task == 3 { run_script() } else { run_filter(task) })
+  })
+
+  expect Desk.pixels() == [8, 108, 208]
+}
+
+test "filters that always overlap don't starve a script that can't wait" with Desk = Workbench() {
+  simulate(only: [], () => {
+    _ = tasks.map_index(4, task => if task == 3 {
+      run_script_without_tickets()
+    } else {
+      run_filter(task)
+    })
   })
 
   expect Desk.pixels() == [8, 108, 208]

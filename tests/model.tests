@@ -201,8 +201,8 @@ fn Model.place(edit self, shape: Shape) -> Int? {
 pub fn Model.allocate(edit self, shape: Shape, can_wait: Bool) fails Refusal {
   if blank(shape).size() > @capacity { fail :out_of_memory }
   if @used() + blank(shape).size() > @capacity {
-    if not can_wait and not @direct_loans().is_empty() { fail :must_wait }
     @collect()
+    if @is_waiting and not can_wait { fail :must_wait }
     if @is_waiting {
       @requests.push(Request { shape, blockers: @direct_loans() })
       return
