@@ -3,7 +3,6 @@
 ## Open questions
 - **May two filters borrow one array at once?** SPEC.md doesn't say. Writing a copy back would erase the other's work, so an array has any number of readers or one writer. A borrow, or a read or write by the script, that conflicts with them is refused.
 - **May an allocation that fits go ahead of queued ones?** It does, since SPEC.md queues only those that need a collection. So it can use up room that a queued one would have had, which then fails with `out_of_memory`. The alternative is to queue everything during a wait.
-- **Should `allocate_now` ask for a collection when it can't wait for one?** It doesn't, so that a refused call changes nothing. A host that only retries it is refused for as long as direct borrows overlap. If it did ask, new borrows would get copies until the collection had run.
 - **Must a collection move a large array's bytes?** SPEC.md asks for a moving collector, and doesn't say how it stores things. We take it that only the address has to move, so an array of 32 KB or more stays in its own buffer. Direct borrows of it still postpone collection, and copied ones still get real copies.
 
 ## Rules that must always hold
@@ -17,6 +16,7 @@
 8. The bytes in use never exceed the heap's capacity.
 9. Borrows that have ended don't slow later calls down, once a collection has run.
 10. Nothing that one heap made can read or change another heap, or make it panic.
+11. After `must_wait`, a collection runs as soon as the direct borrows that were then open have ended.
 
 ## Other rules
 - Passing a handle outward gives a new handle. The old one is refused, like the rest of its scope.

@@ -517,8 +517,8 @@ pub inline fn ScriptHeap.allocate(edit self, shape: Shape) -> Allocation fails R
   :ready(@scopes.hold(@place(shape)))
 }
 
-// Like `allocate`, for a caller that can't wait. Where that would queue, this fails with
-// `must_wait`, and doesn't ask for a collection.
+// Like `allocate`, for a caller that can't wait. Where that would queue, this asks for the
+// collection and fails with `must_wait`. It leaves no ticket, and reserves no room.
 pub inline fn ScriptHeap.allocate_now(edit self, shape: Shape) -> Handle fails Refusal {
   claim (fails :must_wait) == (old self).has_to_wait(shape)
   claim if fails :must_wait { @is_collection_waiting }
@@ -535,11 +535,7 @@ pub inline fn ScriptHeap.allocate_now(edit self, shape: Shape) -> Handle fails R
 }
 
 fn ScriptHeap.collect_and_place(edit self, shape: Shape) -> Offset fails Refusal {
-  if @needs_collection(shape) {
-    if @loans.direct_count() > 0 { fail :must_wait }
-    @collect()
-  }
-
+  if @needs_collection(shape) and @collect() == :waiting { fail :must_wait }
   @place(shape)
 }
 

@@ -8,7 +8,7 @@ test "a directly borrowed array stays put until the borrow ends" {
   before = heap.address(array)
   loan = heap.borrow(array, "sharpen", :direct)
   expect heap.allocate_now(:array(24)) fails :must_wait
-  expect not heap.is_collection_waiting
+  expect heap.is_collection_waiting
   expect heap.collect() == :waiting
   heap.writable(loan)[0] = 9
   expect heap.address(array) == before and heap.collections == 0
