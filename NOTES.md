@@ -1,9 +1,7 @@
 # Notes
 
 ## Open questions
-- **May two filters borrow one array at once?** SPEC.md doesn't say. Writing a copy back would erase the other's work, so an array has any number of readers or one writer. A borrow, or a read or write by the script, that conflicts with them is refused.
-- **May an allocation that fits go ahead of queued ones?** It does, since SPEC.md queues only those that need a collection. So it can use up room that a queued one would have had, which then fails with `out_of_memory`. The alternative is to queue everything during a wait.
-- **Must a collection move a large array's bytes?** SPEC.md asks for a moving collector, and doesn't say how it stores things. We take it that only the address has to move, so an array of 32 KB or more stays in its own buffer. Direct borrows of it still postpone collection, and copied ones still get real copies.
+None.
 
 ## Rules that must always hold
 1. A handle from a closed scope is always refused, unless it was passed outward.
@@ -25,8 +23,12 @@
 - A handle that's made while no scope is open lasts as long as the heap.
 - A borrow outlives its handle's scope, and keeps its array alive until it ends.
 - A filter that fails doesn't have its writes undone, whether or not it had a copy.
+- An array has many readers or one writer, since writing a copy back would erase another's work. A borrow that conflicts is refused.
 - The script can't write to a borrowed array, or read one that's borrowed for writing.
 - An object takes 8 bytes plus its contents, rounded up to 8. A field takes 8. New arrays are zero, and new fields are empty.
 - An object that's larger than the whole heap is refused at once, and starts no collection.
+- An allocation that fits goes ahead of queued ones, even if one of those then fails, since a direct borrower may need a small object in order to finish.
 - A queued allocation that still doesn't fit after the collection fails, and those behind it go ahead.
 - Canceling a ticket doesn't call off the waiting collection.
+- A collection needn't move a large array's bytes, only its address. Direct borrows of it still postpone collection, and copied ones still get real copies.
+- Marking may take the memory that README.md describes, which grows with references and not with objects.
