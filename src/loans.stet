@@ -248,7 +248,6 @@ pub proof fn Loans.has_direct_loan(self) {
   }
 
   if @direct.members.first() is some(slot) {
-    prove @direct.has(slot)
     prove @is_direct(Loan { heap: @heap, slot, id: @slots[slot].id, mode: :direct })
   }
 }
