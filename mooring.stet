@@ -139,11 +139,7 @@ pub fn ScriptHeap.used(self) -> Size {
 // Scopes
 
 // A new handle belongs to the innermost open scope. If none is open, it lasts as long as the heap.
-pub inline fn ScriptHeap.open_scope(edit self) -> Scope {
-  claim @is_open(result)
-
-  @scopes.open()
-}
+pub inline fn ScriptHeap.open_scope(edit self) -> Scope { @scopes.open() }
 
 // Closes a scope and any that are still open inside it, and releases their handles.
 pub fn ScriptHeap.close_scope(edit self, scope: Scope) fails Refusal {
