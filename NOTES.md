@@ -5,7 +5,7 @@ None.
 
 ## Rules that must always hold
 1. A handle from a closed scope is always refused, unless it was passed outward.
-2. An array that I've borrowed directly never moves.
+2. An array never moves while it, or any part of it, is borrowed directly.
 3. Once a collection is waiting, new borrows get copies, and it runs as soon as the last direct borrow ends.
 4. A collection never loses or changes anything that I can still reach.
 5. What a filter writes is never lost, and the result is the same whether or not it got a copy.
@@ -15,16 +15,18 @@ None.
 9. Borrows that have ended don't slow later calls down, once a collection has run.
 10. Nothing that one heap made can read or change another heap, or make it panic.
 11. After `must_wait`, a collection runs as soon as the direct borrows that were then open have ended.
+12. Each byte of an array has many readers or one writer.
+13. Writing through a part, or ending its loan, changes no byte outside that part, so nobody's work on the rest of the array is lost.
 
 ## Other rules
 - Passing a handle outward gives a new handle. The old one is refused, like the rest of its scope.
 - `wrong_heap` comes at the point where a released handle, a closed scope, an ended loan or a spent ticket would be refused, so an earlier fault in the same call is reported first.
-- If the work given to `in_scope` or `with_borrow` swaps the heap out and keeps it, the scope or loan stays open there.
+- If the work given to `in_scope`, `with_borrow` or `with_borrow_part` swaps the heap out and keeps it, the scope or loan stays open there.
 - A handle that's made while no scope is open lasts as long as the heap.
-- A borrow outlives its handle's scope, and keeps its array alive until it ends.
+- A borrow outlives its handle's scope, and keeps its whole array alive until it ends.
 - A filter that fails doesn't have its writes undone, whether or not it had a copy.
-- An array has many readers or one writer, since writing a copy back would erase another's work. A borrow that conflicts is refused.
-- The script can't write to a borrowed array, or read one that's borrowed for writing.
+- A `write` of no bytes counts as an empty part, so a whole loan refuses it and no part does.
+- With 4,000 parts of an array open, beginning or ending one takes a few microseconds at most, apart from any copying. Parts that have ended, or that belong to other arrays, don't slow it.
 - An object takes 8 bytes plus its contents, rounded up to 8. A field takes 8. New arrays are zero, and new fields are empty.
 - An object that's larger than the whole heap is refused at once, and starts no collection.
 - An allocation that fits goes ahead of queued ones, even if one of those then fails, since a direct borrower may need a small object in order to finish.
