@@ -1,0 +1,113 @@
+// Some parts of one array, which may overlap or be equal.
+//
+// The parts that overlap a given one are those that start before its end, less those that have
+// ended by its start. So two binary searches can count them, in sorted lists of starts and of ends.
+
+import ./parts { Part }
+
+// Positions in ascending order, which may repeat.
+type Edges { positions: List<Size> = [] }
+  claim every second in 0..@positions.size {
+    every first in 0..second { @positions[first] <= @positions[second] }
+  }
+
+fn Edges.count_below(self, limit: Int) -> Size {
+  claim result == @below(limit)
+  claim every i, position in @positions { (position < limit) == (i < result) }
+
+  @positions.partition_point(position => position < limit)
+}
+
+fn Edges.add(edit self, position: Size) {
+  claim every limit: Int {
+    @below(limit) == (old self).below(limit) + Int(position < limit)
+  }
+
+  @positions.insert(@count_below(position), position)
+}
+
+fn Edges.remove(edit self, position: Size) {
+  proved require @below(position + 1) > @below(position)
+  claim every limit: Int {
+    @below(limit) == (old self).below(limit) - Int(position < limit)
+  }
+
+  @positions.remove(@count_below(position))
+}
+
+spec fn Edges.below(self, limit: Int) -> Int { @positions.count(position => position < limit) }
+
+// An empty part overlaps nothing, so it has no edges, and only counts toward the size.
+pub type PartBag {
+  size: Size = 0,
+  starts: Edges = Edges {},
+  ends: Edges = Edges {},
+  members: ProofOnly<List<Part>> = proof_only([]),
+}
+  claim @size == @members.size
+  claim every limit: Int {
+    @starts.below(limit) == @members.count(part => part.start < part.end and part.start < limit)
+  }
+  claim every limit: Int {
+    @ends.below(limit) == @members.count(part => part.start < part.end and part.end < limit)
+  }
+
+pub fn PartBag.new() -> PartBag {
+  claim every part: Part { result.count(part) == 0 }
+
+  PartBag {}
+}
+
+pub fn PartBag.is_empty(self) -> Bool {
+  claim result == every part: Part { @count(part) == 0 }
+
+  @size == 0
+}
+
+pub fn PartBag.add(edit self, part: Part) {
+  claim every other: Part {
+    @count(other) == (old self).count(other) + Int(other == part)
+  }
+
+  @size += 1
+  @members = proof_only(@members + [part])
+  if part.is_empty() { return }
+  @starts.add(part.start)
+  @ends.add(part.end)
+}
+
+pub fn PartBag.remove(edit self, part: Part) {
+  proved require @count(part) > 0
+  claim every other: Part {
+    @count(other) == (old self).count(other) - Int(other == part)
+  }
+
+  @size -= 1
+  @members = proof_only(@members.without(@members.find_where(member => member == part) else 0))
+  if part.is_empty() { return }
+  @starts.remove(part.start)
+  @ends.remove(part.end)
+}
+
+// Whether any of its parts shares a byte with this one.
+pub fn PartBag.overlaps(self, part: Part) -> Bool {
+  claim result == any other: Part { @count(other) > 0 and other.overlaps(part) }
+
+  prove if part.start < part.end {
+    @starts.below(part.end) - @ends.below(part.start + 1)
+      == @members.count(member => member.overlaps(part))
+  }
+
+  prove every member in @members { @count(member) > 0 }
+
+  not part.is_empty() and @starts.count_below(part.end) > @ends.count_below(part.start + 1)
+}
+
+// How many times a part is in the bag.
+pub spec fn PartBag.count(self, part: Part) -> Int {
+  opaque
+
+  claim result >= 0
+
+  @members.count(member => member == part)
+}
