@@ -351,7 +351,7 @@ pub inline fn ScriptHeap.borrow(
   @space.lock(object, access)
   loan = @loans.begin(object, borrower, mode, access)
   if mode == :copied {
-    @space.copy_out(object, edit @loans.buffer(loan))
+    @space.copy_out(object, none, edit @loans.buffer(loan))
     if access == :read_write { @loans.buffer(loan).expect_writes() }
   } else if access == :read_write {
     @space.expect_writes(object)
@@ -392,10 +392,10 @@ pub fn ScriptHeap.transform<E>(
   (from, to) = (@readable_offset(source), @writable_offset(target))
   if source == target { fail :already_borrowed }
   match (from, to) {
-    (some(input), some(output)) => @space.transform(input, output, filter)
+    (some(input), some(output)) => @space.transform(input, none, output, none, filter)
     (some(input), none) => filter(@space.bytes(input), edit @loans.buffer(target).writable())
     (none, some(output)) =>
-      @space.paint(output, (edit bytes) => filter(@loans.buffer(source).bytes(), edit bytes))
+      @space.paint(output, none, (edit bytes) => filter(@loans.buffer(source).bytes(), edit bytes))
     (none, none) => @loans.transform(source, target, filter)
   }
 }

@@ -19,7 +19,7 @@ const page_size = 4096
 pub unique type Buffer {
   contents: List<u8> = [],
   pub readonly is_blank: Bool = false,
-  pub readonly id: Int = 0,  // It's 0 for an empty buffer, or a small array's copy.
+  pub readonly id: Int = 0,  // It's 0 for an empty buffer, or a small copy.
 }
   claim if @is_blank { is_zero(@contents) }
 
@@ -34,7 +34,7 @@ pub fn Buffer.writable(self) -> edit [u8] {
   @contents
 }
 
-// Makes this a copy of a small array, reusing its memory.
+// Makes this a copy of a small array or part, reusing its memory.
 pub inline fn Buffer.refill(edit self, contents: [u8]) {
   (@is_blank, @id) = (false, 0)
   @contents.clear()
@@ -93,7 +93,13 @@ pub fn Buffers.copy_of(edit self, original: Buffer) -> Buffer {
   claim result.bytes() == original.bytes()
 
   if original.is_blank { return @zeros(original.contents.size) }
-  contents = @copy_bytes(original.contents)
+  @filled_from(original.contents)
+}
+
+pub fn Buffers.filled_from(edit self, bytes: [u8]) -> Buffer {
+  claim result.bytes() == bytes
+
+  contents = @copy_bytes(bytes)
   @last_id += 1
   Buffer { contents, id: @last_id }
 }

@@ -6,6 +6,7 @@ import ./buffers { Buffer, Buffers, is_zero }
 import ./header { word }
 import ./live_map { LiveMap, is_marked }
 import ./moves { Moves }
+import ./parts { Part, window }
 
 type LargeArray {
   buffer: Buffer,
@@ -84,8 +85,9 @@ pub fn LargeArrays.transform<E>(
   )
 }
 
-pub fn LargeArrays.copy_of(edit self, number: Size) -> Buffer {
-  @buffers.copy_of(@arrays[number].buffer)
+pub fn LargeArrays.copy_of(edit self, number: Size, part: Part?) -> Buffer {
+  if part is none { return @buffers.copy_of(@arrays[number].buffer) }
+  @buffers.filled_from(window(@arrays[number].buffer.bytes(), part))
 }
 
 // The copy's buffer becomes the array's, so its bytes aren't copied a second time.
@@ -93,8 +95,8 @@ pub fn LargeArrays.write_back(edit self, number: Size, take changed: Buffer) {
   @buffers.give_back(replace(edit @arrays[number].buffer, changed))
 }
 
-// Takes back a reader's copy.
-pub fn LargeArrays.discard_copy(edit self, take unchanged: Buffer) { @buffers.give_back(unchanged) }
+// Takes back a reader's copy, or a part's.
+pub fn LargeArrays.discard_copy(edit self, take spent: Buffer) { @buffers.give_back(spent) }
 
 // What the arrays whose stubs are below an offset count for, beyond those stubs.
 pub fn LargeArrays.extra_below(self, offset: Size) -> Size {

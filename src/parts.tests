@@ -7,3 +7,18 @@ test "a part has to be inside its array, however large the numbers" {
   fits = start >= 0 and length >= 0 and i128(start) + length <= 8
   expect (Part.inside(8, start, length) is not none) == fits
 }
+
+test "a filter gets any two parts that don't overlap" {
+  from = Part.inside(4, each(0..=4), each(0..=4)) else return
+  to = Part.inside(4, each(0..=4), each(0..=4)) else return
+  if max(from.start, to.start) < min(from.end, to.end) { return }
+  var bytes: List<u8> = [0, 1, 2, 3]
+  transform_within(edit bytes, from, to, (input, edit output) => {
+    expect input == List.filled_by(from.end - from.start, i => u8(from.start + i))
+    for edit byte in output { byte += 10 }
+  })
+
+  for i, byte in bytes {
+    expect byte == i + if to.start <= i < to.end { 10 } else { 0 }
+  }
+}

@@ -33,6 +33,7 @@ import ./outline {
   Holes, Object, Outline, are_numbered, follow_stubs, is_flagged, moves_avoid, object_in,
   outline_after,
 }
+import ./parts { Part, bytes_in, same_around, transform_within, window }
 import ./tuning { Tuning }
 
 const stub_size = 2 * word
@@ -104,6 +105,7 @@ pub type Space {
     set_field,
     write,
     return_copy,
+    return_part,
     paint,
     transform,
   ] { @has_same_objects(old self) }
@@ -460,14 +462,16 @@ pub inline fn Space.unlock(edit self, array: Offset, access: Access) {
   proof relocks((old self).outline(), old @memory, @memory, @large, array)
 }
 
-pub fn Space.copy_out(edit self, array: Offset, edit buffer: Buffer) {
+pub fn Space.copy_out(edit self, array: Offset, part: Part?, edit buffer: Buffer) {
   proved require @is_sound()
-  claim if (old self).has_array(array) { buffer.bytes() == (old self).object(array).bytes }
+  claim if (old self).has_array(array) {
+    buffer.bytes() == bytes_in((old self).object(array).bytes, part)
+  }
 
-  if @is_large(array) {
-    buffer = @large.copy_of(@number(array))
+  if @is_large(array) and window(@bytes(array), part).size >= @tuning.large_array {
+    buffer = @large.copy_of(@number(array), part)
   } else {
-    buffer.refill(@bytes(array))
+    buffer.refill(window(@bytes(array), part))
   }
 }
 
@@ -487,12 +491,46 @@ pub fn Space.return_copy(edit self, array: Offset, access: Access, edit buffer: 
   proof paints((old self).outline(), old @memory, old @large, @memory, @large, array)
 }
 
-// Lets `filter` edit an array.
-pub fn Space.paint<E>(edit self, array: Offset, filter: fn(edit [u8]) fails E) fails E {
+// The same for a part. Others may be using the array's buffer, so the copy never takes its place.
+pub fn Space.return_part(
+  edit self,
+  array: Offset,
+  part: Part,
+  access: Access,
+  edit buffer: Buffer,
+) {
   proved require @is_sound(), @has_array(array)
-  claim @has_painted(old self, array)
+  claim if access == :read_write {
+    @has_painted(old self, array, part)
+      and bytes_in(@object(array).bytes, part) == (old buffer).bytes()
+  } else {
+    @has_same_objects(old self)
+  }
 
-  filter(edit @writable(array)) catch failure {
+  if access == :read_write {
+    if window(@bytes(array), part).size != buffer.bytes().size { panic("a copy can't be resized") }
+    @write(array, part.start, buffer.bytes())
+  }
+
+  if buffer.bytes().size >= @tuning.large_array {
+    @discard_copy(replace(edit buffer, Buffer.empty()))
+  }
+}
+
+fn Space.discard_copy(edit self, take buffer: Buffer) {
+  proved require @is_sound()
+  claim @is_unmoved_from(old self) and @has_same_locks(old self) and @has_same_objects(old self)
+
+  @large.discard_copy(buffer)
+}
+
+// Lets `filter` edit an array, or a part of it.
+pub fn Space.paint<E>(edit self, array: Offset, part: Part?, filter: fn(edit [u8]) fails E)
+    fails E {
+  proved require @is_sound(), @has_array(array)
+  claim @has_painted(old self, array, part)
+
+  filter(edit window(edit @writable(array), part)) catch failure {
     proof paints((old self).outline(), old @memory, old @large, @memory, @large, array)
     fail failure
   }
@@ -500,17 +538,27 @@ pub fn Space.paint<E>(edit self, array: Offset, filter: fn(edit [u8]) fails E) f
   proof paints((old self).outline(), old @memory, old @large, @memory, @large, array)
 }
 
-// Lets `filter` read one array while it edits a different one.
+// Lets `filter` read one array or part while it edits another, which mustn't overlap it.
 pub fn Space.transform<E>(
   edit self,
   source: Offset,
+  from: Part?,
   target: Offset,
+  to: Part?,
   filter: fn([u8], edit [u8]) fails E,
 ) fails E {
   proved require @is_sound(), @has_array(target)
-  claim @has_painted(old self, target)
+  claim @has_painted(old self, target, to)
 
-  run_filter(edit @memory, edit @large, source, target, filter) catch failure {
+  {
+    if source == target and (from, to) is (some(input), some(output)) {
+      transform_within(edit @writable(target), input, output, filter)
+    } else {
+      run_filter(edit @memory, edit @large, source, target, (input, edit output) => {
+        filter(window(input, from), edit window(edit output, to))
+      })
+    }
+  } catch failure {
     proof paints((old self).outline(), old @memory, old @large, @memory, @large, target)
     fail failure
   }

@@ -132,10 +132,24 @@ test "a collection frees the copies that a burst of readers gave back" {
   var space = Space(100_000)
   photo = try space.allocate(:array(40_000))
   var copies = List.filled_by(50, _ => Buffer.empty())
-  for edit buffer in copies { space.copy_out(photo, edit buffer) }
+  for edit buffer in copies { space.copy_out(photo, none, edit buffer) }
   for edit buffer in copies { space.return_copy(photo, :read_only, edit buffer) }
   _ = space.compact([photo])
 
   // One still fits in the heap's free room, and is kept for the next copy.
   expect space.large.buffers.spare_bytes == 40_000
+}
+
+test "a part's copy holds just that part, and only that is written back" {
+  var space = Space(64, Tuning { large_array: each(2, 3, 5) }), buffer = Buffer.empty()
+  array = try space.allocate(:array(4))
+  space.write(array, 0, [1, 2, 3, 4])
+  middle = Part { start: 1, end: 3 }
+  space.copy_out(array, middle, edit buffer)
+  expect buffer.bytes() == [2, 3]
+
+  buffer.writable().fill(9)
+  space.write(array, 3, [7])
+  space.return_part(array, middle, :read_write, edit buffer)
+  expect space.bytes(array) == [1, 9, 9, 7]
 }

@@ -79,12 +79,13 @@ pub spec fn Space.has_same_objects_but(self, before: Space, changed: Int) -> Boo
   }
 }
 
-// Only one array's bytes have changed, and they're in the same buffer.
-pub spec fn Space.has_painted(self, before: Space, array: Int) -> Bool {
+// Only the bytes of one array or part have changed, and they're in the same buffer.
+pub spec fn Space.has_painted(self, before: Space, array: Int, part: Part?) -> Bool {
   (was, now) = (before.object(array), @object(array))
   @has_same_objects_but(before, array)
     and now.buffer == was.buffer
     and now.bytes.size == was.bytes.size
+    and same_around(was.bytes, now.bytes, part)
 }
 
 pub spec fn Space.has_same_locks(self, before: Space) -> Bool {
