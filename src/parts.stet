@@ -52,6 +52,11 @@ pub spec fn Part.overlaps(self, other: Part) -> Bool {
   @start < @end and other.start < other.end and @start < other.end and other.start < @end
 }
 
+// The same, where an array as a whole touches everything, even an empty part.
+pub spec fn are_touching(first: Part?, second: Part?) -> Bool {
+  if first is some(one) and second is some(other) { one.overlaps(other) } else { true }
+}
+
 // The same as `window`.
 pub spec fn bytes_in(bytes: [u8], part: Part?) -> [u8] {
   inside = part else return bytes
