@@ -14,6 +14,7 @@ pub type Call =
   | set_field(Handle, Int, Handle?)
   | write(Handle, Int, List<u8>)
   | borrow(Handle, Text, Mode, Access)
+  | borrow_part(Handle, Int, Int, Text, Mode, Access)
   | writable(Loan, List<u8>)
   | transform(Loan, Loan, List<u8>)
   | end_borrow(Loan)
@@ -35,6 +36,7 @@ spec fn Call.belongs_to(self, heap: ScriptHeap) -> Bool {
       heap.made_handle(handle)
     :set_field(record, _, some(target)) => heap.made_handle(record) and heap.made_handle(target)
     :borrow(array, _, _, _) | :with_borrow(array, _, _, _, _) => heap.made_handle(array)
+    :borrow_part(array, _, _, _, _, _) => heap.made_handle(array)
     :writable(loan, _) | :end_borrow(loan) => heap.made_loan(loan)
     :transform(source, target, _) => heap.made_loan(source) and heap.made_loan(target)
     :redeem(ticket) | :cancel(ticket) => heap.made_ticket(ticket)
@@ -106,6 +108,8 @@ fn make_call(edit heap: ScriptHeap, call: Call) fails Refusal {
     :set_field(record, index, target) => heap.set_field(record, index, target)
     :write(array, at, bytes) => heap.write(array, at, bytes)
     :borrow(array, name, mode, access) => _ = heap.borrow(array, name, mode, access)
+    :borrow_part(array, start, length, name, mode, access) =>
+      _ = heap.borrow_part(array, start, length, name, mode, access)
     :writable(loan, bytes) => overwrite(edit heap, loan, bytes)
     :transform(source, target, bytes) =>
       heap.transform(source, target, (_, edit output) => output.copy_from(bytes))
@@ -126,7 +130,14 @@ fn make_call(edit heap: ScriptHeap, call: Call) fails Refusal {
 }
 
 // The calls that only read show nothing for what another heap made. Returns whether any did.
-pub fn shows_any(heap: ScriptHeap, handle: Handle, loan: Loan, ticket: Ticket) -> Bool {
+pub fn shows_any(
+  heap: ScriptHeap,
+  handle: Handle,
+  start: Int,
+  length: Int,
+  loan: Loan,
+  ticket: Ticket,
+) -> Bool {
   claim if result {
     heap.made_handle(handle) or heap.made_loan(loan) or heap.made_ticket(ticket)
   }
@@ -135,6 +146,7 @@ pub fn shows_any(heap: ScriptHeap, handle: Handle, loan: Loan, ticket: Ticket) -
     or is_accepted(() => { _ = heap.address(handle) })
     or is_accepted(() => { _ = heap.shape(handle) })
     or is_accepted(() => { _ = heap.read(handle) })
+    or is_accepted(() => { _ = heap.read_part(handle, start, length) })
     or is_accepted(() => { _ = heap.readable(loan) })
     or is_accepted(() => { _ = heap.holdups(ticket) })
 }

@@ -1,9 +1,9 @@
 // The boundary between host code and a script's moving heap.
 //
 // The host holds objects through handles, which follow them as they move. Handles are grouped in
-// nested scopes, and released together. It borrows an array either directly, which postpones
-// collection, or as a copy that's written back. An allocation that needs a postponed collection
-// is queued, and says which borrowers held it up.
+// nested scopes, and released together. It borrows an array, or a part of one, either directly,
+// which postpones collection, or as a copy that's written back. An allocation that needs a
+// postponed collection is queued, and says which borrowers held it up.
 
 pub module
 
@@ -14,6 +14,7 @@ import ./src/heap_id
 import ./src/loans { Loans }
 import ./src/moves { Moves }
 import ./src/outline { Object }
+import ./src/parts { Part, bytes_in, same_around, window }
 import ./src/refusal
 import ./src/scopes { Scopes }
 import ./src/space { Offset, Space, is_blank, nil }
@@ -49,7 +50,7 @@ pub unique type ScriptHeap {
   claim if @is_collection_waiting { @loans.direct_count() > 0 }
 
   // The space is laid out as objects, and every handle, loan and ticket refers to one. The locks in
-  // each array's header count exactly its open loans. Together these are `are_tied`. They're kept
+  // each array's header count exactly its whole loans. Together these are `are_tied`. They're kept
   // apart because a host that writes through `writable` proves them again, and that's quicker so.
   claim @space.is_sound()
   claim @scopes.are_in(@space)
@@ -273,16 +274,25 @@ pub fn ScriptHeap.read(self, array: Handle) -> [u8] fails Refusal {
   claim if succeeds { result == @object(array).bytes }
 
   object = @array_offset(array)
-  if not @space.allows(object, :read_only) { fail :already_borrowed }
+  if not @allows_whole(object, :read_only) { fail :already_borrowed }
   @space.bytes(object)
+}
+
+// The same for `length` bytes from `start`, which only a writer of those or of the whole prevents.
+pub fn ScriptHeap.read_part(self, array: Handle, start: Int, length: Int) -> [u8] fails Refusal {
+  claim succeeds == @is_part_available(array, start, length, :read_only)
+  claim if succeeds { result == @object(array).bytes[start..start + length] }
+
+  object = @array_offset(array)
+  window(@space.bytes(object), @available_part(object, start, length, :read_only))
 }
 
 // Overwrites part of an array, for the script.
 pub fn ScriptHeap.write(edit self, array: Handle, at: Int, bytes: [u8]) fails Refusal {
   spec was = (old self).object(array).bytes
 
-  claim succeeds
-    == ((old self).is_available(array, :read_write) and 0 <= at <= was.size - bytes.size)
+  claim succeeds == (old self).is_part_available(array, at, bytes.size, :read_write)
+  claim if fails { identical(self, old self) }
   claim if succeeds {
     @object(array).bytes == was[..at] + bytes + was[at + bytes.size..]
   }
@@ -290,9 +300,33 @@ pub fn ScriptHeap.write(edit self, array: Handle, at: Int, bytes: [u8]) fails Re
   claim @space.has_same_objects_but(old @space, if succeeds { @offset_of(array) } else { nil })
 
   object = @array_offset(array)
-  if not @space.allows(object, :read_write) { fail :already_borrowed }
-  if not 0 <= at <= @space.bytes(object).size - bytes.size { fail :out_of_bounds }
-  @space.write(object, at, bytes)
+  replaced = @available_part(object, at, bytes.size, :read_write)
+  @space.write(object, replaced.start, bytes)
+}
+
+inline fn ScriptHeap.allows_whole(self, array: Offset, access: Access) -> Bool {
+  proved require @space.has_array(array)
+  claim result == not @loans.conflict(array, none, access)
+
+  @space.allows(array, access) and @loans.parts_allow(array, none, access)
+}
+
+// Refuses a part that isn't inside its array, or that conflicts with a loan.
+inline fn ScriptHeap.available_part(
+  self,
+  array: Offset,
+  start: Int,
+  length: Int,
+  access: Access,
+) -> Part fails Refusal {
+  proved require @space.has_array(array)
+  claim succeeds == @has_free_part(array, start, length, access)
+  claim if succeeds { result.start == start and result.end == start + length }
+
+  if not @space.allows(array, access) { fail :already_borrowed }
+  wanted = Part.inside(@space.bytes(array).size, start, length) else fail :out_of_bounds
+  if not @loans.parts_allow(array, wanted, access) { fail :already_borrowed }
+  wanted
 }
 
 fn ScriptHeap.array_offset(self, handle: Handle) -> Offset fails Refusal {
@@ -331,27 +365,67 @@ pub inline fn ScriptHeap.borrow(
 ) -> Loan fails Refusal {
   claim succeeds == (old self).is_available(array, access)
   claim if succeeds {
-    result.mode == if old @is_collection_waiting { :copied } else { prefer }
+    @has_lent(old self, result, @offset_of(array), none, borrower, prefer, access)
   }
 
-  claim if succeeds { @loans.is_direct(result) == (result.mode == :direct) }
+  claim if fails { identical(self, old self) }
 
   // The borrower sees the array's bytes, whether or not it has a copy.
   claim if succeeds { @lent(result) == (old self).object(array).bytes }
+
+  object = @array_offset(array)
+  if not @allows_whole(object, access) { fail :already_borrowed }
+  @lend(object, none, borrower, prefer, access)
+}
+
+// The same for `length` bytes from `start`. The loan has only those, numbered from 0, and others
+// may use the rest of the array meanwhile.
+pub fn ScriptHeap.borrow_part(
+  edit self,
+  array: Handle,
+  start: Int,
+  length: Int,
+  borrower: Str,
+  prefer: Mode,
+  access: Access = :read_write,
+) -> Loan fails Refusal {
+  claim succeeds == (old self).is_part_available(array, start, length, access)
   claim if succeeds {
-    @loans.terms(result) is some(terms)
-      and terms.array == @offset_of(array)
-      and terms.access == access
-      and (terms.mode == :copied or terms.borrower == borrower)
+    @has_lent(
+      old self,
+      result,
+      @offset_of(array),
+      Part { start, end: start + length },
+      borrower,
+      prefer,
+      access,
+    )
+  }
+
+  claim if fails { identical(self, old self) }
+  claim if succeeds {
+    @lent(result) == (old self).object(array).bytes[start..start + length]
   }
 
   object = @array_offset(array)
+  @lend(object, @available_part(object, start, length, access), borrower, prefer, access)
+}
+
+inline fn ScriptHeap.lend(
+  edit self,
+  object: Offset,
+  part: Part?,
+  borrower: Str,
+  prefer: Mode,
+  access: Access,
+) -> Loan {
+  proved require @space.has_array(object), not @loans.conflict(object, part, access)
+
   mode = if @is_collection_waiting { Mode.copied } else { prefer }
-  if not @space.allows(object, access) { fail :already_borrowed }
-  @space.lock(object, access)
-  loan = @loans.begin(object, borrower, mode, access)
+  if part is none { @space.lock(object, access) }
+  loan = @loans.begin(object, part, borrower, mode, access)
   if mode == :copied {
-    @space.copy_out(object, none, edit @loans.buffer(loan))
+    @space.copy_out(object, part, edit @loans.buffer(loan))
     if access == :read_write { @loans.buffer(loan).expect_writes() }
   } else if access == :read_write {
     @space.expect_writes(object)
@@ -365,7 +439,7 @@ pub fn ScriptHeap.readable(self, loan: Loan) -> [u8] fails Refusal {
   claim if succeeds { result == @lent(loan) } else { @lent(loan) is none }
 
   if @readable_offset(loan) is some(array) {
-    @space.bytes(array)
+    window(@space.bytes(array), @loans.part(loan))
   } else {
     @loans.buffer(loan).bytes()
   }
@@ -374,7 +448,11 @@ pub fn ScriptHeap.readable(self, loan: Loan) -> [u8] fails Refusal {
 // The borrowed bytes, to change in place, as in `sharpen(edit heap.writable(loan))`.
 pub fn ScriptHeap.writable(self, loan: Loan) -> edit [u8] fails Refusal {
   if @writable_offset(loan) is some(array) {
-    @space.writable(array)
+    if @loans.part(loan) is some(part) {
+      @space.writable(array)[part.start..part.end]
+    } else {
+      @space.writable(array)
+    }
   } else {
     @loans.buffer(loan).writable()
   }
@@ -391,11 +469,16 @@ pub fn ScriptHeap.transform<E>(
 
   (from, to) = (@readable_offset(source), @writable_offset(target))
   if source == target { fail :already_borrowed }
+  (source_part, target_part) = (@loans.part(source), @loans.part(target))
   match (from, to) {
-    (some(input), some(output)) => @space.transform(input, none, output, none, filter)
-    (some(input), none) => filter(@space.bytes(input), edit @loans.buffer(target).writable())
-    (none, some(output)) =>
-      @space.paint(output, none, (edit bytes) => filter(@loans.buffer(source).bytes(), edit bytes))
+    (some(input), some(output)) => @space.transform(input, source_part, output, target_part, filter)
+    (some(input), none) =>
+      filter(window(@space.bytes(input), source_part), edit @loans.buffer(target).writable())
+    (none, some(output)) => @space.paint(
+      output,
+      target_part,
+      (edit bytes) => filter(@loans.buffer(source).bytes(), edit bytes),
+    )
     (none, none) => @loans.transform(source, target, filter)
   }
 }
@@ -433,21 +516,28 @@ pub inline fn ScriptHeap.end_borrow(edit self, loan: Loan) fails Refusal {
     == old @collections + Int(old @is_collection_waiting and @loans.direct_count() == 0)
   claim @has_returned(old self, loan)
 
-  // Once a writer has finished, anyone may use its array.
+  // Once a writer has finished, anyone may use what it had.
   claim if (old @loans).terms(loan) is some(terms)
       and terms.access == :read_write
       and @collections == old @collections {
     @is_unmoved_from(old self)
-      and not @loans.conflict(terms.array, :read_write)
-      and @space.object(terms.array).bytes == (old self).lent(loan)
+      and not @loans.conflict(terms.array, terms.part, :read_write)
+      and bytes_in(@space.object(terms.array).bytes, terms.part) == (old self).lent(loan)
   }
 
   terms = @loans.terms(loan) else fail @loans.why_not_open(loan)
-  (array, mode, access) = (terms.array, terms.mode, terms.access)
+  (array, part, mode, access) = (terms.array, terms.part, terms.mode, terms.access)
   is_awaited = @is_collection_waiting and mode == :direct
   if is_awaited { @tickets.note_finished(terms.borrower) }
-  if mode == :copied { @space.return_copy(array, access, edit @loans.buffer(loan)) }
-  @space.unlock(array, access)
+  if part is some(returned) {
+    if mode == :copied {
+      @space.return_part(array, returned, access, edit @loans.buffer(loan))
+    }
+  } else {
+    if mode == :copied { @space.return_copy(array, access, edit @loans.buffer(loan)) }
+    @space.unlock(array, access)
+  }
+
   @loans.end(loan)
   prove every ticket: Ticket {
     every name: Text {

@@ -120,7 +120,7 @@ internal spec fn ScriptHeap.keeps_all_bytes(self, before: ScriptHeap) -> Bool {
   every loan: Loan { @keeps_bytes(before, loan) }
 }
 
-// No other borrower's bytes have changed, and no object has but a direct borrower's array.
+// No other borrower's bytes have changed, and no object has but a direct borrower's array or part.
 internal spec fn ScriptHeap.has_only_painted(self, before: ScriptHeap, loan: Loan) -> Bool {
   array = if before.is_direct(loan) and before.loans.terms(loan) is some(terms) {
     terms.array
@@ -130,18 +130,46 @@ internal spec fn ScriptHeap.has_only_painted(self, before: ScriptHeap, loan: Loa
 
   @is_unmoved_from(before)
     and @space.has_same_objects_but(before.space, array)
+    and @keeps_the_rest(before, loan)
     and identical(@scopes, before.scopes)
     and @is_collection_waiting == before.is_collection_waiting
     and @loans.have_same_terms(before.loans)
     and every other: Loan { other.is_same_as(loan) or @keeps_bytes(before, other) }
 }
 
-// What a writer left in its copy is what its array now holds. Nothing else has changed.
+// If a loan has a part, no other byte of its array has changed.
+spec fn ScriptHeap.keeps_the_rest(self, before: ScriptHeap, loan: Loan) -> Bool {
+  terms = before.loans.terms(loan) else return true
+  same_around(before.space.object(terms.array).bytes, @space.object(terms.array).bytes, terms.part)
+}
+
+// A new loan has the terms that were asked for, except that it's a copy if a collection is waiting.
+spec fn ScriptHeap.has_lent(
+  self,
+  before: ScriptHeap,
+  loan: Loan,
+  array: Offset,
+  part: Part?,
+  borrower: Str,
+  prefer: Mode,
+  access: Access,
+) -> Bool {
+  loan.mode == (if before.is_collection_waiting { :copied } else { prefer })
+    and @loans.terms(loan) is some(terms)
+    and terms.mode == loan.mode
+    and terms.array == array
+    and terms.part == part
+    and terms.access == access
+    and (terms.mode == :copied or terms.borrower == borrower)
+}
+
+// What a writer left in its copy is what its array or part now holds. Nothing else has changed.
 internal spec fn ScriptHeap.has_returned(self, before: ScriptHeap, loan: Loan) -> Bool {
   if before.loans.terms(loan) is some(terms)
       and terms.mode == :copied
       and terms.access == :read_write {
-    @space.object(terms.array).bytes == before.lent(loan)
+    bytes_in(@space.object(terms.array).bytes, terms.part) == before.lent(loan)
+      and @keeps_the_rest(before, loan)
       and @is_unmoved_from(before)
       and @space.has_same_objects_but(before.space, terms.array)
   } else {
@@ -180,7 +208,31 @@ internal spec fn ScriptHeap.is_writer(self, loan: Loan) -> Bool {
 internal spec fn ScriptHeap.is_available(self, array: Handle, access: Access) -> Bool {
   @scopes.get(array) is some(object)
     and @space.has_array(object)
-    and not @loans.conflict(object, access)
+    and not @loans.conflict(object, none, access)
+}
+
+// The same for a part, which also has to be inside the array.
+internal spec fn ScriptHeap.is_part_available(
+  self,
+  array: Handle,
+  start: Int,
+  length: Int,
+  access: Access,
+) -> Bool {
+  @scopes.get(array) is some(object)
+    and @space.has_array(object)
+    and @has_free_part(object, start, length, access)
+}
+
+spec fn ScriptHeap.has_free_part(
+  self,
+  array: Offset,
+  start: Int,
+  length: Int,
+  access: Access,
+) -> Bool {
+  0 <= start <= start + length <= @space.object(array).bytes.size
+    and not @loans.conflict(array, Part { start, end: start + length }, access)
 }
 
 spec fn ScriptHeap.offset_of(self, handle: Handle) -> Offset { @scopes.get(handle) else nil }
@@ -226,5 +278,9 @@ spec fn keeps_loans(was: Space, had: Loans, objects: Space, borrows: Loans) -> B
 // The bytes that a borrower sees, or none if the loan has ended.
 spec fn lent(objects: Space, borrows: Loans, loan: Loan) -> [u8]? {
   terms = try borrows.terms(loan)
-  if terms.mode == :direct { objects.object(terms.array).bytes } else { borrows.copied_bytes(loan) }
+  if terms.mode == :direct {
+    bytes_in(objects.object(terms.array).bytes, terms.part)
+  } else {
+    borrows.copied_bytes(loan)
+  }
 }

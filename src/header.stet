@@ -2,7 +2,7 @@
 //
 // From its lowest bit up, it has a flag for a record, a flag for a large array's stub, and the size
 // of the body in bytes. An array's size is short, which leaves room above it for who has borrowed
-// it: a flag for a writer, and then the number of readers.
+// it whole: a flag for a writer, and then the number of readers.
 
 pub const word = 8
 pub const largest_small_array = 0xffff

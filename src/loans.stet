@@ -8,6 +8,8 @@ import ./buffers { Buffer }
 import ./header { Access }
 import ./heap_id { HeapId }
 import ./moves { Moves }
+import ./part_locks { Lock, PartLocks }
+import ./parts { Part, are_touching }
 import ./refusal { Refusal }
 import ./slot_set { SlotSet }
 import ./space { Offset, Space, nil }
@@ -23,10 +25,14 @@ pub type Terms {
   id: Int = 0,
   is_open: Bool = false,
   pub readonly array: Offset = nil,
+  pub readonly part: Part? = none,
   pub readonly mode: Mode = :copied,
   pub readonly access: Access = :read_only,
   pub readonly borrower: Text = "",  // Only a direct borrow's is kept, since only those are named.
 }
+
+// A whole loan has none, since it's counted in its array's header.
+inline fn Terms.lock(self) -> Lock? { Lock { array: @array, access: @access, part: try @part } }
 
 pub type Loans {
   pub readonly heap: HeapId,
@@ -35,6 +41,7 @@ pub type Loans {
   copies: List<Buffer> = [],
   direct: SlotSet = SlotSet(),
   copied: SlotSet = SlotSet(),
+  parts: PartLocks = PartLocks(),
   vacant: List<Size> = [],
   emptied: List<Size> = [],  // The vacant slots whose memory has been freed.
   next_id: Int = 0,
@@ -43,12 +50,17 @@ pub type Loans {
   claim every terms in @slots { not terms.is_open or terms.id < @next_id }
   claim @direct.members.size == @slots.count(terms => terms.is_open and terms.mode == :direct)
   claim lists_open(@direct, @slots, :direct) and lists_open(@copied, @slots, :copied)
+  claim counts_parts(@parts, @slots)
 
-  // An array has any number of readers, or one writer.
+  // Loans that touch are all for reading.
   claim every second in 0..@slots.size {
     every first in 0..second {
       not (@slots[second].is_open
-        and @slots[first].conflicts(@slots[second].array, @slots[second].access))
+        and @slots[first].conflicts(
+          @slots[second].array,
+          @slots[second].part,
+          @slots[second].access,
+        ))
     }
   }
 
@@ -58,11 +70,12 @@ pub fn Loans.new(heap: HeapId) -> Loans { Loans { heap } }
 pub inline fn Loans.begin(
   edit self,
   array: Offset,
+  part: Part?,
   borrower: Str,
   mode: Mode,
   access: Access,
 ) -> Loan {
-  proved require not @conflict(array, access)
+  proved require not @conflict(array, part, access)
 
   slot = @vacant.pop() else @emptied.pop() else @add_slot()
   id = @next_id
@@ -70,6 +83,8 @@ pub inline fn Loans.begin(
   edit terms = @slots[slot]
   if terms.is_open { panic("only an ended loan's slot is vacant") }
   (terms.id, terms.is_open, terms.array, terms.mode, terms.access) = (id, true, array, mode, access)
+  terms.part = part
+  if terms.lock() is some(lock) { @parts.add(lock) }
   if mode == :direct {
     terms.borrower.clear()
     terms.borrower.add(borrower)
@@ -97,6 +112,7 @@ pub inline fn Loans.end(edit self, loan: Loan) {
 
   edit terms = @slots[loan.slot]
   terms.is_open = false
+  if terms.lock() is some(lock) { @parts.remove(lock) }
   if terms.mode == :direct { @direct.remove(loan.slot) } else { @copied.remove(loan.slot) }
   @vacant.push(loan.slot)
 }
@@ -111,7 +127,18 @@ pub fn Loans.why_not_open(self, loan: Loan) -> Refusal {
   if loan.heap == @heap { :ended_loan } else { :wrong_heap }
 }
 
-// The loan has to be open.
+// Whether the loans of parts leave an array, or a part of it, free for this access.
+pub inline fn Loans.parts_allow(self, array: Offset, part: Part?, access: Access) -> Bool {
+  claim result == every terms in @slots {
+    terms.part is none or not terms.conflicts(array, part, access)
+  }
+
+  @parts.allow(array, part, access)
+}
+
+// For this and the next, the loan has to be open.
+pub inline fn Loans.part(self, loan: Loan) -> Part? { @slots[loan.slot].part }
+
 pub fn Loans.buffer(self, loan: Loan) -> edit Buffer { @copies[loan.slot] }
 
 // Lets `filter` read one open loan's copy while it edits another's.
@@ -170,6 +197,8 @@ pub fn Loans.forward(edit self, new_offset: fn(Offset) -> Offset, moves: ProofOn
 
     @slots[slot].array = new_offset(@slots[slot].array)
   }
+
+  @parts.forward(new_offset, moves)
 }
 
 // Frees what a burst of borrows has left behind.
@@ -207,6 +236,17 @@ spec fn lists_open(set: SlotSet, slots: [Terms], mode: Mode) -> Bool {
   }
 }
 
+// Whether the locks are exactly those of the open loans of parts.
+spec fn counts_parts(locks: PartLocks, slots: [Terms]) -> Bool {
+  opaque
+
+  every lock: Lock { locks.count(lock) == slots.count(terms => terms.holds(lock)) }
+}
+
+spec fn Terms.holds(self, lock: Lock) -> Bool {
+  @is_open and @array == lock.array and @access == lock.access and @part == lock.part
+}
+
 pub spec fn Loans.copied_bytes(self, loan: Loan) -> [u8] {
   if loan.slot < @copies.size { @copies[loan.slot].bytes() } else { [] }
 }
@@ -215,13 +255,16 @@ pub spec fn Loans.is_direct(self, loan: Loan) -> Bool {
   @terms(loan) is some(terms) and terms.mode == :direct
 }
 
-spec fn Terms.conflicts(self, array: Int, access: Access) -> Bool {
-  @is_open and @array == array and (@access == :read_write or access == :read_write)
+spec fn Terms.conflicts(self, array: Int, part: Part?, access: Access) -> Bool {
+  @is_open
+    and @array == array
+    and (@access == :read_write or access == :read_write)
+    and are_touching(@part, part)
 }
 
-// Whether a new borrower would share an array with a writer, or would write under a reader.
-pub spec fn Loans.conflict(self, array: Int, access: Access) -> Bool {
-  any terms in @slots { terms.conflicts(array, access) }
+// Whether a new borrower would share bytes with a writer, or would write under a reader.
+pub spec fn Loans.conflict(self, array: Int, part: Part?, access: Access) -> Bool {
+  any terms in @slots { terms.conflicts(array, part, access) }
 }
 
 pub spec fn Loans.direct_borrows_by(self, name: Text) -> Int {
@@ -252,16 +295,21 @@ pub proof fn Loans.has_direct_loan(self) {
   }
 }
 
-// How many open loans of one kind an array has.
+// How many open loans of one kind have an array as a whole.
 pub spec fn Loans.count(self, array: Int, access: Access) -> Int {
-  @slots.count(terms => terms.is_open and terms.array == array and terms.access == access)
+  @slots.count(
+    terms => terms.is_open
+      and terms.part is none
+      and terms.array == array
+      and terms.access == access
+  )
 }
 
 pub spec fn Loans.are_in(self, space: Space) -> Bool {
   every terms in @slots { not terms.is_open or space.has_array(terms.array) }
 }
 
-// Each header's locks count exactly the open loans of its array.
+// Each header's locks count exactly the open loans of its whole array.
 pub spec fn Loans.match_locks(self, space: Space) -> Bool {
   every array: Int {
     every access: Access { space.locks(array, access) == @count(array, access) }
@@ -280,6 +328,7 @@ pub spec fn Loans.follow(self, before: Loans, moves: Moves) -> Bool {
 spec fn Terms.follows(self, was: Terms, moves: Moves) -> Bool {
   @id == was.id
     and @is_open == was.is_open
+    and @part == was.part
     and @mode == was.mode
     and @access == was.access
     and (not was.is_open or (moves.keeps(was.array) and @array == moves.of(was.array)))
