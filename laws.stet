@@ -1,4 +1,4 @@
-// Laws about several calls, and about the three methods that a claim on every method can't cover.
+// Laws about several calls, and about the four methods that a claim on every method can't cover.
 // This file is only here for its proofs, and the package's users can't import it.
 
 import ./mooring { Access, Handle, Loan, Mode, Refusal, Scope, ScriptHeap, Shape, Ticket }
@@ -19,6 +19,7 @@ pub type Call =
   | transform(Loan, Loan, List<u8>)
   | end_borrow(Loan)
   | with_borrow(Handle, Text, Mode, Access, List<Call>)
+  | with_borrow_part(Handle, Int, Int, Text, Mode, Access, List<Call>)
   | allocate(Shape)
   | allocate_now(Shape)
   | redeem(Ticket)
@@ -36,7 +37,8 @@ spec fn Call.belongs_to(self, heap: ScriptHeap) -> Bool {
       heap.made_handle(handle)
     :set_field(record, _, some(target)) => heap.made_handle(record) and heap.made_handle(target)
     :borrow(array, _, _, _) | :with_borrow(array, _, _, _, _) => heap.made_handle(array)
-    :borrow_part(array, _, _, _, _, _) => heap.made_handle(array)
+    :borrow_part(array, _, _, _, _, _) | :with_borrow_part(array, _, _, _, _, _, _) =>
+      heap.made_handle(array)
     :writable(loan, _) | :end_borrow(loan) => heap.made_loan(loan)
     :transform(source, target, _) => heap.made_loan(source) and heap.made_loan(target)
     :redeem(ticket) | :cancel(ticket) => heap.made_ticket(ticket)
@@ -116,6 +118,15 @@ fn make_call(edit heap: ScriptHeap, call: Call) fails Refusal {
     :end_borrow(loan) => heap.end_borrow(loan)
     :with_borrow(array, name, mode, access, calls) => heap.with_borrow(
       array,
+      name,
+      mode,
+      access,
+      (edit inside, _) => make_calls(edit inside, calls),
+    )
+    :with_borrow_part(array, start, length, name, mode, access, calls) => heap.with_borrow_part(
+      array,
+      start,
+      length,
       name,
       mode,
       access,

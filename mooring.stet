@@ -62,7 +62,7 @@ pub unique type ScriptHeap {
   // laws.stet covers them.
 
   // A handle that's been released is refused for good, and so is a loan that has ended.
-  claim every pub method except [in_scope, with_borrow, writable] {
+  claim every pub method except [in_scope, with_borrow, with_borrow_part, writable] {
     @revives_nothing_from(old self)
   }
 
@@ -70,6 +70,7 @@ pub unique type ScriptHeap {
   claim every pub method except [
     in_scope,
     with_borrow,
+    with_borrow_part,
     writable,
     close_scope,
     close_scope_passing,
@@ -79,22 +80,25 @@ pub unique type ScriptHeap {
       if (old self).is_live(handle) { @is_live(handle) }
     }
   }
-  claim every pub method except [in_scope, with_borrow, writable, end_borrow] {
+  claim every pub method except [in_scope, with_borrow, with_borrow_part, writable, end_borrow] {
     every loan: Loan { (old self).lent(loan) is none or @lent(loan) is not none }
   }
 
   // Nothing moves during a direct borrow.
-  claim every pub method except [in_scope, with_borrow, writable] {
+  claim every pub method except [in_scope, with_borrow, with_borrow_part, writable] {
     @keeps_direct_borrows(old self)
   }
 
   // Until a waiting collection has run, it goes on waiting, and gains no borrows to wait for.
-  claim every pub method except [in_scope, with_borrow, writable] { @goes_on_waiting(old self) }
+  claim every pub method except [in_scope, with_borrow, with_borrow_part, writable] {
+    @goes_on_waiting(old self)
+  }
 
   // Nothing that a handle leads to is lost or changed, except by a call that writes to it.
   claim every pub method except [
     in_scope,
     with_borrow,
+    with_borrow_part,
     writable,
     transform,
     end_borrow,
@@ -103,14 +107,19 @@ pub unique type ScriptHeap {
   ] { @looks_like(old self) }
 
   // The bytes that a borrower sees only change when that borrower writes to them.
-  claim every pub method except [in_scope, with_borrow, writable, transform] {
+  claim every pub method except [in_scope, with_borrow, with_borrow_part, writable, transform] {
     @keeps_all_bytes(old self)
   }
 
   // A queued allocation is never forgotten, and goes on naming the borrowers that held it up.
-  claim every pub method except [in_scope, with_borrow, writable, redeem, cancel] {
-    @keeps_tickets(old self)
-  }
+  claim every pub method except [
+    in_scope,
+    with_borrow,
+    with_borrow_part,
+    writable,
+    redeem,
+    cancel,
+  ] { @keeps_tickets(old self) }
 
 // Makes a heap of a fixed number of bytes. `Shape.footprint` says how many an object takes. It
 // draws a random id, by which the heap knows its own handles, scopes, loans and tickets.
@@ -565,6 +574,29 @@ pub fn ScriptHeap.with_borrow<R: Owned, E>(
   work: fn(edit ScriptHeap, Loan) -> R fails E,
 ) -> R fails Refusal | E {
   loan = @borrow(array, borrower, prefer, access)
+  @work_and_end(loan, work)
+}
+
+// The same for `borrow_part`.
+pub fn ScriptHeap.with_borrow_part<R: Owned, E>(
+  edit self,
+  array: Handle,
+  start: Int,
+  length: Int,
+  borrower: Str,
+  prefer: Mode,
+  access: Access = :read_write,
+  work: fn(edit ScriptHeap, Loan) -> R fails E,
+) -> R fails Refusal | E {
+  loan = @borrow_part(array, start, length, borrower, prefer, access)
+  @work_and_end(loan, work)
+}
+
+inline fn ScriptHeap.work_and_end<R: Owned, E>(
+  edit self,
+  loan: Loan,
+  work: fn(edit ScriptHeap, Loan) -> R fails E,
+) -> R fails Refusal | E {
   outcome = work(edit self, loan) catch failure {
     @end_borrow_if_open(loan)
     fail failure

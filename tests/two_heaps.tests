@@ -22,6 +22,9 @@ test "a handle from a closed scope is refused by every heap" {
   expect b.address(a_array) fails :wrong_heap
   expect b.borrow(a_array, "sharpen", :direct) fails :wrong_heap
   expect b.with_borrow(a_array, "sharpen", :direct, (edit _, _) => {}) fails :wrong_heap
+  expect b.read_part(a_array, 0, 1) fails :wrong_heap
+  expect b.borrow_part(a_array, 0, 1, "dab", :direct) fails :wrong_heap
+  expect b.with_borrow_part(a_array, 0, 1, "dab", :direct, (edit _, _) => {}) fails :wrong_heap
   expect not b.is_live(a_array) and b.read(b_array) == [0, 0, 0, 0]
   expect a.read(a_array) fails :released_handle
 }
