@@ -3,7 +3,7 @@
 // This is beside mooring.stet so that it can tune the heap.
 
 import random { Rng }
-import ./tests/model { Model }
+import ./tests/model { Model, Stretch }
 
 // Handles, scopes, loans and tickets go by their numbers in the model. The twin's 0 is -1, its 1 is
 // -2, and so on.
@@ -16,6 +16,7 @@ type Step =
   | follow(Int, Int)
   | write(Int, Int, List<u8>)
   | borrow(Int, Mode, Access)
+  | borrow_part(Int, Stretch, Mode, Access)
   | paint(Int, u8)
   | transform(Int, Int, u8)
   | end(Int)
@@ -32,6 +33,17 @@ type Host {
 }
 
 test "the heap agrees with its model" (seed: u32, extra_room: u8) {
+  compare(seed, extra_room, random_step)
+}
+
+test "the heap agrees with its model when a few arrays are lent in many parts" (
+  seed: u32,
+  extra_room: u8,
+) {
+  compare(seed, extra_room, random_step_with_parts)
+}
+
+fn compare(seed: u32, extra_room: u8, next_step: fn(edit Rng, Model) -> Step?) {
   capacity = 200 + 4 * Int(extra_room)
   var rng = random.new(seed), plain = Model { capacity }
   var host = Host { heap: ScriptHeap.tuned(capacity, random_tuning(edit rng)) }
@@ -40,7 +52,7 @@ test "the heap agrees with its model" (seed: u32, extra_room: u8) {
   // With a head start, the twin's handles look like the host's scopes, or like its later handles.
   for _ in 0..rng.below(2) { _ = twin.heap.open_scope() }
   for _ in 0..440 {
-    step = random_step(edit rng, plain) else continue
+    step = next_step(edit rng, plain) else continue
     pinned = pinned_addresses(host, plain)
     refusal = refusal_of(() => host.run(step, twin))
     expected = refusal_of(() => run_model(edit plain, step))
@@ -48,6 +60,7 @@ test "the heap agrees with its model" (seed: u32, extra_room: u8) {
     expect refusal_of(() => twin.run(step, host)) == expected
     expect_same_state(host, plain)
     expect_same_objects(host, plain)
+    expect_same_part(edit rng, host, plain)
     for loan, address in pinned_addresses(host, plain) {
       if pinned.get(loan) is some(before) { expect address == before }
     }
@@ -100,7 +113,7 @@ fn expect_same_state(host: Host, plain: Model) {
 
   for number in plain.open_loans {
     expect host.loans[number].mode == plain.loans[number].mode
-    expect heap.readable(host.loans[number]) == plain.objects[plain.loans[number].object].bytes
+    expect heap.readable(host.loans[number]) == plain.bytes_of(plain.loans[number])
   }
 
   for number, ticket in host.tickets {
@@ -112,6 +125,14 @@ fn expect_same_state(host: Host, plain: Model) {
   }
 }
 
+fn expect_same_part(edit rng: Rng, host: Host, plain: Model) {
+  number = pick(edit rng, live_handles(plain), plain.handles.size) else return
+  if number < 0 { return }
+  part = random_part(edit rng, plain, number)
+  expect reading(() => copy host.heap.read_part(host.handles[number], part.start, part.length))
+    == reading(() => plain.read_part(number, part))
+}
+
 // The calls that only read, on all that another heap has made, live or not.
 fn expect_nothing_shown(heap: ScriptHeap, other: Host) {
   for handle in other.handles {
@@ -119,6 +140,7 @@ fn expect_nothing_shown(heap: ScriptHeap, other: Host) {
     expect heap.address(handle) fails :wrong_heap
     expect heap.shape(handle) fails :wrong_heap
     expect heap.read(handle) fails :wrong_heap
+    expect heap.read_part(handle, 0, 0) fails :wrong_heap
   }
 
   for loan in other.loans { expect heap.readable(loan) fails :wrong_heap }
@@ -147,13 +169,18 @@ fn expect_same_objects(host: Host, plain: Model) {
     } else {
       expect space.shape(offset) == :array(object.bytes.size)
       for access in Access.all {
-        expect space.allows(offset, access) == plain.allows(number, access)
+        expect space.allows(offset, access) == plain.whole_loans_allow(number, access)
       }
 
-      if not plain.loans_of(number)
-          .any(loan => loan.mode == :copied and loan.access == :read_write) {
-        expect space.bytes(offset) == object.bytes
+      // The model already has the writes that are still in a copy.
+      var expected = copy object.bytes
+      for loan in plain.loans_of(number) {
+        if loan.mode == :copied and loan.access == :read_write {
+          for at in plain.positions(loan) { expected[at] = space.bytes(offset)[at] }
+        }
       }
+
+      expect space.bytes(offset) == expected
     }
   }
 }
@@ -225,6 +252,10 @@ fn Host.run(edit self, step: Step, twin: Host) fails Refusal {
     :write(array, at, bytes) => @heap.write(@handle(array, twin), at, bytes)
     :borrow(array, mode, access) =>
       @loans.push(@heap.borrow(@handle(array, twin), "filter {@loans.size}", mode, access))
+    :borrow_part(array, Stretch { start, length }, mode, access) => {
+      name = "filter {@loans.size}"
+      @loans.push(@heap.borrow_part(@handle(array, twin), start, length, name, mode, access))
+    }
     :paint(loan, value) => speckle(edit @heap.writable(@loan(loan, twin)), value)
     :transform(source, target, value) => @heap.transform(
       @loan(source, twin),
@@ -249,7 +280,8 @@ fn run_model(edit plain: Model, step: Step) fails Refusal {
     :link(record, index, target) => plain.link(record, index, target)
     :follow(record, index) => plain.follow(record, index)
     :write(array, at, bytes) => plain.write(array, at, bytes)
-    :borrow(array, mode, access) => plain.borrow(array, mode, access)
+    :borrow(array, mode, access) => plain.borrow(array, none, mode, access)
+    :borrow_part(array, part, mode, access) => plain.borrow(array, part, mode, access)
     :paint(loan, value) => plain.paint(loan, (edit bytes) => speckle(edit bytes, value))
     :transform(source, target, value) =>
       plain.transform(source, target, (input, edit output) => blend(input, edit output, value))
@@ -273,10 +305,13 @@ fn blend(input: [u8], edit output: [u8], value: u8) fails Refusal {
   if value < 32 { fail :out_of_bounds }
 }
 
+fn live_handles(plain: Model) -> List<Int> {
+  List.filled_by(plain.handles.size, number => number).filter(number => plain.is_live(number))
+}
+
 // Returns none if the step that it chose has nothing to work on yet.
 fn random_step(edit rng: Rng, plain: Model) -> Step? {
-  live =
-    List.filled_by(plain.handles.size, number => number).filter(number => plain.is_live(number))
+  live = live_handles(plain)
   handle = pick(edit rng, live, plain.handles.size)
   other = pick(edit rng, live, plain.handles.size)
   scope = pick(edit rng, plain.open_scopes, plain.scope_count)
@@ -304,6 +339,34 @@ fn random_step(edit rng: Rng, plain: Model) -> Step? {
     32..=34 => :transform(try other_loan, try loan, value)
     else => :collect
   }
+}
+
+// Half of its steps are about parts, mostly of the two newest arrays, so that those often meet.
+fn random_step_with_parts(edit rng: Rng, plain: Model) -> Step? {
+  if rng.below(2) == 0 { return random_step(edit rng, plain) }
+  arrays = live_handles(plain).filter(number => plain.shape(number) is :array(_))
+  array = try pick(edit rng, arrays.last_items(2), plain.handles.size)
+  loan = pick(edit rng, plain.open_loans, plain.loans.size)
+  other_loan = pick(edit rng, plain.open_loans.filter(open => open != loan), plain.loans.size)
+  (part, value) = (random_part(edit rng, plain, array), u8(rng.below(256)))
+  match rng.below(16) {
+    0..=6 => :borrow_part(array, part, try rng.choice(Mode.all), try rng.choice(Access.all))
+    7 => :write(array, part.start, List.filled(rng.below(4), value))
+    8..=9 => :paint(try loan, value)
+    10..=11 => :transform(try other_loan, try loan, value)
+    else => :end(try loan)
+  }
+}
+
+// It's usually inside the array, and may be empty or cover all of it.
+fn random_part(edit rng: Rng, plain: Model, handle: Int) -> Stretch {
+  if handle >= 0 and plain.shape(handle) is :array(size) and rng.below(8) > 0 {
+    if rng.below(16) == 0 { return Stretch { start: 0, length: size } }
+    start = rng.below(size + 1)
+    return Stretch { start, length: rng.below(size - start + 2) }
+  }
+
+  Stretch { start: random_index(edit rng), length: random_index(edit rng) }
 }
 
 fn random_index(edit rng: Rng) -> Int {

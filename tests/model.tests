@@ -6,7 +6,8 @@ import mooring { Access, Holdup, Mode, Refusal, Shape }
 
 pub data Object { is_record: Bool, bytes: List<u8>, fields: List<Int?>, is_collected: Bool = false }
 pub data Held { object: Int, scope: Int? }
-pub data Borrow { object: Int, mode: Mode, access: Access }
+pub data Stretch { start: Int, length: Int }
+pub data Borrow { object: Int, part: Stretch?, mode: Mode, access: Access }
 pub data Request { shape: Shape, blockers: List<Int>, state: State = :waiting }
 pub type State = waiting | granted(Int) | no_room | spent
 
@@ -96,45 +97,83 @@ pub fn Model.link(edit self, handle: Int, index: Int, target: Int?) {
   @objects[record].fields[index] = target.map(other => @object(other))
 }
 
-fn Model.array(self, handle: Int, access: Access) -> Int fails Refusal {
+// Finds an array, in order to use a part of it, or else the whole.
+fn Model.array(self, handle: Int, part: Stretch?, access: Access) -> Int fails Refusal {
   object = @object(handle)
   if @objects[object].is_record { fail :not_an_array }
-  if not @allows(object, access) { fail :already_borrowed }
+  if not @whole_loans_allow(object, access) { fail :already_borrowed }
+  if part is some(Stretch { start, length }) {
+    if start < 0 or length < 0 or i128(start) + length > @objects[object].bytes.size {
+      fail :out_of_bounds
+    }
+  }
+
+  for rival in @rivals(object, access) {
+    wanted = part else fail :already_borrowed
+    if @positions(rival).any(at => wanted.positions().has(at)) { fail :already_borrowed }
+  }
+
   object
+}
+
+fn Stretch.positions(self) -> List<Int> { List.filled_by(@length, i => @start + i) }
+
+// Where in its array each of a loan's bytes is.
+pub fn Model.positions(self, loan: Borrow) -> List<Int> {
+  (loan.part else Stretch { start: 0, length: @objects[loan.object].bytes.size }).positions()
+}
+
+pub fn Model.bytes_of(self, loan: Borrow) -> List<u8> {
+  @positions(loan).map(at => @objects[loan.object].bytes[at])
 }
 
 pub fn Model.loans_of(self, object: Int) -> List<Borrow> {
   @open_loans.map(loan => @loans[loan]).filter(loan => loan.object == object)
 }
 
-pub fn Model.allows(self, object: Int, access: Access) -> Bool {
-  @loans_of(object).all(loan => access == :read_only and loan.access == :read_only)
+fn Model.rivals(self, object: Int, access: Access) -> List<Borrow> {
+  @loans_of(object).filter(loan => access == :read_write or loan.access == :read_write)
 }
 
-pub fn Model.read(self, handle: Int) -> List<u8> { @objects[@array(handle, :read_only)].bytes }
+pub fn Model.whole_loans_allow(self, object: Int, access: Access) -> Bool {
+  @rivals(object, access).all(loan => loan.part is not none)
+}
+
+pub fn Model.read(self, handle: Int) -> List<u8> {
+  @objects[@array(handle, none, :read_only)].bytes
+}
+
+pub fn Model.read_part(self, handle: Int, part: Stretch) -> List<u8> {
+  array = @array(handle, part, :read_only)
+  part.positions().map(at => @objects[array].bytes[at])
+}
 
 pub fn Model.write(edit self, handle: Int, at: Int, bytes: [u8]) fails Refusal {
-  array = @array(handle, :read_write)
-  if at < 0 or i128(at) + bytes.size > @objects[array].bytes.size { fail :out_of_bounds }
+  array = @array(handle, Stretch { start: at, length: bytes.size }, :read_write)
   for i, byte in bytes { @objects[array].bytes[at + i] = byte }
 }
 
-pub fn Model.borrow(edit self, handle: Int, prefer: Mode, access: Access) {
-  object = @array(handle, access)
+pub fn Model.borrow(edit self, handle: Int, part: Stretch?, prefer: Mode, access: Access) {
+  object = @array(handle, part, access)
   @open_loans.push(@loans.size)
-  @loans.push(Borrow { object, mode: if @is_waiting { :copied } else { prefer }, access })
+  @loans.push(Borrow { object, part, mode: if @is_waiting { :copied } else { prefer }, access })
 }
 
-fn Model.lent(self, loan: Int, access: Access) -> Int fails Refusal {
+fn Model.lent(self, loan: Int, access: Access) -> Borrow fails Refusal {
   refuse_foreign(loan)
   if not @open_loans.has(loan) { fail :ended_loan }
   if access == :read_write and @loans[loan].access == :read_only { fail :read_only_loan }
-  @loans[loan].object
+  @loans[loan]
 }
 
-pub fn Model.paint(edit self, loan: Int, filter: fn(edit [u8])) fails Refusal {
-  array = @lent(loan, :read_write)
-  filter(edit @objects[array].bytes)
+pub fn Model.paint(edit self, loan: Int, filter: fn(edit [u8]) fails Refusal) fails Refusal {
+  Borrow { object, part, .. } = @lent(loan, :read_write)
+  edit bytes = @objects[object].bytes
+  if part is some(Stretch { start, length }) {
+    filter(edit bytes[start..][..length])
+  } else {
+    filter(edit bytes)
+  }
 }
 
 pub fn Model.transform(
@@ -143,10 +182,10 @@ pub fn Model.transform(
   target: Int,
   filter: fn([u8], edit [u8]) fails Refusal,
 ) fails Refusal {
-  input = copy @objects[@lent(source, :read_only)].bytes
-  array = @lent(target, :read_write)
+  input = @bytes_of(@lent(source, :read_only))
+  _ = @lent(target, :read_write)
   if source == target { fail :already_borrowed }
-  filter(input, edit @objects[array].bytes)
+  @paint(target, (edit output) => filter(input, edit output))
 }
 
 pub fn Model.end(edit self, loan: Int) fails Refusal {
