@@ -4,6 +4,10 @@ import mooring { Handle, Mode, ScriptHeap, Ticket }
 // 50 megapixels, of four bytes each.
 const photo_size = 200_000_000
 
+// The photo that's lent in parts has 24 megapixels.
+const rows = 4000
+const row_size = 24_000
+
 fn time<E>(label: Str, count: Int, work: fn() fails E) fails E {
   start = Clock.monotonic()
   work()
@@ -52,6 +56,47 @@ fn time_borrows(size: Size, mode: Mode, rounds: Int) {
       loan = heap.borrow(array, "sharpen", mode)
       heap.writable(loan)[0] ^= 1
       heap.end_borrow(loan)
+    }
+  })
+}
+
+fn decoded_photo(edit heap: ScriptHeap) -> Handle {
+  photo = heap.allocate_now(:array(rows * row_size))
+  heap.with_borrow(photo, "decode", :direct, (edit inside, loan) => inside.writable(loan).fill(128))
+  photo
+}
+
+fn time_dabs(is_waiting: Bool) {
+  var heap = ScriptHeap(2 * rows * row_size)
+  photo = decoded_photo(edit heap)
+  if is_waiting {
+    exported = heap.allocate_now(:array(8))
+    _ = heap.borrow(exported, "export", :direct)
+    heap.collect()
+  }
+
+  time("200 dabs of 64 rows{if is_waiting { ", while a collection waits" } else { "" }}", 1, () => {
+    for dab in 0..200 {
+      top = dab * 7919 % (rows - 64)
+      loan = heap.borrow_part(photo, top * row_size, 64 * row_size, "brush", :direct)
+      for edit pixel in heap.writable(loan) { pixel +%= 1 }
+      heap.end_borrow(loan)
+    }
+  })
+}
+
+// The top row is the slowest, since the others' edges are shifted to make way for its own.
+fn time_top_row(mode: Mode, open_rows: Int) {
+  rounds = 100_000
+  var heap = ScriptHeap(2 * rows * row_size)
+  photo = decoded_photo(edit heap)
+  for row in 1..open_rows {
+    _ = heap.borrow_part(photo, row * row_size, row_size, "row", mode)
+  }
+
+  time("begin and end a {mode.name} borrow of a row, with {open_rows} open", rounds, () => {
+    for _ in 0..rounds {
+      heap.end_borrow(heap.borrow_part(photo, 0, row_size, "row", mode))
     }
   })
 }
@@ -156,6 +201,9 @@ fn main() {
   time_borrows(photo_size, :direct, 10_000_000)
   time_borrows(4096, :copied, 1_000_000)
   time_borrows(photo_size, :copied, 10)
+  for is_waiting in [false, true] { time_dabs(is_waiting) }
+  time_top_row(:direct, 1)
+  for mode in Mode.all { time_top_row(mode, rows) }
   time_photos()
   time_small_objects()
   time_odd_sizes()
