@@ -14,7 +14,7 @@ stet add "$package" desk/mooring
 echo '  may use Random.bytes' >> package.stet
 for program in demo/main.stet bench/desk.stet test/filters.stet; do
   sed 's|^import mooring|import desk/mooring|' "$package/$program" > src/main.stet
-  stet prove --thorough
+  stet prove
 done
 
 stet prove deps

@@ -103,6 +103,25 @@ fn Desk.shade_all(edit self, mode: Mode) {
   }
 }
 
+fn Desk.shade_strips(edit self, top: Int, rows: Int, mode: Mode) {
+  for photo in copy @photos {
+    @heap.with_borrow_part(photo, top * width, rows * width, "shade", mode, (edit heap, loan) => {
+      edit pixels = heap.writable(loan)
+      for y in 0..rows {
+        for x in 0..width { pixels[y * width + x] +%= u8.wrap(x * y) }
+      }
+    })
+  }
+}
+
+fn dab_rows(edit heap: ScriptHeap, photo: Handle, top: Int, mode: Mode) {
+  for y in top..top + 4 {
+    loan = heap.borrow_part(photo, y * width, width, "dab", mode)
+    for edit pixel in heap.writable(loan) { pixel +%= 3 }
+    heap.end_borrow(loan)
+  }
+}
+
 fn run_filters(edit heap: ScriptHeap, loan: Loan, other: Loan) {
   shade_by_position(edit heap, loan)
   invert(edit heap, loan)
@@ -121,17 +140,40 @@ fn filtered(size: Size, mode: Mode) -> List<List<u8>> {
   var desk = Desk { heap: ScriptHeap(1 << 20), photos: [] }
   for _ in 0..2 { desk.photos.push(desk.heap.allocate_now(:array(size))) }
   desk.shade_all(mode)
+  dab_rows(edit desk.heap, desk.photos[0], 0, mode)
   loans = desk.photos.map(photo => desk.heap.borrow(photo, "filters", mode))
   run_filters(edit desk.heap, loans[0], loans[1])
   for loan in loans { desk.heap.end_borrow(loan) }
   desk.photos.map(photo => copy desk.heap.read(photo))
 }
 
+// The same, in a strip of each photo that has one more row above it and one below.
+fn filtered_in_strips(size: Size, mode: Mode) -> List<List<u8>> {
+  var desk = Desk { heap: ScriptHeap(1 << 20), photos: [] }
+  for _ in 0..2 {
+    desk.photos.push(desk.heap.allocate_now(:array(size + 2 * width)))
+  }
+
+  desk.shade_strips(1, size / width, mode)
+  dab_rows(edit desk.heap, desk.photos[0], 1, mode)
+  loans = desk.photos.map(photo => desk.heap.borrow_part(photo, width, size, "filters", mode))
+  run_filters(edit desk.heap, loans[0], loans[1])
+  for loan in loans { desk.heap.end_borrow(loan) }
+  desk.photos.map(photo => copy desk.heap.read(photo))
+}
+
 data CopyDiffers { size: Size }
+data StripDiffers { size: Size, mode: Mode }
 
 // Running it checks that a copy makes no difference (rule 5), for a small array and a large one.
+// A strip has to come out as a whole array does, with the rows around it untouched (rule 13).
 fn main() {
   for size in [4 * width, 4096 * width] {
     if filtered(size, :direct) != filtered(size, :copied) { fail CopyDiffers { size } }
+    margin = List.filled(width, u8(0))
+    framed = filtered(size, :direct).map(photo => margin + photo + margin)
+    for mode in Mode.all {
+      if filtered_in_strips(size, mode) != framed { fail StripDiffers { size, mode } }
+    }
   }
 }
