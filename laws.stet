@@ -2,6 +2,7 @@
 // This file is only here for its proofs, and the package's users can't import it.
 
 import ./mooring { Access, Handle, Loan, Mode, Refusal, Scope, ScriptHeap, Shape, Ticket }
+import ./src/header { same_outside }
 
 // Every call that can change a heap. Its handles, loans and tickets may be any at all.
 pub type Call =
@@ -206,6 +207,54 @@ pub fn filter_and_read(edit heap: ScriptHeap, array: Handle, mode: Mode, bytes: 
   heap.read(array)
 }
 
+// The same for a part, whatever else is lent out. Every other byte of the array stays as it was.
+pub fn filter_part_and_read(
+  edit heap: ScriptHeap,
+  array: Handle,
+  start: Int,
+  mode: Mode,
+  bytes: [u8],
+) -> List<u8> fails Refusal {
+  spec was = (old heap).contents(array)
+
+  claim succeeds == (old heap).is_part_available(array, start, bytes.size, :read_write)
+  claim if succeeds { result == bytes }
+  claim heap.contents(array).size == was.size and every at, byte in was {
+    start <= at < start + bytes.size or heap.contents(array)[at] == byte
+  }
+
+  loan = heap.borrow_part(array, start, bytes.size, "filter", mode)
+  prove heap.contents(array) == was and heap.has_part(loan, array, start, bytes.size)
+  overwrite(edit heap, loan, bytes)
+  prove heap.has_part(loan, array, start, bytes.size)
+  spec painted = heap.contents(array)
+  prove same_outside(was, painted, start, start + bytes.size)
+  heap.end_borrow(loan)
+  prove heap.collections == old heap.collections
+  prove same_outside(painted, heap.contents(array), start, start + bytes.size)
+  heap.read_part(array, start, bytes.size)
+}
+
+// A byte that one loan may write is in no other loan, and the script can't read it. The script
+// can't write a byte that's in any loan.
+pub proof fn has_one_writer(heap: ScriptHeap, loan: Loan, array: Handle, at: Int) {
+  require heap.has_byte(loan, array, at)
+  claim every other: Loan {
+    if heap.is_writer(loan) and heap.has_byte(other, array, at) { other.is_same_as(loan) }
+  }
+
+  claim every access: Access {
+    if heap.is_writer(loan) or access == :read_write {
+      not heap.is_available(array, access) and every start: Int {
+        every length: Int {
+          not (start <= at < start + length
+            and heap.is_part_available(array, start, length, access))
+        }
+      }
+    }
+  }
+}
+
 // The heap as some work found it, and as that work left it.
 pub type Watch { found: ProofOnly<ScriptHeap>, left: ProofOnly<ScriptHeap> }
 
@@ -267,6 +316,40 @@ pub fn work_with_borrow(
 
   var opened: Loan? = none
   heap.with_borrow(array, "filter", mode, access, (edit inside, loan) => {
+    opened = loan
+    watch.run(edit inside, work)
+  }) catch _ {}
+
+  opened
+}
+
+// The same for `with_borrow_part`.
+pub fn work_with_borrow_part(
+  edit heap: ScriptHeap,
+  edit watch: Watch,
+  array: Handle,
+  start: Int,
+  length: Int,
+  mode: Mode,
+  access: Access,
+  work: fn(edit ScriptHeap) fails Refusal,
+) -> Loan? {
+  claim (result is not none) == (old heap).is_part_available(array, start, length, access)
+  claim if result is some(loan) {
+    watch.found.keeps_everything(old heap)
+      and heap.keeps_rules(watch.left)
+      and heap.keeps_tickets(watch.left)
+      and heap.keeps_all_bytes(watch.left)
+      and heap.has_returned(watch.left, loan)
+      and heap.lent(loan) is none
+  } else {
+    heap.keeps_everything(old heap)
+  }
+
+  claim if result is not none and watch.left.is_apart_from(old heap) { identical(watch.left, heap) }
+
+  var opened: Loan? = none
+  heap.with_borrow_part(array, start, length, "filter", mode, access, (edit inside, loan) => {
     opened = loan
     watch.run(edit inside, work)
   }) catch _ {}

@@ -377,8 +377,6 @@ pub inline fn ScriptHeap.borrow(
     @has_lent(old self, result, @offset_of(array), none, borrower, prefer, access)
   }
 
-  claim if fails { identical(self, old self) }
-
   // The borrower sees the array's bytes, whether or not it has a copy.
   claim if succeeds { @lent(result) == (old self).object(array).bytes }
 
@@ -399,6 +397,7 @@ pub fn ScriptHeap.borrow_part(
   access: Access = :read_write,
 ) -> Loan fails Refusal {
   claim succeeds == (old self).is_part_available(array, start, length, access)
+  claim @contents(array) == (old self).contents(array)
   claim if succeeds {
     @has_lent(
       old self,
@@ -433,6 +432,7 @@ inline fn ScriptHeap.lend(
   mode = if @is_collection_waiting { Mode.copied } else { prefer }
   if part is none { @space.lock(object, access) }
   loan = @loans.begin(object, part, borrower, mode, access)
+  prove @loans.are_in(@space) and @loans.match_locks(@space)
   if mode == :copied {
     @space.copy_out(object, part, edit @loans.buffer(loan))
     if access == :read_write { @loans.buffer(loan).expect_writes() }
@@ -458,7 +458,7 @@ pub fn ScriptHeap.readable(self, loan: Loan) -> [u8] fails Refusal {
 pub fn ScriptHeap.writable(self, loan: Loan) -> edit [u8] fails Refusal {
   if @writable_offset(loan) is some(array) {
     // With a branch for parts and another for whole arrays, a host's loops ran 80 times slower.
-    part = @loans.part(loan) else Part { start: 0, end: @space.bytes(array).size }
+    part = @space.extent(array, @loans.part(loan))
     @space.writable(array)[part.start..part.end]
   } else {
     @loans.buffer(loan).writable()
@@ -530,6 +530,7 @@ pub inline fn ScriptHeap.end_borrow(edit self, loan: Loan) fails Refusal {
     @is_unmoved_from(old self)
       and not @loans.conflict(terms.array, terms.part, :read_write)
       and bytes_in(@space.object(terms.array).bytes, terms.part) == (old self).lent(loan)
+      and @keeps_the_rest(old self, loan)
   }
 
   terms = @loans.terms(loan) else fail @loans.why_not_open(loan)

@@ -204,6 +204,30 @@ internal spec fn ScriptHeap.is_writer(self, loan: Loan) -> Bool {
   @loans.terms(loan)?.access == :read_write
 }
 
+// Whether an open loan has the byte at this position in an array.
+internal spec fn ScriptHeap.has_byte(self, loan: Loan, array: Handle, at: Int) -> Bool {
+  @loans.terms(loan) is some(terms)
+    and @scopes.get(array) == terms.array
+    and if terms.part is some(part) { part.start <= at < part.end }
+}
+
+internal spec fn ScriptHeap.has_part(
+  self,
+  loan: Loan,
+  array: Handle,
+  start: Int,
+  length: Int,
+) -> Bool {
+  @loans.terms(loan) is some(terms)
+    and @scopes.get(array) == terms.array
+    and terms.part is some(part)
+    and part.start == start
+    and part.end == start + length
+}
+
+// What an array holds, even if it can't be read just now.
+internal spec fn ScriptHeap.contents(self, array: Handle) -> [u8] { @object(array).bytes }
+
 // Whether a handle is to an array that no open loan stops anyone from reading, or from writing.
 internal spec fn ScriptHeap.is_available(self, array: Handle, access: Access) -> Bool {
   @scopes.get(array) is some(object)

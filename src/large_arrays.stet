@@ -6,7 +6,7 @@ import ./buffers { Buffer, Buffers, is_zero }
 import ./header { word }
 import ./live_map { LiveMap, is_marked }
 import ./moves { Moves }
-import ./parts { Part, window }
+import ./parts { Part, transform_between, window }
 
 type LargeArray {
   buffer: Buffer,
@@ -75,13 +75,21 @@ pub fn LargeArrays.expect_writes(edit self, number: Size) { @arrays[number].buff
 pub fn LargeArrays.transform<E>(
   edit self,
   source: Size,
+  from: Part?,
   target: Size,
+  to: Part?,
   filter: fn([u8], edit [u8]) fails E,
 ) fails E {
   @arrays.edit_two(
     source,
     target,
-    (from, to) => filter(from.buffer.bytes(), edit to.buffer.writable()),
+    (input, output) => transform_between(
+      input.buffer.bytes(),
+      from,
+      edit output.buffer.writable(),
+      to,
+      filter,
+    ),
   )
 }
 

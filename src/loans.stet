@@ -76,6 +76,12 @@ pub inline fn Loans.begin(
   access: Access,
 ) -> Loan {
   proved require not @conflict(array, part, access)
+  claim every other: Int {
+    every kind: Access {
+      @count(other, kind)
+        == (old self).count(other, kind) + Int(part is none and other == array and kind == access)
+    }
+  }
 
   slot = @vacant.pop() else @emptied.pop() else @add_slot()
   id = @next_id
@@ -133,6 +139,7 @@ pub inline fn Loans.parts_allow(self, array: Offset, part: Part?, access: Access
     terms.part is none or not terms.conflicts(array, part, access)
   }
 
+  proof lists_locks(@parts, @slots)
   @parts.allow(array, part, access)
 }
 
@@ -199,6 +206,7 @@ pub fn Loans.forward(edit self, new_offset: fn(Offset) -> Offset, moves: ProofOn
   }
 
   @parts.forward(new_offset, moves)
+  proof locks_follow(old @parts, old @slots, moves, @parts, @slots)
 }
 
 // Frees what a burst of borrows has left behind.
@@ -241,6 +249,41 @@ spec fn counts_parts(locks: PartLocks, slots: [Terms]) -> Bool {
   opaque
 
   every lock: Lock { locks.count(lock) == slots.count(terms => terms.holds(lock)) }
+}
+
+proof fn lists_locks(locks: PartLocks, slots: [Terms]) {
+  require counts_parts(locks, slots)
+  claim every terms in slots {
+    if terms.is_open and terms.part is some(part) {
+      locks.count(Lock { array: terms.array, access: terms.access, part }) > 0
+    }
+  }
+
+  claim every lock: Lock {
+    locks.count(lock) == 0 or any terms in slots { terms.holds(lock) }
+  }
+}
+
+proof fn locks_follow(
+  had: PartLocks,
+  was: [Terms],
+  moves: Moves,
+  locks: PartLocks,
+  slots: [Terms],
+) {
+  require counts_parts(had, was), moves.keep_order(), locks.follow(had, moves)
+  require slots.size == was.size, every i, terms in was { slots[i].follows(terms, moves) }
+  claim counts_parts(locks, slots)
+
+  prove every lock: Lock { locks.count(lock) == slots.count(terms => terms.holds(lock)) } by {
+    source = Lock { ..lock, array: moves.source(lock.array) }
+    if moves.keeps(source.array) and moves.of(source.array) == lock.array {
+      prove every i in 0..slots.size { slots[i].holds(lock) == was[i].holds(source) }
+      prove slots.count(terms => terms.holds(lock)) == was.count(terms => terms.holds(source))
+    } else {
+      prove every terms in slots { not terms.holds(lock) }
+    }
+  }
 }
 
 spec fn Terms.holds(self, lock: Lock) -> Bool {

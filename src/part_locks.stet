@@ -71,7 +71,23 @@ pub fn PartLocks.forward(edit self, new_offset: fn(Offset) -> Offset, moves: Pro
 
   claim @follow(old self, moves)
 
-  for ((array, access), bag) in take replace(edit @bags, Map()).into_list() {
+  prove every key, bag in @bags { moves.keeps(key.0) } by {
+    prove every part: Part {
+      bag.count(part) == @count(Lock { array: key.0, access: key.1, part })
+    }
+  }
+
+  entries = replace(edit @bags, Map()).into_list()
+  spec was = entries
+  for done, ((array, access), bag) in take entries {
+    invariant every i in 0..done {
+      identical(@bags.get((moves.of(was[i].0.0), was[i].0.1)), was[i].1)
+    }
+
+    invariant every key, _ in @bags {
+      any i in 0..done { key.0 == moves.of(was[i].0.0) and key.1 == was[i].0.1 }
+    }
+
     @bags[(new_offset(array), access)] = bag
   }
 }

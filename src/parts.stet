@@ -23,7 +23,20 @@ pub fn window(bytes: [u8], part: Part?) -> edit [u8] {
   if part is some(inside) { bytes[inside.start..inside.end] } else { bytes }
 }
 
-// Lets `filter` read one part of an array while it edits another, which mustn't overlap it.
+// Lets `filter` read a part of one array while it edits a part of another.
+pub fn transform_between<E>(
+  input: [u8],
+  from: Part?,
+  edit output: [u8],
+  to: Part?,
+  filter: fn([u8], edit [u8]) fails E,
+) fails E {
+  claim same_around(old output, output, to)
+
+  filter(window(input, from), edit window(edit output, to))
+}
+
+// The same for two parts of one array, which mustn't overlap.
 pub fn transform_within<E>(
   edit bytes: [u8],
   from: Part,

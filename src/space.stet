@@ -33,7 +33,7 @@ import ./outline {
   Holes, Object, Outline, are_numbered, follow_stubs, is_flagged, moves_avoid, object_in,
   outline_after,
 }
-import ./parts { Part, bytes_in, same_around, transform_within, window }
+import ./parts { Part, bytes_in, same_around, transform_between, transform_within, window }
 import ./tuning { Tuning }
 
 const stub_size = 2 * word
@@ -391,6 +391,11 @@ pub inline fn Space.bytes(self, array: Offset) -> [u8] {
   }
 }
 
+// A part, or else all of an array.
+pub inline fn Space.extent(self, array: Offset, part: Part?) -> Part {
+  Part { start: part?.start else 0, end: part?.end else @bytes(array).size }
+}
+
 // Call `expect_writes` first.
 pub fn Space.writable(self, array: Offset) -> edit [u8] {
   if @is_large(array) {
@@ -550,15 +555,7 @@ pub fn Space.transform<E>(
   proved require @is_sound(), @has_array(target)
   claim @has_painted(old self, target, to)
 
-  {
-    if source == target and (from, to) is (some(input), some(output)) {
-      transform_within(edit @writable(target), input, output, filter)
-    } else {
-      run_filter(edit @memory, edit @large, source, target, (input, edit output) => {
-        filter(window(input, from), edit window(edit output, to))
-      })
-    }
-  } catch failure {
+  run_filter(edit @memory, edit @large, source, from, target, to, filter) catch failure {
     proof paints((old self).outline(), old @memory, old @large, @memory, @large, target)
     fail failure
   }
@@ -570,28 +567,61 @@ inline fn run_filter<E>(
   edit memory: [u8],
   edit large: LargeArrays,
   source: Offset,
+  from: Part?,
   target: Offset,
+  to: Part?,
   filter: fn([u8], edit [u8]) fails E,
 ) fails E {
   claim is_painted(old memory, old large, memory, large, target) and large.count_the_same(old large)
+  claim is_painted_inside(old memory, old large, memory, large, target, to)
   claim every number: Int {
     large.buffer_id(number) == (old large).buffer_id(number)
       and large.contents(number).size == (old large).contents(number).size
   }
 
-  (from, to) = (Header.of(memory, source), Header.of(memory, target))
-  (source_end, target_size) = (source + from.bytes_size(), to.bytes_size())
-  match (from.is_stub(), to.is_stub()) {
-    (true, true) => large.transform(number_in(memory, source), number_in(memory, target), filter)
-    (true, false) =>
-      filter(large.bytes(number_in(memory, source)), edit memory[target..][..target_size])
-    (false, true) =>
-      filter(memory[source..source_end], edit large.writable(number_in(memory, target)))
-    (false, false) if source < target =>
-      filter(memory[..target][source..source_end], edit memory[target..][..target_size])
-    (false, false) => filter(
+  (input, output) = (Header.of(memory, source), Header.of(memory, target))
+  (source_end, target_size) = (source + input.bytes_size(), output.bytes_size())
+  if source == target {
+    (some(first), some(second)) = (from, to) else panic("a writer only shares its array by parts")
+    if output.is_stub() {
+      transform_within(edit large.writable(number_in(memory, target)), first, second, filter)
+    } else {
+      transform_within(edit memory[target..][..target_size], first, second, filter)
+    }
+
+    return
+  }
+
+  match (input.is_stub(), output.is_stub()) {
+    (true, true) =>
+      large.transform(number_in(memory, source), from, number_in(memory, target), to, filter)
+    (true, false) => transform_between(
+      large.bytes(number_in(memory, source)),
+      from,
+      edit memory[target..][..target_size],
+      to,
+      filter,
+    )
+    (false, true) => transform_between(
+      memory[source..source_end],
+      from,
+      edit large.writable(number_in(memory, target)),
+      to,
+      filter,
+    )
+    (false, false) if source < target => transform_between(
+      memory[..target][source..source_end],
+      from,
+      edit memory[target..][..target_size],
+      to,
+      filter,
+    )
+    (false, false) => transform_between(
       memory[source..][..source_end - source],
+      from,
       edit memory[..source][target..][..target_size],
+      to,
+      filter,
     )
   }
 }

@@ -153,6 +153,23 @@ spec fn is_painted(
     }
 }
 
+// None of that array's bytes have changed outside a part.
+spec fn is_painted_inside(
+  before: [u8],
+  had: LargeArrays,
+  after: [u8],
+  large: LargeArrays,
+  array: Int,
+  part: Part?,
+) -> Bool {
+  inside = part else return true
+  if header_at(before, array).is_a_stub() {
+    same_around(had.contents(word_at(before, array)), large.contents(word_at(before, array)), part)
+  } else {
+    same_outside(before, after, array + inside.start, array + inside.end)
+  }
+}
+
 proof fn paints(
   outline: Outline,
   before: [u8],
