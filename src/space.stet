@@ -391,7 +391,8 @@ pub inline fn Space.bytes(self, array: Offset) -> [u8] {
   }
 }
 
-// A part, or else all of an array.
+// A part, or else all of an array. It goes field by field, since a plain `part else …` loses the
+// proof of a host's loop in bench/main.stet.
 pub inline fn Space.extent(self, array: Offset, part: Part?) -> Part {
   Part { start: part?.start else 0, end: part?.end else @bytes(array).size }
 }
