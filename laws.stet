@@ -224,9 +224,7 @@ pub fn filter_part_and_read(
   }
 
   loan = heap.borrow_part(array, start, bytes.size, "filter", mode)
-  prove heap.contents(array) == was and heap.has_part(loan, array, start, bytes.size)
   overwrite(edit heap, loan, bytes)
-  prove heap.has_part(loan, array, start, bytes.size)
   spec painted = heap.contents(array)
   prove same_outside(was, painted, start, start + bytes.size)
   heap.end_borrow(loan)

@@ -211,20 +211,6 @@ internal spec fn ScriptHeap.has_byte(self, loan: Loan, array: Handle, at: Int) -
     and if terms.part is some(part) { part.start <= at < part.end }
 }
 
-internal spec fn ScriptHeap.has_part(
-  self,
-  loan: Loan,
-  array: Handle,
-  start: Int,
-  length: Int,
-) -> Bool {
-  @loans.terms(loan) is some(terms)
-    and @scopes.get(array) == terms.array
-    and terms.part is some(part)
-    and part.start == start
-    and part.end == start + length
-}
-
 // What an array holds, even if it can't be read just now.
 internal spec fn ScriptHeap.contents(self, array: Handle) -> [u8] { @object(array).bytes }
 

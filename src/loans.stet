@@ -279,7 +279,6 @@ proof fn locks_follow(
     source = Lock { ..lock, array: moves.source(lock.array) }
     if moves.keeps(source.array) and moves.of(source.array) == lock.array {
       prove every i in 0..slots.size { slots[i].holds(lock) == was[i].holds(source) }
-      prove slots.count(terms => terms.holds(lock)) == was.count(terms => terms.holds(source))
     } else {
       prove every terms in slots { not terms.holds(lock) }
     }

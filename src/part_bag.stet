@@ -93,6 +93,7 @@ pub fn PartBag.remove(edit self, part: Part) {
 pub fn PartBag.overlaps(self, part: Part) -> Bool {
   claim result == any other: Part { @count(other) > 0 and other.overlaps(part) }
 
+  // The two searches differ by just the number of parts that overlap this one.
   prove if part.start < part.end {
     @starts.below(part.end) - @ends.below(part.start + 1)
       == @members.count(member => member.overlaps(part))
