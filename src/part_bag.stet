@@ -104,6 +104,15 @@ pub fn PartBag.overlaps(self, part: Part) -> Bool {
   not part.is_empty() and @starts.count_below(part.end) > @ends.count_below(part.start + 1)
 }
 
+// Whether one of its own parts shares a byte with another, which may be equal to it.
+pub fn PartBag.is_shared(self, part: Part) -> Bool {
+  proved require @count(part) > 0
+  claim result == any other: Part { @count(other) > Int(other == part) and other.overlaps(part) }
+
+  // The part overlaps itself, so it's one of those that the searches count.
+  not part.is_empty() and @starts.count_below(part.end) > @ends.count_below(part.start + 1) + 1
+}
+
 // How many times a part is in the bag.
 pub spec fn PartBag.count(self, part: Part) -> Int {
   opaque

@@ -20,6 +20,11 @@ test "it overlaps just the parts that share a byte with one of its own" (changes
     }
 
     expect bag.is_empty() == plain.is_empty()
+    for at, own in plain {
+      others = plain[..at] + plain[at + 1..]
+      expect bag.is_shared(own) == others.any(other => share_a_byte(other, own))
+    }
+
     for end in 0..=size {
       for start in 0..=end {
         probe = Part { start, end }

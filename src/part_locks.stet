@@ -62,6 +62,16 @@ fn PartLocks.touch(self, array: Offset, part: Part?, lent_for: Access) -> Bool {
   bag.overlaps(part else return true)
 }
 
+// Whether a lock's part shares a byte with another that's lent for the same access.
+pub fn PartLocks.is_shared(self, lock: Lock) -> Bool {
+  proved require @count(lock) > 0
+  claim result == any part: Part {
+    @count(Lock { ..lock, part }) > Int(part == lock.part) and part.overlaps(lock.part)
+  }
+
+  @bags[(lock.array, lock.access)].is_shared(lock.part)
+}
+
 pub fn PartLocks.forward(edit self, new_offset: fn(Offset) -> Offset, moves: ProofOnly<Moves>) {
   proved require moves.keep_order(),
     every lock: Lock { @count(lock) == 0 or moves.keeps(lock.array) }

@@ -14,6 +14,16 @@ test "a lock only stands in the way of its own bytes, and of its array as a whol
   expect locks.bags.is_empty()
 }
 
+test "a lock is only shared with another on the same bytes of the same array" {
+  var locks = PartLocks()
+  lock = Lock { array: 8, access: :read_only, part: top }
+  for held in [lock, Lock { ..lock, part: bottom }, Lock { ..lock, array: 24 }] { locks.add(held) }
+  expect not locks.is_shared(lock)
+
+  locks.add(Lock { ..lock, part: each(top, Part { start: 3, end: 5 }) })
+  expect locks.is_shared(lock)
+}
+
 test "locks follow their arrays, even to where another one was" {
   var locks = PartLocks()
   locks.add(Lock { array: 40, access: :read_write, part: top })
