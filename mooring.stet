@@ -101,6 +101,7 @@ pub unique type ScriptHeap {
     with_borrow_part,
     writable,
     transform,
+    change_access,
     end_borrow,
     write,
     set_field,
@@ -501,6 +502,42 @@ inline fn ScriptHeap.writable_offset(self, loan: Loan) -> Offset? fails Refusal 
 
   if @loans.terms(loan)?.access == :read_only { fail :read_only_loan }
   @readable_offset(loan)
+}
+
+// Changes an open loan between reading and writing. A reader can't become a writer while another
+// loan has any of its bytes. A writer's copy is written back as it becomes a reader's.
+pub fn ScriptHeap.change_access(edit self, loan: Loan, access: Access) fails Refusal {
+  terms = @loans.terms(loan) else fail @loans.why_not_open(loan)
+  (array, part, mode, had) = (terms.array, terms.part, terms.mode, terms.access)
+  if access == had { return }
+  if access == :read_write and not @is_only_reader(loan, array, part) { fail :already_borrowed }
+
+  if part is none {
+    @space.unlock(array, had)
+    @space.lock(array, access)
+  }
+
+  @loans.change_access(loan, access)
+  match (mode, access) {
+    (:direct, :read_write) => @space.expect_writes(array)
+    (:copied, :read_write) => @loans.buffer(loan).expect_writes()
+    (:direct, :read_only) => {}
+    (:copied, :read_only) => @space.save_copy(array, part, edit @loans.buffer(loan))
+  }
+}
+
+// No writer has a reader's bytes, so only other readers can be in its way.
+fn ScriptHeap.is_only_reader(self, loan: Loan, array: Offset, part: Part?) -> Bool {
+  proved require @loans.terms(loan) is some(terms)
+    and terms.access == :read_only
+    and terms.array == array
+    and terms.part == part
+
+  if part is none {
+    @space.has_one_reader(array) and @loans.parts_allow(array, none, :read_write)
+  } else {
+    @space.allows(array, :read_write) and not @loans.shares_part(loan)
+  }
 }
 
 // Ends a borrow, and writes a writer's copy back to wherever the array is now. If a collection was

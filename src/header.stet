@@ -101,6 +101,12 @@ pub fn Header.allows(self, access: Access) -> Bool {
   }
 }
 
+pub fn Header.has_one_reader(self) -> Bool {
+  claim if not @holds_fields() { result == (@locks(:read_only) == 1) }
+
+  @bits / one_reader == 1
+}
+
 pub fn Header.locked(self, access: Access) -> Header {
   proved require not @holds_fields(), access == :read_only or @locks(:read_write) == 0
   claim result.is_like(self)

@@ -123,6 +123,16 @@ pub inline fn Loans.end(edit self, loan: Loan) {
   @vacant.push(loan.slot)
 }
 
+// The loan keeps its slot and its id, and so its place among the direct borrowers.
+pub fn Loans.change_access(edit self, loan: Loan, access: Access) {
+  proved require @terms(loan) is not none, access == :read_only or @is_alone(loan)
+
+  edit terms = @slots[loan.slot]
+  if terms.lock() is some(lock) { @parts.remove(lock) }
+  terms.access = access
+  if terms.lock() is some(lock) { @parts.add(lock) }
+}
+
 // Returns none if the loan has ended, or is another heap's.
 pub fn Loans.terms(self, loan: Loan) -> read Terms? {
   terms = try @slots.get(loan.slot)
@@ -141,6 +151,13 @@ pub inline fn Loans.parts_allow(self, array: Offset, part: Part?, access: Access
 
   proof lists_locks(@parts, @slots)
   @parts.allow(array, part, access)
+}
+
+// Whether an open loan is of a part that shares a byte with another part.
+pub fn Loans.shares_part(self, loan: Loan) -> Bool {
+  proved require @terms(loan) is not none
+
+  @slots[loan.slot].lock() is some(lock) and @parts.is_shared(lock)
 }
 
 // For this and the next, the loan has to be open.
@@ -307,6 +324,13 @@ spec fn Terms.conflicts(self, array: Int, part: Part?, access: Access) -> Bool {
 // Whether a new borrower would share bytes with a writer, or would write under a reader.
 pub spec fn Loans.conflict(self, array: Int, part: Part?, access: Access) -> Bool {
   any terms in @slots { terms.conflicts(array, part, access) }
+}
+
+// Whether a loan is open, and no other stands in the way of its writing.
+pub spec fn Loans.is_alone(self, loan: Loan) -> Bool {
+  @terms(loan) is some(own) and every slot, terms in @slots {
+    slot == loan.slot or not terms.conflicts(own.array, own.part, :read_write)
+  }
 }
 
 pub spec fn Loans.direct_borrows_by(self, name: Text) -> Int {

@@ -106,6 +106,7 @@ pub type Space {
     write,
     return_copy,
     return_part,
+    save_copy,
     paint,
     transform,
   ] { @has_same_objects(old self) }
@@ -450,6 +451,13 @@ pub inline fn Space.allows(self, array: Offset, access: Access) -> Bool {
   @header(array).allows(access)
 }
 
+// Whether just one borrower has the whole array for reading.
+pub fn Space.has_one_reader(self, array: Offset) -> Bool {
+  claim if @is_sound() and @has_array(array) { result == (@locks(array, :read_only) == 1) }
+
+  @header(array).has_one_reader()
+}
+
 pub inline fn Space.lock(edit self, array: Offset, access: Access) {
   proved require @is_sound(), @has_array(array), @locks(array, :read_write) == 0
   claim @has_more_locks(old self, array, access, 1)
@@ -513,14 +521,33 @@ pub fn Space.return_part(
     @has_same_objects(old self)
   }
 
-  if access == :read_write {
-    if window(@bytes(array), part).size != buffer.bytes().size { panic("a copy can't be resized") }
-    @write(array, part.start, buffer.bytes())
-  }
-
+  if access == :read_write { @write_part(array, part, buffer.bytes()) }
   if buffer.bytes().size >= @tuning.large_array {
     @discard_copy(replace(edit buffer, Buffer.empty()))
   }
+}
+
+// Writes back a writer's copy, and leaves the borrower with a copy of the same bytes.
+pub fn Space.save_copy(edit self, array: Offset, part: Part?, edit buffer: Buffer) {
+  proved require @is_sound(), @has_array(array)
+  claim buffer.bytes() == (old buffer).bytes() and @has_same_objects_but(old self, array)
+  claim bytes_in(@object(array).bytes, part) == buffer.bytes()
+  claim part is none or @has_painted(old self, array, part)
+
+  if part is some(saved) {
+    @write_part(array, saved, buffer.bytes())
+  } else {
+    // A large array takes the buffer. Copying out again uses all cores, and skips pages of zeros.
+    @return_copy(array, :read_write, edit buffer)
+    @copy_out(array, none, edit buffer)
+  }
+}
+
+inline fn Space.write_part(edit self, array: Offset, part: Part, bytes: [u8]) {
+  proved require @is_sound(), @has_array(array)
+
+  if window(@bytes(array), part).size != bytes.size { panic("a copy can't be resized") }
+  @write(array, part.start, bytes)
 }
 
 fn Space.discard_copy(edit self, take buffer: Buffer) {

@@ -1,6 +1,6 @@
 // Two heaps that have had the same calls number their handles, scopes, loans and tickets alike.
 
-import mooring { Handle, Loan, ScriptHeap, Ticket }
+import mooring { Access, Handle, Loan, ScriptHeap, Ticket }
 import ./helpers { litter, paint }
 
 fn small_array(edit heap: ScriptHeap) -> Handle { heap.allocate_now(:array(4)) }
@@ -58,6 +58,7 @@ test "another heap's loan can't be used, or let a collection run under a filter"
 
   expect b.readable(a_loan) fails :wrong_heap
   expect paint(edit b, a_loan, 9) fails :wrong_heap
+  expect b.change_access(a_loan, each(Access.all)) fails :wrong_heap
   expect b.end_borrow(a_loan) fails :wrong_heap
   expect b.transform(a_loan, b_loan, (_, edit output) => output.fill(9)) fails :wrong_heap
   expect b.transform(b_loan, a_loan, (_, edit output) => output.fill(9)) fails :wrong_heap
