@@ -17,6 +17,7 @@ type Step =
   | write(Int, Int, List<u8>)
   | borrow(Int, Mode, Access)
   | borrow_part(Int, Stretch, Mode, Access)
+  | change_access(Int, Access)
   | paint(Int, u8)
   | transform(Int, Int, u8)
   | end(Int)
@@ -51,7 +52,7 @@ fn compare(seed: u32, extra_room: u8, next_step: fn(edit Rng, Model) -> Step?) {
 
   // With a head start, the twin's handles look like the host's scopes, or like its later handles.
   for _ in 0..rng.below(2) { _ = twin.heap.open_scope() }
-  for _ in 0..440 {
+  for _ in 0..500 {
     step = next_step(edit rng, plain) else continue
     pinned = pinned_addresses(host, plain)
     refusal = refusal_of(() => host.run(step, twin))
@@ -256,6 +257,7 @@ fn Host.run(edit self, step: Step, twin: Host) fails Refusal {
       name = "filter {@loans.size}"
       @loans.push(@heap.borrow_part(@handle(array, twin), start, length, name, mode, access))
     }
+    :change_access(loan, access) => @heap.change_access(@loan(loan, twin), access)
     :paint(loan, value) => speckle(edit @heap.writable(@loan(loan, twin)), value)
     :transform(source, target, value) => @heap.transform(
       @loan(source, twin),
@@ -282,6 +284,7 @@ fn run_model(edit plain: Model, step: Step) fails Refusal {
     :write(array, at, bytes) => plain.write(array, at, bytes)
     :borrow(array, mode, access) => plain.borrow(array, none, mode, access)
     :borrow_part(array, part, mode, access) => plain.borrow(array, part, mode, access)
+    :change_access(loan, access) => plain.change_access(loan, access)
     :paint(loan, value) => plain.paint(loan, (edit bytes) => speckle(edit bytes, value))
     :transform(source, target, value) =>
       plain.transform(source, target, (input, edit output) => blend(input, edit output, value))
@@ -322,7 +325,7 @@ fn random_step(edit rng: Rng, plain: Model) -> Step? {
 
   // A handle outside every scope is never released, and too many would fill the heap for good.
   if plain.open_scopes.is_empty() and rng.below(8) > 0 { return :open }
-  match rng.below(36) {
+  match rng.below(39) {
     0..=2 => :open
     3..=4 => :close(try scope, copy [try handle, try other, try handle][..rng.below(4)])
     5..=10 => :allocate(random_shape(edit rng, plain.capacity))
@@ -337,6 +340,7 @@ fn random_step(edit rng: Rng, plain: Model) -> Step? {
     27..=29 => :redeem(try ticket)
     30 => :cancel(try ticket)
     32..=34 => :transform(try other_loan, try loan, value)
+    35..=37 => :change_access(try loan, try rng.choice(Access.all))
     else => :collect
   }
 }
@@ -349,11 +353,12 @@ fn random_step_with_parts(edit rng: Rng, plain: Model) -> Step? {
   loan = pick(edit rng, plain.open_loans, plain.loans.size)
   other_loan = pick(edit rng, plain.open_loans.filter(open => open != loan), plain.loans.size)
   (part, value) = (random_part(edit rng, plain, array), u8(rng.below(256)))
-  match rng.below(16) {
+  match rng.below(19) {
     0..=6 => :borrow_part(array, part, try rng.choice(Mode.all), try rng.choice(Access.all))
     7 => :write(array, part.start, List.filled(rng.below(4), value))
     8..=9 => :paint(try loan, value)
     10..=11 => :transform(try other_loan, try loan, value)
+    12..=14 => :change_access(try loan, try rng.choice(Access.all))
     else => :end(try loan)
   }
 }

@@ -166,6 +166,19 @@ fn Model.lent(self, loan: Int, access: Access) -> Borrow fails Refusal {
   @loans[loan]
 }
 
+// A writer has to be the only borrower of its bytes, and a whole loan meets every part.
+pub fn Model.change_access(edit self, loan: Int, access: Access) fails Refusal {
+  own = @lent(loan, :read_only)
+  for number in @open_loans {
+    other = @loans[number]
+    if access == :read_only or number == loan or other.object != own.object { continue }
+    if own.part is none or other.part is none { fail :already_borrowed }
+    if @positions(other).any(at => @positions(own).has(at)) { fail :already_borrowed }
+  }
+
+  @loans[loan].access = access
+}
+
 pub fn Model.paint(edit self, loan: Int, filter: fn(edit [u8]) fails Refusal) fails Refusal {
   Borrow { object, part, .. } = @lent(loan, :read_write)
   edit bytes = @objects[object].bytes
