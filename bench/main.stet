@@ -101,6 +101,19 @@ fn time_top_row(mode: Mode, open_rows: Int) {
   })
 }
 
+fn time_changes(mode: Mode, rounds: Int) {
+  var heap = ScriptHeap(photo_size + 8)
+  photo = heap.allocate_now(:array(photo_size))
+  loan = heap.borrow(photo, "levels", mode)
+  heap.writable(loan).fill(128)
+  time("change a {mode.name} loan of a photo to reading and back", rounds, () => {
+    for _ in 0..rounds {
+      heap.change_access(loan, :read_only)
+      heap.change_access(loan, :read_write)
+    }
+  })
+}
+
 fn discard(edit heap: ScriptHeap, size: Size) {
   _ = heap.in_scope((edit inside, _) => inside.allocate_now(:array(size)))
 }
@@ -204,6 +217,8 @@ fn main() {
   for is_waiting in [false, true] { time_dabs(is_waiting) }
   time_top_row(:direct, 1)
   for mode in Mode.all { time_top_row(mode, rows) }
+  time_changes(:direct, 10_000_000)
+  time_changes(:copied, 10)
   time_photos()
   time_small_objects()
   time_odd_sizes()

@@ -1,5 +1,6 @@
 // Fails if a part's cost depends on its array's size, or much on the other parts that are open or
-// have ended. It also fails if a loop through `writable` is much slower than one over a plain list.
+// have ended. It also fails if a loop through `writable` is much slower than one over a plain list,
+// or if changing a huge loan to writing is slow.
 //
 // Each time is the best of several, so that a busy machine doesn't matter.
 import mooring { Access, Handle, Loan, Mode, ScriptHeap }
@@ -112,6 +113,25 @@ fn check_loop(mode: Mode, is_whole: Bool) {
   check("a loop over a {mode.name} loan", took, expected * 10)
 }
 
+// Copying or clearing the photo would take milliseconds.
+fn check_change_to_writing(mode: Mode, is_whole: Bool) {
+  var desk = Desk(rows * row_size), best = 1h
+  for _ in 0..5 {
+    loan = if is_whole {
+      desk.heap.borrow(desk.photo, "red-eye", mode, :read_only)
+    } else {
+      desk.heap.borrow_part(desk.photo, 0, rows * row_size, "red-eye", mode, :read_only)
+    }
+
+    start = Clock.monotonic()
+    desk.heap.change_access(loan, :read_write)
+    best = min(best, Clock.monotonic() - start)
+    desk.heap.end_borrow(loan)
+  }
+
+  check("changing a {mode.name} loan to writing", best, 100us)
+}
+
 fn main() {
   var quiet = Desk(rows * row_size)
   alone = quiet.time_borrows(0, row_size, :direct, :read_write)
@@ -119,6 +139,9 @@ fn main() {
   for access in Access.all { check_rows(access, alone) }
   check_crowds(alone)
   for mode in Mode.all {
-    for is_whole in [false, true] { check_loop(mode, is_whole) }
+    for is_whole in [false, true] {
+      check_loop(mode, is_whole)
+      check_change_to_writing(mode, is_whole)
+    }
   }
 }
