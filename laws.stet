@@ -18,6 +18,7 @@ pub type Call =
   | borrow_part(Handle, Int, Int, Text, Mode, Access)
   | writable(Loan, List<u8>)
   | transform(Loan, Loan, List<u8>)
+  | change_access(Loan, Access)
   | end_borrow(Loan)
   | with_borrow(Handle, Text, Mode, Access, List<Call>)
   | with_borrow_part(Handle, Int, Int, Text, Mode, Access, List<Call>)
@@ -40,7 +41,7 @@ spec fn Call.belongs_to(self, heap: ScriptHeap) -> Bool {
     :borrow(array, _, _, _) | :with_borrow(array, _, _, _, _) => heap.made_handle(array)
     :borrow_part(array, _, _, _, _, _) | :with_borrow_part(array, _, _, _, _, _, _) =>
       heap.made_handle(array)
-    :writable(loan, _) | :end_borrow(loan) => heap.made_loan(loan)
+    :writable(loan, _) | :change_access(loan, _) | :end_borrow(loan) => heap.made_loan(loan)
     :transform(source, target, _) => heap.made_loan(source) and heap.made_loan(target)
     :redeem(ticket) | :cancel(ticket) => heap.made_ticket(ticket)
     :open_scope | :in_scope(_) | :allocate(_) | :allocate_now(_) | :collect => true
@@ -116,6 +117,7 @@ fn make_call(edit heap: ScriptHeap, call: Call) fails Refusal {
     :writable(loan, bytes) => overwrite(edit heap, loan, bytes)
     :transform(source, target, bytes) =>
       heap.transform(source, target, (_, edit output) => output.copy_from(bytes))
+    :change_access(loan, access) => heap.change_access(loan, access)
     :end_borrow(loan) => heap.end_borrow(loan)
     :with_borrow(array, name, mode, access, calls) => heap.with_borrow(
       array,
@@ -231,6 +233,38 @@ pub fn filter_part_and_read(
   prove heap.collections == old heap.collections
   prove same_outside(painted, heap.contents(array), start, start + bytes.size)
   heap.read_part(array, start, bytes.size)
+}
+
+// A filter that begins by reading may write just when it could have borrowed for writing, and the
+// script then reads what it wrote.
+pub fn look_and_filter(edit heap: ScriptHeap, array: Handle, mode: Mode, bytes: [u8]) -> List<u8>
+    fails Refusal {
+  claim succeeds == (old heap).is_available(array, :read_write)
+  claim if succeeds { result == bytes }
+
+  loan = heap.borrow(array, "filter", mode, :read_only)
+  prove if heap.is_alone(loan) { (old heap).is_available(array, :read_write) }
+  heap.change_access(loan, :read_write)
+  overwrite(edit heap, loan, bytes)
+  heap.end_borrow(loan)
+  prove heap.collections == old heap.collections
+  heap.read(array)
+}
+
+// Once a writer has changed to reading, both it and the script read what it wrote.
+pub fn filter_and_show(
+  edit heap: ScriptHeap,
+  array: Handle,
+  mode: Mode,
+  bytes: [u8],
+) -> (List<u8>, List<u8>) fails Refusal {
+  claim succeeds == (old heap).is_available(array, :read_write)
+  claim if succeeds { result.0 == bytes and result.1 == bytes }
+
+  loan = heap.borrow(array, "filter", mode)
+  overwrite(edit heap, loan, bytes)
+  heap.change_access(loan, :read_only)
+  (heap.readable(loan), heap.read(array))
 }
 
 // A byte that one loan may write is in no other loan, and the script can't read it. The script

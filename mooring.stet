@@ -507,6 +507,20 @@ inline fn ScriptHeap.writable_offset(self, loan: Loan) -> Offset? fails Refusal 
 // Changes an open loan between reading and writing. A reader can't become a writer while another
 // loan has any of its bytes. A writer's copy is written back as it becomes a reader's.
 pub fn ScriptHeap.change_access(edit self, loan: Loan, access: Access) fails Refusal {
+  spec was = (old @loans).terms(loan)
+
+  claim succeeds == (was is not none and (access == :read_only or (old self).is_alone(loan)))
+  claim if fails or was?.access == access { identical(self, old self) }
+  claim if succeeds { @loans.have_new_access(old @loans, loan, access) }
+  claim @is_unmoved_from(old self)
+
+  // No object changes, except that a copy is written back as it would be if the loan had ended.
+  claim if access == :read_only and (old self).is_writer(loan) and not (old self).is_direct(loan) {
+    @has_returned(old self, loan)
+  } else {
+    @space.has_same_objects(old @space)
+  }
+
   terms = @loans.terms(loan) else fail @loans.why_not_open(loan)
   (array, part, mode, had) = (terms.array, terms.part, terms.mode, terms.access)
   if access == had { return }
@@ -532,6 +546,7 @@ fn ScriptHeap.is_only_reader(self, loan: Loan, array: Offset, part: Part?) -> Bo
     and terms.access == :read_only
     and terms.array == array
     and terms.part == part
+  claim result == @is_alone(loan)
 
   if part is none {
     @space.has_one_reader(array) and @loans.parts_allow(array, none, :read_write)

@@ -204,6 +204,8 @@ internal spec fn ScriptHeap.is_writer(self, loan: Loan) -> Bool {
   @loans.terms(loan)?.access == :read_write
 }
 
+internal spec fn ScriptHeap.is_alone(self, loan: Loan) -> Bool { @loans.is_alone(loan) }
+
 // Whether an open loan has the byte at this position in an array.
 internal spec fn ScriptHeap.has_byte(self, loan: Loan, array: Handle, at: Int) -> Bool {
   @loans.terms(loan) is some(terms)

@@ -126,6 +126,7 @@ pub inline fn Loans.end(edit self, loan: Loan) {
 // The loan keeps its slot and its id, and so its place among the direct borrowers.
 pub fn Loans.change_access(edit self, loan: Loan, access: Access) {
   proved require @terms(loan) is not none, access == :read_only or @is_alone(loan)
+  claim @have_new_access(old self, loan, access)
 
   edit terms = @slots[loan.slot]
   if terms.lock() is some(lock) { @parts.remove(lock) }
@@ -153,9 +154,18 @@ pub inline fn Loans.parts_allow(self, array: Offset, part: Part?, access: Access
   @parts.allow(array, part, access)
 }
 
-// Whether an open loan is of a part that shares a byte with another part.
+// Whether an open loan is of a part that shares a byte with another that has the same access.
 pub fn Loans.shares_part(self, loan: Loan) -> Bool {
   proved require @terms(loan) is not none
+  claim result
+    == (@slots[loan.slot].part is some(own) and any slot, terms in @slots {
+      slot != loan.slot
+        and terms.is_open
+        and terms.array == @slots[loan.slot].array
+        and terms.access == @slots[loan.slot].access
+        and terms.part is some(part)
+        and part.overlaps(own)
+    })
 
   @slots[loan.slot].lock() is some(lock) and @parts.is_shared(lock)
 }
@@ -435,6 +445,12 @@ pub spec fn Loans.revives_nothing_from(self, before: Loans) -> Bool {
   @heap == before.heap and @next_id >= before.next_id and every loan: Loan {
     if before.has_ended(loan) { @has_ended(loan) }
   }
+}
+
+// One loan has this access. Nothing else about it has changed, nor about any other.
+pub spec fn Loans.have_new_access(self, before: Loans, loan: Loan, access: Access) -> Bool {
+  before.terms(loan) is some(was)
+    and identical(@slots, before.slots.with_item_at(loan.slot, Terms { ..was, access }))
 }
 
 pub spec fn Loans.have_same_terms(self, before: Loans) -> Bool { identical(@slots, before.slots) }

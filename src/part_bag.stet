@@ -110,6 +110,13 @@ pub fn PartBag.is_shared(self, part: Part) -> Bool {
   claim result == any other: Part { @count(other) > Int(other == part) and other.overlaps(part) }
 
   // The part overlaps itself, so it's one of those that the searches count.
+  prove if part.start < part.end {
+    @starts.below(part.end) - @ends.below(part.start + 1)
+      == @count(part) + @members.count(member => member != part and member.overlaps(part))
+  }
+
+  prove every member in @members { @count(member) > 0 }
+
   not part.is_empty() and @starts.count_below(part.end) > @ends.count_below(part.start + 1) + 1
 }
 
