@@ -86,9 +86,14 @@ pub fn wait_for_room(edit heap: ScriptHeap, shape: Shape, calls: [Call]) -> Bool
 pub fn make_calls(edit heap: ScriptHeap, calls: [Call]) fails Refusal {
   claim heap.keeps_rules(old heap)
 
+  // A reader's copy never falls behind its array, so changing it to writing can't undo anyone's
+  // work.
+  claim heap.keeps_readers_up_to_date(old heap)
+
   for call in calls {
     // Each call keeps the rules, and so do two stretches of calls in a row.
     invariant heap.keeps_rules(old heap)
+    invariant heap.keeps_readers_up_to_date(old heap)
 
     spec before = heap
     make_call(edit heap, call) catch _ {}
@@ -98,6 +103,7 @@ pub fn make_calls(edit heap: ScriptHeap, calls: [Call]) fails Refusal {
 
 fn make_call(edit heap: ScriptHeap, call: Call) fails Refusal {
   claim heap.keeps_rules(old heap)
+  claim heap.keeps_readers_up_to_date(old heap)
 
   // A call is refused if any of its arguments is another heap's, and it changes nothing.
   claim if not call.belongs_to(old heap) { fails and identical(heap, old heap) }

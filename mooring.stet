@@ -574,6 +574,7 @@ pub inline fn ScriptHeap.end_borrow(edit self, loan: Loan) fails Refusal {
   claim @collections
     == old @collections + Int(old @is_collection_waiting and @loans.direct_count() == 0)
   claim @has_returned(old self, loan)
+  claim @keeps_readers_up_to_date(old self)
 
   // Once a writer has finished, anyone may use what it had.
   claim if (old @loans).terms(loan) is some(terms)
@@ -599,6 +600,10 @@ pub inline fn ScriptHeap.end_borrow(edit self, loan: Loan) fails Refusal {
   }
 
   @loans.end(loan)
+  prove every other: Loan {
+    not (old self).is_up_to_date(other) or is_up_to_date(@space, @loans, other)
+  }
+
   prove every ticket: Ticket {
     every name: Text {
       @tickets.ended_names(ticket).count(borrower => borrower == name)

@@ -112,6 +112,15 @@ spec fn ScriptHeap.keeps_tickets_but(self, before: ScriptHeap, spent: Ticket) ->
 
 internal spec fn ScriptHeap.lent(self, loan: Loan) -> [u8]? { lent(@space, @loans, loan) }
 
+internal spec fn ScriptHeap.is_up_to_date(self, loan: Loan) -> Bool {
+  is_up_to_date(@space, @loans, loan)
+}
+
+// No reader's copy has come to differ from its array or part.
+internal spec fn ScriptHeap.keeps_readers_up_to_date(self, before: ScriptHeap) -> Bool {
+  every loan: Loan { not before.is_up_to_date(loan) or @is_up_to_date(loan) }
+}
+
 spec fn ScriptHeap.keeps_bytes(self, before: ScriptHeap, loan: Loan) -> Bool {
   before.lent(loan) is none or @lent(loan) is none or @lent(loan) == before.lent(loan)
 }
@@ -281,10 +290,20 @@ spec fn keeps_answers(was: Space, had: Tickets, objects: Space, queue: Tickets) 
   }
 }
 
-// The same loans are open, and each shows the bytes that it did.
+// The same loans are open, and each shows the bytes that it did, which are no less up to date.
 spec fn keeps_loans(was: Space, had: Loans, objects: Space, borrows: Loans) -> Bool {
   borrows.revives_nothing_from(had)
-    and every loan: Loan { lent(objects, borrows, loan) == lent(was, had, loan) }
+    and (every loan: Loan { lent(objects, borrows, loan) == lent(was, had, loan) })
+    and every loan: Loan {
+      not is_up_to_date(was, had, loan) or is_up_to_date(objects, borrows, loan)
+    }
+}
+
+// If a loan is open for reading, it shows what its array or part holds.
+spec fn is_up_to_date(objects: Space, borrows: Loans, loan: Loan) -> Bool {
+  terms = borrows.terms(loan) else return true
+  terms.access == :read_write
+    or lent(objects, borrows, loan) == bytes_in(objects.object(terms.array).bytes, terms.part)
 }
 
 // The bytes that a borrower sees, or none if the loan has ended.
