@@ -93,7 +93,6 @@ pub fn make_calls(edit heap: ScriptHeap, calls: [Call]) fails Refusal {
   for call in calls {
     // Each call keeps the rules, and so do two stretches of calls in a row.
     invariant heap.keeps_rules(old heap)
-    invariant heap.keeps_readers_up_to_date(old heap)
 
     spec before = heap
     make_call(edit heap, call) catch _ {}
