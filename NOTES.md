@@ -27,8 +27,6 @@ None.
 - A handle that's made while no scope is open lasts as long as the heap.
 - A borrow outlives its handle's scope, and keeps its whole array alive until it ends.
 - A filter that fails doesn't have its writes undone, whether or not it had a copy.
-- A loan can't change to writing while another loan has any of its bytes, by rule 12. That fails with `already_borrowed`, just where a new borrow for writing would if this loan weren't there.
-- A copied loan that changes to reading is written back then, by rule 5, and still has a copy.
 - A `write` of no bytes counts as an empty part, so a whole loan refuses it and no part does.
 - With 4,000 parts of an array open, beginning or ending one takes a few microseconds at most, apart from any copying. Parts that have ended, or that belong to other arrays, don't slow it.
 - An object takes 8 bytes plus its contents, rounded up to 8. A field takes 8. New arrays are zero, and new fields are empty.
