@@ -90,6 +90,15 @@ fn shuffle_both(edit heap: ScriptHeap, loan: Loan, other: Loan) {
   }
 }
 
+fn lift_shadows(edit heap: ScriptHeap, loan: Loan) {
+  heap.change_access(loan, :read_only)
+  if heap.readable(loan).any(pixel => pixel < 16) {
+    heap.change_access(loan, :read_write)
+    for edit pixel in heap.writable(loan) { pixel = max(pixel, 16) }
+    heap.change_access(loan, :read_only)
+  }
+}
+
 type Desk { heap: ScriptHeap, photos: List<Handle> }
 
 fn Desk.shade_all(edit self, mode: Mode) {
@@ -134,6 +143,7 @@ fn run_filters(edit heap: ScriptHeap, loan: Loan, other: Loan) {
   blur_rows(edit heap, loan)
   smear_on_all_cores(edit heap, loan)
   shuffle_both(edit heap, loan, other)
+  lift_shadows(edit heap, other)
 }
 
 fn filtered(size: Size, mode: Mode) -> List<List<u8>> {
