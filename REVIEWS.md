@@ -38,3 +38,30 @@ The committed code gets all of these right. I planted each slip in a scratch cop
 - `address` gives neighboring objects the same number.
 
 "A collection could help", in README.md's proved rule for queueing, only meant that the object is no larger than the heap. With a live, directly borrowed array of 900 bytes in a heap of 1,024, an array of 600 is queued, names that borrower, and then fails with `out_of_memory`.
+
+## 2027-01-09, a second look
+
+**No bug found.** The code hasn't changed since the review above, so I looked where that one didn't: records, `transform`, real threads and a host's own code.
+
+### What I tried
+All of it was from projects that import the package, apart from the benchmarks and the demo.
+
+- 168 graphs of 8,200 to 2 million records: random, trees, rings, hubs, and lists that cross between the cores' regions at each link. They had 1 to 8,192 roots, on each side of where marking goes to all cores, and were collected with and without holes. Every field, address, array and `used` was right, and no collection took over 0.4 s.
+- A new model, at the real thresholds, agreed on 90 million random steps, with a million collections and 356,000 calls of `transform`. The steps mixed wide and small records, large arrays in fields, handles passed outward, parts and tickets.
+- Eight filters and a script shared one heap through a `locked port`, on four cores, on one, and as isolated tasks. No write was lost, and every ticket got its object.
+- Keeping an array's bytes across a change to the heap doesn't compile, and nor does writing to one loan while holding another's bytes, except by `transform`. So `write` needs a `copy` of what `read` gave.
+- A host was proved with no help, though its filters read a file, drew random numbers, printed, sorted, and ran in a shared port. slow/importer.sh passes.
+- README.md's times and memory are about right. The copied loan that's changed to reading and back was furthest over, at 14 ms for 7.
+
+### For the owner to decide
+I saw each happen, and none breaks a rule in SPEC.md, README.md or NOTES.md. The worst is first.
+
+1. **A filter that panics can stop collection for good.** An isolated task borrowed a part directly, through a port, and panicked. The program carried on, but the next allocation that needed a collection went unanswered, and nobody could borrow that part again. Only the lost `Loan` could end the borrow. README.md recommends `with_borrow` for code that can fail, but doesn't say what a lost loan costs. Should a host be able to end a borrower that `holdups` names, or be told to keep its filters' loans?
+2. **Nothing limits the copies that a waiting collection causes.** SPEC.md asks for copies, but each reader gets its own, even of the same bytes. A 200 MB heap had a 96 MB photo, and one direct loan open. Each borrow below was of the whole photo, for reading, and asked for `:direct`.
+
+   | | No collection waiting | One waiting |
+   |-|-:|-:|
+   | 4,000 borrows in turn, one for each row | 0.14 ms | 19 s |
+   | The process's memory, with 50 open at once | 97 MB | 4.9 GB |
+
+3. **Open copies of parts of many arrays slow down allocation.** Ten million short-lived arrays of 200 bytes took 0.05 s. With a copied part of each of 3,000 other arrays open, they took 6.7 s, though with 3,100 they took 0.9 s. With 3,000 whole copies, parts of one array or unredeemed tickets, they took 0.5 to 0.8 s. README.md doesn't mention that cost.
