@@ -15,15 +15,16 @@ None.
 9. Borrows that have ended don't slow later calls down, once a collection has run.
 10. Nothing that one heap made can read or change another heap, or make it panic.
 11. After `must_wait`, a collection runs as soon as the direct borrows that were then open have ended.
-12. Each byte of an array has many readers or one writer.
+12. Each byte of an array has many readers or one writer, however many parts are open.
 13. Writing through a part, or ending its loan, changes no byte outside that part, so nobody's work on the rest of the array is lost.
 14. Changing a loan's access never changes the bytes that it sees.
 15. A refused `change_access` changes nothing.
+16. `loans_of` lists exactly a borrower's open loans, so once I've ended those, it holds up no collection and locks no bytes.
 
 ## Other rules
 - Passing a handle outward gives a new handle. The old one is refused, like the rest of its scope.
 - `wrong_heap` comes at the point where a released handle, a closed scope, an ended loan or a spent ticket would be refused, so an earlier fault in the same call is reported first.
-- If the work given to `in_scope`, `with_borrow` or `with_borrow_part` swaps the heap out and keeps it, the scope or loan stays open there.
+- If the work given to `in_scope`, `with_borrow` or `with_borrow_part` swaps the heap out and keeps it, the scope or loan stays open there. Only that heap's `loans_of` lists the loan.
 - A handle that's made while no scope is open lasts as long as the heap.
 - A borrow outlives its handle's scope, and keeps its whole array alive until it ends.
 - A filter that fails doesn't have its writes undone, whether or not it had a copy.
