@@ -365,7 +365,7 @@ fn ScriptHeap.record_with_field(self, handle: Handle, index: Int) -> Offset fail
 // Borrowing
 
 // Lends an array until `end_borrow`. While a collection is waiting, the borrower gets a copy
-// whatever it prefers, and the loan's `mode` says so. `borrower` is its name in reports.
+// whatever it prefers, and the loan's `mode` says so. `holdups` and `loans_of` go by `borrower`.
 pub inline fn ScriptHeap.borrow(
   edit self,
   array: Handle,
@@ -618,6 +618,10 @@ pub inline fn ScriptHeap.end_borrow(edit self, loan: Loan) fails Refusal {
     @is_collection_waiting = false
   }
 }
+
+// The open loans whose borrower has exactly this name, oldest first. They're the ones that it was
+// given, so a host can end them for a filter that has crashed.
+pub fn ScriptHeap.loans_of(self, borrower: Str) -> List<Loan> { @loans.held_by(borrower) }
 
 // Runs `work` with a loan, which is ended afterward even if it fails. Prefer this to `borrow`
 // where it fits, since a direct borrow that's never ended holds up collection for good.

@@ -15,8 +15,8 @@ type Step =
   | link(Int, Int, Int?)
   | follow(Int, Int)
   | write(Int, Int, List<u8>)
-  | borrow(Int, Mode, Access)
-  | borrow_part(Int, Stretch, Mode, Access)
+  | borrow(Int, Text, Mode, Access)
+  | borrow_part(Int, Stretch, Text, Mode, Access)
   | change_access(Int, Access)
   | paint(Int, u8)
   | transform(Int, Int, u8)
@@ -24,6 +24,8 @@ type Step =
   | redeem(Int)
   | cancel(Int)
   | collect
+
+const shared_names: List<Text> = ["", "filter", "Filter", "filter "]
 
 type Host {
   heap: ScriptHeap,
@@ -117,6 +119,10 @@ fn expect_same_state(host: Host, plain: Model) {
     expect heap.readable(host.loans[number]) == plain.bytes_of(plain.loans[number])
   }
 
+  for name in shared_names + plain.loans.last_items(4).map(loan => loan.name) {
+    expect heap.loans_of(name) == plain.loans_of(name).map(number => host.loans[number])
+  }
+
   for number, ticket in host.tickets {
     if plain.requests[number].state != :spent {
       expect heap.holdups(ticket) == plain.holdups(number)
@@ -175,7 +181,7 @@ fn expect_same_objects(host: Host, plain: Model) {
 
       // The model already has the writes that are still in a copy.
       var expected = copy object.bytes
-      for loan in plain.loans_of(number) {
+      for loan in plain.loans_on(number) {
         if loan.mode == :copied and loan.access == :read_write {
           for at in plain.positions(loan) { expected[at] = space.bytes(offset)[at] }
         }
@@ -251,12 +257,10 @@ fn Host.run(edit self, step: Step, twin: Host) fails Refusal {
       @handles.push(handle)
     }
     :write(array, at, bytes) => @heap.write(@handle(array, twin), at, bytes)
-    :borrow(array, mode, access) =>
-      @loans.push(@heap.borrow(@handle(array, twin), "filter {@loans.size}", mode, access))
-    :borrow_part(array, Stretch { start, length }, mode, access) => {
-      name = "filter {@loans.size}"
+    :borrow(array, name, mode, access) =>
+      @loans.push(@heap.borrow(@handle(array, twin), name, mode, access))
+    :borrow_part(array, Stretch { start, length }, name, mode, access) =>
       @loans.push(@heap.borrow_part(@handle(array, twin), start, length, name, mode, access))
-    }
     :change_access(loan, access) => @heap.change_access(@loan(loan, twin), access)
     :paint(loan, value) => speckle(edit @heap.writable(@loan(loan, twin)), value)
     :transform(source, target, value) => @heap.transform(
@@ -282,8 +286,8 @@ fn run_model(edit plain: Model, step: Step) fails Refusal {
     :link(record, index, target) => plain.link(record, index, target)
     :follow(record, index) => plain.follow(record, index)
     :write(array, at, bytes) => plain.write(array, at, bytes)
-    :borrow(array, mode, access) => plain.borrow(array, none, mode, access)
-    :borrow_part(array, part, mode, access) => plain.borrow(array, part, mode, access)
+    :borrow(array, name, mode, access) => plain.borrow(array, none, name, mode, access)
+    :borrow_part(array, part, name, mode, access) => plain.borrow(array, part, name, mode, access)
     :change_access(loan, access) => plain.change_access(loan, access)
     :paint(loan, value) => plain.paint(loan, (edit bytes) => speckle(edit bytes, value))
     :transform(source, target, value) =>
@@ -322,6 +326,7 @@ fn random_step(edit rng: Rng, plain: Model) -> Step? {
   other_loan = pick(edit rng, plain.open_loans.filter(open => open != loan), plain.loans.size)
   ticket = pick(edit rng, [], plain.requests.size)
   (index, value) = (random_index(edit rng), u8(rng.below(256)))
+  name = random_name(edit rng, plain)
 
   // A handle outside every scope is never released, and too many would fill the heap for good.
   if plain.open_scopes.is_empty() and rng.below(8) > 0 { return :open }
@@ -333,8 +338,12 @@ fn random_step(edit rng: Rng, plain: Model) -> Step? {
     12..=15 => :link(try handle, index, if value < 32 { none } else { other })
     16..=17 => :follow(try handle, index)
     18 | 31 => :write(try handle, index, List.filled_by(rng.below(10), _ => u8(rng.below(256))))
-    19..=22 =>
-      :borrow(try handle, if value < 64 { :copied } else { :direct }, try rng.choice(Access.all))
+    19..=22 => :borrow(
+      try handle,
+      name,
+      if value < 64 { :copied } else { :direct },
+      try rng.choice(Access.all),
+    )
     23..=24 => :paint(try loan, value)
     25..=26 => :end(try loan)
     27..=29 => :redeem(try ticket)
@@ -353,13 +362,23 @@ fn random_step_with_parts(edit rng: Rng, plain: Model) -> Step? {
   loan = pick(edit rng, plain.open_loans, plain.loans.size)
   other_loan = pick(edit rng, plain.open_loans.filter(open => open != loan), plain.loans.size)
   (part, value) = (random_part(edit rng, plain, array), u8(rng.below(256)))
+  name = random_name(edit rng, plain)
   match rng.below(19) {
-    0..=6 => :borrow_part(array, part, try rng.choice(Mode.all), try rng.choice(Access.all))
+    0..=6 => :borrow_part(array, part, name, try rng.choice(Mode.all), try rng.choice(Access.all))
     7 => :write(array, part.start, List.filled(rng.below(4), value))
     8..=9 => :paint(try loan, value)
     10..=11 => :transform(try other_loan, try loan, value)
     12..=14 => :change_access(try loan, try rng.choice(Access.all))
     else => :end(try loan)
+  }
+}
+
+// Half of the loans have a name of their own, and the rest share a few that look alike.
+fn random_name(edit rng: Rng, plain: Model) -> Text {
+  if rng.below(2) == 0 {
+    "filter {plain.loans.size}"
+  } else {
+    shared_names[rng.below(shared_names.size)]
   }
 }
 

@@ -28,7 +28,7 @@ pub type Terms {
   pub readonly part: Part? = none,
   pub readonly mode: Mode = :copied,
   pub readonly access: Access = :read_only,
-  pub readonly borrower: Text = "",  // Only a direct borrow's is kept, since only those are named.
+  pub readonly borrower: Text = "",
 }
 
 // A whole loan has none, since it's counted in its array's header.
@@ -90,15 +90,10 @@ pub inline fn Loans.begin(
   if terms.is_open { panic("only an ended loan's slot is vacant") }
   (terms.id, terms.is_open, terms.array, terms.mode, terms.access) = (id, true, array, mode, access)
   terms.part = part
+  terms.borrower.clear()
+  terms.borrower.add(borrower)
   if terms.lock() is some(lock) { @parts.add(lock) }
-  if mode == :direct {
-    terms.borrower.clear()
-    terms.borrower.add(borrower)
-    @direct.add(slot)
-  } else {
-    @copied.add(slot)
-  }
-
+  if mode == :direct { @direct.add(slot) } else { @copied.add(slot) }
   Loan { heap: @heap, slot, id, mode }
 }
 
@@ -198,6 +193,14 @@ pub fn Loans.direct_borrowers(self) -> List<Text> {
   }
 
   @direct.members.sorted_by(slot => @slots[slot].id).map(slot => copy @slots[slot].borrower)
+}
+
+// A borrower's open loans, oldest first.
+pub fn Loans.held_by(self, borrower: Str) -> List<Loan> {
+  (@direct.members + @copied.members)
+    .filter(slot => @slots[slot].borrower == borrower)
+    .map(slot => Loan { heap: @heap, slot, id: @slots[slot].id, mode: @slots[slot].mode })
+    .sorted_by(loan => loan.id)
 }
 
 pub fn Loans.direct_count(self) -> Size { @direct.members.size }

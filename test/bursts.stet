@@ -10,7 +10,7 @@ const capacity = 1 << 20
 const tries = 20
 
 type Burst = direct_borrows | copied_borrows | handles | tickets
-type Job = collecting | allocating_tiles | asking_for_holdups
+type Job = collecting | allocating_tiles | asking_for_holdups | listing_loans
 
 type Desk { heap: ScriptHeap, photo: Handle }
 
@@ -83,6 +83,11 @@ fn Desk.time(edit self, job: Job) -> Duration {
         }
       })
     }
+    :listing_loans => best_time(() => {
+      for _ in 0..10 {
+        if not @heap.loans_of("tile").is_empty() { panic("the tiles' loans have ended") }
+      }
+    })
   }
 }
 

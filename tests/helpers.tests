@@ -13,4 +13,10 @@ pub fn litter(edit heap: ScriptHeap, footprint: Size) {
   heap.close_scope(scope)
 }
 
+// In a new heap of 1,024 bytes, this is at 616, and another array of 600 needs a collection.
+pub fn photo_after_garbage(edit heap: ScriptHeap) -> Handle {
+  litter(edit heap, 608)
+  new_array(edit heap, [1, 2, 3, 4, 5, 6, 7, 8])
+}
+
 pub fn paint(edit heap: ScriptHeap, loan: Loan, value: u8) { heap.writable(loan).fill(value) }

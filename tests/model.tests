@@ -7,7 +7,7 @@ import mooring { Access, Holdup, Mode, Refusal, Shape }
 pub data Object { is_record: Bool, bytes: List<u8>, fields: List<Int?>, is_collected: Bool = false }
 pub data Held { object: Int, scope: Int? }
 pub data Stretch { start: Int, length: Int }
-pub data Borrow { object: Int, part: Stretch?, mode: Mode, access: Access }
+pub data Borrow { object: Int, part: Stretch?, name: Text, mode: Mode, access: Access }
 pub data Request { shape: Shape, blockers: List<Int>, state: State = :waiting }
 pub type State = waiting | granted(Int) | no_room | spent
 
@@ -127,12 +127,12 @@ pub fn Model.bytes_of(self, loan: Borrow) -> List<u8> {
   @positions(loan).map(at => @objects[loan.object].bytes[at])
 }
 
-pub fn Model.loans_of(self, object: Int) -> List<Borrow> {
+pub fn Model.loans_on(self, object: Int) -> List<Borrow> {
   @open_loans.map(loan => @loans[loan]).filter(loan => loan.object == object)
 }
 
 fn Model.rivals(self, object: Int, access: Access) -> List<Borrow> {
-  @loans_of(object).filter(loan => access == :read_write or loan.access == :read_write)
+  @loans_on(object).filter(loan => access == :read_write or loan.access == :read_write)
 }
 
 pub fn Model.whole_loans_allow(self, object: Int, access: Access) -> Bool {
@@ -153,10 +153,22 @@ pub fn Model.write(edit self, handle: Int, at: Int, bytes: [u8]) fails Refusal {
   for i, byte in bytes { @objects[array].bytes[at + i] = byte }
 }
 
-pub fn Model.borrow(edit self, handle: Int, part: Stretch?, prefer: Mode, access: Access) {
+pub fn Model.borrow(
+  edit self,
+  handle: Int,
+  part: Stretch?,
+  name: Str,
+  prefer: Mode,
+  access: Access,
+) {
   object = @array(handle, part, access)
   @open_loans.push(@loans.size)
-  @loans.push(Borrow { object, part, mode: if @is_waiting { :copied } else { prefer }, access })
+  mode = if @is_waiting { Mode.copied } else { prefer }
+  @loans.push(Borrow { object, part, name, mode, access })
+}
+
+pub fn Model.loans_of(self, name: Str) -> List<Int> {
+  @open_loans.filter(loan => @loans[loan].name == name)
 }
 
 fn Model.lent(self, loan: Int, access: Access) -> Borrow fails Refusal {
@@ -281,5 +293,5 @@ pub fn Model.cancel(edit self, ticket: Int) fails Refusal {
 
 pub fn Model.holdups(self, ticket: Int) -> List<Holdup> {
   blockers = (@ended_loans + @open_loans).filter(loan => @requests[ticket].blockers.has(loan))
-  blockers.map(loan => Holdup { borrower: "filter {loan}", has_ended: @ended_loans.has(loan) })
+  blockers.map(loan => Holdup { borrower: @loans[loan].name, has_ended: @ended_loans.has(loan) })
 }
