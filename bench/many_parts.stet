@@ -1,6 +1,7 @@
-// Fails if beginning, changing or ending parts is slow when a photo is lent in very many.
-import mooring { Handle, Loan, Refusal, ScriptHeap }
-import random
+// Fails if beginning, changing or ending parts is slow when a photo is lent in very many, or if a
+// part costs much more among many than among few, however they lie.
+import mooring { Handle, Loan, Mode, ScriptHeap }
+import random { Rng }
 
 const photo_size = 96_000_000
 
@@ -61,7 +62,59 @@ fn check_whole_photo(count: Size, order: Order, limit: Duration) {
   _ = heap.borrow(photo, "export", :direct, :read_write)
 }
 
+type Layout = side_by_side | spread_out | equal | nested | staggered | clustered | scattered
+
+// The start and length of one of `count` parts.
+fn Layout.part(self, number: Int, count: Int, edit rng: Rng) -> (Int, Int) {
+  match self {
+    :side_by_side => (number, 1)
+    :spread_out => (number * (photo_size / count), 64)
+    :equal => (photo_size / 3, 64)
+    :nested => (number, 2 * (count - number))
+    :staggered => (number, 64)
+    :clustered => (photo_size >> (1 + number % 24), 1 + number)
+    :scattered => (rng.below(photo_size - 1000), rng.below(1000))
+  }
+}
+
+// What it takes to begin, change and end `count` parts. It's the best of several tries, so
+// that a busy machine doesn't matter.
+fn time_parts(count: Size, layout: Layout, order: Order, mode: Mode) -> Duration {
+  var heap = ScriptHeap(200_000_000), rng = random.new(0), best = 1h
+  photo = heap.allocate_now(:array(photo_size))
+  parts = order.numbers(count, 0).map(number => layout.part(number, count, edit rng))
+  for _ in 0..3 {
+    began = Clock.monotonic()
+    loans = parts.map(
+      ((start, length)) => heap.borrow_part(photo, start, length, "tile", mode, :read_only)
+    )
+    for loan in loans {
+      heap.change_access(loan, :read_write) catch :already_borrowed {}
+    }
+
+    for loan in loans { heap.end_borrow(loan) }
+    best = min(best, Clock.monotonic() - began)
+  }
+
+  best
+}
+
+// A part may cost ten times as much among a hundred times as many, since they outgrow the cache.
+fn check_growth(layout: Layout, order: Order, mode: Mode) {
+  (few, many) = (2000, 200_000)
+  limit = time_parts(few, layout, order, mode) * (many / few) * 10
+  took = time_parts(many, layout, order, mode)
+  if took > limit {
+    fail TooSlow { job: "{many} {mode.name} parts, {layout.name}, {order.name}", took, limit }
+  }
+}
+
 fn main() {
+  for order in Order.all {
+    for layout in Layout.all { check_growth(layout, order, :direct) }
+    check_growth(:spread_out, order, :copied)
+  }
+
   for order in Order.all {
     check_whole_photo(375_000, order, 2s)
     check_whole_photo(1_000_000, order, 5s)
