@@ -29,7 +29,7 @@ None.
 - A borrow outlives its handle's scope, and keeps its whole array alive until it ends.
 - A filter that fails doesn't have its writes undone, whether or not it had a copy.
 - A `write` of no bytes counts as an empty part, so a whole loan refuses it and no part does.
-- With 4,000 parts of an array open, beginning or ending one takes a few microseconds at most, apart from any copying. Parts that have ended, or that belong to other arrays, don't slow it.
+- Beginning, changing or ending a part costs nearly the same however many are open, in any order. With a million parts of an array open, each takes under 5 µs on average, apart from any copying. Parts that have ended, or that belong to other arrays, don't slow it.
 - An object takes 8 bytes plus its contents, rounded up to 8. A field takes 8. New arrays are zero, and new fields are empty.
 - An object that's larger than the whole heap is refused at once, and starts no collection.
 - An allocation that fits goes ahead of queued ones, even if one of those then fails, since a direct borrower may need a small object in order to finish.

@@ -85,7 +85,7 @@ fn time_dabs(is_waiting: Bool) {
   })
 }
 
-// The top row is the slowest, since the others' edges are shifted to make way for its own.
+// The top row is the slowest, since its neighbors' edges are shifted to make way for its own.
 fn time_top_row(mode: Mode, open_rows: Int) {
   rounds = 100_000
   var heap = ScriptHeap(2 * rows * row_size)

@@ -1,47 +1,19 @@
 // Some parts of one array, which may overlap or be equal.
 //
 // The parts that overlap a given one are those that start before its end, less those that have
-// ended by its start. So two binary searches can count them, in sorted lists of starts and of ends.
+// ended by its start. So two searches can count them, one among the starts and one among the ends.
 
+import ./edges { Edges }
 import ./parts { Part }
 
-// Positions in ascending order, which may repeat.
-type Edges { positions: List<Size> = [] }
-  claim every second in 0..@positions.size {
-    every first in 0..second { @positions[first] <= @positions[second] }
-  }
-
-fn Edges.count_below(self, limit: Int) -> Size {
-  claim result == @below(limit)
-  claim every i, position in @positions { (position < limit) == (i < result) }
-
-  @positions.partition_point(position => position < limit)
-}
-
-fn Edges.add(edit self, position: Size) {
-  claim every limit: Int {
-    @below(limit) == (old self).below(limit) + Int(position < limit)
-  }
-
-  @positions.insert(@count_below(position), position)
-}
-
-fn Edges.remove(edit self, position: Size) {
-  proved require @below(position + 1) > @below(position)
-  claim every limit: Int {
-    @below(limit) == (old self).below(limit) - Int(position < limit)
-  }
-
-  @positions.remove(@count_below(position))
-}
-
-spec fn Edges.below(self, limit: Int) -> Int { @positions.count(position => position < limit) }
+// About how many parts' edges stay in a core's own cache.
+const most_in_cache = 50_000
 
 // An empty part overlaps nothing, so it has no edges, and only counts toward the size.
 pub type PartBag {
   size: Size = 0,
-  starts: Edges = Edges {},
-  ends: Edges = Edges {},
+  starts: Edges = Edges(),
+  ends: Edges = Edges(),
   members: ProofOnly<List<Part>> = proof_only([]),
 }
   claim @size == @members.size
@@ -69,6 +41,7 @@ pub fn PartBag.add(edit self, part: Part) {
     @count(other) == (old self).count(other) + Int(other == part)
   }
 
+  @prefetch(part)
   @size += 1
   @members = proof_only(@members + [part])
   if part.is_empty() { return }
@@ -82,6 +55,7 @@ pub fn PartBag.remove(edit self, part: Part) {
     @count(other) == (old self).count(other) - Int(other == part)
   }
 
+  @prefetch(part)
   @size -= 1
   @members = proof_only(@members.without(@members.find_where(member => member == part) else 0))
   if part.is_empty() { return }
@@ -101,6 +75,7 @@ pub fn PartBag.overlaps(self, part: Part) -> Bool {
 
   prove every member in @members { @count(member) > 0 }
 
+  @prefetch(part)
   not part.is_empty() and @starts.count_below(part.end) > @ends.count_below(part.start + 1)
 }
 
@@ -117,7 +92,15 @@ pub fn PartBag.is_shared(self, part: Part) -> Bool {
 
   prove every member in @members { @count(member) > 0 }
 
+  @prefetch(part)
   not part.is_empty() and @starts.count_below(part.end) > @ends.count_below(part.start + 1) + 1
+}
+
+inline fn PartBag.prefetch(self, part: Part) {
+  if @size > most_in_cache {
+    @starts.prefetch(part.start)
+    @ends.prefetch(part.end)
+  }
 }
 
 // How many times a part is in the bag.

@@ -1,4 +1,5 @@
-import mooring { Access, Handle, Mode, ScriptHeap }
+import mooring { Access, Handle, Loan, Mode, ScriptHeap }
+import random
 import ./helpers { litter, new_array, paint }
 
 fn new_photo(edit heap: ScriptHeap) -> Handle { new_array(edit heap, [1, 2, 3, 4, 5, 6, 7, 8]) }
@@ -197,4 +198,45 @@ test "with_borrow_part lends as it's asked to, and returns its work's result" {
 
   expect total == 5 and heap.collect() == :ran
   heap.write(photo, 1, [0, 0])
+}
+
+data Lent { loan: Loan, start: Int, end: Int }
+
+// Whether each byte is free for this access, given how many loans have it and whether one writes.
+fn are_free(users: [(Int, Access)], access: Access) -> Bool {
+  users.all(((count, held)) => count == 0 or (held == :read_only and access == :read_only))
+}
+
+test "each byte has many readers or one writer, among thousands of parts" {
+  var heap = ScriptHeap(1 << 16), rng = random.new(each(0..4)), open = List<Lent>()
+  photo = heap.allocate_now(:array(20_000))
+  var users = List.filled(20_000, (0, Access.read_only))
+  for step in 0..24_000 {
+    access = try rng.choice(Access.all)
+    if open.is_empty() or (rng.below(8) > 0) == (step < 12_000) {
+      start = rng.below(users.size - 8)
+      end = start + rng.below(8)
+      is_free = are_free(users[start..end], access)
+      loan = heap.borrow_part(photo, start, end - start, "tile", :direct, access) catch why {
+        expect why == :already_borrowed and not is_free
+        continue
+      }
+
+      expect is_free
+      for edit user in users[start..end] { user = (user.0 + 1, access) }
+      open.push(Lent { loan, start, end })
+    } else {
+      lent = open.swap_remove(rng.below(open.size))
+      if users[lent.start..lent.end].all(((count, _)) => count == 1) {
+        heap.change_access(lent.loan, access)
+      } else {
+        expect heap.change_access(lent.loan, :read_write) fails :already_borrowed
+      }
+
+      heap.end_borrow(lent.loan)
+      for edit user in users[lent.start..lent.end] { user.0 -= 1 }
+    }
+
+    if step == 12_000 { expect open.size > 3000 }
+  }
 }
