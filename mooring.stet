@@ -730,14 +730,17 @@ fn ScriptHeap.place(edit self, shape: Shape) -> Offset fails Refusal {
   claim @keeps_direct_borrows(old self) and @loans.direct_count() == (old @loans).direct_count()
   claim @collections == old @collections and @is_collection_waiting == old @is_collection_waiting
 
-  other_roots = @loans.open_count() + @tickets.count()
-  if @space.is_release_due(shape, @scopes.slot_count() + other_roots) {
+  if @space.is_release_due(shape, @scopes.slot_count() + @loans.open_count() + @tickets.count()) {
     release_unheld(edit @space, @scopes, @loans, @tickets)
   }
 
   // A sweep moves objects too, so a direct borrow puts it off, and the nursery grows meanwhile.
-  if @loans.direct_count() == 0 and @space.should_sweep(other_roots) {
-    sweep(edit @space, edit @scopes, edit @loans, edit @tickets)
+  if @loans.direct_count() == 0 and @space.is_sweep_due() {
+    if @space.should_sweep(@loans.recent_count()) {
+      sweep(edit @space, edit @scopes, edit @loans, @tickets)
+    }
+
+    @loans.forget_recent()
   }
 
   @space.allocate(shape) else fail :out_of_memory
@@ -846,31 +849,24 @@ fn compact(edit objects: Space, edit handles: Scopes, edit borrows: Loans, edit 
   queue.answer_all(edit objects)
 }
 
-fn sweep(edit objects: Space, edit handles: Scopes, edit borrows: Loans, edit queue: Tickets) {
+// This visits only the handles and loans that may refer into the nursery, and no ticket does.
+fn sweep(edit objects: Space, edit handles: Scopes, edit borrows: Loans, queue: Tickets) {
   proved require borrows.direct_count() == 0, are_tied(objects, handles, borrows, queue)
-  claim are_tied(objects, handles, borrows, queue)
-    and borrows.direct_count() == 0
-    and queue.has_waiting() == (old queue).has_waiting()
+  claim are_tied(objects, handles, borrows, queue) and borrows.direct_count() == 0
   claim keeps_handles(old objects, old handles, objects, handles)
     and keeps_loans(old objects, old borrows, objects, borrows)
-  claim objects.used() == (old objects).used()
-  claim keeps_answers(old objects, old queue, objects, queue)
-    and queue.line() == (old queue).line()
-    and queue.first_id() == (old queue).first_id()
-  claim every ticket: Ticket {
-    queue.shape_awaited(ticket) == (old queue).shape_awaited(ticket)
-  }
+  claim objects.used() == (old objects).used() and objects.is_all_old()
+  claim keeps_answers(old objects, queue, objects, queue)
 
   recent = handles.first_recent()
-  moves = objects.sweep(handles.roots_from(recent) + borrows.roots() + queue.roots())
+  moves = objects.sweep(handles.roots_from(recent) + borrows.recent_roots())
   handles.forward(recent, object => objects.after_sweep(object), moves)
-  borrows.forward(object => objects.after_sweep(object), moves)
-  queue.forward(object => objects.after_sweep(object), moves)
+  borrows.forward_recent(object => objects.after_sweep(object), moves)
   proof all_follow(
     old objects,
     old handles,
     old borrows,
-    old queue,
+    queue,
     moves,
     objects,
     handles,

@@ -1,6 +1,6 @@
 // Fails if anything that a host keeps open slows down the allocation of short-lived arrays that it
 // has nothing to do with. Direct loans are left out, since they're meant to put off sweeps.
-import mooring { Handle, ScriptHeap }
+import mooring { ScriptHeap }
 
 type Crowd = parts_of_many | whole_copies | parts_of_one | tickets | handles | ended_copies
 

@@ -41,6 +41,9 @@ pub type Loans {
   copies: List<Buffer> = [],
   direct: SlotSet = SlotSet(),
   copied: SlotSet = SlotSet(),
+  // The slots that a copied loan has begun in since the nursery was last emptied. No other copied
+  // loan's array is in the nursery, so a sweep only visits these.
+  recent: SlotSet = SlotSet(),
   parts: PartLocks = PartLocks(),
   vacant: List<Size> = [],
   emptied: List<Size> = [],  // The vacant slots whose memory has been freed.
@@ -93,7 +96,13 @@ pub inline fn Loans.begin(
   terms.borrower.clear()
   terms.borrower.add(borrower)
   if terms.lock() is some(lock) { @parts.add(lock) }
-  if mode == :direct { @direct.add(slot) } else { @copied.add(slot) }
+  if mode == :direct {
+    @direct.add(slot)
+  } else {
+    @copied.add(slot)
+    if not @recent.has(slot) { @recent.add(slot) }
+  }
+
   Loan { heap: @heap, slot, id, mode }
 }
 
@@ -237,6 +246,62 @@ pub fn Loans.forward(edit self, new_offset: fn(Offset) -> Offset, moves: ProofOn
 
   @parts.forward(new_offset, moves)
   proof locks_follow(old @parts, old @slots, moves, @parts, @slots)
+}
+
+pub fn Loans.recent_count(self) -> Size { @recent.members.size }
+
+pub fn Loans.recent_roots(self) -> List<Offset> {
+  claim every root in result {
+    root == nil or any terms in @slots { terms.is_open and terms.array == root }
+  }
+
+  claim every slot, terms in @slots {
+    not (terms.is_open and @recent.has(slot)) or result.has(terms.array)
+  }
+
+  @recent.members.map(slot => if @slots[slot].is_open { @slots[slot].array } else { nil })
+}
+
+// The same as `forward`, for a sweep. It moves the locks one by one, and leaves the rest alone.
+pub fn Loans.forward_recent(edit self, new_offset: fn(Offset) -> Offset, moves: ProofOnly<Moves>) {
+  proved require moves.keep_order(),
+    every slot, terms in @slots {
+      not terms.is_open
+        or (moves.keeps(terms.array)
+          and (@recent.has(slot) or moves.of(terms.array) == terms.array))
+    }
+
+  proved require every object: Int {
+    if moves.spares(object) and new_offset(object) returns moved { moved == moves.of(object) }
+  }
+
+  claim @direct_count() == (old self).direct_count() and @follow(old self, moves)
+
+  for done, slot in @recent.members {
+    invariant counts_parts(@parts, @slots)
+    invariant @slots.size == old @slots.size and every i, was in old @slots {
+      if @recent.members[..done].has(i) {
+        @slots[i].follows(was, moves)
+      } else {
+        identical(@slots[i], was)
+      }
+    }
+
+    edit terms = @slots[slot]
+    if not terms.is_open { continue }
+    array = new_offset(terms.array)
+    if array == terms.array { continue }
+    if terms.lock() is some(lock) { @parts.remove(lock) }
+    terms.array = array
+    if terms.lock() is some(lock) { @parts.add(lock) }
+  }
+}
+
+// Call this when the nursery is empty.
+pub fn Loans.forget_recent(edit self) {
+  claim identical(self, Loans { ..old self, recent: @recent })
+
+  @recent.clear()
 }
 
 // Frees what a burst of borrows has left behind.
@@ -384,8 +449,13 @@ pub spec fn Loans.count(self, array: Int, access: Access) -> Int {
   )
 }
 
+// Every open loan has an array, and a sweep can skip the copied ones that aren't recent.
 pub spec fn Loans.are_in(self, space: Space) -> Bool {
-  every terms in @slots { not terms.is_open or space.has_array(terms.array) }
+  every slot, terms in @slots {
+    not terms.is_open
+      or (space.has_array(terms.array)
+        and (terms.mode == :direct or @recent.has(slot) or space.is_old(terms.array)))
+  }
 }
 
 // Each header's locks count exactly the open loans of its whole array.

@@ -54,14 +54,15 @@ inline fn Survivors.new_offset(self, object: Offset) -> Offset {
   if object <= @base { object } else { @base + Int(@moved_to[@position(object)]) * word }
 }
 
-// Returns true if a sweep is due and worth its cost, which includes a visit to `other_roots`. If
-// one is due and isn't worth it, the nursery is promoted unswept.
+pub fn Space.is_sweep_due(self) -> Bool { @top - @nursery >= @tuning.nursery / 2 }
+
+// Returns true if a sweep is worth its cost, which includes a visit to `other_roots`. If it isn't,
+// the nursery is promoted unswept.
 pub fn Space.should_sweep(edit self, other_roots: Size) -> Bool {
   proved require @is_sound()
-  claim @used() == (old self).used()
+  claim @used() == (old self).used() and (result or @is_all_old())
 
   size = @top - @nursery
-  if size < @tuning.nursery / 2 { return false }
   if @sweeps_to_skip > 0 or size > largest_swept or other_roots > @tuning.nursery / word {
     if @sweeps_to_skip > 0 { @sweeps_to_skip -= 1 }
     @promote_nursery()
@@ -274,8 +275,9 @@ fn Space.remember(edit self, field: Size, record: ProofOnly<Offset>) {
 }
 
 // Counts all that's in the nursery as old.
-fn Space.promote_nursery(edit self) {
+pub fn Space.promote_nursery(edit self) {
   proved require @is_sound()
+  claim @is_all_old()
   claim identical(self, Space { ..old self, nursery: @top, remembered: [] })
     and @nursery >= old @nursery
 

@@ -26,6 +26,12 @@ pub inline fn SlotSet.remove(edit self, slot: Size) {
   _ = @members.swap_remove(position)
 }
 
-pub spec fn SlotSet.has(self, slot: Int) -> Bool {
+pub fn SlotSet.clear(edit self) {
+  claim every slot: Int { not @has(slot) }
+
+  @members.clear()
+}
+
+pub inline fn SlotSet.has(self, slot: Int) -> Bool {
   @positions.get(slot) is some(position) and @members.get(position) == slot
 }

@@ -2,7 +2,11 @@ test "its members are the slots that were added and not removed" (toggles: List<
   var slots = SlotSet(), plain = Set<Size>()
   for toggle in toggles {
     slot = Size(toggle % 8)
-    if plain.add(slot) {
+    expect slots.has(slot) == plain.has(slot)
+    if toggle == 255 {
+      slots.clear()
+      plain.clear()
+    } else if plain.add(slot) {
       slots.add(slot)
     } else {
       _ = plain.swap_remove(slot)

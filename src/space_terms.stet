@@ -37,6 +37,10 @@ pub spec fn Space.locks(self, object: Int, access: Access) -> Int {
 // Whether an offset is nil or below the nursery, so that a sweep won't change it.
 pub spec fn Space.is_old(self, offset: Int) -> Bool { offset <= @nursery }
 
+pub spec fn Space.is_all_old(self) -> Bool {
+  every object: Int { not @has(object) or @is_old(object) }
+}
+
 // Whether any field refers to an object.
 pub spec fn Space.is_linked(self, target: Int) -> Bool {
   any record: Int {

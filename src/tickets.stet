@@ -111,6 +111,9 @@ pub fn Tickets.answer_all(edit self, edit space: Space) {
   }
 
   @first_waiting_id = @next_id
+
+  // No sweep moves an old object, so sweeps needn't visit the tickets.
+  space.promote_nursery()
 }
 
 // Returns none if the ticket has been removed, or is another heap's.
@@ -185,8 +188,11 @@ spec fn Request.is_in(self, space: Space) -> Bool {
   if @state is :answered(some(object), _) { space.has(object) } else { true }
 }
 
+// Every granted object exists, and a sweep can skip it.
 pub spec fn Tickets.are_in(self, space: Space) -> Bool {
-  every _, request in @requests { request.is_in(space) }
+  every _, request in @requests {
+    if request.state is :answered(some(object), _) { space.has(object) and space.is_old(object) }
+  }
 }
 
 // Every granted object has survived, and its ticket has followed it.

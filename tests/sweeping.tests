@@ -31,6 +31,44 @@ test "a loan alone keeps its array through sweeps" {
   expect heap.read(neighbor) == [3, 4]
 }
 
+test "copied parts keep their locks through sweeps, whenever they began" {
+  var heap = ScriptHeap(1 << 20), arrays = List<Handle>()
+  between = each(0, 1, 10, 100)
+  for number in 0..8 {
+    litter(edit heap, 16)  // So an array slides to where its neighbor was.
+    arrays.push(new_array(edit heap, List.filled(8, u8(0))))
+    loan = heap.borrow_part(arrays[number], number, 1, "dab", :copied)
+    heap.writable(loan)[0] = 9
+    for _ in 0..between { litter(edit heap, 1000) }
+  }
+
+  for _ in 0..100 { litter(edit heap, 1000) }
+  for number, array in arrays {
+    expect heap.read_part(array, number, 1) fails :already_borrowed
+    expect heap.read_part(array, 0, number).size
+        + heap.read_part(array, number + 1, 7 - number).size
+      == 7
+  }
+
+  for loan in heap.loans_of("dab") { heap.end_borrow(loan) }
+  for number, array in arrays {
+    expect heap.read(array) == List.filled_by(8, at => u8(if at == number { 9 } else { 0 }))
+  }
+}
+
+test "a ticket alone keeps its array through sweeps" {
+  var heap = ScriptHeap(1 << 20)
+  loan = heap.borrow(new_array(edit heap, [1]), "export", :direct)
+  litter(edit heap, (1 << 20) - 16)
+  :queued(ticket) = heap.allocate(:array(4)) else panic("the heap is full")
+  heap.end_borrow(loan)
+  neighbor = new_array(edit heap, [3, 4])
+  for _ in 0..100 { litter(edit heap, 1000) }
+  array = try heap.redeem(ticket)
+  expect heap.read(array) == [0, 0, 0, 0] and heap.address(array) == 24
+  expect heap.read(neighbor) == [3, 4] and heap.collections == 1
+}
+
 // Only the chain from `first` keeps most of the records.
 test "links between new records, and from old ones, survive sweeps" (seed: u32) {
   var rng = random.new(seed), heap = ScriptHeap(1 << 20)
