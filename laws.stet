@@ -3,6 +3,7 @@
 
 import ./mooring { Access, Handle, Loan, Mode, Refusal, Scope, ScriptHeap, Shape, Ticket }
 import ./src/header { same_outside }
+import ./src/parts { Part }
 
 // Every call that can change a heap. Its handles, loans and tickets may be any at all.
 pub type Call =
@@ -84,7 +85,7 @@ pub fn wait_for_room(edit heap: ScriptHeap, shape: Shape, calls: [Call]) -> Bool
 
 // SPEC.md's three rules hold across any calls, however they're nested, and whichever are refused.
 pub fn make_calls(edit heap: ScriptHeap, calls: [Call]) fails Refusal {
-  claim heap.keeps_rules(old heap)
+  claim succeeds and heap.keeps_rules(old heap)
 
   // A reader's copy never falls behind its array, so changing it to writing can't undo anyone's
   // work.
@@ -124,28 +125,69 @@ fn make_call(edit heap: ScriptHeap, call: Call) fails Refusal {
       heap.transform(source, target, (_, edit output) => output.copy_from(bytes))
     :change_access(loan, access) => heap.change_access(loan, access)
     :end_borrow(loan) => heap.end_borrow(loan)
-    :with_borrow(array, name, mode, access, calls) => heap.with_borrow(
-      array,
-      name,
-      mode,
-      access,
-      (edit inside, _) => make_calls(edit inside, calls),
-    )
-    :with_borrow_part(array, start, length, name, mode, access, calls) => heap.with_borrow_part(
-      array,
-      start,
-      length,
-      name,
-      mode,
-      access,
-      (edit inside, _) => make_calls(edit inside, calls),
-    )
+    :with_borrow(array, name, mode, access, calls) =>
+      make_calls_with_whole(edit heap, array, name, mode, access, calls)
+    :with_borrow_part(array, start, length, name, mode, access, calls) =>
+      make_calls_with_part(edit heap, array, start, length, name, mode, access, calls)
     :allocate(shape) => _ = heap.allocate(shape)
     :allocate_now(shape) => _ = heap.allocate_now(shape)
     :redeem(ticket) => _ = heap.redeem(ticket)
     :cancel(ticket) => heap.cancel(ticket)
     :collect => heap.collect()
   }
+}
+
+// This and the next are cases of `make_call`, whose proof would be too long with them.
+fn make_calls_with_whole(
+  edit heap: ScriptHeap,
+  array: Handle,
+  name: Str,
+  mode: Mode,
+  access: Access,
+  calls: [Call],
+) fails Refusal {
+  claim heap.keeps_rules(old heap)
+  claim heap.keeps_readers_up_to_date(old heap)
+  claim if not (old heap).made_handle(array) { fails and identical(heap, old heap) }
+
+  spec var left = heap
+  heap.with_borrow(array, name, mode, access, (edit inside, _) => {
+    prove inside.keeps_rules(old heap) and inside.keeps_readers_up_to_date(old heap)
+    spec found = inside
+    make_calls(edit inside, calls)
+    proof inside.keeps_rules_across(found, old heap)
+    prove inside.keeps_readers_up_to_date(old heap)
+    spec left = inside
+  })
+
+  proof heap.keeps_rules_across(left, old heap)
+}
+
+fn make_calls_with_part(
+  edit heap: ScriptHeap,
+  array: Handle,
+  start: Int,
+  length: Int,
+  name: Str,
+  mode: Mode,
+  access: Access,
+  calls: [Call],
+) fails Refusal {
+  claim heap.keeps_rules(old heap)
+  claim heap.keeps_readers_up_to_date(old heap)
+  claim if not (old heap).made_handle(array) { fails and identical(heap, old heap) }
+
+  spec var left = heap
+  heap.with_borrow_part(array, start, length, name, mode, access, (edit inside, _) => {
+    prove inside.keeps_rules(old heap) and inside.keeps_readers_up_to_date(old heap)
+    spec found = inside
+    make_calls(edit inside, calls)
+    proof inside.keeps_rules_across(found, old heap)
+    prove inside.keeps_readers_up_to_date(old heap)
+    spec left = inside
+  })
+
+  proof heap.keeps_rules_across(left, old heap)
 }
 
 // The calls that only read show nothing for what another heap made. Returns whether any did.
@@ -156,6 +198,7 @@ pub fn shows_any(
   length: Int,
   loan: Loan,
   ticket: Ticket,
+  borrower: Str,
 ) -> Bool {
   claim if result {
     heap.made_handle(handle) or heap.made_loan(loan) or heap.made_ticket(ticket)
@@ -167,6 +210,7 @@ pub fn shows_any(
     or is_accepted(() => { _ = heap.read(handle) })
     or is_accepted(() => { _ = heap.read_part(handle, start, length) })
     or is_accepted(() => { _ = heap.readable(loan) })
+    or heap.loans_of(borrower).has(loan)
     or is_accepted(() => { _ = heap.holdups(ticket) })
 }
 
@@ -292,6 +336,36 @@ pub proof fn has_one_writer(heap: ScriptHeap, loan: Loan, array: Handle, at: Int
   }
 }
 
+// A host can always end the loans that `loans_of` lists. That leaves the borrower with none, to
+// lock any bytes or to hold up a collection, and everyone else with those that they had.
+pub fn clean_up_after(edit heap: ScriptHeap, borrower: Str) fails Refusal {
+  claim succeeds
+  claim every loan: Loan {
+    (heap.lent(loan) is none)
+      == ((old heap).lent(loan) is none or (old heap).is_lent_to(loan, borrower))
+  }
+
+  claim if heap.is_collection_waiting {
+    any loan: Loan { heap.is_direct(loan) and not heap.is_lent_to(loan, borrower) }
+  }
+
+  loans = heap.loans_of(borrower)
+  for done, loan in loans {
+    invariant every other: Loan {
+      (heap.lent(other) is none)
+        == ((old heap).lent(other) is none or any i in 0..done { other.is_same_as(loans[i]) })
+    }
+
+    invariant every other: Loan {
+      not heap.is_lent_to(other, borrower) or (old heap).is_lent_to(other, borrower)
+    }
+
+    heap.end_borrow(loan)
+  }
+
+  proof heap.waits_for_a_loan()
+}
+
 // The heap as some work found it, and as that work left it.
 pub type Watch { found: ProofOnly<ScriptHeap>, left: ProofOnly<ScriptHeap> }
 
@@ -328,16 +402,22 @@ pub fn work_in_scope(
   opened
 }
 
-// The same for `with_borrow`, whose loan ends up over, with any copy written back.
+// The same for `with_borrow`. Its work gets the loan that was asked for, under the name that was
+// given. That loan ends up over, with any copy written back.
 pub fn work_with_borrow(
   edit heap: ScriptHeap,
   edit watch: Watch,
   array: Handle,
+  borrower: Str,
   mode: Mode,
   access: Access,
   work: fn(edit ScriptHeap) fails Refusal,
 ) -> Loan? {
   claim (result is not none) == (old heap).is_available(array, access)
+  claim if result is some(loan) {
+    watch.found.has_lent(old heap, loan, (old heap).offset_of(array), none, borrower, mode, access)
+  }
+
   claim if result is some(loan) {
     watch.found.keeps_everything(old heap)
       and heap.keeps_rules(watch.left)
@@ -352,7 +432,7 @@ pub fn work_with_borrow(
   claim if result is not none and watch.left.is_apart_from(old heap) { identical(watch.left, heap) }
 
   var opened: Loan? = none
-  heap.with_borrow(array, "filter", mode, access, (edit inside, loan) => {
+  heap.with_borrow(array, borrower, mode, access, (edit inside, loan) => {
     opened = loan
     watch.run(edit inside, work)
   }) catch _ {}
@@ -367,11 +447,17 @@ pub fn work_with_borrow_part(
   array: Handle,
   start: Int,
   length: Int,
+  borrower: Str,
   mode: Mode,
   access: Access,
   work: fn(edit ScriptHeap) fails Refusal,
 ) -> Loan? {
   claim (result is not none) == (old heap).is_part_available(array, start, length, access)
+  claim if result is some(loan) {
+    part = Part { start, end: start + length }
+    watch.found.has_lent(old heap, loan, (old heap).offset_of(array), part, borrower, mode, access)
+  }
+
   claim if result is some(loan) {
     watch.found.keeps_everything(old heap)
       and heap.keeps_rules(watch.left)
@@ -386,7 +472,7 @@ pub fn work_with_borrow_part(
   claim if result is not none and watch.left.is_apart_from(old heap) { identical(watch.left, heap) }
 
   var opened: Loan? = none
-  heap.with_borrow_part(array, start, length, "filter", mode, access, (edit inside, loan) => {
+  heap.with_borrow_part(array, start, length, borrower, mode, access, (edit inside, loan) => {
     opened = loan
     watch.run(edit inside, work)
   }) catch _ {}

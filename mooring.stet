@@ -84,6 +84,11 @@ pub unique type ScriptHeap {
     every loan: Loan { (old self).lent(loan) is none or @lent(loan) is not none }
   }
 
+  // A loan keeps the name that it was borrowed under.
+  claim every pub method except [in_scope, with_borrow, with_borrow_part, writable] {
+    @loans.keep_borrowers(old @loans)
+  }
+
   // Nothing moves during a direct borrow.
   claim every pub method except [in_scope, with_borrow, with_borrow_part, writable] {
     @keeps_direct_borrows(old self)
@@ -621,7 +626,11 @@ pub inline fn ScriptHeap.end_borrow(edit self, loan: Loan) fails Refusal {
 
 // The open loans whose borrower has exactly this name, oldest first. They're the ones that it was
 // given, so a host can end them for a filter that has crashed.
-pub fn ScriptHeap.loans_of(self, borrower: Str) -> List<Loan> { @loans.held_by(borrower) }
+pub fn ScriptHeap.loans_of(self, borrower: Str) -> List<Loan> {
+  claim @loans.are_held_by(result, borrower)
+
+  @loans.held_by(borrower)
+}
 
 // Runs `work` with a loan, which is ended afterward even if it fails. Prefer this to `borrow`
 // where it fits, since a direct borrow that's never ended holds up collection for good.

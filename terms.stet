@@ -153,7 +153,8 @@ spec fn ScriptHeap.keeps_the_rest(self, before: ScriptHeap, loan: Loan) -> Bool 
 }
 
 // A new loan has the terms that were asked for, except that it's a copy if a collection is waiting.
-spec fn ScriptHeap.has_lent(
+// It's the newest of the open loans.
+internal spec fn ScriptHeap.has_lent(
   self,
   before: ScriptHeap,
   loan: Loan,
@@ -169,7 +170,10 @@ spec fn ScriptHeap.has_lent(
     and terms.array == array
     and terms.part == part
     and terms.access == access
-    and (terms.mode == :copied or terms.borrower == borrower)
+    and terms.borrower == borrower
+    and every other: Loan {
+      before.loans.terms(other) is none or other.is_older_than(loan)
+    }
 }
 
 // What a writer left in its copy is what its array or part now holds. Nothing else has changed.
@@ -208,6 +212,11 @@ internal spec fn ScriptHeap.is_unspent(self, ticket: Ticket) -> Bool {
 internal spec fn ScriptHeap.is_open(self, scope: Scope) -> Bool { @scopes.is_open(scope) }
 
 internal spec fn ScriptHeap.is_direct(self, loan: Loan) -> Bool { @loans.is_direct(loan) }
+
+// Whether a loan is open, under this name.
+internal spec fn ScriptHeap.is_lent_to(self, loan: Loan, borrower: Str) -> Bool {
+  @loans.terms(loan) is some(terms) and terms.borrower == borrower
+}
 
 internal spec fn ScriptHeap.is_writer(self, loan: Loan) -> Bool {
   @loans.terms(loan)?.access == :read_write
@@ -256,7 +265,9 @@ spec fn ScriptHeap.has_free_part(
     and not @loans.conflict(array, Part { start, end: start + length }, access)
 }
 
-spec fn ScriptHeap.offset_of(self, handle: Handle) -> Offset { @scopes.get(handle) else nil }
+internal spec fn ScriptHeap.offset_of(self, handle: Handle) -> Offset {
+  @scopes.get(handle) else nil
+}
 
 spec fn ScriptHeap.object(self, handle: Handle) -> Object { @space.object(@offset_of(handle)) }
 
@@ -293,6 +304,7 @@ spec fn keeps_answers(was: Space, had: Tickets, objects: Space, queue: Tickets) 
 // The same loans are open, and each shows the bytes that it did, which are no less up to date.
 spec fn keeps_loans(was: Space, had: Loans, objects: Space, borrows: Loans) -> Bool {
   borrows.revives_nothing_from(had)
+    and borrows.keep_borrowers(had)
     and (every loan: Loan { lent(objects, borrows, loan) == lent(was, had, loan) })
     and every loan: Loan {
       not is_up_to_date(was, had, loan) or is_up_to_date(objects, borrows, loan)

@@ -86,6 +86,10 @@ pub inline fn Loans.begin(
     }
   }
 
+  claim every name: Text {
+    mode == :direct or @direct_borrows_by(name) == (old self).direct_borrows_by(name)
+  }
+
   slot = @vacant.pop() else @emptied.pop() else @add_slot()
   id = @next_id
   @next_id += 1
@@ -206,6 +210,8 @@ pub fn Loans.direct_borrowers(self) -> List<Text> {
 
 // A borrower's open loans, oldest first.
 pub fn Loans.held_by(self, borrower: Str) -> List<Loan> {
+  claim @are_held_by(result, borrower)
+
   (@direct.members + @copied.members)
     .filter(slot => @slots[slot].borrower == borrower)
     .map(slot => Loan { heap: @heap, slot, id: @slots[slot].id, mode: @slots[slot].mode })
@@ -415,6 +421,32 @@ pub spec fn Loans.direct_borrows_by(self, name: Text) -> Int {
   @slots.count(terms => terms.is_open and terms.mode == :direct and terms.borrower == name)
 }
 
+// Whether a list has each of a borrower's open loans once, oldest first, and nothing else.
+pub spec fn Loans.are_held_by(self, loans: [Loan], borrower: Str) -> Bool {
+  (every loan in loans {
+    @terms(loan) is some(terms) and terms.borrower == borrower and terms.mode == loan.mode
+  })
+    and (every loan: Loan {
+      if @terms(loan) is some(terms) and terms.borrower == borrower {
+        loans.has(Loan { ..loan, mode: terms.mode })
+      }
+    })
+    and every second in 0..loans.size {
+      every first in 0..second {
+        not loans[first].is_same_as(loans[second]) and not loans[second].is_older_than(loans[first])
+      }
+    }
+}
+
+// Each loan that's still open has the name that it had.
+pub spec fn Loans.keep_borrowers(self, before: Loans) -> Bool {
+  every loan: Loan {
+    if before.terms(loan) is some(was) and @terms(loan) is some(now) {
+      now.borrower == was.borrower
+    }
+  }
+}
+
 spec fn Loans.is_named(self, slot: Int, name: Text) -> Bool {
   @slots.get(slot) is some(terms) and terms.borrower == name
 }
@@ -480,6 +512,7 @@ spec fn Terms.follows(self, was: Terms, moves: Moves) -> Bool {
     and @part == was.part
     and @mode == was.mode
     and @access == was.access
+    and @borrower == was.borrower
     and (not was.is_open or (moves.keeps(was.array) and @array == moves.of(was.array)))
 }
 
@@ -506,6 +539,8 @@ pub proof fn Loans.keep_locks(self, before: Loans, moves: Moves, space: Space, w
 pub spec fn Loan.is_same_as(self, other: Loan) -> Bool {
   @heap == other.heap and @slot == other.slot and @id == other.id
 }
+
+pub spec fn Loan.is_older_than(self, other: Loan) -> Bool { @id < other.id }
 
 pub spec fn Loans.made(self, loan: Loan) -> Bool { loan.heap == @heap }
 
