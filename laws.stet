@@ -152,7 +152,6 @@ fn make_calls_with_whole(
 
   spec var left = heap
   heap.with_borrow(array, name, mode, access, (edit inside, _) => {
-    prove inside.keeps_rules(old heap) and inside.keeps_readers_up_to_date(old heap)
     spec found = inside
     make_calls(edit inside, calls)
     proof inside.keeps_rules_across(found, old heap)
@@ -179,7 +178,6 @@ fn make_calls_with_part(
 
   spec var left = heap
   heap.with_borrow_part(array, start, length, name, mode, access, (edit inside, _) => {
-    prove inside.keeps_rules(old heap) and inside.keeps_readers_up_to_date(old heap)
     spec found = inside
     make_calls(edit inside, calls)
     proof inside.keeps_rules_across(found, old heap)

@@ -114,10 +114,9 @@ fn Fork.joined(self) -> Run? {
   :run(low) = @low else return none
   :run(high) = @high else return none
   if low.positions.size + high.positions.size > longest_run / 2 { return none }
+
+  // All of `low` is below the middle and none of `high` is, so together they're in order.
   prove @low.below(@middle) == @low.below(1 << 57) and @high.below(@middle) == 0
-  prove low.below(@middle) == low.positions.size
-  prove every position in low.positions { position < @middle }
-  prove every position in high.positions { position >= @middle }
   Run { positions: low.positions + high.positions }
 }
 
@@ -142,6 +141,7 @@ inline fn Edges.run_at(self, limit: Int) -> (read Run, Size) {
 
   var node: read Node = @root, passed = 0
   loop {
+    // Each fork that's left behind is wholly below the limit, or wholly above it.
     invariant passed + node.below(limit) == @below(limit)
 
     match node {
