@@ -28,7 +28,7 @@ None.
 - A handle that's made while no scope is open lasts as long as the heap.
 - A borrow outlives its handle's scope, and keeps its whole array alive until it ends.
 - A filter that fails doesn't have its writes undone, whether or not it had a copy.
-- Up to 10,000 open copies or unredeemed tickets make the allocation of small, short-lived objects at most five times as slow.
+- In a 100 MB heap with up to 10,000 open copies or unredeemed tickets, short-lived arrays of 200 bytes take at most five times as long to allocate as with none.
 - A `write` of no bytes counts as an empty part, so a whole loan refuses it and no part does.
 - Beginning, changing or ending a part costs nearly the same however many are open, in any order. With a million parts of an array open, each takes under 5 µs on average, apart from any copying. Parts that have ended, or that belong to other arrays, don't slow it.
 - An object takes 8 bytes plus its contents, rounded up to 8. A field takes 8. New arrays are zero, and new fields are empty.
