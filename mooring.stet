@@ -323,6 +323,8 @@ inline fn ScriptHeap.allows_whole(self, array: Offset, access: Access) -> Bool {
   proved require @space.has_array(array)
   claim result == not @loans.conflict(array, none, access)
 
+  // An importer's proof needs this to get from the header's counts to a loan.
+  proof @loans.counts_conflicts(array, access)
   @space.allows(array, access) and @loans.parts_allow(array, none, access)
 }
 

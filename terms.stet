@@ -171,9 +171,7 @@ internal spec fn ScriptHeap.has_lent(
     and terms.part == part
     and terms.access == access
     and terms.borrower == borrower
-    and every other: Loan {
-      before.loans.terms(other) is none or other.is_older_than(loan)
-    }
+    and before.loans.are_older_than(loan)
 }
 
 // What a writer left in its copy is what its array or part now holds. Nothing else has changed.

@@ -481,6 +481,12 @@ pub spec fn Loans.count(self, array: Int, access: Access) -> Int {
   )
 }
 
+// A whole loan that's counted is in the way of a writer, and of a reader too if it writes.
+pub proof fn Loans.counts_conflicts(self, array: Int, access: Access) {
+  claim if @count(array, :read_write) > 0 { @conflict(array, none, access) }
+  claim if @count(array, :read_only) > 0 { @conflict(array, none, :read_write) }
+}
+
 // Every open loan has an array, and a sweep can skip the copied ones that aren't recent.
 pub spec fn Loans.are_in(self, space: Space) -> Bool {
   every slot, terms in @slots {
@@ -540,7 +546,11 @@ pub spec fn Loan.is_same_as(self, other: Loan) -> Bool {
   @heap == other.heap and @slot == other.slot and @id == other.id
 }
 
-pub spec fn Loan.is_older_than(self, other: Loan) -> Bool { @id < other.id }
+spec fn Loan.is_older_than(self, other: Loan) -> Bool { @id < other.id }
+
+// Every open loan's id is below `next_id`. Saying this with an `every` loses the proof of a host's
+// write in bench/desk.stet, which slow/importer.sh shows.
+pub spec fn Loans.are_older_than(self, loan: Loan) -> Bool { @next_id <= loan.id }
 
 pub spec fn Loans.made(self, loan: Loan) -> Bool { loan.heap == @heap }
 

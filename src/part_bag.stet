@@ -33,6 +33,9 @@ pub fn PartBag.new() -> PartBag {
 pub fn PartBag.is_empty(self) -> Bool {
   claim result == every part: Part { @count(part) == 0 }
 
+  // An importer's proof needs this to find a part that's there.
+  prove if @members.size > 0 { @count(@members[0]) > 0 }
+
   @size == 0
 }
 
@@ -54,6 +57,10 @@ pub fn PartBag.remove(edit self, part: Part) {
   claim every other: Part {
     @count(other) == (old self).count(other) - Int(other == part)
   }
+
+  // The part is one of those that start where it does, and one of those that end where it does.
+  prove part.is_empty() or @starts.below(part.start + 1) >= @starts.below(part.start) + @count(part)
+  prove part.is_empty() or @ends.below(part.end + 1) >= @ends.below(part.end) + @count(part)
 
   @prefetch(part)
   @size -= 1
