@@ -175,8 +175,8 @@ fn filtered_in_strips(size: Size, mode: Mode) -> List<List<u8>> {
 data CopyDiffers { size: Size }
 data StripDiffers { size: Size, mode: Mode }
 
-// Running it checks that a copy makes no difference (rule 5), for a small array and a large one.
-// A strip has to come out as a whole array does, with the rows around it untouched (rule 13).
+// Running it checks rule 5 in NOTES.md, for a small array and a large one. A copy has to make no
+// difference, and a strip has to come out as a whole array does, with the rows around it untouched.
 fn main() {
   for size in [4 * width, 4096 * width] {
     if filtered(size, :direct) != filtered(size, :copied) { fail CopyDiffers { size } }
