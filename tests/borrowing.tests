@@ -1,5 +1,5 @@
 import mooring { Access, Mode, ScriptHeap }
-import ./helpers { litter, new_array, paint }
+import ./helpers { FilterBroke, litter, new_array, paint }
 
 test "a directly borrowed array stays put until the borrow ends" {
   var heap = ScriptHeap(64)
@@ -109,8 +109,6 @@ test "a filter reads one array while it writes another, whichever are copies" {
 }
 
 fn fill_with_total(input: [u8], edit output: [u8]) { output.fill(u8(input.sum())) }
-
-data FilterBroke {}
 
 test "with_borrow ends its loan even if the filter fails" {
   var heap = ScriptHeap(64)

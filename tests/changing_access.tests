@@ -1,7 +1,5 @@
 import mooring { Access, Handle, Loan, Mode, ScriptHeap }
-import ./helpers { litter, new_array, paint }
-
-fn new_photo(edit heap: ScriptHeap) -> Handle { new_array(edit heap, [1, 2, 3, 4, 5, 6, 7, 8]) }
+import ./helpers { FilterBroke, new_photo, paint, photo_after_garbage, queue }
 
 // Borrows a (start, length), or else the whole photo.
 fn lend(
@@ -61,12 +59,11 @@ test "a part changes to writing, and can't be changed once it has ended" {
 
 test "a changed loan stays direct, and keeps its place among the holdups" {
   var heap = ScriptHeap(1024)
-  litter(edit heap, 608)
-  photo = new_photo(edit heap)
+  photo = photo_after_garbage(edit heap)
   expect heap.address(photo) == 616
   red_eye = heap.borrow_part(photo, 0, 4, "red-eye", :direct, :read_only)
   exporter = heap.borrow_part(photo, 4, 4, "export", :direct, :read_only)
-  :queued(ticket) = heap.allocate(:array(600)) else panic("it should have been queued")
+  ticket = queue(edit heap, :array(600))
   heap.change_access(red_eye, :read_write)
   paint(edit heap, red_eye, 9)
   expect heap.holdups(ticket).map(holdup => holdup.borrower) == ["red-eye", "export"]
@@ -96,8 +93,6 @@ test "a loan of a new, large array changes to writing after its handle's scope h
   heap.end_borrow(loan)
   expect heap.collections == 1 and heap.read(photo) == List.filled(99_999, u8(0)) + [5]
 }
-
-data FilterBroke {}
 
 test "with_borrow ends a loan as its work left it, even if that work fails" {
   var heap = ScriptHeap(1024)

@@ -3,7 +3,7 @@
 import mooring { Handle, Loan, Mode, Refusal, ScriptHeap, Ticket }
 import sim
 import tasks
-import ./helpers { paint, photo_after_garbage }
+import ./helpers { paint, photo_after_garbage, queue }
 
 shared port Desk = Workbench { begin, fill, finish, end_loans_of, queue_scratch }
 
@@ -28,10 +28,7 @@ fn Workbench.end_loans_of(edit self, name: Str) fails Refusal {
   for loan in @heap.loans_of(name) { @heap.end_borrow(loan) }
 }
 
-fn Workbench.queue_scratch(edit self) -> Ticket fails Refusal {
-  :queued(ticket) = @heap.allocate(:array(600)) else panic("a filter has a direct loan")
-  ticket
-}
+fn Workbench.queue_scratch(edit self) -> Ticket fails Refusal { queue(edit @heap, :array(600)) }
 
 test "ending a crashed filter's loan keeps its work, and lets the collection run"
     with Desk = Workbench() {

@@ -1,7 +1,7 @@
 // `with_borrow` and `with_borrow_part` lend on the terms that they're given.
 
 import mooring { Access, Handle, Holdup, Loan, Mode, ScriptHeap }
-import ./helpers { paint, photo_after_garbage }
+import ./helpers { paint, photo_after_garbage, queue }
 
 // Runs the work under each of the two calls in turn.
 fn sharpen<E>(
@@ -23,7 +23,7 @@ test "work that asks for a direct loan holds up an allocation, under its own nam
   photo = photo_after_garbage(edit heap)
   sharpen(edit heap, photo, :direct, each(Access.all), (edit inside, loan) => {
     expect loan.mode == :direct and inside.loans_of("sharpen") == [loan]
-    :queued(ticket) = inside.allocate(:array(600)) else panic("it should have been queued")
+    ticket = queue(edit inside, :array(600))
     expect inside.holdups(ticket) == [Holdup { borrower: "sharpen", has_ended: false }]
   })
 

@@ -1,8 +1,6 @@
-import mooring { Access, Handle, Loan, Mode, ScriptHeap }
+import mooring { Access, Loan, Mode, ScriptHeap }
 import random
-import ./helpers { litter, new_array, paint }
-
-fn new_photo(edit heap: ScriptHeap) -> Handle { new_array(edit heap, [1, 2, 3, 4, 5, 6, 7, 8]) }
+import ./helpers { FilterBroke, new_photo, paint, photo_after_garbage, queue }
 
 test "a filter sees and changes only its part" {
   var heap = ScriptHeap(1024)
@@ -105,12 +103,11 @@ test "a filter reads one part of an array while it writes another" {
 
 test "direct parts hold up a collection, and a copied one follows its array" {
   var heap = ScriptHeap(1024)
-  litter(edit heap, 608)
-  photo = new_photo(edit heap)
+  photo = photo_after_garbage(edit heap)
   expect heap.address(photo) == 616
   top = heap.borrow_part(photo, 0, 2, "top", :direct)
   middle = heap.borrow_part(photo, 2, 2, "middle", :direct)
-  :queued(ticket) = heap.allocate(:array(600)) else panic("it should have been queued")
+  ticket = queue(edit heap, :array(600))
   bottom = heap.borrow_part(photo, 4, 4, "bottom", :direct)
   expect bottom.mode == :copied
   paint(edit heap, bottom, 9)
@@ -170,8 +167,6 @@ test "a part keeps its whole array alive" {
   heap.collect()
   expect heap.used() == 0
 }
-
-data FilterBroke {}
 
 test "with_borrow_part writes its copy back even if the filter fails" {
   var heap = ScriptHeap(1024)

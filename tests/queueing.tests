@@ -1,10 +1,5 @@
-import mooring { Holdup, ScriptHeap, Shape, Ticket }
-import ./helpers { litter, new_array }
-
-fn queue(edit heap: ScriptHeap, shape: Shape) -> Ticket {
-  :queued(ticket) = heap.allocate(shape) else panic("it should have been queued")
-  ticket
-}
+import mooring { Holdup, ScriptHeap }
+import ./helpers { litter, new_array, photo_after_garbage, queue }
 
 fn ended(borrower: Str) -> Holdup { Holdup { borrower, has_ended: true } }
 fn ongoing(borrower: Str) -> Holdup { Holdup { borrower, has_ended: false } }
@@ -78,8 +73,7 @@ test "a ticket keeps its object through later collections, unless it's canceled"
 
 test "previews that always overlap don't starve a caller that can't wait" {
   var heap = ScriptHeap(1024)
-  litter(edit heap, 608)
-  photo = heap.allocate_now(:array(4))
+  photo = photo_after_garbage(edit heap)
   expect heap.used() == 624
   first = heap.borrow(photo, "first", :direct, :read_only)
   expect heap.allocate_now(:array(600)) fails :must_wait
@@ -90,7 +84,7 @@ test "previews that always overlap don't starve a caller that can't wait" {
   heap.end_borrow(first)
   expect heap.collections == 1 and heap.used() == 16
   expect heap.allocate_now(:array(600)) succeeds
-  expect heap.used() == 624 and heap.readable(second) == [0, 0, 0, 0]
+  expect heap.used() == 624 and heap.readable(second) == [1, 2, 3, 4, 5, 6, 7, 8]
 }
 
 test "allocate_now asks for no collection if the object fits, or never could" {

@@ -3,7 +3,7 @@
 
 import mooring { Handle, ScriptHeap }
 import random
-import ./helpers { litter, new_array }
+import ./helpers { litter, new_array, queue }
 
 test "a copy is written back to its array after sweeps" {
   var heap = ScriptHeap(1 << 20)
@@ -60,7 +60,7 @@ test "a ticket alone keeps its array through sweeps" {
   var heap = ScriptHeap(1 << 20)
   loan = heap.borrow(new_array(edit heap, [1]), "export", :direct)
   litter(edit heap, (1 << 20) - 16)
-  :queued(ticket) = heap.allocate(:array(4)) else panic("the heap is full")
+  ticket = queue(edit heap, :array(4))
   heap.end_borrow(loan)
   neighbor = new_array(edit heap, [3, 4])
   for _ in 0..100 { litter(edit heap, 1000) }

@@ -1,7 +1,7 @@
 // Two heaps that have had the same calls number their handles, scopes, loans and tickets alike.
 
 import mooring { Access, Handle, Loan, ScriptHeap, Ticket }
-import ./helpers { litter, paint }
+import ./helpers { FilterBroke, paint, photo_after_garbage, queue }
 
 fn small_array(edit heap: ScriptHeap) -> Handle { heap.allocate_now(:array(4)) }
 
@@ -69,10 +69,9 @@ test "another heap's loan can't be used, or let a collection run under a filter"
 }
 
 fn queue_behind_borrow(edit heap: ScriptHeap) -> (Loan, Ticket) {
-  litter(edit heap, 608)
-  loan = borrow_small_array(edit heap)
-  :queued(ticket) = heap.allocate(:array(600)) else panic("it should have been queued")
-  (loan, ticket)
+  photo = photo_after_garbage(edit heap)
+  loan = heap.borrow(photo, "sharpen", :direct)
+  (loan, queue(edit heap, :array(600)))
 }
 
 fn finish_and_redeem(edit heap: ScriptHeap, loan: Loan, ticket: Ticket) -> List<u8>? {
@@ -117,22 +116,20 @@ test "in_scope leaves alone a heap that its work put in the first one's place" {
   expect heap.is_live(array)
 }
 
-data WorkBroke {}
-
 test "work that replaces the heap and then fails is reported as usual" {
   var heap = ScriptHeap(1024), made: Handle? = none, lent: Loan? = none
   expect heap.in_scope((edit inside, _) => {
     made = replace_and_allocate(edit inside)
-    fail WorkBroke {}
-  }) fails WorkBroke {}
+    fail FilterBroke {}
+  }) fails FilterBroke {}
 
   array = try made
   expect heap.is_live(array)
   expect heap.with_borrow(array, "reset", :direct, (edit inside, _) => {
     inside = ScriptHeap(1024)
     lent = borrow_small_array(edit inside)
-    fail WorkBroke {}
-  }) fails WorkBroke {}
+    fail FilterBroke {}
+  }) fails FilterBroke {}
 
   expect heap.readable(try lent) == [0, 0, 0, 0]
 }
