@@ -1,5 +1,5 @@
 import mooring { Access, Mode, ScriptHeap }
-import ./helpers { FilterBroke, litter, new_array, paint }
+import ./helpers { litter, new_array, paint }
 
 test "a directly borrowed array stays put until the borrow ends" {
   var heap = ScriptHeap(64)
@@ -109,21 +109,3 @@ test "a filter reads one array while it writes another, whichever are copies" {
 }
 
 fn fill_with_total(input: [u8], edit output: [u8]) { output.fill(u8(input.sum())) }
-
-test "with_borrow ends its loan even if the filter fails" {
-  var heap = ScriptHeap(64)
-  array = new_array(edit heap, [1])
-  mode = each(Mode.all)
-  heap.with_borrow(array, "sound", mode, (edit inside, loan) => paint(edit inside, loan, 2))
-  expect heap.read(array) == [2]
-
-  ends_it_itself = each(false, true)
-  expect heap.with_borrow(array, "faulty", mode, (edit inside, loan) => {
-    paint(edit inside, loan, 3)
-    inside.collect()
-    if ends_it_itself { inside.end_borrow(loan) }
-    fail FilterBroke {}
-  }) fails FilterBroke {}
-
-  expect heap.read(array) == [3] and heap.collections == 1
-}

@@ -1,5 +1,5 @@
 import mooring { Access, Handle, Loan, Mode, ScriptHeap }
-import ./helpers { FilterBroke, new_photo, paint, photo_after_garbage, queue }
+import ./helpers { new_photo, paint, photo_after_garbage, queue }
 
 // Borrows a (start, length), or else the whole photo.
 fn lend(
@@ -92,32 +92,6 @@ test "a loan of a new, large array changes to writing after its handle's scope h
   expect heap.collections == Int(loan.mode == :copied)
   heap.end_borrow(loan)
   expect heap.collections == 1 and heap.read(photo) == List.filled(99_999, u8(0)) + [5]
-}
-
-test "with_borrow ends a loan as its work left it, even if that work fails" {
-  var heap = ScriptHeap(1024)
-  photo = new_photo(edit heap)
-  expect heap.with_borrow(photo, "faulty", :copied, :read_only, (edit inside, loan) => {
-    inside.change_access(loan, :read_write)
-    paint(edit inside, loan, 0)
-    fail FilterBroke {}
-  }) fails FilterBroke {}
-
-  expect heap.read(photo) == [0; 8]
-  whole = heap.borrow(photo, "whole", :direct)
-  expect heap.readable(whole).size == 8
-}
-
-test "with_borrow_part keeps what its work wrote before it changed to reading" {
-  var heap = ScriptHeap(1024)
-  photo = new_photo(edit heap)
-  heap.with_borrow_part(photo, 1, 2, "levels", each(Mode.all), (edit inside, loan) => {
-    paint(edit inside, loan, 0)
-    inside.write(photo, 3, [9])
-    inside.change_access(loan, :read_only)
-  })
-
-  expect heap.read(photo) == [1, 0, 0, 9, 5, 6, 7, 8]
 }
 
 test "a reader can't change to writing until the others have left its bytes" {

@@ -1,7 +1,8 @@
-// `with_borrow` and `with_borrow_part` lend on the terms that they're given.
+// `with_borrow` and `with_borrow_part` lend on the terms that they're given, and always end the
+// loan.
 
 import mooring { Access, Handle, Holdup, Loan, Mode, ScriptHeap }
-import ./helpers { paint, photo_after_garbage, queue }
+import ./helpers { FilterBroke, new_array, new_photo, paint, photo_after_garbage, queue }
 
 // Runs the work under each of the two calls in turn.
 fn sharpen<E>(
@@ -51,4 +52,75 @@ test "work that asks to read can't write" {
     :read_only,
     (edit inside, loan) => paint(edit inside, loan, 9),
   ) fails :read_only_loan
+}
+
+test "with_borrow_part lends as it's asked to, and returns its work's result" {
+  var heap = ScriptHeap(1024)
+  photo = new_photo(edit heap)
+  mode = each(Mode.all)
+  total = heap.with_borrow_part(photo, 1, 2, "total", mode, :read_only, (edit inside, loan) => {
+    expect loan.mode == mode
+    expect paint(edit inside, loan, 0) fails :read_only_loan
+    inside.readable(loan).sum()
+  })
+
+  expect total == 5 and heap.collect() == :ran
+  heap.write(photo, 1, [0, 0])
+}
+
+test "with_borrow ends its loan even if the filter fails" {
+  var heap = ScriptHeap(64)
+  array = new_array(edit heap, [1])
+  mode = each(Mode.all)
+  heap.with_borrow(array, "sound", mode, (edit inside, loan) => paint(edit inside, loan, 2))
+  expect heap.read(array) == [2]
+
+  ends_it_itself = each(false, true)
+  expect heap.with_borrow(array, "faulty", mode, (edit inside, loan) => {
+    paint(edit inside, loan, 3)
+    inside.collect()
+    if ends_it_itself { inside.end_borrow(loan) }
+    fail FilterBroke {}
+  }) fails FilterBroke {}
+
+  expect heap.read(array) == [3] and heap.collections == 1
+}
+
+test "with_borrow_part writes its copy back even if the filter fails" {
+  var heap = ScriptHeap(1024)
+  photo = new_photo(edit heap)
+  expect heap.with_borrow_part(photo, 1, 2, "faulty", :copied, (edit inside, loan) => {
+    paint(edit inside, loan, 0)
+    fail FilterBroke {}
+  }) fails FilterBroke {}
+
+  expect heap.read(photo) == [1, 0, 0, 4, 5, 6, 7, 8]
+  whole = heap.borrow(photo, "whole", :direct)
+  expect heap.readable(whole).size == 8
+}
+
+test "with_borrow ends a loan as its work left it, even if that work fails" {
+  var heap = ScriptHeap(1024)
+  photo = new_photo(edit heap)
+  expect heap.with_borrow(photo, "faulty", :copied, :read_only, (edit inside, loan) => {
+    inside.change_access(loan, :read_write)
+    paint(edit inside, loan, 0)
+    fail FilterBroke {}
+  }) fails FilterBroke {}
+
+  expect heap.read(photo) == [0; 8]
+  whole = heap.borrow(photo, "whole", :direct)
+  expect heap.readable(whole).size == 8
+}
+
+test "with_borrow_part keeps what its work wrote before it changed to reading" {
+  var heap = ScriptHeap(1024)
+  photo = new_photo(edit heap)
+  heap.with_borrow_part(photo, 1, 2, "levels", each(Mode.all), (edit inside, loan) => {
+    paint(edit inside, loan, 0)
+    inside.write(photo, 3, [9])
+    inside.change_access(loan, :read_only)
+  })
+
+  expect heap.read(photo) == [1, 0, 0, 9, 5, 6, 7, 8]
 }

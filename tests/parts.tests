@@ -1,6 +1,6 @@
 import mooring { Access, Loan, Mode, ScriptHeap }
 import random
-import ./helpers { FilterBroke, new_photo, paint, photo_after_garbage, queue }
+import ./helpers { new_photo, paint, photo_after_garbage, queue }
 
 test "a filter sees and changes only its part" {
   var heap = ScriptHeap(1024)
@@ -166,33 +166,6 @@ test "a part keeps its whole array alive" {
   heap.end_borrow(loan)
   heap.collect()
   expect heap.used() == 0
-}
-
-test "with_borrow_part writes its copy back even if the filter fails" {
-  var heap = ScriptHeap(1024)
-  photo = new_photo(edit heap)
-  expect heap.with_borrow_part(photo, 1, 2, "faulty", :copied, (edit inside, loan) => {
-    paint(edit inside, loan, 0)
-    fail FilterBroke {}
-  }) fails FilterBroke {}
-
-  expect heap.read(photo) == [1, 0, 0, 4, 5, 6, 7, 8]
-  whole = heap.borrow(photo, "whole", :direct)
-  expect heap.readable(whole).size == 8
-}
-
-test "with_borrow_part lends as it's asked to, and returns its work's result" {
-  var heap = ScriptHeap(1024)
-  photo = new_photo(edit heap)
-  mode = each(Mode.all)
-  total = heap.with_borrow_part(photo, 1, 2, "total", mode, :read_only, (edit inside, loan) => {
-    expect loan.mode == mode
-    expect paint(edit inside, loan, 0) fails :read_only_loan
-    inside.readable(loan).sum()
-  })
-
-  expect total == 5 and heap.collect() == :ran
-  heap.write(photo, 1, [0, 0])
 }
 
 data Lent { loan: Loan, start: Int, end: Int }
