@@ -1,5 +1,5 @@
 import mooring { Access, Mode, ScriptHeap }
-import ./helpers { paint, photo_after_garbage }
+import ./helpers { paint, photo_after_garbage, queue }
 
 test "`loans_of` gives just one borrower's open loans, oldest first" {
   var heap = ScriptHeap(1024)
@@ -44,4 +44,16 @@ test "a loan that's left in a heap that was swapped out can be found there, and 
   expect found.size == 1
   spare.end_borrow(found[0])
   expect spare.collect() == :ran
+}
+
+test "`loans_of` lists a borrower's copy too, while `holdups` names it for each direct loan" {
+  var heap = ScriptHeap(1024)
+  photo = photo_after_garbage(edit heap)
+  copied = heap.borrow_part(photo, 0, 2, "a", :copied, :read_only)
+  for start in [2, 4] { _ = heap.borrow_part(photo, start, 2, "a", :direct) }
+  heap.change_access(copied, :read_write)
+  ticket = queue(edit heap, :array(600))
+
+  expect heap.loans_of("a").map(loan => heap.readable(loan)[0]) == [1, 3, 5]
+  expect heap.holdups(ticket).map(holdup => holdup.borrower) == ["a", "a"]
 }

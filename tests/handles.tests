@@ -1,4 +1,4 @@
-import mooring { ScriptHeap }
+import mooring { Refusal, ScriptHeap }
 import ./helpers { litter, new_array }
 
 test "every call refuses a handle from a closed scope" {
@@ -83,6 +83,21 @@ test "running out of memory is reported, after a collection if one might help" {
   expect heap.collections == 0
   expect heap.allocate_now(:array(1)) fails :out_of_memory
   expect heap.collections == 1
+}
+
+test "an empty array doesn't fit in a heap of no bytes" {
+  var heap = ScriptHeap(0)
+  expect heap.allocate(:array(0)) fails :out_of_memory
+  expect heap.allocate_now(:array(0)) fails :out_of_memory
+  expect heap.collections == 0
+  expect "{Refusal.out_of_memory}"
+    == "the heap has no room for the object, even without its garbage"
+}
+
+test "an empty array fills a heap of 8 bytes" {
+  var heap = ScriptHeap(8)
+  array = heap.allocate_now(:array(0))
+  expect heap.used() == 8 and heap.address(array) == 8 and heap.read(array).is_empty()
 }
 
 test "the wrong kind of object, or a position outside it, is refused" {

@@ -124,3 +124,34 @@ test "with_borrow_part keeps what its work wrote before it changed to reading" {
 
   expect heap.read(photo) == [1, 0, 0, 9, 5, 6, 7, 8]
 }
+
+test "work gets a copy after a ticket is canceled, and may let the collection run" {
+  var heap = ScriptHeap(1024)
+  photo = photo_after_garbage(edit heap)
+  exporter = heap.borrow_part(photo, 0, 4, "export", :direct)
+  ticket = queue(edit heap, :array(600))
+  heap.cancel(ticket)
+  expect heap.is_collection_waiting
+
+  heap.with_borrow_part(photo, 4, 4, "fill", :direct, (edit inside, loan) => {
+    expect loan.mode == :copied
+    paint(edit inside, loan, 9)
+    inside.end_borrow(exporter)
+  })
+
+  expect heap.collections == 1 and heap.used() == 16 and heap.address(photo) == 8
+  expect heap.read(photo) == [1, 2, 3, 4, 9, 9, 9, 9]
+}
+
+test "a loan that the work begins in place of its own stays open" {
+  var heap = ScriptHeap(1024)
+  photo = photo_after_garbage(edit heap)
+  second = heap.with_borrow(photo, "a", :direct, (edit inside, loan) => {
+    inside.end_borrow(loan)
+    inside.borrow(photo, "a", :direct, :read_write)
+  })
+
+  expect heap.loans_of("a") == [second]
+  expect heap.read(photo) fails :already_borrowed
+  expect heap.collect() == :waiting
+}

@@ -97,3 +97,17 @@ test "allocate_now asks for no collection if the object fits, or never could" {
   expect not heap.is_collection_waiting
   expect heap.borrow(array, "blur", :direct).mode == :direct
 }
+
+test "an allocation that fits at once can take a queued one's room" {
+  var heap = ScriptHeap(1024)
+  photo = photo_after_garbage(edit heap)
+  loan = heap.borrow(photo, "export", :direct)
+  ticket = queue(edit heap, :array(800))
+  expect heap.allocate(:array(300)) is :ready(_)
+  expect heap.used() == 936
+
+  heap.end_borrow(loan)
+  expect heap.used() == 328 and heap.holdups(ticket) == [ended("export")]
+  expect heap.redeem(ticket) fails :out_of_memory
+  expect heap.redeem(ticket) fails :spent_ticket
+}

@@ -44,6 +44,19 @@ test "another heap's scopes and live handles are refused, as any argument" {
   expect b.field(b_record, 0) is none
 }
 
+test "a fault that's found before another heap's handle or scope is the one that's reported" {
+  var heap = ScriptHeap(1024), other = ScriptHeap(1024)
+  photo = photo_after_garbage(edit heap)
+  record = heap.allocate_now(:record(1))
+  released = heap.in_scope((edit inside, _) => small_array(edit inside))
+  (foreign, foreign_scope) = (small_array(edit other), other.open_scope())
+
+  expect heap.set_field(photo, 0, foreign) fails :not_a_record
+  expect heap.set_field(record, 1, foreign) fails :out_of_bounds
+  expect heap.set_field(record, 0, foreign) fails :wrong_heap
+  expect heap.close_scope_passing(foreign_scope, released) fails :released_handle
+}
+
 test "another heap's handle isn't mistaken for a scope" {
   var a = ScriptHeap(1024), b = ScriptHeap(1024)
   array = small_array(edit a)
