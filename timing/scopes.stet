@@ -1,33 +1,14 @@
-// Fails if opening or closing a scope takes longer in a crowded heap (rule 7).
-//
-// Each time is the best of several, so that a busy machine doesn't matter. Work in proportion to
-// the crowd would go over each limit many times.
+// Fails if opening or closing a scope takes longer in a crowded heap (rule 7 in NOTES.md). Work in
+// proportion to the crowd would go over each limit many times.
 import mooring { Handle, ScriptHeap }
+import ./harness { best_of, best_time, check, time }
 
 const crowd = 200_000
 const tries = 20
 
-type TooSlow { job: Text, took: Duration, limit: Duration }
-
-TooSlow is Shown {
-  fn text(self) -> Text { "{@job} took {@took}, and the limit is {@limit}" }
-}
-
-// `attempt` returns how long the part that matters took.
-fn best_time<E>(attempt: fn() -> Duration fails E) -> Duration fails E {
-  var best = attempt()
-  for _ in 1..tries { best = min(best, attempt()) }
-  best
-}
-
-fn check(job: Str, took: Duration, limit: Duration) {
-  if took > limit { fail TooSlow { job, took, limit } }
-}
-
 // Uses scopes in every way that there is, and leaves the heap as it was.
 fn time_scopes(edit heap: ScriptHeap, handle: Handle) -> Duration {
-  best_time(() => {
-    start = Clock.monotonic()
+  best_time(tries, () => {
     for _ in 0..200 {
       outer = heap.open_scope()
       middle = heap.open_scope()
@@ -37,8 +18,6 @@ fn time_scopes(edit heap: ScriptHeap, handle: Handle) -> Duration {
       heap.in_scope((edit _, _) => {})
       heap.close_scope(outer)
     }
-
-    Clock.monotonic() - start
   })
 }
 
@@ -66,21 +45,18 @@ fn check_crowded_scope(closing: Closing) {
   var heap = ScriptHeap(16)
   record = heap.allocate_now(:record(1))
   heap.set_field(record, 0, record)
-  took = best_time(() => {
+  took = best_of(tries, () => {
     scope = heap.open_scope()
     for _ in 0..5 * crowd {
       _ = heap.field(record, 0)
       _ = heap.open_scope()
     }
 
-    start = Clock.monotonic()
-    match closing {
+    time(() => match closing {
       :plainly => heap.close_scope(scope)
       :passing_one => _ = heap.close_scope_passing(scope, record)
       :passing_all => _ = heap.close_scope_passing_all(scope, [record])
-    }
-
-    Clock.monotonic() - start
+    })
   })
 
   check("closing a scope of a million handles, {closing.name}", took, 50us)
@@ -89,18 +65,18 @@ fn check_crowded_scope(closing: Closing) {
 // The stack has to grow now and then, which should cost about what it does for a list of pairs.
 fn check_deep_nesting() {
   depth = 50_000
-  nesting = best_time(() => {
+  nesting = best_of(tries, () => {
     var heap = ScriptHeap(0)
-    start = Clock.monotonic()
-    for _ in 0..depth { _ = heap.open_scope() }
-    Clock.monotonic() - start
+    time(() => {
+      for _ in 0..depth { _ = heap.open_scope() }
+    })
   })
 
-  pushing = best_time(() => {
+  pushing = best_of(tries, () => {
     var pairs = List<(Int, Int)>()
-    start = Clock.monotonic()
-    for number in 0..depth { pairs.push((number, number)) }
-    Clock.monotonic() - start
+    time(() => {
+      for number in 0..depth { pairs.push((number, number)) }
+    })
   })
 
   check("opening {depth} nested scopes", nesting, pushing * 20 + 5ms)

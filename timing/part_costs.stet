@@ -1,9 +1,8 @@
 // Fails if a part's cost depends on its array's size, or much on the other parts that are open or
 // have ended. It also fails if a loop through `writable` is much slower than one over a plain list,
 // or if changing a huge loan to writing is slow.
-//
-// Each time is the best of several, so that a busy machine doesn't matter.
 import mooring { Access, Handle, Loan, Mode, ScriptHeap }
+import ./harness { best_of, best_time, check, time }
 
 const rows = 4000
 const row_size = 24_000
@@ -18,39 +17,27 @@ fn Desk.new(size: Size) -> Desk {
   Desk { heap, photo }
 }
 
-// The time for a thousand runs of `work`.
-fn best_time<E>(work: fn() fails E) -> Duration fails E {
-  var best = 1h
-  for _ in 0..20 {
-    start = Clock.monotonic()
+fn time_thousand<E>(work: fn() fails E) -> Duration fails E {
+  best_time(20, () => {
     for _ in 0..1000 { work() }
-    best = min(best, Clock.monotonic() - start)
-  }
-
-  best
+  })
 }
 
 fn Desk.time_borrows(edit self, start: Int, length: Int, mode: Mode, access: Access) -> Duration {
-  best_time(() => {
+  time_thousand(() => {
     loan = @heap.borrow_part(@photo, start, length, "dab", mode, access)
     @heap.end_borrow(loan)
   })
 }
 
 fn Desk.time_reads(self, length: Int) -> Duration {
-  best_time(() => {
+  time_thousand(() => {
     if @heap.read_part(@photo, 0, length).size != length { panic("it has the wrong size") }
   })
 }
 
 fn Desk.lend_to_crowd(edit self, array: Handle) -> List<Loan> {
   List.filled_by(crowd, at => @heap.borrow_part(array, at, 1, "speck", :direct))
-}
-
-data TooSlow { job: Text, took: Duration, limit: Duration }
-
-fn check(job: Str, took: Duration, limit: Duration) {
-  if took > limit { fail TooSlow { job, took, limit } }
 }
 
 fn check_sizes() {
@@ -101,11 +88,11 @@ fn check_loop(mode: Mode, is_whole: Bool) {
     desk.heap.borrow_part(desk.photo, 0, plain.size, "brighten", mode)
   }
 
-  took = best_time(() => {
+  took = time_thousand(() => {
     for edit pixel in desk.heap.writable(loan) { pixel +%= 1 }
   })
 
-  expected = best_time(() => {
+  expected = time_thousand(() => {
     for edit pixel in plain { pixel +%= 1 }
   })
 
@@ -115,19 +102,18 @@ fn check_loop(mode: Mode, is_whole: Bool) {
 
 // Copying or clearing the photo would take milliseconds.
 fn check_change_to_writing(mode: Mode, is_whole: Bool) {
-  var desk = Desk(rows * row_size), best = 1h
-  for _ in 0..5 {
+  var desk = Desk(rows * row_size)
+  best = best_of(5, () => {
     loan = if is_whole {
       desk.heap.borrow(desk.photo, "red-eye", mode, :read_only)
     } else {
       desk.heap.borrow_part(desk.photo, 0, rows * row_size, "red-eye", mode, :read_only)
     }
 
-    start = Clock.monotonic()
-    desk.heap.change_access(loan, :read_write)
-    best = min(best, Clock.monotonic() - start)
+    took = time(() => desk.heap.change_access(loan, :read_write))
     desk.heap.end_borrow(loan)
-  }
+    took
+  })
 
   check("changing a {mode.name} loan to writing", best, 100us)
 }

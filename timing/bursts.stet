@@ -1,9 +1,7 @@
 // Fails if a call stays slow after a burst of work is over, or if `holdups` pays for borrows that
-// it doesn't name.
-//
-// Each time is the best of several, so that a busy machine doesn't matter. Work in proportion to
-// the burst would go over each limit many times.
+// it doesn't name. Work in proportion to the burst would go over each limit many times.
 import mooring { Handle, Mode, ScriptHeap, Ticket }
+import ./harness { best_time, check }
 
 const burst_size = 200_000
 const capacity = 1 << 20
@@ -55,21 +53,10 @@ fn Desk.go_through(edit self, burst: Burst) {
   }
 }
 
-fn best_time<E>(work: fn() fails E) -> Duration fails E {
-  var best = 1h
-  for _ in 0..tries {
-    start = Clock.monotonic()
-    work()
-    best = min(best, Clock.monotonic() - start)
-  }
-
-  best
-}
-
 fn Desk.time(edit self, job: Job) -> Duration {
   match job {
-    :collecting => best_time(() => { @heap.collect() })
-    :allocating_tiles => best_time(() => {
+    :collecting => best_time(tries, () => { @heap.collect() })
+    :allocating_tiles => best_time(tries, () => {
       for _ in 0..20 {
         _ = @heap.in_scope((edit heap, _) => heap.allocate_now(:array(100_000)))
       }
@@ -77,13 +64,13 @@ fn Desk.time(edit self, job: Job) -> Duration {
     :asking_for_holdups => {
       _ = @heap.borrow(@photo, "export", :direct, :read_only)
       ticket = @queue()
-      best_time(() => {
+      best_time(tries, () => {
         for _ in 0..10 {
           if @heap.holdups(ticket).size != 1 { panic("only the export is direct") }
         }
       })
     }
-    :listing_loans => best_time(() => {
+    :listing_loans => best_time(tries, () => {
       for _ in 0..10 {
         if not @heap.loans_of("tile").is_empty() { panic("the tiles' loans have ended") }
       }
@@ -91,28 +78,21 @@ fn Desk.time(edit self, job: Job) -> Duration {
   }
 }
 
-fn check(label: Str, edit desk: Desk, job: Job) -> Bool {
+fn compare_with_quiet(label: Str, edit desk: Desk, job: Job) {
   var quiet = Desk()
-  (took, limit) = (desk.time(job), quiet.time(job) * 10 + 20us)
-  if took > limit {
-    Log.line("{job.name} {label} took {took}, and the limit is {limit}")
-  }
-
-  took <= limit
+  check("{job.name} {label}", desk.time(job), quiet.time(job) * 10 + 20us)
 }
 
-fn main() -> u8 {
-  var results = List<Bool>()
+fn main() {
   for burst in Burst.all {
     for job in Job.all {
       var desk = Desk()
       desk.go_through(burst)
-      results.push(check("after a burst of {burst.name}", edit desk, job))
+      compare_with_quiet("after a burst of {burst.name}", edit desk, job)
     }
   }
 
   var busy = Desk()
   for _ in 0..burst_size { busy.preview() }
-  results.push(check("among many open copies", edit busy, :asking_for_holdups))
-  if results.has(false) { 1 } else { 0 }
+  compare_with_quiet("among many open copies", edit busy, :asking_for_holdups)
 }

@@ -2,6 +2,7 @@
 // part costs much more among many than among few, however they lie.
 import mooring { Handle, Loan, Mode, ScriptHeap }
 import random { Rng }
+import ./harness { best_time, check, time }
 
 const photo_size = 96_000_000
 
@@ -19,16 +20,6 @@ fn Order.numbers(self, count: Size, seed: Int) -> List<Int> {
   numbers
 }
 
-data TooSlow { job: Text, took: Duration, limit: Duration }
-
-fn check<E>(job: Str, limit: Duration, work: fn() fails E) {
-  start = Clock.monotonic()
-  work()
-  took = Clock.monotonic() - start
-  Console.print("{job}: {took}")
-  if took > limit { fail TooSlow { job, took, limit } }
-}
-
 fn is_readable(heap: ScriptHeap, photo: Handle, start: Int, length: Int) -> Bool {
   _ = heap.read_part(photo, start, length) catch :already_borrowed { return false }
   true
@@ -39,26 +30,29 @@ fn check_whole_photo(count: Size, order: Order, limit: Duration) {
   photo = heap.allocate_now(:array(photo_size))
   (length, label) = (photo_size / count, "{count} parts, {order.name}")
   passes = List.filled_by(3, seed => order.numbers(count, seed))
-  check("beginning {label}", limit, () => {
+  beginning = time(() => {
     for number in passes[0] {
       loans[number] = heap.borrow_part(photo, number * length, length, "tile", :direct, :read_only)
     }
   })
 
+  check("beginning {label}", beginning, limit)
   if not is_readable(heap, photo, 255, 2) { panic("the parts only have readers") }
-  check("changing {label}", limit, () => {
+  changing = time(() => {
     for number in passes[1] {
       heap.change_access(loans[number] else panic("each part was lent"), :read_write)
     }
   })
 
+  check("changing {label}", changing, limit)
   if is_readable(heap, photo, 255, 2) { panic("each part has a writer") }
-  check("ending {label}", limit, () => {
+  ending = time(() => {
     for number in passes[2] {
       heap.end_borrow(loans[number] else panic("each part was lent"))
     }
   })
 
+  check("ending {label}", ending, limit)
   _ = heap.borrow(photo, "export", :direct, :read_write)
 }
 
@@ -77,14 +71,12 @@ fn Layout.part(self, number: Int, count: Int, edit rng: Rng) -> (Int, Int) {
   }
 }
 
-// What it takes to begin, change and end `count` parts. It's the best of several tries, so
-// that a busy machine doesn't matter.
+// What it takes to begin, change and end `count` parts.
 fn time_parts(count: Size, layout: Layout, order: Order, mode: Mode) -> Duration {
-  var heap = ScriptHeap(200_000_000), rng = random.new(0), best = 1h
+  var heap = ScriptHeap(200_000_000), rng = random.new(0)
   photo = heap.allocate_now(:array(photo_size))
   parts = order.numbers(count, 0).map(number => layout.part(number, count, edit rng))
-  for _ in 0..3 {
-    began = Clock.monotonic()
+  best_time(3, () => {
     loans = parts.map(
       ((start, length)) => heap.borrow_part(photo, start, length, "tile", mode, :read_only)
     )
@@ -93,10 +85,7 @@ fn time_parts(count: Size, layout: Layout, order: Order, mode: Mode) -> Duration
     }
 
     for loan in loans { heap.end_borrow(loan) }
-    best = min(best, Clock.monotonic() - began)
-  }
-
-  best
+  })
 }
 
 // A part may cost ten times as much among a hundred times as many, since they outgrow the cache.
@@ -104,9 +93,7 @@ fn check_growth(layout: Layout, order: Order, mode: Mode) {
   (few, many) = (2000, 200_000)
   limit = time_parts(few, layout, order, mode) * (many / few) * 10
   took = time_parts(many, layout, order, mode)
-  if took > limit {
-    fail TooSlow { job: "{many} {mode.name} parts, {layout.name}, {order.name}", took, limit }
-  }
+  check("{many} {mode.name} parts, {layout.name}, {order.name}", took, limit)
 }
 
 fn main() {

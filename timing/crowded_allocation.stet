@@ -1,6 +1,7 @@
 // Fails if anything that a host keeps open slows down the allocation of short-lived arrays that it
 // has nothing to do with. Direct loans are left out, since they're meant to put off sweeps.
 import mooring { ScriptHeap }
+import ./harness { best_of, check, time }
 
 type Crowd = parts_of_many | whole_copies | parts_of_one | tickets | handles | ended_copies
 
@@ -64,33 +65,20 @@ fn Job.run(self, edit heap: ScriptHeap) {
   }
 }
 
-// It's the best of several tries, so that a busy machine doesn't matter.
 fn Job.time(self, crowd: Crowd, count: Size) -> Duration {
-  var best = 1h
-  for _ in 0..3 {
+  best_of(3, () => {
     var heap = crowded_heap(crowd, count)
-    start = Clock.monotonic()
-    @run(edit heap)
-    best = min(best, Clock.monotonic() - start)
-  }
-
-  best
+    time(() => @run(edit heap))
+  })
 }
 
-fn main() -> u8 {
-  var status: u8 = 0
+fn main() {
   for job in Job.all {
     for crowd in Crowd.all {
       limit = job.time(crowd, 0) * 5
       for count in [100, 300, 1000, 3000, 3100, 10_000] {
-        took = job.time(crowd, count)
-        if took > limit {
-          Log.line("{job.name} among {count} {crowd.name} took {took}, and the limit is {limit}")
-          status = 1
-        }
+        check("{job.name} among {count} {crowd.name}", job.time(crowd, count), limit)
       }
     }
   }
-
-  status
 }
