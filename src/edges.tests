@@ -2,7 +2,7 @@ import random
 
 fn Node.depth(self) -> Int {
   match self {
-    :run(_) => 0
+    :leaf(_) => 0
     :fork(fork) => 1 + max(fork.low.depth(), fork.high.depth())
   }
 }
@@ -12,8 +12,8 @@ test "it counts what a plain list does, as it grows and shrinks" (seed: u32) {
   var rng = random.new(seed), edges = Edges(), plain = List<Size>()
   spread = 1 << try rng.choice([0, 1, 3, 10, 27, 56])
   lowest = rng.below((1 << 56) - spread + 1) >> rng.below(57)
-  for step in 0..6 * longest_run {
-    is_growing = step < 4 * longest_run
+  for step in 0..6 * longest_leaf {
+    is_growing = step < 4 * longest_leaf
     if plain.is_empty() or (rng.below(8) > 0) == is_growing {
       plain.push(lowest + rng.below(spread))
       edges.add(plain[plain.size - 1])
@@ -34,7 +34,7 @@ test "it counts what a plain list does, as it grows and shrinks" (seed: u32) {
 
 test "positions that come in order don't make the tree deep" {
   var edges = Edges()
-  count = 64 * longest_run
+  count = 64 * longest_leaf
   is_rising = each(true, false)
   for at in 0..count {
     edges.add(if is_rising { at } else { count - at })
@@ -45,11 +45,11 @@ test "positions that come in order don't make the tree deep" {
 
 test "the first and last positions that an array can have are counted" {
   var edges = Edges()
-  for _ in 0..2 * longest_run {
+  for _ in 0..2 * longest_leaf {
     for position in [0, 1 << 56] { edges.add(position) }
   }
 
-  expect edges.count_below(0) == 0 and edges.count_below(1) == 2 * longest_run
-  expect edges.count_below(1 << 56) == 2 * longest_run
-  expect edges.count_below((1 << 56) + 1) == 4 * longest_run
+  expect edges.count_below(0) == 0 and edges.count_below(1) == 2 * longest_leaf
+  expect edges.count_below(1 << 56) == 2 * longest_leaf
+  expect edges.count_below((1 << 56) + 1) == 4 * longest_leaf
 }
