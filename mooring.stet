@@ -747,11 +747,13 @@ fn ScriptHeap.place(edit self, shape: Shape) -> Offset fails Refusal {
 
   // A sweep moves objects too, so a direct borrow puts it off, and the nursery grows meanwhile.
   if @loans.direct_count() == 0 and @space.is_sweep_due() {
-    if @space.should_sweep(@loans.recent_count()) {
+    if @space.is_worth_sweeping(@loans.recent_count()) {
       sweep(edit @space, edit @scopes, edit @loans, @tickets)
+    } else {
+      @space.skip_sweep()
     }
 
-    @loans.forget_recent()
+    @loans.forget_recent(proof_only(@space))
   }
 
   @space.allocate(shape) else fail :out_of_memory

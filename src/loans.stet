@@ -229,7 +229,9 @@ pub fn Loans.roots(self) -> List<Offset> {
   (@direct.members + @copied.members).map(slot => @slots[slot].array)
 }
 
-// Objects only move when every loan is a copied one.
+// Follows a collection, which only runs when every loan is a copied one. Any array may have moved,
+// so this builds the parts' map again, and moves all of an array's locks at once. Taking them one
+// by one, as `forward_recent` does, would take seconds for a photo that's lent in a million parts.
 pub fn Loans.forward(edit self, new_offset: fn(Offset) -> Offset, moves: ProofOnly<Moves>) {
   proved require @direct_count() == 0,
     moves.keep_order(),
@@ -270,7 +272,9 @@ pub fn Loans.recent_roots(self) -> List<Offset> {
   @recent.members.map(slot => if @slots[slot].is_open { @slots[slot].array } else { nil })
 }
 
-// The same as `forward`, for a sweep. It moves the locks one by one, and leaves the rest alone.
+// Follows a sweep. Those come too often to visit every loan or to build the parts' map again, as
+// `forward` does. But only the few recent loans can have moved, so this takes their locks one by
+// one.
 pub fn Loans.forward_recent(edit self, new_offset: fn(Offset) -> Offset, moves: ProofOnly<Moves>) {
   proved require moves.keep_order(),
     every slot, terms in @slots {
@@ -305,8 +309,9 @@ pub fn Loans.forward_recent(edit self, new_offset: fn(Offset) -> Offset, moves: 
   }
 }
 
-// Call this when the nursery is empty.
-pub fn Loans.forget_recent(edit self) {
+// Once the nursery has been swept or promoted, no loan's array is in it.
+pub fn Loans.forget_recent(edit self, space: ProofOnly<Space>) {
+  proved require space.is_all_old()
   claim identical(self, Loans { ..old self, recent: @recent })
 
   @recent.clear()

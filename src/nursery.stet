@@ -56,20 +56,20 @@ inline fn Survivors.new_offset(self, object: Offset) -> Offset {
 
 pub fn Space.is_sweep_due(self) -> Bool { @top - @nursery >= @tuning.nursery / 2 }
 
-// Returns true if a sweep is worth its cost, which includes a visit to `other_roots`. If it isn't,
-// the nursery is promoted unswept.
-pub fn Space.should_sweep(edit self, other_roots: Size) -> Bool {
+// Whether a sweep is worth its cost, which includes a visit to `other_roots`.
+pub fn Space.is_worth_sweeping(self, other_roots: Size) -> Bool {
+  @sweeps_to_skip == 0
+    and @top - @nursery <= largest_swept
+    and other_roots <= @tuning.nursery / word
+}
+
+// Promotes the nursery unswept, and counts that toward the sweeps that were to be skipped.
+pub fn Space.skip_sweep(edit self) {
   proved require @is_sound()
-  claim @used() == (old self).used() and (result or @is_all_old())
+  claim @used() == (old self).used() and @is_all_old()
 
-  size = @top - @nursery
-  if @sweeps_to_skip > 0 or size > largest_swept or other_roots > @tuning.nursery / word {
-    if @sweeps_to_skip > 0 { @sweeps_to_skip -= 1 }
-    @promote_nursery()
-    return false
-  }
-
-  true
+  if @sweeps_to_skip > 0 { @sweeps_to_skip -= 1 }
+  @promote_nursery()
 }
 
 // Where the last sweep put an object that survived it.

@@ -99,7 +99,6 @@ pub fn Tickets.answer_all(edit self, edit space: Space) {
       other < @next_id and (request.state is :waiting(_)) == (other >= id)
     }
 
-    invariant every _, request in @requests { request.is_in(space) }
     invariant space.is_unmoved_from(old space)
       and space.has_same_objects(old space)
       and space.has_same_locks(old space)
@@ -183,10 +182,6 @@ pub spec fn Tickets.is_waiting(self, ticket: Ticket) -> Bool { @progress(ticket)
 
 // This counts a request that was canceled during the current wait.
 pub spec fn Tickets.has_waiting(self) -> Bool { @first_waiting_id < @next_id }
-
-spec fn Request.is_in(self, space: Space) -> Bool {
-  if @state is :answered(some(object), _) { space.has(object) } else { true }
-}
 
 // Every granted object exists, and a sweep can skip it.
 pub spec fn Tickets.are_in(self, space: Space) -> Bool {
