@@ -543,7 +543,7 @@ pub fn ScriptHeap.change_access(edit self, loan: Loan, access: Access) fails Ref
     (:direct, :read_write) => @space.expect_writes(array)
     (:copied, :read_write) => @loans.buffer(loan).expect_writes()
     (:direct, :read_only) => {}
-    (:copied, :read_only) => @space.save_copy(array, part, edit @loans.buffer(loan))
+    (:copied, :read_only) => @space.write_back_and_keep(array, part, edit @loans.buffer(loan))
   }
 }
 
@@ -597,15 +597,12 @@ pub inline fn ScriptHeap.end_borrow(edit self, loan: Loan) fails Refusal {
   (array, part, mode, access) = (terms.array, terms.part, terms.mode, terms.access)
   is_awaited = @is_collection_waiting and mode == :direct
   if is_awaited { @tickets.note_finished(terms.borrower) }
-  if part is some(returned) {
-    if mode == :copied {
-      @space.return_part(array, returned, access, edit @loans.buffer(loan))
-    }
-  } else {
-    if mode == :copied { @space.return_copy(array, access, edit @loans.buffer(loan)) }
-    @space.unlock(array, access)
+  if mode == :copied {
+    if access == :read_write { @space.write_back(array, part, edit @loans.buffer(loan)) }
+    @space.discard_copy(edit @loans.buffer(loan))
   }
 
+  if part is none { @space.unlock(array, access) }
   @loans.end(loan)
   prove every other: Loan {
     not (old self).is_up_to_date(other) or is_up_to_date(@space, @loans, other)

@@ -105,9 +105,8 @@ pub type Space {
     release_unheld,
     set_field,
     write,
-    return_copy,
-    return_part,
-    save_copy,
+    write_back,
+    write_back_and_keep,
     paint,
     transform,
   ] { @has_same_objects(old self) }
@@ -439,72 +438,49 @@ pub fn Space.copy_out(edit self, array: Offset, part: Part?, edit buffer: Buffer
   }
 }
 
-// Writes back a writer's copy. A small buffer is left with the caller, to be used again.
-pub fn Space.return_copy(edit self, array: Offset, access: Access, edit buffer: Buffer) {
+// Puts a writer's copy in its array or part. This may use the copy up.
+pub inline fn Space.write_back(edit self, array: Offset, part: Part?, edit buffer: Buffer) {
   proved require @is_sound(), @has_array(array)
-  claim @has_same_objects_but(old self, if access == :read_write { array } else { nil })
-  claim @has_array(array) and (access == :read_only or @object(array).bytes == (old buffer).bytes())
+  claim @has_array(array) and bytes_in(@object(array).bytes, part) == (old buffer).bytes()
+  claim @has_same_objects_but(old self, array)
+  claim part is none or @has_painted(old self, array, part)
 
-  match (@is_large(array), access) {
-    (true, :read_write) => @large.write_back(@number(array), replace(edit buffer, Buffer.empty()))
-    (true, :read_only) => @large.discard_copy(replace(edit buffer, Buffer.empty()))
-    (false, :read_write) => @writable(array).copy_from(buffer.bytes())
-    (false, :read_only) => {}
-  }
-
-  proof paints((old self).outline(), old @memory, old @large, @memory, @large, array)
-}
-
-// The same for a part. Others may be using the array's buffer, so the copy never takes its place.
-pub fn Space.return_part(
-  edit self,
-  array: Offset,
-  part: Part,
-  access: Access,
-  edit buffer: Buffer,
-) {
-  proved require @is_sound(), @has_array(array)
-  claim if access == :read_write {
-    @has_painted(old self, array, part)
-      and bytes_in(@object(array).bytes, part) == (old buffer).bytes()
+  if @takes_buffer(array, part) {
+    @large.write_back(@number(array), replace(edit buffer, Buffer.empty()))
+    proof paints((old self).outline(), old @memory, old @large, @memory, @large, array)
   } else {
-    @has_same_objects(old self)
-  }
-
-  if access == :read_write { @write_part(array, part, buffer.bytes()) }
-  if buffer.bytes().size >= @tuning.large_array {
-    @discard_copy(replace(edit buffer, Buffer.empty()))
+    if window(@bytes(array), part).size != buffer.bytes().size { panic("a copy can't be resized") }
+    @write(array, part?.start else 0, buffer.bytes())
   }
 }
 
-// Writes back a writer's copy, and leaves the borrower with a copy of the same bytes.
-pub fn Space.save_copy(edit self, array: Offset, part: Part?, edit buffer: Buffer) {
+// The same, for a borrower that goes on using its copy.
+pub fn Space.write_back_and_keep(edit self, array: Offset, part: Part?, edit buffer: Buffer) {
   proved require @is_sound(), @has_array(array)
   claim buffer.bytes() == (old buffer).bytes() and @has_same_objects_but(old self, array)
   claim bytes_in(@object(array).bytes, part) == buffer.bytes()
   claim part is none or @has_painted(old self, array, part)
 
-  if part is some(saved) {
-    @write_part(array, saved, buffer.bytes())
-  } else {
-    // A large array takes the buffer. Copying out again uses all cores, and skips pages of zeros.
-    @return_copy(array, :read_write, edit buffer)
-    @copy_out(array, none, edit buffer)
-  }
+  @write_back(array, part, edit buffer)
+
+  // Copying out again uses all cores, and skips pages of zeros.
+  if @takes_buffer(array, part) { @copy_out(array, none, edit buffer) }
 }
 
-inline fn Space.write_part(edit self, array: Offset, part: Part, bytes: [u8]) {
-  proved require @is_sound(), @has_array(array)
-
-  if window(@bytes(array), part).size != bytes.size { panic("a copy can't be resized") }
-  @write(array, part.start, bytes)
+// Whether a copy's buffer becomes the array's, which saves copying it back. A part's never does,
+// since others may be using the rest of the array.
+inline fn Space.takes_buffer(self, array: Offset, part: Part?) -> Bool {
+  part is none and @is_large(array)
 }
 
-fn Space.discard_copy(edit self, take buffer: Buffer) {
+// Takes back the memory of a copy whose loan is ending. A small buffer is left with the caller, to
+// be used again.
+pub inline fn Space.discard_copy(edit self, edit buffer: Buffer) {
   proved require @is_sound()
-  claim @is_unmoved_from(old self) and @has_same_locks(old self) and @has_same_objects(old self)
 
-  @large.discard_copy(buffer)
+  if buffer.bytes().size >= @tuning.large_array {
+    @large.discard_copy(replace(edit buffer, Buffer.empty()))
+  }
 }
 
 // Lets `filter` edit an array, or a part of it.

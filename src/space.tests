@@ -133,7 +133,7 @@ test "a collection frees the copies that a burst of readers gave back" {
   photo = try space.allocate(:array(40_000))
   var copies = List.filled_by(50, _ => Buffer.empty())
   for edit buffer in copies { space.copy_out(photo, none, edit buffer) }
-  for edit buffer in copies { space.return_copy(photo, :read_only, edit buffer) }
+  for edit buffer in copies { space.discard_copy(edit buffer) }
   _ = space.compact([photo])
 
   // One still fits in the heap's free room, and is kept for the next copy.
@@ -150,6 +150,6 @@ test "a part's copy holds just that part, and only that is written back" {
 
   buffer.writable().fill(9)
   space.write(array, 3, [7])
-  space.return_part(array, middle, :read_write, edit buffer)
+  space.write_back(array, middle, edit buffer)
   expect space.bytes(array) == [1, 9, 9, 7]
 }
