@@ -289,7 +289,7 @@ pub fn ScriptHeap.read(self, array: Handle) -> [u8] fails Refusal {
   claim if succeeds { result == @object(array).bytes }
 
   object = @array_offset(array)
-  if not @allows_whole(object, :read_only) { fail :already_borrowed }
+  if not @loans.allow_whole(@space, object, :read_only) { fail :already_borrowed }
   @space.bytes(object)
 }
 
@@ -299,7 +299,8 @@ pub fn ScriptHeap.read_part(self, array: Handle, start: Int, length: Int) -> [u8
   claim if succeeds { result == @object(array).bytes[start..start + length] }
 
   object = @array_offset(array)
-  window(@space.bytes(object), @available_part(object, start, length, :read_only))
+  part = @loans.available_part(@space, object, start, length, :read_only)
+  window(@space.bytes(object), part)
 }
 
 // Overwrites part of an array, for the script.
@@ -315,35 +316,8 @@ pub fn ScriptHeap.write(edit self, array: Handle, at: Int, bytes: [u8]) fails Re
   claim @space.has_same_objects_but(old @space, if succeeds { @offset_of(array) } else { nil })
 
   object = @array_offset(array)
-  replaced = @available_part(object, at, bytes.size, :read_write)
+  replaced = @loans.available_part(@space, object, at, bytes.size, :read_write)
   @space.write(object, replaced.start, bytes)
-}
-
-inline fn ScriptHeap.allows_whole(self, array: Offset, access: Access) -> Bool {
-  proved require @space.has_array(array)
-  claim result == not @loans.conflict(array, none, access)
-
-  // An importer's proof needs this to get from the header's counts to a loan.
-  proof @loans.counts_conflicts(array, access)
-  @space.allows(array, access) and @loans.parts_allow(array, none, access)
-}
-
-// Refuses a part that isn't inside its array, or that conflicts with a loan.
-inline fn ScriptHeap.available_part(
-  self,
-  array: Offset,
-  start: Int,
-  length: Int,
-  access: Access,
-) -> Part fails Refusal {
-  proved require @space.has_array(array)
-  claim succeeds == @has_free_part(array, start, length, access)
-  claim if succeeds { result.start == start and result.end == start + length }
-
-  if not @space.allows(array, access) { fail :already_borrowed }
-  wanted = Part.inside(@space.bytes(array).size, start, length) else fail :out_of_bounds
-  if not @loans.parts_allow(array, wanted, access) { fail :already_borrowed }
-  wanted
 }
 
 fn ScriptHeap.array_offset(self, handle: Handle) -> Offset fails Refusal {
@@ -389,7 +363,7 @@ pub inline fn ScriptHeap.borrow(
   claim if succeeds { @lent(result) == (old self).object(array).bytes }
 
   object = @array_offset(array)
-  if not @allows_whole(object, access) { fail :already_borrowed }
+  if not @loans.allow_whole(@space, object, access) { fail :already_borrowed }
   @lend(object, none, borrower, prefer, access)
 }
 
@@ -424,7 +398,8 @@ pub fn ScriptHeap.borrow_part(
   }
 
   object = @array_offset(array)
-  @lend(object, @available_part(object, start, length, access), borrower, prefer, access)
+  part = @loans.available_part(@space, object, start, length, access)
+  @lend(object, part, borrower, prefer, access)
 }
 
 inline fn ScriptHeap.lend(
@@ -438,8 +413,7 @@ inline fn ScriptHeap.lend(
   proved require @space.has_array(object), not @loans.conflict(object, part, access)
 
   mode = if @is_collection_waiting { Mode.copied } else { prefer }
-  if part is none { @space.lock(object, access) }
-  loan = @loans.begin(object, part, borrower, mode, access)
+  loan = @loans.begin(edit @space, object, part, borrower, mode, access)
   prove @loans.are_in(@space) and @loans.match_locks(@space)
   if mode == :copied {
     @space.copy_out(object, part, edit @loans.buffer(loan))
@@ -529,36 +503,16 @@ pub fn ScriptHeap.change_access(edit self, loan: Loan, access: Access) fails Ref
   }
 
   terms = @loans.terms(loan) else fail @loans.why_not_open(loan)
-  (array, part, mode, had) = (terms.array, terms.part, terms.mode, terms.access)
-  if access == had { return }
-  if access == :read_write and not @is_only_reader(loan, array, part) { fail :already_borrowed }
+  (array, part, mode) = (terms.array, terms.part, terms.mode)
+  if access == terms.access { return }
+  if access == :read_write and not @loans.is_only_reader(@space, loan) { fail :already_borrowed }
 
-  if part is none {
-    @space.unlock(array, had)
-    @space.lock(array, access)
-  }
-
-  @loans.change_access(loan, access)
+  @loans.change_access(edit @space, loan, access)
   match (mode, access) {
     (:direct, :read_write) => @space.expect_writes(array)
     (:copied, :read_write) => @loans.buffer(loan).expect_writes()
     (:direct, :read_only) => {}
     (:copied, :read_only) => @space.write_back_and_keep(array, part, edit @loans.buffer(loan))
-  }
-}
-
-// No writer has a reader's bytes, so only other readers can be in its way.
-fn ScriptHeap.is_only_reader(self, loan: Loan, array: Offset, part: Part?) -> Bool {
-  proved require @loans.terms(loan) is some(terms)
-    and terms.access == :read_only
-    and terms.array == array
-    and terms.part == part
-  claim result == @is_alone(loan)
-
-  if part is none {
-    @space.has_one_reader(array) and @loans.parts_allow(array, none, :read_write)
-  } else {
-    @space.allows(array, :read_write) and not @loans.shares_part(loan)
   }
 }
 
@@ -602,8 +556,7 @@ pub inline fn ScriptHeap.end_borrow(edit self, loan: Loan) fails Refusal {
     @space.discard_copy(edit @loans.buffer(loan))
   }
 
-  if part is none { @space.unlock(array, access) }
-  @loans.end(loan)
+  @loans.end(edit @space, loan)
   prove every other: Loan {
     not (old self).is_up_to_date(other) or is_up_to_date(@space, @loans, other)
   }

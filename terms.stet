@@ -249,18 +249,7 @@ internal spec fn ScriptHeap.is_part_available(
 ) -> Bool {
   @scopes.get(array) is some(object)
     and @space.has_array(object)
-    and @has_free_part(object, start, length, access)
-}
-
-spec fn ScriptHeap.has_free_part(
-  self,
-  array: Offset,
-  start: Int,
-  length: Int,
-  access: Access,
-) -> Bool {
-  0 <= start <= start + length <= @space.object(array).bytes.size
-    and not @loans.conflict(array, Part { start, end: start + length }, access)
+    and @loans.leave_free(@space, object, start, length, access)
 }
 
 internal spec fn ScriptHeap.offset_of(self, handle: Handle) -> Offset {

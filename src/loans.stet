@@ -4,7 +4,7 @@
 // loan, so a small borrow doesn't allocate. A burst of borrows leaves the table long, so nothing
 // walks all of it.
 
-part loans_terms, proofs/loans
+part locks, loans_terms, proofs/loans
 
 import ./buffers { Buffer }
 import ./header { Access }
@@ -32,9 +32,6 @@ pub type Terms {
   pub readonly access: Access = :read_only,
   pub readonly borrower: Text = "",
 }
-
-// A whole loan has none, since it's counted in its array's header.
-inline fn Terms.lock(self) -> Lock? { Lock { array: @array, access: @access, part: try @part } }
 
 pub type Loans {
   pub readonly heap: HeapId,
@@ -71,16 +68,19 @@ pub type Loans {
 
 pub fn Loans.new(heap: HeapId) -> Loans { Loans { heap } }
 
-// The caller fills in a copied loan's buffer.
+// Locks the bytes for a new loan. The caller fills in a copied loan's buffer.
 pub inline fn Loans.begin(
   edit self,
+  edit space: Space,
   array: Offset,
   part: Part?,
   borrower: Str,
   mode: Mode,
   access: Access,
 ) -> Loan {
+  proved require space.is_sound(), @match_locks(space), space.has_array(array)
   proved require not @conflict(array, part, access)
+  claim @match_locks(space)
   claim every other: Int {
     every kind: Access {
       @count(other, kind)
@@ -101,7 +101,7 @@ pub inline fn Loans.begin(
   terms.part = part
   terms.borrower.clear()
   terms.borrower.add(borrower)
-  if terms.lock() is some(lock) { @parts.add(lock) }
+  terms.lock(edit space, edit @parts)
   if mode == :direct {
     @direct.add(slot)
   } else {
@@ -118,8 +118,10 @@ fn Loans.add_slot(edit self) -> Size {
   @slots.size - 1
 }
 
-pub inline fn Loans.end(edit self, loan: Loan) {
+pub inline fn Loans.end(edit self, edit space: Space, loan: Loan) {
+  proved require space.is_sound(), @match_locks(space)
   require @terms(loan) is not none
+  claim @match_locks(space)
   claim every name: Text {
     @direct_borrows_by(name) + Int(
       (old self).is_direct(loan) and (old self).terms(loan) is some(was) and was.borrower == name
@@ -128,20 +130,21 @@ pub inline fn Loans.end(edit self, loan: Loan) {
 
   edit terms = @slots[loan.slot]
   terms.is_open = false
-  if terms.lock() is some(lock) { @parts.remove(lock) }
+  terms.unlock(edit space, edit @parts)
   if terms.mode == :direct { @direct.remove(loan.slot) } else { @copied.remove(loan.slot) }
   @vacant.push(loan.slot)
 }
 
 // The loan keeps its slot and its id, and so its place among the direct borrowers.
-pub fn Loans.change_access(edit self, loan: Loan, access: Access) {
+pub fn Loans.change_access(edit self, edit space: Space, loan: Loan, access: Access) {
+  proved require space.is_sound(), @are_in(space), @match_locks(space)
   proved require @terms(loan) is not none, access == :read_only or @is_alone(loan)
-  claim @have_new_access(old self, loan, access)
+  claim @have_new_access(old self, loan, access) and @match_locks(space)
 
   edit terms = @slots[loan.slot]
-  if terms.lock() is some(lock) { @parts.remove(lock) }
+  terms.unlock(edit space, edit @parts)
   terms.access = access
-  if terms.lock() is some(lock) { @parts.add(lock) }
+  terms.lock(edit space, edit @parts)
 }
 
 // Returns none if the loan has ended, or is another heap's.
@@ -152,32 +155,6 @@ pub fn Loans.terms(self, loan: Loan) -> read Terms? {
 
 pub fn Loans.why_not_open(self, loan: Loan) -> Refusal {
   if loan.heap == @heap { :ended_loan } else { :wrong_heap }
-}
-
-// Whether the loans of parts leave an array, or a part of it, free for this access.
-pub inline fn Loans.parts_allow(self, array: Offset, part: Part?, access: Access) -> Bool {
-  claim result == every terms in @slots {
-    terms.part is none or not terms.conflicts(array, part, access)
-  }
-
-  proof lists_locks(@parts, @slots)
-  @parts.allow(array, part, access)
-}
-
-// Whether an open loan is of a part that shares a byte with another that has the same access.
-pub fn Loans.shares_part(self, loan: Loan) -> Bool {
-  proved require @terms(loan) is not none
-  claim result
-    == (@slots[loan.slot].part is some(own) and any slot, terms in @slots {
-      slot != loan.slot
-        and terms.is_open
-        and terms.array == @slots[loan.slot].array
-        and terms.access == @slots[loan.slot].access
-        and terms.part is some(part)
-        and part.overlaps(own)
-    })
-
-  @slots[loan.slot].lock() is some(lock) and @parts.is_shared(lock)
 }
 
 // For this and the next, the loan has to be open.
@@ -303,9 +280,9 @@ pub fn Loans.forward_recent(edit self, new_offset: fn(Offset) -> Offset, moves: 
     if not terms.is_open { continue }
     array = new_offset(terms.array)
     if array == terms.array { continue }
-    if terms.lock() is some(lock) { @parts.remove(lock) }
+    if terms.part_lock() is some(lock) { @parts.remove(lock) }
     terms.array = array
-    if terms.lock() is some(lock) { @parts.add(lock) }
+    if terms.part_lock() is some(lock) { @parts.add(lock) }
   }
 }
 

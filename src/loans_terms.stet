@@ -42,6 +42,19 @@ pub spec fn Loans.conflict(self, array: Int, part: Part?, access: Access) -> Boo
   any terms in @slots { terms.conflicts(array, part, access) }
 }
 
+// Whether a part is inside its array, and no loan stands in the way of this access to it.
+pub spec fn Loans.leave_free(
+  self,
+  space: Space,
+  array: Offset,
+  start: Int,
+  length: Int,
+  access: Access,
+) -> Bool {
+  0 <= start <= start + length <= space.object(array).bytes.size
+    and not @conflict(array, Part { start, end: start + length }, access)
+}
+
 // Whether a loan is open, and no other stands in the way of its writing.
 pub spec fn Loans.is_alone(self, loan: Loan) -> Bool {
   @terms(loan) is some(own) and every slot, terms in @slots {

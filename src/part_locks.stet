@@ -1,4 +1,4 @@
-// The parts that are lent out, for each array. Whole loans are counted in the arrays' headers.
+// The parts that are lent out, for each array. locks.stet says why whole loans aren't here.
 
 import ./header { Access }
 import ./moves { Moves }

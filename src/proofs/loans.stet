@@ -61,7 +61,7 @@ pub proof fn Loans.has_direct_loan(self) {
 }
 
 // A whole loan that's counted is in the way of a writer, and of a reader too if it writes.
-pub proof fn Loans.counts_conflicts(self, array: Int, access: Access) {
+proof fn Loans.counts_conflicts(self, array: Int, access: Access) {
   claim if @count(array, :read_write) > 0 { @conflict(array, none, access) }
   claim if @count(array, :read_only) > 0 { @conflict(array, none, :read_write) }
 }
