@@ -525,7 +525,7 @@ pub inline fn ScriptHeap.end_borrow(edit self, loan: Loan) fails Refusal {
   }
 
   claim @loans.terms(loan) is none
-  claim if old @is_collection_waiting and @loans.direct_count() == 0 { compact called }
+  claim if old @is_collection_waiting and @loans.direct_count() == 0 { run_collection called }
   claim if @collections > old @collections {
     any survived: Size {
       @tickets.answer((old @tickets).line(), (old @tickets).first_id(), survived, @space)
@@ -548,14 +548,27 @@ pub inline fn ScriptHeap.end_borrow(edit self, loan: Loan) fails Refusal {
   }
 
   terms = @loans.terms(loan) else fail @loans.why_not_open(loan)
-  (array, part, mode, access) = (terms.array, terms.part, terms.mode, terms.access)
-  is_awaited = @is_collection_waiting and mode == :direct
-  if is_awaited { @tickets.note_finished(terms.borrower) }
-  if mode == :copied {
-    if access == :read_write { @space.write_back(array, part, edit @loans.buffer(loan)) }
-    @space.discard_copy(edit @loans.buffer(loan))
+  match terms.mode {
+    :copied => @end_copied_borrow(loan)
+    :direct => @end_direct_borrow(loan)
   }
+}
 
+inline fn ScriptHeap.end_copied_borrow(edit self, loan: Loan) {
+  proved require @loans.terms(loan)?.mode == :copied
+
+  terms = @loans.open_terms(loan)
+  (array, part, access) = (terms.array, terms.part, terms.access)
+  if access == :read_write { @space.write_back(array, part, edit @loans.buffer(loan)) }
+  @space.discard_copy(edit @loans.buffer(loan))
+  prove @space.is_unmoved_from(old @space) and @loans.are_in(@space)
+  @loans.end(edit @space, loan)
+}
+
+inline fn ScriptHeap.end_direct_borrow(edit self, loan: Loan) {
+  proved require @is_direct(loan)
+
+  if @is_collection_waiting { @tickets.note_finished(@loans.open_terms(loan).borrower) }
   @loans.end(edit @space, loan)
   prove every other: Loan {
     not (old self).is_up_to_date(other) or is_up_to_date(@space, @loans, other)
@@ -569,9 +582,8 @@ pub inline fn ScriptHeap.end_borrow(edit self, loan: Loan) fails Refusal {
     }
   }
 
-  if is_awaited and @loans.direct_count() == 0 {
-    compact(edit @space, edit @scopes, edit @loans, edit @tickets)
-    @collections += 1
+  if @is_collection_waiting and @loans.direct_count() == 0 {
+    run_collection(edit @space, edit @scopes, edit @loans, edit @tickets, edit @collections)
     @is_collection_waiting = false
   }
 }
@@ -773,15 +785,21 @@ pub fn ScriptHeap.collect(edit self) -> ignorable Collection {
     return :waiting
   }
 
-  compact(edit @space, edit @scopes, edit @loans, edit @tickets)
-  @collections += 1
+  run_collection(edit @space, edit @scopes, edit @loans, edit @tickets, edit @collections)
   :ran
 }
 
-// This and the next two take the heap's parts, since `end_borrow` collects before the heap's claims
-// hold again.
-fn compact(edit objects: Space, edit handles: Scopes, edit borrows: Loans, edit queue: Tickets) {
+// Compacts the space, answers the queue and counts the collection. This and the next two take the
+// heap's parts, since the last direct borrow's end collects before the heap's claims hold again.
+fn run_collection(
+  edit objects: Space,
+  edit handles: Scopes,
+  edit borrows: Loans,
+  edit queue: Tickets,
+  edit collections: Int,
+) {
   proved require borrows.direct_count() == 0, are_tied(objects, handles, borrows, queue)
+  claim collections == old collections + 1
   claim keeps_answers(old objects, old queue, objects, queue)
   claim any survived: Size {
     queue.answer((old queue).line(), (old queue).first_id(), survived, objects)
@@ -810,6 +828,7 @@ fn compact(edit objects: Space, edit handles: Scopes, edit borrows: Loans, edit 
   )
   borrows.shrink()
   queue.answer_all(edit objects)
+  collections += 1
 }
 
 // This visits only the handles and loans that may refer into the nursery, and no ticket does.

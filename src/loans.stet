@@ -157,7 +157,9 @@ pub fn Loans.why_not_open(self, loan: Loan) -> Refusal {
   if loan.heap == @heap { :ended_loan } else { :wrong_heap }
 }
 
-// For this and the next, the loan has to be open.
+// For this and the next two, the loan has to be open.
+pub inline fn Loans.open_terms(self, loan: Loan) -> read Terms { @slots[loan.slot] }
+
 pub inline fn Loans.part(self, loan: Loan) -> Part? { @slots[loan.slot].part }
 
 pub fn Loans.buffer(self, loan: Loan) -> edit Buffer { @copies[loan.slot] }

@@ -438,20 +438,28 @@ pub fn Space.copy_out(edit self, array: Offset, part: Part?, edit buffer: Buffer
   }
 }
 
-// Puts a writer's copy in its array or part. This may use the copy up.
+// Puts a writer's copy in its array or part. A large array takes a whole copy's buffer in place of
+// its own, which leaves the borrower with none.
 pub inline fn Space.write_back(edit self, array: Offset, part: Part?, edit buffer: Buffer) {
   proved require @is_sound(), @has_array(array)
   claim @has_array(array) and bytes_in(@object(array).bytes, part) == (old buffer).bytes()
   claim @has_same_objects_but(old self, array)
   claim part is none or @has_painted(old self, array, part)
 
-  if @takes_buffer(array, part) {
-    @large.write_back(@number(array), replace(edit buffer, Buffer.empty()))
-    proof paints((old self).outline(), old @memory, old @large, @memory, @large, array)
-  } else {
+  // Others may be using the rest of a part's array, so that keeps its buffer.
+  if part is some(inside) {
     if window(@bytes(array), part).size != buffer.bytes().size { panic("a copy can't be resized") }
-    @write(array, part?.start else 0, buffer.bytes())
+    @write(array, inside.start, buffer.bytes())
+    return
   }
+
+  if @is_large(array) {
+    @large.write_back(@number(array), replace(edit buffer, Buffer.empty()))
+  } else {
+    @writable(array).copy_from(buffer.bytes())
+  }
+
+  proof paints((old self).outline(), old @memory, old @large, @memory, @large, array)
 }
 
 // The same, for a borrower that goes on using its copy.
@@ -463,14 +471,8 @@ pub fn Space.write_back_and_keep(edit self, array: Offset, part: Part?, edit buf
 
   @write_back(array, part, edit buffer)
 
-  // Copying out again uses all cores, and skips pages of zeros.
-  if @takes_buffer(array, part) { @copy_out(array, none, edit buffer) }
-}
-
-// Whether a copy's buffer becomes the array's, which saves copying it back. A part's never does,
-// since others may be using the rest of the array.
-inline fn Space.takes_buffer(self, array: Offset, part: Part?) -> Bool {
-  part is none and @is_large(array)
+  // A large array took the buffer. Copying out again uses all cores, and skips pages of zeros.
+  if part is none and @is_large(array) { @copy_out(array, none, edit buffer) }
 }
 
 // Takes back the memory of a copy whose loan is ending. A small buffer is left with the caller, to
