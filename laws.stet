@@ -49,6 +49,39 @@ spec fn Call.belongs_to(self, heap: ScriptHeap) -> Bool {
   }
 }
 
+// All of an array, or a start and a length. It's the one difference between `with_borrow` and
+// `with_borrow_part`, so their laws are stated once.
+pub type Extent = whole | part(Int, Int)
+
+spec fn Extent.is_available(self, heap: ScriptHeap, array: Handle, access: Access) -> Bool {
+  match self {
+    :whole => heap.is_available(array, access)
+    :part(start, length) => heap.is_part_available(array, start, length, access)
+  }
+}
+
+spec fn Extent.as_part(self) -> Part? {
+  match self {
+    :whole => none
+    :part(start, length) => Part { start, end: start + length }
+  }
+}
+
+inline fn with_loan(
+  edit heap: ScriptHeap,
+  array: Handle,
+  extent: Extent,
+  name: Str,
+  mode: Mode,
+  access: Access,
+  work: fn(edit ScriptHeap, Loan) fails Refusal,
+) fails Refusal {
+  match extent {
+    :whole => heap.with_borrow(array, name, mode, access, work)
+    :part(start, length) => heap.with_borrow_part(array, start, length, name, mode, access, work)
+  }
+}
+
 // Whatever calls are made during a direct borrow, the host is shown the same address for its array,
 // and for every other object.
 pub fn address_after(
@@ -126,9 +159,9 @@ fn make_call(edit heap: ScriptHeap, call: Call) fails Refusal {
     :change_access(loan, access) => heap.change_access(loan, access)
     :end_borrow(loan) => heap.end_borrow(loan)
     :with_borrow(array, name, mode, access, calls) =>
-      make_calls_with_whole(edit heap, array, name, mode, access, calls)
+      make_calls_with_loan(edit heap, array, :whole, name, mode, access, calls)
     :with_borrow_part(array, start, length, name, mode, access, calls) =>
-      make_calls_with_part(edit heap, array, start, length, name, mode, access, calls)
+      make_calls_with_loan(edit heap, array, :part(start, length), name, mode, access, calls)
     :allocate(shape) => _ = heap.allocate(shape)
     :allocate_now(shape) => _ = heap.allocate_now(shape)
     :redeem(ticket) => _ = heap.redeem(ticket)
@@ -137,10 +170,11 @@ fn make_call(edit heap: ScriptHeap, call: Call) fails Refusal {
   }
 }
 
-// This and the next are cases of `make_call`, whose proof would be too long with them.
-fn make_calls_with_whole(
+// Two cases of `make_call`, whose proof would be too long with them.
+fn make_calls_with_loan(
   edit heap: ScriptHeap,
   array: Handle,
+  extent: Extent,
   name: Str,
   mode: Mode,
   access: Access,
@@ -151,33 +185,7 @@ fn make_calls_with_whole(
   claim if not (old heap).made_handle(array) { fails and identical(heap, old heap) }
 
   spec var left = heap
-  heap.with_borrow(array, name, mode, access, (edit inside, _) => {
-    spec found = inside
-    make_calls(edit inside, calls)
-    proof inside.keeps_rules_across(found, old heap)
-    prove inside.keeps_readers_up_to_date(old heap)
-    spec left = inside
-  })
-
-  proof heap.keeps_rules_across(left, old heap)
-}
-
-fn make_calls_with_part(
-  edit heap: ScriptHeap,
-  array: Handle,
-  start: Int,
-  length: Int,
-  name: Str,
-  mode: Mode,
-  access: Access,
-  calls: [Call],
-) fails Refusal {
-  claim heap.keeps_rules(old heap)
-  claim heap.keeps_readers_up_to_date(old heap)
-  claim if not (old heap).made_handle(array) { fails and identical(heap, old heap) }
-
-  spec var left = heap
-  heap.with_borrow_part(array, start, length, name, mode, access, (edit inside, _) => {
+  with_loan(edit heap, array, extent, name, mode, access, (edit inside, _) => {
     spec found = inside
     make_calls(edit inside, calls)
     proof inside.keeps_rules_across(found, old heap)
@@ -400,59 +408,21 @@ pub fn work_in_scope(
   opened
 }
 
-// The same for `with_borrow`. Its work gets the loan that was asked for, under the name that was
-// given. That loan ends up over, with any copy written back.
+// The same for `with_borrow` and `with_borrow_part`. The work gets the loan that was asked for,
+// under the name that was given. That loan ends up over, with any copy written back.
 pub fn work_with_borrow(
   edit heap: ScriptHeap,
   edit watch: Watch,
   array: Handle,
+  extent: Extent,
   borrower: Str,
   mode: Mode,
   access: Access,
   work: fn(edit ScriptHeap) fails Refusal,
 ) -> Loan? {
-  claim (result is not none) == (old heap).is_available(array, access)
+  claim (result is not none) == extent.is_available(old heap, array, access)
   claim if result is some(loan) {
-    watch.found.has_lent(old heap, loan, (old heap).offset_of(array), none, borrower, mode, access)
-  }
-
-  claim if result is some(loan) {
-    watch.found.keeps_everything(old heap)
-      and heap.keeps_rules(watch.left)
-      and heap.keeps_tickets(watch.left)
-      and heap.keeps_all_bytes(watch.left)
-      and heap.has_returned(watch.left, loan)
-      and heap.lent(loan) is none
-  } else {
-    heap.keeps_everything(old heap)
-  }
-
-  claim if result is not none and watch.left.is_apart_from(old heap) { identical(watch.left, heap) }
-
-  var opened: Loan? = none
-  heap.with_borrow(array, borrower, mode, access, (edit inside, loan) => {
-    opened = loan
-    watch.run(edit inside, work)
-  }) catch _ {}
-
-  opened
-}
-
-// The same for `with_borrow_part`.
-pub fn work_with_borrow_part(
-  edit heap: ScriptHeap,
-  edit watch: Watch,
-  array: Handle,
-  start: Int,
-  length: Int,
-  borrower: Str,
-  mode: Mode,
-  access: Access,
-  work: fn(edit ScriptHeap) fails Refusal,
-) -> Loan? {
-  claim (result is not none) == (old heap).is_part_available(array, start, length, access)
-  claim if result is some(loan) {
-    part = Part { start, end: start + length }
+    part = extent.as_part()
     watch.found.has_lent(old heap, loan, (old heap).offset_of(array), part, borrower, mode, access)
   }
 
@@ -470,7 +440,7 @@ pub fn work_with_borrow_part(
   claim if result is not none and watch.left.is_apart_from(old heap) { identical(watch.left, heap) }
 
   var opened: Loan? = none
-  heap.with_borrow_part(array, start, length, borrower, mode, access, (edit inside, loan) => {
+  with_loan(edit heap, array, extent, borrower, mode, access, (edit inside, loan) => {
     opened = loan
     watch.run(edit inside, work)
   }) catch _ {}

@@ -640,6 +640,8 @@ inline fn ScriptHeap.work_and_end<R: Owned, E>(
 }
 
 fn ScriptHeap.end_borrow_if_open(edit self, loan: Loan) fails Refusal {
+  claim succeeds and @keeps_rules(old self) and @keeps_readers_up_to_date(old self)
+
   if @loans.terms(loan) is not none { @end_borrow(loan) }
 }
 
