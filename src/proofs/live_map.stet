@@ -73,7 +73,7 @@ pub proof fn Ranks.are_live_bytes(self, blocks: [u64], end: Int) {
   decreases end
   claim @below(end) == live_bytes(blocks, end)
 
-  if end == 0 {} else {
+  if end > 0 {
     @are_live_bytes(blocks, end - word)
     @step(blocks, end - word)
   }

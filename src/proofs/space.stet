@@ -191,7 +191,7 @@ proof fn paints(
   claim if first_word.is_a_stub() { after == before }
 
   end = array + if first_word.is_a_stub() { 0 } else { first_word.array_size() }
-  if first_word.is_a_stub() {} else { outline.survives_pixels(before, after, array, end) }
+  if not first_word.is_a_stub() { outline.survives_pixels(before, after, array, end) }
 
   outline.keeps_others(before, had, after, large, array, array, end)
 }
