@@ -520,11 +520,7 @@ pub fn ScriptHeap.change_access(edit self, loan: Loan, access: Access) fails Ref
 // waiting for just this borrow, it runs now, and the queued allocations are answered.
 pub inline fn ScriptHeap.end_borrow(edit self, loan: Loan) fails Refusal {
   claim succeeds == ((old @loans).terms(loan) is not none)
-  claim every other: Loan {
-    (@lent(other) is none) == (other.is_same_as(loan) or (old self).lent(other) is none)
-  }
-
-  claim @loans.terms(loan) is none
+  claim @has_ended_only(old self, loan) and @loans.terms(loan) is none
   claim if old @is_collection_waiting and @loans.direct_count() == 0 { run_collection called }
   claim if @collections > old @collections {
     any survived: Size {
@@ -556,6 +552,7 @@ pub inline fn ScriptHeap.end_borrow(edit self, loan: Loan) fails Refusal {
 
 inline fn ScriptHeap.end_copied_borrow(edit self, loan: Loan) {
   proved require @loans.terms(loan)?.mode == :copied
+  claim @has_ended_safely(old self, loan)
 
   terms = @loans.open_terms(loan)
   (array, part, access) = (terms.array, terms.part, terms.access)
@@ -567,6 +564,7 @@ inline fn ScriptHeap.end_copied_borrow(edit self, loan: Loan) {
 
 inline fn ScriptHeap.end_direct_borrow(edit self, loan: Loan) {
   proved require @is_direct(loan)
+  claim @has_ended_safely(old self, loan)
 
   if @is_collection_waiting { @tickets.note_finished(@loans.open_terms(loan).borrower) }
   @loans.end(edit @space, loan)

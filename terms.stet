@@ -174,6 +174,23 @@ internal spec fn ScriptHeap.has_lent(
     and before.loans.are_older_than(loan)
 }
 
+// This loan is over, and the others are open just if they were.
+spec fn ScriptHeap.has_ended_only(self, before: ScriptHeap, loan: Loan) -> Bool {
+  every other: Loan {
+    (@lent(other) is none) == (other.is_same_as(loan) or before.lent(other) is none)
+  }
+}
+
+// That, and the rules that ending any loan keeps, whether it was direct or a copy.
+spec fn ScriptHeap.has_ended_safely(self, before: ScriptHeap, loan: Loan) -> Bool {
+  @has_ended_only(before, loan)
+    and @has_returned(before, loan)
+    and @keeps_rules(before)
+    and @keeps_all_bytes(before)
+    and @keeps_readers_up_to_date(before)
+    and @keeps_tickets(before)
+}
+
 // What a writer left in its copy is what its array or part now holds. Nothing else has changed.
 internal spec fn ScriptHeap.has_returned(self, before: ScriptHeap, loan: Loan) -> Bool {
   if before.loans.terms(loan) is some(terms)
