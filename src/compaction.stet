@@ -59,7 +59,6 @@ pub fn Space.compact(edit self, take roots: List<Offset>) -> Forwarding {
 
   spec next = outline_after(forwarding.moves, top, @large.stubs)
   proof moves_avoid(old @memory, @memory, forwarding.moves, next, holes)
-  proof next.survives_holes(@memory, holes)
   proof survivors_were_in_use(outline, old @memory, live.blocks)
   (@top, @cleared, @limit, @nursery) = (top, top, top, top)
   @remembered.clear()

@@ -255,7 +255,6 @@ fn scan(
 
     proof round.reorders(blocks, leftovers, waited, stack + queued)
     if first == end { return stack }
-    prove first & (queue_size - 1) == first % queue_size
     object = queue[first & (queue_size - 1)]
     first += 1
     prove object == queued[0] and (stack + queued).has(object)
@@ -264,10 +263,6 @@ fn scan(
     for field in object..object + first_word.fields_size() by word {
       invariant round.is_under_way(blocks, leftovers, stack + queued)
       invariant round.has_followed(blocks, leftovers.objects, object, field)
-      invariant every at: Int {
-        if is_marked(old blocks, at) { is_marked(blocks, at) }
-      }
-
       invariant every memo in handed_on { memo == 0 or leftovers.objects.has(memo) }
 
       target = Int(memory.load_le64(field))

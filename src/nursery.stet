@@ -169,8 +169,6 @@ fn find_survivors(
 
     object = copy found
     for field in object..object + Header.of(memory, object).fields_size() by word {
-      invariant (every root in roots { survivors.spares(root) })
-        and every each in survivors.objects { objects.has(each) }
       invariant every at: Int {
         if is_field(memory, object, at) and at < field {
           word_at(memory, at) <= survivors.base

@@ -129,10 +129,6 @@ proof fn Slide.has_run(self, memory: [u8], from: Int, top: Int, start: Int, end:
   @is_header(start)
   prove every object: Int {
     if @run(start, end).has(object) { @moves.keeps(object) and end_of(@memory, object) <= end }
-  } by {
-    if @run(start, end).has(object) {
-      prove is_marked(@blocks, object - word) and not is_word_of(@memory, object, end)
-    }
   }
 
   prove every object: Int {

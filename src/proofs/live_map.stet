@@ -16,7 +16,6 @@ proof fn Ranks.step(self, blocks: [u64], at: Int) {
   claim @below(at + word) == @below(at) + if is_marked(blocks, at) { word } else { 0 }
 
   next_bit(blocks[at / bytes_per_block], at / word % 64)
-  next_bit(blocks[(at + word) / bytes_per_block], 0)
 }
 
 pub proof fn Ranks.start(self, blocks: [u64]) {

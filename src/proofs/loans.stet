@@ -29,6 +29,7 @@ proof fn locks_follow(
   prove every lock: Lock { locks.count(lock) == slots.count(terms => terms.holds(lock)) } by {
     source = Lock { ..lock, array: moves.source(lock.array) }
     if moves.keeps(source.array) and moves.of(source.array) == lock.array {
+      // The loans that hold this lock are those that held the one that it came from.
       prove every i in 0..slots.size { slots[i].holds(lock) == was[i].holds(source) }
     } else {
       prove every terms in slots { not terms.holds(lock) }

@@ -189,9 +189,7 @@ proof fn Round.fills(
   claim @is_under_way(blocks, leftovers, waiting)
 
   unfold @is_under_way(was, leftovers, waiting)
-  unfold @is_under_way(blocks, leftovers, waiting)
 
-  prove @marks_only_found(blocks, leftovers.objects)
   prove @has_visited(blocks, leftovers, waiting)
 }
 
@@ -277,7 +275,6 @@ proof fn Round.ends(
 
   claim @is_finished(blocks, leftovers, roots)
 
-  unfold @is_under_way(was, had, waiting)
   prove every object: Int {
     if @has_found(was, had.objects, object) { @has_found(blocks, leftovers.objects, object) }
   }

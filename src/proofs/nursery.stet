@@ -166,7 +166,6 @@ proof fn Sweep.places(self, object: Int) {
     prove @top_after(@index(object) + 1) <= @top()
   }
 
-  unfold @outline.describes(@memory)
   prove 0 <= @destination(object) <= @outline.top
 }
 
@@ -177,7 +176,6 @@ proof fn Sweep.keeps_order(self, first: Int, second: Int) {
   }
 
   @places(first)
-  @outline.is_laid_out(@memory)
 }
 
 proof fn Sweep.fits(self) {
@@ -229,8 +227,6 @@ proof fn Sweep.copies_word(self, memory: [u8], object: Int, at: Int) {
   claim if @moves().keeps(object) and is_word_of(@memory, object, at) {
     word_at(memory, at - object + @moves().of(object)) == word_at(@memory, at)
   }
-
-  @places(object)
 }
 
 // The nursery's survivors refer only to what survives, and without `has_links`, only to old
@@ -305,8 +301,6 @@ proof fn Sweep.has_run(self, copied: [u8], has_links: Bool) {
     if run.has(object) and is_field(copied, object, at) {
       (source, from) = (moves.source(object), at - object + moves.source(object))
       @places(source)
-      prove is_field(@memory, source, from)
-      @copies_word(copied, source, from)
       @spares_target(source, from)
     }
   }
@@ -372,7 +366,6 @@ proof fn Sweep.carries_word(
 
   to = at - object + moves.of(object)
   @places(object)
-  @outline.locates(@memory, object)
   if is_field(@memory, object, at) { @spares_target(object, at) }
   if any field in @outline.remembered { field == to } { @has_remembered(to, object) }
   if not @outline.is_old(object) {
