@@ -66,21 +66,34 @@ fn decoded_photo(edit heap: ScriptHeap) -> Handle {
   photo
 }
 
+fn hold_up_collection(edit heap: ScriptHeap) {
+  exported = heap.allocate_now(:array(8))
+  _ = heap.borrow(exported, "export", :direct)
+  heap.collect()
+}
+
 fn time_dabs(is_waiting: Bool) {
   var heap = ScriptHeap(2 * rows * row_size)
   photo = decoded_photo(edit heap)
-  if is_waiting {
-    exported = heap.allocate_now(:array(8))
-    _ = heap.borrow(exported, "export", :direct)
-    heap.collect()
-  }
-
+  if is_waiting { hold_up_collection(edit heap) }
   time("200 dabs of 64 rows{if is_waiting { ", while a collection waits" } else { "" }}", 1, () => {
     for dab in 0..200 {
       top = dab * 7919 % (rows - 64)
       loan = heap.borrow_part(photo, top * row_size, 64 * row_size, "brush", :direct)
       for edit pixel in heap.writable(loan) { pixel +%= 1 }
       heap.end_borrow(loan)
+    }
+  })
+}
+
+fn time_whole_reads_in_wait() {
+  rounds = 50
+  var heap = ScriptHeap(2 * rows * row_size)
+  photo = decoded_photo(edit heap)
+  hold_up_collection(edit heap)
+  time("borrow a whole 96 MB photo for reading, while a collection waits", rounds, () => {
+    for _ in 0..rounds {
+      heap.end_borrow(heap.borrow(photo, "preview", :direct, :read_only))
     }
   })
 }
@@ -111,6 +124,32 @@ fn time_changes(mode: Mode, rounds: Int) {
       heap.change_access(loan, :read_only)
       heap.change_access(loan, :read_write)
     }
+  })
+}
+
+fn time_listing() {
+  count = 1_000_000
+  var heap = ScriptHeap(2 * rows * row_size)
+  photo = heap.allocate_now(:array(rows * row_size))
+  for number in 0..count {
+    _ = heap.borrow_part(photo, 96 * number, 96, "tile", :direct)
+  }
+
+  time("list a borrower's million loans", 1, () => {
+    if heap.loans_of("tile").size != count { panic("they're all open") }
+  })
+}
+
+fn time_collecting_among_parts() {
+  rounds = 100
+  var heap = ScriptHeap(100_000_000)
+  for _ in 0..10_000 {
+    array = heap.allocate_now(:array(64))
+    _ = heap.borrow_part(array, 0, 8, "preview", :copied)
+  }
+
+  time("collect among copied parts of 10,000 arrays", rounds, () => {
+    for _ in 0..rounds { heap.collect() }
   })
 }
 
@@ -215,10 +254,13 @@ fn main() {
   time_borrows(4096, :copied, 1_000_000)
   time_borrows(photo_size, :copied, 10)
   for is_waiting in [false, true] { time_dabs(is_waiting) }
+  time_whole_reads_in_wait()
   time_top_row(:direct, 1)
   for mode in Mode.all { time_top_row(mode, rows) }
   time_changes(:direct, 10_000_000)
   time_changes(:copied, 10)
+  time_listing()
+  time_collecting_among_parts()
   time_photos()
   time_small_objects()
   time_odd_sizes()
