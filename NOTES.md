@@ -19,13 +19,8 @@ None.
 13. `loans_of` lists exactly a borrower's open loans, so once I've ended those, it holds up no collection and locks no bytes.
 
 ## Other rules
-- Passing a handle outward gives a new handle. The old one is refused, like the rest of its scope.
 - `wrong_heap` comes at the point where a released handle, a closed scope, an ended loan or a spent ticket would be refused, so an earlier fault in the same call is reported first.
-- A handle that's made while no scope is open lasts as long as the heap.
-- A borrow outlives its handle's scope, and keeps its whole array alive until it ends.
 - A `write` of no bytes counts as an empty part, so a whole loan refuses it and no part does.
-- An object takes 8 bytes plus its contents, rounded up to 8. A field takes 8.
 - An object that's larger than the whole heap is refused at once, and starts no collection.
 - A queued allocation that still doesn't fit after the collection doesn't stop those behind it.
 - Canceling a ticket doesn't call off the waiting collection.
-- In a 100 MB heap with up to 10,000 open copies or unredeemed tickets, short-lived arrays of 200 bytes take at most five times as long to allocate as with none.
