@@ -522,12 +522,7 @@ pub inline fn ScriptHeap.end_borrow(edit self, loan: Loan) fails Refusal {
   claim succeeds == ((old @loans).terms(loan) is not none)
   claim @has_ended_only(old self, loan) and @loans.terms(loan) is none
   claim if old @is_collection_waiting and @loans.direct_count() == 0 { run_collection called }
-  claim if @collections > old @collections {
-    any survived: Size {
-      @tickets.answer((old @tickets).line(), (old @tickets).first_id(), survived, @space)
-    }
-  }
-
+  claim @answers_queue(old self)
   claim @collections
     == old @collections + Int(old @is_collection_waiting and @loans.direct_count() == 0)
   claim @has_returned(old self, loan)

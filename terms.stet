@@ -174,6 +174,17 @@ internal spec fn ScriptHeap.has_lent(
     and before.loans.are_older_than(loan)
 }
 
+// If a collection has run, the allocations that were queued have been answered in order.
+spec fn ScriptHeap.answers_queue(self, before: ScriptHeap) -> Bool {
+  if @collections > before.collections {
+    any survived: Size {
+      @tickets.answer(before.tickets.line(), before.tickets.first_id(), survived, @space)
+    }
+  } else {
+    true
+  }
+}
+
 // This loan is over, and the others are open just if they were.
 spec fn ScriptHeap.has_ended_only(self, before: ScriptHeap, loan: Loan) -> Bool {
   every other: Loan {
@@ -189,6 +200,7 @@ spec fn ScriptHeap.has_ended_safely(self, before: ScriptHeap, loan: Loan) -> Boo
     and @keeps_all_bytes(before)
     and @keeps_readers_up_to_date(before)
     and @keeps_tickets(before)
+    and @answers_queue(before)
 }
 
 // What a writer left in its copy is what its array or part now holds. Nothing else has changed.
